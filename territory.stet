@@ -1,3 +1,10 @@
 // Fast analysis for bots in a skating duel, where used ice cracks and can't be crossed again.
 
 pub module
+
+import ./cell as geometry
+import ./cells as bitboard
+
+pub type Cell = geometry.Cell
+pub type Direction = geometry.Direction
+pub type Cells<width, height> = bitboard.Cells<width, height>

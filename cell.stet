@@ -1,0 +1,33 @@
+// Cells of the rink, and the moves between them.
+
+// The top left cell has x and y of 0.
+pub data Cell { x: Int, y: Int }
+
+pub table Direction | dx: Int | dy: Int {
+  up                | 0       | -1
+  right             | 1       | 0
+  down              | 0       | 1
+  left              | -1      | 0
+}
+
+// Returns the cell that's one move away, which may be off the rink.
+pub fn Cell.step(self, direction: Direction) -> Cell {
+  Cell { x: @x + direction.dx, y: @y + direction.dy }
+}
+
+// Returns the move that leads to `next`, or none if no single move does.
+pub fn Cell.direction_to(self, next: Cell) -> Direction? {
+  claim (result is not none) == ((@x - next.x).abs() + (@y - next.y).abs() == 1)
+  claim if result is some(direction) { @step(direction) == next }
+
+  for direction in Direction.all {
+    if @step(direction) == next { return direction }
+  }
+
+  none
+}
+
+expect Cell { x: 2, y: 2 }.direction_to(Cell { x: 2, y: 1 }) == :up
+expect Cell { x: 2, y: 2 }.direction_to(Cell { x: 3, y: 2 }) == :right
+expect Cell { x: 2, y: 2 }.direction_to(Cell { x: 2, y: 3 }) == :down
+expect Cell { x: 2, y: 2 }.direction_to(Cell { x: 3, y: 3 }) is none
