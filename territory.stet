@@ -2,6 +2,8 @@
 
 pub module
 
+part drawing
+
 import ./cell as geometry
 import ./cells as bitboard
 
