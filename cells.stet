@@ -37,7 +37,7 @@ pub fn Cells.full<width, height>() -> Cells<width, height> {
 }
 
 // The cells have to be on the rink.
-pub fn Cells.of<width, height>(members: [Cell]) -> Cells<width, height> {
+pub inline fn Cells.of<width, height>(members: [Cell]) -> Cells<width, height> {
   var set = Cells<width, height>.empty()
   for cell in members { set.add(cell) }
   set
@@ -107,6 +107,43 @@ pub inline fn Cells.difference<width, height>(
   other: Cells<width, height>,
 ) -> Cells<width, height> {
   @combine(other, (ours, theirs) => ours & ~theirs)
+}
+
+// Returns the cells of `open` that are one move from any of these. This is one step of a flood.
+pub inline fn Cells.neighbors_in<width, height>(
+  self,
+  open: Cells<width, height>,
+) -> Cells<width, height> {
+  last_block = block_count(height) - 1
+  var out = Cells<width, height>.empty()
+  for strip in 0..@strips.size {
+    for block in 0..block_count(height) {
+      for lane in 0..lanes {
+        row = @strips[strip][block][lane]
+        var near = (row <<% 1) | (row >> 1)
+        if strip > 0 { near |= @strips[strip - 1][block][lane] >> (strip_width - 1) }
+        if strip + 1 < @strips.size {
+          near |= @strips[strip + 1][block][lane] <<% (strip_width - 1)
+        }
+
+        if block > 0 {
+          near |= @strips[strip][block - 1][lane]
+        } else if lane > 0 {
+          near |= @strips[strip][last_block][lane - 1]
+        }
+
+        if block < last_block {
+          near |= @strips[strip][block + 1][lane]
+        } else if lane + 1 < lanes {
+          near |= @strips[strip][0][lane + 1]
+        }
+
+        out.strips[strip][block][lane] = near & open.strips[strip][block][lane]
+      }
+    }
+  }
+
+  out
 }
 
 // Visits the cells in reading order.

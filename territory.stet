@@ -2,7 +2,7 @@
 
 pub module
 
-part drawing
+part drawing, floods
 
 import ./cell as geometry
 import ./cells as bitboard

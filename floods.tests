@@ -1,0 +1,92 @@
+import random
+import ./plain
+import ./samples
+
+type SkaterCount = Int where 0 <= it <= 5
+
+// Draws each skater's territory in its lower-case letter, and ties as equals signs.
+fn owners<width, height>(drawing: Str) -> Text {
+  rink = Rink<width, height>.parse(drawing)
+  outcome = race(rink.ice, rink.skaters)
+  rink.draw(cell => {
+    if outcome.tied.has(cell) { return '=' }
+    owner = outcome.territories.find_where(cells => cells.has(cell)) else return '.'
+    skater_letter(owner).lower_ascii()
+  })
+}
+
+test "the nearest skater gets a cell, and nobody gets one that can't be reached" {
+  expect owners<7, 1>("A...B#.") == "Aa=bB#."
+  expect owners<7, 1>("A..B..C") == "AabBbcC"
+}
+
+test "the ice behind a tied doorway is tied too" {
+  expect owners<3, 3>("A.B\n#.#\n...") == "A=B\n#=#\n==="
+}
+
+test "a third skater doesn't gain from a tie between two others" {
+  expect owners<6, 3>("A.B###\n#.####\n#....C") == "A=B###\n#=####\n#=cccC"
+}
+
+test "two skaters on one cell tie everywhere" {
+  middle = Cell { x: 1, y: 1 }
+  outcome = race(Cells<3, 3>.full(), [middle, middle])
+  expect outcome.scores() == [0, 0] and outcome.tied.count() == 8
+}
+
+test "a skater is walled in once it shares no ice, even if a rival is beside it" {
+  (drawing, expected) = each(("A.B.", false), (".AB.", true), ("A.#B", true))
+  rink = Rink<4, 1>.parse(drawing)
+  expect is_walled_in(rink.ice, rink.skaters[0], rink.skaters[1..]) == expected
+}
+
+fn compare_race<width, height>(rink: Rink<width, height>) {
+  outcome = race(rink.ice, rink.skaters)
+  var territories = List.filled(rink.skaters.size, Set<Cell>()), tied = Set<Cell>()
+  for cell, first in plain.first_arrivals(Set.of(rink.ice.list()), rink.skaters) {
+    if first is [only] { territories[only].add(cell) } else { tied.add(cell) }
+  }
+
+  expect outcome.territories.map(cells => Set.of(cells.list())) == territories
+  expect Set.of(outcome.tied.list()) == tied
+  expect outcome.scores() == territories.map(cells => cells.size)
+}
+
+test "every reachable cell goes to its one nearest skater, or is tied" (
+  seed: u64,
+  count: SkaterCount,
+) {
+  compare_race(samples.scattered<5, 4>(seed, count))
+  compare_race(samples.scattered<32, 8>(seed, count))
+  compare_race(samples.scattered<6, 24>(seed, count))
+  compare_race(samples.scattered<66, 9>(seed, count))
+}
+
+test "the order of the skaters changes nothing" (seed: u64, count: SkaterCount) {
+  rink = samples.scattered<12, 10>(seed, count)
+  var rng = random.new(seed), order = List.filled_by(count, index => index)
+  rng.shuffle(edit order)
+  listed = race(rink.ice, rink.skaters)
+  shuffled = race(rink.ice, order.map(index => rink.skaters[index]))
+  expect shuffled.territories == order.map(index => listed.territories[index])
+  expect shuffled.tied == listed.tied
+}
+
+fn compare_duel<width, height>(rink: Rink<width, height>) {
+  (skater, rival) = (rink.skaters[0], rink.skaters[1])
+  scores = race(rink.ice, rink.skaters).scores()
+  expect lead(rink.ice, skater, rival) == scores[0] - scores[1]
+
+  ice = Set.of(rink.ice.list())
+  expect Set.of(reachable(rink.ice, skater).list()) == Set.of(plain.distances(ice, skater).keys())
+
+  intact = ice.difference(Set.of(rink.skaters))
+  theirs = plain.distances(intact, rival)
+  shares_ice = plain.distances(intact, skater).any((cell, _) => theirs.has(cell))
+  expect is_walled_in(rink.ice, skater, [rival]) == not shares_ice
+}
+
+test "lead, reachable and is_walled_in agree with the slower ways" (seed: u64) {
+  compare_duel(samples.scattered<5, 4>(seed, 2))
+  compare_duel(samples.scattered<34, 17>(seed, 2))
+}

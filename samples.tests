@@ -1,0 +1,15 @@
+// Rinks for the tests to try.
+import random
+import ./territory { Cell, Cells, Rink }
+
+// Up to half of the ice is cracked. The skaters are anywhere, even on intact ice or on each other.
+pub fn scattered<width, height>(seed: u64, skater_count: Size) -> Rink<width, height> {
+  var rng = random.new(seed), ice = Cells<width, height>.full()
+  cracked_share = rng.float() / 2.0
+  for cell in ice.list() {
+    if rng.chance(cracked_share) { ice.remove(cell) }
+  }
+
+  skaters = List.filled_by(skater_count, _ => Cell { x: rng.below(width), y: rng.below(height) })
+  Rink { ice, skaters }
+}
