@@ -160,6 +160,20 @@ pub fn Cells.each<width, height>(self, visit: fn(Cell)) {
   }
 }
 
+// Writes a row out as a number for each cell: 0 if it's in the set, and `absent` if it isn't.
+internal inline fn Cells.unpack_row<width, height>(self, y: Size, absent: u32, edit out: [u32]) {
+  require y < height, out.size == width
+
+  (_, block, lane) = locate(Cell { x: 0, y }, height)
+  for strip in 0..@strips.size {
+    bits = @strips[strip][block][lane]
+    left = strip * strip_width
+    for column in 0..min(strip_width, width - left) {
+      out[left + column] = if (bits >> column) & 1 == 1 { 0 } else { absent }
+    }
+  }
+}
+
 // Returns the cells in reading order.
 pub fn Cells.list<width, height>(self) -> List<Cell> {
   var members = List<Cell>()

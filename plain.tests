@@ -35,3 +35,33 @@ pub fn first_arrivals(ice: Set<Cell>, skaters: [Cell]) -> Map<Cell, List<Int>> {
 
   arrivals
 }
+
+// Returns, for each cell that can be reached, the other cells that every way to it goes through.
+// They're in the order that a skater would meet them.
+pub fn gates(ice: Set<Cell>, skater: Cell) -> Map<Cell, List<Cell>> {
+  nearest_first = distances(ice, skater).keys()
+  var found = Map.of(nearest_first, cell => (cell, List<Cell>()))
+  for gate in nearest_first {
+    without_gate = distances(ice.difference(Set.of([gate])), skater)
+    for cell in nearest_first {
+      if cell != gate and not without_gate.has(cell) { found.get_or_insert(cell, []).push(gate) }
+    }
+  }
+
+  found
+}
+
+// Returns each chamber's entrance and cells. Two cells share a chamber if they're behind the same
+// last gate, and there's a way between them that doesn't use it.
+pub fn chambers(ice: Set<Cell>, skater: Cell) -> List<(Cell, Set<Cell>)> {
+  entrances =
+    Map.of_pairs(gates(ice, skater).map((cell, before) => (cell, before.last() else skater)))
+  var found = List<(Cell, Set<Cell>)>()
+  for cell, entrance in entrances {
+    if found.any(((_, cells)) => cells.has(cell)) { continue }
+    joined = distances(ice.difference(Set.of([entrance])), cell).keys() + [cell]
+    found.push((entrance, Set.of(joined.filter(other => entrances.get(other) == entrance))))
+  }
+
+  found
+}

@@ -2,10 +2,11 @@
 
 pub module
 
-part drawing, floods
+part chambers, drawing, floods
 
 import ./cell as geometry
 import ./cells as bitboard
+import ./grid { Grid, cell_at }
 
 pub type Cell = geometry.Cell
 pub type Direction = geometry.Direction

@@ -1,0 +1,41 @@
+// Splits the ice that a skater can reach at its chokepoints.
+part of territory
+
+// A stretch of ice that no single cell divides. The only way in is from `entrance`, which is the
+// skater's cell or a chokepoint, and isn't one of its `cells`. Each cell of a dead-end corridor is
+// a chamber of its own.
+pub data Chamber { entrance: Cell, cells: List<Cell> }
+
+// Returns the chambers, each after the one that leads to it. Every cell that the skater can reach
+// is in exactly one.
+pub simd fn chambers<width, height>(ice: Cells<width, height>, skater: Cell) -> List<Chamber> {
+  var grid = Grid.new(ice), found = List<Chamber>(), unassigned = List<Cell>()
+
+  // A cell's summary counts the cells beyond it that are still unassigned.
+  _ = grid.walk(grid.place_of(skater), 0, (visit, beyond, edit beyond_parent) => {
+    unassigned.push(cell_at(visit.place, width))
+    if visit.opens_chamber {
+      cells = unassigned.split_off(unassigned.size - beyond - 1)
+      found.push(Chamber { entrance: cell_at(visit.parent, width), cells })
+    } else {
+      beyond_parent += beyond + 1
+    }
+  })
+
+  found.reverse()
+  found
+}
+
+// Returns the cells that would cut the skater off from some other ice if they cracked.
+pub simd fn chokepoints<width, height>(
+  ice: Cells<width, height>,
+  skater: Cell,
+) -> Cells<width, height> {
+  var grid = Grid.new(ice), found = Cells<width, height>.empty()
+  grid.walk(grid.place_of(skater), (), (visit, _, edit _) => {
+    if visit.opens_chamber { found.add(cell_at(visit.parent, width)) }
+  })
+
+  found.remove(skater)
+  found
+}

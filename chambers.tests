@@ -1,0 +1,44 @@
+import ./plain
+import ./samples
+
+fn marked_chokepoints<width, height>(drawing: Str) -> Text {
+  rink = Rink<width, height>.parse(drawing)
+  found = chokepoints(rink.ice, rink.skaters[0])
+  rink.draw(cell => if found.has(cell) { '!' } else { '.' })
+}
+
+test "a doorway is a chokepoint, unless there's another way around" {
+  expect marked_chokepoints<5, 3>("A.#..\n.....\n..#..") == "A.#..\n.!!!.\n..#.."
+  expect marked_chokepoints<5, 3>("A....\n..#..\n.....") == "A....\n..#..\n....."
+}
+
+test "a skater with nowhere to go has no chambers" {
+  rink = Rink<3, 1>.parse("A#.")
+  expect chambers(rink.ice, rink.skaters[0]).is_empty()
+}
+
+fn compare_chambers<width, height>(rink: Rink<width, height>) {
+  (ice, skater) = (Set.of(rink.ice.list()), rink.skaters[0])
+  gates = plain.gates(ice, skater).values().flat_map(before => before)
+  expect Set.of(chokepoints(rink.ice, skater).list()) == Set.of(gates)
+
+  found = chambers(rink.ice, skater)
+  expected = plain.chambers(ice, skater)
+  expect found.size == expected.size
+
+  var seen = Set.of([skater])
+  for chamber in found {
+    expect expected.has((chamber.entrance, Set.of(chamber.cells)))
+    expect seen.has(chamber.entrance)
+    for cell in chamber.cells {
+      expect not seen.has(cell)
+      seen.add(cell)
+    }
+  }
+}
+
+test "chokepoints and chambers are the ones found by cracking each cell in turn" (seed: u64) {
+  compare_chambers(samples.scattered<7, 6>(seed, 1))
+  compare_chambers(samples.scattered<1, 5>(seed, 1))
+  compare_chambers(samples.scattered<34, 2>(seed, 1))
+}

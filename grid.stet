@@ -1,0 +1,99 @@
+// The ice as a number for each cell, for the searches that go one cell at a time.
+import ./cell { Cell }
+import ./cells { Cells }
+
+// A cell that a walk has visited is marked with its depth, which is between these two. So the least
+// mark around a cell says both whether the walk can go on, and how far back up it the cell touches.
+const open: u32 = 0
+const blocked = u32.max_value()
+
+const start_depth: u32 = 1
+
+// A cell's index in the grid. There's a blocked row above the rink and another below it, and a
+// blocked cell after each row, so no step has to test for an edge.
+internal type Place = u32
+
+internal type Grid<width, height> { marks: List<u32> }
+  where marks.size == (width + 1) * (height + 2)
+
+// A cell that a walk has finished with, and the one that it came from. If `opens_chamber`, then all
+// that the walk found from here on can only be reached through `parent`.
+internal data Visit { place: Place, parent: Place, moves: u32, opens_chamber: Bool }
+
+// `low` is the least depth that this cell touches, or any cell that the walk went on to from it.
+type Frame<Summary> { place: Place, low: u32, summary: Summary }
+
+internal inline fn Grid.new<width, height>(ice: Cells<width, height>) -> Grid<width, height> {
+  var marks = List.filled((width + 1) * (height + 2), blocked)
+  for y in 0..height {
+    left = (y + 1) * (width + 1)
+    ice.unpack_row(y, blocked, edit marks[left..left + width])
+  }
+
+  Grid { marks }
+}
+
+internal inline fn Grid.place_of<width, height>(self, cell: Cell) -> Place {
+  require 0 <= cell.x < width, 0 <= cell.y < height
+
+  u32((cell.y + 1) * (width + 1) + cell.x)
+}
+
+internal inline fn cell_at(place: Place, width: Size) -> Cell {
+  Cell { x: Int(place) % (width + 1), y: Int(place) / (width + 1) - 1 }
+}
+
+internal inline fn neighbors(place: Place, width: Size) -> [Place; 4] {
+  [place + 1, place - 1, place + u32(width + 1), place - u32(width + 1)]
+}
+
+// Walks depth first over the open cells that can be reached from `start`, and finds the chambers by
+// Hopcroft and Tarjan's method for biconnected components.
+//
+// Each cell has a summary, which begins as `empty`. As the walk backs out of a cell, `finish` gets
+// that cell's summary, and adds it to the parent's. The result is the start's summary.
+internal inline fn Grid.walk<width, height, Summary: Plain>(
+  edit self,
+  start: Place,
+  empty: Summary,
+  finish: fn(Visit, Summary, edit Summary),
+) -> Summary {
+  var ancestors = List<Frame<Summary>>()
+  var here = Frame { place: start, low: start_depth, summary: empty }, depth = start_depth
+  @marks[start] = depth
+  loop {
+    [right, left, below, above] = neighbors(here.place, width)
+    least = min(min(@marks[right], @marks[left]), min(@marks[below], @marks[above]))
+    if least == open {
+      next = if @marks[right] == open {
+        right
+      } else if @marks[left] == open {
+        left
+      } else if @marks[below] == open {
+        below
+      } else {
+        above
+      }
+
+      ancestors.push(here)
+      depth += 1
+      @marks[next] = depth
+      here = Frame { place: next, low: depth, summary: empty }
+      continue
+    }
+
+    var parent = ancestors.pop() else return here.summary
+    low = min(here.low, least)
+    depth -= 1
+    visit = Visit {
+      place: here.place,
+      parent: parent.place,
+      moves: depth,
+      opens_chamber: low >= depth,
+    }
+
+    finish(visit, here.summary, edit parent.summary)
+    parent.low = min(parent.low, low)
+    here = parent
+  }
+}
