@@ -65,3 +65,43 @@ pub fn chambers(ice: Set<Cell>, skater: Cell) -> List<(Cell, Set<Cell>)> {
 
   found
 }
+
+// Tries every legal route, and returns the length of the longest.
+pub fn longest_route(ice: Set<Cell>, skater: Cell) -> Int {
+  var intact = ice.difference(Set.of([skater]))
+  longest_from(edit intact, skater)
+}
+
+fn longest_from(edit intact: Set<Cell>, cell: Cell) -> Int {
+  var longest = 0
+  for next in neighbors(cell) {
+    if not intact.has(next) { continue }
+    intact.swap_remove(next)
+    longest = max(longest, 1 + longest_from(edit intact, next))
+    intact.add(next)
+  }
+
+  longest
+}
+
+// Tries every chain of chambers, and every cell to leave each one by.
+pub fn survival_bound(all_chambers: [(Cell, Set<Cell>)], from: Cell) -> Int {
+  var bound = 0
+  for (entrance, cells) in all_chambers {
+    if entrance != from { continue }
+    even_cells = cells.count(cell => have_same_color(cell, from))
+    for exit in cells {
+      onward = survival_bound(all_chambers, exit)
+      for moves in 1..=cells.size {
+        has_enough = moves / 2 <= even_cells and moves - moves / 2 <= cells.size - even_cells
+        if has_enough and (moves % 2 == 0) == have_same_color(exit, from) {
+          bound = max(bound, moves + onward)
+        }
+      }
+    }
+  }
+
+  bound
+}
+
+fn have_same_color(a: Cell, b: Cell) -> Bool { (a.x + a.y) % 2 == (b.x + b.y) % 2 }

@@ -13,3 +13,13 @@ pub fn scattered<width, height>(seed: u64, skater_count: Size) -> Rink<width, he
   skaters = List.filled_by(skater_count, _ => Cell { x: rng.below(width), y: rng.below(height) })
   Rink { ice, skaters }
 }
+
+// Each bit of the pattern says whether a cell is intact, in reading order.
+pub fn patterned<width, height>(pattern: Size) -> Cells<width, height> {
+  var ice = Cells<width, height>.empty()
+  for index, cell in Cells<width, height>.full().list() {
+    if (pattern >> index) & 1 == 1 { ice.add(cell) }
+  }
+
+  ice
+}

@@ -2,7 +2,7 @@
 
 pub module
 
-part chambers, drawing, floods
+part bound, chambers, drawing, floods
 
 import ./cell as geometry
 import ./cells as bitboard

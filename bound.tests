@@ -1,0 +1,55 @@
+import ./plain
+import ./samples
+
+fn bound_of(drawing: Str) -> Int {
+  rink = Rink<9, 5>.parse(drawing)
+  survival_bound(rink.ice, rink.skaters[0])
+}
+
+test "only one branch of a fork counts" {
+  expect bound_of("A") == 0
+  expect bound_of("..A...") == 3
+  expect bound_of("##A\n......") == 4
+}
+
+test "the scarcer color limits a room" {
+  expect bound_of("A..\n...\n...") == 8
+  expect bound_of(".A.\n...\n...") == 7
+}
+
+test "the color of a room's exit limits it too" {
+  expect bound_of("A....\n..###") == 6
+  expect bound_of("A.###\n.....") == 5
+}
+
+test "the bound is never below a legal route, on any rink of 4 by 3" {
+  set_time_limit(120s)
+  for pattern in 0..1 << 12 {
+    ice = samples.patterned<4, 3>(pattern)
+    for skater in ice.list() {
+      expect survival_bound(ice, skater) >= plain.longest_route(Set.of(ice.list()), skater)
+    }
+  }
+}
+
+fn compare_with_longest<width, height>(rink: Rink<width, height>) {
+  skater = rink.skaters[0]
+  longest = plain.longest_route(Set.of(rink.ice.list()), skater)
+  expect longest <= survival_bound(rink.ice, skater) <= reachable(rink.ice, skater).count()
+}
+
+test "the bound is never below a legal route, on larger rinks" (seed: u64) {
+  compare_with_longest(samples.scattered<5, 5>(seed, 1))
+  compare_with_longest(samples.scattered<8, 3>(seed, 1))
+}
+
+fn compare_bound<width, height>(rink: Rink<width, height>) {
+  skater = rink.skaters[0]
+  expected = plain.survival_bound(plain.chambers(Set.of(rink.ice.list()), skater), skater)
+  expect survival_bound(rink.ice, skater) == expected
+}
+
+test "the bound is as tight as chambers and parity can make it" (seed: u64) {
+  compare_bound(samples.scattered<9, 7>(seed, 1))
+  compare_bound(samples.scattered<34, 2>(seed, 1))
+}
