@@ -5,40 +5,49 @@
 // once either color runs out.
 part of territory
 
+// Where a route that meets a bound would end. The high half has the moves, and the low half the
+// place, so the larger of two endings is the better.
+type Ending = u64
+
+const one_move: Ending = 1 << 32
+
 // The cells of one color, in the part of a chamber that a walk has finished with. `onward` is the
-// most moves that can be made in later chambers, by leaving this one at any of those cells.
-type ColorTally { count: u32 = 0, onward: u32 = 0 }
+// best that can be done in later chambers, by leaving this one at any of those cells.
+type ColorTally { count: u32 = 0, onward: Ending = 0 }
 
 // The colors are relative to the cell whose summary this is.
-type Tally { same: ColorTally, opposite: ColorTally }
+type Tally { same: ColorTally = ColorTally {}, opposite: ColorTally = ColorTally {} }
 
 // Returns a number of moves that no legal route from the skater's cell can exceed.
 pub simd fn survival_bound<width, height>(ice: Cells<width, height>, skater: Cell) -> Int {
   var grid = Grid.new(ice)
-  one_cell = Tally { same: ColorTally { count: 1 }, opposite: ColorTally {} }
-  total = grid.walk(grid.place_of(skater), one_cell, (visit, tally, edit parent) => {
+  Int(best_ending(edit grid, skater) / one_move)
+}
+
+inline fn best_ending<width, height>(edit grid: Grid<width, height>, skater: Cell) -> Ending {
+  total = grid.walk(grid.place_of(skater), Tally {}, (visit, beyond, edit parent) => {
+    same = beyond.same.merged(ColorTally { count: 1, onward: visit.place })
     if visit.opens_chamber {
-      parent.same.onward = max(parent.same.onward, chamber_bound(tally.same, tally.opposite))
+      parent.same.onward = max(parent.same.onward, through_chamber(same, beyond.opposite))
     } else {
-      parent.same.merge(tally.opposite)
-      parent.opposite.merge(tally.same)
+      parent.same = parent.same.merged(beyond.opposite)
+      parent.opposite = parent.opposite.merged(same)
     }
   })
 
   total.same.onward
 }
 
-inline fn ColorTally.merge(edit self, other: ColorTally) {
-  @count += other.count
-  @onward = max(@onward, other.onward)
+inline fn ColorTally.merged(self, other: ColorTally) -> ColorTally {
+  ColorTally { count: @count + other.count, onward: max(@onward, other.onward) }
 }
 
 // Bounds the moves from a chamber's entrance on. The first move lands on an `odd` cell, as does
 // every other one after it.
-inline fn chamber_bound(odd: ColorTally, even: ColorTally) -> u32 {
+inline fn through_chamber(odd: ColorTally, even: ColorTally) -> Ending {
   require odd.count > 0
 
-  to_odd_cell = 2 * min(odd.count, even.count + 1) - 1
-  to_even_cell = 2 * min(odd.count, even.count)
-  max(to_odd_cell + odd.onward, to_even_cell + even.onward)
+  to_odd_cell: u64 = 2 * min(odd.count, even.count + 1) - 1
+  to_even_cell: u64 = 2 * min(odd.count, even.count)
+  max(to_odd_cell * one_move + odd.onward, to_even_cell * one_move + even.onward)
 }

@@ -47,6 +47,10 @@ internal inline fn neighbors(place: Place, width: Size) -> [Place; 4] {
   [place + 1, place - 1, place + u32(width + 1), place - u32(width + 1)]
 }
 
+internal inline fn Grid.is_open<width, height>(self, place: Place) -> Bool { @marks[place] == open }
+
+internal inline fn Grid.block<width, height>(edit self, place: Place) { @marks[place] = blocked }
+
 // Walks depth first over the open cells that can be reached from `start`, and finds the chambers by
 // Hopcroft and Tarjan's method for biconnected components.
 //
@@ -96,4 +100,20 @@ internal inline fn Grid.walk<width, height, Summary: Plain>(
     parent.low = min(parent.low, low)
     here = parent
   }
+}
+
+// Returns the moves by which the last walk got to a cell.
+internal fn Grid.trail_to<width, height>(self, end: Place) -> List<Place> {
+  require start_depth <= @marks[end] < blocked
+
+  var trail = List.filled(@marks[end] - start_depth, end)
+  for index in reverse 1..trail.size {
+    // A visited neighbor is always an ancestor or a descendant, so only the parent has this depth.
+    parent_depth = u32(index) + start_depth
+    for place in neighbors(trail[index], width) {
+      if @marks[place] == parent_depth { trail[index - 1] = place }
+    }
+  }
+
+  trail
 }

@@ -1,6 +1,6 @@
 // Rinks for the tests to try.
 import random
-import ./territory { Cell, Cells, Rink }
+import ./territory { Cell, Cells, Direction, Rink }
 
 // Up to half of the ice is cracked. The skaters are anywhere, even on intact ice or on each other.
 pub fn scattered<width, height>(seed: u64, skater_count: Size) -> Rink<width, height> {
@@ -22,4 +22,23 @@ pub fn patterned<width, height>(pattern: Size) -> Cells<width, height> {
   }
 
   ice
+}
+
+// The ice that's left after some skaters have wandered over it, mostly in straight lines. The one
+// skater that's listed is on a random cell.
+pub fn after_duel<width, height>(seed: u64) -> Rink<width, height> {
+  var rng = random.new(seed), ice = Cells<width, height>.full()
+  for _ in 0..3 {
+    var cell = Cell { x: rng.below(width), y: rng.below(height) }, heading = Direction.right
+    for _ in 0..width * height / 10 {
+      ice.remove(cell)
+      if not ice.has(cell.step(heading)) or rng.chance(0.25) {
+        heading = rng.choice(Direction.all.filter(way => ice.has(cell.step(way)))) else break
+      }
+
+      cell = cell.step(heading)
+    }
+  }
+
+  Rink { ice, skaters: [Cell { x: rng.below(width), y: rng.below(height) }] }
 }

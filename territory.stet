@@ -2,11 +2,11 @@
 
 pub module
 
-part bound, chambers, drawing, floods
+part bound, chambers, drawing, floods, route
 
 import ./cell as geometry
 import ./cells as bitboard
-import ./grid { Grid, cell_at }
+import ./grid { Grid, Place, cell_at }
 
 pub type Cell = geometry.Cell
 pub type Direction = geometry.Direction

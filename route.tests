@@ -1,0 +1,51 @@
+import ./plain
+import ./samples
+
+fn expect_legal_route<width, height>(rink: Rink<width, height>) {
+  var here = rink.skaters[0], used = Set.of([here])
+  route = survival_route(rink.ice, here)
+  expect route.size <= survival_bound(rink.ice, here)
+  expect route.is_empty() == not plain.neighbors(here).any(cell => rink.ice.has(cell))
+
+  for next in route {
+    expect plain.neighbors(here).has(next) and rink.ice.has(next) and not used.has(next)
+    used.add(next)
+    here = next
+  }
+}
+
+test "a route is legal and never revisits a cell" (seed: u64) {
+  expect_legal_route(samples.scattered<1, 6>(seed, 1))
+  expect_legal_route(samples.scattered<6, 1>(seed, 1))
+  expect_legal_route(samples.scattered<7, 7>(seed, 1))
+  expect_legal_route(samples.scattered<40, 17>(seed, 1))
+  expect_legal_route(samples.after_duel<30, 20>(seed))
+}
+
+test "a route is legal on any rink of 4 by 3" {
+  for pattern in 0..1 << 12 {
+    ice = samples.patterned<4, 3>(pattern)
+    for skater in ice.list() { expect_legal_route(Rink { ice, skaters: [skater] }) }
+  }
+}
+
+test "it picks a room over a larger maze of dead ends" {
+  rink = Rink<10, 3>.parse("""
+    .#.#.##...
+    ......A...
+    .#.#.##...
+    """)
+  route = survival_route(rink.ice, rink.skaters[0])
+  expect route.size == 8 and route.all(cell => cell.x > 6)
+}
+
+test "after a duel, routes come close to the bound" {
+  var moves = 0, bounds = 0
+  for seed in 0..200 {
+    rink = samples.after_duel<30, 20>(u64(seed))
+    moves += survival_route(rink.ice, rink.skaters[0]).size
+    bounds += survival_bound(rink.ice, rink.skaters[0])
+  }
+
+  expect 100 * moves >= 98 * bounds
+}
