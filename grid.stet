@@ -33,6 +33,8 @@ internal inline fn Grid.new<width, height>(ice: Cells<width, height>) -> Grid<wi
   Grid { marks }
 }
 
+internal inline fn Grid.place_count<width, height>(self) -> Size { @marks.size }
+
 internal inline fn Grid.place_of<width, height>(self, cell: Cell) -> Place {
   require 0 <= cell.x < width, 0 <= cell.y < height
 
@@ -50,6 +52,8 @@ internal inline fn neighbors(place: Place, width: Size) -> [Place; 4] {
 internal inline fn Grid.is_open<width, height>(self, place: Place) -> Bool { @marks[place] == open }
 
 internal inline fn Grid.block<width, height>(edit self, place: Place) { @marks[place] = blocked }
+
+internal inline fn Grid.reopen<width, height>(edit self, place: Place) { @marks[place] = open }
 
 // Walks depth first over the open cells that can be reached from `start`, and finds the chambers by
 // Hopcroft and Tarjan's method for biconnected components.

@@ -4,6 +4,10 @@
 // best bound, and then stretches it over the ice that it missed.
 part of territory
 
+// A trail over open ice that leaves the route, and comes back to it at the index `rejoin`. If
+// that's the route's size, it never comes back. `gain` is the number of moves that it adds.
+type Detour { end: Place, rejoin: Int, gain: Int }
+
 // Returns the cells to move to, in order. It never repeats one, or includes the skater's own.
 pub simd fn survival_route<width, height>(ice: Cells<width, height>, skater: Cell) -> List<Cell> {
   var scouted = Grid.new(ice)
@@ -14,9 +18,11 @@ pub simd fn survival_route<width, height>(ice: Cells<width, height>, skater: Cel
   // The route's cells are always blocked in the grid, and it only gains open ones.
   var route = [grid.place_of(skater)] + scouted.trail_to(u32(ending % one_move))
   for place in route { grid.block(place) }
-  route = widened(edit grid, route)
-
-  route[1..].map(place => cell_at(place, width))
+  loop {
+    wide = widened(edit grid, route)
+    route = with_detours(edit grid, wide)
+    if route.size == wide.size { return route[1..].map(place => cell_at(place, width)) }
+  }
 }
 
 // Wherever a move has two open cells along one side, bends the route to go through them.
@@ -41,6 +47,46 @@ fn widened<width, height>(edit grid: Grid<width, height>, route: [Place]) -> Lis
       done.push(next)
       here = next
     }
+  }
+
+  done
+}
+
+// Replaces stretches of the route with longer ones. This reaches ice that's behind an obstacle,
+// which widening can't.
+fn with_detours<width, height>(edit grid: Grid<width, height>, route: [Place]) -> List<Place> {
+  // Cells that are off the route get index 0, like its start, which no detour can rejoin.
+  var index_at = List.filled(grid.place_count(), u32(0))
+  for index, place in route { index_at[place] = u32(index) }
+
+  var done = List<Place>(), index = 0
+  while index < route.size {
+    here = route[index]
+    done.push(here)
+    if not neighbors(here, width).any(place => grid.is_open(place)) {
+      index += 1
+      continue
+    }
+
+    var best = Detour { end: here, rejoin: index + 1, gain: 0 }, visited = List<Place>()
+    grid.walk(here, (), (visit, _, edit _) => {
+      visited.push(visit.place)
+      var rejoin = route.size
+      for place in neighbors(visit.place, width) {
+        if index_at[place] > index { rejoin = min(rejoin, Int(index_at[place])) }
+      }
+
+      gain = visit.moves - (rejoin - index - 1)
+      if gain > best.gain { best = Detour { end: visit.place, rejoin, gain } }
+    })
+
+    trail = grid.trail_to(best.end)
+    for place in visited { grid.reopen(place) }
+    for place in route[index + 1..best.rejoin] { grid.reopen(place) }
+    for place in trail { grid.block(place) }
+    grid.block(here)
+    done.extend(trail)
+    index = best.rejoin
   }
 
   done

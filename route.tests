@@ -12,6 +12,9 @@ fn expect_legal_route<width, height>(rink: Rink<width, height>) {
     used.add(next)
     here = next
   }
+
+  // It doesn't stop while there's a move left.
+  expect plain.neighbors(here).all(cell => used.has(cell) or not rink.ice.has(cell))
 }
 
 test "a route is legal and never revisits a cell" (seed: u64) {
@@ -47,5 +50,32 @@ test "after a duel, routes come close to the bound" {
     bounds += survival_bound(rink.ice, rink.skaters[0])
   }
 
-  expect 100 * moves >= 98 * bounds
+  expect 100 * moves >= 99 * bounds
+}
+
+test "among scattered cracks, routes stay near the bound" {
+  var moves = 0, bounds = 0
+  for seed in 0..200 {
+    rink = samples.scattered<30, 20>(u64(seed), 1)
+    moves += survival_route(rink.ice, rink.skaters[0]).size
+    bounds += survival_bound(rink.ice, rink.skaters[0])
+  }
+
+  expect 100 * moves >= 90 * bounds
+}
+
+test "on small rinks, routes come close to the longest" {
+  var moves = 0, longest = 0
+  for seed in 0..200 {
+    rink = samples.scattered<5, 5>(u64(seed), 1)
+    moves += survival_route(rink.ice, rink.skaters[0]).size
+    longest += plain.longest_route(Set.of(rink.ice.list()), rink.skaters[0])
+  }
+
+  expect 100 * moves >= 97 * longest
+}
+
+test "it goes the long way around an island" {
+  rink = Rink<5, 3>.parse(".....\n.###.\n.....")
+  for skater in rink.ice.list() { expect survival_route(rink.ice, skater).size == 11 }
 }

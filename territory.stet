@@ -6,7 +6,7 @@ part bound, chambers, drawing, floods, route
 
 import ./cell as geometry
 import ./cells as bitboard
-import ./grid { Grid, Place, cell_at }
+import ./grid { Grid, Place, cell_at, neighbors }
 
 pub type Cell = geometry.Cell
 pub type Direction = geometry.Direction
