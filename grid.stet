@@ -2,12 +2,15 @@
 import ./cell { Cell }
 import ./cells { Cells }
 
-// A cell that a walk has visited is marked with its depth, which is between these two. So the least
-// mark around a cell says both whether the walk can go on, and how far back up it the cell touches.
+// A cell that a walk has visited is marked with its depth, which is between these two. So once a
+// cell has no open neighbor, the least mark around it says how far back along the walk it touches.
 const open: u32 = 0
 const blocked = u32.max_value()
 
 const start_depth: u32 = 1
+
+// A walk's stack starts with this much room, and grows if it has to.
+const usual_depth = 1024
 
 // A cell's index in the grid. There's a blocked row above the rink and another below it, and a
 // blocked cell after each row, so no step has to test for an edge.
@@ -67,29 +70,34 @@ internal inline fn Grid.walk<width, height, Summary: Plain>(
   finish: fn(Visit, Summary, edit Summary),
 ) -> Summary {
   var ancestors = List<Frame<Summary>>()
+  ancestors.reserve(min(width * height, usual_depth))
   var here = Frame { place: start, low: start_depth, summary: empty }, depth = start_depth
   @marks[start] = depth
   loop {
-    [right, left, below, above] = neighbors(here.place, width)
-    least = min(min(@marks[right], @marks[left]), min(@marks[below], @marks[above]))
-    if least == open {
-      next = if @marks[right] == open {
-        right
-      } else if @marks[left] == open {
-        left
-      } else if @marks[below] == open {
-        below
-      } else {
-        above
-      }
+    // One slice from the cell above to the cell below takes the place of a guard on each neighbor.
+    stride = width + 1
+    first = Int(here.place) - stride
+    edit around = @marks[first..first + 2 * stride + 1]
+    (right, left, below, above) = (stride + 1, stride - 1, 2 * stride, 0)
+    next = if around[right] == open {
+      right
+    } else if around[left] == open {
+      left
+    } else if around[below] == open {
+      below
+    } else {
+      above
+    }
 
+    if around[next] == open {
       ancestors.push(here)
       depth += 1
-      @marks[next] = depth
-      here = Frame { place: next, low: depth, summary: empty }
+      around[next] = depth
+      here = Frame { place: u32(first + next), low: depth, summary: empty }
       continue
     }
 
+    least = min(min(around[right], around[left]), min(around[below], around[above]))
     var parent = ancestors.pop() else return here.summary
     low = min(here.low, least)
     depth -= 1
