@@ -1,0 +1,19 @@
+import system { FakeStdout }
+
+fn outcome_of(drawing: Str) -> Text {
+  var rink = Rink<width, height>.parse(drawing)
+  with Console = FakeStdout.new() { play(edit rink) }
+}
+
+test outcome_of {
+  "A..#B." => "A wins"
+  "A.#B.." => "B wins"
+  "A.#B."  => "A draw"
+  "A.B"    => "A draw"
+}
+
+test "a bot takes the doorway before its rival can" {
+  rink = Rink<width, height>.parse("..A..B\n###.##\n......\n......")
+  var bot = Bot { depth: 2 }
+  expect bot.choose(rink.ice, rink.skaters[0], rink.skaters[1]) == Cell { x: 3, y: 0 }
+}
