@@ -20,6 +20,8 @@ type Tally { same: ColorTally = ColorTally {}, opposite: ColorTally = ColorTally
 
 // Returns a number of moves that no legal route from the skater's cell can exceed.
 pub simd fn survival_bound<width, height>(ice: Cells<width, height>, skater: Cell) -> Int {
+  require 0 <= skater.x < width, 0 <= skater.y < height
+
   var grid = Grid.new(ice)
   Int(best_ending(edit grid, skater) / one_move)
 }

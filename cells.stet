@@ -38,6 +38,8 @@ pub fn Cells.full<width, height>() -> Cells<width, height> {
 
 // The cells have to be on the rink.
 pub inline fn Cells.of<width, height>(members: [Cell]) -> Cells<width, height> {
+  require width > 0, height > 0
+
   var set = Cells<width, height>.empty()
   for cell in members { set.add(cell) }
   set

@@ -9,6 +9,8 @@ pub data Chamber { entrance: Cell, cells: List<Cell> }
 // Returns the chambers, each after the one that leads to it. Every cell that the skater can reach
 // is in exactly one.
 pub simd fn chambers<width, height>(ice: Cells<width, height>, skater: Cell) -> List<Chamber> {
+  require 0 <= skater.x < width, 0 <= skater.y < height
+
   var grid = Grid.new(ice), found = List<Chamber>(), unassigned = List<Cell>()
 
   // A cell's summary counts the cells beyond it that are still unassigned.
@@ -31,6 +33,8 @@ pub simd fn chokepoints<width, height>(
   ice: Cells<width, height>,
   skater: Cell,
 ) -> Cells<width, height> {
+  require 0 <= skater.x < width, 0 <= skater.y < height
+
   var grid = Grid.new(ice), found = Cells<width, height>.empty()
   grid.walk(grid.place_of(skater), (), (visit, _, edit _) => {
     if visit.opens_chamber { found.add(cell_at(visit.parent, width)) }

@@ -12,6 +12,12 @@ pub simd fn Race.scores<width, height>(self) -> List<Int> {
 // Floods outward from all the skaters together. A cell goes to the one that's nearest to it, or is
 // tied if several are. Cells that skaters stand on count as cracked, even if `ice` has them.
 pub simd fn race<width, height>(ice: Cells<width, height>, skaters: [Cell]) -> Race<width, height> {
+  // No cell is awarded twice, or both awarded and tied.
+  tested claim every index, cells in result.territories {
+    cells.intersection(result.tied).is_empty()
+      and result.territories[..index].all(earlier => cells.intersection(earlier).is_empty())
+  }
+
   intact = ice.difference(Cells<width, height>.of(skaters))
   var floods = skaters.map(skater => Cells<width, height>.of([skater]))
   var unreached = intact
@@ -48,6 +54,8 @@ inline fn award<width, height>(
 // Returns the skater's score minus the rival's, in a race between just those two. It's quicker than
 // `race`, so use it at the leaves of a search.
 pub simd fn lead<width, height>(ice: Cells<width, height>, skater: Cell, rival: Cell) -> Int {
+  require 0 <= skater.x < width, 0 <= skater.y < height
+  require 0 <= rival.x < width, 0 <= rival.y < height
   claim never allocates
 
   var ours = Cells<width, height>.of([skater]), theirs = Cells<width, height>.of([rival])
@@ -70,6 +78,7 @@ pub simd fn reachable<width, height>(
   ice: Cells<width, height>,
   skater: Cell,
 ) -> Cells<width, height> {
+  require 0 <= skater.x < width, 0 <= skater.y < height
   claim never allocates
 
   var front = Cells<width, height>.of([skater])
@@ -89,6 +98,7 @@ pub simd fn is_walled_in<width, height>(
   skater: Cell,
   rivals: [Cell],
 ) -> Bool {
+  require 0 <= skater.x < width, 0 <= skater.y < height
   claim never allocates
 
   others = Cells<width, height>.of(rivals)

@@ -116,6 +116,7 @@ internal inline fn Grid.walk<width, height, Summary: Plain>(
 
 // Returns the moves by which the last walk got to a cell.
 internal fn Grid.trail_to<width, height>(self, end: Place) -> List<Place> {
+  require width > 0, height > 0
   require start_depth <= @marks[end] < blocked
 
   var trail = List.filled(@marks[end] - start_depth, end)

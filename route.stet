@@ -10,6 +10,12 @@ type Detour { end: Place, rejoin: Int, gain: Int }
 
 // Returns the cells to move to, in order. It never repeats one, or includes the skater's own.
 pub simd fn survival_route<width, height>(ice: Cells<width, height>, skater: Cell) -> List<Cell> {
+  require 0 <= skater.x < width, 0 <= skater.y < height
+  tested claim Set.of(result).size == result.size and not result.has(skater)
+  tested claim every index, cell in result {
+    ice.has(cell) and (result.get(index - 1) else skater).direction_to(cell) is not none
+  }
+
   var scouted = Grid.new(ice)
   var grid = copy scouted
   ending = best_ending(edit scouted, skater)
@@ -27,6 +33,8 @@ pub simd fn survival_route<width, height>(ice: Cells<width, height>, skater: Cel
 
 // Wherever a move has two open cells along one side, bends the route to go through them.
 fn widened<width, height>(edit grid: Grid<width, height>, route: [Place]) -> List<Place> {
+  require width > 0, height > 0
+
   var here = route[0], ahead = route[1..].reversed()
   var done: List<Place> = [here]
   while ahead.last() is some(next) {

@@ -1,4 +1,7 @@
 // Fast analysis for bots in a skating duel, where used ice cracks and can't be crossed again.
+//
+// Each analysis takes the intact ice as a `Cells<width, height>`, and skaters as the cells that
+// they stand on. A skater has to be on the rink, and its own cell always counts as cracked.
 
 pub module
 

@@ -87,6 +87,8 @@ fn show(title: Str, rink: Rink<width, height>) {
 
 // Plays until a skater is stuck or the two collide, and returns the outcome.
 fn play(edit rink: Rink<width, height>) -> Text {
+  require rink.skaters.size == 2
+
   var bot_a = Bot { depth: 4 }, bot_b = Bot { depth: 0 }, were_apart = false
   loop {
     (a, b) = (rink.skaters[0], rink.skaters[1])

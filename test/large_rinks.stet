@@ -1,0 +1,51 @@
+// Runs the built package on rinks with more than 2^16 cells, whose answers are known.
+import territory { Cell, Cells }
+
+const side = 257
+
+type Ice = Cells<side, side>
+
+data WrongAnswer { what: Text, found: Int, expected: Int }
+
+const top_left = Cell { x: 0, y: 0 }
+const bottom_right = Cell { x: side - 1, y: side - 1 }
+
+fn compare(what: Str, found: Int, expected: Int) {
+  if found != expected { fail WrongAnswer { what, found, expected } }
+}
+
+fn try_open_rink() {
+  ice = Ice.full()
+  race = territory.race(ice, [top_left, bottom_right])
+  compare("tied cells", race.tied.count(), side)
+  for score in race.scores() { compare("score", score, (side * side - side) / 2 - 1) }
+  compare("lead", territory.lead(ice, top_left, Cell { x: 1, y: 0 }), side - side * (side - 1))
+  compare("chambers", territory.chambers(ice, top_left).size, 1)
+  compare("bound", territory.survival_bound(ice, top_left), side * side - 1)
+  compare("route", territory.survival_route(ice, top_left).size, side * side - 1)
+}
+
+// One corridor winds from corner to corner. It's the slowest shape for a flood.
+fn try_corridor() {
+  var ice = Ice.full()
+  for y in 1..side by 2 {
+    for x in 0..side { ice.remove(Cell { x, y }) }
+    ice.add(Cell { x: if y % 4 == 1 { side - 1 } else { 0 }, y })
+  }
+
+  moves = ice.count() - 1
+  compare("corridor's ties", territory.race(ice, [top_left, bottom_right]).tied.count(), 1)
+  compare("corridor's cells", territory.reachable(ice, top_left).count(), moves)
+  compare("corridor's chokepoints", territory.chokepoints(ice, top_left).count(), moves - 1)
+  compare("corridor's bound", territory.survival_bound(ice, top_left), moves)
+  compare("corridor's route", territory.survival_route(ice, top_left).size, moves)
+
+  compare("walled in", Int(territory.is_walled_in(ice, top_left, [bottom_right])), 0)
+  ice.remove(Cell { x: side / 2, y: side / 2 })
+  compare("walled in by a crack", Int(territory.is_walled_in(ice, top_left, [bottom_right])), 1)
+}
+
+fn main() {
+  try_open_rink()
+  try_corridor()
+}
