@@ -37,6 +37,7 @@ fn time_rink<width, height>() {
       rinks,
       rink => territory.is_walled_in(rink.ice, rink.skaters[0], rink.skaters[1..]),
     )
+    bench.time("reachable", rinks, rink => territory.reachable(rink.ice, rink.skaters[0]))
     bench.time("chokepoints", rinks, rink => territory.chokepoints(rink.ice, rink.skaters[0]))
     bench.time("chambers", rinks, rink => territory.chambers(rink.ice, rink.skaters[0]))
     bench.time("survival_bound", rinks, rink => territory.survival_bound(rink.ice, rink.skaters[0]))
