@@ -12,3 +12,10 @@
 4. The survival bound is never below the length of a legal route.
 5. A suggested route never revisits a cell, and I can really skate it: each move is one step, onto intact ice.
 6. A cell is called a chokepoint exactly when losing it would cut me off from other ice.
+
+## Other rules
+- The cell under any skater that's passed to a call counts as cracked, even if the ice still has it. It's in no territory, score, chamber or route.
+- A call that takes just one skater knows nothing of the others, so their cells have to be removed from the ice.
+- Two skaters on one cell tie for all the ice that they'd get to first.
+- A route's length and the bound both count moves, so a stuck skater has an empty route and a bound of 0.
+- In a drawing, a period is intact ice, # is cracked ice, and skaters are capitals from A on, with no gap or repeat. What it leaves out is cracked, and one that's larger than the rink is refused.

@@ -1,2 +1,59 @@
 # territory
-Fast analysis for bots in a skating duel, where used ice cracks and can't be crossed again.
+Fast analysis for bots in a skating duel, where used ice cracks and can't be crossed again. It tells your bot who gets to each cell first, where the chokepoints are, how long a walled-in skater could last, and which way that skater should go. Skaters move at the same time, one cell up, down, left or right.
+
+Add it to your program with `stet add PATH/TO/THIS/FOLDER course/territory`.
+
+```stet
+import course/territory { Rink }
+
+fn main() {
+  rink = Rink<7, 3>.parse("""
+    A..#...
+    ......B
+    ...#...
+    """)
+  (ice, me, rival) = (rink.ice, rink.skaters[0], rink.skaters[1])
+
+  Console.print("{territory.race(ice, [me, rival]).scores()}")  // [8, 9]
+  Console.print("{territory.chokepoints(ice, me).count()}")  // 5
+  Console.print("{territory.survival_bound(ice, me)}")  // 14
+
+  route = territory.survival_route(ice, me)
+  if route.first() is some(next) and me.direction_to(next) is some(way) {
+    Console.print("{route.size} moves, starting {way}")  // 14 moves, starting down
+  }
+}
+```
+
+demo/main.stet is a whole bot with an alpha-beta search, for you to copy. To watch it play, run `stet build demo/main.stet -o tmp/demo && tmp/demo`.
+
+## The calls
+| Call | What it returns | Time |
+|-|-|-:|
+| `race(ice, skaters)` | Each skater's `territories` and `scores()`, and the `tied` cells, for any number of skaters | 0.5 µs |
+| `lead(ice, me, rival)` | Your score minus one rival's. Use it at the leaves of a search | 0.4 µs |
+| `reachable(ice, me)` | The ice that you could get to if nobody else moved | 0.3 µs |
+| `is_walled_in(ice, me, rivals)` | Whether you have your ice to yourself | 0.3 µs |
+| `chokepoints(ice, me)` | The cells whose loss would cut you off from other ice | 4 µs |
+| `chambers(ice, me)` | Your ice split at those cells, each part with its `entrance` and `cells` | 7 µs |
+| `survival_bound(ice, me)` | A number of moves that no route can exceed | 5 µs |
+| `survival_route(ice, me)` | A long route, as the cells to move to | 17 µs |
+
+The times are from bench/main.stet, in the middle of a duel on a rink of 30 by 20, on one core of a recent Xeon. At 64 by 64, `lead` takes 6 µs and the bound 27 µs. A flood's time is the rink's area times the distance to the furthest cell, so one long corridor is its worst case: a race there takes 60 µs at 64 by 64, and 19 s at 1000 by 1000.
+
+- **The ice** is a `Cells<width, height>`, a bitboard that's cheap to copy. Start from `full()`, `empty()`, `of(cells)` or `Rink.parse`, and `remove` each cell that a skater moves to. It also has `has`, `add`, `count`, `is_empty`, `union`, `intersection`, `difference`, `neighbors_in`, `each` and `list`.
+- **The size** is fixed when you build your bot. If it varies between games, choose the largest, and leave the rest cracked.
+- **Skaters have to be on the rink,** or the call panics. `ice.has(cell)` is false off the rink, so it's the only test that a move needs.
+- **A territory can be passed as the ice.** `survival_bound(race.territories[0], me)` is a slower but sharper score than a count of cells, since it leaves out dead ends that you'd have to choose between.
+- **The route isn't always the longest.** In the tests, routes average 99% of the bound on ice that a duel has left, and 90% among randomly scattered cracks. A single route can be further off. Planning again partway may give a shorter one, so keep whichever is longer.
+
+## What's proved and what's tested
+It's proved that `direction_to` finds a move exactly when two cells are side by side, and that the move leads there. The compiler also checks that `lead`, `reachable` and `is_walled_in` never allocate. Indexes and sums that it can't prove safe are checked at run time.
+
+The analysis itself is only tested, against the plain versions in plain.tests:
+- **Every reachable cell goes to its one nearest skater or is tied, whatever order the skaters are listed in.** That's compared with a search from each skater, on random rinks with up to five of them.
+- **Chokepoints and chambers** are compared with cracking each cell in turn.
+- **The bound is never below the length of a legal route.** That's compared with trying every route, on all rinks of 4 by 3 and on random ones of up to 25 cells. On larger ones, it's compared with a plain version of the same bound.
+- **A route never revisits a cell,** takes one step at a time over intact ice, and doesn't stop while it has a move left. That's tried on all rinks of 4 by 3, and on random ones of up to 40 by 17.
+
+test/large_rinks.stet runs each analysis at 257 by 257, where the answers are known.
