@@ -30,7 +30,7 @@ demo/main.stet is a whole bot with an alpha-beta search, for you to copy. To wat
 ## The calls
 | Call | What it returns | Time |
 |-|-|-:|
-| `race(ice, skaters)` | Each skater's `territories` and `scores()`, and the `tied` cells, for any number of skaters | 0.5 µs |
+| `race(ice, skaters)` | Each skater's `territories` and `scores()`, and the `tied` cells, for any number of skaters | 0.6 µs |
 | `lead(ice, me, rival)` | Your score minus one rival's. Use it at the leaves of a search | 0.4 µs |
 | `reachable(ice, me)` | The ice that you could get to if nobody else moved | 0.3 µs |
 | `is_walled_in(ice, me, rivals)` | Whether you have your ice to yourself | 0.3 µs |
@@ -39,7 +39,7 @@ demo/main.stet is a whole bot with an alpha-beta search, for you to copy. To wat
 | `survival_bound(ice, me)` | A number of moves that no route can exceed | 5 µs |
 | `survival_route(ice, me)` | A long route, as the cells to move to | 17 µs |
 
-The times are from bench/main.stet, in the middle of a duel on a rink of 30 by 20, on one core of a recent Xeon. At 64 by 64, `lead` takes 6 µs and the bound 27 µs. A flood's time is the rink's area times the distance to the furthest cell, so one long corridor is its worst case: a race there takes 60 µs at 64 by 64, and 19 s at 1000 by 1000.
+The times are from bench/main.stet, in the middle of a duel on a rink of 30 by 20, on one core of a recent Xeon. At 64 by 64, `lead` takes 6 µs and the bound 27 µs. A flood's time is the rink's area times the distance to the furthest cell, so one long corridor is its worst case: a race from its two ends takes 60 µs at 64 by 64, and 19 s at 1000 by 1000.
 
 - **The ice** is a `Cells<width, height>`, a bitboard that's cheap to copy. Start from `full()`, `empty()`, `of(cells)` or `Rink.parse`, and `remove` each cell that a skater moves to. It also has `has`, `add`, `count`, `is_empty`, `union`, `intersection`, `difference`, `neighbors_in`, `each` and `list`.
 - **The size** is fixed when you build your bot. If it varies between games, choose the largest, and leave the rest cracked.
