@@ -1,5 +1,6 @@
 import ./plain
 import ./samples
+import ./walked
 
 fn bound_of(drawing: Str) -> Int {
   rink = Rink<9, 5>.parse(drawing)
@@ -52,4 +53,16 @@ fn compare_bound<width, height>(rink: Rink<width, height>) {
 test "the bound is as tight as chambers and parity can make it" (seed: u64) {
   compare_bound(samples.scattered<9, 7>(seed, 1))
   compare_bound(samples.scattered<34, 2>(seed, 1))
+}
+
+fn compare_with_walk<width, height>(rink: Rink<width, height>) {
+  skater = rink.skaters[0]
+  expect survival_bound(rink.ice, skater) == walked.survival_bound(Set.of(rink.ice.list()), skater)
+}
+
+test "on rinks of a real size, the bound is the one that a plain walk finds" (seed: u64) {
+  compare_with_walk(samples.scattered<15, 15>(seed, 1))
+  compare_with_walk(samples.scattered<66, 9>(seed, 1))
+  compare_with_walk(samples.scattered<12, 50>(seed, 1))
+  compare_with_walk(samples.after_duel<30, 20>(seed))
 }

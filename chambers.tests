@@ -1,5 +1,6 @@
 import ./plain
 import ./samples
+import ./walked
 
 fn marked_chokepoints<width, height>(drawing: Str) -> Text {
   rink = Rink<width, height>.parse(drawing)
@@ -41,4 +42,14 @@ test "chokepoints and chambers are the ones found by cracking each cell in turn"
   compare_chambers(samples.scattered<7, 6>(seed, 1))
   compare_chambers(samples.scattered<1, 5>(seed, 1))
   compare_chambers(samples.scattered<34, 2>(seed, 1))
+}
+
+fn compare_order<width, height>(rink: Rink<width, height>) {
+  skater = rink.skaters[0]
+  expect chambers(rink.ice, skater) == walked.chambers(Set.of(rink.ice.list()), skater)
+}
+
+test "chambers and their cells come in the order of a plain walk" (seed: u64) {
+  compare_order(samples.scattered<66, 9>(seed, 1))
+  compare_order(samples.after_duel<30, 20>(seed))
 }

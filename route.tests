@@ -1,5 +1,6 @@
 import ./plain
 import ./samples
+import ./walked
 
 fn expect_legal_route<width, height>(rink: Rink<width, height>) {
   var here = rink.skaters[0], used = Set.of([here])
@@ -78,4 +79,16 @@ test "on small rinks, routes come close to the longest" {
 test "it goes the long way around an island" {
   rink = Rink<5, 3>.parse(".....\n.###.\n.....")
   for skater in rink.ice.list() { expect survival_route(rink.ice, skater).size == 11 }
+}
+
+fn compare_route<width, height>(rink: Rink<width, height>) {
+  skater = rink.skaters[0]
+  expect survival_route(rink.ice, skater) == walked.survival_route(Set.of(rink.ice.list()), skater)
+}
+
+test "the route is the one that the plain version plans" (seed: u64) {
+  compare_route(samples.scattered<1, 6>(seed, 1))
+  compare_route(samples.scattered<7, 7>(seed, 1))
+  compare_route(samples.scattered<30, 20>(seed, 1))
+  compare_route(samples.after_duel<30, 20>(seed))
 }
