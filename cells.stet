@@ -1,29 +1,27 @@
 // A bitboard: a set of cells on a rink whose size is known when the program is built.
 //
-// The rink is cut into strips of 32 columns, so that a row of a strip is one u32. A strip's rows
-// are dealt out in turn to blocks of 8 lanes, each of which fits a vector register. With 3 blocks,
-// the first has rows 0, 3, 6 and so on, and the second has rows 1, 4 and 7. So the rows above and
-// below a block's are in the same lanes of the blocks beside it, and a flood seldom moves data
-// across lanes.
+// The rink is cut into tiles of 2 by 2 cells, and each corner of a tile has a plane of bits to
+// itself. So a fill can work on whole tiles, and a race on just one color of the checkerboard.
 import ./cell { Cell }
+import ./plane { Plane, count_bits }
 
-const lanes = 8
-const strip_width = 32
+// The order of a set's planes.
+type Corner = Int where 0 <= it < 4
 
-type Block = [u32; lanes]
+internal const top_left = 0
+internal const top_right = 1
+internal const bottom_left = 2
+internal const bottom_right = 3
+
+const mask_if_zero = [u32.max_value(), 0, 0, 0]
 
 // A plain value, so a search can copy it to try a move. Bits that are off the rink are always 0.
-pub type Cells<width, height> {
-  strips: [[Block; (height + lanes - 1) / lanes]; (width + strip_width - 1) / strip_width],
-}
+pub type Cells<width, height> { internal corners: [Plane<width, height>; 4] }
 
 pub Cells is Equal
 
 pub inline fn Cells.empty<width, height>() -> Cells<width, height> {
-  Cells {
-    strips: [[[u32(0); lanes]; (height + lanes - 1) / lanes]; (width + strip_width - 1)
-      / strip_width],
-  }
+  Cells { corners: [Plane<width, height>.empty(); 4] }
 }
 
 // Returns every cell of the rink.
@@ -45,70 +43,72 @@ pub inline fn Cells.of<width, height>(members: [Cell]) -> Cells<width, height> {
   set
 }
 
+// Unlike `of`, this builds the set in registers.
+internal inline fn Cells.only(cell: Cell) -> Cells<width, height> {
+  require 0 <= cell.x < width, 0 <= cell.y < height
+
+  tile = Plane<width, height>.one_tile(cell.x / 2, cell.y / 2)
+  Cells.by_corner(corner => {
+    mask = mask_if_zero[corner ^ corner_of(cell)]
+    tile.zip(tile, (row, _) => row & mask)
+  })
+}
+
+internal inline fn Cells.by_corner(
+  plane: fn(Corner) -> Plane<width, height>,
+) -> Cells<width, height> {
+  Cells { corners: [plane(top_left), plane(top_right), plane(bottom_left), plane(bottom_right)] }
+}
+
 // A cell that's off the rink isn't in any set, so `ice.has(cell)` is all that a move has to test.
 pub inline fn Cells.has<width, height>(self, cell: Cell) -> Bool {
   if not (0 <= cell.x < width and 0 <= cell.y < height) { return false }
-  (strip, block, lane) = locate(cell, height)
-  @strips[strip][block][lane] & column_bit(cell) != 0
+  @corners[corner_of(cell)].word(cell.x / 64, cell.y / 2) & column_bit(cell) != 0
 }
 
 pub inline fn Cells.add<width, height>(edit self, cell: Cell) {
   require 0 <= cell.x < width, 0 <= cell.y < height
 
-  (strip, block, lane) = locate(cell, height)
-  @strips[strip][block][lane] |= column_bit(cell)
+  @corners[corner_of(cell)].word(cell.x / 64, cell.y / 2) |= column_bit(cell)
 }
 
 pub inline fn Cells.remove<width, height>(edit self, cell: Cell) {
-  if not @has(cell) { return }
-  (strip, block, lane) = locate(cell, height)
-  @strips[strip][block][lane] &= ~column_bit(cell)
+  if not (0 <= cell.x < width and 0 <= cell.y < height) { return }
+  @corners[corner_of(cell)].word(cell.x / 64, cell.y / 2) &= ~column_bit(cell)
 }
 
-pub inline fn Cells.count<width, height>(self) -> Int {
-  var total = 0
-  for strip in 0..@strips.size {
-    for block in 0..block_count(height) {
-      for lane in 0..lanes { total += @strips[strip][block][lane].count_ones() }
-    }
-  }
+pub inline fn Cells.count<width, height>(self) -> Int { count_bits(@corners) }
 
-  total
+pub inline fn Cells.is_empty<width, height>(self) -> Bool { @tiles().is_empty() }
+
+// Returns the tiles that have any of these cells.
+internal inline fn Cells.tiles(self) -> Plane<width, height> {
+  @corners[top_left].or(@corners[top_right]).or(@corners[bottom_left]).or(@corners[bottom_right])
 }
 
-pub inline fn Cells.is_empty<width, height>(self) -> Bool {
-  // Merging whole blocks first leaves just one vector to be reduced.
-  var merged = [u32(0); lanes]
-  for strip in 0..@strips.size {
-    for block in 0..block_count(height) {
-      for lane in 0..lanes { merged[lane] |= @strips[strip][block][lane] }
-    }
-  }
-
-  var bits: u32 = 0
-  for lane in 0..lanes { bits |= merged[lane] }
-  bits == 0
+internal inline fn Cells.in_tiles(self, tiles: Plane<width, height>) -> Cells<width, height> {
+  Cells.by_corner(corner => @corners[corner].and(tiles))
 }
 
 pub inline fn Cells.union<width, height>(
   self,
   other: Cells<width, height>,
 ) -> Cells<width, height> {
-  @combine(other, (ours, theirs) => ours | theirs)
+  Cells.by_corner(corner => @corners[corner].or(other.corners[corner]))
 }
 
 pub inline fn Cells.intersection<width, height>(
   self,
   other: Cells<width, height>,
 ) -> Cells<width, height> {
-  @combine(other, (ours, theirs) => ours & theirs)
+  Cells.by_corner(corner => @corners[corner].and(other.corners[corner]))
 }
 
 pub inline fn Cells.difference<width, height>(
   self,
   other: Cells<width, height>,
 ) -> Cells<width, height> {
-  @combine(other, (ours, theirs) => ours & ~theirs)
+  Cells.by_corner(corner => @corners[corner].and_not(other.corners[corner]))
 }
 
 // Returns the cells of `open` that are one move from any of these. This is one step of a flood.
@@ -116,44 +116,60 @@ pub inline fn Cells.neighbors_in<width, height>(
   self,
   open: Cells<width, height>,
 ) -> Cells<width, height> {
-  last_block = block_count(height) - 1
-  var out = Cells<width, height>.empty()
-  for strip in 0..@strips.size {
-    for block in 0..block_count(height) {
-      for lane in 0..lanes {
-        row = @strips[strip][block][lane]
-        var near = (row <<% 1) | (row >> 1)
-        if strip > 0 { near |= @strips[strip - 1][block][lane] >> (strip_width - 1) }
-        if strip + 1 < @strips.size {
-          near |= @strips[strip + 1][block][lane] <<% (strip_width - 1)
-        }
+  @from_left().union(@from_right()).union(@from_above()).union(@from_below()).intersection(open)
+}
 
-        if block > 0 {
-          near |= @strips[strip][block - 1][lane]
-        } else if lane > 0 {
-          near |= @strips[strip][last_block][lane - 1]
-        }
-
-        if block < last_block {
-          near |= @strips[strip][block + 1][lane]
-        } else if lane + 1 < lanes {
-          near |= @strips[strip][0][lane + 1]
-        }
-
-        out.strips[strip][block][lane] = near & open.strips[strip][block][lane]
-      }
-    }
+// Returns the cells that have one of these on their left. Like the next three, it may include cells
+// that are off the rink.
+internal inline fn Cells.from_left(self) -> Cells<width, height> {
+  Cells {
+    corners: [
+      @corners[top_right].from_left(),
+      @corners[top_left],
+      @corners[bottom_right].from_left(),
+      @corners[bottom_left],
+    ],
   }
+}
 
-  out
+internal inline fn Cells.from_right(self) -> Cells<width, height> {
+  Cells {
+    corners: [
+      @corners[top_right],
+      @corners[top_left].from_right(),
+      @corners[bottom_right],
+      @corners[bottom_left].from_right(),
+    ],
+  }
+}
+
+internal inline fn Cells.from_above(self) -> Cells<width, height> {
+  Cells {
+    corners: [
+      @corners[bottom_left].from_above(),
+      @corners[bottom_right].from_above(),
+      @corners[top_left],
+      @corners[top_right],
+    ],
+  }
+}
+
+internal inline fn Cells.from_below(self) -> Cells<width, height> {
+  Cells {
+    corners: [
+      @corners[bottom_left],
+      @corners[bottom_right],
+      @corners[top_left].from_below(),
+      @corners[top_right].from_below(),
+    ],
+  }
 }
 
 // Visits the cells in reading order.
 pub fn Cells.each<width, height>(self, visit: fn(Cell)) {
   for y in 0..height {
-    for left in 0..width by strip_width {
-      (strip, block, lane) = locate(Cell { x: left, y }, height)
-      var bits = @strips[strip][block][lane]
+    for left in 0..width by 64 {
+      var bits = @row_bits(left, y)
       while bits != 0 {
         visit(Cell { x: left + bits.trailing_zeros(), y })
         bits &= bits - 1
@@ -162,16 +178,36 @@ pub fn Cells.each<width, height>(self, visit: fn(Cell)) {
   }
 }
 
+// Returns a bit for each of 64 cells in a row.
+inline fn Cells.row_bits(self, left: Size, y: Size) -> u64 {
+  require left < width, left % 64 == 0, y < height
+
+  even = @corners[y % 2 * 2].word(left / 64, y / 2)
+  odd = @corners[y % 2 * 2 + 1].word(left / 64, y / 2)
+  spaced_out(even) | (spaced_out(odd) << 1)
+}
+
+// Moves each bit to twice its position.
+inline fn spaced_out(word: u32) -> u64 {
+  var bits = u64(word)
+  bits = (bits | (bits << 16)) & 0x0000_ffff_0000_ffff
+  bits = (bits | (bits << 8)) & 0x00ff_00ff_00ff_00ff
+  bits = (bits | (bits << 4)) & 0x0f0f_0f0f_0f0f_0f0f
+  bits = (bits | (bits << 2)) & 0x3333_3333_3333_3333
+  (bits | (bits << 1)) & 0x5555_5555_5555_5555
+}
+
 // Writes a row out as a number for each cell: 0 if it's in the set, and `absent` if it isn't.
 internal inline fn Cells.unpack_row<width, height>(self, y: Size, absent: u32, edit out: [u32]) {
   require y < height, out.size == width
 
-  (_, block, lane) = locate(Cell { x: 0, y }, height)
-  for strip in 0..@strips.size {
-    bits = @strips[strip][block][lane]
-    left = strip * strip_width
-    for column in 0..min(strip_width, width - left) {
-      out[left + column] = if (bits >> column) & 1 == 1 { 0 } else { absent }
+  for left in 0..width by 64 {
+    row = @row_bits(left, y)
+    for half in 0..2 {
+      (start, bits) = (left + 32 * half, u32.wrap(row >> (32 * half)))
+      for column in 0..min(32, width - start) {
+        out[start + column] = if (bits >> column) & 1 == 1 { 0 } else { absent }
+      }
     }
   }
 }
@@ -183,35 +219,14 @@ pub fn Cells.list<width, height>(self) -> List<Cell> {
   members
 }
 
-inline fn Cells.combine<width, height>(
-  self,
-  other: Cells<width, height>,
-  merge: fn(u32, u32) -> u32,
-) -> Cells<width, height> {
-  var out = Cells<width, height>.empty()
-  for strip in 0..@strips.size {
-    for block in 0..block_count(height) {
-      for lane in 0..lanes {
-        out.strips[strip][block][lane] =
-          merge(@strips[strip][block][lane], other.strips[strip][block][lane])
-      }
-    }
-  }
+internal inline fn corner_of(cell: Cell) -> Corner {
+  require 0 <= cell.x, 0 <= cell.y
 
-  out
-}
-
-inline fn block_count(height: Size) -> Size { (height + lanes - 1) / lanes }
-
-// Returns the strip, block and lane that hold a cell.
-inline fn locate(cell: Cell, height: Size) -> (Size, Size, Size) {
-  require 0 <= cell.x, 0 <= cell.y < height
-
-  (cell.x / strip_width, cell.y % block_count(height), cell.y / block_count(height))
+  cell.y % 2 * 2 + cell.x % 2
 }
 
 inline fn column_bit(cell: Cell) -> u32 {
   require 0 <= cell.x
 
-  u32(1) << (cell.x % strip_width)
+  u32(1) << (cell.x / 2 % 32)
 }

@@ -31,6 +31,8 @@ test "it behaves like the built-in Set, on both sides of a strip's and a block's
   compare_with_set<32, 8>(seed)
   compare_with_set<33, 9>(seed)
   compare_with_set<65, 17>(seed)
+  compare_with_set<64, 32>(seed)
+  compare_with_set<3, 65>(seed)
 }
 
 test "a full rink has no cell beyond its edges" {

@@ -81,15 +81,8 @@ pub simd fn reachable<width, height>(
   require 0 <= skater.x < width, 0 <= skater.y < height
   claim never allocates
 
-  var front = Cells<width, height>.of([skater])
-  intact = ice.difference(front)
-  var unreached = intact
-  while not front.is_empty() {
-    front = front.neighbors_in(unreached)
-    unreached = unreached.difference(front)
-  }
-
-  intact.difference(unreached)
+  start = Cells<width, height>.only(skater)
+  fill.filled(ice.union(start), start).difference(start)
 }
 
 // Whether no rival can get to any ice that the skater can, so that all that's left is to survive.
@@ -101,6 +94,10 @@ pub simd fn is_walled_in<width, height>(
   require 0 <= skater.x < width, 0 <= skater.y < height
   claim never allocates
 
-  others = Cells<width, height>.of(rivals)
-  others.neighbors_in(reachable(ice.difference(others), skater)).is_empty()
+  start = Cells<width, height>.only(skater)
+  var others = Cells<width, height>.empty()
+  for rival in rivals { others = others.union(Cells<width, height>.only(rival)) }
+  intact = ice.difference(others).difference(start)
+  var reached = copy start
+  not fill.fill_to(others.neighbors_in(intact), intact.union(start), edit reached)
 }

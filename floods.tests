@@ -89,4 +89,17 @@ fn compare_duel<width, height>(rink: Rink<width, height>) {
 test "lead, reachable and is_walled_in agree with the slower ways" (seed: u64) {
   compare_duel(samples.scattered<5, 4>(seed, 2))
   compare_duel(samples.scattered<34, 17>(seed, 2))
+  compare_duel(samples.scattered<130, 5>(seed, 2))
+  compare_duel(samples.scattered<6, 70>(seed, 2))
+}
+
+test "a skater is walled in only if it shares no ice with any of its rivals" (
+  seed: u64,
+  count: SkaterCount,
+) {
+  rink = samples.scattered<9, 7>(seed, count + 1)
+  (skater, rivals) = (rink.skaters[0], rink.skaters[1..])
+  ours = plain.distances(Set.of(rink.ice.list()).difference(Set.of(rivals)), skater)
+  shares_ice = rivals.any(rival => plain.neighbors(rival).any(cell => ours.has(cell)))
+  expect is_walled_in(rink.ice, skater, rivals) == not shares_ice
 }

@@ -9,6 +9,7 @@ part bound, chambers, drawing, floods, route
 
 import ./cell as geometry
 import ./cells as bitboard
+import ./fill
 import ./grid { Grid, Place, cell_at, neighbors }
 
 pub type Cell = geometry.Cell

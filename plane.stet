@@ -1,0 +1,222 @@
+// A bit for each tile of a rink, where a tile is 2 by 2 cells.
+//
+// The tiles are cut into strips of 32 columns, so that a row of a strip is one u32. A strip's rows
+// are dealt out in turn to blocks of 16 lanes, each of which is a vector. With 2 blocks, the first
+// has rows 0, 2, 4 and so on, and the second has rows 1, 3 and 5. So the rows above and below a
+// block's are mostly in the same lanes of the blocks beside it.
+import hint
+import masks
+import ./cell { Direction }
+
+const lanes = 16
+const strip_width = 32
+
+type Block = [u32; lanes]
+
+// The sizes are the rink's, in cells.
+internal type Plane<width, height> { strips: [[Block; (height + 31) / 32]; (width + 63) / 64] }
+
+Plane is Equal
+
+inline fn strip_count(width: Size) -> Size { (width + 63) / 64 }
+inline fn block_count(height: Size) -> Size { (height + 31) / 32 }
+
+internal inline fn Plane.empty() -> Plane<width, height> {
+  Plane { strips: [[[u32(0); lanes]; (height + 31) / 32]; (width + 63) / 64] }
+}
+
+internal inline fn Plane.has_several_strips() -> Bool { strip_count(width) > 1 }
+
+// Unlike editing a `word`, this leaves the plane in registers.
+internal inline fn Plane.one_tile(column: Size, row: Size) -> Plane<width, height> {
+  require 2 * column < width, 2 * row < height
+
+  var out = Plane<width, height>.empty()
+  for strip in 0..strip_count(width) {
+    bit = u32(strip == column / strip_width) << (column % strip_width)
+    for block in 0..block_count(height) {
+      for lane in 0..lanes {
+        is_row = u32(lane * block_count(height) + block) == u32(row)
+        out.strips[strip][block][lane] = if is_row { bit } else { 0 }
+      }
+    }
+  }
+
+  out
+}
+
+// Returns the 32 tiles of a row that are in one strip.
+internal inline fn Plane.word(self, strip: Size, row: Size) -> edit u32 {
+  require 64 * strip < width, 2 * row < height
+
+  @strips[strip][row % block_count(height)][row / block_count(height)]
+}
+
+internal inline fn Plane.or(self, other: Plane<width, height>) -> Plane<width, height> {
+  @combine(:either, other)
+}
+
+internal inline fn Plane.and(self, other: Plane<width, height>) -> Plane<width, height> {
+  @combine(:both, other)
+}
+
+internal inline fn Plane.and_not(self, other: Plane<width, height>) -> Plane<width, height> {
+  @combine(:only_first, other)
+}
+
+internal inline fn Plane.xor(self, other: Plane<width, height>) -> Plane<width, height> {
+  @combine(:just_one, other)
+}
+
+// Carries each bit rightward along a run of `links`, as far as the end of its strip. The result may
+// leave out the bits that it started from.
+internal inline fn Plane.carried_along(self, links: Plane<width, height>) -> Plane<width, height> {
+  @combine(:carried, links)
+}
+
+// Gives each tile the bit of the one that's `distance` tiles to its left.
+internal inline fn Plane.from_left(self, distance: Distance = 1) -> Plane<width, height> {
+  @shift(:right, distance)
+}
+
+internal inline fn Plane.from_right(self, distance: Distance = 1) -> Plane<width, height> {
+  @shift(:left, distance)
+}
+
+internal inline fn Plane.from_above(self, distance: Distance = 1) -> Plane<width, height> {
+  @shift(:down, distance)
+}
+
+internal inline fn Plane.from_below(self, distance: Distance = 1) -> Plane<width, height> {
+  @shift(:up, distance)
+}
+
+// A small plane stays in registers, so its operations are inlined. Inlining a large one's would
+// take minutes to compile.
+inline fn fits_registers(width: Size, height: Size) -> Bool {
+  strip_count(width) * block_count(height) <= 8
+}
+
+inline fn Plane.combine(
+  self,
+  operation: Operation,
+  other: Plane<width, height>,
+) -> Plane<width, height> {
+  if fits_registers(width, height) {
+    @combine_here(operation, other)
+  } else {
+    @combine_apart(operation, other)
+  }
+}
+
+simd fn Plane.combine_apart(
+  self,
+  operation: Operation,
+  other: Plane<width, height>,
+) -> Plane<width, height> {
+  hint.no_inline()
+  @combine_here(operation, other)
+}
+
+type Operation = either | both | only_first | just_one | carried
+type Distance = Int where 0 < it < strip_width
+
+inline fn Plane.combine_here(
+  self,
+  operation: Operation,
+  other: Plane<width, height>,
+) -> Plane<width, height> {
+  match operation {
+    :either => @zip(other, (ours, theirs) => ours | theirs)
+    :both => @zip(other, (ours, theirs) => ours & theirs)
+    :only_first => @zip(other, (ours, theirs) => ours & ~theirs)
+    :just_one => @zip(other, (ours, theirs) => ours ^ theirs)
+    :carried => @zip(other, (bits, links) => ((bits & links) +% links) ^ links)
+  }
+}
+
+internal inline fn Plane.zip(
+  self,
+  other: Plane<width, height>,
+  merge: fn(u32, u32) -> u32,
+) -> Plane<width, height> {
+  Plane.of(
+    (strip, block, lane) => merge(@strips[strip][block][lane], other.strips[strip][block][lane])
+  )
+}
+
+inline fn Plane.shift(self, way: Direction, distance: Distance) -> Plane<width, height> {
+  if fits_registers(width, height) {
+    @shift_here(way, distance)
+  } else {
+    @shift_apart(way, distance)
+  }
+}
+
+simd fn Plane.shift_apart(self, way: Direction, distance: Distance) -> Plane<width, height> {
+  hint.no_inline()
+  @shift_here(way, distance)
+}
+
+inline fn Plane.shift_here(self, way: Direction, distance: Distance) -> Plane<width, height> {
+  blocks = block_count(height)
+  match way {
+    :right => Plane.of((strip, block, lane) => {
+      entering = if strip > 0 { @strips[strip - 1][block][lane] } else { 0 }
+      (@strips[strip][block][lane] <<% distance) | (entering >> (strip_width - distance))
+    })
+    :left => Plane.of((strip, block, lane) => {
+      entering = if strip + 1 < strip_count(width) { @strips[strip + 1][block][lane] } else { 0 }
+      (@strips[strip][block][lane] >> distance) | (entering <<% (strip_width - distance))
+    })
+    :down => Plane.of((strip, block, lane) => {
+      lanes_back = (blocks - 1 - block + distance) / blocks
+      source = block + lanes_back * blocks - distance
+      if lane >= lanes_back { @strips[strip][source][lane - lanes_back] } else { 0 }
+    })
+    :up => Plane.of((strip, block, lane) => {
+      (source, lanes_on) = ((block + distance) % blocks, (block + distance) / blocks)
+      if lane + lanes_on < lanes { @strips[strip][source][lane + lanes_on] } else { 0 }
+    })
+  }
+}
+
+inline fn Plane.of(word: fn(Size, Size, Size) -> u32) -> Plane<width, height> {
+  var out = Plane<width, height>.empty()
+  for strip in 0..strip_count(width) {
+    for block in 0..block_count(height) {
+      for lane in 0..lanes { out.strips[strip][block][lane] = word(strip, block, lane) }
+    }
+  }
+
+  out
+}
+
+internal inline fn Plane.is_empty(self) -> Bool {
+  // Merging whole blocks first leaves just one vector to be tested.
+  var merged = [u32(0); lanes]
+  for strip in 0..strip_count(width) {
+    for block in 0..block_count(height) {
+      for lane in 0..lanes { merged[lane] |= @strips[strip][block][lane] }
+    }
+  }
+
+  masks.bitmask_x16(lane => merged[lane] != 0) == 0
+}
+
+internal inline fn count_bits<width, height, count>(planes: [Plane<width, height>; count]) -> Int {
+  var sums = [u32(0); lanes]
+  for plane in 0..count {
+    for strip in 0..strip_count(width) {
+      for block in 0..block_count(height) {
+        for lane in 0..lanes {
+          sums[lane] += u32(planes[plane].strips[strip][block][lane].count_ones())
+        }
+      }
+    }
+  }
+
+  var total = 0
+  for lane in 0..lanes { total += sums[lane] }
+  total
+}
