@@ -18,36 +18,26 @@ pub simd fn race<width, height>(ice: Cells<width, height>, skaters: [Cell]) -> R
       and result.territories[..index].all(earlier => cells.intersection(earlier).is_empty())
   }
 
-  intact = ice.difference(Cells<width, height>.of(skaters))
-  var floods = skaters.map(skater => Cells<width, height>.of([skater]))
-  var unreached = intact
-  loop {
-    // A cell isn't closed until every flood has had its step, so their order can't matter.
-    var arrivals = Cells<width, height>.empty()
-    for edit flood in floods {
-      front = flood.neighbors_in(unreached)
-      flood = flood.union(front)
-      arrivals = arrivals.union(front)
+  if skaters is [skater, rival] {
+    (ours, theirs) = racing.race_two(ice, skater, rival)
+    return Race {
+      territories: [ours.difference(theirs), theirs.difference(ours)],
+      tied: ours.intersection(theirs),
     }
-
-    if arrivals.is_empty() { return award(floods, intact) }
-    unreached = unreached.difference(arrivals)
   }
+
+  award(racing.race_many(ice, skaters))
 }
 
 // Floods only overlap where they arrived in the same step, so those cells are the tied ones.
-inline fn award<width, height>(
-  take floods: List<Cells<width, height>>,
-  intact: Cells<width, height>,
-) -> Race<width, height> {
+inline fn award<width, height>(take floods: List<Cells<width, height>>) -> Race<width, height> {
   var reached = Cells<width, height>.empty(), tied = Cells<width, height>.empty()
   for flood in floods {
     tied = tied.union(flood.intersection(reached))
-    reached = reached.union(flood.intersection(intact))
+    reached = reached.union(flood)
   }
 
-  won = reached.difference(tied)
-  for edit flood in floods { flood = flood.intersection(won) }
+  for edit flood in floods { flood = flood.difference(tied) }
   Race { territories: floods, tied }
 }
 
@@ -58,19 +48,9 @@ pub simd fn lead<width, height>(ice: Cells<width, height>, skater: Cell, rival: 
   require 0 <= rival.x < width, 0 <= rival.y < height
   claim never allocates
 
-  var ours = Cells<width, height>.of([skater]), theirs = Cells<width, height>.of([rival])
-  var unreached = ice.difference(ours.union(theirs))
-  loop {
-    our_front = ours.neighbors_in(unreached)
-    their_front = theirs.neighbors_in(unreached)
-    arrivals = our_front.union(their_front)
-
-    // Each flood has the tied cells and one starting cell, so those cancel out.
-    if arrivals.is_empty() { return ours.count() - theirs.count() }
-    ours = ours.union(our_front)
-    theirs = theirs.union(their_front)
-    unreached = unreached.difference(arrivals)
-  }
+  // Each flood has the tied cells, so those cancel out.
+  (ours, theirs) = racing.race_two(ice, skater, rival)
+  ours.count() - theirs.count()
 }
 
 // Returns the ice that a skater could get to if nobody else moved, without its own cell.

@@ -60,6 +60,7 @@ test "every reachable cell goes to its one nearest skater, or is tied" (
   compare_race(samples.scattered<32, 8>(seed, count))
   compare_race(samples.scattered<6, 24>(seed, count))
   compare_race(samples.scattered<66, 9>(seed, count))
+  compare_race(samples.scattered<6, 70>(seed, count))
 }
 
 test "the order of the skaters changes nothing" (seed: u64, count: SkaterCount) {

@@ -11,6 +11,7 @@ import ./cell as geometry
 import ./cells as bitboard
 import ./fill
 import ./grid { Grid, Place, cell_at, neighbors }
+import ./racing
 
 pub type Cell = geometry.Cell
 pub type Direction = geometry.Direction
