@@ -22,6 +22,16 @@ type Tally { same: ColorTally = ColorTally {}, opposite: ColorTally = ColorTally
 pub simd fn survival_bound<width, height>(ice: Cells<width, height>, skater: Cell) -> Int {
   require 0 <= skater.x < width, 0 <= skater.y < height
 
+  if fits_registers(width, height) {
+    if survey.survival_bound(ice, skater) is some(bound) { return bound }
+  }
+
+  bound_by_walk(ice, skater)
+}
+
+simd fn bound_by_walk<width, height>(ice: Cells<width, height>, skater: Cell) -> Int {
+  require 0 <= skater.x < width, 0 <= skater.y < height
+
   var grid = Grid.new(ice)
   Int(best_ending(edit grid, skater) / one_move)
 }

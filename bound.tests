@@ -65,4 +65,18 @@ test "on rinks of a real size, the bound is the one that a plain walk finds" (se
   compare_with_walk(samples.scattered<66, 9>(seed, 1))
   compare_with_walk(samples.scattered<12, 50>(seed, 1))
   compare_with_walk(samples.after_duel<30, 20>(seed))
+  compare_with_walk(samples.after_cracked_duel<50, 50>(seed))
+}
+
+fn expect_fallback(is_intact: fn(Int, Int) -> Bool) {
+  ice = Cells<50, 50>.of(Cells<50, 50>.full().list().filter(cell => is_intact(cell.x, cell.y)))
+  skater = Cell { x: 0, y: 0 }
+  expect survey.survival_bound(ice, skater) is none
+  compare_with_walk(Rink { ice, skaters: [skater] })
+}
+
+test "ice with too many rooms, doors or junctions for a survey still gets its bound" {
+  expect_fallback((x, y) => (x % 5 < 3 and y % 5 < 3) or x % 5 == 1 or y % 5 == 1)
+  expect_fallback((x, y) => x < 2 or y % 7 < 2 or (x % 2 == 1 and y % 7 != 4))
+  expect_fallback((x, y) => x % 4 == 0 or y % 2 == 0)
 }

@@ -48,10 +48,7 @@ internal inline fn Cells.only(cell: Cell) -> Cells<width, height> {
   require 0 <= cell.x < width, 0 <= cell.y < height
 
   tile = Plane<width, height>.one_tile(cell.x / 2, cell.y / 2)
-  Cells.by_corner(corner => {
-    mask = mask_if_zero[corner ^ corner_of(cell)]
-    tile.zip(tile, (row, _) => row & mask)
-  })
+  Cells.by_corner(corner => tile.masked(mask_if_zero[corner ^ corner_of(cell)]))
 }
 
 internal inline fn Cells.by_corner(
@@ -64,6 +61,13 @@ internal inline fn Cells.by_corner(
 pub inline fn Cells.has<width, height>(self, cell: Cell) -> Bool {
   if not (0 <= cell.x < width and 0 <= cell.y < height) { return false }
   @corners[corner_of(cell)].word(cell.x / 64, cell.y / 2) & column_bit(cell) != 0
+}
+
+// Returns 1 if the set has the cell, and 0 if it doesn't.
+internal inline fn Cells.bit(self, cell: Cell) -> u32 {
+  require 0 <= cell.x < width, 0 <= cell.y < height
+
+  (@corners[corner_of(cell)].word(cell.x >> 6, cell.y >> 1) >> ((cell.x >> 1) & 31)) & 1
 }
 
 pub inline fn Cells.add<width, height>(edit self, cell: Cell) {
@@ -109,6 +113,10 @@ pub inline fn Cells.difference<width, height>(
   other: Cells<width, height>,
 ) -> Cells<width, height> {
   Cells.by_corner(corner => @corners[corner].and_not(other.corners[corner]))
+}
+
+internal inline fn Cells.exclusive_or(self, other: Cells<width, height>) -> Cells<width, height> {
+  Cells.by_corner(corner => @corners[corner].xor(other.corners[corner]))
 }
 
 // Returns the cells of `open` that are one move from any of these. This is one step of a flood.
@@ -178,6 +186,16 @@ pub fn Cells.each<width, height>(self, visit: fn(Cell)) {
   }
 }
 
+// This is quicker than `each` for a set with few cells.
+internal inline fn Cells.each_unordered(self, visit: fn(Cell)) {
+  for corner in 0..4 {
+    @corners[corner].each((column, row) => visit(Cell {
+      x: 2 * column + corner % 2,
+      y: 2 * row + corner / 2,
+    }))
+  }
+}
+
 // Returns a bit for each of 64 cells in a row.
 inline fn Cells.row_bits(self, left: Size, y: Size) -> u64 {
   require left < width, left % 64 == 0, y < height
@@ -222,7 +240,7 @@ pub fn Cells.list<width, height>(self) -> List<Cell> {
 internal inline fn corner_of(cell: Cell) -> Corner {
   require 0 <= cell.x, 0 <= cell.y
 
-  cell.y % 2 * 2 + cell.x % 2
+  (cell.y & 1) * 2 + (cell.x & 1)
 }
 
 inline fn column_bit(cell: Cell) -> u32 {

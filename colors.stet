@@ -2,7 +2,7 @@
 // has to read the cells of one color and write those of the other, which halves its work.
 import ./cell { Cell }
 import ./cells { Cells, bottom_left, bottom_right, top_left, top_right }
-import ./plane { Plane }
+import ./plane { Plane, count_bits }
 
 // The rink's top left cell is dark.
 internal type Color = dark | light
@@ -49,6 +49,8 @@ internal inline fn Half.union(self, other: Half<width, height>) -> Half<width, h
 internal inline fn Half.difference(self, other: Half<width, height>) -> Half<width, height> {
   Half { top: @top.and_not(other.top), bottom: @bottom.and_not(other.bottom) }
 }
+
+internal inline fn Half.count(self) -> Int { count_bits([@top, @bottom]) }
 
 internal inline fn Half.overlaps(self, other: Half<width, height>) -> Bool {
   not @top.and(other.top).or(@bottom.and(other.bottom)).is_empty()

@@ -6,12 +6,12 @@
 // block's are mostly in the same lanes of the blocks beside it.
 import hint
 import masks
-import ./cell { Direction }
 
 const lanes = 16
 const strip_width = 32
 
 type Block = [u32; lanes]
+type Distance = Int where 0 < it < strip_width
 
 // The sizes are the rink's, in cells.
 internal type Plane<width, height> { strips: [[Block; (height + 31) / 32]; (width + 63) / 64] }
@@ -53,89 +53,64 @@ internal inline fn Plane.word(self, strip: Size, row: Size) -> edit u32 {
 }
 
 internal inline fn Plane.or(self, other: Plane<width, height>) -> Plane<width, height> {
-  @combine(:either, other)
+  @zip(other, (ours, theirs) => ours | theirs)
 }
 
 internal inline fn Plane.and(self, other: Plane<width, height>) -> Plane<width, height> {
-  @combine(:both, other)
+  @zip(other, (ours, theirs) => ours & theirs)
 }
 
 internal inline fn Plane.and_not(self, other: Plane<width, height>) -> Plane<width, height> {
-  @combine(:only_first, other)
+  @zip(other, (ours, theirs) => ours & ~theirs)
 }
 
 internal inline fn Plane.xor(self, other: Plane<width, height>) -> Plane<width, height> {
-  @combine(:just_one, other)
+  @zip(other, (ours, theirs) => ours ^ theirs)
 }
 
-// Carries each bit rightward along a run of `links`, as far as the end of its strip. The result may
-// leave out the bits that it started from.
+// Carries each bit rightward along a run of `links`, as far as the end of its strip, where the
+// carry is dropped. The result may leave out the bits that it started from.
 internal inline fn Plane.carried_along(self, links: Plane<width, height>) -> Plane<width, height> {
-  @combine(:carried, links)
+  @zip(links, (bits, runs) => ((bits & runs) +% runs) ^ runs)
+}
+
+internal inline fn Plane.masked(self, mask: u32) -> Plane<width, height> {
+  Plane.of((strip, block, lane) => @strips[strip][block][lane] & mask)
 }
 
 // Gives each tile the bit of the one that's `distance` tiles to its left.
 internal inline fn Plane.from_left(self, distance: Distance = 1) -> Plane<width, height> {
-  @shift(:right, distance)
+  Plane.of((strip, block, lane) => {
+    entering = if strip > 0 { @strips[strip - 1][block][lane] } else { 0 }
+    (@strips[strip][block][lane] <<% distance) | (entering >> (strip_width - distance))
+  })
 }
 
 internal inline fn Plane.from_right(self, distance: Distance = 1) -> Plane<width, height> {
-  @shift(:left, distance)
+  Plane.of((strip, block, lane) => {
+    entering = if strip + 1 < strip_count(width) { @strips[strip + 1][block][lane] } else { 0 }
+    (@strips[strip][block][lane] >> distance) | (entering <<% (strip_width - distance))
+  })
 }
 
 internal inline fn Plane.from_above(self, distance: Distance = 1) -> Plane<width, height> {
-  @shift(:down, distance)
+  Plane.of((strip, block, lane) => {
+    blocks = block_count(height)
+    lanes_back = (blocks - 1 - block + distance) / blocks
+    source = block + lanes_back * blocks - distance
+    if lane >= lanes_back { @strips[strip][source][lane - lanes_back] } else { 0 }
+  })
 }
 
 internal inline fn Plane.from_below(self, distance: Distance = 1) -> Plane<width, height> {
-  @shift(:up, distance)
+  Plane.of((strip, block, lane) => {
+    blocks = block_count(height)
+    (source, lanes_on) = ((block + distance) % blocks, (block + distance) / blocks)
+    if lane + lanes_on < lanes { @strips[strip][source][lane + lanes_on] } else { 0 }
+  })
 }
 
-// A small plane stays in registers, so its operations are inlined. Inlining a large one's would
-// take minutes to compile.
-inline fn fits_registers(width: Size, height: Size) -> Bool {
-  strip_count(width) * block_count(height) <= 8
-}
-
-inline fn Plane.combine(
-  self,
-  operation: Operation,
-  other: Plane<width, height>,
-) -> Plane<width, height> {
-  if fits_registers(width, height) {
-    @combine_here(operation, other)
-  } else {
-    @combine_apart(operation, other)
-  }
-}
-
-simd fn Plane.combine_apart(
-  self,
-  operation: Operation,
-  other: Plane<width, height>,
-) -> Plane<width, height> {
-  hint.no_inline()
-  @combine_here(operation, other)
-}
-
-type Operation = either | both | only_first | just_one | carried
-type Distance = Int where 0 < it < strip_width
-
-inline fn Plane.combine_here(
-  self,
-  operation: Operation,
-  other: Plane<width, height>,
-) -> Plane<width, height> {
-  match operation {
-    :either => @zip(other, (ours, theirs) => ours | theirs)
-    :both => @zip(other, (ours, theirs) => ours & theirs)
-    :only_first => @zip(other, (ours, theirs) => ours & ~theirs)
-    :just_one => @zip(other, (ours, theirs) => ours ^ theirs)
-    :carried => @zip(other, (bits, links) => ((bits & links) +% links) ^ links)
-  }
-}
-
-internal inline fn Plane.zip(
+inline fn Plane.zip(
   self,
   other: Plane<width, height>,
   merge: fn(u32, u32) -> u32,
@@ -145,47 +120,29 @@ internal inline fn Plane.zip(
   )
 }
 
-inline fn Plane.shift(self, way: Direction, distance: Distance) -> Plane<width, height> {
-  if fits_registers(width, height) {
-    @shift_here(way, distance)
-  } else {
-    @shift_apart(way, distance)
-  }
+// A small plane stays in registers, so its operations are inlined. Inlining a large one's would
+// take minutes to compile.
+internal inline fn fits_registers(width: Size, height: Size) -> Bool {
+  strip_count(width) * block_count(height) <= 8
 }
 
-simd fn Plane.shift_apart(self, way: Direction, distance: Distance) -> Plane<width, height> {
-  hint.no_inline()
-  @shift_here(way, distance)
-}
-
-inline fn Plane.shift_here(self, way: Direction, distance: Distance) -> Plane<width, height> {
-  blocks = block_count(height)
-  match way {
-    :right => Plane.of((strip, block, lane) => {
-      entering = if strip > 0 { @strips[strip - 1][block][lane] } else { 0 }
-      (@strips[strip][block][lane] <<% distance) | (entering >> (strip_width - distance))
-    })
-    :left => Plane.of((strip, block, lane) => {
-      entering = if strip + 1 < strip_count(width) { @strips[strip + 1][block][lane] } else { 0 }
-      (@strips[strip][block][lane] >> distance) | (entering <<% (strip_width - distance))
-    })
-    :down => Plane.of((strip, block, lane) => {
-      lanes_back = (blocks - 1 - block + distance) / blocks
-      source = block + lanes_back * blocks - distance
-      if lane >= lanes_back { @strips[strip][source][lane - lanes_back] } else { 0 }
-    })
-    :up => Plane.of((strip, block, lane) => {
-      (source, lanes_on) = ((block + distance) % blocks, (block + distance) / blocks)
-      if lane + lanes_on < lanes { @strips[strip][source][lane + lanes_on] } else { 0 }
-    })
-  }
-}
-
+// Builds a plane from a word for each strip, block and lane.
 inline fn Plane.of(word: fn(Size, Size, Size) -> u32) -> Plane<width, height> {
+  if fits_registers(width, height) { Plane.built_inline(word) } else { Plane.built_by_call(word) }
+}
+
+simd fn Plane.built_by_call(word: fn(Size, Size, Size) -> u32) -> Plane<width, height> {
+  hint.no_inline()
+  Plane.built_inline(word)
+}
+
+inline fn Plane.built_inline(word: fn(Size, Size, Size) -> u32) -> Plane<width, height> {
   var out = Plane<width, height>.empty()
   for strip in 0..strip_count(width) {
     for block in 0..block_count(height) {
-      for lane in 0..lanes { out.strips[strip][block][lane] = word(strip, block, lane) }
+      var rows = [u32(0); lanes]
+      for lane in 0..lanes { rows[lane] = word(strip, block, lane) }
+      out.strips[strip][block] = rows
     }
   }
 
@@ -219,4 +176,22 @@ internal inline fn count_bits<width, height, count>(planes: [Plane<width, height
   var total = 0
   for lane in 0..lanes { total += sums[lane] }
   total
+}
+
+// Visits the column and row of each tile, in no particular order.
+internal inline fn Plane.each(self, visit: fn(Size, Size)) {
+  for strip in 0..strip_count(width) {
+    for block in 0..block_count(height) {
+      var busy_lanes = u32(masks.bitmask_x16(lane => @strips[strip][block][lane] != 0))
+      while busy_lanes != 0 {
+        lane = busy_lanes.trailing_zeros()
+        busy_lanes &= busy_lanes - 1
+        var bits = @strips[strip][block][lane]
+        while bits != 0 {
+          visit(strip * strip_width + bits.trailing_zeros(), lane * block_count(height) + block)
+          bits &= bits - 1
+        }
+      }
+    }
+  }
 }

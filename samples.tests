@@ -14,6 +14,16 @@ pub fn scattered<width, height>(seed: u64, skater_count: Size) -> Rink<width, he
   Rink { ice, skaters }
 }
 
+// The same as `after_duel`, on a rink that had up to a fifth of its ice cracked at the start.
+pub fn after_cracked_duel<width, height>(seed: u64) -> Rink<width, height> {
+  var rng = random.new(~seed), rink = after_duel<width, height>(seed)
+  for _ in 0..rng.below(width * height / 5) {
+    rink.ice.remove(Cell { x: rng.below(width), y: rng.below(height) })
+  }
+
+  rink
+}
+
 // Each bit of the pattern says whether a cell is intact, in reading order.
 pub fn patterned<width, height>(pattern: Size) -> Cells<width, height> {
   var ice = Cells<width, height>.empty()

@@ -11,7 +11,9 @@ import ./cell as geometry
 import ./cells as bitboard
 import ./fill
 import ./grid { Grid, Place, cell_at, neighbors }
+import ./plane { fits_registers }
 import ./racing
+import ./survey
 
 pub type Cell = geometry.Cell
 pub type Direction = geometry.Direction

@@ -1,0 +1,104 @@
+// Sums the ice up as a few rooms and the narrow passages between them, a whole bitboard at a time.
+//
+// No single cell can divide a square of 2 by 2, or any number of them that are joined side to side.
+// Those make a room. So a room lies within one chamber, and a search can take it in one step.
+import ./cell { Cell }
+import ./cells { Cells }
+import ./fill { Links, without_strays }
+import ./plane { Plane }
+
+// - `squares` has the top left cell of each square that's in a room.
+// - `exits` has, for each Direction, the cells from which that move isn't within a room.
+// - A nook is a cell with just one neighbor. No exit leads to one, since there are many of them and
+//   each only adds a last move.
+internal data FloorPlan<width, height> {
+  squares: Cells<width, height>,
+  links: Links<width, height>,
+  in_rooms: Cells<width, height>,
+  exits: [Cells<width, height>; 4],
+  beside_nooks: Cells<width, height>,
+}
+
+// The plan includes the skater's cell.
+internal inline fn FloorPlan.new(
+  ice: Cells<width, height>,
+  skater: Cell,
+) -> FloorPlan<width, height> {
+  require 0 <= skater.x < width, 0 <= skater.y < height
+
+  start = Cells<width, height>.only(skater)
+  open = ice.union(start)
+  without_nooks = with_two_neighbors(open).union(start)
+  beside_nooks = open.difference(without_nooks).neighbors_in(open)
+
+  squares = squares_in(patched(open))
+  (tops_and_bottoms, sides) =
+    (squares.union(squares.from_above()), squares.union(squares.from_left()))
+  in_rooms = sides.union(sides.from_above()).intersection(open).difference(shared_corners(squares))
+
+  right =
+    pairs_across(without_nooks).difference(pairs_across(in_rooms).intersection(tops_and_bottoms))
+  down = pairs_down(without_nooks).difference(pairs_down(in_rooms).intersection(sides))
+  FloorPlan {
+    squares,
+    links: Links.new(squares),
+    in_rooms,
+    exits: [down.from_above(), right, down, right.from_left()],
+    beside_nooks,
+  }
+}
+
+// Returns the room that a cell of `in_rooms` belongs to.
+internal inline fn FloorPlan.room_of(self, cell: Cell) -> Cells<width, height> {
+  require 0 <= cell.x < width, 0 <= cell.y < height
+
+  has_square_below = @squares.has(cell) or @squares.has(Cell { x: cell.x - 1, y: cell.y })
+  y = if has_square_below { cell.y } else { cell.y - 1 }
+  x = if @squares.has(Cell { x: cell.x, y }) { cell.x } else { cell.x - 1 }
+
+  var tiles = Plane<width, height>.one_tile(x / 2, y / 2)
+  _ = @links.fill(edit tiles, Plane<width, height>.empty())
+  squares = @squares.in_tiles(tiles)
+  sides = squares.union(squares.from_left())
+  sides.union(sides.from_above()).intersection(@in_rooms)
+}
+
+// Mends each crack that has ice on all eight sides. There's a way around it whichever cell is lost,
+// so this changes no chamber, and scattered cracks then break up far fewer rooms.
+inline fn patched<width, height>(open: Cells<width, height>) -> Cells<width, height> {
+  flanked = open.from_left().intersection(open.from_right())
+  threes = flanked.intersection(open)
+  open.union(flanked.intersection(threes.from_above()).intersection(threes.from_below()))
+}
+
+// Any squares can be left out without changing the answer. This leaves out those that would make
+// rooms too small to be worth a fill, and the strays that would slow one.
+inline fn squares_in<width, height>(open: Cells<width, height>) -> Cells<width, height> {
+  squares = pairs_down(pairs_across(open))
+  without_strays(squares.neighbors_in(squares))
+}
+
+// Returns the cells where two squares touch only by their corners. They're in neither's room.
+inline fn shared_corners<width, height>(squares: Cells<width, height>) -> Cells<width, height> {
+  changes = squares.exclusive_or(squares.from_left())
+  changes
+    .intersection(changes.from_above())
+    .intersection(squares.exclusive_or(squares.from_above()))
+}
+
+inline fn with_two_neighbors<width, height>(cells: Cells<width, height>) -> Cells<width, height> {
+  (left, right, above, below) =
+    (cells.from_left(), cells.from_right(), cells.from_above(), cells.from_below())
+  straight = left.intersection(right).union(above.intersection(below))
+  bent = left.union(right).intersection(above.union(below))
+  straight.union(bent).intersection(cells)
+}
+
+// These return the first cell of each pair.
+inline fn pairs_across<width, height>(cells: Cells<width, height>) -> Cells<width, height> {
+  cells.intersection(cells.from_right())
+}
+
+inline fn pairs_down<width, height>(cells: Cells<width, height>) -> Cells<width, height> {
+  cells.intersection(cells.from_below())
+}
