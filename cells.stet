@@ -47,7 +47,7 @@ pub inline fn Cells.of<width, height>(members: [Cell]) -> Cells<width, height> {
 internal inline fn Cells.only(cell: Cell) -> Cells<width, height> {
   require 0 <= cell.x < width, 0 <= cell.y < height
 
-  tile = Plane<width, height>.one_tile(cell.x / 2, cell.y / 2)
+  tile = Plane<width, height>.one_tile(cell.x >> 1, cell.y >> 1)
   Cells.by_corner(corner => tile.masked(mask_if_zero[corner ^ corner_of(cell)]))
 }
 
@@ -61,13 +61,6 @@ internal inline fn Cells.by_corner(
 pub inline fn Cells.has<width, height>(self, cell: Cell) -> Bool {
   if not (0 <= cell.x < width and 0 <= cell.y < height) { return false }
   @corners[corner_of(cell)].word(cell.x / 64, cell.y / 2) & column_bit(cell) != 0
-}
-
-// Returns 1 if the set has the cell, and 0 if it doesn't.
-internal inline fn Cells.bit(self, cell: Cell) -> u32 {
-  require 0 <= cell.x < width, 0 <= cell.y < height
-
-  (@corners[corner_of(cell)].word(cell.x >> 6, cell.y >> 1) >> ((cell.x >> 1) & 31)) & 1
 }
 
 pub inline fn Cells.add<width, height>(edit self, cell: Cell) {
@@ -183,16 +176,6 @@ pub fn Cells.each<width, height>(self, visit: fn(Cell)) {
         bits &= bits - 1
       }
     }
-  }
-}
-
-// This is quicker than `each` for a set with few cells.
-internal inline fn Cells.each_unordered(self, visit: fn(Cell)) {
-  for corner in 0..4 {
-    @corners[corner].each((column, row) => visit(Cell {
-      x: 2 * column + corner % 2,
-      y: 2 * row + corner / 2,
-    }))
   }
 }
 

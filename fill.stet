@@ -36,18 +36,15 @@ internal inline fn Links.new(open: Cells<width, height>) -> Links<width, height>
   one_right = top_right.and(top_left.from_right()).or(bottom_right.and(bottom_left.from_right()))
   one_down = bottom_left.and(top_left.from_below()).or(bottom_right.and(top_right.from_below()))
 
-  var right = [one_right; sideways_slides]
-  for slide in 0..sideways_slides - 1 {
-    right[slide + 1] = right[slide].and(right[slide].from_right(1 << slide))
+  two_right = one_right.and(one_right.from_right())
+  four_right = two_right.and(two_right.from_right(2))
+  two_down = one_down.and(one_down.from_below())
+  four_down = two_down.and(two_down.from_below(2))
+  Links {
+    right: [one_right, two_right, four_right, four_right.and(four_right.from_right(4))],
+    up: [one_down.from_above(), two_down.from_above(2), four_down.from_above(4)],
+    down: [one_down, two_down, four_down],
   }
-
-  var down = [one_down; vertical_slides], up = [one_down.from_above(); vertical_slides]
-  for slide in 0..vertical_slides - 1 {
-    down[slide + 1] = down[slide].and(down[slide].from_below(1 << slide))
-    up[slide + 1] = down[slide + 1].from_above(2 << slide)
-  }
-
-  Links { right, up, down }
 }
 
 // Slides sideways from these tiles, and then up and down.

@@ -7,19 +7,21 @@
 import hint
 import masks
 
-const lanes = 16
-const strip_width = 32
+internal const lanes = 16
+internal const strip_width = 32
 
 type Block = [u32; lanes]
 type Distance = Int where 0 < it < strip_width
 
 // The sizes are the rink's, in cells.
-internal type Plane<width, height> { strips: [[Block; (height + 31) / 32]; (width + 63) / 64] }
+internal type Plane<width, height> {
+  internal strips: [[Block; (height + 31) / 32]; (width + 63) / 64],
+}
 
 Plane is Equal
 
-inline fn strip_count(width: Size) -> Size { (width + 63) / 64 }
-inline fn block_count(height: Size) -> Size { (height + 31) / 32 }
+internal inline fn strip_count(width: Size) -> Size { (width + 63) / 64 }
+internal inline fn block_count(height: Size) -> Size { (height + 31) / 32 }
 
 internal inline fn Plane.empty() -> Plane<width, height> {
   Plane { strips: [[[u32(0); lanes]; (height + 31) / 32]; (width + 63) / 64] }
@@ -127,7 +129,7 @@ internal inline fn fits_registers(width: Size, height: Size) -> Bool {
 }
 
 // Builds a plane from a word for each strip, block and lane.
-inline fn Plane.of(word: fn(Size, Size, Size) -> u32) -> Plane<width, height> {
+internal inline fn Plane.of(word: fn(Size, Size, Size) -> u32) -> Plane<width, height> {
   if fits_registers(width, height) { Plane.built_inline(word) } else { Plane.built_by_call(word) }
 }
 
@@ -162,36 +164,22 @@ internal inline fn Plane.is_empty(self) -> Bool {
 }
 
 internal inline fn count_bits<width, height, count>(planes: [Plane<width, height>; count]) -> Int {
-  var sums = [u32(0); lanes]
-  for plane in 0..count {
-    for strip in 0..strip_count(width) {
-      for block in 0..block_count(height) {
-        for lane in 0..lanes {
-          sums[lane] += u32(planes[plane].strips[strip][block][lane].count_ones())
-        }
-      }
-    }
-  }
-
   var total = 0
-  for lane in 0..lanes { total += sums[lane] }
-  total
-}
-
-// Visits the column and row of each tile, in no particular order.
-internal inline fn Plane.each(self, visit: fn(Size, Size)) {
   for strip in 0..strip_count(width) {
+    var sums = [u32(0); lanes]
     for block in 0..block_count(height) {
-      var busy_lanes = u32(masks.bitmask_x16(lane => @strips[strip][block][lane] != 0))
-      while busy_lanes != 0 {
-        lane = busy_lanes.trailing_zeros()
-        busy_lanes &= busy_lanes - 1
-        var bits = @strips[strip][block][lane]
-        while bits != 0 {
-          visit(strip * strip_width + bits.trailing_zeros(), lane * block_count(height) + block)
-          bits &= bits - 1
+      for plane in 0..count {
+        for lane in 0..lanes {
+          sums[lane] = sums[lane] +% u32(planes[plane].strips[strip][block][lane].count_ones())
         }
       }
     }
+
+    // A strip would need 2^26 rows for these sums to wrap.
+    var sum: u32 = 0
+    for lane in 0..lanes { sum = sum +% sums[lane] }
+    total += sum
   }
+
+  total
 }

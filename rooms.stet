@@ -5,6 +5,7 @@
 import ./cell { Cell }
 import ./cells { Cells }
 import ./fill { Links, without_strays }
+import ./flat { Flat }
 import ./plane { Plane }
 
 // - `squares` has the top left cell of each square that's in a room.
@@ -13,10 +14,9 @@ import ./plane { Plane }
 //   each only adds a last move.
 internal data FloorPlan<width, height> {
   squares: Cells<width, height>,
-  links: Links<width, height>,
-  in_rooms: Cells<width, height>,
-  exits: [Cells<width, height>; 4],
-  beside_nooks: Cells<width, height>,
+  in_rooms: Flat<width, height>,
+  exits: [Flat<width, height>; 4],
+  beside_nooks: Flat<width, height>,
 }
 
 // The plan includes the skater's cell.
@@ -41,10 +41,9 @@ internal inline fn FloorPlan.new(
   down = pairs_down(without_nooks).difference(pairs_down(in_rooms).intersection(sides))
   FloorPlan {
     squares,
-    links: Links.new(squares),
-    in_rooms,
-    exits: [down.from_above(), right, down, right.from_left()],
-    beside_nooks,
+    in_rooms: Flat.of(in_rooms),
+    exits: [Flat.of(down.from_above()), Flat.of(right), Flat.of(down), Flat.of(right.from_left())],
+    beside_nooks: Flat.of(beside_nooks),
   }
 }
 
@@ -52,23 +51,38 @@ internal inline fn FloorPlan.new(
 internal inline fn FloorPlan.room_of(self, cell: Cell) -> Cells<width, height> {
   require 0 <= cell.x < width, 0 <= cell.y < height
 
-  has_square_below = @squares.has(cell) or @squares.has(Cell { x: cell.x - 1, y: cell.y })
-  y = if has_square_below { cell.y } else { cell.y - 1 }
-  x = if @squares.has(Cell { x: cell.x, y }) { cell.x } else { cell.x - 1 }
-
-  var tiles = Plane<width, height>.one_tile(x / 2, y / 2)
-  _ = @links.fill(edit tiles, Plane<width, height>.empty())
+  start = Cells<width, height>.only(cell)
+  row = start.union(start.from_right())
+  var tiles = row.union(row.from_below()).intersection(@squares).tiles()
+  _ = Links.new(@squares).fill(edit tiles, Plane<width, height>.empty())
   squares = @squares.in_tiles(tiles)
   sides = squares.union(squares.from_left())
-  sides.union(sides.from_above()).intersection(@in_rooms)
+  sides.union(sides.from_above()).intersection(@in_rooms.cells())
 }
 
-// Mends each crack that has ice on all eight sides. There's a way around it whichever cell is lost,
-// so this changes no chamber, and scattered cracks then break up far fewer rooms.
+// Mends each crack, or pair of touching cracks, that has ice all around it. There's a way around it
+// whichever cell is lost, so this changes no chamber, and scattered cracks break up far fewer
+// rooms.
 inline fn patched<width, height>(open: Cells<width, height>) -> Cells<width, height> {
-  flanked = open.from_left().intersection(open.from_right())
-  threes = flanked.intersection(open)
-  open.union(flanked.intersection(threes.from_above()).intersection(threes.from_below()))
+  (left, right) = (open.from_left(), open.from_right())
+  (both_sides, either_side) = (left.intersection(right), left.union(right))
+
+  // These are the middles of rows of three cells that have no crack.
+  whole = both_sides.intersection(open)
+  between_whole = whole.from_above().intersection(whole.from_below())
+
+  // Ice without one lone crack has only trails on it, and isn't worth the rest.
+  if between_whole.intersection(both_sides).difference(open).is_empty() { return open }
+
+  nearly_whole = either_side.intersection(open).union(both_sides)
+  crack_above = nearly_whole.from_above().intersection(whole.from_below())
+  crack_below = whole.from_above().intersection(nearly_whole.from_below())
+  crack_beside = between_whole.intersection(either_side)
+  touches_at_most_one = crack_above.union(crack_below).intersection(both_sides).union(crack_beside)
+
+  harmless = touches_at_most_one.union(open)
+  threes = harmless.from_left().intersection(harmless).intersection(harmless.from_right())
+  threes.from_above().intersection(threes).intersection(threes.from_below()).union(open)
 }
 
 // Any squares can be left out without changing the answer. This leaves out those that would make

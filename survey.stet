@@ -3,14 +3,15 @@
 // It's the same search for chambers as Grid.walk, but it takes a whole room or corridor in one
 // step, and only stops at junctions and at the doors of rooms.
 import hint
-import ./cell { Cell, Direction }
+import ./cell { Cell }
 import ./cells { Cells }
 import ./colors { Color, Half }
+import ./flat { Flat, Moves, Spot, cell_of, is_dark, spot_of }
 import ./rooms { FloorPlan }
 
 // On ice that's more broken up than this, a survey gives up, and leaves it to a walk.
 const max_rooms = 48
-const max_doors = 255
+const max_doors = 128
 const max_depth = 250
 
 type TooIntricate {}
@@ -29,8 +30,9 @@ type ColorTally { count: Int = 0, onward: Int = 0 }
 // `doors` is a stack of the cells that have exits, in the rooms that the search is in.
 type Survey<width, height> {
   plan: FloorPlan<width, height>,
-  marks: [[u8; width]; height],
-  doors: [(u16, u16); max_doors],
+  marks: [u8; 2048 * ((height + 31) / 32) * ((width + 63) / 64)],
+  moves: Moves<width, height>,
+  doors: [u16; max_doors],
   door_count: Int = 0,
   room_count: Int = 0,
 }
@@ -40,61 +42,67 @@ internal inline fn survival_bound<width, height>(ice: Cells<width, height>, skat
   require 0 <= skater.x < width, 0 <= skater.y < height
 
   var survey = Survey<width, height> {
+    marks: [unvisited; 2048 * ((height + 31) / 32) * ((width + 63) / 64)],
+    moves: Moves.new(),
+    doors: [u16(0); max_doors],
     plan: FloorPlan.new(ice, skater),
-    marks: [[unvisited; width]; height],
-    doors: [(u16(0), u16(0)); max_doors],
   }
 
-  findings = survey.visit(skater, survey.exits_at(skater), 1) catch _ { return none }
+  start = spot_of(skater, width, height)
+  findings = survey.visit(start, survey.exits_at(start), 1) catch _ { return none }
   findings.same.onward
 }
 
 // Returns a bit for each Direction.
-inline fn Survey.exits_at(self, cell: Cell) -> u32 {
-  require 0 <= cell.x < width, 0 <= cell.y < height
-
+inline fn Survey.exits_at(self, spot: Spot) -> u32 {
   var exits: u32 = 0
-  for way in 0..4 { exits |= @plan.exits[way].bit(cell) << way }
+  for way in 0..4 { exits |= @plan.exits[way].bit(spot) << way }
   exits
 }
 
-inline fn Survey.visit(edit self, cell: Cell, exits: u32, depth: Int) -> Findings {
-  require 0 <= cell.x < width, 0 <= cell.y < height
-
+inline fn Survey.visit(edit self, spot: Spot, exits: u32, depth: Int) -> Findings {
   if depth > max_depth { fail TooIntricate {} }
-  @marks[cell.y][cell.x] = u8(depth)
+  @marks[spot] = u8(depth)
   var findings = Findings {
     low: depth,
-    same: ColorTally { count: 1, onward: @plan.beside_nooks.bit(cell) },
+    same: ColorTally { count: 1, onward: @plan.beside_nooks.bit(spot) },
   }
 
-  if @plan.in_rooms.bit(cell) == 1 { @visit_room(cell, depth, edit findings) }
-  if exits != 0 { @follow(cell, exits, depth, edit findings) }
+  if @plan.in_rooms.bit(spot) == 1 { @visit_room(spot, depth, edit findings) }
+  if exits != 0 { @follow(spot, exits, depth, edit findings) }
   findings
 }
 
 // Follows each exit to the end of its corridor, and searches on from there.
-simd fn Survey.follow(edit self, from: Cell, exits: u32, depth: Int, edit findings: Findings) {
-  require 0 <= from.x < width, 0 <= from.y < height
+simd fn Survey.follow(edit self, from: Spot, exits: u32, depth: Int, edit findings: Findings) {
+  @follow_inline(from, exits, depth, edit findings)
+}
 
+inline fn Survey.follow_inline(
+  edit self,
+  from: Spot,
+  exits: u32,
+  depth: Int,
+  edit findings: Findings,
+) {
   var remaining = exits
   while remaining != 0 {
-    var way = remaining.trailing_zeros(), cell = from, length = 0
+    var way = remaining.trailing_zeros(), spot = from, length = 0
     var beyond = Findings { low: 0 }
     remaining &= remaining - 1
     loop {
-      previous = cell
-      cell = cell.step(Direction.all[way])
-      mark = @marks[cell.y][cell.x]
+      previous = spot
+      spot = @moves.step(spot, way)
+      mark = @marks[spot]
       if mark != unvisited {
         // This keeps the search from following the corridor again from its other end.
-        if length > 0 { @marks[previous.y][previous.x] = passed }
+        if length > 0 { @marks[previous] = passed }
         beyond.low = mark
         break
       }
 
-      ahead = @exits_at(cell) ^ (u32(1) << (way ^ 2))
-      if (@plan.in_rooms.bit(cell) | @plan.beside_nooks.bit(cell)) == 0 {
+      ahead = @exits_at(spot) ^ (u32(1) << (way ^ 2))
+      if (@plan.in_rooms.bit(spot) | @plan.beside_nooks.bit(spot)) == 0 {
         if ahead == u32(1) << way {
           length += 1
           continue
@@ -107,7 +115,7 @@ simd fn Survey.follow(edit self, from: Cell, exits: u32, depth: Int, edit findin
         }
       }
 
-      beyond = @visit(cell, ahead, depth + 1)
+      beyond = @visit(spot, ahead, depth + 1)
       break
     }
 
@@ -127,44 +135,45 @@ simd fn Survey.follow(edit self, from: Cell, exits: u32, depth: Int, edit findin
 
 // The whole room counts as being at its entrance's depth. A door is one deeper while its exits are
 // followed, so that a way back to any other cell of the room is a way around that door.
-simd fn Survey.visit_room(edit self, entrance: Cell, depth: Int, edit findings: Findings) {
-  require 0 <= entrance.x < width, 0 <= entrance.y < height
-
+simd fn Survey.visit_room(edit self, entrance: Spot, depth: Int, edit findings: Findings) {
   hint.no_inline()
   @room_count += 1
   if @room_count > max_rooms { fail TooIntricate {} }
 
-  room = @plan.room_of(entrance).difference(Cells<width, height>.only(entrance))
+  cell = cell_of(entrance, width, height)
+  room = @plan.room_of(cell).difference(Cells<width, height>.only(cell))
   var inside = Findings { low: depth, same: @tally(room, :dark), opposite: @tally(room, :light) }
 
   first_door = @door_count
   var end = first_door
-  room.intersection(
-    @plan.exits[0].union(@plan.exits[1]).union(@plan.exits[2]).union(@plan.exits[3])
-  )
-    .each_unordered(door => {
-      @marks[door.y][door.x] = u8(depth)
-      if end < max_doors { @doors[end] = (u16(door.x), u16(door.y)) }
-      end += 1
-    })
+  [up, right, down, left] = @plan.exits
+  has_exits = up.cells().union(right.cells()).union(down.cells()).union(left.cells())
+  Flat.of(room.intersection(has_exits)).each(door => {
+    @marks[door] = u8(depth)
+    if end < max_doors { @doors[end] = u16(door) }
+    end += 1
+  })
 
   if end > max_doors { fail TooIntricate {} }
   @door_count = end
   for index in first_door..end {
-    door = Cell { x: @doors[index].0, y: @doors[index].1 }
-    @marks[door.y][door.x] = u8(depth + 1)
+    door = Int(@doors[index])
+    @marks[door] = u8(depth + 1)
     var beyond = Findings { low: depth }
-    @follow(door, @exits_at(door), depth + 1, edit beyond)
-    inside.merge(if Color.of_cell(door) is :dark { beyond } else { beyond.flipped() })
+    @follow_inline(door, @exits_at(door), depth + 1, edit beyond)
+    inside.merge(if is_dark(door, width, height) { beyond } else { beyond.flipped() })
   }
 
   @door_count = first_door
-  findings.add(if Color.of_cell(entrance) is :dark { inside } else { inside.flipped() }, depth)
+  findings.add(if is_dark(entrance, width, height) { inside } else { inside.flipped() }, depth)
 }
 
 inline fn Survey.tally(self, room: Cells<width, height>, color: Color) -> ColorTally {
   half = Half.of(room, color)
-  ColorTally { count: half.count(), onward: Int(half.overlaps(Half.of(@plan.beside_nooks, color))) }
+  ColorTally {
+    count: half.count(),
+    onward: Int(half.overlaps(Half.of(@plan.beside_nooks.cells(), color))),
+  }
 }
 
 inline fn Findings.flipped(self) -> Findings {

@@ -1,0 +1,119 @@
+// A bitboard as one array of words, for a search that tests a cell at a time. A cell is known by
+// its spot, which is the index of its bit, so a test is just a load and a shift.
+//
+// The words are in a bitboard's own order, except that the strips of a row are together.
+import masks
+import ./cell { Cell }
+import ./cells { Cells, corner_of }
+import ./plane { Plane, block_count, lanes, strip_count, strip_width }
+
+internal type Spot = Int
+
+internal type Flat<width, height> {
+  words: [u32; 4 * lanes * ((height + 31) / 32) * ((width + 63) / 64)],
+}
+
+// What each Direction adds to a spot. That depends only on the spot's corner and block.
+internal type Moves<width, height> { offsets: [[i16; 4]; 4 * ((height + 31) / 32)] }
+
+inline fn spots_per_row(width: Size) -> Size { strip_width * strip_count(width) }
+inline fn spots_per_block(width: Size) -> Size { lanes * spots_per_row(width) }
+
+internal inline fn Flat.of(cells: Cells<width, height>) -> Flat<width, height> {
+  var words = [u32(0); 4 * lanes * ((height + 31) / 32) * ((width + 63) / 64)]
+  for corner in 0..4 {
+    for block in 0..block_count(height) {
+      first_row = (corner * block_count(height) + block) * lanes
+      for strip in 0..strip_count(width) {
+        for lane in 0..lanes {
+          words[(first_row + lane) * strip_count(width) + strip] =
+            cells.corners[corner].strips[strip][block][lane]
+        }
+      }
+    }
+  }
+
+  Flat { words }
+}
+
+internal inline fn Flat.cells(self) -> Cells<width, height> {
+  Cells.by_corner(
+    corner => Plane<width, height>.of(
+      (strip, block, lane) => @words[
+        ((corner * block_count(height) + block) * lanes + lane) * strip_count(width) + strip
+      ]
+    )
+  )
+}
+
+// Returns 1 if the set has the cell, and 0 if it doesn't.
+internal inline fn Flat.bit(self, spot: Spot) -> u32 { (@words[spot >> 5] >> (spot & 31)) & 1 }
+
+internal inline fn Flat.each(self, visit: fn(Spot)) {
+  for first in 0..@words.size by 64 {
+    var busy_words: u64 = 0
+    for offset in 0..64 by lanes {
+      busy_words |= u64(masks.bitmask_x16(lane => @words[first + offset + lane] != 0)) << offset
+    }
+
+    while busy_words != 0 {
+      index = first + masks.first_set_bit(busy_words)
+      busy_words = masks.clear_first_set_bit(busy_words)
+      var bits = @words[index]
+      loop {
+        visit(32 * index + bits.trailing_zeros())
+        bits &= bits - 1
+        if bits == 0 { break }
+      }
+    }
+  }
+}
+
+internal inline fn spot_of(cell: Cell, width: Size, height: Size) -> Spot {
+  require 0 <= cell.x, 0 <= cell.y, height > 0
+
+  (column, row, blocks) = (cell.x >> 1, cell.y >> 1, block_count(height))
+  ((corner_of(cell) * blocks + row % blocks) * lanes + row / blocks) * spots_per_row(width) + column
+}
+
+internal inline fn cell_of(spot: Spot, width: Size, height: Size) -> Cell {
+  require spot >= 0, width > 0, height > 0
+
+  (block, lane) = (spot / spots_per_block(width), spot / spots_per_row(width) % lanes)
+  (corner, row) =
+    (block / block_count(height), lane * block_count(height) + block % block_count(height))
+  Cell { x: 2 * (spot % spots_per_row(width)) + corner % 2, y: 2 * row + corner / 2 }
+}
+
+internal inline fn is_dark(spot: Spot, width: Size, height: Size) -> Bool {
+  require spot >= 0, width > 0, height > 0
+
+  corner = spot / (spots_per_block(width) * block_count(height))
+  (corner + 1) & 2 == 0
+}
+
+internal inline fn Moves.new() -> Moves<width, height> {
+  blocks = block_count(height)
+  var offsets = [[i16(0); 4]; 4 * ((height + 31) / 32)]
+  for index in 0..offsets.size {
+    // This is any cell of the block that isn't at an edge.
+    x = 2 + index / blocks % 2
+    y = 2 * (blocks + index % blocks) + index / blocks / 2
+    here = spot_of(Cell { x, y }, width, height)
+    offsets[index] = [
+      i16(spot_of(Cell { x, y: y - 1 }, width, height) - here),
+      i16(spot_of(Cell { x: x + 1, y }, width, height) - here),
+      i16(spot_of(Cell { x, y: y + 1 }, width, height) - here),
+      i16(spot_of(Cell { x: x - 1, y }, width, height) - here),
+    ]
+  }
+
+  Moves { offsets }
+}
+
+// `way` is the position of a Direction. The move has to stay on the rink.
+internal inline fn Moves.step(self, spot: Spot, way: Int) -> Spot {
+  require spot >= 0, width > 0
+
+  spot + @offsets[spot / spots_per_block(width)][way]
+}
