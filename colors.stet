@@ -33,6 +33,11 @@ internal inline fn Half.store(self, edit cells: Cells<width, height>, color: Col
   }
 }
 
+internal inline fn Half.add_to(self, edit cells: Cells<width, height>, color: Color) {
+  cells.corners[if color is :dark { top_left } else { top_right }].add_all(@top)
+  cells.corners[if color is :dark { bottom_right } else { bottom_left }].add_all(@bottom)
+}
+
 internal inline fn Half.remove_from(self, edit cells: Cells<width, height>, color: Color) {
   Half.of(cells, color).difference(self).store(edit cells, color)
 }

@@ -70,6 +70,17 @@ internal inline fn Plane.xor(self, other: Plane<width, height>) -> Plane<width, 
   @zip(other, (ours, theirs) => ours ^ theirs)
 }
 
+// For a plane that's in memory, this saves the copy that `or` would make.
+internal inline fn Plane.add_all(edit self, other: Plane<width, height>) {
+  for strip in 0..strip_count(width) {
+    for block in 0..block_count(height) {
+      for lane in 0..lanes {
+        @strips[strip][block][lane] |= other.strips[strip][block][lane]
+      }
+    }
+  }
+}
+
 // Carries each bit rightward along a run of `links`, as far as the end of its strip, where the
 // carry is dropped. The result may leave out the bits that it started from.
 internal inline fn Plane.carried_along(self, links: Plane<width, height>) -> Plane<width, height> {

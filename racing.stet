@@ -6,6 +6,9 @@ import ./cells { Cells }
 import ./colors { Color, Half }
 import ./fill { filled }
 
+// The floods of this many skaters are kept on the stack, where their vectors are aligned.
+const few_skaters = 4
+
 // One of two floods. `unclaimed` is the ice that it hasn't got to, which is where the other may go.
 // `front` has the cells that it came to in the last step, and may have earlier ones of that color.
 type Side<width, height> { front: Half<width, height>, unclaimed: Cells<width, height> }
@@ -80,35 +83,55 @@ inline fn beyond<width, height>(
   filled(unreached, flood.neighbors_in(unreached))
 }
 
-// A flood that's still growing, and the color that it started on.
-type Runner { index: Size, start: Color, grew: Bool = true }
+// The color that a flood started on, and whether it's still growing.
+type Runner { start: Color, is_growing: Bool }
 
 // Returns the floods of any number of skaters. A cell that's in several is tied.
-internal inline fn race_many<width, height>(
+internal simd fn race_many<width, height>(
   ice: Cells<width, height>,
   skaters: [Cell],
 ) -> List<Cells<width, height>> {
-  var floods = skaters.map(skater => Cells<width, height>.only(skater)), intact = ice
-  for flood in floods { intact = intact.difference(flood) }
+  if skaters.size <= few_skaters {
+    var floods = [Cells<width, height>.empty(); few_skaters]
+    var runners = [Runner { start: :dark, is_growing: false }; few_skaters]
+    run_all(ice, skaters, edit floods, edit runners)
+    copy floods[..skaters.size]
+  } else {
+    var floods = List.filled(skaters.size, Cells<width, height>.empty())
+    var runners = List.filled(skaters.size, Runner { start: :dark, is_growing: false })
+    run_all(ice, skaters, edit floods, edit runners)
+    floods
+  }
+}
 
-  var runners =
-    List.filled_by(skaters.size, index => Runner { index, start: Color.of_cell(skaters[index]) })
-  var unreached = copy intact
-  while runners.size > 1 {
-    step_all(edit floods, edit runners, edit unreached, :dark, false)
-    step_all(edit floods, edit runners, edit unreached, :light, false)
-    step_all(edit floods, edit runners, edit unreached, :dark, false)
-    step_all(edit floods, edit runners, edit unreached, :light, true)
-    runners.retain(runner => runner.grew)
+// The floods start empty, and any that are spare stay so.
+inline fn run_all<width, height>(
+  ice: Cells<width, height>,
+  skaters: [Cell],
+  edit floods: [Cells<width, height>],
+  edit runners: [Runner],
+) {
+  require skaters.size <= floods.size, runners.size == floods.size
+
+  var intact = ice
+  for index, skater in skaters {
+    start = Cells<width, height>.only(skater)
+    floods[index] = start
+    intact = intact.difference(start)
+    runners[index] = Runner { start: Color.of_cell(skater), is_growing: true }
   }
 
-  if runners is [last] {
-    edit flood = floods[last.index]
-    flood = flood.union(beyond(flood, unreached))
+  var unreached = copy intact
+  while runners.count(runner => runner.is_growing) > 1 {
+    step_all(edit floods, edit runners, edit unreached, :dark, false)
+    step_all(edit floods, edit runners, edit unreached, :light, true)
+  }
+
+  if runners.find_where(runner => runner.is_growing) is some(last) {
+    floods[last] = floods[last].union(beyond(floods[last], unreached))
   }
 
   for edit flood in floods { flood = flood.intersection(intact) }
-  floods
 }
 
 // Takes a step with each runner. The ones that started on `going_light` move to light cells.
@@ -119,17 +142,20 @@ inline fn step_all<width, height>(
   going_light: Color,
   tests: Bool,
 ) {
+  require runners.size == floods.size
+
   // A cell isn't closed until every flood has had its step, so their order can't matter.
   open = unreached
-  for edit runner in runners {
-    edit flood = floods[runner.index]
-    grew = if runner.start == going_light {
-      step_one(edit flood, open, edit unreached, :light)
-    } else {
-      step_one(edit flood, open, edit unreached, :dark)
-    }
+  for index in 0..floods.size {
+    if runners[index].is_growing {
+      grew = if runners[index].start == going_light {
+        step_one(edit floods[index], open, edit unreached, :light)
+      } else {
+        step_one(edit floods[index], open, edit unreached, :dark)
+      }
 
-    if tests { runner.grew = grew }
+      if tests { runners[index].is_growing = grew }
+    }
   }
 }
 
@@ -140,7 +166,7 @@ inline fn step_one<width, height>(
   to: Color,
 ) -> Bool {
   front = Half.of(flood, to.other()).step(open, to)
-  Half.of(flood, to).union(front).store(edit flood, to)
+  front.add_to(edit flood, to)
   front.remove_from(edit unreached, to)
   front.overlaps(front)
 }
