@@ -42,11 +42,6 @@ internal inline fn Half.remove_from(self, edit cells: Cells<width, height>, colo
   Half.of(cells, color).difference(self).store(edit cells, color)
 }
 
-// The cells all have to be of one color.
-internal inline fn Half.of_one_color(cells: Cells<width, height>) -> Half<width, height> {
-  Half.of(cells, :dark).union(Half.of(cells, :light))
-}
-
 internal inline fn Half.union(self, other: Half<width, height>) -> Half<width, height> {
   Half { top: @top.or(other.top), bottom: @bottom.or(other.bottom) }
 }
@@ -58,7 +53,14 @@ internal inline fn Half.difference(self, other: Half<width, height>) -> Half<wid
 internal inline fn Half.count(self) -> Int { count_bits([@top, @bottom]) }
 
 internal inline fn Half.overlaps(self, other: Half<width, height>) -> Bool {
-  not @top.and(other.top).or(@bottom.and(other.bottom)).is_empty()
+  not @tiles_shared_with(other).is_empty()
+}
+
+internal inline fn Half.tiles_shared_with(
+  self,
+  other: Half<width, height>,
+) -> Plane<width, height> {
+  @top.and(other.top).or(@bottom.and(other.bottom))
 }
 
 // Returns the cells of `open` that are one move from these. `to` is their color.

@@ -104,3 +104,10 @@ test "a skater is walled in only if it shares no ice with any of its rivals" (
   shares_ice = rivals.any(rival => plain.neighbors(rival).any(cell => ours.has(cell)))
   expect is_walled_in(rink.ice, skater, rivals) == not shares_ice
 }
+
+test "a race of two is right on both sides of the widest rink whose floods share words" (
+  seed: u64,
+) {
+  compare_race(samples.scattered<30, 5>(seed, 2))
+  compare_race(samples.scattered<31, 5>(seed, 2))
+}

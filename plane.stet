@@ -9,6 +9,7 @@ import masks
 
 internal const lanes = 16
 internal const strip_width = 32
+const half_word = 16
 
 type Block = [u32; lanes]
 type Distance = Int where 0 < it < strip_width
@@ -88,7 +89,7 @@ internal inline fn Plane.carried_along(self, links: Plane<width, height>) -> Pla
 }
 
 internal inline fn Plane.masked(self, mask: u32) -> Plane<width, height> {
-  Plane.of((strip, block, lane) => @strips[strip][block][lane] & mask)
+  @map(word => word & mask)
 }
 
 // Gives each tile the bit of the one that's `distance` tiles to its left.
@@ -121,6 +122,27 @@ internal inline fn Plane.from_below(self, distance: Distance = 1) -> Plane<width
     (source, lanes_on) = ((block + distance) % blocks, (block + distance) / blocks)
     if lane + lanes_on < lanes { @strips[strip][source][lane + lanes_on] } else { 0 }
   })
+}
+
+// Whether two planes can share their words, with a column of zeros after each.
+internal inline fn fits_half_word(width: Size) -> Bool { width <= 2 * (half_word - 1) }
+
+internal inline fn Plane.beside(self, second: Plane<width, height>) -> Plane<width, height> {
+  @zip(second, (low, high) => low | high.rotate_left(half_word))
+}
+
+internal inline fn Plane.first_half(self) -> Plane<width, height> { @masked((1 << half_word) - 1) }
+
+internal inline fn Plane.second_half(self) -> Plane<width, height> {
+  @map(word => word >> half_word)
+}
+
+internal inline fn Plane.with_halves_swapped(self) -> Plane<width, height> {
+  @map(word => word.rotate_left(half_word))
+}
+
+inline fn Plane.map(self, change: fn(u32) -> u32) -> Plane<width, height> {
+  Plane.of((strip, block, lane) => change(@strips[strip][block][lane]))
 }
 
 inline fn Plane.zip(

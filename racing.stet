@@ -5,6 +5,7 @@ import ./cell { Cell }
 import ./cells { Cells }
 import ./colors { Color, Half }
 import ./fill { filled }
+import ./plane { Plane, fits_half_word }
 
 // The floods of this many skaters are kept on the stack, where their vectors are aligned.
 const few_skaters = 4
@@ -26,19 +27,13 @@ internal inline fn race_two<width, height>(
 
   (our_start, their_start) = (Cells<width, height>.only(skater), Cells<width, height>.only(rival))
   intact = ice.difference(our_start).difference(their_start)
+  (our_color, their_color) = (Color.of_cell(skater), Color.of_cell(rival))
   var duel = Duel {
-    ours: Side { front: Half.of_one_color(our_start), unclaimed: intact },
-    theirs: Side { front: Half.of_one_color(their_start), unclaimed: intact },
+    ours: Side.new(our_start, our_color, intact),
+    theirs: Side.new(their_start, their_color, intact),
   }
 
-  // Each call gets its own copy of the loop, in which the colors are constants.
-  color = Color.of_cell(skater)
-  (ours_grew, theirs_grew) = if color == Color.of_cell(rival) {
-    duel.run(color, :dark)
-  } else {
-    duel.run(color, :light)
-  }
-
+  (ours_grew, theirs_grew) = if fits_half_word(width) { duel.run_packed() } else { duel.run() }
   var ours = intact.difference(duel.ours.unclaimed)
   var theirs = intact.difference(duel.theirs.unclaimed)
   if ours_grew or theirs_grew {
@@ -46,34 +41,100 @@ internal inline fn race_two<width, height>(
     if ours_grew { ours = ours.union(rest) } else { theirs = theirs.union(rest) }
   }
 
-  (ours, theirs)
-}
-
-// Runs until either flood has stopped, and says whether each one grew in the last step.
-// `their_color` is the color of their front whenever ours is dark.
-inline fn Duel.run(edit self, our_color: Color, their_color: Color) -> (Bool, Bool) {
-  if our_color is :light { _ = @step(:dark, their_color) }
-  loop {
-    _ = @step(:light, their_color.other())
-    _ = @step(:dark, their_color)
-    _ = @step(:light, their_color.other())
-    (ours_grew, theirs_grew) = @step(:dark, their_color)
-    if not (ours_grew and theirs_grew) { return (ours_grew, theirs_grew) }
+  // If just one side had a head start, it was really a move later wherever the two seemed to tie.
+  match (our_color, their_color) {
+    (:light, :dark) => (ours.difference(theirs), theirs)
+    (:dark, :light) => (ours, theirs.difference(ours))
+    (:dark, :dark) | (:light, :light) => (ours, theirs)
   }
 }
 
-// Moves each front to cells of the given color, and says whether it came to any new ones.
-inline fn Duel.step(edit self, our_color: Color, their_color: Color) -> (Bool, Bool) {
-  @ours.front = @ours.front.step(@theirs.unclaimed, our_color)
-  @theirs.front = @theirs.front.step(@ours.unclaimed, their_color)
-  (@ours.claim_front(our_color), @theirs.claim_front(their_color))
+// A side that starts on a light cell gets a head start of one step, so that both fronts are dark.
+inline fn Side.new(
+  start: Cells<width, height>,
+  color: Color,
+  intact: Cells<width, height>,
+) -> Side<width, height> {
+  var side = Side { front: Half.of(start, :dark), unclaimed: intact }
+  if color is :light {
+    side.front = Half.of(start, :light).step(intact, :dark)
+    side.front.remove_from(edit side.unclaimed, :dark)
+  }
+
+  side
 }
 
-inline fn Side.claim_front(edit self, color: Color) -> Bool {
-  grew = @front.overlaps(Half.of(@unclaimed, color))
-  @front.remove_from(edit @unclaimed, color)
-  grew
+// Runs until either flood has stopped, and says whether each one is still growing.
+inline fn Duel.run(edit self) -> (Bool, Bool) {
+  // Testing on every other pass is quicker than unrolling the loop, which runs out of registers.
+  var tests = false
+  loop {
+    @advance(:light)
+    @claim_fronts(:light)
+    @advance(:dark)
+    if tests {
+      (ours_grew, theirs_grew) = (@ours.has_new_cells(), @theirs.has_new_cells())
+      if not (ours_grew and theirs_grew) { return (ours_grew, theirs_grew) }
+    }
+
+    @claim_fronts(:dark)
+    tests = not tests
+  }
 }
+
+inline fn Duel.advance(edit self, to: Color) {
+  @ours.front = @ours.front.step(@theirs.unclaimed, to)
+  @theirs.front = @theirs.front.step(@ours.unclaimed, to)
+}
+
+inline fn Duel.claim_fronts(edit self, color: Color) {
+  @ours.front.remove_from(edit @ours.unclaimed, color)
+  @theirs.front.remove_from(edit @theirs.unclaimed, color)
+}
+
+// The same as `run`, for a rink so narrow that both floods fit side by side in each word.
+inline fn Duel.run_packed(edit self) -> (Bool, Bool) {
+  var fronts = Half {
+    top: @ours.front.top.beside(@theirs.front.top),
+    bottom: @ours.front.bottom.beside(@theirs.front.bottom),
+  }
+
+  var open = Cells.by_corner(
+    corner => @theirs.unclaimed.corners[corner].beside(@ours.unclaimed.corners[corner])
+  )
+  loop {
+    _ = step_packed(edit fronts, edit open, :light)
+    _ = step_packed(edit fronts, edit open, :dark)
+    _ = step_packed(edit fronts, edit open, :light)
+    closed = step_packed(edit fronts, edit open, :dark)
+    (ours_grew, theirs_grew) =
+      (not closed.second_half().is_empty(), not closed.first_half().is_empty())
+    if not (ours_grew and theirs_grew) {
+      @theirs.unclaimed = Cells.by_corner(corner => open.corners[corner].first_half())
+      @ours.unclaimed = Cells.by_corner(corner => open.corners[corner].second_half())
+      return (ours_grew, theirs_grew)
+    }
+  }
+}
+
+// Each front closes its cells to the other. This returns the tiles where that was new.
+inline fn step_packed<width, height>(
+  edit fronts: Half<width, height>,
+  edit open: Cells<width, height>,
+  to: Color,
+) -> Plane<width, height> {
+  fronts = fronts.step(open, to)
+  swapped = Half {
+    top: fronts.top.with_halves_swapped(),
+    bottom: fronts.bottom.with_halves_swapped(),
+  }
+
+  closed = swapped.tiles_shared_with(Half.of(open, to))
+  swapped.remove_from(edit open, to)
+  closed
+}
+
+inline fn Side.has_new_cells(self) -> Bool { @front.overlaps(Half.of(@unclaimed, :dark)) }
 
 // Returns the unreached ice that a flood can still get to.
 inline fn beyond<width, height>(
