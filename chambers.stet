@@ -11,13 +11,15 @@ pub data Chamber { entrance: Cell, cells: List<Cell> }
 pub simd fn chambers<width, height>(ice: Cells<width, height>, skater: Cell) -> List<Chamber> {
   require 0 <= skater.x < width, 0 <= skater.y < height
 
-  var grid = Grid.new(ice), found = List<Chamber>(), unassigned = List<Cell>()
+  var grid = Grid.new(ice), found = List<Chamber>(), unassigned = List<Place>()
 
   // A cell's summary counts the cells beyond it that are still unassigned.
   _ = grid.walk(grid.place_of(skater), 0, (visit, beyond, edit beyond_parent) => {
-    unassigned.push(cell_at(visit.place, width))
+    unassigned.push(visit.place)
     if visit.opens_chamber {
-      cells = unassigned.split_off(unassigned.size - beyond - 1)
+      first = unassigned.size - beyond - 1
+      cells = unassigned[first..].map(place => cell_at(place, width))
+      unassigned.truncate(first)
       found.push(Chamber { entrance: cell_at(visit.parent, width), cells })
     } else {
       beyond_parent += beyond + 1

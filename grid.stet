@@ -26,6 +26,15 @@ internal data Visit { place: Place, parent: Place, moves: u32, opens_chamber: Bo
 // `low` is the least depth that this cell touches, or any cell that the walk went on to from it.
 type Frame<Summary> { place: Place, low: u32, summary: Summary }
 
+// The cells that a walk has yet to back out of. It's left empty, so many walks can share one.
+internal type Stack<Summary> { frames: List<Frame<Summary>> }
+
+internal inline fn Stack.new(cell_count: Size) -> Stack<Summary> {
+  var frames = List<Frame<Summary>>()
+  frames.reserve(min(cell_count, usual_depth))
+  Stack { frames }
+}
+
 internal inline fn Grid.new<width, height>(ice: Cells<width, height>) -> Grid<width, height> {
   var marks = List.filled((width + 1) * (height + 2), blocked)
   for y in 0..height {
@@ -54,6 +63,13 @@ internal inline fn neighbors(place: Place, width: Size) -> [Place; 4] {
 
 internal inline fn Grid.is_open<width, height>(self, place: Place) -> Bool { @marks[place] == open }
 
+internal inline fn Grid.has_open_neighbor<width, height>(self, place: Place) -> Bool {
+  stride = width + 1
+  first = Int(place) - stride
+  around = @marks[first..first + 2 * stride + 1]
+  min(min(around[stride + 1], around[stride - 1]), min(around[2 * stride], around[0])) == open
+}
+
 internal inline fn Grid.block<width, height>(edit self, place: Place) { @marks[place] = blocked }
 
 internal inline fn Grid.reopen<width, height>(edit self, place: Place) { @marks[place] = open }
@@ -69,8 +85,18 @@ internal inline fn Grid.walk<width, height, Summary: Plain>(
   empty: Summary,
   finish: fn(Visit, Summary, edit Summary),
 ) -> Summary {
-  var ancestors = List<Frame<Summary>>()
-  ancestors.reserve(min(width * height, usual_depth))
+  var stack = Stack<Summary>.new(width * height)
+  @walk_with(edit stack, start, empty, finish)
+}
+
+internal inline fn Grid.walk_with<width, height, Summary: Plain>(
+  edit self,
+  edit stack: Stack<Summary>,
+  start: Place,
+  empty: Summary,
+  finish: fn(Visit, Summary, edit Summary),
+) -> Summary {
+  edit ancestors = stack.frames
   var here = Frame { place: start, low: start_depth, summary: empty }, depth = start_depth
   @marks[start] = depth
   loop {
@@ -114,12 +140,14 @@ internal inline fn Grid.walk<width, height, Summary: Plain>(
   }
 }
 
-// Returns the moves by which the last walk got to a cell.
-internal fn Grid.trail_to<width, height>(self, end: Place) -> List<Place> {
+// Adds the moves by which the last walk got to a cell.
+internal inline fn Grid.add_trail_to<width, height>(self, end: Place, edit route: List<Place>) {
   require width > 0, height > 0
   require start_depth <= @marks[end] < blocked
 
-  var trail = List.filled(@marks[end] - start_depth, end)
+  first = route.size
+  route.grow_by(@marks[end] - start_depth, end)
+  edit trail = route[first..]
   for index in reverse 1..trail.size {
     // A visited neighbor is always an ancestor or a descendant, so only the parent has this depth.
     parent_depth = u32(index) + start_depth
@@ -127,6 +155,4 @@ internal fn Grid.trail_to<width, height>(self, end: Place) -> List<Place> {
       if @marks[place] == parent_depth { trail[index - 1] = place }
     }
   }
-
-  trail
 }

@@ -22,7 +22,8 @@ pub simd fn survival_route<width, height>(ice: Cells<width, height>, skater: Cel
   if ending < one_move { return [] }
 
   // The route's cells are always blocked in the grid, and it only gains open ones.
-  var route = [grid.place_of(skater)] + scouted.trail_to(u32(ending % one_move))
+  var route: List<Place> = [grid.place_of(skater)]
+  scouted.add_trail_to(u32(ending % one_move), edit route)
   for place in route { grid.block(place) }
   loop {
     wide = widened(edit grid, route)
@@ -35,25 +36,31 @@ pub simd fn survival_route<width, height>(ice: Cells<width, height>, skater: Cel
 fn widened<width, height>(edit grid: Grid<width, height>, route: [Place]) -> List<Place> {
   require width > 0, height > 0
 
-  var here = route[0], ahead = route[1..].reversed()
-  var done: List<Place> = [here]
-  while ahead.last() is some(next) {
-    sideways = if next == here + 1 or here == next + 1 { u32(width + 1) } else { 1 }
-    (first, second) = if grid.is_open(here + sideways) & grid.is_open(next + sideways) {
-      (here + sideways, next + sideways)
-    } else {
-      (here - sideways, next - sideways)
-    }
+  // `later` has the cells that bends have put off, with the next one last.
+  var here = route[0], later = List<Place>(), done = List<Place>()
+  done.reserve(2 * route.size)
+  done.push(here)
+  for planned in route[1..] {
+    var next = planned
+    loop {
+      sideways = if (next == here + 1) | (here == next + 1) { u32(width + 1) } else { 1 }
+      (first, second) = if grid.is_open(here + sideways) & grid.is_open(next + sideways) {
+        (here + sideways, next + sideways)
+      } else {
+        (here - sideways, next - sideways)
+      }
 
-    if grid.is_open(first) & grid.is_open(second) {
-      grid.block(first)
-      grid.block(second)
-      ahead.push(second)
-      ahead.push(first)
-    } else {
-      _ = ahead.pop()
-      done.push(next)
-      here = next
+      if grid.is_open(first) & grid.is_open(second) {
+        grid.block(first)
+        grid.block(second)
+        later.push(next)
+        later.push(second)
+        next = first
+      } else {
+        done.push(next)
+        here = next
+        next = later.pop() else break
+      }
     }
   }
 
@@ -67,33 +74,37 @@ fn with_detours<width, height>(edit grid: Grid<width, height>, route: [Place]) -
   var index_at = List.filled(grid.place_count(), u32(0))
   for index, place in route { index_at[place] = u32(index) }
 
+  var stack = Stack<()>.new(width * height), visited = List<Place>()
   var done = List<Place>(), index = 0
+  done.reserve(route.size + route.size / 4)
   while index < route.size {
     here = route[index]
     done.push(here)
-    if not neighbors(here, width).any(place => grid.is_open(place)) {
+    if not grid.has_open_neighbor(here) {
       index += 1
       continue
     }
 
-    var best = Detour { end: here, rejoin: index + 1, gain: 0 }, visited = List<Place>()
-    grid.walk(here, (), (visit, _, edit _) => {
+    var best = Detour { end: here, rejoin: index + 1, gain: 0 }
+    visited.clear()
+    grid.walk_with(edit stack, here, (), (visit, _, edit _) => {
       visited.push(visit.place)
       var rejoin = route.size
       for place in neighbors(visit.place, width) {
-        if index_at[place] > index { rejoin = min(rejoin, Int(index_at[place])) }
+        other = Int(index_at[place])
+        rejoin = min(rejoin, if other > index { other } else { route.size })
       }
 
       gain = visit.moves - (rejoin - index - 1)
       if gain > best.gain { best = Detour { end: visit.place, rejoin, gain } }
     })
 
-    trail = grid.trail_to(best.end)
+    trail_start = done.size
+    grid.add_trail_to(best.end, edit done)
     for place in visited { grid.reopen(place) }
     for place in route[index + 1..best.rejoin] { grid.reopen(place) }
-    for place in trail { grid.block(place) }
+    for place in done[trail_start..] { grid.block(place) }
     grid.block(here)
-    done.extend(trail)
     index = best.rejoin
   }
 

@@ -10,7 +10,7 @@ part bound, chambers, drawing, floods, route
 import ./cell as geometry
 import ./cells as bitboard
 import ./fill
-import ./grid { Grid, Place, cell_at, neighbors }
+import ./grid { Grid, Place, Stack, cell_at, neighbors }
 import ./plane { fits_registers }
 import ./racing
 import ./survey
