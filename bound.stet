@@ -22,6 +22,7 @@ type Tally { same: ColorTally = ColorTally {}, opposite: ColorTally = ColorTally
 pub simd fn survival_bound<width, height>(ice: Cells<width, height>, skater: Cell) -> Int {
   require 0 <= skater.x < width, 0 <= skater.y < height
 
+  // A survey fills the whole bitboard for each room, which only pays if that's small.
   if fits_registers(width, height) {
     if survey.survival_bound(ice, skater) is some(bound) { return bound }
   }

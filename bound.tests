@@ -64,6 +64,7 @@ test "on rinks of a real size, the bound is the one that a plain walk finds" (se
   compare_with_walk(samples.scattered<15, 15>(seed, 1))
   compare_with_walk(samples.scattered<66, 9>(seed, 1))
   compare_with_walk(samples.scattered<12, 50>(seed, 1))
+  compare_with_walk(samples.scattered<7, 70>(seed, 1))
   compare_with_walk(samples.after_duel<30, 20>(seed))
   compare_with_walk(samples.after_cracked_duel<50, 50>(seed))
 }

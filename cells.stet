@@ -3,7 +3,7 @@
 // The rink is cut into tiles of 2 by 2 cells, and each corner of a tile has a plane of bits to
 // itself. So a fill can work on whole tiles, and a race on just one color of the checkerboard.
 import ./cell { Cell }
-import ./plane { Plane, count_bits }
+import ./plane { Plane }
 
 // The order of a set's planes.
 type Corner = Int where 0 <= it < 4
@@ -74,7 +74,10 @@ pub inline fn Cells.remove<width, height>(edit self, cell: Cell) {
   @corners[corner_of(cell)].word(cell.x / 64, cell.y / 2) &= ~column_bit(cell)
 }
 
-pub inline fn Cells.count<width, height>(self) -> Int { count_bits(@corners) }
+pub inline fn Cells.count<width, height>(self) -> Int {
+  @corners[top_left].count_with(@corners[top_right])
+    + @corners[bottom_left].count_with(@corners[bottom_right])
+}
 
 pub inline fn Cells.is_empty<width, height>(self) -> Bool { @tiles().is_empty() }
 

@@ -2,7 +2,7 @@
 // has to read the cells of one color and write those of the other, which halves its work.
 import ./cell { Cell }
 import ./cells { Cells, bottom_left, bottom_right, top_left, top_right }
-import ./plane { Plane, count_bits }
+import ./plane { Plane }
 
 // The rink's top left cell is dark.
 internal type Color = dark | light
@@ -50,7 +50,9 @@ internal inline fn Half.difference(self, other: Half<width, height>) -> Half<wid
   Half { top: @top.and_not(other.top), bottom: @bottom.and_not(other.bottom) }
 }
 
-internal inline fn Half.count(self) -> Int { count_bits([@top, @bottom]) }
+internal inline fn Half.count(self) -> Int { @top.count_with(@bottom) }
+
+internal inline fn Half.is_empty(self) -> Bool { @top.or(@bottom).is_empty() }
 
 internal inline fn Half.overlaps(self, other: Half<width, height>) -> Bool {
   not @tiles_shared_with(other).is_empty()

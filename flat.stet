@@ -9,6 +9,9 @@ import ./plane { Plane, block_count, lanes, strip_count, strip_width }
 
 internal type Spot = Int
 
+// A panel is one block of each corner, which is 64 by 32 cells.
+internal const spots_per_panel = 4 * lanes * strip_width
+
 internal type Flat<width, height> {
   words: [u32; 4 * lanes * ((height + 31) / 32) * ((width + 63) / 64)],
 }
@@ -47,7 +50,11 @@ internal inline fn Flat.cells(self) -> Cells<width, height> {
 }
 
 // Returns 1 if the set has the cell, and 0 if it doesn't.
-internal inline fn Flat.bit(self, spot: Spot) -> u32 { (@words[spot >> 5] >> (spot & 31)) & 1 }
+internal inline fn Flat.bit(self, spot: Spot) -> u32 {
+  require width > 0, height > 0
+
+  (@words[spot >> 5] >> (spot & 31)) & 1
+}
 
 internal inline fn Flat.each(self, visit: fn(Spot)) {
   for first in 0..@words.size by 64 {

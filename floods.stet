@@ -12,6 +12,8 @@ pub simd fn Race.scores<width, height>(self) -> List<Int> {
 // Floods outward from all the skaters together. A cell goes to the one that's nearest to it, or is
 // tied if several are. Cells that skaters stand on count as cracked, even if `ice` has them.
 pub simd fn race<width, height>(ice: Cells<width, height>, skaters: [Cell]) -> Race<width, height> {
+  require width > 0, height > 0
+
   // No cell is awarded twice, or both awarded and tied.
   tested claim every index, cells in result.territories {
     cells.intersection(result.tied).is_empty()

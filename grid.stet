@@ -10,7 +10,7 @@ const blocked = u32.max_value()
 const start_depth: u32 = 1
 
 // A walk's stack starts with this much room, and grows if it has to.
-const usual_depth = 1024
+const usual_depth = 4096
 
 // A cell's index in the grid. There's a blocked row above the rink and another below it, and a
 // blocked cell after each row, so no step has to test for an edge.
@@ -64,6 +64,8 @@ internal inline fn neighbors(place: Place, width: Size) -> [Place; 4] {
 internal inline fn Grid.is_open<width, height>(self, place: Place) -> Bool { @marks[place] == open }
 
 internal inline fn Grid.has_open_neighbor<width, height>(self, place: Place) -> Bool {
+  require width > 0, height > 0
+
   stride = width + 1
   first = Int(place) - stride
   around = @marks[first..first + 2 * stride + 1]

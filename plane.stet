@@ -4,7 +4,6 @@
 // are dealt out in turn to blocks of 16 lanes, each of which is a vector. With 2 blocks, the first
 // has rows 0, 2, 4 and so on, and the second has rows 1, 3 and 5. So the rows above and below a
 // block's are mostly in the same lanes of the blocks beside it.
-import hint
 import masks
 
 internal const lanes = 16
@@ -163,25 +162,33 @@ internal inline fn fits_registers(width: Size, height: Size) -> Bool {
 
 // Builds a plane from a word for each strip, block and lane.
 internal inline fn Plane.of(word: fn(Size, Size, Size) -> u32) -> Plane<width, height> {
-  if fits_registers(width, height) { Plane.built_inline(word) } else { Plane.built_by_call(word) }
-}
-
-simd fn Plane.built_by_call(word: fn(Size, Size, Size) -> u32) -> Plane<width, height> {
-  hint.no_inline()
-  Plane.built_inline(word)
-}
-
-inline fn Plane.built_inline(word: fn(Size, Size, Size) -> u32) -> Plane<width, height> {
   var out = Plane<width, height>.empty()
-  for strip in 0..strip_count(width) {
-    for block in 0..block_count(height) {
-      var rows = [u32(0); lanes]
-      for lane in 0..lanes { rows[lane] = word(strip, block, lane) }
-      out.strips[strip][block] = rows
-    }
+  if fits_registers(width, height) {
+    for strip in 0..strip_count(width) { out.set_strip(strip, word) }
+  } else {
+    out.set_first_strips(strip_count(width), word)
   }
 
   out
+}
+
+// This is recursive so that the compiler neither inlines nor unrolls it.
+simd fn Plane.set_first_strips(edit self, count: Size, word: fn(Size, Size, Size) -> u32) {
+  require count <= strip_count(width)
+
+  if count == 0 { return }
+
+  // allow(may-not-terminate): each call takes one from the count, and stops at 0.
+  @set_first_strips(count - 1, word)
+  @set_strip(count - 1, word)
+}
+
+inline fn Plane.set_strip(edit self, strip: Size, word: fn(Size, Size, Size) -> u32) {
+  require strip < strip_count(width)
+
+  for block in 0..block_count(height) {
+    for lane in 0..lanes { @strips[strip][block][lane] = word(strip, block, lane) }
+  }
 }
 
 internal inline fn Plane.is_empty(self) -> Bool {
@@ -196,23 +203,29 @@ internal inline fn Plane.is_empty(self) -> Bool {
   masks.bitmask_x16(lane => merged[lane] != 0) == 0
 }
 
-internal inline fn count_bits<width, height, count>(planes: [Plane<width, height>; count]) -> Int {
+// Counts two planes at once, since adding up a vector's lanes is the slow part.
+internal inline fn Plane.count_with(self, other: Plane<width, height>) -> Int {
   var total = 0
   for strip in 0..strip_count(width) {
-    var sums = [u32(0); lanes]
-    for block in 0..block_count(height) {
-      for plane in 0..count {
-        for lane in 0..lanes {
-          sums[lane] = sums[lane] +% u32(planes[plane].strips[strip][block][lane].count_ones())
-        }
+    for first in 0..block_count(height) by 2 {
+      var counts = [u32(0); lanes]
+      for lane in 0..lanes {
+        counts[lane] = @count_rows(strip, first, lane) + other.count_rows(strip, first, lane)
       }
-    }
 
-    // A strip would need 2^26 rows for these sums to wrap.
-    var sum: u32 = 0
-    for lane in 0..lanes { sum = sum +% sums[lane] }
-    total += sum
+      var sum = 0
+      for lane in 0..lanes { sum += counts[lane] }
+      total += sum
+    }
   }
 
   total
+}
+
+// Counts a lane of one block, and of the next if there is one.
+inline fn Plane.count_rows(self, strip: Size, block: Size, lane: Size) -> u32 {
+  require strip < strip_count(width), block < block_count(height), lane < lanes
+
+  next = if block + 1 < block_count(height) { @strips[strip][block + 1][lane] } else { 0 }
+  u32(@strips[strip][block][lane].count_ones()) + u32(next.count_ones())
 }

@@ -64,6 +64,8 @@ inline fn Side.new(
   side
 }
 
+inline fn Side.has_new_cells(self) -> Bool { @front.overlaps(Half.of(@unclaimed, :dark)) }
+
 // Runs until either flood has stopped, and says whether each one is still growing.
 inline fn Duel.run(edit self) -> (Bool, Bool) {
   // Testing on every other pass is quicker than unrolling the loop, which runs out of registers.
@@ -134,8 +136,6 @@ inline fn step_packed<width, height>(
   closed
 }
 
-inline fn Side.has_new_cells(self) -> Bool { @front.overlaps(Half.of(@unclaimed, :dark)) }
-
 // Returns the unreached ice that a flood can still get to.
 inline fn beyond<width, height>(
   flood: Cells<width, height>,
@@ -152,6 +152,8 @@ internal simd fn race_many<width, height>(
   ice: Cells<width, height>,
   skaters: [Cell],
 ) -> List<Cells<width, height>> {
+  require width > 0, height > 0
+
   if skaters.size <= few_skaters {
     var floods = [Cells<width, height>.empty(); few_skaters]
     var runners = [Runner { start: :dark, is_growing: false }; few_skaters]
@@ -196,6 +198,7 @@ inline fn run_all<width, height>(
 }
 
 // Takes a step with each runner. The ones that started on `going_light` move to light cells.
+// With `tests`, it also notes which have stopped.
 inline fn step_all<width, height>(
   edit floods: [Cells<width, height>],
   edit runners: [Runner],
@@ -220,6 +223,7 @@ inline fn step_all<width, height>(
   }
 }
 
+// Returns whether the flood grew.
 inline fn step_one<width, height>(
   edit flood: Cells<width, height>,
   open: Cells<width, height>,
@@ -229,5 +233,5 @@ inline fn step_one<width, height>(
   front = Half.of(flood, to.other()).step(open, to)
   front.add_to(edit flood, to)
   front.remove_from(edit unreached, to)
-  front.overlaps(front)
+  not front.is_empty()
 }

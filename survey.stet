@@ -2,11 +2,10 @@
 //
 // It's the same search for chambers as Grid.walk, but it takes a whole room or corridor in one
 // step, and only stops at junctions and at the doors of rooms.
-import hint
 import ./cell { Cell }
 import ./cells { Cells }
 import ./colors { Color, Half }
-import ./flat { Flat, Moves, Spot, cell_of, is_dark, spot_of }
+import ./flat { Flat, Moves, Spot, cell_of, is_dark, spot_of, spots_per_panel }
 import ./rooms { FloorPlan }
 
 // On ice that's more broken up than this, a survey gives up, and leaves it to a walk.
@@ -30,7 +29,7 @@ type ColorTally { count: Int = 0, onward: Int = 0 }
 // `doors` is a stack of the cells that have exits, in the rooms that the search is in.
 type Survey<width, height> {
   plan: FloorPlan<width, height>,
-  marks: [u8; 2048 * ((height + 31) / 32) * ((width + 63) / 64)],
+  marks: [u8; spots_per_panel * ((height + 31) / 32) * ((width + 63) / 64)],
   moves: Moves<width, height>,
   doors: [u16; max_doors],
   door_count: Int = 0,
@@ -42,7 +41,7 @@ internal inline fn survival_bound<width, height>(ice: Cells<width, height>, skat
   require 0 <= skater.x < width, 0 <= skater.y < height
 
   var survey = Survey<width, height> {
-    marks: [unvisited; 2048 * ((height + 31) / 32) * ((width + 63) / 64)],
+    marks: [unvisited; spots_per_panel * ((height + 31) / 32) * ((width + 63) / 64)],
     moves: Moves.new(),
     doors: [u16(0); max_doors],
     plan: FloorPlan.new(ice, skater),
@@ -55,6 +54,8 @@ internal inline fn survival_bound<width, height>(ice: Cells<width, height>, skat
 
 // Returns a bit for each Direction.
 inline fn Survey.exits_at(self, spot: Spot) -> u32 {
+  require width > 0, height > 0
+
   var exits: u32 = 0
   for way in 0..4 { exits |= @plan.exits[way].bit(spot) << way }
   exits
@@ -68,16 +69,20 @@ inline fn Survey.visit(edit self, spot: Spot, exits: u32, depth: Int) -> Finding
     same: ColorTally { count: 1, onward: @plan.beside_nooks.bit(spot) },
   }
 
+  // allow(may-not-terminate): each visit is deeper than the last, and none is below `max_depth`.
   if @plan.in_rooms.bit(spot) == 1 { @visit_room(spot, depth, edit findings) }
   if exits != 0 { @follow(spot, exits, depth, edit findings) }
   findings
 }
 
-// Follows each exit to the end of its corridor, and searches on from there.
+// The search recurses through this. A room's doors use the inline copy, to save a call each.
 simd fn Survey.follow(edit self, from: Spot, exits: u32, depth: Int, edit findings: Findings) {
+  require width > 0, height > 0
+
   @follow_inline(from, exits, depth, edit findings)
 }
 
+// Follows each exit to the end of its corridor, and searches on from there.
 inline fn Survey.follow_inline(
   edit self,
   from: Spot,
@@ -101,8 +106,10 @@ inline fn Survey.follow_inline(
         break
       }
 
+      // Opposite Directions are two apart, so this leaves out the way back.
       ahead = @exits_at(spot) ^ (u32(1) << (way ^ 2))
       if (@plan.in_rooms.bit(spot) | @plan.beside_nooks.bit(spot)) == 0 {
+        // Going straight on is a case of its own, so that the next step needn't wait for `ahead`.
         if ahead == u32(1) << way {
           length += 1
           continue
@@ -119,7 +126,8 @@ inline fn Survey.follow_inline(
       break
     }
 
-    // If nothing leads back, each cell of the corridor is a chamber of its own.
+    // If nothing leads back, each cell of the corridor is a chamber of its own. A count of 0 means
+    // that the corridor was already followed from its other end.
     if beyond.low > depth {
       if beyond.same.count > 0 {
         findings.same.onward = max(findings.same.onward, length + 1 + beyond.same.onward)
@@ -136,12 +144,15 @@ inline fn Survey.follow_inline(
 // The whole room counts as being at its entrance's depth. A door is one deeper while its exits are
 // followed, so that a way back to any other cell of the room is a way around that door.
 simd fn Survey.visit_room(edit self, entrance: Spot, depth: Int, edit findings: Findings) {
-  hint.no_inline()
+  require width > 0, height > 0
+
   @room_count += 1
   if @room_count > max_rooms { fail TooIntricate {} }
 
   cell = cell_of(entrance, width, height)
   room = @plan.room_of(cell).difference(Cells<width, height>.only(cell))
+
+  // Until the end, these colors are relative to a dark cell.
   var inside = Findings { low: depth, same: @tally(room, :dark), opposite: @tally(room, :light) }
 
   first_door = @door_count
