@@ -30,16 +30,16 @@ demo/main.stet is a whole bot with an alpha-beta search, for you to copy. To wat
 ## The calls
 | Call | What it returns | Time |
 |-|-|-:|
-| `race(ice, skaters)` | Each skater's `territories` and `scores()`, and the `tied` cells, for any number of skaters | 0.6 µs |
-| `lead(ice, me, rival)` | Your score minus one rival's. Use it at the leaves of a search | 0.4 µs |
-| `reachable(ice, me)` | The ice that you could get to if nobody else moved | 0.3 µs |
-| `is_walled_in(ice, me, rivals)` | Whether you have your ice to yourself | 0.3 µs |
+| `race(ice, skaters)` | Each skater's `territories` and `scores()`, and the `tied` cells, for any number of skaters | 0.2 µs |
+| `lead(ice, me, rival)` | Your score minus one rival's. Use it at the leaves of a search | 0.17 µs |
+| `reachable(ice, me)` | The ice that you could get to if nobody else moved | 0.07 µs |
+| `is_walled_in(ice, me, rivals)` | Whether you have your ice to yourself | 0.04 µs |
 | `chokepoints(ice, me)` | The cells whose loss would cut you off from other ice | 4 µs |
-| `chambers(ice, me)` | Your ice split at those cells, each part with its `entrance` and `cells` | 7 µs |
-| `survival_bound(ice, me)` | A number of moves that no route can exceed | 5 µs |
-| `survival_route(ice, me)` | A long route, as the cells to move to | 17 µs |
+| `chambers(ice, me)` | Your ice split at those cells, each part with its `entrance` and `cells` | 6 µs |
+| `survival_bound(ice, me)` | A number of moves that no route can exceed | 0.3 µs |
+| `survival_route(ice, me)` | A long route, as the cells to move to | 14 µs |
 
-The times are from bench/main.stet, in the middle of a duel on a rink of 30 by 20, on one core of a recent Xeon. At 64 by 64, `lead` takes 6 µs and the bound 27 µs. A flood's time is the rink's area times the distance to the furthest cell, so one long corridor is its worst case: a race from its two ends takes 60 µs at 64 by 64, and 19 s at 1000 by 1000.
+The times are the best from bench/main.stet, in the middle of a duel between two skaters on a rink of 30 by 20. "Speed", below, has more.
 
 - **The ice** is a `Cells<width, height>`, a bitboard that's cheap to copy. Start from `full()`, `empty()`, `of(cells)` or `Rink.parse`, and `remove` each cell that a skater moves to. It also has `has`, `add`, `count`, `is_empty`, `union`, `intersection`, `difference`, `neighbors_in`, `each` and `list`.
 - **The size** is fixed when you build your bot. If it varies between games, choose the largest, and leave the rest cracked.
@@ -47,13 +47,20 @@ The times are from bench/main.stet, in the middle of a duel on a rink of 30 by 2
 - **A territory can be passed as the ice.** `survival_bound(race.territories[0], me)` is a slower but sharper score than a count of cells, since it leaves out dead ends that you'd have to choose between.
 - **The route isn't always the longest.** In the tests, routes average 99% of the bound on ice that a duel has left, and 90% among randomly scattered cracks. A single route can be further off. Planning again partway may give a shorter one, so keep whichever is longer.
 
+## Speed
+All the times are for one core of a recent Xeon with AVX-512. With only AVX2, a search takes about twice as long.
+- **Whole duels.** bench/duels.stet plays 20 duels between searching bots, on rinks of up to 50 by 50. It scores 10.6 million positions in about 15 s, and uses under 1 MB.
+- **Larger rinks and more skaters.** At 64 by 64, `lead` takes 0.6 µs and the bound 0.7 µs. A race of four takes about twice as long as a race of two.
+- **Broken ice.** The bound takes each stretch of open ice in one step, so scattered cracks slow it. With a quarter of the ice cracked, it takes 5 µs at 30 by 20.
+- **Very large rinks.** Beyond about 128 by 128, the bound goes a cell at a time, and a race's steps are slower too. A race's time is the rink's area times the distance that its floods go, so one long corridor is its worst case: from its two ends, that takes about half a minute at 1000 by 1000. Its stack takes about 4 bytes a cell.
+
 ## What's proved and what's tested
 It's proved that `direction_to` finds a move exactly when two cells are side by side, and that the move leads there. The compiler also checks that `lead`, `reachable` and `is_walled_in` never allocate. Indexes and sums that it can't prove safe are checked at run time.
 
-The analysis itself is only tested, against the plain versions in plain.tests:
+The analysis itself is only tested, against the plain versions in plain.tests and walked.tests:
 - **Every reachable cell goes to its one nearest skater or is tied, whatever order the skaters are listed in.** That's compared with a search from each skater, on random rinks with up to five of them.
 - **Chokepoints and chambers** are compared with cracking each cell in turn.
-- **The bound is never below the length of a legal route.** That's compared with trying every route, on all rinks of 4 by 3 and on random ones of up to 25 cells. On larger ones, it's compared with a plain version of the same bound.
-- **A route never revisits a cell,** takes one step at a time over intact ice, and doesn't stop while it has a move left. That's tried on all rinks of 4 by 3, and on random ones of up to 40 by 17.
+- **The bound is never below the length of a legal route.** That's compared with trying every route, on all rinks of 4 by 3 and on random ones of up to 25 cells. On ones of up to 50 by 50, it's compared with a plain version of the same bound.
+- **A route never revisits a cell,** takes one step at a time over intact ice, and doesn't stop while it has a move left. That's tried on all rinks of 4 by 3, and on random ones of up to 40 by 17. It's also compared with a plain version of the same planner.
 
 test/large_rinks.stet runs each analysis at 257 by 257, where the answers are known.

@@ -1,6 +1,6 @@
 // Plays whole duels between searching bots, and times each kind of duel.
 //
-// Every answer goes into a checksum, so two builds that print the same ones have agreed throughout.
+// The answers go into a checksum, so two builds that print the same ones have agreed throughout.
 // The times go to standard error.
 import random
 import territory { Cell, Cells, Direction }
