@@ -44,6 +44,12 @@ test "the bound is never below a legal route, on larger rinks" (seed: u64) {
   compare_with_longest(samples.scattered<8, 3>(seed, 1))
 }
 
+test "the bound is never below a legal route through several rooms" (seed: u64) {
+  set_time_limit(120s)
+  compare_with_longest(samples.floor_plan<15, 15>(seed, 4, 3))
+  compare_with_longest(samples.floor_plan<15, 15>(seed, 8, 2))
+}
+
 fn compare_bound<width, height>(rink: Rink<width, height>) {
   skater = rink.skaters[0]
   expected = plain.survival_bound(plain.chambers(Set.of(rink.ice.list()), skater), skater)
@@ -53,6 +59,7 @@ fn compare_bound<width, height>(rink: Rink<width, height>) {
 test "the bound is as tight as chambers and parity can make it" (seed: u64) {
   compare_bound(samples.scattered<9, 7>(seed, 1))
   compare_bound(samples.scattered<34, 2>(seed, 1))
+  compare_bound(samples.floor_plan<15, 15>(seed, 6, 4))
 }
 
 fn compare_with_walk<width, height>(rink: Rink<width, height>) {
@@ -65,8 +72,44 @@ test "on rinks of a real size, the bound is the one that a plain walk finds" (se
   compare_with_walk(samples.scattered<66, 9>(seed, 1))
   compare_with_walk(samples.scattered<12, 50>(seed, 1))
   compare_with_walk(samples.scattered<7, 70>(seed, 1))
+  compare_with_walk(samples.scattered<70, 40>(seed, 1))
   compare_with_walk(samples.after_duel<30, 20>(seed))
   compare_with_walk(samples.after_cracked_duel<50, 50>(seed))
+}
+
+// `survival_bound` would hide a survey that gave up, so this calls the survey itself.
+fn compare_survey<width, height>(rink: Rink<width, height>) {
+  skater = rink.skaters[0]
+  expected = walked.survival_bound(Set.of(rink.ice.list()), skater)
+  expect survey.survival_bound(rink.ice, skater) == some(expected)
+}
+
+test "a survey answers for rooms and corridors, up to its largest rinks" (seed: u64) {
+  set_time_limit(120s)
+  compare_survey(samples.floor_plan<15, 15>(seed, 12, 4))
+  compare_survey(samples.floor_plan<70, 40>(seed, 16, 7))
+  compare_survey(samples.floor_plan<128, 128>(seed, 16, 14))
+  compare_survey(samples.floor_plan<512, 32>(seed, 12, 20))
+  compare_survey(samples.floor_plan<64, 256>(seed, 12, 20))
+}
+
+test "a survey answers for the ice that a duel leaves" {
+  set_time_limit(120s)
+  seed = u64(each(0..20))
+  compare_survey(samples.after_duel<30, 20>(seed))
+  compare_survey(samples.after_duel<70, 40>(seed))
+}
+
+test "a survey answers for the whole of its largest rinks" {
+  far_corner = Cell { x: 127, y: 127 }
+  expect survey.survival_bound(Cells<128, 128>.full(), far_corner) == 128 * 128 - 1
+  expect survey.survival_bound(Cells<512, 32>.full(), Cell { x: 511, y: 31 }) == 512 * 32 - 1
+  expect survey.survival_bound(Cells<64, 256>.full(), Cell { x: 63, y: 255 }) == 64 * 256 - 1
+}
+
+test "the bound is the plain walk's on a rink that's too large for a survey" (seed: u64) {
+  set_time_limit(120s)
+  compare_with_walk(samples.floor_plan<130, 70>(seed, 16, 10))
 }
 
 fn expect_fallback(is_intact: fn(Int, Int) -> Bool) {

@@ -52,3 +52,45 @@ pub fn after_duel<width, height>(seed: u64) -> Rink<width, height> {
 
   Rink { ice, skaters: [Cell { x: rng.below(width), y: rng.below(height) }] }
 }
+
+// Rooms with up to `longest_side` cells a side, joined by corridors. They may overlap, or touch at
+// a side or a corner, and some have a crack or two. The skaters are on the ice.
+pub fn floor_plan<width, height>(
+  seed: u64,
+  room_count: Size,
+  longest_side: Size,
+  skater_count: Size = 1,
+) -> Rink<width, height> {
+  var rng = random.new(seed)
+  var intact: List<Cell> = [Cell { x: rng.below(width), y: rng.below(height) }]
+  for _ in 0..room_count {
+    // Branching from a recent cell takes the plan across the rink.
+    recent = intact.last_items(4 * longest_side * longest_side)
+    var door = recent[rng.below(recent.size)]
+    for _ in 0..2 {
+      way = Direction.all[rng.below(4)]
+      for _ in 0..rng.below(2 * longest_side) {
+        next = door.step(way)
+        if 0 <= next.x < width and 0 <= next.y < height { door = next }
+        intact.push(door)
+      }
+    }
+
+    (across, down) = (2 + rng.below(longest_side - 1), 2 + rng.below(longest_side - 1))
+    (left, top) = (door.x - rng.below(across), door.y - rng.below(down))
+    for y in max(top, 0)..min(top + down, height) {
+      for x in max(left, 0)..min(left + across, width) { intact.push(Cell { x, y }) }
+    }
+  }
+
+  var ice = Cells<width, height>.of(intact)
+  for _ in 0..rng.below(room_count * longest_side / 4 + 1) {
+    crack = intact[rng.below(intact.size)]
+    ice.remove(crack)
+    if rng.chance(0.5) {
+      ice.remove(Cell { x: crack.x + rng.below(3) - 1, y: crack.y + rng.below(3) - 1 })
+    }
+  }
+
+  Rink { ice, skaters: List.filled_by(skater_count, _ => intact[rng.below(intact.size)]) }
+}
