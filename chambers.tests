@@ -42,14 +42,20 @@ test "chokepoints and chambers are the ones found by cracking each cell in turn"
   compare_chambers(samples.scattered<7, 6>(seed, 1))
   compare_chambers(samples.scattered<1, 5>(seed, 1))
   compare_chambers(samples.scattered<34, 2>(seed, 1))
+  compare_chambers(samples.floor_plan<15, 15>(seed, 6, 4))
 }
 
 fn compare_order<width, height>(rink: Rink<width, height>) {
   skater = rink.skaters[0]
-  expect chambers(rink.ice, skater) == walked.chambers(Set.of(rink.ice.list()), skater)
+  expected = walked.chambers(Set.of(rink.ice.list()), skater)
+  expect chambers(rink.ice, skater) == expected
+
+  entrances = expected.map(chamber => chamber.entrance).filter(cell => cell != skater)
+  expect Set.of(chokepoints(rink.ice, skater).list()) == Set.of(entrances)
 }
 
 test "chambers and their cells come in the order of a plain walk" (seed: u64) {
   compare_order(samples.scattered<66, 9>(seed, 1))
   compare_order(samples.after_duel<30, 20>(seed))
+  compare_order(samples.floor_plan<130, 70>(seed, 16, 10))
 }

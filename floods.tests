@@ -63,14 +63,33 @@ test "every reachable cell goes to its one nearest skater, or is tied" (
   compare_race(samples.scattered<6, 70>(seed, count))
 }
 
-test "the order of the skaters changes nothing" (seed: u64, count: SkaterCount) {
-  rink = samples.scattered<12, 10>(seed, count)
-  var rng = random.new(seed), order = List.filled_by(count, index => index)
+test "a race is right on a rink with several strips and several blocks" (
+  seed: u64,
+  count: SkaterCount,
+) {
+  set_time_limit(120s)
+  compare_race(samples.scattered<70, 40>(seed, count))
+  compare_race(samples.floor_plan<128, 128>(seed, 16, 14, count))
+}
+
+test "a race is right on a rink that's too large for registers" (seed: u64, count: SkaterCount) {
+  set_time_limit(120s)
+  compare_race(samples.scattered<130, 70>(seed, count))
+  compare_race(samples.floor_plan<130, 70>(seed, 16, 10, count))
+}
+
+fn compare_shuffled<width, height>(rink: Rink<width, height>, seed: u64) {
+  var rng = random.new(seed), order = List.filled_by(rink.skaters.size, index => index)
   rng.shuffle(edit order)
   listed = race(rink.ice, rink.skaters)
   shuffled = race(rink.ice, order.map(index => rink.skaters[index]))
   expect shuffled.territories == order.map(index => listed.territories[index])
   expect shuffled.tied == listed.tied
+}
+
+test "the order of the skaters changes nothing" (seed: u64, count: SkaterCount) {
+  compare_shuffled(samples.scattered<12, 10>(seed, count), seed)
+  compare_shuffled(samples.scattered<70, 40>(seed, count), seed)
 }
 
 fn compare_duel<width, height>(rink: Rink<width, height>) {
@@ -94,6 +113,13 @@ test "lead, reachable and is_walled_in agree with the slower ways" (seed: u64) {
   compare_duel(samples.scattered<6, 70>(seed, 2))
 }
 
+test "they agree on large rinks too" (seed: u64) {
+  set_time_limit(120s)
+  compare_duel(samples.scattered<70, 40>(seed, 2))
+  compare_duel(samples.floor_plan<128, 128>(seed, 16, 14, 2))
+  compare_duel(samples.scattered<130, 70>(seed, 2))
+}
+
 test "a skater is walled in only if it shares no ice with any of its rivals" (
   seed: u64,
   count: SkaterCount,
@@ -110,4 +136,5 @@ test "a race of two is right on both sides of the widest rink whose floods share
 ) {
   compare_race(samples.scattered<30, 5>(seed, 2))
   compare_race(samples.scattered<31, 5>(seed, 2))
+  compare_race(samples.floor_plan<30, 70>(seed, 16, 7, 2))
 }

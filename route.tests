@@ -26,6 +26,13 @@ test "a route is legal and never revisits a cell" (seed: u64) {
   expect_legal_route(samples.after_duel<30, 20>(seed))
 }
 
+test "a route is legal on large rinks, and through many rooms" (seed: u64) {
+  set_time_limit(120s)
+  expect_legal_route(samples.scattered<70, 40>(seed, 1))
+  expect_legal_route(samples.floor_plan<15, 15>(seed, 12, 4))
+  expect_legal_route(samples.floor_plan<130, 70>(seed, 16, 10))
+}
+
 test "a route is legal on any rink of 4 by 3" {
   for pattern in 0..1 << 12 {
     ice = samples.patterned<4, 3>(pattern)
