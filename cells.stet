@@ -3,6 +3,7 @@
 // The rink is cut into tiles of 2 by 2 cells, and each corner of a tile has a plane of bits to
 // itself. So a fill can work on whole tiles, and a race on just one color of the checkerboard.
 import ./cell { Cell }
+import ./point { Point, point_of }
 import ./plane { Plane }
 
 // The order of a set's planes.
@@ -20,15 +21,51 @@ pub type Cells<width, height> { internal corners: [Plane<width, height>; 4] }
 
 pub Cells is Equal
 
+// Whether a cell's bit is set, even if it's off the rink, as it may be partway through an analysis.
+internal spec fn Cells.holds(self, point: Point) -> Bool {
+  opaque
+
+  @corners[2 * point.y.floor_mod(2) + point.x.floor_mod(2)].has(point.tile())
+}
+
+// Whether one of a cell's neighbors is in the set.
+internal spec fn Cells.touches(self, point: Point) -> Bool {
+  @holds(point.left()) or @holds(point.right()) or @holds(point.above()) or @holds(point.below())
+}
+
+// Whether no bit is set off the rink. That's true of every set that a caller can get.
+internal spec fn Cells.is_tidy(self) -> Bool {
+  every point: Point {
+    if @holds(point) { point.is_on_rink(width, height) }
+  }
+}
+
+// Whether a set has a bit for this cell.
+internal spec fn has_bit_for(width: Int, height: Int, point: Point) -> Bool {
+  0 <= point.x < 64 * ((width + 63) / 64) and 0 <= point.y < 32 * ((height + 31) / 32)
+}
+
 pub inline fn Cells.empty<width, height>() -> Cells<width, height> {
+  claim every point: Point { not result.holds(point) }
+
   Cells { corners: [Plane<width, height>.empty(); 4] }
 }
 
 // Returns every cell of the rink.
 pub fn Cells.full<width, height>() -> Cells<width, height> {
+  claim every point: Point { result.holds(point) == point.is_on_rink(width, height) }
+
   var all = Cells<width, height>.empty()
   for y in 0..height {
-    for x in 0..width { all.add(Cell { x, y }) }
+    invariant every point: Point { all.holds(point) == point.is_on_rink(width, y) }
+
+    for x in 0..width {
+      invariant every point: Point {
+        all.holds(point) == (point.is_on_rink(width, y) or (point.y == y and 0 <= point.x < x))
+      }
+
+      all.add(Cell { x, y })
+    }
   }
 
   all
@@ -37,17 +74,35 @@ pub fn Cells.full<width, height>() -> Cells<width, height> {
 // The cells have to be on the rink.
 pub inline fn Cells.of<width, height>(members: [Cell]) -> Cells<width, height> {
   require width > 0, height > 0
+  claim every point: Point {
+    result.holds(point) == members.any(cell => point_of(cell) == point)
+  }
+
+  claim result.is_tidy()
 
   var set = Cells<width, height>.empty()
-  for cell in members { set.add(cell) }
+  for index, cell in members {
+    invariant set.is_tidy()
+    invariant every point: Point {
+      set.holds(point) == members[..index].any(member => point_of(member) == point)
+    }
+
+    set.add(cell)
+  }
+
   set
 }
 
 // Unlike `of`, this builds the set in registers.
 internal inline fn Cells.only(cell: Cell) -> Cells<width, height> {
   require 0 <= cell.x < width, 0 <= cell.y < height
+  claim every point: Point { result.holds(point) == (point == point_of(cell)) }
 
   tile = Plane<width, height>.one_tile(cell.x >> 1, cell.y >> 1)
+  prove every corner in 0..4, k in 0..32 {
+    has_bit32(mask_if_zero[corner ^ corner_of(cell)], k) == (corner == corner_of(cell))
+  }
+
   Cells.by_corner(corner => tile.masked(mask_if_zero[corner ^ corner_of(cell)]))
 }
 
@@ -59,17 +114,28 @@ internal inline fn Cells.by_corner(
 
 // A cell that's off the rink isn't in any set, so `ice.has(cell)` is all that a move has to test.
 pub inline fn Cells.has<width, height>(self, cell: Cell) -> Bool {
+  claim result == (point_of(cell).is_on_rink(width, height) and @holds(point_of(cell)))
+
   if not (0 <= cell.x < width and 0 <= cell.y < height) { return false }
   @corners[corner_of(cell)].word(cell.x / 64, cell.y / 2) & column_bit(cell) != 0
 }
 
 pub inline fn Cells.add<width, height>(edit self, cell: Cell) {
   require 0 <= cell.x < width, 0 <= cell.y < height
+  claim every point: Point {
+    @holds(point) == ((old self).holds(point) or point == point_of(cell))
+  }
 
   @corners[corner_of(cell)].word(cell.x / 64, cell.y / 2) |= column_bit(cell)
 }
 
 pub inline fn Cells.remove<width, height>(edit self, cell: Cell) {
+  claim every point: Point {
+    @holds(point)
+      == ((old self).holds(point)
+        and not (point == point_of(cell) and point.is_on_rink(width, height)))
+  }
+
   if not (0 <= cell.x < width and 0 <= cell.y < height) { return }
   @corners[corner_of(cell)].word(cell.x / 64, cell.y / 2) &= ~column_bit(cell)
 }
@@ -79,14 +145,34 @@ pub inline fn Cells.count<width, height>(self) -> Int {
     + @corners[bottom_left].count_with(@corners[bottom_right])
 }
 
-pub inline fn Cells.is_empty<width, height>(self) -> Bool { @tiles().is_empty() }
+pub inline fn Cells.is_empty<width, height>(self) -> Bool {
+  claim result == every point: Point { not @holds(point) }
+
+  @tiles().is_empty()
+}
 
 // Returns the tiles that have any of these cells.
 internal inline fn Cells.tiles(self) -> Plane<width, height> {
+  claim every tile: Point {
+    result.has(tile)
+      == (@holds(tile.corner(0, 0))
+        or @holds(tile.corner(1, 0))
+        or @holds(tile.corner(0, 1))
+        or @holds(tile.corner(1, 1)))
+  }
+
+  claim every point: Point {
+    if @holds(point) { result.has(point.tile()) }
+  }
+
   @corners[top_left].or(@corners[top_right]).or(@corners[bottom_left]).or(@corners[bottom_right])
 }
 
 internal inline fn Cells.in_tiles(self, tiles: Plane<width, height>) -> Cells<width, height> {
+  claim every point: Point {
+    result.holds(point) == (@holds(point) and tiles.has(point.tile()))
+  }
+
   Cells.by_corner(corner => @corners[corner].and(tiles))
 }
 
@@ -94,6 +180,8 @@ pub inline fn Cells.union<width, height>(
   self,
   other: Cells<width, height>,
 ) -> Cells<width, height> {
+  claim every point: Point { result.holds(point) == (@holds(point) or other.holds(point)) }
+
   Cells.by_corner(corner => @corners[corner].or(other.corners[corner]))
 }
 
@@ -101,6 +189,10 @@ pub inline fn Cells.intersection<width, height>(
   self,
   other: Cells<width, height>,
 ) -> Cells<width, height> {
+  claim every point: Point {
+    result.holds(point) == (@holds(point) and other.holds(point))
+  }
+
   Cells.by_corner(corner => @corners[corner].and(other.corners[corner]))
 }
 
@@ -108,6 +200,10 @@ pub inline fn Cells.difference<width, height>(
   self,
   other: Cells<width, height>,
 ) -> Cells<width, height> {
+  claim every point: Point {
+    result.holds(point) == (@holds(point) and not other.holds(point))
+  }
+
   Cells.by_corner(corner => @corners[corner].and_not(other.corners[corner]))
 }
 
@@ -120,12 +216,20 @@ pub inline fn Cells.neighbors_in<width, height>(
   self,
   open: Cells<width, height>,
 ) -> Cells<width, height> {
+  claim every point: Point {
+    result.holds(point) == (open.holds(point) and @touches(point))
+  }
+
   @from_left().union(@from_right()).union(@from_above()).union(@from_below()).intersection(open)
 }
 
 // Returns the cells that have one of these on their left. Like the next three, it may include cells
 // that are off the rink.
 internal inline fn Cells.from_left(self) -> Cells<width, height> {
+  claim every point: Point {
+    result.holds(point) == (has_bit_for(width, height, point) and @holds(point.left()))
+  }
+
   Cells {
     corners: [
       @corners[top_right].from_left(),
@@ -137,6 +241,10 @@ internal inline fn Cells.from_left(self) -> Cells<width, height> {
 }
 
 internal inline fn Cells.from_right(self) -> Cells<width, height> {
+  claim every point: Point {
+    result.holds(point) == (has_bit_for(width, height, point) and @holds(point.right()))
+  }
+
   Cells {
     corners: [
       @corners[top_right],
@@ -148,6 +256,10 @@ internal inline fn Cells.from_right(self) -> Cells<width, height> {
 }
 
 internal inline fn Cells.from_above(self) -> Cells<width, height> {
+  claim every point: Point {
+    result.holds(point) == (has_bit_for(width, height, point) and @holds(point.above()))
+  }
+
   Cells {
     corners: [
       @corners[bottom_left].from_above(),
@@ -159,6 +271,10 @@ internal inline fn Cells.from_above(self) -> Cells<width, height> {
 }
 
 internal inline fn Cells.from_below(self) -> Cells<width, height> {
+  claim every point: Point {
+    result.holds(point) == (has_bit_for(width, height, point) and @holds(point.below()))
+  }
+
   Cells {
     corners: [
       @corners[bottom_left],

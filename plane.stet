@@ -5,6 +5,7 @@
 // has rows 0, 2, 4 and so on, and the second has rows 1, 3 and 5. So the rows above and below a
 // block's are mostly in the same lanes of the blocks beside it.
 import masks
+import ./point { Point }
 
 internal const lanes = 16
 internal const strip_width = 32
@@ -23,7 +24,25 @@ Plane is Equal
 internal inline fn strip_count(width: Size) -> Size { (width + 63) / 64 }
 internal inline fn block_count(height: Size) -> Size { (height + 31) / 32 }
 
+// Whether a plane has a bit for this tile. Its last strip and lanes may go past the rink's edges.
+internal spec fn has_room_for(width: Int, height: Int, tile: Point) -> Bool {
+  0 <= tile.x < strip_width * ((width + 63) / 64) and 0 <= tile.y < lanes * ((height + 31) / 32)
+}
+
+internal spec fn Plane.has(self, tile: Point) -> Bool {
+  opaque
+
+  blocks = (height + 31) / 32
+  has_room_for(width, height, tile)
+    and has_bit32(
+      @strips[tile.x / strip_width][tile.y % blocks][tile.y / blocks],
+      tile.x % strip_width,
+    )
+}
+
 internal inline fn Plane.empty() -> Plane<width, height> {
+  claim every tile: Point { not result.has(tile) }
+
   Plane { strips: [[[u32(0); lanes]; (height + 31) / 32]; (width + 63) / 64] }
 }
 
@@ -32,19 +51,13 @@ internal inline fn Plane.has_several_strips() -> Bool { strip_count(width) > 1 }
 // Unlike editing a `word`, this leaves the plane in registers.
 internal inline fn Plane.one_tile(column: Size, row: Size) -> Plane<width, height> {
   require 2 * column < width, 2 * row < height
+  claim every tile: Point { result.has(tile) == (tile == Point { x: column, y: row }) }
 
-  var out = Plane<width, height>.empty()
-  for strip in 0..strip_count(width) {
+  Plane.of((strip, block, lane) => {
     bit = u32(strip == column / strip_width) << (column % strip_width)
-    for block in 0..block_count(height) {
-      for lane in 0..lanes {
-        is_row = u32(lane * block_count(height) + block) == u32(row)
-        out.strips[strip][block][lane] = if is_row { bit } else { 0 }
-      }
-    }
-  }
-
-  out
+    is_row = u32(lane * block_count(height) + block) == u32(row)
+    if is_row { bit } else { 0 }
+  })
 }
 
 // Returns the 32 tiles of a row that are in one strip.
@@ -55,18 +68,26 @@ internal inline fn Plane.word(self, strip: Size, row: Size) -> edit u32 {
 }
 
 internal inline fn Plane.or(self, other: Plane<width, height>) -> Plane<width, height> {
+  claim every tile: Point { result.has(tile) == (@has(tile) or other.has(tile)) }
+
   @zip(other, (ours, theirs) => ours | theirs)
 }
 
 internal inline fn Plane.and(self, other: Plane<width, height>) -> Plane<width, height> {
+  claim every tile: Point { result.has(tile) == (@has(tile) and other.has(tile)) }
+
   @zip(other, (ours, theirs) => ours & theirs)
 }
 
 internal inline fn Plane.and_not(self, other: Plane<width, height>) -> Plane<width, height> {
+  claim every tile: Point { result.has(tile) == (@has(tile) and not other.has(tile)) }
+
   @zip(other, (ours, theirs) => ours & ~theirs)
 }
 
 internal inline fn Plane.xor(self, other: Plane<width, height>) -> Plane<width, height> {
+  claim every tile: Point { result.has(tile) == (@has(tile) != other.has(tile)) }
+
   @zip(other, (ours, theirs) => ours ^ theirs)
 }
 
@@ -88,11 +109,20 @@ internal inline fn Plane.carried_along(self, links: Plane<width, height>) -> Pla
 }
 
 internal inline fn Plane.masked(self, mask: u32) -> Plane<width, height> {
+  claim every tile: Point {
+    result.has(tile) == (@has(tile) and has_bit32(mask, tile.x % strip_width))
+  }
+
   @map(word => word & mask)
 }
 
 // Gives each tile the bit of the one that's `distance` tiles to its left.
 internal inline fn Plane.from_left(self, distance: Distance = 1) -> Plane<width, height> {
+  claim every tile: Point {
+    result.has(tile)
+      == (has_room_for(width, height, tile) and @has(Point { x: tile.x - distance, y: tile.y }))
+  }
+
   Plane.of((strip, block, lane) => {
     entering = if strip > 0 { @strips[strip - 1][block][lane] } else { 0 }
     (@strips[strip][block][lane] <<% distance) | (entering >> (strip_width - distance))
@@ -100,6 +130,11 @@ internal inline fn Plane.from_left(self, distance: Distance = 1) -> Plane<width,
 }
 
 internal inline fn Plane.from_right(self, distance: Distance = 1) -> Plane<width, height> {
+  claim every tile: Point {
+    result.has(tile)
+      == (has_room_for(width, height, tile) and @has(Point { x: tile.x + distance, y: tile.y }))
+  }
+
   Plane.of((strip, block, lane) => {
     entering = if strip + 1 < strip_count(width) { @strips[strip + 1][block][lane] } else { 0 }
     (@strips[strip][block][lane] >> distance) | (entering <<% (strip_width - distance))
@@ -107,6 +142,11 @@ internal inline fn Plane.from_right(self, distance: Distance = 1) -> Plane<width
 }
 
 internal inline fn Plane.from_above(self, distance: Distance = 1) -> Plane<width, height> {
+  claim every tile: Point {
+    result.has(tile)
+      == (has_room_for(width, height, tile) and @has(Point { x: tile.x, y: tile.y - distance }))
+  }
+
   Plane.of((strip, block, lane) => {
     blocks = block_count(height)
     lanes_back = (blocks - 1 - block + distance) / blocks
@@ -116,6 +156,11 @@ internal inline fn Plane.from_above(self, distance: Distance = 1) -> Plane<width
 }
 
 internal inline fn Plane.from_below(self, distance: Distance = 1) -> Plane<width, height> {
+  claim every tile: Point {
+    result.has(tile)
+      == (has_room_for(width, height, tile) and @has(Point { x: tile.x, y: tile.y + distance }))
+  }
+
   Plane.of((strip, block, lane) => {
     blocks = block_count(height)
     (source, lanes_on) = ((block + distance) % blocks, (block + distance) / blocks)
@@ -162,6 +207,10 @@ internal inline fn fits_registers(width: Size, height: Size) -> Bool {
 
 // Builds a plane from a word for each strip, block and lane.
 internal inline fn Plane.of(word: fn(Size, Size, Size) -> u32) -> Plane<width, height> {
+  claim every strip in 0..strip_count(width), block in 0..block_count(height), lane in 0..lanes {
+    result.strips[strip][block][lane] == word(strip, block, lane)
+  }
+
   var out = Plane<width, height>.empty()
   if fits_registers(width, height) {
     for strip in 0..strip_count(width) { out.set_strip(strip, word) }
@@ -175,16 +224,26 @@ internal inline fn Plane.of(word: fn(Size, Size, Size) -> u32) -> Plane<width, h
 // This is recursive so that the compiler neither inlines nor unrolls it.
 simd fn Plane.set_first_strips(edit self, count: Size, word: fn(Size, Size, Size) -> u32) {
   require count <= strip_count(width)
+  decreases count
+  claim every strip in 0..count, block in 0..block_count(height), lane in 0..lanes {
+    @strips[strip][block][lane] == word(strip, block, lane)
+  }
 
   if count == 0 { return }
 
-  // allow(may-not-terminate): each call takes one from the count, and stops at 0.
   @set_first_strips(count - 1, word)
   @set_strip(count - 1, word)
 }
 
 inline fn Plane.set_strip(edit self, strip: Size, word: fn(Size, Size, Size) -> u32) {
   require strip < strip_count(width)
+  claim every block in 0..block_count(height), lane in 0..lanes {
+    @strips[strip][block][lane] == word(strip, block, lane)
+  }
+
+  claim every other in 0..strip_count(width) {
+    other == strip or @strips[other] == (old self).strips[other]
+  }
 
   for block in 0..block_count(height) {
     for lane in 0..lanes { @strips[strip][block][lane] = word(strip, block, lane) }
@@ -192,15 +251,66 @@ inline fn Plane.set_strip(edit self, strip: Size, word: fn(Size, Size, Size) -> 
 }
 
 internal inline fn Plane.is_empty(self) -> Bool {
+  claim result == every tile: Point { not @has(tile) }
+
   // Merging whole blocks first leaves just one vector to be tested.
   var merged = [u32(0); lanes]
   for strip in 0..strip_count(width) {
+    invariant every lane in 0..lanes { (merged[lane] == 0) == @is_clear_before(strip, 0, lane) }
+
     for block in 0..block_count(height) {
-      for lane in 0..lanes { merged[lane] |= @strips[strip][block][lane] }
+      invariant every lane in 0..lanes {
+        (merged[lane] == 0) == @is_clear_before(strip, block, lane)
+      }
+
+      spec before = merged
+      for lane in 0..lanes {
+        invariant every k in 0..lanes {
+          merged[k] == if k < lane { before[k] | @strips[strip][block][k] } else { before[k] }
+        }
+
+        merged[lane] |= @strips[strip][block][lane]
+      }
     }
   }
 
+  prove every strip in 0..strip_count(width), block in 0..block_count(height), lane in 0..lanes {
+    if @strips[strip][block][lane] != 0 {
+      any tile: Point { @has(tile) }
+    }
+  } by {
+    word_has_tile(self, strip, block, lane)
+  }
+
   masks.bitmask_x16(lane => merged[lane] != 0) == 0
+}
+
+// Whether a lane is 0 in all the blocks before this one.
+spec fn Plane.is_clear_before(self, strip: Int, block: Int, lane: Int) -> Bool {
+  require 0 <= lane < lanes
+
+  every s in 0..strip_count(width), b in 0..block_count(height) {
+    if s < strip or (s == strip and b < block) { @strips[s][b][lane] == 0 }
+  }
+}
+
+proof fn word_has_tile<width, height>(
+  plane: Plane<width, height>,
+  strip: Int,
+  block: Int,
+  lane: Int,
+) {
+  require 0 <= strip < strip_count(width), 0 <= block < block_count(height), 0 <= lane < lanes
+
+  spec word = plane.strips[strip][block][lane]
+  claim if word != 0 {
+    plane.has(Point {
+      x: strip_width * strip + word.trailing_zeros(),
+      y: lane * block_count(height) + block,
+    })
+  }
+
+  prove if word != 0 { has_bit32(word, word.trailing_zeros()) } by bits
 }
 
 // Counts two planes at once, since adding up a vector's lanes is the slow part.
