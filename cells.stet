@@ -3,7 +3,7 @@
 // The rink is cut into tiles of 2 by 2 cells, and each corner of a tile has a plane of bits to
 // itself. So a fill can work on whole tiles, and a race on just one color of the checkerboard.
 import ./cell { Cell }
-import ./point { Point, point_of }
+import ./point { Point, count_grows, point_of, rectangle }
 import ./plane { Plane }
 
 // The order of a set's planes.
@@ -25,6 +25,8 @@ pub Cells is Equal
 internal spec fn Cells.holds(self, point: Point) -> Bool {
   opaque
 
+  claim if result { has_bit_for(width, height, point) }
+
   @corners[2 * point.y.floor_mod(2) + point.x.floor_mod(2)].has(point.tile())
 }
 
@@ -43,6 +45,47 @@ internal spec fn Cells.is_tidy(self) -> Bool {
 // Whether a set has a bit for this cell.
 internal spec fn has_bit_for(width: Int, height: Int, point: Point) -> Bool {
   0 <= point.x < 64 * ((width + 63) / 64) and 0 <= point.y < 32 * ((height + 31) / 32)
+}
+
+internal spec fn all_bits(width: Int, height: Int) -> [Point] {
+  rectangle(64 * ((width + 63) / 64), 32 * ((height + 31) / 32))
+}
+
+internal spec fn Cells.points(self) -> [Point] {
+  opaque
+
+  claim every point: Point { result.has(point) == @holds(point) }
+
+  all_bits(width, height).filter(point => @holds(point))
+}
+
+// The number of cells that a set doesn't have, which falls as a flood goes on.
+internal spec fn Cells.missing(self) -> Int {
+  opaque
+
+  claim result >= 0
+
+  all_bits(width, height).count(point => not @holds(point))
+}
+
+internal proof fn set_grows<width, height>(
+  before: Cells<width, height>,
+  after: Cells<width, height>,
+) {
+  require every point: Point {
+    if before.holds(point) { after.holds(point) }
+  }
+
+  claim after.missing() <= before.missing()
+  claim every point: Point {
+    if after.holds(point) and not before.holds(point) { after.missing() < before.missing() }
+  }
+
+  count_grows(
+    all_bits(width, height),
+    point => not after.holds(point),
+    point => not before.holds(point),
+  )
 }
 
 pub inline fn Cells.empty<width, height>() -> Cells<width, height> {

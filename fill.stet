@@ -1,7 +1,11 @@
 // Fills connected ice. A fill needn't keep track of distance, so it works on whole tiles, and
 // slides along many of them in each round.
-import ./cells { Cells }
-import ./plane { Plane }
+part proofs/fill
+
+import ./cells { Cells, set_grows }
+import ./distance { can_reach, closed_set_has, distance_at }
+import ./plane { Plane, all_tiles, plane_grows }
+import ./point { Point }
 
 // A round slides by 1, 2, 4 and 8 tiles sideways, and by 1, 2 and 4 up and down.
 const sideways_slides = 4
@@ -19,6 +23,12 @@ internal type Links<width, height> {
 internal inline fn without_strays<width, height>(
   open: Cells<width, height>,
 ) -> Cells<width, height> {
+  claim every point: Point {
+    if result.holds(point) { open.holds(point) }
+  }
+
+  claim every tile: Point { is_one_piece(result, tile) }
+
   [top_left, top_right, bottom_left, bottom_right] = open.corners
   Cells {
     corners: [
@@ -32,6 +42,10 @@ internal inline fn without_strays<width, height>(
 
 // `open` can't have strays.
 internal inline fn Links.new(open: Cells<width, height>) -> Links<width, height> {
+  claim every region: Region {
+    if region.is_closed_in(open) { result.keep_to(region) }
+  }
+
   [top_left, top_right, bottom_left, bottom_right] = open.corners
   one_right = top_right.and(top_left.from_right()).or(bottom_right.and(bottom_left.from_right()))
   one_down = bottom_left.and(top_left.from_below()).or(bottom_right.and(top_right.from_below()))
@@ -49,19 +63,55 @@ internal inline fn Links.new(open: Cells<width, height>) -> Links<width, height>
 
 // Slides sideways from these tiles, and then up and down.
 inline fn Links.spread(self, tiles: Plane<width, height>) -> Plane<width, height> {
+  claim every tile: Point {
+    if tiles.has(tile) { result.has(tile) }
+  }
+
+  claim every region: Region {
+    if @keep_to(region) and region.has_all(tiles) { region.has_all(result) }
+  }
+
   var leftward = tiles
   for slide in 0..sideways_slides {
+    invariant every tile: Point {
+      if tiles.has(tile) { leftward.has(tile) }
+    }
+
+    invariant every region: Region {
+      if @keep_to(region) and region.has_all(tiles) { region.has_all(leftward) }
+    }
+
     leftward = leftward.or(leftward.from_right(1 << slide).and(@right[slide]))
   }
 
   // Crossing to the next strip takes a step of its own.
   var rightward = tiles.carried_along(@right[0])
+  prove every region: Region {
+    if @keep_to(region) and region.has_all(tiles) { region.has_all(rightward) }
+  } by {
+    prove every tile: Point {
+      if rightward.has(tile) { region.has(tile) }
+    } by {
+      carry_keeps_to(region, tiles, @right[0], rightward, tile)
+    }
+  }
+
   if Plane<width, height>.has_several_strips() {
     rightward = rightward.or(rightward.or(tiles).and(@right[0]).from_left())
   }
 
   var upward = leftward.or(rightward), downward = upward
   for slide in 0..vertical_slides {
+    invariant every tile: Point {
+      if tiles.has(tile) { upward.has(tile) }
+    }
+
+    invariant every region: Region {
+      if @keep_to(region) and region.has_all(tiles) {
+        region.has_all(upward) and region.has_all(downward)
+      }
+    }
+
     upward = upward.or(upward.from_below(1 << slide).and(@down[slide]))
     downward = downward.or(downward.from_above(1 << slide).and(@up[slide]))
   }
@@ -75,9 +125,24 @@ internal inline fn Links.fill(
   edit tiles: Plane<width, height>,
   targets: Plane<width, height>,
 ) -> Bool {
+  claim every region: Region {
+    if @keep_to(region) and region.has_all(old tiles) { region.has_all(tiles) }
+  }
+
+  claim if result {
+    any tile: Point { tiles.has(tile) and targets.has(tile) }
+  }
+
   loop {
+    invariant every region: Region {
+      if @keep_to(region) and region.has_all(old tiles) { region.has_all(tiles) }
+    }
+
+    decreases tiles.missing()
+
     before = tiles
     tiles = @spread(before)
+    proof plane_grows(before, tiles)
     if not tiles.and(targets).is_empty() { return true }
     if tiles.xor(before).is_empty() { return false }
   }
@@ -88,6 +153,10 @@ internal inline fn filled<width, height>(
   open: Cells<width, height>,
   seeds: Cells<width, height>,
 ) -> Cells<width, height> {
+  claim every point: Point {
+    result.holds(point) == can_reach(open.points(), seeds.points(), point)
+  }
+
   var reached = seeds
   _ = fill_to(Cells<width, height>.empty(), open, edit reached)
   reached
@@ -99,19 +168,63 @@ internal inline fn fill_to<width, height>(
   open: Cells<width, height>,
   edit reached: Cells<width, height>,
 ) -> Bool {
+  spec ice = open.points()
+  spec seeds = (old reached).points()
+  claim result == any point: Point { targets.holds(point) and can_reach(ice, seeds, point) }
+  claim if not result {
+    every point: Point { reached.holds(point) == can_reach(ice, seeds, point) }
+  }
+
   tiled = without_strays(open)
   links = Links.new(tiled)
   target_tiles = targets.intersection(tiled).tiles()
+  spec region = reached_tiles(tiled, ice, seeds)
+  proof reached_tiles_are_closed(tiled, ice, seeds)
+  prove links.keep_to(region)
+  prove is_part_of_fill(reached, ice, seeds) by {
+    prove every point: Point {
+      if reached.holds(point) { can_reach(ice, seeds, point) }
+    } by {
+      distance_at(ice, seeds, point)
+    }
+  }
+
   loop {
+    invariant is_part_of_fill(reached, ice, seeds)
+    decreases reached.missing()
+
+    spec at_first = reached
     var tiles = reached.intersection(tiled).tiles()
+    prove region.has_all(tiles)
     if links.fill(edit tiles, target_tiles) { return true }
+    prove region.has_all(tiles)
     reached = reached.union(tiled.in_tiles(tiles))
+    proof set_grows(at_first, reached)
 
     // Single steps cross the strays, until they come to a new tile.
     loop {
+      invariant is_part_of_fill(reached, ice, seeds)
+      invariant reached.missing() <= at_first.missing()
+      decreases reached.missing()
+
       front = reached.neighbors_in(open).difference(reached)
-      if front.is_empty() { return not reached.intersection(targets).is_empty() }
+      if front.is_empty() {
+        prove every point: Point { reached.holds(point) == can_reach(ice, seeds, point) } by {
+          closed_set_has(ice, seeds, reached.points(), point)
+        }
+
+        return not reached.intersection(targets).is_empty()
+      }
+
+      prove every point: Point {
+        if front.holds(point) { can_reach(ice, seeds, point) }
+      } by {
+        distance_at(ice, seeds, point)
+      }
+
+      spec before = reached
       reached = reached.union(front)
+      proof set_grows(before, reached)
       if not front.intersection(tiled).is_empty() { break }
     }
   }

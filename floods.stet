@@ -62,9 +62,21 @@ pub simd fn reachable<width, height>(
 ) -> Cells<width, height> {
   require 0 <= skater.x < width, 0 <= skater.y < height
   claim never allocates
+  claim every point: Point {
+    result.holds(point) == (distance(ice.points(), [point_of(skater)], point) > 0)
+  }
 
   start = Cells<width, height>.only(skater)
-  fill.filled(ice.union(start), start).difference(start)
+  open = ice.union(start)
+  prove every point: Point {
+    (can_reach(open.points(), start.points(), point) and not start.holds(point))
+      == (distance(ice.points(), [point_of(skater)], point) > 0)
+  } by {
+    same_distance(open.points(), start.points(), ice.points(), [point_of(skater)], point)
+    distance_at(open.points(), start.points(), point)
+  }
+
+  fill.filled(open, start).difference(start)
 }
 
 // Whether no rival can get to any ice that the skater can, so that all that's left is to survive.

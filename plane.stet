@@ -5,7 +5,7 @@
 // has rows 0, 2, 4 and so on, and the second has rows 1, 3 and 5. So the rows above and below a
 // block's are mostly in the same lanes of the blocks beside it.
 import masks
-import ./point { Point }
+import ./point { Point, count_grows, rectangle }
 
 internal const lanes = 16
 internal const strip_width = 32
@@ -32,12 +32,42 @@ internal spec fn has_room_for(width: Int, height: Int, tile: Point) -> Bool {
 internal spec fn Plane.has(self, tile: Point) -> Bool {
   opaque
 
+  claim if result { has_room_for(width, height, tile) }
+
   blocks = (height + 31) / 32
   has_room_for(width, height, tile)
     and has_bit32(
       @strips[tile.x / strip_width][tile.y % blocks][tile.y / blocks],
       tile.x % strip_width,
     )
+}
+
+internal spec fn all_tiles(width: Int, height: Int) -> [Point] {
+  rectangle(strip_width * ((width + 63) / 64), lanes * ((height + 31) / 32))
+}
+
+// The number of tiles that a plane doesn't have, which falls as a fill goes on.
+internal spec fn Plane.missing(self) -> Int {
+  opaque
+
+  claim result >= 0
+
+  all_tiles(width, height).count(tile => not @has(tile))
+}
+
+internal proof fn plane_grows<width, height>(
+  before: Plane<width, height>,
+  after: Plane<width, height>,
+) {
+  require every tile: Point {
+    if before.has(tile) { after.has(tile) }
+  }
+
+  claim every tile: Point {
+    if after.has(tile) and not before.has(tile) { after.missing() < before.missing() }
+  }
+
+  count_grows(all_tiles(width, height), tile => not after.has(tile), tile => not before.has(tile))
 }
 
 internal inline fn Plane.empty() -> Plane<width, height> {
@@ -105,7 +135,23 @@ internal inline fn Plane.add_all(edit self, other: Plane<width, height>) {
 // Carries each bit rightward along a run of `links`, as far as the end of its strip, where the
 // carry is dropped. The result may leave out the bits that it started from.
 internal inline fn Plane.carried_along(self, links: Plane<width, height>) -> Plane<width, height> {
-  @zip(links, (bits, runs) => ((bits & runs) +% runs) ^ runs)
+  claim every tile: Point {
+    if result.has(tile) and not @has(tile) {
+      links.has(tile.left()) and (@has(tile.left()) or result.has(tile.left()))
+    }
+  }
+
+  @zip(links, (bits, runs) => carried(bits, runs))
+}
+
+inline fn carried(bits: u32, runs: u32) -> u32 {
+  claim every k in 0..32 {
+    if has_bit32(result, k) and not has_bit32(bits, k) {
+      has_bit32(runs, k - 1) and (has_bit32(bits, k - 1) or has_bit32(result, k - 1))
+    }
+  }
+
+  ((bits & runs) +% runs) ^ runs
 }
 
 internal inline fn Plane.masked(self, mask: u32) -> Plane<width, height> {

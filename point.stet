@@ -26,3 +26,41 @@ internal spec fn Point.tile(self) -> Point { Point { x: @x.floor_div(2), y: @y.f
 internal spec fn Point.corner(self, across: Int, down: Int) -> Point {
   Point { x: 2 * @x + across, y: 2 * @y + down }
 }
+
+// Lists the points of a rectangle whose top left corner is at 0.
+internal spec fn rectangle(columns: Int, rows: Int) -> [Point] {
+  opaque
+
+  decreases rows
+  claim every point: Point { result.has(point) == point.is_on_rink(columns, rows) }
+
+  if rows <= 0 { [] } else { rectangle(columns, rows - 1) + row_of(columns, rows - 1) }
+}
+
+spec fn row_of(columns: Int, y: Int) -> [Point] {
+  decreases columns
+  claim every point: Point {
+    result.has(point) == (0 <= point.x < columns and point.y == y)
+  }
+
+  if columns <= 0 { [] } else { row_of(columns - 1, y) + [Point { x: columns - 1, y }] }
+}
+
+// A test that passes all that another does, and one more, has a larger count.
+internal proof fn count_grows(
+  points: [Point],
+  before: fn(Point) -> Bool,
+  after: fn(Point) -> Bool,
+) {
+  require every point in points {
+    if before(point) { after(point) }
+  }
+
+  decreases points.size
+  claim points.count(before) <= points.count(after)
+  claim every point in points {
+    if after(point) and not before(point) { points.count(before) < points.count(after) }
+  }
+
+  if points.size > 0 { count_grows(points[..points.size - 1], before, after) }
+}

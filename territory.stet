@@ -9,9 +9,11 @@ part bound, chambers, drawing, floods, route
 
 import ./cell as geometry
 import ./cells as bitboard
+import ./distance { can_reach, distance, distance_at, same_distance }
 import ./fill
 import ./grid { Grid, Place, Stack, cell_at, neighbors }
 import ./plane { fits_registers }
+import ./point { Point, point_of }
 import ./racing
 import ./survey
 
