@@ -63,10 +63,12 @@ internal spec fn Cells.points(self) -> [Point] {
 internal spec fn Cells.missing(self) -> Int {
   opaque
 
-  claim result >= 0
+  claim 0 <= result <= all_bits(width, height).size
 
   all_bits(width, height).count(point => not @holds(point))
 }
+
+internal spec fn Cells.size(self) -> Int { all_bits(width, height).size - @missing() }
 
 internal proof fn set_grows<width, height>(
   before: Cells<width, height>,
@@ -326,6 +328,37 @@ internal inline fn Cells.from_below(self) -> Cells<width, height> {
       @corners[top_right].from_below(),
     ],
   }
+}
+
+// Puts a second set in the unused half of each word. Like the next two, it's for narrow rinks.
+internal inline fn Cells.beside(self, second: Cells<width, height>) -> Cells<width, height> {
+  claim every point: Point {
+    if 0 <= point.x < 32 {
+      result.holds(point) == (@holds(point) or second.holds(point.in_second_half()))
+        and result.holds(point.in_second_half())
+          == (@holds(point.in_second_half()) or second.holds(point))
+    }
+  }
+
+  Cells.by_corner(corner => @corners[corner].beside(second.corners[corner]))
+}
+
+internal inline fn Cells.first_half(self) -> Cells<width, height> {
+  claim every point: Point {
+    if point.x < 64 { result.holds(point) == (point.x < 32 and @holds(point)) }
+  }
+
+  Cells.by_corner(corner => @corners[corner].first_half())
+}
+
+internal inline fn Cells.second_half(self) -> Cells<width, height> {
+  claim every point: Point {
+    if point.x < 64 {
+      result.holds(point) == (0 <= point.x < 32 and @holds(point.in_second_half()))
+    }
+  }
+
+  Cells.by_corner(corner => @corners[corner].second_half())
 }
 
 // Visits the cells in reading order.

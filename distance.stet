@@ -223,3 +223,81 @@ proof fn same_ways(
     same_ways(ice, starts, other_ice, other_starts, to.below(), moves - 1)
   }
 }
+
+// The ice that's left once the skaters' own cells have cracked.
+internal spec fn intact_ice(ice: [Point], skaters: [Point]) -> [Point] {
+  opaque
+
+  claim every point: Point {
+    result.has(point) == (ice.has(point) and not skaters.has(point))
+  }
+
+  ice.filter(point => not skaters.has(point))
+}
+
+// Whether a skater can get to a cell, and none of the others can get there sooner.
+internal spec fn is_nearest(ice: [Point], skaters: [Point], skater: Point, to: Point) -> Bool {
+  can_reach(ice, [skater], to) and distance(ice, [skater], to) == distance(ice, skaters, to)
+}
+
+// No skater is nearer to a cell than all of them together.
+internal proof fn none_is_nearer(ice: [Point], skaters: [Point], skater: Point, to: Point) {
+  require skaters.has(skater)
+
+  spec alone = distance(ice, [skater], to)
+
+  decreases distance(ice, [skater], to) + 1
+
+  claim if alone >= 0 { 0 <= distance(ice, skaters, to) <= alone }
+
+  if alone > 0 {
+    none_is_nearer(ice, skaters, skater, step_back(ice, [skater], to))
+  }
+
+  distance_at(ice, [skater], to)
+  distance_at(ice, skaters, to)
+}
+
+// The start of a shortest way to a cell.
+internal spec fn origin(ice: [Point], skaters: [Point], to: Point) -> Point {
+  opaque
+
+  decreases distance(ice, skaters, to) + 1
+
+  if distance(ice, skaters, to) > 0 {
+    origin(ice, skaters, step_back(ice, skaters, to))
+  } else {
+    to
+  }
+}
+
+internal proof fn one_is_nearest(ice: [Point], skaters: [Point], to: Point) {
+  spec skater = origin(ice, skaters, to)
+
+  decreases distance(ice, skaters, to) + 1
+
+  claim if can_reach(ice, skaters, to) {
+    skaters.has(skater) and is_nearest(ice, skaters, skater, to)
+  }
+
+  unfold origin(ice, skaters, to)
+  if distance(ice, skaters, to) > 0 { one_is_nearest(ice, skaters, step_back(ice, skaters, to)) }
+  distance_at(ice, [skater], to)
+  distance_at(ice, skaters, to)
+  if skaters.has(skater) { none_is_nearer(ice, skaters, skater, to) }
+}
+
+// Each move changes the color of a skater's cell.
+internal proof fn moves_change_shade(ice: [Point], skater: Point, to: Point) {
+  spec moves = distance(ice, [skater], to)
+
+  decreases distance(ice, [skater], to) + 1
+
+  claim if moves >= 0 { to.shade() == (skater.shade() + moves).floor_mod(2) }
+
+  if moves > 0 {
+    moves_change_shade(ice, skater, step_back(ice, [skater], to))
+  }
+
+  distance_at(ice, [skater], to)
+}

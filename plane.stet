@@ -123,12 +123,40 @@ internal inline fn Plane.xor(self, other: Plane<width, height>) -> Plane<width, 
 
 // For a plane that's in memory, this saves the copy that `or` would make.
 internal inline fn Plane.add_all(edit self, other: Plane<width, height>) {
+  claim every tile: Point { @has(tile) == ((old self).has(tile) or other.has(tile)) }
+
   for strip in 0..strip_count(width) {
+    invariant @has_merged(old self, other, strip, 0, 0)
+
     for block in 0..block_count(height) {
+      invariant @has_merged(old self, other, strip, block, 0)
+
       for lane in 0..lanes {
+        invariant @has_merged(old self, other, strip, block, lane)
+
         @strips[strip][block][lane] |= other.strips[strip][block][lane]
       }
     }
+  }
+}
+
+// Whether the words before this one have had `other`'s added, and the rest are as they were.
+spec fn Plane.has_merged(
+  self,
+  before: Plane<width, height>,
+  other: Plane<width, height>,
+  strip: Int,
+  block: Int,
+  lane: Int,
+) -> Bool {
+  every s in 0..strip_count(width), b in 0..block_count(height), l in 0..lanes {
+    is_done = s < strip or (s == strip and (b < block or (b == block and l < lane)))
+    @strips[s][b][l]
+      == if is_done {
+        before.strips[s][b][l] | other.strips[s][b][l]
+      } else {
+        before.strips[s][b][l]
+      }
   }
 }
 
@@ -139,9 +167,24 @@ internal inline fn Plane.carried_along(self, links: Plane<width, height>) -> Pla
     if result.has(tile) and not @has(tile) {
       links.has(tile.left()) and (@has(tile.left()) or result.has(tile.left()))
     }
+  } by {
+    same_word(self, tile)
+    same_word(links, tile)
+    same_word(result, tile)
   }
 
   @zip(links, (bits, runs) => carried(bits, runs))
+}
+
+// A tile and the one on its left are in the same word, unless that's in another strip.
+proof fn same_word<width, height>(plane: Plane<width, height>, tile: Point) {
+  spec blocks = (height + 31) / 32
+  claim if has_room_for(width, height, tile) {
+    word = plane.strips[tile.x / strip_width][tile.y % blocks][tile.y / blocks]
+    bit = tile.x % strip_width
+    plane.has(tile) == has_bit32(word, bit)
+      and (bit == 0 or plane.has(tile.left()) == has_bit32(word, bit - 1))
+  }
 }
 
 inline fn carried(bits: u32, runs: u32) -> u32 {
@@ -217,17 +260,61 @@ internal inline fn Plane.from_below(self, distance: Distance = 1) -> Plane<width
 // Whether two planes can share their words, with a column of zeros after each.
 internal inline fn fits_half_word(width: Size) -> Bool { width <= 2 * (half_word - 1) }
 
+// The tile that's at the same place in the other half of its word.
+internal spec fn across_word(tile: Point) -> Point {
+  Point {
+    x: if tile.x.floor_mod(strip_width) < half_word {
+      tile.x + half_word
+    } else {
+      tile.x - half_word
+    },
+    y: tile.y,
+  }
+}
+
+proof fn other_half_of_word<width, height>(plane: Plane<width, height>, tile: Point) {
+  spec blocks = (height + 31) / 32
+  claim plane.has(across_word(tile))
+    == (has_room_for(width, height, tile)
+      and has_bit32(
+        plane.strips[tile.x / strip_width][tile.y % blocks][tile.y / blocks].rotate_left(half_word),
+        tile.x % strip_width,
+      ))
+
+  cases tile.x.floor_mod(strip_width) < half_word
+}
+
 internal inline fn Plane.beside(self, second: Plane<width, height>) -> Plane<width, height> {
+  claim every tile: Point {
+    result.has(tile) == (@has(tile) or second.has(across_word(tile)))
+  } by {
+    other_half_of_word(second, tile)
+  }
+
   @zip(second, (low, high) => low | high.rotate_left(half_word))
 }
 
-internal inline fn Plane.first_half(self) -> Plane<width, height> { @masked((1 << half_word) - 1) }
+internal inline fn Plane.first_half(self) -> Plane<width, height> {
+  claim every tile: Point {
+    result.has(tile) == (@has(tile) and tile.x % strip_width < half_word)
+  }
+
+  @masked((1 << half_word) - 1)
+}
 
 internal inline fn Plane.second_half(self) -> Plane<width, height> {
+  claim every tile: Point {
+    result.has(tile) == (@has(across_word(tile)) and tile.x % strip_width < half_word)
+  }
+
   @map(word => word >> half_word)
 }
 
 internal inline fn Plane.with_halves_swapped(self) -> Plane<width, height> {
+  claim every tile: Point { result.has(tile) == @has(across_word(tile)) } by {
+    other_half_of_word(self, tile)
+  }
+
   @map(word => word.rotate_left(half_word))
 }
 

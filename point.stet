@@ -19,8 +19,14 @@ internal spec fn Point.is_on_rink(self, width: Int, height: Int) -> Bool {
   0 <= @x < width and 0 <= @y < height
 }
 
+// 0 for a dark cell of the checkerboard, and 1 for a light one.
+internal spec fn Point.shade(self) -> Int { (@x + @y).floor_mod(2) }
+
 // The tile of 2 by 2 cells that a cell is in.
 internal spec fn Point.tile(self) -> Point { Point { x: @x.floor_div(2), y: @y.floor_div(2) } }
+
+// The cell that's at the same place in the second half of a word, where a word has 64 columns.
+internal spec fn Point.in_second_half(self) -> Point { Point { x: @x + 32, y: @y } }
 
 // One of a tile's four cells.
 internal spec fn Point.corner(self, across: Int, down: Int) -> Point {

@@ -1,11 +1,18 @@
 // Races floods a step at a time, to find the cells that each gets to no later than any other.
 //
 // Once only one flood is still growing, distances no longer matter, so a fill finishes it.
+part proofs/duel
+
 import ./cell { Cell }
-import ./cells { Cells }
+import ./cells { Cells, set_grows }
 import ./colors { Color, Half }
+import ./distance {
+  can_reach, closed_set_has, distance, distance_at, intact_ice, is_nearest, moves_change_shade,
+  none_is_nearer, one_is_nearest, origin, step_back,
+}
 import ./fill { filled }
-import ./plane { Plane, fits_half_word }
+import ./plane { Plane, across_word, fits_half_word }
+import ./point { Point, point_of }
 
 // The floods of this many skaters are kept on the stack, where their vectors are aligned.
 const few_skaters = 4
@@ -14,7 +21,11 @@ const few_skaters = 4
 // `front` has the cells that it came to in the last step, and may have earlier ones of that color.
 type Side<width, height> { front: Half<width, height>, unclaimed: Cells<width, height> }
 
-type Duel<width, height> { ours: Side<width, height>, theirs: Side<width, height> }
+type Duel<width, height> {
+  ours: Side<width, height>,
+  theirs: Side<width, height>,
+  contest: ProofOnly<Contest>,
+}
 
 // Returns the floods of two skaters. A cell that's in both is tied.
 internal inline fn race_two<width, height>(
@@ -24,21 +35,66 @@ internal inline fn race_two<width, height>(
 ) -> (Cells<width, height>, Cells<width, height>) {
   require 0 <= skater.x < width, 0 <= skater.y < height
   require 0 <= rival.x < width, 0 <= rival.y < height
+  spec skaters = [point_of(skater), point_of(rival)]
+  spec rink = intact_ice(ice.points(), skaters)
+  claim if ice.is_tidy() {
+    every point: Point {
+      result.0.holds(point) == (rink.has(point) and is_nearest(rink, skaters, skaters[0], point))
+        and result.1.holds(point)
+          == (rink.has(point) and is_nearest(rink, skaters, skaters[1], point))
+    }
+  }
 
   (our_start, their_start) = (Cells<width, height>.only(skater), Cells<width, height>.only(rival))
   intact = ice.difference(our_start).difference(their_start)
   (our_color, their_color) = (Color.of_cell(skater), Color.of_cell(rival))
+  spec opening = Contest { ice: rink, skater: skaters[0], rival: skaters[1], time: 0 }
   var duel = Duel {
-    ours: Side.new(our_start, our_color, intact),
-    theirs: Side.new(their_start, their_color, intact),
+    ours: Side.new(our_start, our_color, intact, proof_only(opening)),
+    theirs: Side.new(their_start, their_color, intact, proof_only(opening.swapped())),
+    contest: proof_only(opening),
   }
 
   (ours_grew, theirs_grew) = if fits_half_word(width) { duel.run_packed() } else { duel.run() }
   var ours = intact.difference(duel.ours.unclaimed)
   var theirs = intact.difference(duel.theirs.unclaimed)
+  spec contest = duel.contest
+  spec is_right = duel.has_stopped(opening, ours_grew, theirs_grew)
+  prove if ice.is_tidy() { is_right }
   if ours_grew or theirs_grew {
-    rest = beyond(ours.union(theirs), duel.ours.unclaimed.intersection(duel.theirs.unclaimed))
+    (claimed, unreached) =
+      (ours.union(theirs), duel.ours.unclaimed.intersection(duel.theirs.unclaimed))
+    prove every point: Point {
+      if is_right { can_finish_at(claimed, unreached, rink, skaters, point) }
+    } by {
+      fill_can_finish(contest, point)
+    }
+
+    rest = beyond(claimed, unreached, proof_only(rink), proof_only(skaters))
+    prove every point: Point {
+      if is_right {
+        rest.holds(point)
+          == (unreached.holds(point)
+            and (contest.leads_at(point) or contest.swapped().leads_at(point)))
+      }
+    } by {
+      fill_can_finish(contest, point)
+    }
+
     if ours_grew { ours = ours.union(rest) } else { theirs = theirs.union(rest) }
+  }
+
+  prove every point: Point {
+    if is_right {
+      ours.holds(point) == (rink.has(point) and contest.leads_at(point))
+        and theirs.holds(point) == (rink.has(point) and contest.swapped().leads_at(point))
+    }
+  }
+
+  prove every point: Point {
+    contest.is_fair_at(point) and contest.swapped().is_fair_at(point)
+  } by {
+    head_starts_cancel(contest, point)
   }
 
   // If just one side had a head start, it was really a move later wherever the two seemed to tie.
@@ -54,7 +110,19 @@ inline fn Side.new(
   start: Cells<width, height>,
   color: Color,
   intact: Cells<width, height>,
+  contest: ProofOnly<Contest>,
 ) -> Side<width, height> {
+  proved require contest.time == 0, contest.is_valid(), color.shade() == contest.skater.shade()
+  proved require every point: Point { start.holds(point) == (point == contest.skater) }
+  proved require every point: Point { intact.holds(point) == contest.ice.has(point) }
+  claim every point: Point { contest.is_front(point, result.front.holds(:dark, point)) } by {
+    opening_at(contest, point)
+  }
+
+  claim every point: Point { result.unclaimed.holds(point) == contest.is_unclaimed(point) } by {
+    opening_at(contest, point)
+  }
+
   var side = Side { front: Half.of(start, :dark), unclaimed: intact }
   if color is :light {
     side.front = Half.of(start, :light).step(intact, :dark)
@@ -68,52 +136,98 @@ inline fn Side.has_new_cells(self) -> Bool { @front.overlaps(Half.of(@unclaimed,
 
 // Runs until either flood has stopped, and says whether each one is still growing.
 inline fn Duel.run(edit self) -> (Bool, Bool) {
+  proved require @is_at(@contest, :dark), @contest.time == 0
+  claim @has_stopped(old @contest, result.0, result.1)
+
   // Testing on every other pass is quicker than unrolling the loop, which runs out of registers.
   var tests = false
   loop {
+    invariant @is_at(@contest, :dark), @contest.follows(old @contest)
+    decreases (@ours.unclaimed.size(), Int(not tests))
+
+    spec before = @ours.unclaimed
     @advance(:light)
     @claim_fronts(:light)
+    proof set_grows(@ours.unclaimed, before)
     @advance(:dark)
     if tests {
       (ours_grew, theirs_grew) = (@ours.has_new_cells(), @theirs.has_new_cells())
+      proof flood_stops(@contest)
+      proof flood_stops(@contest.swapped())
       if not (ours_grew and theirs_grew) { return (ours_grew, theirs_grew) }
     }
 
+    spec halfway = @ours.unclaimed
     @claim_fronts(:dark)
+    proof set_grows(@ours.unclaimed, halfway)
     tests = not tests
   }
 }
 
 inline fn Duel.advance(edit self, to: Color) {
+  proved require @is_at(@contest, to.other())
+  claim @is_moving(@contest, to), @contest == old @contest
+  claim @ours.unclaimed == old @ours.unclaimed
+
   @ours.front = @ours.front.step(@theirs.unclaimed, to)
   @theirs.front = @theirs.front.step(@ours.unclaimed, to)
+  prove every point: Point {
+    @contest.next().is_front(point, @ours.front.holds(to, point))
+  } by {
+    step_at(@contest, point)
+  }
+
+  prove every point: Point {
+    @contest.swapped().next().is_front(point, @theirs.front.holds(to, point))
+  } by {
+    step_at(@contest.swapped(), point)
+  }
 }
 
 inline fn Duel.claim_fronts(edit self, color: Color) {
+  proved require @is_moving(@contest, color)
+  claim @is_at(@contest, color), @contest == (old @contest).next()
+  claim every point: Point {
+    @ours.unclaimed.holds(point)
+      == ((old self).ours.unclaimed.holds(point) and not (old self).ours.front.holds(color, point))
+  }
+
   @ours.front.remove_from(edit @ours.unclaimed, color)
   @theirs.front.remove_from(edit @theirs.unclaimed, color)
+  @contest = proof_only(@contest.next())
 }
 
 // The same as `run`, for a rink so narrow that both floods fit side by side in each word.
 inline fn Duel.run_packed(edit self) -> (Bool, Bool) {
-  var fronts = Half {
-    top: @ours.front.top.beside(@theirs.front.top),
-    bottom: @ours.front.bottom.beside(@theirs.front.bottom),
-  }
+  proved require fits_half_word(width), @is_at(@contest, :dark), @contest.time == 0
+  spec fits = (old @contest).fits_half_word()
+  claim if fits { @has_stopped(old @contest, result.0, result.1) }
 
-  var open = Cells.by_corner(
-    corner => @theirs.unclaimed.corners[corner].beside(@ours.unclaimed.corners[corner])
-  )
+  var fronts = @ours.front.beside(@theirs.front), open = @theirs.unclaimed.beside(@ours.unclaimed)
+  proof if fits { packing_is_right(self, fronts, open) }
+  prove if fits { is_packed(fronts, open, @contest, :dark) }
   loop {
-    _ = step_packed(edit fronts, edit open, :light)
-    _ = step_packed(edit fronts, edit open, :dark)
-    _ = step_packed(edit fronts, edit open, :light)
-    closed = step_packed(edit fronts, edit open, :dark)
+    invariant @contest.follows(old @contest)
+    invariant if fits { is_packed(fronts, open, @contest, :dark) }
+    decreases open.size()
+
+    _ = step_packed(edit fronts, edit open, :light, edit @contest)
+    _ = step_packed(edit fronts, edit open, :dark, edit @contest)
+    _ = step_packed(edit fronts, edit open, :light, edit @contest)
+    closed = step_packed(edit fronts, edit open, :dark, edit @contest)
     (ours_grew, theirs_grew) =
       (not closed.second_half().is_empty(), not closed.first_half().is_empty())
+    prove every tile: Point {
+      if closed.has(tile) {
+        if tile.x < 16 { theirs_grew } else { ours_grew }
+      }
+    } by {
+      prove across_word(across_word(tile)) == tile
+    }
+
     if not (ours_grew and theirs_grew) {
-      @theirs.unclaimed = Cells.by_corner(corner => open.corners[corner].first_half())
-      @ours.unclaimed = Cells.by_corner(corner => open.corners[corner].second_half())
+      @theirs.unclaimed = open.first_half()
+      @ours.unclaimed = open.second_half()
       return (ours_grew, theirs_grew)
     }
   }
@@ -124,15 +238,47 @@ inline fn step_packed<width, height>(
   edit fronts: Half<width, height>,
   edit open: Cells<width, height>,
   to: Color,
+  edit contest: ProofOnly<Contest>,
 ) -> Plane<width, height> {
-  fronts = fronts.step(open, to)
-  swapped = Half {
-    top: fronts.top.with_halves_swapped(),
-    bottom: fronts.bottom.with_halves_swapped(),
+  proved require fits_half_word(width)
+  spec was_packed = is_packed(old fronts, old open, old contest, to.other())
+  claim contest == (old contest).next()
+  claim if was_packed { is_packed(fronts, open, contest, to) }
+  claim if was_packed and (every tile: Point { not result.has(tile) or tile.x < 16 }) {
+    contest.is_over()
   }
 
+  claim if was_packed and (every tile: Point { not result.has(tile) or tile.x >= 16 }) {
+    contest.swapped().is_over()
+  }
+
+  claim open.size() <= (old open).size()
+  claim every tile: Point {
+    if result.has(tile) { open.size() < (old open).size() }
+  }
+
+  fronts = fronts.step(open, to)
+  prove if was_packed { has_packed_fronts(fronts, contest.next(), to) } by {
+    packed_step(old fronts, fronts, open, contest, to)
+  }
+
+  swapped = fronts.with_halves_swapped()
   closed = swapped.tiles_shared_with(Half.of(open, to))
+  prove every point: Point {
+    if was_packed and contest.ice.has(point) {
+      (not contest.next().just_took(point) or closed.has(point.in_second_half().tile()))
+        and (not contest.swapped().next().just_took(point) or closed.has(point.tile()))
+    }
+  }
+
   swapped.remove_from(edit open, to)
+  proof set_grows(open, old open)
+  proof if was_packed {
+    flood_stops(contest)
+    flood_stops(contest.swapped())
+  }
+
+  contest = proof_only(contest.next())
   closed
 }
 
@@ -140,8 +286,27 @@ inline fn step_packed<width, height>(
 inline fn beyond<width, height>(
   flood: Cells<width, height>,
   unreached: Cells<width, height>,
+  ice: ProofOnly<List<Point>>,
+  skaters: ProofOnly<List<Point>>,
 ) -> Cells<width, height> {
-  filled(unreached, flood.neighbors_in(unreached))
+  claim if (every point: Point { can_finish_at(flood, unreached, ice, skaters, point) }) {
+    every point: Point {
+      result.holds(point) == (unreached.holds(point) and can_reach(ice, skaters, point))
+    }
+  }
+
+  seeds = flood.neighbors_in(unreached)
+  prove every point: Point {
+    if (every other: Point { can_finish_at(flood, unreached, ice, skaters, other) }) {
+      can_reach(unreached.points(), seeds.points(), point)
+        == (unreached.holds(point) and can_reach(ice, skaters, point))
+    }
+  } by {
+    fill_finds_all(flood, unreached, seeds.points(), ice, skaters, point)
+    fill_finds_no_more(flood, unreached, seeds.points(), ice, skaters, point)
+  }
+
+  filled(unreached, seeds)
 }
 
 // The color that a flood started on, and whether it's still growing.
@@ -191,7 +356,8 @@ inline fn run_all<width, height>(
   }
 
   if runners.find_where(runner => runner.is_growing) is some(last) {
-    floods[last] = floods[last].union(beyond(floods[last], unreached))
+    floods[last] =
+      floods[last].union(beyond(floods[last], unreached, proof_only([]), proof_only([])))
   }
 
   for edit flood in floods { flood = flood.intersection(intact) }

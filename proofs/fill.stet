@@ -90,15 +90,6 @@ spec fn is_part_of_fill<width, height>(
     })
 }
 
-spec fn is_reached<width, height>(
-  tiled: Cells<width, height>,
-  ice: [Point],
-  seeds: [Point],
-  point: Point,
-) -> Bool {
-  tiled.holds(point) and can_reach(ice, seeds, point)
-}
-
 // The tiles that have a cell of `tiled` that can be reached.
 spec fn reached_tiles<width, height>(
   tiled: Cells<width, height>,
@@ -107,14 +98,23 @@ spec fn reached_tiles<width, height>(
 ) -> Region {
   opaque
 
+  claim every tile: Point { result.has(tile) == is_reached_tile(tiled, ice, seeds, tile) }
+
   Region {
-    tiles: all_tiles(width, height).filter(
-      tile => is_reached(tiled, ice, seeds, tile.corner(0, 0))
-        or is_reached(tiled, ice, seeds, tile.corner(1, 0))
-        or is_reached(tiled, ice, seeds, tile.corner(0, 1))
-        or is_reached(tiled, ice, seeds, tile.corner(1, 1))
-    ),
+    tiles: all_tiles(width, height).filter(tile => is_reached_tile(tiled, ice, seeds, tile)),
   }
+}
+
+spec fn is_reached_tile<width, height>(
+  tiled: Cells<width, height>,
+  ice: [Point],
+  seeds: [Point],
+  tile: Point,
+) -> Bool {
+  (tiled.corners[0].has(tile) and can_reach(ice, seeds, tile.corner(0, 0)))
+    or (tiled.corners[1].has(tile) and can_reach(ice, seeds, tile.corner(1, 0)))
+    or (tiled.corners[2].has(tile) and can_reach(ice, seeds, tile.corner(0, 1)))
+    or (tiled.corners[3].has(tile) and can_reach(ice, seeds, tile.corner(1, 1)))
 }
 
 proof fn tile_is_reached_whole<width, height>(
@@ -135,11 +135,10 @@ proof fn tile_is_reached_whole<width, height>(
   claim if tiled.corners[3].has(tile) { is_in == can_reach(ice, seeds, tile.corner(1, 1)) }
 
   corners_of_tile(tiled, tile)
-  distance_at(ice, seeds, tile.corner(0, 0))
-  distance_at(ice, seeds, tile.corner(1, 0))
-  distance_at(ice, seeds, tile.corner(0, 1))
-  distance_at(ice, seeds, tile.corner(1, 1))
-  unfold reached_tiles(tiled, ice, seeds)
+  moves_go_both_ways(ice, seeds, tile.corner(0, 0), tile.corner(1, 0))
+  moves_go_both_ways(ice, seeds, tile.corner(0, 1), tile.corner(1, 1))
+  moves_go_both_ways(ice, seeds, tile.corner(0, 0), tile.corner(0, 1))
+  moves_go_both_ways(ice, seeds, tile.corner(1, 0), tile.corner(1, 1))
 }
 
 proof fn corners_of_tile<width, height>(cells: Cells<width, height>, tile: Point) {
