@@ -6,6 +6,8 @@ internal spec data Point { x: Int, y: Int }
 
 internal spec fn point_of(cell: Cell) -> Point { Point { x: cell.x, y: cell.y } }
 
+internal spec fn points_of(cells: [Cell]) -> [Point] { cells.map(cell => point_of(cell)) }
+
 internal spec fn Point.left(self) -> Point { Point { x: @x - 1, y: @y } }
 internal spec fn Point.right(self) -> Point { Point { x: @x + 1, y: @y } }
 internal spec fn Point.above(self) -> Point { Point { x: @x, y: @y - 1 } }

@@ -1,7 +1,7 @@
 // Races floods a step at a time, to find the cells that each gets to no later than any other.
 //
 // Once only one flood is still growing, distances no longer matter, so a fill finishes it.
-part proofs/duel
+part proofs/crowd, proofs/duel
 
 import ./cell { Cell }
 import ./cells { Cells, set_grows }
@@ -12,7 +12,7 @@ import ./distance {
 }
 import ./fill { filled }
 import ./plane { Plane, across_word, fits_half_word }
-import ./point { Point, point_of }
+import ./point { Point, point_of, points_of }
 
 // The floods of this many skaters are kept on the stack, where their vectors are aligned.
 const few_skaters = 4
@@ -318,6 +318,13 @@ internal simd fn race_many<width, height>(
   skaters: [Cell],
 ) -> List<Cells<width, height>> {
   require width > 0, height > 0
+  spec starts = points_of(skaters)
+  spec rink = intact_ice(ice.points(), starts)
+  claim result.size == skaters.size
+  claim every index in 0..skaters.size, point: Point {
+    result[index].holds(point)
+      == (rink.has(point) and is_nearest(rink, starts, starts[index], point))
+  }
 
   if skaters.size <= few_skaters {
     var floods = [Cells<width, height>.empty(); few_skaters]
@@ -340,9 +347,25 @@ inline fn run_all<width, height>(
   edit runners: [Runner],
 ) {
   require skaters.size <= floods.size, runners.size == floods.size
+  proved require every index in 0..runners.size { not runners[index].is_growing }
+  spec starts = points_of(skaters)
+  spec rink = intact_ice(ice.points(), starts)
+  claim floods.size == (old floods).size
+  claim every index in 0..skaters.size, point: Point {
+    floods[index].holds(point)
+      == (rink.has(point) and is_nearest(rink, starts, starts[index], point))
+  }
 
   var intact = ice
   for index, skater in skaters {
+    invariant every point: Point {
+      intact.holds(point) == (ice.holds(point) and not starts[..index].has(point))
+    }
+
+    invariant every k in 0..index, point: Point { floods[k].holds(point) == (point == starts[k]) }
+    invariant every k in 0..index { runners[k].start.shade() == starts[k].shade() }
+    invariant every k in 0..runners.size { runners[k].is_growing == (k < index) }
+
     start = Cells<width, height>.only(skater)
     floods[index] = start
     intact = intact.difference(start)
@@ -350,17 +373,54 @@ inline fn run_all<width, height>(
   }
 
   var unreached = copy intact
+  spec var crowd = Crowd { ice: rink, skaters: starts, time: 0 }
+  proof crowd_starts(crowd)
+  prove crowd.matches(floods, runners, unreached)
   while runners.count(runner => runner.is_growing) > 1 {
-    step_all(edit floods, edit runners, edit unreached, :dark, false)
-    step_all(edit floods, edit runners, edit unreached, :light, true)
+    invariant crowd.ice == rink, crowd.skaters == starts, crowd.time.floor_mod(2) == 0
+    invariant crowd.matches(floods, runners, unreached)
+    invariant crowd.time <= rink.size + 2
+    invariant every k in 0..runners.size {
+      if runners[k].is_growing { crowd.time <= rink.size }
+    }
+
+    decreases rink.size + 2 - crowd.time
+
+    step_all(edit floods, edit runners, edit unreached, :dark, false, proof_only(crowd))
+    step_all(edit floods, edit runners, edit unreached, :light, true, proof_only(crowd.next()))
+    spec crowd = crowd.next().next()
   }
 
+  spec stepped = floods
   if runners.find_where(runner => runner.is_growing) is some(last) {
+    prove every k in 0..runners.size { k == last or not runners[k].is_growing } by {
+      two_count_twice(runners, k, last)
+    }
+
+    prove every point: Point { can_finish_at(floods[last], unreached, rink, starts, point) } by {
+      last_takes_rest(crowd, floods, runners, unreached, last, point)
+    }
+
     floods[last] =
-      floods[last].union(beyond(floods[last], unreached, proof_only([]), proof_only([])))
+      floods[last].union(beyond(floods[last], unreached, proof_only(rink), proof_only(starts)))
+    prove every point: Point { floods[last].holds(point) == crowd.leads_at(last, point) } by {
+      last_takes_rest(crowd, stepped, runners, unreached, last, point)
+    }
   }
 
-  for edit flood in floods { flood = flood.intersection(intact) }
+  prove every k in 0..skaters.size, point: Point {
+    floods[k].holds(point) == crowd.leads_at(k, point)
+  }
+
+  spec finished = floods
+  for index, edit flood in floods {
+    invariant every k in index..floods.size { floods[k] == finished[k] }
+    invariant every k in 0..index, point: Point {
+      floods[k].holds(point) == (finished[k].holds(point) and intact.holds(point))
+    }
+
+    flood = flood.intersection(intact)
+  }
 }
 
 // Takes a step with each runner. The ones that started on `going_light` move to light cells.
@@ -371,21 +431,61 @@ inline fn step_all<width, height>(
   edit unreached: Cells<width, height>,
   going_light: Color,
   tests: Bool,
+  crowd: ProofOnly<Crowd>,
 ) {
   require runners.size == floods.size
+  proved require crowd.matches(floods, runners, unreached),
+    going_light.shade() == crowd.time.floor_mod(2)
+  claim crowd.next().matches(floods, runners, unreached)
+  claim every k in 0..runners.size {
+    if tests and runners[k].is_growing { crowd.time < crowd.ice.size }
+  }
 
   // A cell isn't closed until every flood has had its step, so their order can't matter.
   open = unreached
   for index in 0..floods.size {
+    invariant every k in index..floods.size {
+      floods[k] == (old floods)[k] and runners[k] == (old runners)[k]
+    }
+
+    invariant every k in 0..index { crowd.next().has_flood(k, floods[k], runners[k]) }
+    invariant every k in 0..index {
+      if tests and runners[k].is_growing { crowd.time < crowd.ice.size }
+    }
+
+    invariant every point: Point {
+      unreached.holds(point) == (open.holds(point) and not crowd.next().any_just_took(index, point))
+    }
+
+    prove crowd.has_flood(index, floods[index], runners[index])
+    spec before = floods[index]
     if runners[index].is_growing {
+      spec to = if runners[index].start == going_light { Color.light } else { Color.dark }
+      proof crowd_step(crowd, index, before, runners[index], open, to)
       grew = if runners[index].start == going_light {
         step_one(edit floods[index], open, edit unreached, :light)
       } else {
         step_one(edit floods[index], open, edit unreached, :dark)
       }
 
+      prove every point: Point {
+        floods[index].holds(point) == crowd.next().has_taken(index, point)
+      }
+
+      prove if not grew { crowd.is_over(index) } by { runner_stops(crowd, index) }
+      prove if grew { crowd.time < crowd.ice.size }
       if tests { runners[index].is_growing = grew }
     }
+
+    prove crowd.next().has_flood(index, floods[index], runners[index])
+    prove every point: Point {
+      unreached.holds(point)
+        == (open.holds(point) and not crowd.next().any_just_took(index + 1, point))
+    }
+  }
+
+  prove every point: Point { unreached.holds(point) == crowd.next().is_unreached(point) } by {
+    someone_takes(crowd.next(), floods.size, point)
   }
 }
 
@@ -396,7 +496,19 @@ inline fn step_one<width, height>(
   edit unreached: Cells<width, height>,
   to: Color,
 ) -> Bool {
+  claim every point: Point {
+    flood.holds(point) == ((old flood).holds(point) or is_step(old flood, open, to, point))
+  }
+
+  claim every point: Point {
+    unreached.holds(point)
+      == ((old unreached).holds(point) and not is_step(old flood, open, to, point))
+  }
+
+  claim result == any point: Point { is_step(old flood, open, to, point) }
+
   front = Half.of(flood, to.other()).step(open, to)
+  prove every point: Point { front.holds(to, point) == is_step(flood, open, to, point) }
   front.add_to(edit flood, to)
   front.remove_from(edit unreached, to)
   not front.is_empty()
