@@ -14,14 +14,38 @@ pub simd fn Race.scores<width, height>(self) -> List<Int> {
 pub simd fn race<width, height>(ice: Cells<width, height>, skaters: [Cell]) -> Race<width, height> {
   require width > 0, height > 0
 
+  spec starts = points_of(skaters)
+  spec rink = intact_ice(ice.points(), starts)
+  claim result.territories.size == skaters.size
+
+  // A cell is a skater's exactly if it can get there in fewer moves than each of the others.
+  claim every index in 0..skaters.size, point: Point {
+    if ice.is_tidy() {
+      result.territories[index].holds(point) == gets_first(rink, starts, index, point)
+    }
+  } by {
+    nearest_decides(rink, starts, point)
+  }
+
+  // It's tied exactly if someone can get there, and nobody gets there first.
+  claim every point: Point {
+    if ice.is_tidy() { result.tied.holds(point) == is_tie(rink, starts, point) }
+  } by {
+    nearest_decides(rink, starts, point)
+  }
+
   // No cell is awarded twice, or both awarded and tied.
-  tested claim every index, cells in result.territories {
-    cells.intersection(result.tied).is_empty()
-      and result.territories[..index].all(earlier => cells.intersection(earlier).is_empty())
+  claim every index in 0..skaters.size, earlier in 0..index, point: Point {
+    not (result.territories[index].holds(point) and result.territories[earlier].holds(point))
+  }
+
+  claim every index in 0..skaters.size, point: Point {
+    not (result.territories[index].holds(point) and result.tied.holds(point))
   }
 
   if skaters is [skater, rival] {
     (ours, theirs) = racing.race_two(ice, skater, rival)
+    prove starts == [point_of(skater), point_of(rival)]
     return Race {
       territories: [ours.difference(theirs), theirs.difference(ours)],
       tied: ours.intersection(theirs),
@@ -33,14 +57,48 @@ pub simd fn race<width, height>(ice: Cells<width, height>, skaters: [Cell]) -> R
 
 // Floods only overlap where they arrived in the same step, so those cells are the tied ones.
 inline fn award<width, height>(take floods: List<Cells<width, height>>) -> Race<width, height> {
+  claim result.territories.size == floods.size
+  claim every point: Point {
+    result.tied.holds(point) == is_in_two(floods, floods.size, point)
+  }
+
+  claim every index in 0..floods.size, point: Point {
+    result.territories[index].holds(point)
+      == (floods[index].holds(point) and not result.tied.holds(point))
+  }
+
   var reached = Cells<width, height>.empty(), tied = Cells<width, height>.empty()
-  for flood in floods {
+  for index, flood in floods {
+    invariant every point: Point {
+      reached.holds(point) == any k in 0..index { floods[k].holds(point) }
+    }
+
+    invariant every point: Point { tied.holds(point) == is_in_two(floods, index, point) }
+
     tied = tied.union(flood.intersection(reached))
     reached = reached.union(flood)
   }
 
-  for edit flood in floods { flood = flood.difference(tied) }
+  spec whole = floods
+  for index, edit flood in floods {
+    invariant every k in index..floods.size { floods[k] == whole[k] }
+    invariant every k in 0..index, point: Point {
+      floods[k].holds(point) == (whole[k].holds(point) and not tied.holds(point))
+    }
+
+    flood = flood.difference(tied)
+  }
+
   Race { territories: floods, tied }
+}
+
+// Whether two of the first `count` floods have a cell.
+spec fn is_in_two<width, height>(floods: [Cells<width, height>], count: Int, point: Point) -> Bool {
+  require count <= floods.size
+
+  any later in 0..count, earlier in 0..later {
+    floods[later].holds(point) and floods[earlier].holds(point)
+  }
 }
 
 // Returns the skater's score minus the rival's, in a race between just those two. It's quicker than
@@ -87,11 +145,35 @@ pub simd fn is_walled_in<width, height>(
 ) -> Bool {
   require 0 <= skater.x < width, 0 <= skater.y < height
   claim never allocates
+  spec rink = intact_ice(ice.points(), [point_of(skater)] + points_of(rivals))
+  claim result == every point: Point {
+    not (distance(rink, [point_of(skater)], point) > 0
+      and distance(rink, points_of(rivals), point) > 0)
+  }
 
   start = Cells<width, height>.only(skater)
   var others = Cells<width, height>.empty()
-  for rival in rivals { others = others.union(Cells<width, height>.only(rival)) }
+  for index, rival in rivals {
+    invariant every point: Point { others.holds(point) == points_of(rivals)[..index].has(point) }
+
+    others = others.union(Cells<width, height>.only(rival))
+  }
+
   intact = ice.difference(others).difference(start)
   var reached = copy start
-  not fill.fill_to(others.neighbors_in(intact), intact.union(start), edit reached)
+  (targets, open) = (others.neighbors_in(intact), intact.union(start))
+  prove every point: Point {
+    distance(open.points(), start.points(), point) == distance(rink, [point_of(skater)], point)
+  } by {
+    same_distance(open.points(), start.points(), rink, [point_of(skater)], point)
+  }
+
+  prove every point: Point {
+    targets.holds(point) == (distance(rink, points_of(rivals), point) == 1)
+  } by {
+    first_move(rink, points_of(rivals), point)
+  }
+
+  proof floods_meet(rink, point_of(skater), points_of(rivals))
+  not fill.fill_to(targets, open, edit reached)
 }

@@ -5,16 +5,20 @@
 
 pub module
 
-part bound, chambers, drawing, floods, route
+part bound, chambers, drawing, floods, proofs/awards, route
 
 import ./cell as geometry
 import ./cells as bitboard
-import ./distance { can_reach, distance, distance_at, same_distance }
+import ./distance {
+  can_reach, distance, distance_at, intact_ice, is_nearest, none_is_nearer, one_is_nearest, origin,
+  same_distance, step_back, touches,
+}
 import ./fill
 import ./grid { Grid, Place, Stack, cell_at, neighbors }
 import ./plane { fits_registers }
-import ./point { Point, point_of }
+import ./point { Point, point_of, points_of }
 import ./racing
+import ./rules { gets_first, is_tie }
 import ./survey
 
 pub type Cell = geometry.Cell
