@@ -34,11 +34,32 @@ simd fn bound_by_walk<width, height>(ice: Cells<width, height>, skater: Cell) ->
   require 0 <= skater.x < width, 0 <= skater.y < height
 
   var grid = Grid.new(ice)
-  Int(best_ending(edit grid, skater) / one_move)
+  Int(best_ending(edit grid, skater).0 / one_move)
 }
 
-inline fn best_ending<width, height>(edit grid: Grid<width, height>, skater: Cell) -> Ending {
-  total = grid.walk(grid.place_of(skater), Tally {}, (visit, beyond, edit parent) => {
+inline fn best_ending<width, height>(
+  edit grid: Grid<width, height>,
+  skater: Cell,
+) -> (Ending, ProofOnly<Search>) {
+  spec layout = layout_of(width, height)
+  proved require layout.is_clean(grid.marks)
+  claim result.1.is_over(),
+    result.1.layout == layout,
+    result.1.ice == old grid.marks,
+    result.1.marks == grid.marks
+  claim layout.has(result.1.start()), layout.point_at(result.1.start()) == point_of(skater)
+
+  var stack = Stack<Tally>.new(width * height)
+  var walk = Walk.new(edit grid, edit stack, grid.place_of(skater), Tally {})
+  spec first = walk.search
+  loop {
+    invariant walk.is_on(grid, stack), walk.search.is_run_of(first)
+    decreases walk.search.steps_left()
+
+    if walk.go_on(edit grid, edit stack, Tally {}) { continue }
+    (visit, beyond) =
+      walk.back_out(grid, edit stack) else return (walk.here.summary.same.onward, walk.search)
+    edit parent = walk.here.summary
     same = beyond.same.merged(ColorTally { count: 1, onward: visit.place })
     if visit.opens_chamber {
       parent.same.onward = max(parent.same.onward, through_chamber(same, beyond.opposite))
@@ -46,9 +67,7 @@ inline fn best_ending<width, height>(edit grid: Grid<width, height>, skater: Cel
       parent.same = parent.same.merged(beyond.opposite)
       parent.opposite = parent.opposite.merged(same)
     }
-  })
-
-  total.same.onward
+  }
 }
 
 inline fn ColorTally.merged(self, other: ColorTally) -> ColorTally {

@@ -377,9 +377,23 @@ pub fn Cells.each<width, height>(self, visit: fn(Cell)) {
 // Returns a bit for each of 64 cells in a row.
 inline fn Cells.row_bits(self, left: Size, y: Size) -> u64 {
   require left < width, left % 64 == 0, y < height
+  claim every column in 0..64 {
+    has_bit(result, column) == @holds(Point { x: left + column, y })
+  } by {
+    unfold @holds(Point { x: left + column, y })
+    cases column % 2
+  }
 
   even = @corners[y % 2 * 2].word(left / 64, y / 2)
   odd = @corners[y % 2 * 2 + 1].word(left / 64, y / 2)
+  interleaved(even, odd)
+}
+
+inline fn interleaved(even: u32, odd: u32) -> u64 {
+  claim every k in 0..64 {
+    has_bit(result, k) == has_bit32(if k % 2 == 0 { even } else { odd }, k / 2)
+  }
+
   spaced_out(even) | (spaced_out(odd) << 1)
 }
 
@@ -396,15 +410,29 @@ inline fn spaced_out(word: u32) -> u64 {
 // Writes a row out as a number for each cell: 0 if it's in the set, and `absent` if it isn't.
 internal inline fn Cells.unpack_row<width, height>(self, y: Size, absent: u32, edit out: [u32]) {
   require y < height, out.size == width
+  claim @is_unpacked(y, absent, out, width)
 
   for left in 0..width by 64 {
+    invariant @is_unpacked(y, absent, out, left)
+
     row = @row_bits(left, y)
     for half in 0..2 {
+      invariant @is_unpacked(y, absent, out, left + 32 * half)
+
       (start, bits) = (left + 32 * half, u32.wrap(row >> (32 * half)))
       for column in 0..min(32, width - start) {
+        invariant @is_unpacked(y, absent, out, start + column)
+
+        prove ((bits >> column) & 1 == 1) == has_bit(row, 32 * half + column)
         out[start + column] = if (bits >> column) & 1 == 1 { 0 } else { absent }
       }
     }
+  }
+}
+
+spec fn Cells.is_unpacked(self, y: Int, absent: u32, out: [u32], columns: Int) -> Bool {
+  every x in 0..min(columns, out.size) {
+    out[x] == if @holds(Point { x, y }) { 0 } else { absent }
   }
 }
 

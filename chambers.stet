@@ -14,7 +14,14 @@ pub simd fn chambers<width, height>(ice: Cells<width, height>, skater: Cell) -> 
   var grid = Grid.new(ice), found = List<Chamber>(), unassigned = List<Place>()
 
   // A cell's summary counts the cells beyond it that are still unassigned.
-  _ = grid.walk(grid.place_of(skater), 0, (visit, beyond, edit beyond_parent) => {
+  var stack = Stack<Int>.new(width * height)
+  var walk = Walk.new(edit grid, edit stack, grid.place_of(skater), 0)
+  loop {
+    invariant walk.is_on(grid, stack)
+    decreases walk.search.steps_left()
+
+    if walk.go_on(edit grid, edit stack, 0) { continue }
+    (visit, beyond) = walk.back_out(grid, edit stack) else break
     unassigned.push(visit.place)
     if visit.opens_chamber {
       first = unassigned.size - beyond - 1
@@ -22,9 +29,9 @@ pub simd fn chambers<width, height>(ice: Cells<width, height>, skater: Cell) -> 
       unassigned.truncate(first)
       found.push(Chamber { entrance: cell_at(visit.parent, width), cells })
     } else {
-      beyond_parent += beyond + 1
+      walk.here.summary += beyond + 1
     }
-  })
+  }
 
   found.reverse()
   found
@@ -38,9 +45,16 @@ pub simd fn chokepoints<width, height>(
   require 0 <= skater.x < width, 0 <= skater.y < height
 
   var grid = Grid.new(ice), found = Cells<width, height>.empty()
-  grid.walk(grid.place_of(skater), (), (visit, _, edit _) => {
+  var stack = Stack<()>.new(width * height)
+  var walk = Walk.new(edit grid, edit stack, grid.place_of(skater), ())
+  loop {
+    invariant walk.is_on(grid, stack)
+    decreases walk.search.steps_left()
+
+    if walk.go_on(edit grid, edit stack, ()) { continue }
+    (visit, _) = walk.back_out(grid, edit stack) else break
     if visit.opens_chamber { found.add(cell_at(visit.parent, width)) }
-  })
+  }
 
   found.remove(skater)
   found

@@ -125,16 +125,16 @@ pub simd fn reachable<width, height>(
   }
 
   start = Cells<width, height>.only(skater)
-  open = ice.union(start)
+  passable = ice.union(start)
   prove every point: Point {
-    (can_reach(open.points(), start.points(), point) and not start.holds(point))
+    (can_reach(passable.points(), start.points(), point) and not start.holds(point))
       == (distance(ice.points(), [point_of(skater)], point) > 0)
   } by {
-    same_distance(open.points(), start.points(), ice.points(), [point_of(skater)], point)
-    distance_at(open.points(), start.points(), point)
+    same_distance(passable.points(), start.points(), ice.points(), [point_of(skater)], point)
+    distance_at(passable.points(), start.points(), point)
   }
 
-  fill.filled(open, start).difference(start)
+  fill.filled(passable, start).difference(start)
 }
 
 // Whether no rival can get to any ice that the skater can, so that all that's left is to survive.
@@ -161,11 +161,11 @@ pub simd fn is_walled_in<width, height>(
 
   intact = ice.difference(others).difference(start)
   var reached = copy start
-  (targets, open) = (others.neighbors_in(intact), intact.union(start))
+  (targets, passable) = (others.neighbors_in(intact), intact.union(start))
   prove every point: Point {
-    distance(open.points(), start.points(), point) == distance(rink, [point_of(skater)], point)
+    distance(passable.points(), start.points(), point) == distance(rink, [point_of(skater)], point)
   } by {
-    same_distance(open.points(), start.points(), rink, [point_of(skater)], point)
+    same_distance(passable.points(), start.points(), rink, [point_of(skater)], point)
   }
 
   prove every point: Point {
@@ -175,5 +175,5 @@ pub simd fn is_walled_in<width, height>(
   }
 
   proof floods_meet(rink, point_of(skater), points_of(rivals))
-  not fill.fill_to(targets, open, edit reached)
+  not fill.fill_to(targets, passable, edit reached)
 }

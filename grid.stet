@@ -1,11 +1,16 @@
 // The ice as a number for each cell, for the searches that go one cell at a time.
 import ./cell { Cell }
 import ./cells { Cells }
+import ./point { Point, point_of }
+import ./search {
+  Layout, Search, backing_out_is, backing_out_is_valid, going_on_is_valid, going_on_uses_a_step,
+  has_parent, layout_of, search_from, search_starts,
+}
 
 // A cell that a walk has visited is marked with its depth, which is between these two. So once a
 // cell has no open neighbor, the least mark around it says how far back along the walk it touches.
-const open: u32 = 0
-const blocked = u32.max_value()
+internal const open: u32 = 0
+internal const blocked = u32.max_value()
 
 const start_depth: u32 = 1
 
@@ -16,7 +21,7 @@ const usual_depth = 4096
 // blocked cell after each row, so no step has to test for an edge.
 internal type Place = u32
 
-internal type Grid<width, height> { marks: List<u32> }
+internal type Grid<width, height> { internal readonly marks: List<u32> }
   where marks.size == (width + 1) * (height + 2)
 
 // A cell that a walk has finished with, and the one that it came from. If `opens_chamber`, then all
@@ -24,10 +29,23 @@ internal type Grid<width, height> { marks: List<u32> }
 internal data Visit { place: Place, parent: Place, moves: u32, opens_chamber: Bool }
 
 // `low` is the least depth that this cell touches, or any cell that the walk went on to from it.
-type Frame<Summary> { place: Place, low: u32, summary: Summary }
+internal data Frame<Summary> { place: Place, low: u32, summary: Summary }
 
-// The cells that a walk has yet to back out of. It's left empty, so many walks can share one.
-internal type Stack<Summary> { frames: List<Frame<Summary>> }
+// The cells that a walk has yet to back out of. Many walks can use one, one after another. It isn't
+// part of the Walk, since that would keep the rest of it out of registers.
+internal type Stack<Summary> { internal readonly frames: List<Frame<Summary>> }
+
+// A depth-first walk over the open cells that can be reached from a start, which finds the chambers
+// by Hopcroft and Tarjan's method for biconnected components. Call `go_on` until it returns false,
+// then `back_out` once, and repeat that until `back_out` returns none.
+//
+// Each cell has a summary, which begins as `empty`. Once the walk has backed out of a cell, the
+// caller adds that cell's summary to its parent's, which is then `here`.
+internal type Walk<Summary> {
+  internal here: Frame<Summary>,
+  internal readonly depth: u32,
+  internal readonly search: ProofOnly<Search>,
+}
 
 internal inline fn Stack.new(cell_count: Size) -> Stack<Summary> {
   var frames = List<Frame<Summary>>()
@@ -36,10 +54,36 @@ internal inline fn Stack.new(cell_count: Size) -> Stack<Summary> {
 }
 
 internal inline fn Grid.new<width, height>(ice: Cells<width, height>) -> Grid<width, height> {
+  spec layout = layout_of(width, height)
+  claim layout.is_clean(result.marks)
+  claim every place in 0..layout.size {
+    (result.marks[place] == open) == (layout.has(place) and ice.holds(layout.point_at(place)))
+  }
+
   var marks = List.filled((width + 1) * (height + 2), blocked)
   for y in 0..height {
+    invariant marks.size == layout.size
+    invariant every place in 0..layout.size {
+      marks[place]
+        == if place < (y + 1) * (width + 1)
+            and layout.has(place)
+            and ice.holds(layout.point_at(place)) {
+              open
+            } else {
+              blocked
+            }
+    }
+
     left = (y + 1) * (width + 1)
     ice.unpack_row(y, blocked, edit marks[left..left + width])
+    prove every place in left..left + width + 1 {
+      layout.has(place) == (place < left + width)
+        and layout.point_at(place) == Point { x: place - left, y }
+    }
+
+    prove every place in left..left + width {
+      marks[place] == marks[left..left + width][place - left]
+    }
   }
 
   Grid { marks }
@@ -49,6 +93,8 @@ internal inline fn Grid.place_count<width, height>(self) -> Size { @marks.size }
 
 internal inline fn Grid.place_of<width, height>(self, cell: Cell) -> Place {
   require 0 <= cell.x < width, 0 <= cell.y < height
+  claim layout_of(width, height).has(result),
+    layout_of(width, height).point_at(result) == point_of(cell)
 
   u32((cell.y + 1) * (width + 1) + cell.x)
 }
@@ -65,6 +111,7 @@ internal inline fn Grid.is_open<width, height>(self, place: Place) -> Bool { @ma
 
 internal inline fn Grid.has_open_neighbor<width, height>(self, place: Place) -> Bool {
   require width > 0, height > 0
+  claim result == (layout_of(width, height).has_open_neighbor(@marks, place))
 
   stride = width + 1
   first = Int(place) - stride
@@ -74,87 +121,194 @@ internal inline fn Grid.has_open_neighbor<width, height>(self, place: Place) -> 
 
 internal inline fn Grid.block<width, height>(edit self, place: Place) { @marks[place] = blocked }
 
-internal inline fn Grid.reopen<width, height>(edit self, place: Place) { @marks[place] = open }
+internal inline fn Grid.set_all<width, height>(edit self, places: [Place], mark: u32) {
+  claim every place in 0..@marks.size {
+    @marks[place] == if places.has(u32(place)) { mark } else { (old @marks)[place] }
+  }
 
-// Walks depth first over the open cells that can be reached from `start`, and finds the chambers by
-// Hopcroft and Tarjan's method for biconnected components.
-//
-// Each cell has a summary, which begins as `empty`. As the walk backs out of a cell, `finish` gets
-// that cell's summary, and adds it to the parent's. The result is the start's summary.
-internal inline fn Grid.walk<width, height, Summary: Plain>(
-  edit self,
-  start: Place,
-  empty: Summary,
-  finish: fn(Visit, Summary, edit Summary),
-) -> Summary {
-  var stack = Stack<Summary>.new(width * height)
-  @walk_with(edit stack, start, empty, finish)
-}
-
-internal inline fn Grid.walk_with<width, height, Summary: Plain>(
-  edit self,
-  edit stack: Stack<Summary>,
-  start: Place,
-  empty: Summary,
-  finish: fn(Visit, Summary, edit Summary),
-) -> Summary {
-  edit ancestors = stack.frames
-  var here = Frame { place: start, low: start_depth, summary: empty }, depth = start_depth
-  @marks[start] = depth
-  loop {
-    // One slice from the cell above to the cell below takes the place of a guard on each neighbor.
-    stride = width + 1
-    first = Int(here.place) - stride
-    edit around = @marks[first..first + 2 * stride + 1]
-    (right, left, below, above) = (stride + 1, stride - 1, 2 * stride, 0)
-    next = if around[right] == open {
-      right
-    } else if around[left] == open {
-      left
-    } else if around[below] == open {
-      below
-    } else {
-      above
+  for index, place in places {
+    invariant every other in 0..@marks.size {
+      @marks[other] == if places[..index].has(u32(other)) { mark } else { (old @marks)[other] }
     }
 
-    if around[next] == open {
-      ancestors.push(here)
-      depth += 1
-      around[next] = depth
-      here = Frame { place: u32(first + next), low: depth, summary: empty }
-      continue
-    }
-
-    least = min(min(around[right], around[left]), min(around[below], around[above]))
-    var parent = ancestors.pop() else return here.summary
-    low = min(here.low, least)
-    depth -= 1
-    visit = Visit {
-      place: here.place,
-      parent: parent.place,
-      moves: depth,
-      opens_chamber: low >= depth,
-    }
-
-    finish(visit, here.summary, edit parent.summary)
-    parent.low = min(parent.low, low)
-    here = parent
+    @marks[place] = mark
   }
 }
 
+// Whether the walk and its grid are at the point that `search` describes.
+internal spec fn Walk.is_on<Summary, width, height>(
+  self,
+  grid: Grid<width, height>,
+  stack: Stack<Summary>,
+) -> Bool {
+  @search.is_valid()
+    and @search.layout == layout_of(width, height)
+    and @search.marks == grid.marks
+    and @depth == @search.depth()
+    and stack.frames.size == @depth - 1
+    and @here.place == @search.here()
+    and @here.low == @search.low_at(@depth)
+    and every k in 0..stack.frames.size {
+      stack.frames[k].place == @search.place_at(k + 1)
+        and stack.frames[k].low == @search.low_at(k + 1)
+    }
+}
+
+internal inline fn Walk.new<Summary: Plain, width, height>(
+  edit grid: Grid<width, height>,
+  edit stack: Stack<Summary>,
+  start: Place,
+  empty: Summary,
+) -> Walk<Summary> {
+  spec layout = layout_of(width, height)
+  proved require layout.is_clean(grid.marks), layout.has(start)
+  claim result.is_on(grid, stack), result.search == search_from(layout, old grid.marks, start)
+  claim identical(result.here.summary, empty)
+
+  proof search_starts(layout, grid.marks, start)
+  search: ProofOnly<Search> = proof_only(search_from(layout, grid.marks, start))
+  stack.frames.clear()
+  grid.marks[start] = start_depth
+  Walk {
+    here: Frame { place: start, low: start_depth, summary: empty },
+    depth: start_depth,
+    search,
+  }
+}
+
+// Moves to an open neighbor, if there is one.
+internal inline fn Walk.go_on<Summary: Plain, width, height>(
+  edit self,
+  edit grid: Grid<width, height>,
+  edit stack: Stack<Summary>,
+  empty: Summary,
+) -> Bool {
+  proved require @is_on(grid, stack)
+  claim @is_on(grid, stack)
+  claim if not result {
+    @search.is_stuck()
+      and identical(self, old self)
+      and identical(stack, old stack)
+      and grid == old grid
+  }
+
+  claim if result {
+    (old @search).goes_on_to(@search) and 0 <= @search.steps_left() < (old @search).steps_left()
+  }
+
+  claim if result {
+    identical(stack.frames, old stack.frames + [old @here]) and identical(@here.summary, empty)
+  }
+
+  prove @search.has_frame(@depth)
+
+  // One slice from the cell above to the cell below takes the place of a guard on each neighbor.
+  stride = width + 1
+  first = Int(@here.place) - stride
+  edit around = grid.marks[first..first + 2 * stride + 1]
+  (right, left, below, above) = (stride + 1, stride - 1, 2 * stride, 0)
+  next = if around[right] == open {
+    right
+  } else if around[left] == open {
+    left
+  } else if around[below] == open {
+    below
+  } else {
+    above
+  }
+
+  if around[next] != open { return false }
+  stack.frames.push(@here)
+  @depth += 1
+  around[next] = @depth
+  @here = Frame { place: u32(first + next), low: @depth, summary: empty }
+
+  @search = proof_only(@search.entered(first + next, grid.marks))
+  prove (old @search).goes_on_to(@search)
+  proof going_on_is_valid(old @search, @search)
+  proof going_on_uses_a_step(old @search, @search)
+  true
+}
+
+// Backs out of a cell that has no open neighbor, and returns its summary. It's none at the start.
+internal inline fn Walk.back_out<Summary: Plain, width, height>(
+  edit self,
+  grid: Grid<width, height>,
+  edit stack: Stack<Summary>,
+) -> (Visit, Summary)? {
+  spec before = old @search
+  proved require @is_on(grid, stack), @search.is_stuck()
+  claim @is_on(grid, stack)
+  claim if result is none {
+    identical(self, old self) and identical(stack, old stack) and @search.is_over()
+  }
+
+  claim if result is some((visit, summary)) {
+    before.backs_out_to(@search)
+      and 0 <= @search.steps_left() < before.steps_left()
+      and visit.place == before.here()
+      and visit.parent == @search.here()
+      and visit.moves == @depth
+      and visit.opens_chamber == before.opens_chamber()
+      and identical(summary, (old @here).summary)
+      and identical(stack.frames, (old stack.frames)[..@depth - 1])
+      and identical(@here.summary, (old stack.frames)[@depth - 1].summary)
+  }
+
+  prove @search.has_frame(@depth)
+  stride = width + 1
+  first = Int(@here.place) - stride
+  around = grid.marks[first..first + 2 * stride + 1]
+  least = min(min(around[stride + 1], around[stride - 1]), min(around[2 * stride], around[0]))
+  prove least == before.least_around(before.here())
+  var parent = try stack.frames.pop()
+  low = min(@here.low, least)
+  @depth -= 1
+  visit = Visit {
+    place: @here.place,
+    parent: parent.place,
+    moves: @depth,
+    opens_chamber: low >= @depth,
+  }
+
+  parent.low = min(parent.low, low)
+
+  @search = proof_only(before.backed_out())
+  proof backing_out_is(before)
+  proof backing_out_is_valid(before, @search)
+  (visit, replace(edit @here, parent).summary)
+}
+
 // Adds the moves by which the last walk got to a cell.
-internal inline fn Grid.add_trail_to<width, height>(self, end: Place, edit route: List<Place>) {
+internal inline fn Grid.add_trail_to<width, height>(
+  self,
+  end: Place,
+  edit route: List<Place>,
+  search: ProofOnly<Search>,
+) {
   require width > 0, height > 0
   require start_depth <= @marks[end] < blocked
+  proved require search.is_valid(),
+    search.layout == layout_of(width, height),
+    search.marks == @marks
+  claim (old route).is_prefix_of(route), search.leads_to(end, route[(old route).size..])
 
   first = route.size
   route.grow_by(@marks[end] - start_depth, end)
   edit trail = route[first..]
   for index in reverse 1..trail.size {
+    invariant trail.size == 0 or trail[trail.size - 1] == end
+    invariant every k in max(index - 1, 0)..trail.size { search.mark(trail[k]) == k + 2 }
+    invariant every k in max(index, 1)..trail.size { search.layout.joins(trail[k - 1], trail[k]) }
+
+    proof has_parent(search, trail[index])
+
     // A visited neighbor is always an ancestor or a descendant, so only the parent has this depth.
     parent_depth = u32(index) + start_depth
     for place in neighbors(trail[index], width) {
       if @marks[place] == parent_depth { trail[index - 1] = place }
     }
   }
+
+  proof if trail.size > 0 { has_parent(search, trail[0]) }
 }

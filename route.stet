@@ -11,38 +11,71 @@ type Detour { end: Place, rejoin: Int, gain: Int }
 // Returns the cells to move to, in order. It never repeats one, or includes the skater's own.
 pub simd fn survival_route<width, height>(ice: Cells<width, height>, skater: Cell) -> List<Cell> {
   require 0 <= skater.x < width, 0 <= skater.y < height
-  tested claim Set.of(result).size == result.size and not result.has(skater)
-  tested claim every index, cell in result {
-    ice.has(cell) and (result.get(index - 1) else skater).direction_to(cell) is not none
-  }
+  claim is_legal_route(ice.points(), point_of(skater), points_of(result))
 
   var scouted = Grid.new(ice)
   var grid = copy scouted
-  ending = best_ending(edit scouted, skater)
+  spec course = Course { layout: layout_of(width, height), ice: grid.marks }
+  (ending, search) = best_ending(edit scouted, skater)
   if ending < one_move { return [] }
 
   // The route's cells are always blocked in the grid, and it only gains open ones.
   var route: List<Place> = [grid.place_of(skater)]
-  scouted.add_trail_to(u32(ending % one_move), edit route)
-  for place in route { grid.block(place) }
+  spec start = route[0]
+  proof places_are_cells(course.layout, start, search.start())
+  scouted.add_trail_to(u32(ending % one_move), edit route, search)
+  prove course.has_path(route) by { trail_is_path(search, ending % one_move, route) }
+  grid.set_all(route, blocked)
   loop {
-    wide = widened(edit grid, route)
-    route = with_detours(edit grid, wide)
-    if route.size == wide.size { return route[1..].map(place => cell_at(place, width)) }
+    invariant course.is_laid(grid.marks, route), route[0] == start
+    decreases course.layout.size - route.size
+
+    wide = widened(edit grid, route, proof_only(course))
+    route = with_detours(edit grid, wide, proof_only(course))
+    proof path_fits(course, route)
+    if route.size == wide.size {
+      cells = route[1..].map(place => cell_at(place, width))
+      prove every k in 0..cells.size { points_of(cells)[k] == course.layout.point_at(route[k + 1]) }
+      proof path_is_legal(course, route, ice.points(), points_of(cells))
+      return cells
+    }
   }
 }
 
 // Wherever a move has two open cells along one side, bends the route to go through them.
-fn widened<width, height>(edit grid: Grid<width, height>, route: [Place]) -> List<Place> {
+fn widened<width, height>(
+  edit grid: Grid<width, height>,
+  route: [Place],
+  course: ProofOnly<Course>,
+) -> List<Place> {
   require width > 0, height > 0
+  proved require course.layout == layout_of(width, height), course.is_laid(grid.marks, route)
+  claim course.is_laid(grid.marks, result), result[0] == route[0], result.size >= route.size
 
   // `later` has the cells that bends have put off, with the next one last.
   var here = route[0], later = List<Place>(), done = List<Place>()
   done.reserve(2 * route.size)
   done.push(here)
-  for planned in route[1..] {
+  for index, planned in route[1..] {
+    invariant later.is_empty(), done.size > index, done[0] == route[0], done[done.size - 1] == here
+    invariant course.is_laid(grid.marks, done + route[index + 1..])
+
     var next = planned
+    spec var rest = route[index + 2..]
+    prove done + route[index + 1..] == done + [next] + rest
     loop {
+      invariant done.size > index, done[0] == route[0], done[done.size - 1] == here
+      invariant rest == later.reversed() + route[index + 2..]
+      invariant course.is_laid(grid.marks, done + [next] + rest)
+      decreases (course.layout.size - done.size - rest.size, later.size)
+
+      spec before = grid.marks
+      proof path_fits(course, done + [next] + rest)
+      prove course.layout.joins(here, next) by {
+        prove (done + [next] + rest)[done.size - 1] == here
+          and (done + [next] + rest)[done.size] == next
+      }
+
       sideways = if (next == here + 1) | (here == next + 1) { u32(width + 1) } else { 1 }
       (first, second) = if grid.is_open(here + sideways) & grid.is_open(next + sideways) {
         (here + sideways, next + sideways)
@@ -53,13 +86,18 @@ fn widened<width, height>(edit grid: Grid<width, height>, route: [Place]) -> Lis
       if grid.is_open(first) & grid.is_open(second) {
         grid.block(first)
         grid.block(second)
+        proof bend(course, before, grid.marks, done, first, second, next, rest)
+        spec rest = [second, next] + rest
         later.push(next)
         later.push(second)
         next = first
       } else {
         done.push(next)
         here = next
+        prove course.is_laid(grid.marks, done + rest)
         next = later.pop() else break
+        prove done + rest == done + [next] + rest[1..]
+        spec rest = rest[1..]
       }
     }
   }
@@ -69,44 +107,134 @@ fn widened<width, height>(edit grid: Grid<width, height>, route: [Place]) -> Lis
 
 // Replaces stretches of the route with longer ones. This reaches ice that's behind an obstacle,
 // which widening can't.
-fn with_detours<width, height>(edit grid: Grid<width, height>, route: [Place]) -> List<Place> {
+fn with_detours<width, height>(
+  edit grid: Grid<width, height>,
+  route: [Place],
+  course: ProofOnly<Course>,
+) -> List<Place> {
+  proved require course.layout == layout_of(width, height), course.is_laid(grid.marks, route)
+  claim course.is_laid(grid.marks, result), result[0] == route[0], result.size >= route.size
+  claim if result.size == route.size {
+    not course.layout.has_open_neighbor(grid.marks, result[result.size - 1])
+  }
+
   // Cells that are off the route get index 0, like its start, which no detour can rejoin.
   var index_at = List.filled(grid.place_count(), u32(0))
-  for index, place in route { index_at[place] = u32(index) }
+  for index, place in route {
+    invariant is_index_of(index_at, route)
+
+    index_at[place] = u32(index)
+  }
 
   var stack = Stack<()>.new(width * height), visited = List<Place>()
   var done = List<Place>(), index = 0
   done.reserve(route.size + route.size / 4)
   while index < route.size {
+    invariant 0 <= index <= route.size, done.size >= index, (done + route[index..])[0] == route[0]
+    invariant course.is_laid(grid.marks, done + route[index..])
+    invariant if index == route.size and done.size == index {
+      not course.layout.has_open_neighbor(grid.marks, done[index - 1])
+    }
+
+    decreases route.size - index
+
     here = route[index]
+    prove done + route[index..] == done + [here] + route[index + 1..]
     done.push(here)
     if not grid.has_open_neighbor(here) {
       index += 1
       continue
     }
 
-    var best = Detour { end: here, rejoin: index + 1, gain: 0 }
-    visited.clear()
-    grid.walk_with(edit stack, here, (), (visit, _, edit _) => {
-      visited.push(visit.place)
-      var rejoin = route.size
-      for place in neighbors(visit.place, width) {
-        other = Int(index_at[place])
-        rejoin = min(rejoin, if other > index { other } else { route.size })
-      }
-
-      gain = visit.moves - (rejoin - index - 1)
-      if gain > best.gain { best = Detour { end: visit.place, rejoin, gain } }
-    })
-
+    spec before = grid.marks
+    prove (done + route[index + 1..])[done.size - 1] == here
+    prove course.layout.is_clean(before), course.layout.has(here), before[here] == blocked
+    (best, search) = best_detour(edit grid, edit stack, edit visited, route, index, index_at)
+    spec front = done
     trail_start = done.size
-    grid.add_trail_to(best.end, edit done)
-    for place in visited { grid.reopen(place) }
-    for place in route[index + 1..best.rejoin] { grid.reopen(place) }
-    for place in done[trail_start..] { grid.block(place) }
+    grid.add_trail_to(best.end, edit done, search)
+    spec trail = done[trail_start..]
+    grid.set_all(visited, open)
+    grid.set_all(route[index + 1..best.rejoin], open)
+    grid.set_all(done[trail_start..], blocked)
     grid.block(here)
+    prove done == front + trail
+    prove front + route[index + 1..] == front + route[index + 1..best.rejoin] + route[best.rejoin..]
+    proof detour(
+      course,
+      search,
+      grid.marks,
+      front,
+      route[index + 1..best.rejoin],
+      route[best.rejoin..],
+      best.end,
+      trail,
+    )
     index = best.rejoin
   }
 
   done
+}
+
+// Walks the open ice beside one of the route's cells, and lists the places that it has marked.
+inline fn best_detour<width, height>(
+  edit grid: Grid<width, height>,
+  edit stack: Stack<()>,
+  edit visited: List<Place>,
+  route: [Place],
+  index: Size,
+  index_at: [u32],
+) -> (Detour, ProofOnly<Search>) {
+  require index < route.size
+  spec layout = layout_of(width, height)
+  proved require layout.is_clean(grid.marks), layout.has(route[index]), is_index_of(index_at, route)
+  claim result.1.layout == layout,
+    result.1.marks == grid.marks,
+    result.1.is_over(),
+    result.1.ice == old grid.marks,
+    result.1.start() == route[index]
+  claim every place in 0..layout.size { result.1.has_finished(place) == visited.has(u32(place)) }
+  claim result.0.fits(result.1, route, index)
+  claim if index == route.size - 1 and layout.has_open_neighbor(old grid.marks, route[index]) {
+    result.0.gain > 0
+  }
+
+  var best = Detour { end: route[index], rejoin: index + 1, gain: 0 }
+  visited.clear()
+  var walk = Walk.new(edit grid, edit stack, route[index], ())
+  spec first = walk.search
+  loop {
+    invariant walk.is_on(grid, stack), walk.search.is_run_of(first)
+    invariant every place in 0..layout.size {
+      walk.search.has_finished(place) == visited.has(u32(place))
+    }
+
+    invariant best.fits(walk.search, route, index)
+    invariant if index == route.size - 1 and best.gain == 0 and walk.depth == 1 {
+      grid.marks == first.marks
+    }
+
+    decreases walk.search.steps_left()
+
+    spec before = walk.search
+    if walk.go_on(edit grid, edit stack, ()) {
+      proof going_on_finishes_nothing(before, walk.search)
+      continue
+    }
+
+    (visit, _) = walk.back_out(grid, edit stack) else return (best, walk.search)
+    proof backing_out_finishes_one(before, walk.search)
+    visited.push(visit.place)
+    var rejoin = route.size
+    for place in neighbors(visit.place, width) {
+      invariant index < rejoin <= route.size
+      invariant if rejoin < route.size { layout.joins(visit.place, route[rejoin]) }
+
+      other = Int(index_at[place])
+      rejoin = min(rejoin, if other > index { other } else { route.size })
+    }
+
+    gain = visit.moves - (rejoin - index - 1)
+    if gain > best.gain { best = Detour { end: visit.place, rejoin, gain } }
+  }
 }

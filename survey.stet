@@ -1,6 +1,6 @@
 // Finds the survival bound from a floor plan.
 //
-// It's the same search for chambers as Grid.walk, but it takes a whole room or corridor in one
+// It's the same search for chambers as a Walk's, but it takes a whole room or corridor in one
 // step, and only stops at junctions and at the doors of rooms.
 import ./cell { Cell }
 import ./cells { Cells }

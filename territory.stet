@@ -5,7 +5,7 @@
 
 pub module
 
-part bound, chambers, drawing, floods, proofs/awards, route
+part bound, chambers, drawing, floods, proofs/awards, proofs/route, route
 
 import ./cell as geometry
 import ./cells as bitboard
@@ -14,11 +14,14 @@ import ./distance {
   same_distance, step_back, touches,
 }
 import ./fill
-import ./grid { Grid, Place, Stack, cell_at, neighbors }
+import ./grid { Grid, Place, Stack, Walk, blocked, cell_at, neighbors, open }
 import ./plane { fits_registers }
 import ./point { Point, point_of, points_of }
 import ./racing
-import ./rules { gets_first, is_tie }
+import ./rules { gets_first, is_legal_route, is_tie }
+import ./search {
+  Layout, Search, backing_out_finishes_one, going_on_finishes_nothing, layout_of, places_are_cells,
+}
 import ./survey
 
 pub type Cell = geometry.Cell

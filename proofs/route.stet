@@ -1,0 +1,237 @@
+// Why a route stays legal as it's stretched: its cells are blocked in the grid, and each change
+// replaces a part of it with a trail over open cells.
+part of territory
+
+// The grid's marks before any route was planned.
+spec data Course { layout: Layout, ice: [u32] }
+
+// Whether a skater that's on the first of these places could move to each of the others in turn.
+spec fn Course.has_path(self, path: [Place]) -> Bool {
+  @layout.is_clean(@ice)
+    and path.size >= 1
+    and (every k in 0..path.size { @layout.has(path[k]) })
+    and (every k in 1..path.size {
+      @ice[path[k]] == open and @layout.joins(path[k - 1], path[k])
+    })
+    and every k in 0..path.size, earlier in 0..k { path[earlier] != path[k] }
+}
+
+// Whether the open places are just the ice that's off the path.
+spec fn Course.is_laid(self, marks: [u32], path: [Place]) -> Bool {
+  @has_path(path) and marks.size == @layout.size and every place in 0..@layout.size {
+    marks[place] == if path.has(u32(place)) { blocked } else { @ice[place] }
+  }
+}
+
+spec fn is_index_of(index_at: [u32], route: [Place]) -> Bool {
+  every place in 0..index_at.size {
+    index_at[place] == 0 or (index_at[place] < route.size and route[index_at[place]] == place)
+  }
+}
+
+spec fn Detour.fits(self, search: Search, route: [Place], index: Int) -> Bool {
+  if not (0 <= index < @rejoin <= route.size) { return false }
+  if @gain <= 0 {
+    return @gain == 0 and @end == route[index] and @rejoin == index + 1
+  }
+
+  search.has_finished(@end)
+    and @gain == search.mark(@end) - (@rejoin - index)
+    and (@rejoin == route.size or search.layout.joins(@end, route[@rejoin]))
+}
+
+proof fn path_fits(course: Course, path: [Place]) {
+  require course.has_path(path)
+  claim path.size <= course.layout.size
+
+  pigeonhole_in_range(path, place => Int(place), 0, course.layout.size)
+}
+
+proof fn trail_is_path(search: Search, end: Int, path: [Place]) {
+  require search.is_valid(),
+    path.size >= 1,
+    path[0] == search.start(),
+    search.leads_to(end, path[1..])
+  claim Course { layout: search.layout, ice: search.ice }.has_path(path)
+
+  prove search.has_frame(1)
+  prove every k in 0..path.size { search.mark(path[k]) == k + 1 } by {
+    if k > 0 { prove path[k] == path[1..][k - 1] }
+  }
+
+  prove path.size == search.mark(end)
+  prove every k in 0..path.size { search.is_marked_right(path[k]) }
+  prove every k in 1..path.size { search.layout.joins(path[k - 1], path[k]) } by {
+    if k > 1 {
+      prove path[k] == path[1..][k - 1] and path[k - 1] == path[1..][k - 2]
+    }
+  }
+}
+
+// A path is still one if `dropped` gives way to a trail over open places that joins up with it.
+proof fn splice(
+  course: Course,
+  before: [u32],
+  after: [u32],
+  front: [Place],
+  dropped: [Place],
+  back: [Place],
+  trail: [Place],
+) {
+  require course.is_laid(before, front + dropped + back), front.size >= 1, trail.size >= 1
+  require every k in 0..trail.size { before.get(trail[k]) == open }
+  require every k in 1..trail.size { course.layout.joins(trail[k - 1], trail[k]) }
+  require every k in 0..trail.size, earlier in 0..k { trail[earlier] != trail[k] }
+  require course.layout.joins(front[front.size - 1], trail[0])
+  require back.size == 0 or course.layout.joins(trail[trail.size - 1], back[0])
+  require after.size == before.size
+  require every place in 0..course.layout.size {
+    after[place]
+      == if trail.has(u32(place)) {
+        blocked
+      } else if dropped.has(u32(place)) {
+        open
+      } else {
+        before[place]
+      }
+  }
+
+  claim course.is_laid(after, front + trail + back)
+
+  was = front + dropped + back
+  now = front + trail + back
+  prove every k in 0..trail.size { not was.has(trail[k]) and course.ice[trail[k]] == open }
+  prove every k in 0..dropped.size { was[front.size + k] == dropped[k] }
+  prove every k in 0..dropped.size {
+    not front.has(dropped[k]) and not back.has(dropped[k]) and course.ice[dropped[k]] == open
+  } by {
+    prove every j in 0..back.size { was[front.size + dropped.size + j] == back[j] }
+    prove every j in 0..front.size { was[j] == front[j] }
+  }
+
+  prove every k in 0..now.size {
+    now[k]
+      == if k < front.size {
+        was[k]
+      } else if k < front.size + trail.size {
+        trail[k - front.size]
+      } else {
+        was[k - trail.size + dropped.size]
+      }
+  }
+
+  prove course.has_path(now)
+}
+
+proof fn bend(
+  course: Course,
+  before: [u32],
+  after: [u32],
+  front: [Place],
+  first: Place,
+  second: Place,
+  next: Place,
+  rest: [Place],
+) {
+  require course.is_laid(before, front + [next] + rest), front.size >= 1
+  require before.get(first) == open, before.get(second) == open
+  require course.layout.joins(front[front.size - 1], first),
+    course.layout.joins(first, second),
+    course.layout.joins(second, next)
+  require after == before.with_item_at(first, blocked).with_item_at(second, blocked)
+  claim course.is_laid(after, front + [first] + ([second, next] + rest))
+
+  prove front + [next] + rest == front + [] + ([next] + rest)
+
+  splice(course, before, after, front, [], [next] + rest, [first, second])
+  prove front + [first, second] + ([next] + rest) == front + [first] + ([second, next] + rest)
+}
+
+proof fn detour(
+  course: Course,
+  search: Search,
+  after: [u32],
+  front: [Place],
+  dropped: [Place],
+  back: [Place],
+  end: Int,
+  trail: [Place],
+) {
+  require search.is_over(), search.layout == course.layout, search.leads_to(end, trail)
+  require course.is_laid(search.ice, front + dropped + back),
+    front.size >= 1,
+    front[front.size - 1] == search.start()
+  require if trail.size == 0 {
+    dropped.size == 0
+  } else {
+    back.size == 0 or course.layout.joins(end, back[0])
+  }
+
+  require after.size == course.layout.size
+  require every place in 0..course.layout.size {
+    after[place]
+      == if place == search.start() or trail.has(u32(place)) {
+        blocked
+      } else if dropped.has(u32(place)) or search.has_finished(place) {
+        open
+      } else {
+        search.marks[place]
+      }
+  }
+
+  claim course.is_laid(after, front + trail + back)
+
+  was = front + dropped + back
+  prove search.has_frame(1)
+  prove was[front.size - 1] == search.start()
+  prove every k in 0..dropped.size {
+    was[front.size + k] == dropped[k] and dropped[k] != search.start()
+  }
+
+  prove every place in 0..course.layout.size {
+    after[place]
+      == if trail.has(u32(place)) {
+        blocked
+      } else if dropped.has(u32(place)) {
+        open
+      } else {
+        search.ice[place]
+      }
+  } by {
+    prove search.is_marked_right(place)
+  }
+
+  prove every k in 0..trail.size { search.ice.get(trail[k]) == open } by {
+    prove search.is_marked_right(trail[k])
+  }
+
+  if trail.size > 0 {
+    splice(course, search.ice, after, front, dropped, back, trail)
+  } else {
+    prove front + trail + back == was and after == search.ice
+  }
+}
+
+proof fn path_is_legal(course: Course, path: [Place], ice: [Point], moves: [Point]) {
+  require course.has_path(path), moves.size == path.size - 1
+  require every k in 0..moves.size { moves[k] == course.layout.point_at(path[k + 1]) }
+  require every place in 0..course.layout.size {
+    if course.ice[place] == open { ice.has(course.layout.point_at(place)) }
+  }
+
+  claim is_legal_route(ice, course.layout.point_at(path[0]), moves)
+
+  prove every k in 0..moves.size {
+    ice.has(moves[k]) and moves[k] != course.layout.point_at(path[0])
+  } by {
+    places_are_cells(course.layout, path[0], path[k + 1])
+  }
+
+  prove every k in 0..moves.size { moves[k].is_beside(course.layout.point_at(path[k])) } by {
+    places_are_cells(course.layout, path[k], path[k + 1])
+  }
+
+  prove every k in 0..moves.size, earlier in 0..k { moves[earlier] != moves[k] } by {
+    places_are_cells(course.layout, path[earlier + 1], path[k + 1])
+  }
+}

@@ -1,0 +1,496 @@
+// What's true all through a depth-first walk of a Grid, for claims to use.
+import ./grid { blocked, open }
+import ./point { Point }
+
+// The shape of a grid. A row has `stride` places, the last of which is off the rink.
+internal spec data Layout { stride: Int, size: Int }
+
+internal spec fn layout_of(width: Int, height: Int) -> Layout {
+  Layout { stride: width + 1, size: (width + 1) * (height + 2) }
+}
+
+internal spec fn Layout.has(self, place: Int) -> Bool {
+  opaque
+
+  claim if result { 2 <= @stride <= place < @size - @stride }
+
+  2 <= @stride <= place < @size - @stride and place % @stride != @stride - 1
+}
+
+internal spec fn Layout.joins(self, one: Int, other: Int) -> Bool {
+  opaque
+
+  claim result
+    == (other == one + 1 or other == one - 1 or other == one + @stride or other == one - @stride)
+
+  (one - other).abs() == 1 or other == one + @stride or other == one - @stride
+}
+
+internal spec fn Layout.point_at(self, place: Int) -> Point {
+  opaque
+
+  if @stride < 1 {
+    Point { x: 0, y: 0 }
+  } else {
+    Point { x: place % @stride, y: place / @stride - 1 }
+  }
+}
+
+internal spec fn Layout.place_of(self, point: Point) -> Int { (point.y + 1) * @stride + point.x }
+
+internal proof fn places_are_cells(layout: Layout, one: Int, other: Int) {
+  require layout.has(one), layout.has(other)
+  claim layout.joins(one, other) == layout.point_at(one).is_beside(layout.point_at(other))
+  claim (one == other) == (layout.point_at(one) == layout.point_at(other))
+
+  spec (a, b) = (layout.point_at(one), layout.point_at(other))
+  prove one == layout.place_of(a) and 0 <= a.x < layout.stride - 1 by {
+    unfold layout.has(one)
+    unfold layout.point_at(one)
+  }
+
+  prove other == layout.place_of(b) and 0 <= b.x < layout.stride - 1 by {
+    unfold layout.has(other)
+    unfold layout.point_at(other)
+  }
+
+  prove if a.y - b.y >= 2 {
+    (a.y + 1) * layout.stride >= (b.y + 1) * layout.stride + 2 * layout.stride
+  }
+
+  prove if b.y - a.y >= 2 {
+    (b.y + 1) * layout.stride >= (a.y + 1) * layout.stride + 2 * layout.stride
+  }
+
+  cases a.y == b.y, a.y == b.y + 1, b.y == a.y + 1
+}
+
+internal spec fn Layout.has_open_neighbor(self, marks: [u32], place: Int) -> Bool {
+  marks.get(place + 1) == open
+    or marks.get(place - 1) == open
+    or marks.get(place + @stride) == open
+    or marks.get(place - @stride) == open
+}
+
+// Whether no walk has left its marks, and all the open places are on the rink.
+internal spec fn Layout.is_clean(self, marks: [u32]) -> Bool {
+  marks.size == @size and @size < blocked and every place in 0..@size {
+    marks[place] == blocked or (marks[place] == open and @has(place))
+  }
+}
+
+// A walk that began with the marks `ice`. `trail` has the cells that it has yet to back out of, and
+// `lows` has their frames' `low`. Each other cell that it has visited is *finished*. A cell's owner
+// is the depth of the last cell of the trail that the walk went through to get to it, or else 0.
+internal spec data Search {
+  layout: Layout,
+  ice: [u32],
+  marks: [u32],
+  owners: [Int],
+  trail: [Int],
+  lows: [Int],
+}
+
+internal spec fn Search.mark(self, place: Int) -> Int { @marks.get(place) else blocked }
+internal spec fn Search.owner(self, place: Int) -> Int { @owners.get(place) else 0 }
+internal spec fn Search.depth(self) -> Int { @trail.size }
+internal spec fn Search.start(self) -> Int { @trail.get(0) else 0 }
+internal spec fn Search.here(self) -> Int { @trail.get(@trail.size - 1) else 0 }
+internal spec fn Search.low_at(self, depth: Int) -> Int { @lows.get(depth - 1) else 0 }
+internal spec fn Search.place_at(self, depth: Int) -> Int { @trail.get(depth - 1) else 0 }
+internal spec fn Search.has_finished(self, place: Int) -> Bool { 0 < @owner(place) < @mark(place) }
+
+internal spec fn Search.steps_left(self) -> Int {
+  2 * @marks.count(mark => mark == open) + @depth()
+}
+
+internal spec fn Search.is_run_of(self, other: Search) -> Bool {
+  @layout == other.layout and @ice == other.ice and @start() == other.start()
+}
+
+internal spec fn Search.least_around(self, place: Int) -> Int {
+  min(
+    min(@mark(place + 1), @mark(place - 1)),
+    min(@mark(place + @layout.stride), @mark(place - @layout.stride)),
+  )
+}
+
+// Whether each cell that's marked with a depth is beside one that's marked with the depth before.
+internal spec fn Search.has_trails(self) -> Bool {
+  opaque
+
+  every place in 0..@layout.size {
+    if 1 < @mark(place) < blocked {
+      any other in 0..@layout.size {
+        @layout.joins(place, other) and @mark(other) == @mark(place) - 1
+      }
+    }
+  }
+}
+
+// Whether what a frame owns and has finished only touches the rest of the walk at cells of the
+// trail, no further back than its `low`.
+internal spec fn Search.has_no_shortcuts(self) -> Bool {
+  opaque
+
+  every place in 0..@layout.size, other in 0..@layout.size {
+    if @layout.joins(place, other) and @has_finished(place) { @may_touch(@owner(place), other) }
+  }
+}
+
+internal spec fn Search.may_touch(self, depth: Int, place: Int) -> Bool {
+  @mark(place) == blocked
+    or @owner(place) == depth
+    or (@owner(place) == @mark(place) and 1 <= @low_at(depth) <= @mark(place) < depth)
+}
+
+// Whether each frame owns a cell that really does touch the trail as far back as its `low`.
+internal spec fn Search.has_true_lows(self) -> Bool {
+  opaque
+
+  every depth in 1..@depth() + 1 {
+    if @low_at(depth) < depth {
+      any place in 0..@layout.size {
+        @owner(place) == depth and @layout.joins(place, @place_at(@low_at(depth)))
+      }
+    }
+  }
+}
+
+internal spec fn Search.has_shape(self) -> Bool {
+  @layout.is_clean(@ice)
+    and @marks.size == @layout.size
+    and @owners.size == @layout.size
+    and @depth() >= 1
+    and @lows.size == @depth()
+    and (every place in 0..@layout.size { @is_marked_right(place) })
+    and every depth in 1..@depth() + 1 { @has_frame(depth) }
+}
+
+internal spec fn Search.is_marked_right(self, place: Int) -> Bool {
+  if @owner(place) == 0 { return @ice.get(place) == @marks.get(place) }
+  1 <= @owner(place) <= @depth()
+    and @owner(place) <= @mark(place) < blocked
+    and @layout.has(place)
+    and (@ice.get(place) == open or place == @start())
+    and (@owner(place) < @mark(place) or @place_at(@owner(place)) == place)
+}
+
+internal spec fn Search.has_frame(self, depth: Int) -> Bool {
+  @mark(@place_at(depth)) == depth
+    and @owner(@place_at(depth)) == depth
+    and 1 <= @low_at(depth) <= depth
+}
+
+internal spec fn Search.is_valid(self) -> Bool {
+  @has_shape() and @has_trails() and @has_no_shortcuts() and @has_true_lows()
+}
+
+internal spec fn search_from(layout: Layout, ice: [u32], start: Int) -> Search {
+  if not (0 <= start < ice.size) {
+    return Search { layout, ice, marks: ice, owners: [], trail: [], lows: [] }
+  }
+
+  Search {
+    layout,
+    ice,
+    marks: ice.with_item_at(start, 1),
+    owners: ice.map(_ => 0).with_item_at(start, 1),
+    trail: [start],
+    lows: [1],
+  }
+}
+
+internal proof fn search_starts(layout: Layout, ice: [u32], start: Int) {
+  require layout.is_clean(ice), layout.has(start)
+  claim search_from(layout, ice, start).is_valid()
+}
+
+// Whether `after` is this walk, once it has gone on to an open neighbor.
+internal spec fn Search.goes_on_to(self, after: Search) -> Bool {
+  next = after.here()
+  after.is_run_of(self)
+    and @layout.joins(@here(), next)
+    and @mark(next) == open
+    and after.trail == @trail + [next]
+    and after.lows == @lows + [@depth() + 1]
+    and after.marks.size == @marks.size
+    and after.owners.size == @owners.size
+    and (every place in 0..@layout.size {
+      after.mark(place) == if place == next { @depth() + 1 } else { @mark(place) }
+    })
+    and (every place in 0..@layout.size {
+      after.owner(place) == if place == next { @depth() + 1 } else { @owner(place) }
+    })
+}
+
+internal spec fn Search.entered(self, next: Int, marks: [u32]) -> Search {
+  if not (0 <= next < @owners.size) { return self }
+  Search {
+    ..self,
+    marks,
+    owners: @owners.with_item_at(next, @depth() + 1),
+    trail: @trail + [next],
+    lows: @lows + [@depth() + 1],
+  }
+}
+
+internal proof fn trail_fits(search: Search) {
+  require search.has_shape()
+  claim search.depth() < search.layout.size - 2
+
+  prove every k in 0..search.trail.size {
+    search.mark(search.trail[k]) == k + 1 and search.layout.has(search.trail[k])
+  } by {
+    prove search.has_frame(k + 1)
+  }
+
+  pigeonhole_in_range(search.trail, place => place, 2, search.layout.size - 2)
+}
+
+internal proof fn going_on_is_valid(before: Search, after: Search) {
+  require before.is_valid(), before.goes_on_to(after)
+  claim after.has_shape()
+  claim after.has_trails() by {
+    unfold before.has_trails()
+    unfold after.has_trails()
+  }
+
+  claim after.has_no_shortcuts() by {
+    unfold before.has_no_shortcuts()
+    unfold after.has_no_shortcuts()
+  }
+
+  claim after.has_true_lows() by {
+    unfold before.has_true_lows()
+    unfold after.has_true_lows()
+  }
+
+  trail_fits(before)
+  prove before.has_frame(before.depth())
+  prove before.owner(after.here()) == 0
+  prove every depth in 1..before.depth() + 1 {
+    after.place_at(depth) == before.place_at(depth) and after.low_at(depth) == before.low_at(depth)
+  }
+
+  prove every place in 0..after.layout.size { after.is_marked_right(place) } by {
+    prove before.is_marked_right(place)
+  }
+
+  prove every depth in 1..after.depth() + 1 { after.has_frame(depth) } by {
+    if depth <= before.depth() { prove before.has_frame(depth) }
+  }
+}
+
+// The least depth that's touched from the last cell of the trail on.
+internal spec fn Search.last_low(self) -> Int { min(@low_at(@depth()), @least_around(@here())) }
+
+// Whether all that the last frame owns can only be reached through the cell before it.
+internal spec fn Search.opens_chamber(self) -> Bool { @last_low() >= @depth() - 1 }
+
+internal spec fn Search.is_stuck(self) -> Bool { @least_around(@here()) != open }
+
+// This walk, once it has backed out of the last cell of its trail.
+internal spec fn Search.backed_out(self) -> Search {
+  opaque
+
+  depth = @depth() - 1
+  if depth < 1 or @lows.size != @depth() { return self }
+  Search {
+    ..self,
+    owners: @owners.map(owner => min(owner, depth)),
+    trail: @trail[..depth],
+    lows: @lows[..depth - 1] + [min(@low_at(depth), @last_low())],
+  }
+}
+
+internal spec fn Search.backs_out_to(self, after: Search) -> Bool {
+  depth = @depth() - 1
+  after.is_run_of(self)
+    and after.marks == @marks
+    and @is_stuck()
+    and depth >= 1
+    and after.depth() == depth
+    and after.lows.size == depth
+    and after.owners.size == @owners.size
+    and (every k in 1..depth + 1 { after.place_at(k) == @place_at(k) })
+    and (every k in 1..depth { after.low_at(k) == @low_at(k) })
+    and after.low_at(depth) == min(@low_at(depth), @last_low())
+    and every place in 0..@layout.size { after.owner(place) == min(@owner(place), depth) }
+}
+
+internal proof fn backing_out_is(search: Search) {
+  require search.has_shape(), search.is_stuck(), search.depth() > 1
+  claim search.backs_out_to(search.backed_out())
+
+  unfold search.backed_out()
+}
+
+// Once the walk is stuck, a neighbor of what the last frame owns is also its own, or is on the
+// trail.
+internal proof fn last_frame_touches(search: Search, place: Int, other: Int) {
+  require search.is_valid(), search.is_stuck()
+  claim if search.owner(place) == search.depth() and search.layout.joins(place, other) {
+    search.mark(other) == blocked
+      or search.owner(other) == search.depth()
+      or (search.owner(other) == search.mark(other)
+        and 1 <= search.last_low() <= search.mark(other) < search.depth())
+  }
+
+  unfold search.has_no_shortcuts()
+  prove search.has_frame(search.depth())
+  if search.owner(place) == search.depth() and search.layout.joins(place, other) {
+    prove search.is_marked_right(place) and search.is_marked_right(other)
+    prove search.layout.joins(other, place)
+    if search.has_finished(place) { prove search.may_touch(search.depth(), other) }
+    if search.has_finished(other) { prove search.may_touch(search.owner(other), place) }
+  }
+}
+
+// The last frame does own a cell that touches the trail as far back as `last_low`.
+internal proof fn last_low_is_touched(search: Search) {
+  require search.is_valid(), search.is_stuck()
+
+  spec low = search.last_low()
+  claim low >= 1
+  claim if low < search.depth() {
+    any place in 0..search.layout.size {
+      search.owner(place) == search.depth() and search.layout.joins(place, search.place_at(low))
+    }
+  }
+
+  unfold search.has_true_lows()
+  here = search.here()
+  stride = search.layout.stride
+  prove search.has_frame(search.depth())
+  if low < search.low_at(search.depth()) {
+    least = if search.mark(here + 1) == low {
+      here + 1
+    } else if search.mark(here - 1) == low {
+      here - 1
+    } else if search.mark(here + stride) == low {
+      here + stride
+    } else {
+      here - stride
+    }
+
+    prove search.layout.joins(here, least) and search.mark(least) == low
+    prove search.is_marked_right(least)
+    last_frame_touches(search, here, least)
+    prove search.place_at(low) == least
+  }
+}
+
+internal proof fn backing_out_is_valid(before: Search, after: Search) {
+  require before.is_valid(), before.backs_out_to(after)
+  claim after.has_shape()
+  claim after.has_trails() by {
+    unfold before.has_trails()
+    unfold after.has_trails()
+  }
+
+  claim after.has_no_shortcuts() by { unfold after.has_no_shortcuts() }
+  claim after.has_true_lows() by { unfold after.has_true_lows() }
+
+  last_low_is_touched(before)
+  prove every place in 0..after.layout.size { after.is_marked_right(place) } by {
+    prove before.is_marked_right(place)
+  }
+
+  prove every depth in 1..after.depth() + 1 { after.has_frame(depth) } by {
+    prove before.has_frame(depth)
+  }
+
+  prove every place in 0..after.layout.size, other in 0..after.layout.size {
+    if after.layout.joins(place, other) and after.has_finished(place) {
+      after.may_touch(after.owner(place), other)
+    }
+  } by {
+    unfold before.has_no_shortcuts()
+    last_frame_touches(before, place, other)
+    prove before.has_frame(after.owner(place))
+    if before.owner(place) < before.depth() { prove before.may_touch(before.owner(place), other) }
+  }
+
+  prove every depth in 1..after.depth() + 1 {
+    if after.low_at(depth) < depth {
+      any place in 0..after.layout.size {
+        after.owner(place) == depth
+          and after.layout.joins(place, after.place_at(after.low_at(depth)))
+      }
+    }
+  } by {
+    unfold before.has_true_lows()
+    prove before.has_frame(depth)
+    cases after.low_at(depth) == before.low_at(depth)
+  }
+}
+
+internal proof fn going_on_uses_a_step(before: Search, after: Search) {
+  require before.has_shape(), before.goes_on_to(after)
+  claim 0 <= after.steps_left() < before.steps_left()
+
+  prove every place in 0..before.marks.size {
+    after.marks[place]
+      == if place == after.here() { after.marks[after.here()] } else { before.marks[place] }
+  } by {
+    prove after.mark(place) == after.marks[place] and before.mark(place) == before.marks[place]
+  }
+
+  prove after.marks == before.marks.with_item_at(after.here(), after.marks[after.here()])
+  prove after.mark(after.here()) != open
+}
+
+// A walk that's back at its start, and stuck, has visited all that it can.
+internal spec fn Search.is_over(self) -> Bool { @is_valid() and @depth() == 1 and @is_stuck() }
+
+// Whether these are moves by which the walk could have got to a cell.
+internal spec fn Search.leads_to(self, end: Int, moves: [u32]) -> Bool {
+  moves.size == @mark(end) - 1
+    and @mark(end) < blocked
+    and (moves.size == 0 or (moves[moves.size - 1] == end and @layout.joins(@start(), moves[0])))
+    and (every k in 0..moves.size { @mark(moves[k]) == k + 2 })
+    and every k in 1..moves.size { @layout.joins(moves[k - 1], moves[k]) }
+}
+
+internal proof fn has_parent(search: Search, place: Int) {
+  require search.is_valid(), 1 < search.mark(place) < blocked
+
+  spec stride = search.layout.stride
+  spec depth = search.mark(place) - 1
+  claim search.layout.has(place)
+  claim search.mark(place + 1) == depth
+    or search.mark(place - 1) == depth
+    or search.mark(place + stride) == depth
+    or search.mark(place - stride) == depth
+  claim if depth == 1 { search.layout.joins(search.start(), place) }
+
+  unfold search.has_trails()
+  prove search.is_marked_right(place)
+  prove every other in 0..search.layout.size {
+    if search.mark(other) == 1 { other == search.start() }
+  } by {
+    prove search.is_marked_right(other)
+  }
+}
+
+internal proof fn going_on_finishes_nothing(before: Search, after: Search) {
+  require before.has_shape(), before.goes_on_to(after)
+  claim every place in 0..before.layout.size {
+    after.has_finished(place) == before.has_finished(place)
+  } by {
+    prove before.is_marked_right(place)
+  }
+}
+
+internal proof fn backing_out_finishes_one(before: Search, after: Search) {
+  require before.has_shape(), before.backs_out_to(after)
+  claim before.has_frame(before.depth()), after.has_finished(before.here())
+  claim every place in 0..before.layout.size {
+    after.has_finished(place) == (before.has_finished(place) or place == before.here())
+  } by {
+    prove before.is_marked_right(place)
+  }
+
+  prove before.has_frame(before.depth())
+}
