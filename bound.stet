@@ -32,17 +32,26 @@ pub simd fn survival_bound<width, height>(ice: Cells<width, height>, skater: Cel
 
 simd fn bound_by_walk<width, height>(ice: Cells<width, height>, skater: Cell) -> Int {
   require 0 <= skater.x < width, 0 <= skater.y < height
+  claim is_upper_bound(ice.members(), point_of(skater), result)
 
   var grid = Grid.new(ice)
-  Int(best_ending(edit grid, skater).0 / one_move)
+  spec arena = Arena { ice: ice.members(), skater: point_of(skater), bonus: [] }
+  bound = Int(best_ending(edit grid, skater, proof_only(arena)).0 / one_move)
+  proof limit_is_upper_bound(arena, bound)
+  bound
 }
 
 inline fn best_ending<width, height>(
   edit grid: Grid<width, height>,
   skater: Cell,
+  arena: ProofOnly<Arena>,
 ) -> (Ending, ProofOnly<Search>) {
   spec layout = layout_of(width, height)
   proved require layout.is_clean(grid.marks)
+  proved require layout.shows(grid.marks, arena.ice),
+    arena.skater == point_of(skater),
+    arena.bonus.size == 0
+  claim arena.is_limited_to(result.0 / one_move)
   claim result.1.is_over(),
     result.1.layout == layout,
     result.1.ice == old grid.marks,
@@ -52,21 +61,37 @@ inline fn best_ending<width, height>(
   var stack = Stack<Tally>.new(width * height)
   var walk = Walk.new(edit grid, edit stack, grid.place_of(skater), Tally {})
   spec first = walk.search
+  proof tallies_start(first, arena, stack.frames, walk.here.summary)
   loop {
     invariant walk.is_on(grid, stack), walk.search.is_run_of(first)
+    invariant is_tallied(walk.search, arena, stack.frames, walk.here.summary)
     decreases walk.search.steps_left()
 
-    if walk.go_on(edit grid, edit stack, Tally {}) { continue }
-    (visit, beyond) =
-      walk.back_out(grid, edit stack) else return (walk.here.summary.same.onward, walk.search)
-    edit parent = walk.here.summary
-    same = beyond.same.merged(ColorTally { count: 1, onward: visit.place })
-    if visit.opens_chamber {
-      parent.same.onward = max(parent.same.onward, through_chamber(same, beyond.opposite))
-    } else {
-      parent.same = parent.same.merged(beyond.opposite)
-      parent.opposite = parent.opposite.merged(same)
+    spec (before, frames, last) = (walk.search, stack.frames, walk.here)
+    if walk.go_on(edit grid, edit stack, Tally {}) {
+      proof tallies_go_on(before, walk.search, arena, frames, last, walk.here.summary)
+      continue
     }
+
+    (visit, beyond) = walk.back_out(grid, edit stack) else break
+    walk.here.summary.add(visit, beyond)
+    proof tallies_back_out(before, walk.search, arena, frames, last.summary, walk.here.summary)
+  }
+
+  proof tallies_end(walk.search, arena, stack.frames, walk.here.summary)
+  (walk.here.summary.same.onward, walk.search)
+}
+
+// Adds what's beyond one of this cell's neighbors.
+inline fn Tally.add(edit self, visit: Visit, beyond: Tally) {
+  claim @has_added(old self, beyond, visit.opens_chamber)
+
+  same = beyond.same.merged(ColorTally { count: 1, onward: visit.place })
+  if visit.opens_chamber {
+    @same.onward = max(@same.onward, through_chamber(same, beyond.opposite))
+  } else {
+    @same = @same.merged(beyond.opposite)
+    @opposite = @opposite.merged(same)
   }
 }
 

@@ -59,6 +59,17 @@ internal spec fn Cells.points(self) -> [Point] {
   all_bits(width, height).filter(point => @holds(point))
 }
 
+// The cells that `has` is true of.
+internal spec fn Cells.members(self) -> [Point] {
+  opaque
+
+  claim every point: Point {
+    result.has(point) == (@holds(point) and point.is_on_rink(width, height))
+  }
+
+  @points().filter(point => point.is_on_rink(width, height))
+}
+
 // The number of cells that a set doesn't have, which falls as a flood goes on.
 internal spec fn Cells.missing(self) -> Int {
   opaque

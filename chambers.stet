@@ -43,17 +43,44 @@ pub simd fn chokepoints<width, height>(
   skater: Cell,
 ) -> Cells<width, height> {
   require 0 <= skater.x < width, 0 <= skater.y < height
+  claim every point: Point {
+    result.holds(point) == is_chokepoint(ice.members(), point_of(skater), point)
+  }
 
   var grid = Grid.new(ice), found = Cells<width, height>.empty()
   var stack = Stack<()>.new(width * height)
   var walk = Walk.new(edit grid, edit stack, grid.place_of(skater), ())
+  spec first = walk.search
+  spec arena = Arena { ice: ice.members(), skater: point_of(skater), bonus: [] }
+  proof gates_start(first, arena)
   loop {
-    invariant walk.is_on(grid, stack)
+    invariant walk.is_on(grid, stack), walk.search.is_run_of(first), has_reached(walk.search, arena)
+    invariant every gate: Point { is_judged(walk.search, arena, gate, found.holds(gate)) }
     decreases walk.search.steps_left()
 
-    if walk.go_on(edit grid, edit stack, ()) { continue }
+    spec (before, earlier) = (walk.search, found)
+    if walk.go_on(edit grid, edit stack, ()) {
+      proof reach_goes_on(before, walk.search, arena)
+      prove every gate: Point { is_judged(walk.search, arena, gate, found.holds(gate)) } by {
+        gates_go_on(before, walk.search, arena, gate, found.holds(gate))
+      }
+
+      continue
+    }
+
     (visit, _) = walk.back_out(grid, edit stack) else break
-    if visit.opens_chamber { found.add(cell_at(visit.parent, width)) }
+    parent = cell_at(visit.parent, width)
+    prove point_of(parent) == walk.search.cell_at(walk.depth)
+    if visit.opens_chamber { found.add(parent) }
+    prove every gate: Point { is_judged(walk.search, arena, gate, found.holds(gate)) } by {
+      gates_back_out(before, walk.search, arena, gate, earlier.holds(gate), found.holds(gate))
+    }
+  }
+
+  prove every gate: Point {
+    gate == arena.skater or found.holds(gate) == is_chokepoint(arena.ice, arena.skater, gate)
+  } by {
+    gates_end(walk.search, arena, gate, found.holds(gate))
   }
 
   found.remove(skater)

@@ -4,7 +4,7 @@ import ./cells { Cells }
 import ./point { Point, point_of }
 import ./search {
   Layout, Search, backing_out_is, backing_out_is_valid, going_on_is_valid, going_on_uses_a_step,
-  has_parent, layout_of, search_from, search_starts,
+  has_parent, layout_of, point_is_place, search_from, search_starts,
 }
 
 // A cell that a walk has visited is marked with its depth, which is between these two. So once a
@@ -56,6 +56,15 @@ internal inline fn Stack.new(cell_count: Size) -> Stack<Summary> {
 internal inline fn Grid.new<width, height>(ice: Cells<width, height>) -> Grid<width, height> {
   spec layout = layout_of(width, height)
   claim layout.is_clean(result.marks)
+  claim layout.shows(result.marks, ice.members()) by {
+    prove every point: Point { layout.has_point(point) == point.is_on_rink(width, height) }
+    prove every point: Point {
+      if layout.has_point(point) { layout.point_at(layout.place_of(point)) == point }
+    } by {
+      point_is_place(layout, point)
+    }
+  }
+
   claim every place in 0..layout.size {
     (result.marks[place] == open) == (layout.has(place) and ice.holds(layout.point_at(place)))
   }

@@ -11,13 +11,23 @@ type Detour { end: Place, rejoin: Int, gain: Int }
 // Returns the cells to move to, in order. It never repeats one, or includes the skater's own.
 pub simd fn survival_route<width, height>(ice: Cells<width, height>, skater: Cell) -> List<Cell> {
   require 0 <= skater.x < width, 0 <= skater.y < height
-  claim is_legal_route(ice.points(), point_of(skater), points_of(result))
+  claim is_legal_route(ice.members(), point_of(skater), points_of(result))
+  claim is_dead_end(ice.members(), point_of(skater), points_of(result))
 
   var scouted = Grid.new(ice)
   var grid = copy scouted
   spec course = Course { layout: layout_of(width, height), ice: grid.marks }
-  (ending, search) = best_ending(edit scouted, skater)
-  if ending < one_move { return [] }
+  spec arena = Arena { ice: ice.members(), skater: point_of(skater), bonus: [] }
+  (ending, search) = best_ending(edit scouted, skater, proof_only(arena))
+  if ending < one_move {
+    prove every cell: Point {
+      if cell.is_beside(arena.skater) { not arena.ice.has(cell) }
+    } by {
+      limit_holds(arena, 0, Route { moves: [cell] })
+    }
+
+    return []
+  }
 
   // The route's cells are always blocked in the grid, and it only gains open ones.
   var route: List<Place> = [grid.place_of(skater)]
@@ -36,7 +46,8 @@ pub simd fn survival_route<width, height>(ice: Cells<width, height>, skater: Cel
     if route.size == wide.size {
       cells = route[1..].map(place => cell_at(place, width))
       prove every k in 0..cells.size { points_of(cells)[k] == course.layout.point_at(route[k + 1]) }
-      proof path_is_legal(course, route, ice.points(), points_of(cells))
+      proof path_is_legal(course, route, ice.members(), points_of(cells))
+      proof path_is_stuck(course, grid.marks, route, ice.members(), points_of(cells))
       return cells
     }
   }

@@ -1,5 +1,5 @@
 // The rules of the game, as the claims state them. Nothing here knows how an answer is found.
-import ./distance { distance }
+import ./distance { can_reach, distance, intact_ice }
 import ./point { Point }
 
 // Whether a skater can get to a cell in fewer moves than each of the others.
@@ -25,4 +25,32 @@ internal spec fn is_legal_route(ice: [Point], skater: Point, route: [Point]) -> 
       route[k].is_beside(if k == 0 { skater } else { route[k - 1] })
     })
     and every k in 0..route.size, earlier in 0..k { route[earlier] != route[k] }
+}
+
+// Whether a skater that has made these moves has no other left.
+internal spec fn is_dead_end(ice: [Point], skater: Point, route: [Point]) -> Bool {
+  every cell: Point {
+    if ice.has(cell) and cell.is_beside(route.last() else skater) {
+      cell == skater or route.has(cell)
+    }
+  }
+}
+
+// The cells that a skater moves to, in order. There may be any number of them.
+internal spec data Route { moves: [Point] }
+
+// Whether no legal route has more moves than `bound`.
+internal spec fn is_upper_bound(ice: [Point], skater: Point, bound: Int) -> Bool {
+  every route: Route {
+    if is_legal_route(ice, skater, route.moves) { route.moves.size <= bound }
+  }
+}
+
+// Whether losing a cell would cut a skater off from some other ice.
+internal spec fn is_chokepoint(ice: [Point], skater: Point, cell: Point) -> Bool {
+  cell != skater and any other: Point {
+    other != cell
+      and can_reach(ice, [skater], other)
+      and not can_reach(intact_ice(ice, [cell]), [skater], other)
+  }
 }

@@ -1,6 +1,7 @@
 // What's true all through a depth-first walk of a Grid, for claims to use.
 import ./grid { blocked, open }
-import ./point { Point }
+import ./limits { Arena }
+import ./point { Point, rectangle }
 
 // The shape of a grid. A row has `stride` places, the last of which is off the rink.
 internal spec data Layout { stride: Int, size: Int }
@@ -37,6 +38,30 @@ internal spec fn Layout.point_at(self, place: Int) -> Point {
 }
 
 internal spec fn Layout.place_of(self, point: Point) -> Int { (point.y + 1) * @stride + point.x }
+
+internal spec fn Layout.has_point(self, point: Point) -> Bool {
+  point.is_on_rink(@stride - 1, @size) and @has(@place_of(point))
+}
+
+internal proof fn point_is_place(layout: Layout, point: Point) {
+  claim if layout.has_point(point) { layout.point_at(layout.place_of(point)) == point }
+}
+
+internal proof fn place_is_point(layout: Layout, place: Int) {
+  claim if layout.has(place) {
+    layout.has_point(layout.point_at(place)) and layout.place_of(layout.point_at(place)) == place
+  }
+
+  unfold layout.has(place)
+  unfold layout.point_at(place)
+}
+
+// Whether a grid's open places are just these cells.
+internal spec fn Layout.shows(self, marks: [u32], ice: [Point]) -> Bool {
+  every point: Point {
+    ice.has(point) == (@has_point(point) and marks.get(@place_of(point)) == open)
+  }
+}
 
 internal proof fn places_are_cells(layout: Layout, one: Int, other: Int) {
   require layout.has(one), layout.has(other)
@@ -180,6 +205,11 @@ internal spec fn Search.has_frame(self, depth: Int) -> Bool {
   @mark(@place_at(depth)) == depth
     and @owner(@place_at(depth)) == depth
     and 1 <= @low_at(depth) <= depth
+}
+
+// Whether each cell of the trail is beside the one before it.
+internal spec fn Search.has_whole_trail(self) -> Bool {
+  every depth in 2..@depth() + 1 { @cell_at(depth).is_beside(@cell_at(depth - 1)) }
 }
 
 internal spec fn Search.is_valid(self) -> Bool {
@@ -493,4 +523,138 @@ internal proof fn backing_out_finishes_one(before: Search, after: Search) {
   }
 
   prove before.has_frame(before.depth())
+}
+
+internal spec fn Search.owner_of(self, point: Point) -> Int {
+  if @layout.has_point(point) { @owner(@layout.place_of(point)) } else { 0 }
+}
+
+// The cell of the trail that's at this depth.
+internal spec fn Search.cell_at(self, depth: Int) -> Point { @layout.point_at(@place_at(depth)) }
+
+internal spec fn Search.owned_by(self, depth: Int) -> [Point] {
+  opaque
+
+  claim every point: Point {
+    result.has(point) == (depth >= 1 and @owner_of(point) == depth)
+  }
+
+  rectangle(@layout.stride, @layout.size).filter(point => depth >= 1 and @owner_of(point) == depth)
+}
+
+internal spec fn Search.explores(self, arena: Arena) -> Bool {
+  @layout.shows(@ice, arena.ice) and arena.skater == @cell_at(1)
+}
+
+// What a step onward does, in terms of cells.
+internal proof fn going_on_by_cell(before: Search, after: Search) {
+  require before.has_shape(), after.has_shape(), before.goes_on_to(after)
+
+  spec next = after.cell_at(after.depth())
+  claim next.is_beside(before.cell_at(before.depth())), before.owner_of(next) == 0
+  claim after.layout.has_point(next), after.ice.get(after.layout.place_of(next)) == open
+  claim every depth in 1..before.depth() + 1 { after.cell_at(depth) == before.cell_at(depth) }
+  claim every point: Point {
+    after.owner_of(point) == if point == next { after.depth() } else { before.owner_of(point) }
+  } by {
+    point_is_place(after.layout, point)
+  }
+
+  prove before.has_frame(before.depth()) and after.has_frame(after.depth())
+  prove before.is_marked_right(before.here())
+    and before.is_marked_right(after.here())
+    and after.is_marked_right(after.here())
+  place_is_point(after.layout, after.here())
+  places_are_cells(after.layout, before.here(), after.here())
+}
+
+internal proof fn owners_by_cell(search: Search) {
+  require search.has_shape()
+  claim every point: Point { 0 <= search.owner_of(point) <= search.depth() } by {
+    if search.layout.has_point(point) {
+      prove search.is_marked_right(search.layout.place_of(point))
+    }
+  }
+
+  claim every depth in 1..search.depth() + 1 {
+    search.owner_of(search.cell_at(depth)) == depth
+  } by {
+    prove search.has_frame(depth) and search.is_marked_right(search.place_at(depth))
+    place_is_point(search.layout, search.place_at(depth))
+  }
+}
+
+// Once the walk is stuck, all that the last frame touches is its own, or on the trail from
+// `last_low` on.
+internal proof fn last_frame_touches_cell(search: Search, arena: Arena, cell: Point, other: Point) {
+  require search.is_valid(), search.is_stuck(), search.explores(arena)
+  claim if search.owner_of(cell) == search.depth() and arena.has(other) and cell.is_beside(other) {
+    search.owner_of(other) == search.depth()
+      or (1 <= search.last_low() <= search.owner_of(other) < search.depth()
+        and other == search.cell_at(search.owner_of(other)))
+  }
+
+  if search.owner_of(cell) == search.depth() and arena.has(other) and cell.is_beside(other) {
+    layout = search.layout
+    prove search.has_frame(1) and search.is_marked_right(search.start())
+    place_is_point(layout, search.start())
+    point_is_place(layout, cell)
+    point_is_place(layout, other)
+    places_are_cells(layout, layout.place_of(cell), layout.place_of(other))
+    last_frame_touches(search, layout.place_of(cell), layout.place_of(other))
+    prove search.is_marked_right(layout.place_of(other))
+  }
+}
+
+internal proof fn last_frame_is_sealed(search: Search, arena: Arena) {
+  require search.is_valid(),
+    search.is_stuck(),
+    search.explores(arena),
+    search.depth() == 1 or search.opens_chamber()
+
+  spec part = search.owned_by(search.depth())
+  spec entrance = search.cell_at(max(search.depth() - 1, 1))
+  claim arena.is_sealed(part, entrance)
+
+  unfold arena.is_sealed(part, entrance)
+  prove every cell: Point, other: Point {
+    if part.has(cell) and arena.has(other) and cell.is_beside(other) {
+      part.has(other) or other == entrance
+    }
+  } by {
+    last_frame_touches_cell(search, arena, cell, other)
+  }
+}
+
+// If the last frame doesn't open a chamber, one of its cells is beside an earlier cell of the
+// trail.
+internal proof fn last_frame_leads_back(search: Search) {
+  require search.is_valid(), search.is_stuck(), not search.opens_chamber()
+  claim 1 <= search.last_low() < search.depth() - 1
+  claim any cell: Point {
+    search.owner_of(cell) == search.depth() and cell.is_beside(search.cell_at(search.last_low()))
+  }
+
+  last_low_is_touched(search)
+  earlier = search.place_at(search.last_low())
+  prove search.has_frame(search.last_low()) and search.is_marked_right(earlier)
+  prove every place in 0..search.layout.size {
+    if search.owner(place) == search.depth() and search.layout.joins(place, earlier) {
+      search.owner_of(search.layout.point_at(place)) == search.depth()
+        and search.layout.point_at(place).is_beside(search.cell_at(search.last_low()))
+    }
+  } by {
+    prove search.is_marked_right(place)
+    place_is_point(search.layout, place)
+    places_are_cells(search.layout, place, earlier)
+  }
+}
+
+internal proof fn starting_by_cell(search: Search) {
+  require search.has_shape(), search == search_from(search.layout, search.ice, search.start())
+  claim every point: Point { search.owner_of(point) == Int(point == search.cell_at(1)) } by {
+    point_is_place(search.layout, point)
+  }
+
+  owners_by_cell(search)
 }

@@ -5,22 +5,38 @@
 
 pub module
 
-part bound, chambers, drawing, floods, proofs/awards, proofs/route, route
+part bound
+part chambers
+part drawing
+part floods
+part proofs/awards
+part proofs/bound
+part proofs/chokepoints
+part proofs/route
+part route
 
 import ./cell as geometry
 import ./cells as bitboard
 import ./distance {
-  can_reach, distance, distance_at, intact_ice, is_nearest, none_is_nearer, one_is_nearest, origin,
-  same_distance, step_back, touches,
+  can_reach, closed_set_has, distance, distance_at, intact_ice, is_nearest, none_is_nearer,
+  one_is_nearest, origin, same_distance, step_back, touches,
 }
 import ./fill
-import ./grid { Grid, Place, Stack, Walk, blocked, cell_at, neighbors, open }
+import ./grid { Frame, Grid, Place, Stack, Visit, Walk, blocked, cell_at, neighbors, open }
+import ./limits {
+  Arena, Limit, Limits, cover_again, cover_all, cover_both, cover_chamber, cover_one, limit_holds,
+  limit_is_upper_bound, limits_from,
+}
 import ./plane { fits_registers }
 import ./point { Point, point_of, points_of }
 import ./racing
-import ./rules { gets_first, is_legal_route, is_tie }
+import ./rules {
+  Route, gets_first, is_chokepoint, is_dead_end, is_legal_route, is_tie, is_upper_bound,
+}
 import ./search {
-  Layout, Search, backing_out_finishes_one, going_on_finishes_nothing, layout_of, places_are_cells,
+  Layout, Search, backing_out_finishes_one, going_on_by_cell, going_on_finishes_nothing,
+  last_frame_is_sealed, last_frame_leads_back, layout_of, owners_by_cell, place_is_point,
+  places_are_cells, point_is_place, search_from, starting_by_cell,
 }
 import ./survey
 

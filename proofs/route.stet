@@ -235,3 +235,25 @@ proof fn path_is_legal(course: Course, path: [Place], ice: [Point], moves: [Poin
     places_are_cells(course.layout, path[earlier + 1], path[k + 1])
   }
 }
+
+proof fn path_is_stuck(course: Course, marks: [u32], path: [Place], ice: [Point], moves: [Point]) {
+  require course.is_laid(marks, path),
+    course.layout.shows(course.ice, ice),
+    moves.size == path.size - 1
+  require every k in 0..moves.size { moves[k] == course.layout.point_at(path[k + 1]) }
+  require not course.layout.has_open_neighbor(marks, path[path.size - 1])
+
+  spec layout = course.layout
+  claim every cell: Point {
+    if ice.has(cell) and cell.is_beside(layout.point_at(path[moves.size])) {
+      cell == layout.point_at(path[0]) or moves.has(cell)
+    }
+  } by {
+    point_is_place(layout, cell)
+    places_are_cells(layout, path[moves.size], layout.place_of(cell))
+    prove path.has(u32(layout.place_of(cell)))
+    if path.find(u32(layout.place_of(cell))) is some(index) and index > 0 {
+      prove moves[index - 1] == cell
+    }
+  }
+}

@@ -1,0 +1,193 @@
+// Why a walk's bound is never below a legal route: each frame's tally, with its own cell, covers
+// all that the frame owns.
+part of territory
+
+spec fn ColorTally.limit(self, more_cells: Int) -> Limit {
+  Limit { count: @count + more_cells, onward: @onward / one_move }
+}
+
+spec fn Tally.limits(self, cell: Point) -> Limits {
+  limits_from(cell.shade(), @same.limit(1), @opposite.limit(0))
+}
+
+spec fn Tally.has_added(self, before: Tally, beyond: Tally, opens_chamber: Bool) -> Bool {
+  (odd, even) = (beyond.same.limit(1), beyond.opposite.limit(0))
+  if opens_chamber {
+    through = limits_from(0, even, odd).through(Point { x: 0, y: 0 })
+    @opposite == before.opposite
+      and @same.limit(1) == before.same.limit(1).plus(Limit { count: 0, onward: through })
+  } else {
+    @same.limit(1) == before.same.limit(1).plus(even)
+      and @opposite.limit(0) == before.opposite.limit(0).plus(odd)
+  }
+}
+
+spec fn tally_at(frames: [Frame<Tally>], last: Tally, depth: Int) -> Tally {
+  if 1 <= depth <= frames.size { frames[depth - 1].summary } else { last }
+}
+
+spec fn is_covered(search: Search, arena: Arena, depth: Int, tally: Tally) -> Bool {
+  opaque
+
+  arena.covers(search.owned_by(depth), tally.limits(search.cell_at(depth)))
+}
+
+spec fn is_tallied(search: Search, arena: Arena, frames: [Frame<Tally>], last: Tally) -> Bool {
+  opaque
+
+  search.explores(arena)
+    and search.has_whole_trail()
+    and arena.bonus.size == 0
+    and frames.size == search.depth() - 1
+    and tally_at(frames, last, 1).opposite.count == 0
+    and every depth in 1..search.depth() + 1 {
+      is_covered(search, arena, depth, tally_at(frames, last, depth))
+    }
+}
+
+proof fn new_frame_is_covered(search: Search, arena: Arena, depth: Int) {
+  require depth >= 1,
+    arena.bonus.size == 0,
+    every point: Point {
+      (search.owner_of(point) == depth) == (point == search.cell_at(depth))
+    }
+
+  claim is_covered(search, arena, depth, Tally {})
+
+  cell = search.cell_at(depth)
+  cover_one(arena, cell, 0)
+  cover_again(arena, search.owned_by(depth), Tally {}.limits(cell), [cell], Tally {}.limits(cell))
+}
+
+proof fn old_frame_is_covered(
+  before: Search,
+  after: Search,
+  arena: Arena,
+  depth: Int,
+  tally: Tally,
+) {
+  require is_covered(before, arena, depth, tally), after.cell_at(depth) == before.cell_at(depth)
+  require every point: Point {
+    (after.owner_of(point) == depth) == (before.owner_of(point) == depth)
+  }
+
+  claim is_covered(after, arena, depth, tally)
+
+  limits = tally.limits(before.cell_at(depth))
+  unfold is_covered(before, arena, depth, tally)
+  cover_again(arena, after.owned_by(depth), limits, before.owned_by(depth), limits)
+}
+
+proof fn tallies_start(search: Search, arena: Arena, frames: [Frame<Tally>], last: Tally) {
+  require search.has_shape(),
+    search == search_from(search.layout, search.ice, search.start()),
+    search.explores(arena)
+  require arena.bonus.size == 0, frames.size == 0, last == Tally {}
+  claim is_tallied(search, arena, frames, last)
+
+  starting_by_cell(search)
+  new_frame_is_covered(search, arena, 1)
+  unfold is_tallied(search, arena, frames, last)
+}
+
+proof fn tallies_go_on(
+  before: Search,
+  after: Search,
+  arena: Arena,
+  frames: [Frame<Tally>],
+  parent: Frame<Tally>,
+  last: Tally,
+) {
+  require before.has_shape(), after.has_shape(), before.goes_on_to(after)
+  require is_tallied(before, arena, frames, parent.summary), last == Tally {}
+  claim is_tallied(after, arena, frames + [parent], last)
+
+  unfold is_tallied(before, arena, frames, parent.summary)
+  going_on_by_cell(before, after)
+  owners_by_cell(before)
+  new_frame_is_covered(after, arena, after.depth())
+  prove every depth in 1..before.depth() + 1 {
+    is_covered(after, arena, depth, tally_at(frames + [parent], last, depth))
+  } by {
+    old_frame_is_covered(before, after, arena, depth, tally_at(frames, parent.summary, depth))
+  }
+
+  prove after.has_whole_trail()
+  unfold is_tallied(after, arena, frames + [parent], last)
+}
+
+proof fn tallies_back_out(
+  before: Search,
+  after: Search,
+  arena: Arena,
+  frames: [Frame<Tally>],
+  beyond: Tally,
+  last: Tally,
+) {
+  require before.is_valid(), before.backs_out_to(after), is_tallied(before, arena, frames, beyond)
+  require frames.size == after.depth(),
+    last.has_added(frames[frames.size - 1].summary, beyond, before.opens_chamber())
+  claim is_tallied(after, arena, frames[..frames.size - 1], last)
+
+  unfold is_tallied(before, arena, frames, beyond)
+  owners_by_cell(before)
+  depth = after.depth()
+  (entrance, cell) = (before.cell_at(depth), before.cell_at(depth + 1))
+  prove cell.shade() == 1 - entrance.shade() by { prove cell.is_beside(entrance) }
+  parent = frames[depth - 1].summary
+  (outer, inner) = (before.owned_by(depth), before.owned_by(depth + 1))
+  prove arena.covers(outer, parent.limits(entrance)) by {
+    prove is_covered(before, arena, depth, parent)
+  }
+
+  prove arena.covers(inner, beyond.limits(cell)) by {
+    prove is_covered(before, arena, depth + 1, beyond)
+  }
+
+  if before.opens_chamber() {
+    last_frame_is_sealed(before, arena)
+    cover_chamber(
+      arena,
+      after.owned_by(depth),
+      last.limits(entrance),
+      outer,
+      parent.limits(entrance),
+      inner,
+      beyond.limits(cell),
+      entrance,
+    )
+  } else {
+    last_frame_leads_back(before)
+    cover_both(
+      arena,
+      after.owned_by(depth),
+      last.limits(entrance),
+      outer,
+      parent.limits(entrance),
+      inner,
+      beyond.limits(cell),
+    )
+  }
+
+  prove is_covered(after, arena, depth, last)
+  prove every earlier in 1..depth {
+    is_covered(after, arena, earlier, tally_at(frames[..frames.size - 1], last, earlier))
+  } by {
+    old_frame_is_covered(before, after, arena, earlier, tally_at(frames, beyond, earlier))
+  }
+
+  prove after.has_whole_trail()
+  unfold is_tallied(after, arena, frames[..frames.size - 1], last)
+}
+
+proof fn tallies_end(search: Search, arena: Arena, frames: [Frame<Tally>], last: Tally) {
+  require search.is_over(), is_tallied(search, arena, frames, last)
+  claim arena.is_limited_to(last.same.onward / one_move)
+
+  unfold is_tallied(search, arena, frames, last)
+  prove is_covered(search, arena, 1, last)
+  unfold is_covered(search, arena, 1, last)
+  owners_by_cell(search)
+  last_frame_is_sealed(search, arena)
+  cover_all(arena, search.owned_by(1), last.limits(arena.skater))
+}
