@@ -264,6 +264,8 @@ pub inline fn Cells.difference<width, height>(
 }
 
 internal inline fn Cells.exclusive_or(self, other: Cells<width, height>) -> Cells<width, height> {
+  claim every point: Point { result.holds(point) == (@holds(point) != other.holds(point)) }
+
   Cells.by_corner(corner => @corners[corner].xor(other.corners[corner]))
 }
 

@@ -2,7 +2,7 @@
 // has to read the cells of one color and write those of the other, which halves its work.
 import ./cell { Cell }
 import ./cells { Cells, bottom_left, bottom_right, has_bit_for, top_left, top_right }
-import ./plane { Plane }
+import ./plane { Plane, tile_is_listed }
 import ./point { Point, point_of }
 
 // The rink's top left cell is dark.
@@ -139,7 +139,29 @@ internal inline fn Half.with_halves_swapped(self) -> Half<width, height> {
   Half { top: @top.with_halves_swapped(), bottom: @bottom.with_halves_swapped() }
 }
 
-internal inline fn Half.count(self) -> Int { @top.count_with(@bottom) }
+// A list that has each of a half's cells.
+internal spec fn Half.listed(self, color: Color) -> [Point] {
+  opaque
+
+  claim result.size == @top.listed().size + @bottom.listed().size
+  claim every point: Point {
+    if @holds(color, point) { result.has(point) }
+  } by {
+    unfold @holds(color, point)
+    tile_is_listed(@top, point.tile())
+    tile_is_listed(@bottom, point.tile())
+    prove point == cell_in(point.tile(), color, point.y.floor_mod(2))
+  }
+
+  @top.listed().map(tile => cell_in(tile, color, 0))
+    + @bottom.listed().map(tile => cell_in(tile, color, 1))
+}
+
+internal inline fn Half.count(self) -> Int {
+  claim every color: Color { result == @listed(color).size }
+
+  @top.count_with(@bottom)
+}
 
 internal inline fn Half.is_empty(self) -> Bool {
   claim every color: Color {

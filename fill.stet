@@ -4,7 +4,7 @@ part proofs/fill
 
 import ./cells { Cells, set_grows }
 import ./distance { can_reach, closed_set_has, distance_at }
-import ./plane { Plane, all_tiles, plane_grows }
+import ./plane { Plane, all_tiles, has_room_for, plane_grows }
 import ./point { Point }
 
 // A round slides by 1, 2, 4 and 8 tiles sideways, and by 1, 2 and 4 up and down.
@@ -12,7 +12,7 @@ const sideways_slides = 4
 const vertical_slides = 3
 
 // For each slide, the tiles from which a straight line of ice leads that far.
-internal type Links<width, height> {
+type Links<width, height> {
   right: [Plane<width, height>; sideways_slides],
   up: [Plane<width, height>; vertical_slides],
   down: [Plane<width, height>; vertical_slides],
@@ -27,7 +27,7 @@ internal inline fn without_strays<width, height>(
     if result.holds(point) { open.holds(point) }
   }
 
-  claim every tile: Point { is_one_piece(result, tile) }
+  claim has_no_strays(result)
 
   [top_left, top_right, bottom_left, bottom_right] = open.corners
   Cells {
@@ -41,7 +41,9 @@ internal inline fn without_strays<width, height>(
 }
 
 // `open` can't have strays.
-internal inline fn Links.new(open: Cells<width, height>) -> Links<width, height> {
+inline fn Links.new(open: Cells<width, height>) -> Links<width, height> {
+  claim every tile: Point { result.are_right_at(open, tile) }
+
   claim every region: Region {
     if region.is_closed_in(open) { result.keep_to(region) }
   }
@@ -64,6 +66,10 @@ internal inline fn Links.new(open: Cells<width, height>) -> Links<width, height>
 // Slides sideways from these tiles, and then up and down.
 inline fn Links.spread(self, tiles: Plane<width, height>) -> Plane<width, height> {
   claim every tile: Point {
+    if @stay_in_plane() { @are_followed_at(tiles, result, tile) }
+  }
+
+  claim every tile: Point {
     if tiles.has(tile) { result.has(tile) }
   }
 
@@ -73,6 +79,10 @@ inline fn Links.spread(self, tiles: Plane<width, height>) -> Plane<width, height
 
   var leftward = tiles
   for slide in 0..sideways_slides {
+    invariant every tile: Point {
+      if slide > 0 and tiles.has(tile.right()) and @right[0].has(tile) { leftward.has(tile) }
+    }
+
     invariant every tile: Point {
       if tiles.has(tile) { leftward.has(tile) }
     }
@@ -101,7 +111,26 @@ inline fn Links.spread(self, tiles: Plane<width, height>) -> Plane<width, height
   }
 
   var upward = leftward.or(rightward), downward = upward
+  spec sideways = upward
+  prove every tile: Point {
+    if @stay_in_plane() and tiles.has(tile) and @right[0].has(tile) { sideways.has(tile.right()) }
+  } by {
+    prove tile.right().left() == tile
+  }
+
   for slide in 0..vertical_slides {
+    invariant every tile: Point {
+      if sideways.has(tile) { upward.has(tile) and downward.has(tile) }
+    }
+
+    invariant every tile: Point {
+      if slide > 0 and tiles.has(tile.below()) and @down[0].has(tile) { upward.has(tile) }
+    }
+
+    invariant every tile: Point {
+      if slide > 0 and tiles.has(tile) and @up[0].has(tile.below()) { downward.has(tile.below()) }
+    }
+
     invariant every tile: Point {
       if tiles.has(tile) { upward.has(tile) }
     }
@@ -120,11 +149,19 @@ inline fn Links.spread(self, tiles: Plane<width, height>) -> Plane<width, height
 }
 
 // Adds all the tiles that are linked to these. If it comes to a target, it stops and returns true.
-internal inline fn Links.fill(
+inline fn Links.fill(
   self,
   edit tiles: Plane<width, height>,
   targets: Plane<width, height>,
 ) -> Bool {
+  claim every tile: Point {
+    if (old tiles).has(tile) { tiles.has(tile) }
+  }
+
+  claim every tile: Point {
+    if @stay_in_plane() and not result { @are_followed_at(tiles, tiles, tile) }
+  }
+
   claim every region: Region {
     if @keep_to(region) and region.has_all(old tiles) { region.has_all(tiles) }
   }
@@ -136,6 +173,10 @@ internal inline fn Links.fill(
   loop {
     invariant every region: Region {
       if @keep_to(region) and region.has_all(old tiles) { region.has_all(tiles) }
+    }
+
+    invariant every tile: Point {
+      if (old tiles).has(tile) { tiles.has(tile) }
     }
 
     decreases tiles.missing()
@@ -159,6 +200,52 @@ internal inline fn filled<width, height>(
 
   var reached = seeds
   _ = fill_to(Cells<width, height>.empty(), open, edit reached)
+  reached
+}
+
+// The same as `filled`, but quicker, for an `open` that has no strays.
+internal inline fn filled_by_tiles<width, height>(
+  open: Cells<width, height>,
+  seeds: Cells<width, height>,
+) -> Cells<width, height> {
+  proved require has_no_strays(open),
+    every point: Point {
+      if seeds.holds(point) { open.holds(point) }
+    }
+
+  claim every point: Point {
+    result.holds(point) == can_reach(open.points(), seeds.points(), point)
+  }
+
+  links = Links.new(open)
+  spec region = reached_tiles(open, open.points(), seeds.points())
+  proof reached_tiles_are_closed(open, open.points(), seeds.points())
+  prove every point: Point {
+    if seeds.holds(point) { can_reach(open.points(), seeds.points(), point) }
+  } by {
+    distance_at(open.points(), seeds.points(), point)
+  }
+
+  prove links.keep_to(region), links.stay_in_plane()
+  var tiles = seeds.tiles()
+  prove region.has_all(tiles)
+  _ = links.fill(edit tiles, Plane<width, height>.empty())
+  prove region.has_all(tiles)
+  reached = open.in_tiles(tiles)
+  prove every point: Point {
+    if open.holds(point) and reached.touches(point) { reached.holds(point) }
+  } by {
+    move_follows_link(links, open, tiles, point)
+    move_follows_link(links, open, tiles, point.left())
+    move_follows_link(links, open, tiles, point.above())
+  }
+
+  prove every point: Point {
+    if can_reach(open.points(), seeds.points(), point) { reached.holds(point) }
+  } by {
+    closed_set_has(open.points(), seeds.points(), reached.points(), point)
+  }
+
   reached
 }
 

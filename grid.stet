@@ -192,6 +192,7 @@ internal inline fn Walk.go_on<Summary: Plain, width, height>(
   edit stack: Stack<Summary>,
   empty: Summary,
 ) -> Bool {
+  require width > 0, height > 0
   proved require @is_on(grid, stack)
   claim @is_on(grid, stack)
   claim if not result {
@@ -245,6 +246,7 @@ internal inline fn Walk.back_out<Summary: Plain, width, height>(
   grid: Grid<width, height>,
   edit stack: Stack<Summary>,
 ) -> (Visit, Summary)? {
+  require width > 0, height > 0
   spec before = old @search
   proved require @is_on(grid, stack), @search.is_stuck()
   claim @is_on(grid, stack)
@@ -311,13 +313,27 @@ internal inline fn Grid.add_trail_to<width, height>(
     invariant every k in max(index, 1)..trail.size { search.layout.joins(trail[k - 1], trail[k]) }
 
     proof has_parent(search, trail[index])
-
-    // A visited neighbor is always an ancestor or a descendant, so only the parent has this depth.
-    parent_depth = u32(index) + start_depth
-    for place in neighbors(trail[index], width) {
-      if @marks[place] == parent_depth { trail[index - 1] = place }
-    }
+    trail[index - 1] = @neighbor_marked(trail[index], u32(index) + start_depth)
   }
 
   proof if trail.size > 0 { has_parent(search, trail[0]) }
+}
+
+// A visited neighbor is always an ancestor or a descendant, so only a cell's parent has the depth
+// before its own.
+inline fn Grid.neighbor_marked(self, place: Place, depth: u32) -> Place {
+  spec stride = width + 1
+  claim if @marks.get(place + 1) == depth
+      or @marks.get(place - 1) == depth
+      or @marks.get(place + stride) == depth
+      or @marks.get(place - stride) == depth {
+    @marks.get(result) == depth and layout_of(width, height).joins(result, place)
+  }
+
+  var found = place
+  for neighbor in neighbors(place, width) {
+    if @marks[neighbor] == depth { found = neighbor }
+  }
+
+  found
 }

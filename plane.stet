@@ -4,6 +4,8 @@
 // are dealt out in turn to blocks of 16 lanes, each of which is a vector. With 2 blocks, the first
 // has rows 0, 2, 4 and so on, and the second has rows 1, 3 and 5. So the rows above and below a
 // block's are mostly in the same lanes of the blocks beside it.
+part proofs/counts
+
 import masks
 import ./point { Point, count_grows, rectangle }
 
@@ -164,6 +166,16 @@ spec fn Plane.has_merged(
 // carry is dropped. The result may leave out the bits that it started from.
 internal inline fn Plane.carried_along(self, links: Plane<width, height>) -> Plane<width, height> {
   claim every tile: Point {
+    if @has(tile.left()) and links.has(tile.left()) and tile.x % strip_width > 0 {
+      result.has(tile) or @has(tile)
+    }
+  } by {
+    same_word(self, tile)
+    same_word(links, tile)
+    same_word(result, tile)
+  }
+
+  claim every tile: Point {
     if result.has(tile) and not @has(tile) {
       links.has(tile.left()) and (@has(tile.left()) or result.has(tile.left()))
     }
@@ -188,6 +200,12 @@ proof fn same_word<width, height>(plane: Plane<width, height>, tile: Point) {
 }
 
 inline fn carried(bits: u32, runs: u32) -> u32 {
+  claim every k in 1..32 {
+    if has_bit32(bits, k - 1) and has_bit32(runs, k - 1) {
+      has_bit32(result, k) or has_bit32(bits, k)
+    }
+  }
+
   claim every k in 0..32 {
     if has_bit32(result, k) and not has_bit32(bits, k) {
       has_bit32(runs, k - 1) and (has_bit32(bits, k - 1) or has_bit32(result, k - 1))
@@ -448,16 +466,34 @@ proof fn word_has_tile<width, height>(
 
 // Counts two planes at once, since adding up a vector's lanes is the slow part.
 internal inline fn Plane.count_with(self, other: Plane<width, height>) -> Int {
+  claim result == @listed().size + other.listed().size
+
   var total = 0
   for strip in 0..strip_count(width) {
+    invariant total == @in_strips(strip).size + other.in_strips(strip).size
+
+    spec earlier = total
     for first in 0..block_count(height) by 2 {
+      invariant total
+        == earlier + @in_pairs(strip, first / 2).size + other.in_pairs(strip, first / 2).size
+
       var counts = [u32(0); lanes]
       for lane in 0..lanes {
+        invariant every k in 0..lane {
+          counts[k] == @in_lane(strip, first, k).size + other.in_lane(strip, first, k).size
+        }
+
         counts[lane] = @count_rows(strip, first, lane) + other.count_rows(strip, first, lane)
       }
 
       var sum = 0
-      for lane in 0..lanes { sum += counts[lane] }
+      for lane in 0..lanes {
+        invariant sum
+          == @in_lanes(strip, first, lane).size + other.in_lanes(strip, first, lane).size
+
+        sum += counts[lane]
+      }
+
       total += sum
     }
   }
@@ -468,6 +504,7 @@ internal inline fn Plane.count_with(self, other: Plane<width, height>) -> Int {
 // Counts a lane of one block, and of the next if there is one.
 inline fn Plane.count_rows(self, strip: Size, block: Size, lane: Size) -> u32 {
   require strip < strip_count(width), block < block_count(height), lane < lanes
+  claim result == @in_lane(strip, block, lane).size by { unfold @in_lane(strip, block, lane) }
 
   next = if block + 1 < block_count(height) { @strips[strip][block + 1][lane] } else { 0 }
   u32(@strips[strip][block][lane].count_ones()) + u32(next.count_ones())

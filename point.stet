@@ -13,6 +13,19 @@ internal spec fn Point.right(self) -> Point { Point { x: @x + 1, y: @y } }
 internal spec fn Point.above(self) -> Point { Point { x: @x, y: @y - 1 } }
 internal spec fn Point.below(self) -> Point { Point { x: @x, y: @y + 1 } }
 
+// `way` is the position of a Direction.
+internal spec fn Point.moved(self, way: Int) -> Point {
+  if way == 0 {
+    @above()
+  } else if way == 1 {
+    @right()
+  } else if way == 2 {
+    @below()
+  } else {
+    @left()
+  }
+}
+
 internal spec fn Point.is_beside(self, other: Point) -> Bool {
   (@x - other.x).abs() + (@y - other.y).abs() == 1
 }

@@ -199,7 +199,7 @@ inline fn Duel.claim_fronts(edit self, color: Color) {
 
 // The same as `run`, for a rink so narrow that both floods fit side by side in each word.
 inline fn Duel.run_packed(edit self) -> (Bool, Bool) {
-  proved require fits_half_word(width), @is_at(@contest, :dark), @contest.time == 0
+  proved require @is_at(@contest, :dark), @contest.time == 0
   spec fits = (old @contest).fits_half_word()
   claim if fits { @has_stopped(old @contest, result.0, result.1) }
 
@@ -219,7 +219,7 @@ inline fn Duel.run_packed(edit self) -> (Bool, Bool) {
       (not closed.second_half().is_empty(), not closed.first_half().is_empty())
     prove every tile: Point {
       if closed.has(tile) {
-        if tile.x < 16 { theirs_grew } else { ours_grew }
+        if tile.x % 32 < 16 { theirs_grew } else { ours_grew }
       }
     } by {
       prove across_word(across_word(tile)) == tile
@@ -240,15 +240,14 @@ inline fn step_packed<width, height>(
   to: Color,
   edit contest: ProofOnly<Contest>,
 ) -> Plane<width, height> {
-  proved require fits_half_word(width)
   spec was_packed = is_packed(old fronts, old open, old contest, to.other())
   claim contest == (old contest).next()
   claim if was_packed { is_packed(fronts, open, contest, to) }
-  claim if was_packed and (every tile: Point { not result.has(tile) or tile.x < 16 }) {
+  claim if was_packed and (every tile: Point { not result.has(tile) or tile.x % 32 < 16 }) {
     contest.is_over()
   }
 
-  claim if was_packed and (every tile: Point { not result.has(tile) or tile.x >= 16 }) {
+  claim if was_packed and (every tile: Point { not result.has(tile) or tile.x % 32 >= 16 }) {
     contest.swapped().is_over()
   }
 

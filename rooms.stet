@@ -3,10 +3,13 @@
 // No single cell can divide a square of 2 by 2, or any number of them that are joined side to side.
 // Those make a room. So a room lies within one chamber, and a search can take it in one step.
 import ./cell { Cell }
-import ./cells { Cells }
-import ./fill { Links, without_strays }
+import ./cells { Cells, has_bit_for }
+import ./distance { can_reach, same_distance }
+import ./fill { filled_by_tiles, has_no_strays, without_strays }
 import ./flat { Flat }
-import ./plane { Plane }
+import ./floor { Floor, are_linked, is_inside, leaves_out_nooks, squares_at }
+import ./limits { Arena }
+import ./point { Point, point_of }
 
 // - `squares` has the top left cell of each square that's in a room.
 // - `exits` has, for each Direction, the cells from which that move isn't within a room.
@@ -17,6 +20,22 @@ internal data FloorPlan<width, height> {
   in_rooms: Flat<width, height>,
   exits: [Flat<width, height>; 4],
   beside_nooks: Flat<width, height>,
+  floor: ProofOnly<Floor>,
+}
+
+// Whether the plan is its `floor`, in bits.
+internal spec fn FloorPlan.is_right(self) -> Bool {
+  opaque
+
+  @floor.is_right()
+    and has_no_strays(@squares)
+    and @floor.squares == @squares.points()
+    and (every cell: Point {
+      if @floor.arena.ice.has(cell) { has_bit_for(width, height, cell) }
+    })
+    and (every cell: Point { @in_rooms.holds(cell) == @floor.in_rooms.has(cell) })
+    and (every cell: Point { @beside_nooks.holds(cell) == @floor.arena.bonus.has(cell) })
+    and every way in 0..4, cell: Point { @exits[way].holds(cell) == @floor.has_exit(cell, way) }
 }
 
 // The plan includes the skater's cell.
@@ -25,6 +44,9 @@ internal inline fn FloorPlan.new(
   skater: Cell,
 ) -> FloorPlan<width, height> {
   require 0 <= skater.x < width, 0 <= skater.y < height
+  claim result.is_right()
+  claim result.floor.arena.skater == point_of(skater),
+    leaves_out_nooks(result.floor.arena, ice.members())
 
   start = Cells<width, height>.only(skater)
   open = ice.union(start)
@@ -39,23 +61,63 @@ internal inline fn FloorPlan.new(
   right =
     pairs_across(without_nooks).difference(pairs_across(in_rooms).intersection(tops_and_bottoms))
   down = pairs_down(without_nooks).difference(pairs_down(in_rooms).intersection(sides))
+  (up, left) = (down.from_above(), right.from_left())
+
+  spec arena = Arena {
+    ice: without_nooks.points(),
+    skater: point_of(skater),
+    bonus: beside_nooks.points(),
+  }
+
+  spec exits = [up.points(), right.points(), down.points(), left.points()]
+  spec floor = Floor { arena, squares: squares.points(), in_rooms: in_rooms.points(), exits }
+  prove every cell: Point {
+    floor.has_exit(cell, 0) == down.holds(cell.above())
+      and floor.has_exit(cell, 1) == right.holds(cell)
+      and floor.has_exit(cell, 2) == down.holds(cell)
+      and floor.has_exit(cell, 3) == right.holds(cell.left())
+  }
+
+  prove every way in 0..4, cell: Point { floor.is_right_at(cell, way) } by { cases way }
+  prove every cell: Point {
+    if in_rooms.holds(cell) { is_inside(floor.squares, cell) }
+  }
+
+  prove floor.is_right() by { unfold floor.is_right() }
+  prove leaves_out_nooks(arena, ice.members()) by { unfold leaves_out_nooks(arena, ice.members()) }
   FloorPlan {
     squares,
     in_rooms: Flat.of(in_rooms),
-    exits: [Flat.of(down.from_above()), Flat.of(right), Flat.of(down), Flat.of(right.from_left())],
+    exits: [Flat.of(up), Flat.of(right), Flat.of(down), Flat.of(left)],
     beside_nooks: Flat.of(beside_nooks),
+    floor: proof_only(floor),
   }
 }
 
 // Returns the room that a cell of `in_rooms` belongs to.
 internal inline fn FloorPlan.room_of(self, cell: Cell) -> Cells<width, height> {
   require 0 <= cell.x < width, 0 <= cell.y < height
+  proved require @is_right(), @floor.in_rooms.has(point_of(cell))
+  claim every other: Point {
+    result.holds(other) == @floor.share_room(point_of(cell), other)
+  } by {
+    unfold @floor.share_room(point_of(cell), other)
+    unfold are_linked(@floor.squares, point_of(cell), other)
+  }
 
+  proof unfold @is_right()
   start = Cells<width, height>.only(cell)
   row = start.union(start.from_right())
-  var tiles = row.union(row.from_below()).intersection(@squares).tiles()
-  _ = Links.new(@squares).fill(edit tiles, Plane<width, height>.empty())
-  squares = @squares.in_tiles(tiles)
+  seeds = row.union(row.from_below()).intersection(@squares)
+  squares = filled_by_tiles(@squares, seeds)
+  spec first = squares_at(@floor.squares, point_of(cell))
+  prove every square: Point { seeds.points().has(square) == first.has(square) }
+  prove every square: Point {
+    squares.holds(square) == can_reach(@floor.squares, first, square)
+  } by {
+    same_distance(@floor.squares, first, @floor.squares, seeds.points(), square)
+  }
+
   sides = squares.union(squares.from_left())
   sides.union(sides.from_above()).intersection(@in_rooms.cells())
 }
@@ -88,12 +150,21 @@ inline fn patched<width, height>(open: Cells<width, height>) -> Cells<width, hei
 // Any squares can be left out without changing the answer. This leaves out those that would make
 // rooms too small to be worth a fill, and the strays that would slow one.
 inline fn squares_in<width, height>(open: Cells<width, height>) -> Cells<width, height> {
+  claim has_no_strays(result)
+
   squares = pairs_down(pairs_across(open))
   without_strays(squares.neighbors_in(squares))
 }
 
 // Returns the cells where two squares touch only by their corners. They're in neither's room.
 inline fn shared_corners<width, height>(squares: Cells<width, height>) -> Cells<width, height> {
+  claim every cell: Point {
+    (here, left) = (squares.holds(cell), squares.holds(cell.left()))
+    (above, diagonal) = (squares.holds(cell.above()), squares.holds(cell.left().above()))
+    result.holds(cell)
+      == (has_bit_for(width, height, cell) and here == diagonal and left == above and here != left)
+  }
+
   changes = squares.exclusive_or(squares.from_left())
   changes
     .intersection(changes.from_above())
@@ -101,6 +172,14 @@ inline fn shared_corners<width, height>(squares: Cells<width, height>) -> Cells<
 }
 
 inline fn with_two_neighbors<width, height>(cells: Cells<width, height>) -> Cells<width, height> {
+  claim every cell: Point {
+    count = Int(cells.holds(cell.left()))
+      + Int(cells.holds(cell.right()))
+      + Int(cells.holds(cell.above()))
+      + Int(cells.holds(cell.below()))
+    result.holds(cell) == (cells.holds(cell) and count >= 2)
+  }
+
   (left, right, above, below) =
     (cells.from_left(), cells.from_right(), cells.from_above(), cells.from_below())
   straight = left.intersection(right).union(above.intersection(below))
@@ -110,9 +189,17 @@ inline fn with_two_neighbors<width, height>(cells: Cells<width, height>) -> Cell
 
 // These return the first cell of each pair.
 inline fn pairs_across<width, height>(cells: Cells<width, height>) -> Cells<width, height> {
+  claim every cell: Point {
+    result.holds(cell) == (cells.holds(cell) and cells.holds(cell.right()))
+  }
+
   cells.intersection(cells.from_right())
 }
 
 inline fn pairs_down<width, height>(cells: Cells<width, height>) -> Cells<width, height> {
+  claim every cell: Point {
+    result.holds(cell) == (cells.holds(cell) and cells.holds(cell.below()))
+  }
+
   cells.intersection(cells.from_below())
 }

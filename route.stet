@@ -123,6 +123,7 @@ fn with_detours<width, height>(
   route: [Place],
   course: ProofOnly<Course>,
 ) -> List<Place> {
+  require width > 0, height > 0
   proved require course.layout == layout_of(width, height), course.is_laid(grid.marks, route)
   claim course.is_laid(grid.marks, result), result[0] == route[0], result.size >= route.size
   claim if result.size == route.size {
@@ -196,7 +197,7 @@ inline fn best_detour<width, height>(
   index: Size,
   index_at: [u32],
 ) -> (Detour, ProofOnly<Search>) {
-  require index < route.size
+  require width > 0, height > 0, index < route.size
   spec layout = layout_of(width, height)
   proved require layout.is_clean(grid.marks), layout.has(route[index]), is_index_of(index_at, route)
   claim result.1.layout == layout,

@@ -19,13 +19,66 @@ spec fn Region.is_closed_in<width, height>(self, open: Cells<width, height>) -> 
 }
 
 spec fn Region.is_closed_at<width, height>(self, open: Cells<width, height>, tile: Point) -> Bool {
+  (not leads_right(open, tile) or @has(tile) == @has(tile.right()))
+    and (not leads_down(open, tile) or @has(tile) == @has(tile.below()))
+}
+
+spec fn leads_right<width, height>(open: Cells<width, height>, tile: Point) -> Bool {
   [top_left, top_right, bottom_left, bottom_right] = open.corners
-  leads_right = (top_right.has(tile) and top_left.has(tile.right()))
+  (top_right.has(tile) and top_left.has(tile.right()))
     or (bottom_right.has(tile) and bottom_left.has(tile.right()))
-  leads_down = (bottom_left.has(tile) and top_left.has(tile.below()))
+}
+
+spec fn leads_down<width, height>(open: Cells<width, height>, tile: Point) -> Bool {
+  [top_left, top_right, bottom_left, bottom_right] = open.corners
+  (bottom_left.has(tile) and top_left.has(tile.below()))
     or (bottom_right.has(tile) and top_right.has(tile.below()))
-  (not leads_right or @has(tile) == @has(tile.right()))
-    and (not leads_down or @has(tile) == @has(tile.below()))
+}
+
+spec fn Links.are_right_at(self, open: Cells<width, height>, tile: Point) -> Bool {
+  @right[0].has(tile) == leads_right(open, tile)
+    and @down[0].has(tile) == leads_down(open, tile)
+    and @up[0].has(tile.below()) == leads_down(open, tile)
+}
+
+spec fn Links.stay_in_plane(self) -> Bool {
+  every tile: Point {
+    if @right[0].has(tile) { has_room_for(width, height, tile.right()) }
+  }
+}
+
+// Whether `after` has followed each link between this tile and the next, from a tile of `before`.
+spec fn Links.are_followed_at(
+  self,
+  before: Plane<width, height>,
+  after: Plane<width, height>,
+  tile: Point,
+) -> Bool {
+  (not (@right[0].has(tile) and before.has(tile)) or after.has(tile.right()))
+    and (not (@right[0].has(tile) and before.has(tile.right())) or after.has(tile))
+    and (not (@up[0].has(tile.below()) and before.has(tile)) or after.has(tile.below()))
+    and (not (@down[0].has(tile) and before.has(tile.below())) or after.has(tile))
+}
+
+proof fn move_follows_link<width, height>(
+  links: Links<width, height>,
+  open: Cells<width, height>,
+  tiles: Plane<width, height>,
+  point: Point,
+) {
+  require links.are_right_at(open, point.tile()), links.are_followed_at(tiles, tiles, point.tile())
+  claim if open.holds(point) and open.holds(point.right()) {
+    tiles.has(point.tile()) == tiles.has(point.right().tile())
+  }
+
+  claim if open.holds(point) and open.holds(point.below()) {
+    tiles.has(point.tile()) == tiles.has(point.below().tile())
+  }
+
+  corners_of_tile(open, point.tile())
+  corners_of_tile(open, point.tile().right())
+  corners_of_tile(open, point.tile().below())
+  cases point.x.floor_mod(2), point.y.floor_mod(2)
 }
 
 // Whether a slide by this much from any of `starts` stays on its side of the region's edge.
@@ -74,6 +127,10 @@ spec fn is_one_piece<width, height>(cells: Cells<width, height>, tile: Point) ->
   not (top_left.has(tile) == bottom_right.has(tile)
     and top_right.has(tile) == bottom_left.has(tile)
     and top_left.has(tile) != top_right.has(tile))
+}
+
+internal spec fn has_no_strays<width, height>(cells: Cells<width, height>) -> Bool {
+  every tile: Point { is_one_piece(cells, tile) }
 }
 
 // Whether a set has the seeds, and only cells that can be reached from them.
@@ -153,7 +210,7 @@ proof fn reached_tiles_are_closed<width, height>(
   ice: [Point],
   seeds: [Point],
 ) {
-  require every tile: Point { is_one_piece(tiled, tile) }
+  require has_no_strays(tiled)
   require every point: Point {
     if tiled.holds(point) { ice.has(point) }
   }
