@@ -21,6 +21,7 @@ type Tally { same: ColorTally = ColorTally {}, opposite: ColorTally = ColorTally
 // Returns a number of moves that no legal route from the skater's cell can exceed.
 pub simd fn survival_bound<width, height>(ice: Cells<width, height>, skater: Cell) -> Int {
   require 0 <= skater.x < width, 0 <= skater.y < height
+  claim terminates
   claim is_upper_bound(ice.members(), point_of(skater), result)
 
   // A survey fills the whole bitboard for each room, which only pays if that's small.
@@ -53,6 +54,7 @@ inline fn best_ending<width, height>(
     arena.skater == point_of(skater),
     arena.bonus.size == 0
   claim arena.is_limited_to(result.0 / one_move)
+  claim result.0 == 0 or ends_on_visited(result.1, result.0)
   claim result.1.is_over(),
     result.1.layout == layout,
     result.1.ice == old grid.marks,
@@ -63,9 +65,16 @@ inline fn best_ending<width, height>(
   var walk = Walk.new(edit grid, edit stack, grid.place_of(skater), Tally {})
   spec first = walk.search
   proof tallies_start(first, arena, stack.frames, walk.here.summary)
+  prove first.steps_left() <= 2 * layout.size + 1
   loop {
     invariant walk.is_on(grid, stack), walk.search.is_run_of(first)
     invariant is_tallied(walk.search, arena, stack.frames, walk.here.summary)
+    invariant walk.here.summary.ends_in(walk.search),
+      every frame in stack.frames { frame.summary.ends_in(walk.search) }
+    invariant stack.frames.sum(frame => frame.summary.weight())
+        + walk.here.summary.weight()
+        + walk.search.steps_left()
+      <= first.steps_left()
     decreases walk.search.steps_left()
 
     spec (before, frames, last) = (walk.search, stack.frames, walk.here)
@@ -75,7 +84,11 @@ inline fn best_ending<width, height>(
     }
 
     (visit, beyond) = walk.back_out(grid, edit stack) else break
-    walk.here.summary.add(visit, beyond)
+    prove before.has_frame(before.depth()) and before.is_marked_right(before.here())
+    prove frames == stack.frames + [frames[frames.size - 1]]
+    prove stack.frames.sum(frame => frame.summary.weight()) >= 0
+    prove walk.here.summary.weight() + beyond.weight() <= 2 * layout.size
+    walk.here.summary.add(visit, beyond, walk.search)
     proof tallies_back_out(before, walk.search, arena, frames, last.summary, walk.here.summary)
   }
 
@@ -84,7 +97,11 @@ inline fn best_ending<width, height>(
 }
 
 // Adds what's beyond one of this cell's neighbors.
-inline fn Tally.add(edit self, visit: Visit, beyond: Tally) {
+inline fn Tally.add(edit self, visit: Visit, beyond: Tally, search: ProofOnly<Search>) {
+  proved require @ends_in(search), beyond.ends_in(search), ends_on_visited(search, visit.place)
+  proved require @weight() + beyond.weight() < 1 << 30
+  claim never panics
+  claim @ends_in(search), @weight() <= (old self).weight() + beyond.weight() + 1
   claim @has_added(old self, beyond, visit.opens_chamber)
 
   same = beyond.same.merged(ColorTally { count: 1, onward: visit.place })

@@ -130,6 +130,7 @@ pub fn Cells.full<width, height>() -> Cells<width, height> {
 // The cells have to be on the rink.
 pub inline fn Cells.of<width, height>(members: [Cell]) -> Cells<width, height> {
   require width > 0, height > 0
+  require members.all(cell => 0 <= cell.x < width and 0 <= cell.y < height)
   claim every point: Point {
     result.holds(point) == members.any(cell => point_of(cell) == point)
   }

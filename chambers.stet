@@ -10,14 +10,20 @@ pub data Chamber { entrance: Cell, cells: List<Cell> }
 // is in exactly one.
 pub simd fn chambers<width, height>(ice: Cells<width, height>, skater: Cell) -> List<Chamber> {
   require 0 <= skater.x < width, 0 <= skater.y < height
+  claim never panics
+  claim terminates
 
   var grid = Grid.new(ice), found = List<Chamber>(), unassigned = List<Place>()
 
   // A cell's summary counts the cells beyond it that are still unassigned.
   var stack = Stack<Int>.new(width * height)
   var walk = Walk.new(edit grid, edit stack, grid.place_of(skater), 0)
+  spec most = walk.search.steps_left()
   loop {
-    invariant walk.is_on(grid, stack)
+    invariant walk.is_on(grid, stack), unassigned.size + walk.search.steps_left() <= most
+    invariant walk.here.summary >= 0, every frame in stack.frames { frame.summary >= 0 }
+    invariant stack.frames.sum(frame => frame.summary) + walk.here.summary == unassigned.size
+    invariant found.size + walk.search.steps_left() <= most
     decreases walk.search.steps_left()
 
     if walk.go_on(edit grid, edit stack, 0) { continue }
@@ -43,6 +49,8 @@ pub simd fn chokepoints<width, height>(
   skater: Cell,
 ) -> Cells<width, height> {
   require 0 <= skater.x < width, 0 <= skater.y < height
+  claim never panics
+  claim terminates
   claim every point: Point {
     result.holds(point) == is_chokepoint(ice.members(), point_of(skater), point)
   }
@@ -71,6 +79,7 @@ pub simd fn chokepoints<width, height>(
     (visit, _) = walk.back_out(grid, edit stack) else break
     parent = cell_at(visit.parent, width)
     prove point_of(parent) == walk.search.cell_at(walk.depth)
+    proof trail_is_on_rink(walk.search)
     if visit.opens_chamber { found.add(parent) }
     prove every gate: Point { is_judged(walk.search, arena, gate, found.holds(gate)) } by {
       gates_back_out(before, walk.search, arena, gate, earlier.holds(gate), found.holds(gate))

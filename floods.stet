@@ -13,6 +13,9 @@ pub simd fn Race.scores<width, height>(self) -> List<Int> {
 // tied if several are. Cells that skaters stand on count as cracked, even if `ice` has them.
 pub simd fn race<width, height>(ice: Cells<width, height>, skaters: [Cell]) -> Race<width, height> {
   require width > 0, height > 0
+  require skaters.all(cell => 0 <= cell.x < width and 0 <= cell.y < height)
+  claim never panics except ["deep recursion"]
+  claim terminates
 
   spec starts = points_of(skaters)
   spec rink = intact_ice(ice.points(), starts)
@@ -106,6 +109,8 @@ spec fn is_in_two<width, height>(floods: [Cells<width, height>], count: Int, poi
 pub simd fn lead<width, height>(ice: Cells<width, height>, skater: Cell, rival: Cell) -> Int {
   require 0 <= skater.x < width, 0 <= skater.y < height
   require 0 <= rival.x < width, 0 <= rival.y < height
+  claim never panics except ["deep recursion"]
+  claim terminates
   claim never allocates
 
   // Each flood has the tied cells, so those cancel out.
@@ -119,6 +124,8 @@ pub simd fn reachable<width, height>(
   skater: Cell,
 ) -> Cells<width, height> {
   require 0 <= skater.x < width, 0 <= skater.y < height
+  claim never panics except ["deep recursion"]
+  claim terminates
   claim never allocates
   claim every point: Point {
     result.holds(point) == (distance(ice.points(), [point_of(skater)], point) > 0)
@@ -144,6 +151,9 @@ pub simd fn is_walled_in<width, height>(
   rivals: [Cell],
 ) -> Bool {
   require 0 <= skater.x < width, 0 <= skater.y < height
+  require rivals.all(cell => 0 <= cell.x < width and 0 <= cell.y < height)
+  claim never panics except ["deep recursion"]
+  claim terminates
   claim never allocates
   spec rink = intact_ice(ice.points(), [point_of(skater)] + points_of(rivals))
   claim result == every point: Point {

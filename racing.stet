@@ -317,6 +317,7 @@ internal simd fn race_many<width, height>(
   skaters: [Cell],
 ) -> List<Cells<width, height>> {
   require width > 0, height > 0
+  require skaters.all(cell => 0 <= cell.x < width and 0 <= cell.y < height)
   spec starts = points_of(skaters)
   spec rink = intact_ice(ice.points(), starts)
   claim result.size == skaters.size
@@ -346,6 +347,7 @@ inline fn run_all<width, height>(
   edit runners: [Runner],
 ) {
   require skaters.size <= floods.size, runners.size == floods.size
+  require skaters.all(cell => 0 <= cell.x < width and 0 <= cell.y < height)
   proved require every index in 0..runners.size { not runners[index].is_growing }
   spec starts = points_of(skaters)
   spec rink = intact_ice(ice.points(), starts)

@@ -11,6 +11,8 @@ type Detour { end: Place, rejoin: Int, gain: Int }
 // Returns the cells to move to, in order. It never repeats one, or includes the skater's own.
 pub simd fn survival_route<width, height>(ice: Cells<width, height>, skater: Cell) -> List<Cell> {
   require 0 <= skater.x < width, 0 <= skater.y < height
+  claim never panics
+  claim terminates
   claim is_legal_route(ice.members(), point_of(skater), points_of(result))
   claim is_dead_end(ice.members(), point_of(skater), points_of(result))
 
@@ -130,6 +132,8 @@ fn with_detours<width, height>(
     not course.layout.has_open_neighbor(grid.marks, result[result.size - 1])
   }
 
+  proof path_fits(course, route)
+
   // Cells that are off the route get index 0, like its start, which no detour can rejoin.
   var index_at = List.filled(grid.place_count(), u32(0))
   for index, place in route {
@@ -152,6 +156,7 @@ fn with_detours<width, height>(
 
     here = route[index]
     prove done + route[index..] == done + [here] + route[index + 1..]
+    prove course.layout.has(here)
     done.push(here)
     if not grid.has_open_neighbor(here) {
       index += 1
@@ -162,10 +167,12 @@ fn with_detours<width, height>(
     prove (done + route[index + 1..])[done.size - 1] == here
     prove course.layout.is_clean(before), course.layout.has(here), before[here] == blocked
     (best, search) = best_detour(edit grid, edit stack, edit visited, route, index, index_at)
+    prove search.has_frame(1)
     spec front = done
     trail_start = done.size
     grid.add_trail_to(best.end, edit done, search)
     spec trail = done[trail_start..]
+    prove every k in 0..trail.size { search.mark(trail[k]) < blocked }
     grid.set_all(visited, open)
     grid.set_all(route[index + 1..best.rejoin], open)
     grid.set_all(done[trail_start..], blocked)
@@ -199,13 +206,17 @@ inline fn best_detour<width, height>(
 ) -> (Detour, ProofOnly<Search>) {
   require width > 0, height > 0, index < route.size
   spec layout = layout_of(width, height)
-  proved require layout.is_clean(grid.marks), layout.has(route[index]), is_index_of(index_at, route)
+  proved require layout.is_clean(grid.marks),
+    layout.has(route[index]),
+    is_index_of(index_at, route),
+    index_at.size == layout.size
   claim result.1.layout == layout,
     result.1.marks == grid.marks,
     result.1.is_over(),
     result.1.ice == old grid.marks,
     result.1.start() == route[index]
   claim every place in 0..layout.size { result.1.has_finished(place) == visited.has(u32(place)) }
+  claim every place in visited { place < layout.size }
   claim result.0.fits(result.1, route, index)
   claim if index == route.size - 1 and layout.has_open_neighbor(old grid.marks, route[index]) {
     result.0.gain > 0
@@ -221,6 +232,8 @@ inline fn best_detour<width, height>(
       walk.search.has_finished(place) == visited.has(u32(place))
     }
 
+    invariant every place in visited { place < layout.size }
+    invariant visited.size + walk.search.steps_left() <= first.steps_left()
     invariant best.fits(walk.search, route, index)
     invariant if index == route.size - 1 and best.gain == 0 and walk.depth == 1 {
       grid.marks == first.marks
@@ -236,6 +249,7 @@ inline fn best_detour<width, height>(
 
     (visit, _) = walk.back_out(grid, edit stack) else return (best, walk.search)
     proof backing_out_finishes_one(before, walk.search)
+    proof trail_is_on_rink(before)
     visited.push(visit.place)
     var rejoin = route.size
     for place in neighbors(visit.place, width) {

@@ -658,3 +658,16 @@ internal proof fn starting_by_cell(search: Search) {
 
   owners_by_cell(search)
 }
+
+internal proof fn trail_is_on_rink(search: Search) {
+  require search.has_shape()
+
+  spec layout = search.layout
+  spec cell = search.cell_at(search.depth())
+  claim layout.has(search.here()), search.depth() < layout.size
+  claim layout.has_point(cell), layout.place_of(cell) == search.here()
+
+  prove search.has_frame(search.depth()) and search.is_marked_right(search.here())
+  place_is_point(layout, search.here())
+  trail_fits(search)
+}

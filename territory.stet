@@ -36,7 +36,7 @@ import ./rules {
 import ./search {
   Layout, Search, backing_out_finishes_one, going_on_by_cell, going_on_finishes_nothing,
   last_frame_is_sealed, last_frame_leads_back, layout_of, owners_by_cell, place_is_point,
-  places_are_cells, point_is_place, search_from, starting_by_cell,
+  places_are_cells, point_is_place, search_from, starting_by_cell, trail_is_on_rink,
 }
 import ./survey
 

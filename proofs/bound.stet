@@ -22,6 +22,26 @@ spec fn Tally.has_added(self, before: Tally, beyond: Tally, opens_chamber: Bool)
   }
 }
 
+spec fn ends_on_visited(search: Search, ending: Int) -> Bool {
+  open < search.mark(ending % one_move) < blocked
+}
+
+spec fn ColorTally.ends_in(self, search: Search) -> Bool {
+  self == ColorTally {} or ends_on_visited(search, @onward)
+}
+
+// Whether the endings that a tally has are at cells that the walk has visited.
+spec fn Tally.ends_in(self, search: Search) -> Bool {
+  @same.ends_in(search) and @opposite.ends_in(search)
+}
+
+// This grows by at most one for each cell, so no sum overflows.
+spec fn Tally.weight(self) -> Int {
+  claim result >= 0
+
+  @same.count + @opposite.count + max(@same.onward, @opposite.onward) / one_move
+}
+
 spec fn tally_at(frames: [Frame<Tally>], last: Tally, depth: Int) -> Tally {
   if 1 <= depth <= frames.size { frames[depth - 1].summary } else { last }
 }
