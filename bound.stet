@@ -21,6 +21,7 @@ type Tally { same: ColorTally = ColorTally {}, opposite: ColorTally = ColorTally
 // Returns a number of moves that no legal route from the skater's cell can exceed.
 pub simd fn survival_bound<width, height>(ice: Cells<width, height>, skater: Cell) -> Int {
   require 0 <= skater.x < width, 0 <= skater.y < height
+  claim never panics except [Cell.check_is_on_rink, "deep recursion"]
   claim terminates
   claim is_upper_bound(ice.members(), point_of(skater), result)
 

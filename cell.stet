@@ -12,7 +12,9 @@ pub table Direction | dx: Int | dy: Int {
 
 // Returns the cell that's one move away, which may be off the rink.
 pub fn Cell.step(self, direction: Direction) -> Cell {
-  Cell { x: @x + direction.dx, y: @y + direction.dy }
+  x = @x.checked_add(direction.dx) else panic("a cell is at the limit of an Int")
+  y = @y.checked_add(direction.dy) else panic("a cell is at the limit of an Int")
+  Cell { x, y }
 }
 
 // Returns the move that leads to `next`, or none if no single move does.
@@ -25,6 +27,13 @@ pub fn Cell.direction_to(self, next: Cell) -> Direction? {
   }
 
   none
+}
+
+// This is for the cells that a `require` can't cover without a loop of its own.
+internal inline fn Cell.check_is_on_rink(self, width: Size, height: Size) {
+  claim 0 <= @x < width, 0 <= @y < height
+
+  if not (0 <= @x < width and 0 <= @y < height) { panic("a cell is off the rink") }
 }
 
 expect Cell { x: 2, y: 2 }.direction_to(Cell { x: 2, y: 1 }) == :up

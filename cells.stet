@@ -54,6 +54,7 @@ internal spec fn all_bits(width: Int, height: Int) -> [Point] {
 internal spec fn Cells.points(self) -> [Point] {
   opaque
 
+  claim result.size <= all_bits(width, height).size
   claim every point: Point { result.has(point) == @holds(point) }
 
   all_bits(width, height).filter(point => @holds(point))
@@ -130,7 +131,6 @@ pub fn Cells.full<width, height>() -> Cells<width, height> {
 // The cells have to be on the rink.
 pub inline fn Cells.of<width, height>(members: [Cell]) -> Cells<width, height> {
   require width > 0, height > 0
-  require members.all(cell => 0 <= cell.x < width and 0 <= cell.y < height)
   claim every point: Point {
     result.holds(point) == members.any(cell => point_of(cell) == point)
   }
@@ -144,6 +144,7 @@ pub inline fn Cells.of<width, height>(members: [Cell]) -> Cells<width, height> {
       set.holds(point) == members[..index].any(member => point_of(member) == point)
     }
 
+    cell.check_is_on_rink(width, height)
     set.add(cell)
   }
 
@@ -179,6 +180,8 @@ pub inline fn Cells.has<width, height>(self, cell: Cell) -> Bool {
 
 pub inline fn Cells.add<width, height>(edit self, cell: Cell) {
   require 0 <= cell.x < width, 0 <= cell.y < height
+  claim if (old self).is_tidy() { @is_tidy() }
+
   claim every point: Point {
     @holds(point) == ((old self).holds(point) or point == point_of(cell))
   }
@@ -187,6 +190,8 @@ pub inline fn Cells.add<width, height>(edit self, cell: Cell) {
 }
 
 pub inline fn Cells.remove<width, height>(edit self, cell: Cell) {
+  claim if (old self).is_tidy() { @is_tidy() }
+
   claim every point: Point {
     @holds(point)
       == ((old self).holds(point)

@@ -51,6 +51,7 @@ pub simd fn chokepoints<width, height>(
   require 0 <= skater.x < width, 0 <= skater.y < height
   claim never panics
   claim terminates
+  claim result.is_tidy()
   claim every point: Point {
     result.holds(point) == is_chokepoint(ice.members(), point_of(skater), point)
   }
@@ -63,6 +64,7 @@ pub simd fn chokepoints<width, height>(
   proof gates_start(first, arena)
   loop {
     invariant walk.is_on(grid, stack), walk.search.is_run_of(first), has_reached(walk.search, arena)
+    invariant found.is_tidy()
     invariant every gate: Point { is_judged(walk.search, arena, gate, found.holds(gate)) }
     decreases walk.search.steps_left()
 

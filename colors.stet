@@ -158,6 +158,8 @@ internal spec fn Half.listed(self, color: Color) -> [Point] {
 }
 
 internal inline fn Half.count(self) -> Int {
+  claim 0 <= result <= 2048 * ((width + 63) / 64) * ((height + 31) / 32)
+
   claim every color: Color { result == @listed(color).size }
 
   @top.count_with(@bottom)

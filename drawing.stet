@@ -25,9 +25,15 @@ pub DrawingError is Shown {
 
 // Reads a drawing. It may be smaller than the rink, and then what it leaves out is cracked.
 pub fn Rink.parse<width, height>(drawing: Str) -> Rink<width, height> fails DrawingError {
+  claim if succeeds { result.ice.is_tidy() }
+
   var ice = Cells<width, height>.empty(), by_letter = Map<Char, Cell>()
   for y, line in drawing.lines() {
+    invariant ice.is_tidy(), every letter, _ in by_letter { letter is 'A'..='Z' }
+
     for x, symbol in line.bytes {
+      invariant ice.is_tidy(), every letter, _ in by_letter { letter is 'A'..='Z' }
+
       cell = Cell { x, y }
       if x >= width or y >= height { fail :off_the_rink(cell) }
       match symbol {
@@ -41,6 +47,13 @@ pub fn Rink.parse<width, height>(drawing: Str) -> Rink<width, height> fails Draw
       }
     }
   }
+
+  proof pigeonhole_in_range(
+    by_letter.keys(),
+    letter => Int(letter),
+    Int('A'),
+    Int('A') + letter_count,
+  )
 
   // A gap in the letters is refused, since it would silently make C the second skater.
   var skaters = List<Cell>()

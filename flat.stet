@@ -20,7 +20,7 @@ internal type Flat<width, height> {
 }
 
 // What each Direction adds to a spot. That depends only on the spot's corner and block.
-internal type Moves<width, height> { offsets: [[i16; 4]; 4 * ((height + 31) / 32)] }
+internal type Moves<width, height> { offsets: [[i32; 4]; 4 * ((height + 31) / 32)] }
 
 inline fn spots_per_row(width: Size) -> Size { strip_width * strip_count(width) }
 inline fn spots_per_block(width: Size) -> Size { lanes * spots_per_row(width) }
@@ -71,6 +71,7 @@ internal inline fn Flat.cells(self) -> Cells<width, height> {
 // Returns 1 if the set has the cell, and 0 if it doesn't.
 internal inline fn Flat.bit(self, spot: Spot) -> u32 {
   require width > 0, height > 0
+  proved require is_spot(spot, width, height)
   claim result == Int(@has_spot(spot))
 
   (@words[spot >> 5] >> (spot & 31)) & 1
@@ -78,7 +79,7 @@ internal inline fn Flat.bit(self, spot: Spot) -> u32 {
 
 // Writes each spot once, from `start` on, and returns where they end. That's past the end of `out`
 // if they didn't all fit.
-internal inline fn Flat.write_spots(self, edit out: [u16], start: Size) -> Int {
+internal inline fn Flat.write_spots(self, edit out: [u32], start: Size) -> Int {
   claim result >= start, every k in 0..min(start, out.size) { out[k] == (old out)[k] }
   claim if result <= out.size { @is_listed_in(out[start..result].map(spot => Int(spot))) }
 
@@ -121,10 +122,12 @@ internal inline fn Flat.write_spots(self, edit out: [u16], start: Size) -> Int {
 
         spot = 32 * index + bits.trailing_zeros()
         proof first_bit_goes(bits)
-        if end < out.size { out[end] = u16(spot) }
+        if end < out.size { out[end] = u32(spot) }
+        proof pigeonhole_in_range(spots, listed => listed, 0, 32 * @words.size)
         end += 1
         prove not spots.has(spot)
         spec spots = spots + [spot]
+        prove bits != 0
         bits &= bits - 1
         if bits == 0 { break }
       }
@@ -135,8 +138,8 @@ internal inline fn Flat.write_spots(self, edit out: [u16], start: Size) -> Int {
   end
 }
 
-internal inline fn spot_of(cell: Cell, width: Size, height: Size) -> Spot {
-  require 0 <= cell.x, 0 <= cell.y, height > 0
+internal inline fn spot_of<width, height>(cell: Cell) -> Spot {
+  require 0 <= cell.x < width + 5, 0 <= cell.y < height + 5, height > 0
   claim result == spot_at(point_of(cell), width, height)
 
   (column, row, blocks) = (cell.x >> 1, cell.y >> 1, block_count(height))
@@ -169,7 +172,7 @@ internal inline fn Moves.new() -> Moves<width, height> {
   claim result.are_right()
 
   blocks = block_count(height)
-  var offsets = [[i16(0); 4]; 4 * ((height + 31) / 32)]
+  var offsets = [[i32(0); 4]; 4 * ((height + 31) / 32)]
   for index in 0..offsets.size {
     invariant every k in 0..index, way in 0..4 {
       offsets[k][way] == offset_in(k, way, width, height)
@@ -178,12 +181,12 @@ internal inline fn Moves.new() -> Moves<width, height> {
     // This is any cell of the block that isn't at an edge.
     x = 2 + index / blocks % 2
     y = 2 * (blocks + index % blocks) + index / blocks / 2
-    here = spot_of(Cell { x, y }, width, height)
+    here = spot_of<width, height>(Cell { x, y })
     offsets[index] = [
-      i16(spot_of(Cell { x, y: y - 1 }, width, height) - here),
-      i16(spot_of(Cell { x: x + 1, y }, width, height) - here),
-      i16(spot_of(Cell { x, y: y + 1 }, width, height) - here),
-      i16(spot_of(Cell { x: x - 1, y }, width, height) - here),
+      i32(spot_of<width, height>(Cell { x, y: y - 1 }) - here),
+      i32(spot_of<width, height>(Cell { x: x + 1, y }) - here),
+      i32(spot_of<width, height>(Cell { x, y: y + 1 }) - here),
+      i32(spot_of<width, height>(Cell { x: x - 1, y }) - here),
     ]
   }
 
@@ -193,8 +196,9 @@ internal inline fn Moves.new() -> Moves<width, height> {
 // `way` is the position of a Direction. The move has to stay on the rink.
 internal inline fn Moves.step(self, spot: Spot, way: Int) -> Spot {
   require spot >= 0, width > 0
+  proved require is_spot(spot, width, height), 0 <= way < 4
   spec next = point_at(spot, width, height).moved(way)
-  claim if @are_right() and is_spot(spot, width, height) and has_bit_for(width, height, next) {
+  claim if @are_right() and has_bit_for(width, height, next) {
     result == spot_at(next, width, height)
   } by {
     if 0 <= way < 4 { offset_is_right<width, height>(spot, way) }

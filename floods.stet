@@ -13,8 +13,7 @@ pub simd fn Race.scores<width, height>(self) -> List<Int> {
 // tied if several are. Cells that skaters stand on count as cracked, even if `ice` has them.
 pub simd fn race<width, height>(ice: Cells<width, height>, skaters: [Cell]) -> Race<width, height> {
   require width > 0, height > 0
-  require skaters.all(cell => 0 <= cell.x < width and 0 <= cell.y < height)
-  claim never panics except ["deep recursion"]
+  claim never panics except [Cell.check_is_on_rink, "deep recursion"]
   claim terminates
 
   spec starts = points_of(skaters)
@@ -47,6 +46,8 @@ pub simd fn race<width, height>(ice: Cells<width, height>, skaters: [Cell]) -> R
   }
 
   if skaters is [skater, rival] {
+    skater.check_is_on_rink(width, height)
+    rival.check_is_on_rink(width, height)
     (ours, theirs) = racing.race_two(ice, skater, rival)
     prove starts == [point_of(skater), point_of(rival)]
     return Race {
@@ -151,8 +152,7 @@ pub simd fn is_walled_in<width, height>(
   rivals: [Cell],
 ) -> Bool {
   require 0 <= skater.x < width, 0 <= skater.y < height
-  require rivals.all(cell => 0 <= cell.x < width and 0 <= cell.y < height)
-  claim never panics except ["deep recursion"]
+  claim never panics except [Cell.check_is_on_rink, "deep recursion"]
   claim terminates
   claim never allocates
   spec rink = intact_ice(ice.points(), [point_of(skater)] + points_of(rivals))
@@ -166,6 +166,7 @@ pub simd fn is_walled_in<width, height>(
   for index, rival in rivals {
     invariant every point: Point { others.holds(point) == points_of(rivals)[..index].has(point) }
 
+    rival.check_is_on_rink(width, height)
     others = others.union(Cells<width, height>.only(rival))
   }
 

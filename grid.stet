@@ -113,6 +113,8 @@ internal inline fn cell_at(place: Place, width: Size) -> Cell {
 }
 
 internal inline fn neighbors(place: Place, width: Size) -> [Place; 4] {
+  proved require width < place < u32.max_value() - width
+
   [place + 1, place - 1, place + u32(width + 1), place - u32(width + 1)]
 }
 
@@ -323,6 +325,7 @@ internal inline fn Grid.add_trail_to<width, height>(
 // before its own.
 inline fn Grid.neighbor_marked(self, place: Place, depth: u32) -> Place {
   spec stride = width + 1
+  proved require layout_of(width, height).has(place), @marks.size < blocked
   claim if @marks.get(place + 1) == depth
       or @marks.get(place - 1) == depth
       or @marks.get(place + stride) == depth

@@ -85,9 +85,10 @@ internal inline fn Plane.one_tile(column: Size, row: Size) -> Plane<width, heigh
   require 2 * column < width, 2 * row < height
   claim every tile: Point { result.has(tile) == (tile == Point { x: column, y: row }) }
 
+  wanted_row = u32(row)
   Plane.of((strip, block, lane) => {
     bit = u32(strip == column / strip_width) << (column % strip_width)
-    is_row = u32(lane * block_count(height) + block) == u32(row)
+    is_row = u32(lane * block_count(height) + block) == wanted_row
     if is_row { bit } else { 0 }
   })
 }

@@ -53,6 +53,7 @@ internal spec fn rectangle(columns: Int, rows: Int) -> [Point] {
   opaque
 
   decreases rows
+  claim result.size == max(columns, 0) * max(rows, 0)
   claim every point: Point { result.has(point) == point.is_on_rink(columns, rows) }
 
   if rows <= 0 { [] } else { rectangle(columns, rows - 1) + row_of(columns, rows - 1) }
@@ -60,6 +61,7 @@ internal spec fn rectangle(columns: Int, rows: Int) -> [Point] {
 
 spec fn row_of(columns: Int, y: Int) -> [Point] {
   decreases columns
+  claim result.size == max(columns, 0)
   claim every point: Point {
     result.has(point) == (0 <= point.x < columns and point.y == y)
   }

@@ -26,7 +26,7 @@ spec fn latest_mark(marks: [Mark], cell: Point) -> Int {
 internal spec fn Progress.with_mark(self, marked: Point, mark: Int) -> Progress {
   opaque
 
-  claim result.floor == @floor, result.seen == @seen
+  claim result.floor == @floor, result.seen == @seen, result.unseen_count() == @unseen_count()
   claim every cell: Point {
     result.mark(cell) == if cell == marked { mark } else { @mark(cell) }
   }
@@ -58,9 +58,31 @@ internal spec fn Progress.beyond(self, outside: [Point]) -> [Point] {
 internal spec fn Progress.unseen_count(self) -> Int {
   opaque
 
-  claim result >= 0
+  claim 0 <= result <= @floor.arena.ice.size
 
   @floor.arena.ice.count(cell => not @seen.has(cell))
+}
+
+internal proof fn fewer_are_unseen(before: Progress, after: Progress) {
+  require after.floor == before.floor,
+    every cell: Point {
+      if before.seen.has(cell) { after.seen.has(cell) }
+    }
+
+  claim after.unseen_count() <= before.unseen_count()
+  claim every cell: Point {
+    if after.floor.arena.ice.has(cell) and after.is_new(before, cell) {
+      after.unseen_count() < before.unseen_count()
+    }
+  }
+
+  count_grows(
+    after.floor.arena.ice,
+    cell => not after.seen.has(cell),
+    cell => not before.seen.has(cell),
+  )
+  unfold after.unseen_count()
+  unfold before.unseen_count()
 }
 
 // Whether only cells that have been seen have marks, and no room has been seen in part.
@@ -488,9 +510,7 @@ internal proof fn corridor_goes_on(before: Progress, now: Progress, corridor: Co
 
   unfold after.is_in(before, longer)
 
-  count_grows(floor.arena.ice, cell => not after.seen.has(cell), cell => not now.seen.has(cell))
-  unfold after.unseen_count()
-  unfold now.unseen_count()
+  fewer_are_unseen(now, after)
 }
 
 // A corridor ends at a cell that has a mark. Its own last cell then gets one too.

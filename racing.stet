@@ -200,7 +200,7 @@ inline fn Duel.claim_fronts(edit self, color: Color) {
 // The same as `run`, for a rink so narrow that both floods fit side by side in each word.
 inline fn Duel.run_packed(edit self) -> (Bool, Bool) {
   proved require @is_at(@contest, :dark), @contest.time == 0
-  spec fits = (old @contest).fits_half_word()
+  spec fits = width <= 64 and (old @contest).fits_half_word()
   claim if fits { @has_stopped(old @contest, result.0, result.1) }
 
   var fronts = @ours.front.beside(@theirs.front), open = @theirs.unclaimed.beside(@ours.unclaimed)
@@ -317,7 +317,6 @@ internal simd fn race_many<width, height>(
   skaters: [Cell],
 ) -> List<Cells<width, height>> {
   require width > 0, height > 0
-  require skaters.all(cell => 0 <= cell.x < width and 0 <= cell.y < height)
   spec starts = points_of(skaters)
   spec rink = intact_ice(ice.points(), starts)
   claim result.size == skaters.size
@@ -347,7 +346,6 @@ inline fn run_all<width, height>(
   edit runners: [Runner],
 ) {
   require skaters.size <= floods.size, runners.size == floods.size
-  require skaters.all(cell => 0 <= cell.x < width and 0 <= cell.y < height)
   proved require every index in 0..runners.size { not runners[index].is_growing }
   spec starts = points_of(skaters)
   spec rink = intact_ice(ice.points(), starts)
@@ -367,6 +365,7 @@ inline fn run_all<width, height>(
     invariant every k in 0..index { runners[k].start.shade() == starts[k].shade() }
     invariant every k in 0..runners.size { runners[k].is_growing == (k < index) }
 
+    skater.check_is_on_rink(width, height)
     start = Cells<width, height>.only(skater)
     floods[index] = start
     intact = intact.difference(start)

@@ -27,7 +27,8 @@ internal data FloorPlan<width, height> {
 internal spec fn FloorPlan.is_right(self) -> Bool {
   opaque
 
-  @floor.is_right()
+  @floor.arena.ice.size <= 2048 * ((width + 63) / 64) * ((height + 31) / 32)
+    and @floor.is_right()
     and has_no_strays(@squares)
     and @floor.squares == @squares.points()
     and (every cell: Point {

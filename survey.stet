@@ -20,8 +20,9 @@ import ./point { Point, point_of }
 import ./progress {
   Corridor, Progress, Stop, Turn, all_is_sealed, are_ways_on, branch_is_sealed, can_follow_next,
   corridor_goes_on, corridor_is_explored, corridor_leads_on, corridor_meets_junction,
-  corridor_meets_mark, corridor_starts, explored_both, has_way, nothing_is_explored, only_way,
-  room_is_sealed, stop_begins, stop_ends, stop_lower, turn_can_begin, turn_ends,
+  corridor_meets_mark, corridor_starts, explored_both, fewer_are_unseen, has_way,
+  nothing_is_explored, only_way, room_is_sealed, stop_begins, stop_ends, stop_lower, turn_can_begin,
+  turn_ends,
 }
 import ./rooms { FloorPlan }
 import ./rules { is_upper_bound }
@@ -49,7 +50,7 @@ type Survey<width, height> {
   plan: FloorPlan<width, height>,
   marks: [u8; spots_per_panel * ((height + 31) / 32) * ((width + 63) / 64)],
   moves: Moves<width, height>,
-  doors: [u16; max_doors],
+  doors: [u32; max_doors],
   door_count: Int = 0,
   room_count: Int = 0,
   progress: ProofOnly<Progress>,
@@ -65,12 +66,12 @@ internal inline fn survival_bound<width, height>(ice: Cells<width, height>, skat
   var survey = Survey<width, height> {
     marks: [unvisited; spots_per_panel * ((height + 31) / 32) * ((width + 63) / 64)],
     moves: Moves.new(),
-    doors: [u16(0); max_doors],
+    doors: [u32(0); max_doors],
     plan,
     progress: proof_only(blank),
   }
 
-  start = spot_of(skater, width, height)
+  start = spot_of<width, height>(skater)
   proof cell_has_spot<width, height>(point_of(skater))
   prove blank.floor.is_right() by { unfold plan.is_right() }
   proof survey_starts(blank)
@@ -102,7 +103,7 @@ inline fn Survey.exits_at(self, spot: Spot) -> u32 {
 
 inline fn Survey.set_mark(edit self, spot: Spot, mark: u8) {
   proved require @is_on(), is_spot(spot, width, height)
-  claim @is_on(), @keeps(old self), @doors == old @doors
+  claim @is_on(), @keeps(old self), @doors == old @doors, @work() == (old self).work()
   claim @progress == (old @progress).with_mark(@cell(spot), mark)
 
   @marks[spot] = mark
@@ -124,7 +125,8 @@ inline fn Survey.visit(
   spec before = old @progress
   spec cell = point_at(spot, width, height)
   proved require @is_on(), is_spot(spot, width, height), @progress.can_visit(cell, entry, depth)
-  proved require are_ways_on(@progress.floor, cell, entry, exits)
+  proved require are_ways_on(@progress.floor, cell, entry, exits), depth >= 1
+  claim if succeeds { @has_paid_for(old self, result.weight()) }
   claim if succeeds {
     @is_on() and @keeps(old self) and @progress.has_visited(before, cell, entry, result.low)
   }
@@ -145,6 +147,12 @@ inline fn Survey.visit(
   }
 
   proof visit_begins(stop, @progress, findings)
+  prove @has_paid_for(old self, 2) by {
+    unfold before.can_visit(cell, entry, depth)
+    fewer_are_unseen(before, @progress)
+  }
+
+  proof work_is_limited(old self)
 
   // allow(may-not-terminate): each visit is deeper than the last, and none is below `max_depth`.
   if @plan.in_rooms.bit(spot) == 1 { @visit_room(spot, depth, edit findings, proof_only(stop)) }
@@ -175,6 +183,7 @@ simd fn Survey.follow(
   claim if succeeds {
     @has_followed(old self, from, exits, findings, account)
       and findings.follows(old findings, depth)
+      and @has_paid_for(old self, findings.weight() - (old findings).weight())
   }
 
   @follow_inline(from, exits, depth, edit findings, account)
@@ -195,6 +204,7 @@ inline fn Survey.follow_inline(
   claim if succeeds {
     @has_followed(old self, from, exits, findings, account)
       and findings.follows(old findings, depth)
+      and @has_paid_for(old self, findings.weight() - (old findings).weight())
   }
 
   prove first.is_sound() and exits < 16 by { unfold first.can_follow(cell, exits, depth) }
@@ -204,6 +214,7 @@ inline fn Survey.follow_inline(
     invariant remaining & exits == remaining
     invariant @has_followed(old self, from, exits ^ remaining, findings, account),
       findings.follows(old findings, depth)
+    invariant @has_paid_for(old self, findings.weight() - (old findings).weight())
     decreases remaining
 
     spec (before, earlier, done) = (@progress, findings, exits ^ remaining)
@@ -212,6 +223,7 @@ inline fn Survey.follow_inline(
     proof can_follow_next(first, before, cell, exits, done, depth, findings.low, way)
     remaining &= remaining - 1
     (length, beyond) = @follow_corridor(from, way, depth)
+    proof work_is_limited(self)
     findings.add_branch(beyond, length, depth)
     proof branch_is_added(
       before, @progress, cell, way, depth, account, earlier, findings, beyond, length,
@@ -243,11 +255,13 @@ inline fn Survey.follow_corridor(
   proved require @is_on(),
     is_spot(from, width, height),
     0 <= first_way < 4,
+    1 <= depth <= max_depth + 1,
     @progress.can_follow(start, only_way(first_way), depth)
   claim if succeeds {
     @is_on()
       and @keeps(old self)
       and is_branch(before, @progress, start, first_way, depth, result.1, result.0)
+      and @has_paid_for(old self, result.0 + result.1.weight())
   }
 
   var way = first_way, spot = from, length = 0
@@ -260,9 +274,12 @@ inline fn Survey.follow_corridor(
       @progress.is_in(before, corridor)
     invariant corridor
       == Corridor { from: start, first: first_way, depth, cell: @cell(spot), way, length }
+    invariant @has_paid_for(old self, length)
     decreases @progress.unseen_count()
 
     spec now = @progress
+    proof work_is_limited(self)
+    proof work_is_limited(old self)
     proof corridor_leads_on(before, now, corridor)
     prove has_bit_for(width, height, corridor.next()) by { unfold @plan.is_right() }
     proof cell_has_spot<width, height>(corridor.next())
@@ -326,16 +343,21 @@ simd fn Survey.visit_room(
     is_spot(entrance, width, height),
     stop.cell == @cell(entrance),
     stop.depth == depth,
-    depth <= max_depth
+    1 <= depth <= max_depth,
+    findings.weight() <= @work()
   proved require has_arrived(stop, @progress, findings), @progress.floor.in_rooms.has(stop.cell)
   claim if succeeds {
-    @is_on() and @keeps(old self) and has_only_own_exits(stop, @progress, findings)
+    @is_on()
+      and @keeps(old self)
+      and has_only_own_exits(stop, @progress, findings)
+      and @has_paid_for(old self, findings.weight() - (old findings).weight())
   }
 
   @room_count += 1
   if @room_count > max_rooms { fail TooIntricate {} }
 
   cell = cell_of(entrance, width, height)
+  cell.check_is_on_rink(width, height)
   room = @plan.room_of(cell).difference(Cells<width, height>.only(cell))
   prove is_rest_of_room(stop, room.points())
 
@@ -360,11 +382,14 @@ simd fn Survey.visit_room(
     Half.of(room, :light).listed(:light),
   )
 
+  proof fewer_are_unseen(arrived, @progress)
+  proof work_is_limited(old self)
   spec entered = self
   for index in first_door..end {
     invariant @is_on(),
       @keeps(entered),
       is_in_room(stop, @progress, doors[index - first_door..], inside)
+    invariant inside.is_sane(), @has_paid_for(old self, inside.weight())
 
     door = Int(@doors[index])
     spec (now, rest, earlier) = (@progress, doors[index - first_door..], inside)
@@ -378,11 +403,13 @@ simd fn Survey.visit_room(
     var beyond = Findings { low: depth }
     proof door_can_begin(stop, now, marked, rest, inside, turn, beyond)
     @follow_inline(door, exits, depth + 1, edit beyond, proof_only(account))
+    proof work_is_limited(self)
     inside.merge(if is_dark<width, height>(door) { beyond } else { beyond.flipped() })
     proof door_ends(stop, now, marked, @progress, rest, earlier, turn, beyond, inside)
   }
 
   @door_count = first_door
+  proof work_is_limited(self)
   whole = if is_dark<width, height>(entrance) { inside } else { inside.flipped() }
   findings.add(whole, depth)
   proof room_ends(stop, arrived, @progress, old findings, inside, whole, findings)
@@ -393,7 +420,11 @@ inline fn Survey.push_doors(edit self, room: Cells<width, height>) -> Int {
   proved require @is_on()
   spec first = old @door_count
   claim if succeeds {
-    @is_on() and @progress == old @progress and @plan == old @plan and @moves == old @moves
+    @is_on()
+      and @work() == (old self).work()
+      and @progress == old @progress
+      and @plan == old @plan
+      and @moves == old @moves
   }
 
   claim if succeeds {
@@ -436,13 +467,19 @@ inline fn Survey.mark_doors(edit self, first: Int, mark: u8) {
   proved require @is_on(),
     0 <= first <= @door_count,
     every k in first..@door_count { is_spot(@doors[k], width, height) }
-  claim @is_on(), @keeps(old self), @progress.seen == (old @progress).seen
+  claim @is_on(),
+    @keeps(old self),
+    @progress.seen == (old @progress).seen,
+    @work() == (old self).work()
   claim every cell: Point {
     @progress.mark(cell) == if doors.has(cell) { mark } else { (old @progress).mark(cell) }
   }
 
   for index in first..@door_count {
-    invariant @is_on(), @keeps(old self), @progress.seen == (old @progress).seen
+    invariant @is_on(),
+      @keeps(old self),
+      @progress.seen == (old @progress).seen,
+      @work() == (old self).work()
     invariant every cell: Point {
       @progress.mark(cell)
         == if doors[..index - first].has(cell) { mark } else { (old @progress).mark(cell) }
@@ -455,6 +492,7 @@ inline fn Survey.mark_doors(edit self, first: Int, mark: u8) {
 
 inline fn Survey.tally(self, room: Cells<width, height>, color: Color) -> ColorTally {
   proved require @is_on()
+  claim result.count <= @marks.size, result.onward <= 1
   claim result.is_of(
     @progress.floor,
     room.points(),
@@ -472,7 +510,11 @@ inline fn Survey.tally(self, room: Cells<width, height>, color: Color) -> ColorT
 
 // Adds a corridor of `length` cells, and what's at its end.
 inline fn Findings.add_branch(edit self, beyond: Findings, length: Int, depth: Int) {
-  proved require length >= 0, beyond.is_sane()
+  proved require length >= 0,
+    @is_sane(),
+    beyond.is_sane(),
+    @weight() + length + beyond.weight() < 1 << 60
+  claim @weight() <= (old self).weight() + length + beyond.weight()
   claim @has_added_branch(old self, beyond, length, depth)
 
   // If nothing leads back, each cell of the corridor is a chamber of its own. A count of 0 means
@@ -495,6 +537,8 @@ inline fn Findings.flipped(self) -> Findings {
 
 // If what's beyond a cell touches nothing before it, it's a whole chamber with that entrance.
 inline fn Findings.add(edit self, beyond: Findings, depth: Int) {
+  proved require @is_sane(), beyond.is_sane(), @weight() + beyond.weight() < 1 << 60
+  claim @weight() <= (old self).weight() + beyond.weight()
   claim @has_added(old self, beyond.low, beyond.limits(0), depth)
 
   if beyond.low < depth {

@@ -5,6 +5,9 @@
 
 pub module
 
+must terminate
+must only panic explicitly
+
 part bound
 part chambers
 part drawing

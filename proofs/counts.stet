@@ -40,11 +40,14 @@ spec fn Plane.in_row(self, strip: Int, block: Int, lane: Int) -> [Point] {
 spec fn Plane.in_lane(self, strip: Int, first: Int, lane: Int) -> [Point] {
   opaque
 
+  claim result.size <= 2 * strip_width
+
   @in_row(strip, first, lane) + @in_row(strip, first + 1, lane)
 }
 
 spec fn Plane.in_lanes(self, strip: Int, first: Int, count: Int) -> [Point] {
   decreases count
+  claim result.size <= 2 * strip_width * max(count, 0)
 
   if count <= 0 {
     []
@@ -55,6 +58,7 @@ spec fn Plane.in_lanes(self, strip: Int, first: Int, count: Int) -> [Point] {
 
 spec fn Plane.in_pairs(self, strip: Int, count: Int) -> [Point] {
   decreases count
+  claim result.size <= 2 * strip_width * lanes * max(count, 0)
 
   if count <= 0 {
     []
@@ -65,6 +69,7 @@ spec fn Plane.in_pairs(self, strip: Int, count: Int) -> [Point] {
 
 spec fn Plane.in_strips(self, count: Int) -> [Point] {
   decreases count
+  claim result.size <= 2 * strip_width * lanes * ((height + 31) / 32) * max(count, 0)
 
   if count <= 0 {
     []

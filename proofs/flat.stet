@@ -79,6 +79,24 @@ spec fn is_copied<width, height>(
     }
 }
 
+proof fn same_word<width, height>(
+  flat: Flat<width, height>,
+  cells: Cells<width, height>,
+  corner: Int,
+  block: Int,
+  strip: Int,
+  lane: Int,
+) {
+  spec blocks = (height + 31) / 32
+  spec strips = (width + 63) / 64
+
+  require is_copied(flat.words, cells, (4, 0, 0, 0))
+  require 0 <= corner < 4, 0 <= block < blocks, 0 <= strip < strips, 0 <= lane < lanes
+
+  claim flat.words[((corner * blocks + block) * lanes + lane) * strips + strip]
+    == cells.corners[corner].strips[strip][block][lane]
+}
+
 proof fn same_cell<width, height>(
   flat: Flat<width, height>,
   cells: Cells<width, height>,
@@ -94,7 +112,7 @@ proof fn same_cell<width, height>(
     (strip, block, lane) = (tile.x / strip_width, tile.y % blocks, tile.y / blocks)
     index = ((corner * blocks + block) * lanes + lane) * strips + strip
     prove spot == 32 * index + tile.x % 32 by { unfold spot_at(point, width, height) }
-    prove flat.words[index] == cells.corners[corner].strips[strip][block][lane]
+    same_word(flat, cells, corner, block, strip, lane)
     unfold flat.has_spot(spot)
     unfold cells.holds(point)
     unfold cells.corners[corner].has(tile)
@@ -210,7 +228,7 @@ spec fn Flat.has_listed(self, spots: [Int], end: Int, busy: u64, index: Int, bit
     }
 }
 
-spec fn is_written(out: [u16], before: [u16], start: Int, end: Int, spots: [Int]) -> Bool {
+spec fn is_written(out: [u32], before: [u32], start: Int, end: Int, spots: [Int]) -> Bool {
   start >= 0
     and end == start + spots.size
     and out.size == before.size

@@ -10,7 +10,29 @@ spec fn Survey.is_on(self) -> Bool {
     and @moves.are_right()
     and @progress.floor == @plan.floor
     and 0 <= @door_count <= max_doors
+    and 0 <= @room_count <= max_rooms
     and every spot in 0..@marks.size { @marks[spot] == @progress.mark(@cell(spot)) }
+}
+
+// This grows by at least as much as any findings do. It has a limit, so no sum overflows.
+spec fn Survey.work(self) -> Int {
+  2 * (@progress.floor.arena.ice.size - @progress.unseen_count())
+    + (2 * @marks.size + 1) * @room_count
+}
+
+spec fn Findings.weight(self) -> Int {
+  @same.count + @opposite.count + max(@same.onward, @opposite.onward)
+}
+
+spec fn Survey.has_paid_for(self, before: Survey<width, height>, weight: Int) -> Bool {
+  before.work() + max(weight, 0) <= @work()
+}
+
+proof fn work_is_limited<width, height>(survey: Survey<width, height>) {
+  require survey.is_on()
+  claim 0 <= survey.work() < 1 << 60
+
+  unfold survey.plan.is_right()
 }
 
 spec fn Survey.keeps(self, before: Survey<width, height>) -> Bool {
@@ -172,7 +194,8 @@ spec fn Survey.can_follow(
     and is_spot(from, width, height)
     and @progress.can_follow(@cell(from), exits, depth)
     and findings.is_sane()
-    and findings.low <= depth
+    and findings.low <= depth <= max_depth + 1
+    and findings.weight() <= @work()
     and account.is_kept(@progress, @cell(from), findings)
 }
 
