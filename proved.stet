@@ -1,0 +1,191 @@
+// The spec's rules that are about more than one answer, or that follow from the claims on the
+// calls.
+//
+// A proof covers one size of rink. Every claim in the package is proved for the sizes at the end of
+// this file, and for those of the programs in bench/, demo/ and test/.
+import ./distance { distance, distance_at, intact_ice, same_distance, step_back }
+import ./point { Point, point_of, points_of }
+import ./rules { gets_first, is_legal_route, is_tie }
+import ./territory { Cell, Cells }
+
+// A legal route to a cell is never shorter than its distance.
+pub proof fn no_route_is_shorter(ice: [Point], skater: Point, route: [Point], index: Int) {
+  require is_legal_route(ice, skater, route), 0 <= index < route.size
+  decreases index
+  claim 0 < distance(ice, [skater], route[index]) <= index + 1
+
+  if index > 0 { no_route_is_shorter(ice, skater, route, index - 1) }
+  (cell, before) = (route[index], if index == 0 { skater } else { route[index - 1] })
+  prove cell.is_beside(before)
+  prove before == cell.left()
+    or before == cell.right()
+    or before == cell.above()
+    or before == cell.below()
+  distance_at(ice, [skater], skater)
+  distance_at(ice, [skater], cell)
+}
+
+// There's a legal route that's exactly as long as the distance. This is one.
+spec fn shortest_route(ice: [Point], skater: Point, to: Point) -> [Point] {
+  decreases distance(ice, [skater], to) + 1
+
+  if distance(ice, [skater], to) <= 0 { return [] }
+  shortest_route(ice, skater, step_back(ice, [skater], to)) + [to]
+}
+
+pub proof fn shortest_route_is_legal(ice: [Point], skater: Point, to: Point) {
+  require distance(ice, [skater], to) >= 0
+
+  spec route = shortest_route(ice, skater, to)
+
+  decreases distance(ice, [skater], to)
+
+  claim route.size == distance(ice, [skater], to), (route.last() else skater) == to
+  claim every k in 0..route.size { distance(ice, [skater], route[k]) == k + 1 }
+  claim is_legal_route(ice, skater, route)
+
+  if distance(ice, [skater], to) > 0 {
+    shortest_route_is_legal(ice, skater, step_back(ice, [skater], to))
+    prove to.is_beside(step_back(ice, [skater], to))
+  }
+
+  distance_at(ice, [skater], to)
+}
+
+// A cell is in a territory or tied exactly if some skater can get there. `race` itself claims that
+// it's never in two of those.
+proof fn every_cell_is_awarded<width, height>(
+  ice: Cells<width, height>,
+  skaters: [Cell],
+  cell: Point,
+) {
+  require width > 0, height > 0, ice.is_tidy()
+
+  spec starts = points_of(skaters)
+  spec rink = intact_ice(ice.points(), starts)
+  claim if territory.race(ice, skaters) returns race {
+    (race.tied.holds(cell) or any index in 0..skaters.size { race.territories[index].holds(cell) })
+      == any index in 0..skaters.size { distance(rink, [starts[index]], cell) > 0 }
+  }
+}
+
+// Whether `shuffled` is the same skaters, and `order` has the position that each had in `listed`.
+spec fn is_shuffle<T: Exact>(shuffled: [T], listed: [T], order: [Int]) -> Bool {
+  shuffled.size == listed.size
+    and order.size == listed.size
+    and order.all_distinct(index => index)
+    and every k in 0..order.size {
+      0 <= order[k] < listed.size and identical(shuffled[k], listed[order[k]])
+    }
+}
+
+// The order of the skaters changes nobody's territory, and no tie.
+proof fn order_changes_nothing<width, height>(
+  ice: Cells<width, height>,
+  listed: [Cell],
+  shuffled: [Cell],
+  order: [Int],
+  cell: Point,
+) {
+  require width > 0, height > 0, ice.is_tidy(), is_shuffle(shuffled, listed, order)
+  claim if territory.race(ice, listed) returns first
+      and territory.race(ice, shuffled) returns second {
+    second.tied.holds(cell) == first.tied.holds(cell) and every k in 0..order.size {
+      second.territories[k].holds(cell) == first.territories[order[k]].holds(cell)
+    }
+  }
+
+  rules_ignore_order(ice.points(), points_of(listed), points_of(shuffled), order, cell)
+}
+
+proof fn rules_ignore_order(
+  ice: [Point],
+  listed: [Point],
+  shuffled: [Point],
+  order: [Int],
+  cell: Point,
+) {
+  require is_shuffle(shuffled, listed, order)
+
+  spec first = intact_ice(ice, listed)
+  spec second = intact_ice(ice, shuffled)
+  claim every k in 0..order.size {
+    gets_first(second, shuffled, k, cell) == gets_first(first, listed, order[k], cell)
+  }
+
+  claim is_tie(second, shuffled, cell) == is_tie(first, listed, cell)
+
+  pigeonhole_in_range(order, index => index, 0, order.size)
+  prove every index in 0..listed.size {
+    any k in 0..order.size { order[k] == index and shuffled[k] == listed[index] }
+  }
+
+  prove every point: Point { listed.has(point) == shuffled.has(point) }
+  prove every k in 0..order.size {
+    distance(second, [shuffled[k]], cell) == distance(first, [listed[order[k]]], cell)
+  } by {
+    same_distance(second, [shuffled[k]], first, [listed[order[k]]], cell)
+  }
+}
+
+// A race's claims are about ice that has no bit set off the rink, and a caller can't get any other.
+// `of`, `add`, `remove`, `chokepoints` and `Rink.parse` claim that themselves. These are the rest.
+proof fn sets_stay_tidy<width, height>(ice: Cells<width, height>, other: Cells<width, height>) {
+  require ice.is_tidy(), other.is_tidy()
+  claim Cells<width, height>.empty().is_tidy(), Cells<width, height>.full().is_tidy()
+  claim ice.union(other).is_tidy(),
+    ice.intersection(other).is_tidy(),
+    ice.difference(other).is_tidy(),
+    ice.neighbors_in(other).is_tidy()
+}
+
+proof fn floods_stay_tidy<width, height>(ice: Cells<width, height>, skaters: [Cell], skater: Cell) {
+  require ice.is_tidy(), 0 <= skater.x < width, 0 <= skater.y < height
+  claim if territory.race(ice, skaters) returns race {
+    race.tied.is_tidy() and every index in 0..skaters.size { race.territories[index].is_tidy() }
+  }
+
+  claim territory.reachable(ice, skater).is_tidy()
+
+  rink = intact_ice(ice.points(), points_of(skaters))
+  prove every index in 0..skaters.size, cell: Point {
+    if distance(rink, [points_of(skaters)[index]], cell) > 0 { ice.holds(cell) }
+  } by {
+    distance_at(rink, [points_of(skaters)[index]], cell)
+  }
+
+  prove every cell: Point {
+    if distance(ice.points(), [point_of(skater)], cell) > 0 { ice.holds(cell) }
+  } by {
+    distance_at(ice.points(), [point_of(skater)], cell)
+  }
+}
+
+// Makes each call, so that its claims are proved at this size, along with the rules above.
+fn prove_at<width, height>(ice: Cells<width, height>, skater: Cell, skaters: [Cell]) {
+  if not (0 <= skater.x < width and 0 <= skater.y < height) { return }
+  _ = territory.lead(ice, skater, skater)
+  _ = territory.reachable(ice, skater)
+  _ = territory.race(ice, skaters)
+  _ = territory.is_walled_in(ice, skater, skaters)
+  _ = territory.chambers(ice, skater)
+  _ = territory.chokepoints(ice, skater)
+  _ = territory.survival_bound(ice, skater)
+  _ = territory.survival_route(ice, skater)
+  proof if ice.is_tidy() {
+    every_cell_is_awarded(ice, skaters, point_of(skater))
+    order_changes_nothing(ice, [], [], [], point_of(skater))
+    sets_stay_tidy(ice, ice)
+    floods_stay_tidy(ice, skaters, skater)
+  }
+}
+
+// This is the widest rink whose floods share words.
+pub fn prove_narrow(ice: Cells<30, 20>, skater: Cell, skaters: [Cell]) {
+  prove_at(ice, skater, skaters)
+}
+
+// This one has several strips and blocks, and is as large as a survey takes.
+pub fn prove_wide(ice: Cells<128, 128>, skater: Cell, skaters: [Cell]) {
+  prove_at(ice, skater, skaters)
+}
