@@ -3,8 +3,8 @@ import ./cell { Cell }
 import ./cells { Cells }
 import ./point { Point, point_of }
 import ./search {
-  Layout, Search, backing_out_is, backing_out_is_valid, going_on_is_valid, going_on_uses_a_step,
-  has_parent, layout_of, point_is_place, search_from, search_starts,
+  Search, backing_out_is, backing_out_is_valid, going_on_is_valid, going_on_uses_a_step, has_parent,
+  layout_of, point_is_place, search_from, search_starts,
 }
 
 // A cell that a walk has visited is marked with its depth, which is between these two. So once a

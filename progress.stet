@@ -1,7 +1,6 @@
 // What's true all through a survey's search of a floor plan, for claims to use.
 import ./floor {
-  Floor, exit_leads_back, is_in_own_room, move_stays_in_room, reverse_of, room_is_mutual,
-  room_is_whole,
+  Floor, exit_leads_back, move_stays_in_room, reverse_of, room_is_mutual, room_is_whole,
 }
 import ./limits { Limit, Limits, cover_both, cover_nothing, cover_one, limits_from, no_limit }
 import ./point { Point, count_grows }
@@ -256,22 +255,6 @@ internal proof fn explored_both(
   unfold middle.has_explored(first, from, done, low)
   unfold last.has_explored(middle, from, only_way(way), next_low)
   unfold last.has_explored(first, from, both, least)
-}
-
-// A low that's less still holds, and so does one that only differs beyond the search's own depth.
-internal proof fn explored_lower(
-  before: Progress,
-  after: Progress,
-  from: Point,
-  ways: u32,
-  low: Int,
-  lower: Int,
-) {
-  require after.has_explored(before, from, ways, low), lower <= low
-  claim after.has_explored(before, from, ways, lower)
-
-  unfold after.has_explored(before, from, ways, low)
-  unfold after.has_explored(before, from, ways, lower)
 }
 
 // Whether all the exits between a part and the rest of the ice are `entrance`'s.
@@ -788,14 +771,6 @@ internal proof fn turn_ends(
   }
 
   unfold after.is_at(stop, rest, least)
-}
-
-internal proof fn stop_lower(stop: Stop, now: Progress, waiting: [Point], low: Int, lower: Int) {
-  require now.is_at(stop, waiting, low), lower <= low
-  claim now.is_at(stop, waiting, lower)
-
-  unfold now.is_at(stop, waiting, low)
-  unfold now.is_at(stop, waiting, lower)
 }
 
 // If a room's doors lead to nothing shallower, the only way into it is by the stop's own cell.

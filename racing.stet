@@ -7,8 +7,8 @@ import ./cell { Cell }
 import ./cells { Cells, set_grows }
 import ./colors { Color, Half }
 import ./distance {
-  can_reach, closed_set_has, distance, distance_at, intact_ice, is_nearest, moves_change_shade,
-  none_is_nearer, one_is_nearest, origin, step_back,
+  can_reach, distance, distance_at, intact_ice, is_nearest, moves_change_shade, none_is_nearer,
+  one_is_nearest, origin, step_back,
 }
 import ./fill { filled }
 import ./plane { Plane, across_word, fits_half_word }

@@ -8,10 +8,10 @@ import ./cell { Cell }
 import ./cells { Cells, has_bit_for }
 import ./colors { Color, Half }
 import ./flat {
-  Flat, Moves, Spot, cell_has_spot, cell_of, first_bit_goes, is_dark, is_spot, point_at, spot_at,
-  spot_has_cell, spot_of, spots_per_panel,
+  Flat, Moves, Spot, cell_has_spot, cell_of, is_dark, is_spot, point_at, spot_at, spot_has_cell,
+  spot_of, spots_per_panel,
 }
-import ./floor { Floor, is_in_own_room, nooks_add_one, reverse_of, room_is_mutual }
+import ./floor { Floor, nooks_add_one, reverse_of, room_is_mutual }
 import ./limits {
   Limit, Limits, cover_again, cover_all, cover_both, cover_by_counting, cover_chamber, cover_one,
   limits_from, no_limit,
@@ -21,8 +21,7 @@ import ./progress {
   Corridor, Progress, Stop, Turn, all_is_sealed, are_ways_on, branch_is_sealed, can_follow_next,
   corridor_goes_on, corridor_is_explored, corridor_leads_on, corridor_meets_junction,
   corridor_meets_mark, corridor_starts, explored_both, fewer_are_unseen, has_way,
-  nothing_is_explored, only_way, room_is_sealed, stop_begins, stop_ends, stop_lower, turn_can_begin,
-  turn_ends,
+  nothing_is_explored, only_way, room_is_sealed, stop_begins, stop_ends, turn_can_begin, turn_ends,
 }
 import ./rooms { FloorPlan }
 import ./rules { is_upper_bound }

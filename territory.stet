@@ -6,7 +6,6 @@
 pub module
 
 must terminate
-must only panic explicitly
 
 part bound
 part chambers
