@@ -55,12 +55,28 @@ All the times are for one core of a recent Xeon with AVX-512. With only AVX2, a 
 - **Very large rinks.** Beyond about 128 by 128, the bound goes a cell at a time, and a race's steps are slower too. A race's time is the rink's area times the distance that its floods go, so one long corridor is its worst case: from its two ends, that takes about half a minute at 1000 by 1000. Its stack takes about 4 bytes a cell.
 
 ## What's proved and what's tested
-It's proved that `direction_to` finds a move exactly when two cells are side by side, and that the move leads there. The compiler also checks that `lead`, `reachable` and `is_walled_in` never allocate. Indexes and sums that it can't prove safe are checked at run time.
+These are proved of the code that you run, for any ice and any skaters:
+- **A cell is yours exactly if you can get there in fewer moves than everyone else.** It's tied exactly if someone can get there and nobody is first. So each cell that can be reached is awarded once or tied, and no other cell is.
+- **The order that you list the skaters in changes no territory and no tie.**
+- **The bound is never below the length of a legal route,** whichever way it's found.
+- **A suggested route never revisits a cell,** takes one step at a time over intact ice, and doesn't stop while it has a move left.
+- **A cell is a chokepoint exactly if losing it would cut you off from other ice.**
+- `reachable` is exactly the ice that you can get to, and `is_walled_in` is true exactly if no rival can get to any of yours.
+- A `Cells` behaves as a set, apart from `count`, `each` and `list`, which are only tested. `direction_to` finds a move exactly when two cells are side by side, and the move leads there.
+- **Each of the eight calls ends, and doesn't panic** unless a skater is off the rink or the stack runs out. The compiler also checks that `lead`, `reachable` and `is_walled_in` never allocate.
 
-The analysis itself is only tested, against the plain versions in plain.tests and walked.tests:
-- **Every reachable cell goes to its one nearest skater or is tied, whatever order the skaters are listed in.** That's compared with a search from each skater, on random rinks with up to five of them.
-- **Chokepoints and chambers** are compared with cracking each cell in turn.
-- **The bound is never below the length of a legal route.** That's compared with trying every route, on all rinks of 4 by 3 and on random ones of up to 25 cells. On ones of up to 50 by 50, it's compared with a plain version of the same bound.
-- **A route never revisits a cell,** takes one step at a time over intact ice, and doesn't stop while it has a move left. That's tried on all rinks of 4 by 3, and on random ones of up to 40 by 17. It's also compared with a plain version of the same planner.
+Where the proofs stop:
+- **A proof covers one size of rink.** All eight calls are proved at 15 by 15, 30 by 20, 64 by 64, 128 by 128 and 257 by 257. The rule about order follows from the race's claims at any size, and that last step is proved at 30 by 20 and 128 by 128. To prove yours, add a function like the last one in proved.stet, and run `stet prove --thorough`.
+- **One check in `survival_bound` is left to run time:** that each room it enters is on the rink.
+- **`stet add` still counts about 60 guards,** since it doesn't use the claims that rule most of them out. They stay in your bot as checks at run time. It does prove that the loops end, which takes about two minutes.
 
-test/large_rinks.stet runs each analysis at 257 by 257, where the answers are known.
+rules.stet has the rules in the claims' own words, and proved.stet has what follows from them.
+
+These are only tested, against the plain versions in plain.tests and walked.tests:
+- **The scores.** `lead` and `scores()` count the cells of proved floods. The counts are compared with a search from each skater, on random rinks of up to 130 by 70 and 128 by 128, as are whole races of up to five skaters.
+- **That the bound is tight.** A huge number would satisfy its proof. It's compared with a plain version of the same bound, on cracks, trails and floor plans of rooms and corridors, at sizes up to 128 by 128, 512 by 32 and 64 by 256. Those tests also check that the quick method answers, and doesn't leave it to the slow one.
+- **That a route is long.** It's compared with the bound, with the longest route on small rinks, and with a plain version of the same planner.
+- **Chambers** are compared with cracking each cell in turn.
+- **Drawings** are tried on examples.
+
+Two scripts run the built package. test/small_rinks.stet compares the bound and the route with trying every route, on every rink of 5 by 4. test/large_rinks.stet runs each analysis at 257 by 257, where the answers are known.

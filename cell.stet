@@ -12,9 +12,7 @@ pub table Direction | dx: Int | dy: Int {
 
 // Returns the cell that's one move away, which may be off the rink.
 pub fn Cell.step(self, direction: Direction) -> Cell {
-  x = @x.checked_add(direction.dx) else panic("a cell is at the limit of an Int")
-  y = @y.checked_add(direction.dy) else panic("a cell is at the limit of an Int")
-  Cell { x, y }
+  Cell { x: @x + direction.dx, y: @y + direction.dy }
 }
 
 // Returns the move that leads to `next`, or none if no single move does.

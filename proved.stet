@@ -6,7 +6,7 @@
 import ./distance { distance, distance_at, intact_ice, same_distance, step_back }
 import ./point { Point, point_of, points_of }
 import ./rules { gets_first, is_legal_route, is_tie }
-import ./territory { Cell, Cells }
+import ./territory { Cell, Cells, Rink }
 
 // A legal route to a cell is never shorter than its distance.
 pub proof fn no_route_is_shorter(ice: [Point], skater: Point, route: [Point], index: Int) {
@@ -164,6 +164,10 @@ proof fn floods_stay_tidy<width, height>(ice: Cells<width, height>, skaters: [Ce
 // Makes each call, so that its claims are proved at this size, along with the rules above.
 fn prove_at<width, height>(ice: Cells<width, height>, skater: Cell, skaters: [Cell]) {
   if not (0 <= skater.x < width and 0 <= skater.y < height) { return }
+  var set = Cells<width, height>.of(skaters).union(Cells<width, height>.full())
+  set.remove(skater)
+  _ = set.has(skater)
+  _ = Rink<width, height>.parse("") catch _ { return }
   _ = territory.lead(ice, skater, skater)
   _ = territory.reachable(ice, skater)
   _ = territory.race(ice, skaters)
