@@ -79,4 +79,4 @@ These are only tested, against the plain versions in plain.tests and walked.test
 - **Chambers** are compared with cracking each cell in turn.
 - **Drawings** are tried on examples.
 
-Two scripts run the built package. test/small_rinks.stet compares the bound and the route with trying every route, on every rink of 5 by 4. test/large_rinks.stet runs each analysis at 257 by 257, where the answers are known.
+test/large_rinks.stet runs each analysis at 257 by 257, where the answers are known. slow/small_rinks.stet compares the bound and the route with trying every route, on every rink of 5 by 4. It needs an optimized build, so run it by hand, with `stet build slow/small_rinks.stet -o tmp/small && tmp/small`.
