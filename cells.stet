@@ -114,8 +114,6 @@ pub fn Cells.full<width, height>() -> Cells<width, height> {
 
   var all = Cells<width, height>.empty()
   for y in 0..height {
-    invariant every point: Point { all.holds(point) == point.is_on_rink(width, y) }
-
     for x in 0..width {
       invariant every point: Point {
         all.holds(point) == (point.is_on_rink(width, y) or (point.y == y and 0 <= point.x < x))
@@ -398,9 +396,6 @@ inline fn Cells.row_bits(self, left: Size, y: Size) -> u64 {
   require left < width, left % 64 == 0, y < height
   claim every column in 0..64 {
     has_bit(result, column) == @holds(Point { x: left + column, y })
-  } by {
-    unfold @holds(Point { x: left + column, y })
-    cases column % 2
   }
 
   even = @corners[y % 2 * 2].word(left / 64, y / 2)
@@ -432,17 +427,12 @@ internal inline fn Cells.unpack_row<width, height>(self, y: Size, absent: u32, e
   claim @is_unpacked(y, absent, out, width)
 
   for left in 0..width by 64 {
-    invariant @is_unpacked(y, absent, out, left)
-
     row = @row_bits(left, y)
     for half in 0..2 {
       invariant @is_unpacked(y, absent, out, left + 32 * half)
 
       (start, bits) = (left + 32 * half, u32.wrap(row >> (32 * half)))
       for column in 0..min(32, width - start) {
-        invariant @is_unpacked(y, absent, out, start + column)
-
-        prove ((bits >> column) & 1 == 1) == has_bit(row, 32 * half + column)
         out[start + column] = if (bits >> column) & 1 == 1 { 0 } else { absent }
       }
     }

@@ -18,12 +18,9 @@ pub simd fn chambers<width, height>(ice: Cells<width, height>, skater: Cell) -> 
   // A cell's summary counts the cells beyond it that are still unassigned.
   var stack = Stack<Int>.new(width * height)
   var walk = Walk.new(edit grid, edit stack, grid.place_of(skater), 0)
-  spec most = walk.search.steps_left()
   loop {
-    invariant walk.is_on(grid, stack), unassigned.size + walk.search.steps_left() <= most
     invariant walk.here.summary >= 0, every frame in stack.frames { frame.summary >= 0 }
     invariant stack.frames.sum(frame => frame.summary) + walk.here.summary == unassigned.size
-    invariant found.size + walk.search.steps_left() <= most
     decreases walk.search.steps_left()
 
     if walk.go_on(edit grid, edit stack, 0) { continue }
@@ -64,8 +61,6 @@ pub simd fn chokepoints<width, height>(
   proof gates_start(first, arena)
   loop {
     invariant walk.is_on(grid, stack), walk.search.is_run_of(first), has_reached(walk.search, arena)
-    invariant found.is_tidy()
-    invariant every gate: Point { is_judged(walk.search, arena, gate, found.holds(gate)) }
     decreases walk.search.steps_left()
 
     spec (before, earlier) = (walk.search, found)

@@ -205,7 +205,6 @@ internal inline fn Half.tiles_shared_with(
     }
   } by {
     rows_of_tile(self, color, tile)
-    rows_of_tile(other, color, tile)
   }
 
   @top.and(other.top).or(@bottom.and(other.bottom))
@@ -217,8 +216,6 @@ internal inline fn Half.step(self, open: Cells<width, height>, to: Color) -> Hal
     result.holds(to, point) == (open.holds(point) and @touches(to.other(), point))
   } by {
     neighbors_by_tile(self, to, point)
-    unfold result.holds(to, point)
-    cases to, point.y.floor_mod(2) == 0
   }
 
   (beside_top, beside_bottom) = match to {
@@ -252,7 +249,5 @@ proof fn neighbors_by_tile<width, height>(half: Half<width, height>, to: Color, 
     rows_of_tile(half, to.other(), sideways)
     rows_of_tile(half, to.other(), tile.above())
     rows_of_tile(half, to.other(), tile.below())
-    prove point == cell_in(tile, to, point.y.floor_mod(2))
-    cases to, is_top
   }
 }

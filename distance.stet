@@ -63,12 +63,6 @@ proof fn shortest_fits(ice: [Point], starts: [Point], to: Point, moves: Int) {
     } by {
       more_moves(ice, starts, point, moves - 1)
     }
-
-    count_grows(
-      ice,
-      point => is_within(ice, starts, point, moves - 1),
-      point => is_within(ice, starts, point, moves),
-    )
   }
 }
 
@@ -85,10 +79,8 @@ internal proof fn distance_is_fewest(ice: [Point], starts: [Point], to: Point, m
   decreases moves + 1
   claim is_within(ice, starts, to, moves) == (0 <= distance(ice, starts, to) <= moves)
 
-  unfold distance(ice, starts, to)
   if moves > ice.size {
     distance_is_fewest(ice, starts, to, moves - 1)
-    more_moves(ice, starts, to, moves - 1)
     if is_within(ice, starts, to, moves) and not is_within(ice, starts, to, moves - 1) {
       shortest_fits(ice, starts, to, moves)
     }
@@ -131,8 +123,6 @@ proof fn one_more_move(ice: [Point], starts: [Point], to: Point, from: Point) {
   claim if ice.has(to) { follows(here, there) }
   claim if ice.has(to) and is_within(ice, starts, from, here - 1) { there == here - 1 }
 
-  distance_is_fewest(ice, starts, from, there)
-  distance_is_fewest(ice, starts, from, here - 1)
   distance_is_fewest(ice, starts, to, there + 1)
 }
 
@@ -154,7 +144,6 @@ internal proof fn closed_set_has(ice: [Point], starts: [Point], set: [Point], to
   claim if can_reach(ice, starts, to) { set.has(to) }
 
   if distance(ice, starts, to) > 0 { closed_set_has(ice, starts, set, step_back(ice, starts, to)) }
-  distance_at(ice, starts, to)
 }
 
 internal spec fn touches(set: [Point], point: Point) -> Bool {
@@ -198,9 +187,6 @@ internal proof fn same_distance(
   same_ways(ice, starts, other_ice, other_starts, to, one)
   same_ways(ice, starts, other_ice, other_starts, to, other)
   distance_is_fewest(ice, starts, to, one)
-  distance_is_fewest(ice, starts, to, other)
-  distance_is_fewest(other_ice, other_starts, to, one)
-  distance_is_fewest(other_ice, other_starts, to, other)
 }
 
 proof fn same_ways(
@@ -254,7 +240,6 @@ internal proof fn none_is_nearer(ice: [Point], skaters: [Point], skater: Point, 
     none_is_nearer(ice, skaters, skater, step_back(ice, [skater], to))
   }
 
-  distance_at(ice, [skater], to)
   distance_at(ice, skaters, to)
 }
 
@@ -280,7 +265,6 @@ internal proof fn one_is_nearest(ice: [Point], skaters: [Point], to: Point) {
     skaters.has(skater) and is_nearest(ice, skaters, skater, to)
   }
 
-  unfold origin(ice, skaters, to)
   if distance(ice, skaters, to) > 0 { one_is_nearest(ice, skaters, step_back(ice, skaters, to)) }
   distance_at(ice, [skater], to)
   distance_at(ice, skaters, to)
@@ -298,6 +282,4 @@ internal proof fn moves_change_shade(ice: [Point], skater: Point, to: Point) {
   if moves > 0 {
     moves_change_shade(ice, skater, step_back(ice, [skater], to))
   }
-
-  distance_at(ice, [skater], to)
 }

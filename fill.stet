@@ -112,11 +112,6 @@ inline fn Links.spread(self, tiles: Plane<width, height>) -> Plane<width, height
 
   var upward = leftward.or(rightward), downward = upward
   spec sideways = upward
-  prove every tile: Point {
-    if @stay_in_plane() and tiles.has(tile) and @right[0].has(tile) { sideways.has(tile.right()) }
-  } by {
-    prove tile.right().left() == tile
-  }
 
   for slide in 0..vertical_slides {
     invariant every tile: Point {
@@ -171,10 +166,6 @@ inline fn Links.fill(
   }
 
   loop {
-    invariant every region: Region {
-      if @keep_to(region) and region.has_all(old tiles) { region.has_all(tiles) }
-    }
-
     invariant every tile: Point {
       if (old tiles).has(tile) { tiles.has(tile) }
     }
@@ -230,7 +221,6 @@ internal inline fn filled_by_tiles<width, height>(
   var tiles = seeds.tiles()
   prove region.has_all(tiles)
   _ = links.fill(edit tiles, Plane<width, height>.empty())
-  prove region.has_all(tiles)
   reached = open.in_tiles(tiles)
   prove every point: Point {
     if open.holds(point) and reached.touches(point) { reached.holds(point) }
@@ -284,9 +274,7 @@ internal inline fn fill_to<width, height>(
     var tiles = reached.intersection(tiled).tiles()
     prove region.has_all(tiles)
     if links.fill(edit tiles, target_tiles) { return true }
-    prove region.has_all(tiles)
     reached = reached.union(tiled.in_tiles(tiles))
-    proof set_grows(at_first, reached)
 
     // Single steps cross the strays, until they come to a new tile.
     loop {

@@ -55,9 +55,7 @@ internal inline fn Flat.of(cells: Cells<width, height>) -> Flat<width, height> {
 }
 
 internal inline fn Flat.cells(self) -> Cells<width, height> {
-  claim every point: Point { result.holds(point) == @holds(point) } by {
-    same_cell(self, result, point)
-  }
+  claim every point: Point { result.holds(point) == @holds(point) }
 
   Cells.by_corner(
     corner => Plane<width, height>.of(
@@ -158,11 +156,7 @@ internal inline fn cell_of(spot: Spot, width: Size, height: Size) -> Cell {
 
 internal inline fn is_dark<width, height>(spot: Spot) -> Bool {
   require spot >= 0, width > 0, height > 0
-  claim if is_spot(spot, width, height) {
-    result == (point_at(spot, width, height).shade() == 0)
-  } by {
-    shade_by_corner<width, height>(spot)
-  }
+  claim if is_spot(spot, width, height) { result == (point_at(spot, width, height).shade() == 0) }
 
   corner = spot / (spots_per_block(width) * block_count(height))
   (corner + 1) & 2 == 0
@@ -174,10 +168,6 @@ internal inline fn Moves.new() -> Moves<width, height> {
   blocks = block_count(height)
   var offsets = [[i32(0); 4]; 4 * ((height + 31) / 32)]
   for index in 0..offsets.size {
-    invariant every k in 0..index, way in 0..4 {
-      offsets[k][way] == offset_in(k, way, width, height)
-    }
-
     // This is any cell of the block that isn't at an edge.
     x = 2 + index / blocks % 2
     y = 2 * (blocks + index % blocks) + index / blocks / 2

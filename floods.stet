@@ -77,15 +77,12 @@ inline fn award<width, height>(take floods: List<Cells<width, height>>) -> Race<
       reached.holds(point) == any k in 0..index { floods[k].holds(point) }
     }
 
-    invariant every point: Point { tied.holds(point) == is_in_two(floods, index, point) }
-
     tied = tied.union(flood.intersection(reached))
     reached = reached.union(flood)
   }
 
   spec whole = floods
   for index, edit flood in floods {
-    invariant every k in index..floods.size { floods[k] == whole[k] }
     invariant every k in 0..index, point: Point {
       floods[k].holds(point) == (whole[k].holds(point) and not tied.holds(point))
     }

@@ -93,9 +93,6 @@ internal proof fn exit_leads_back(floor: Floor, cell: Point, way: Int) {
   claim floor.has_exit(cell, way) == floor.has_exit(next, reverse_of(way)),
     next.moved(reverse_of(way)) == cell
   claim if floor.has_exit(cell, way) { floor.arena.ice.has(cell) and floor.arena.ice.has(next) }
-
-  unfold floor.is_right()
-  prove floor.is_right_at(cell, way) and floor.is_right_at(next, reverse_of(way))
 }
 
 // A way to one of a cell's squares is a way to them all.
@@ -105,19 +102,10 @@ proof fn squares_join(squares: [Point], from: Point, cell: Point, square: Point)
   spec first = squares_at(squares, from)
   claim if squares.has(square) and is_in_square(cell, square) { can_reach(squares, first, square) }
 
-  unfold are_linked(squares, from, cell)
   distance_at(squares, first, cell)
   distance_at(squares, first, cell.left())
   distance_at(squares, first, cell.above())
   distance_at(squares, first, cell.left().above())
-}
-
-proof fn square_links(squares: [Point], from: Point, cell: Point, square: Point) {
-  claim if is_in_square(cell, square) and can_reach(squares, squares_at(squares, from), square) {
-    are_linked(squares, from, cell)
-  }
-
-  unfold are_linked(squares, from, cell)
 }
 
 proof fn links_go_on(squares: [Point], from: Point, middle: Point, square: Point) {
@@ -150,12 +138,10 @@ proof fn links_go_back(squares: [Point], from: Point, to: Point, square: Point) 
   if distance(squares, first, square) > 0 {
     before = step_back(squares, first, square)
     links_go_back(squares, from, to, before)
-    distance_at(squares, first, before)
     distance_at(squares, second, before)
   }
 
   distance_at(squares, first, square)
-  square_links(squares, to, from, square)
 }
 
 // One of the squares that links a cell to another.
@@ -177,16 +163,6 @@ spec fn linking_square(squares: [Point], from: Point, to: Point) -> Point {
 internal proof fn is_in_own_room(floor: Floor, cell: Point) {
   require floor.is_right()
   claim floor.share_room(cell, cell) == floor.in_rooms.has(cell)
-
-  unfold floor.is_right()
-  unfold floor.share_room(cell, cell)
-  unfold are_linked(floor.squares, cell, cell)
-  first = squares_at(floor.squares, cell)
-  prove every square: Point {
-    if first.has(square) { can_reach(floor.squares, first, square) }
-  } by {
-    distance_at(floor.squares, first, square)
-  }
 }
 
 internal proof fn room_is_mutual(floor: Floor, one: Point, other: Point) {
@@ -194,10 +170,7 @@ internal proof fn room_is_mutual(floor: Floor, one: Point, other: Point) {
     floor.share_room(other, one) and floor.in_rooms.has(one) and floor.in_rooms.has(other)
   }
 
-  unfold floor.share_room(one, other)
-  unfold floor.share_room(other, one)
   square = linking_square(floor.squares, one, other)
-  distance_at(floor.squares, squares_at(floor.squares, one), square)
   distance_at(floor.squares, squares_at(floor.squares, other), square)
   links_go_back(floor.squares, one, other, square)
 }
@@ -208,14 +181,9 @@ internal proof fn room_is_whole(floor: Floor, one: Point, middle: Point, other: 
     floor.share_room(one, other)
   }
 
-  unfold floor.share_room(one, middle)
-  unfold floor.share_room(middle, other)
-  unfold floor.share_room(one, other)
   if floor.share_room(one, middle) {
-    unfold floor.is_right()
     square = linking_square(floor.squares, middle, other)
     links_go_on(floor.squares, one, middle, square)
-    square_links(floor.squares, one, other, square)
   }
 }
 
@@ -227,22 +195,6 @@ internal proof fn move_stays_in_room(floor: Floor, cell: Point, way: Int) {
   claim if floor.arena.has(cell) and floor.arena.has(next) {
     floor.has_exit(cell, way) or floor.share_room(cell, next)
   }
-
-  unfold floor.is_right()
-  unfold floor.share_room(cell, next)
-  prove floor.is_right_at(cell, way)
-  first = Point { x: min(cell.x, next.x), y: min(cell.y, next.y) }
-  square = if floor.squares.has(first) {
-    first
-  } else if cell.y == next.y {
-    first.above()
-  } else {
-    first.left()
-  }
-
-  prove is_in_square(cell, square) and is_in_square(next, square)
-  distance_at(floor.squares, squares_at(floor.squares, cell), square)
-  square_links(floor.squares, cell, next, square)
 }
 
 // Whether an arena has all of the ice but its nooks, and a bonus beside each of those.
@@ -269,20 +221,12 @@ internal proof fn nooks_add_one(arena: Arena, ice: [Point], bound: Int) {
   prove every route: Route {
     if is_legal_route(ice, arena.skater, route.moves) { route.moves.size <= bound }
   } by {
-    unfold leaves_out_nooks(arena, ice)
     moves = route.moves
-    prove every k in 0..moves.size - 1 { arena.ice.has(moves[k]) } by {
-      before = if k == 0 { arena.skater } else { moves[k - 1] }
-      prove moves[k].is_beside(before)
-        and moves[k].is_beside(moves[k + 1])
-        and moves[k + 1] != before
-    }
 
     if moves.size == 0 or arena.ice.has(moves[moves.size - 1]) {
       limit_holds(arena, bound, route)
     } else {
       shorter = moves[..moves.size - 1]
-      prove moves[moves.size - 1].is_beside(shorter.last() else arena.skater)
       limit_holds(arena, bound, Route { moves: shorter })
     }
   }

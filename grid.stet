@@ -57,11 +57,8 @@ internal inline fn Grid.new<width, height>(ice: Cells<width, height>) -> Grid<wi
   spec layout = layout_of(width, height)
   claim layout.is_clean(result.marks)
   claim layout.shows(result.marks, ice.members()) by {
-    prove every point: Point { layout.has_point(point) == point.is_on_rink(width, height) }
     prove every point: Point {
       if layout.has_point(point) { layout.point_at(layout.place_of(point)) == point }
-    } by {
-      point_is_place(layout, point)
     }
   }
 
@@ -71,7 +68,6 @@ internal inline fn Grid.new<width, height>(ice: Cells<width, height>) -> Grid<wi
 
   var marks = List.filled((width + 1) * (height + 2), blocked)
   for y in 0..height {
-    invariant marks.size == layout.size
     invariant every place in 0..layout.size {
       marks[place]
         == if place < (y + 1) * (width + 1)
@@ -85,14 +81,6 @@ internal inline fn Grid.new<width, height>(ice: Cells<width, height>) -> Grid<wi
 
     left = (y + 1) * (width + 1)
     ice.unpack_row(y, blocked, edit marks[left..left + width])
-    prove every place in left..left + width + 1 {
-      layout.has(place) == (place < left + width)
-        and layout.point_at(place) == Point { x: place - left, y }
-    }
-
-    prove every place in left..left + width {
-      marks[place] == marks[left..left + width][place - left]
-    }
   }
 
   Grid { marks }
@@ -176,7 +164,6 @@ internal inline fn Walk.new<Summary: Plain, width, height>(
   claim result.is_on(grid, stack), result.search == search_from(layout, old grid.marks, start)
   claim identical(result.here.summary, empty)
 
-  proof search_starts(layout, grid.marks, start)
   search: ProofOnly<Search> = proof_only(search_from(layout, grid.marks, start))
   stack.frames.clear()
   grid.marks[start] = start_depth
@@ -212,8 +199,6 @@ internal inline fn Walk.go_on<Summary: Plain, width, height>(
     identical(stack.frames, old stack.frames + [old @here]) and identical(@here.summary, empty)
   }
 
-  prove @search.has_frame(@depth)
-
   // One slice from the cell above to the cell below takes the place of a guard on each neighbor.
   stride = width + 1
   first = Int(@here.place) - stride
@@ -236,9 +221,7 @@ internal inline fn Walk.go_on<Summary: Plain, width, height>(
   @here = Frame { place: u32(first + next), low: @depth, summary: empty }
 
   @search = proof_only(@search.entered(first + next, grid.marks))
-  prove (old @search).goes_on_to(@search)
   proof going_on_is_valid(old @search, @search)
-  proof going_on_uses_a_step(old @search, @search)
   true
 }
 
@@ -268,12 +251,10 @@ internal inline fn Walk.back_out<Summary: Plain, width, height>(
       and identical(@here.summary, (old stack.frames)[@depth - 1].summary)
   }
 
-  prove @search.has_frame(@depth)
   stride = width + 1
   first = Int(@here.place) - stride
   around = grid.marks[first..first + 2 * stride + 1]
   least = min(min(around[stride + 1], around[stride - 1]), min(around[2 * stride], around[0]))
-  prove least == before.least_around(before.here())
   var parent = try stack.frames.pop()
   low = min(@here.low, least)
   @depth -= 1
@@ -287,7 +268,6 @@ internal inline fn Walk.back_out<Summary: Plain, width, height>(
   parent.low = min(parent.low, low)
 
   @search = proof_only(before.backed_out())
-  proof backing_out_is(before)
   proof backing_out_is_valid(before, @search)
   (visit, replace(edit @here, parent).summary)
 }

@@ -141,14 +141,6 @@ proof fn uses_grows(path: Path, part: [Point], shade: Int, fewer: Int, more: Int
   if fewer < more { uses_grows(path, part, shade, fewer, more - 1) }
 }
 
-proof fn uses_adds(path: Path, whole: [Point], one: [Point], other: [Point], shade: Int, end: Int) {
-  require is_union(whole, one, other)
-  decreases end
-  claim path.uses(whole, shade, end) <= path.uses(one, shade, end) + path.uses(other, shade, end)
-
-  if end > 0 { uses_adds(path, whole, one, other, shade, end - 1) }
-}
-
 // A path never repeats a cell, so it can't use more of them than a list of them has.
 proof fn uses_fits(arena: Arena, path: Path, part: [Point], shade: Int, listed: [Point], end: Int) {
   require arena.allows(path), end <= path.cells.size
@@ -159,13 +151,8 @@ proof fn uses_fits(arena: Arena, path: Path, part: [Point], shade: Int, listed: 
   decreases end
   claim path.uses(part, shade, end) <= listed.size
 
-  unfold arena.allows(path)
   if end > 0 {
     if listed.find(path.at(end - 1)) is some(index) {
-      prove every k in 0..end - 1 {
-        if listed.has(path.at(k)) { listed.without(index).has(path.at(k)) }
-      }
-
       uses_fits(arena, path, part, shade, listed.without(index), end - 1)
     } else {
       uses_fits(arena, path, part, shade, listed, end - 1)
@@ -191,7 +178,6 @@ internal proof fn cover_by_counting(
   require dark.size <= limits.dark.count, light.size <= limits.light.count
   claim arena.covers(part, limits)
 
-  unfold arena.covers(part, limits)
   prove every path: Path {
     if arena.allows(path) {
       0 <= path.moves() and arena.is_cut(part, limits, path, path.moves())
@@ -246,7 +232,6 @@ internal proof fn cover_both(
   require is_union(whole, one, other), one_limits.plus(other_limits).is_within(limits)
   claim arena.covers(whole, limits)
 
-  unfold arena.covers(whole, limits)
   prove every path: Path {
     if arena.allows(path) {
       any last in 0..path.cells.size { arena.is_cut(whole, limits, path, last) }
@@ -254,20 +239,14 @@ internal proof fn cover_both(
   } by {
     (first, second) = (arena.cut_of(one, one_limits, path), arena.cut_of(other, other_limits, path))
     last = min(first, second)
-    unfold arena.is_cut(one, one_limits, path, first)
-    unfold arena.is_cut(other, other_limits, path, second)
     prove every shade in 0..2 {
       path.uses(whole, shade, last + 1)
         <= path.uses(one, shade, first + 1) + path.uses(other, shade, second + 1)
     } by {
-      uses_adds(path, whole, one, other, shade, last + 1)
       uses_grows(path, one, shade, last + 1, first + 1)
-      uses_grows(path, other, shade, last + 1, second + 1)
     }
 
-    prove arena.is_cut(whole, limits, path, last) by {
-      unfold arena.is_cut(whole, limits, path, last)
-    }
+    prove arena.is_cut(whole, limits, path, last)
   }
 }
 
@@ -293,14 +272,6 @@ internal proof fn cover_again(
   })
 }
 
-proof fn uses_none(path: Path, part: [Point], shade: Int, end: Int) {
-  require every k in 0..end { not part.has(path.at(k)) }
-  decreases end
-  claim path.uses(part, shade, end) == 0
-
-  if end > 0 { uses_none(path, part, shade, end - 1) }
-}
-
 // A path that goes into a sealed part stays there, and takes its two colors in turn.
 proof fn stays_inside(
   arena: Arena,
@@ -320,14 +291,11 @@ proof fn stays_inside(
 
   if last > at + 1 { stays_inside(arena, path, part, entrance, at, last - 1) }
   prove path.at(last).is_beside(path.at(last - 1))
-      and path.at(last) != entrance
-      and arena.has(path.at(last))
-      and arena.has(path.at(last - 1)) by {
-    unfold arena.allows(path)
-  }
+    and path.at(last) != entrance
+    and arena.has(path.at(last))
+    and arena.has(path.at(last - 1))
 
   prove path.at(last).shade() == 1 - path.at(last - 1).shade()
-  unfold arena.is_sealed(part, entrance)
 }
 
 // A route that goes into a chamber never comes back, so the chamber only adds to `onward`.
@@ -350,17 +318,13 @@ internal proof fn cover_chamber(
     chamber_limits.through(entrance) <= limits.of(entrance.shade()).onward
   claim arena.covers(whole, limits)
 
-  unfold arena.covers(whole, limits)
   prove every path: Path {
     if arena.allows(path) {
       any last in 0..path.cells.size { arena.is_cut(whole, limits, path, last) }
     }
   } by {
     inside = path.cells.find_where(cell => chamber.has(cell)) else path.cells.size
-    prove inside >= 1 by { unfold arena.allows(path) }
-    prove every k in 0..inside { not chamber.has(path.at(k)) }
     first = arena.cut_of(outer, outer_limits, path)
-    unfold arena.is_cut(outer, outer_limits, path, first)
     last = min(first, inside - 1)
     if inside < path.cells.size {
       goes_through(arena, path, chamber, chamber_limits, entrance, inside - 1)
@@ -368,15 +332,9 @@ internal proof fn cover_chamber(
 
     prove every shade in 0..2 {
       path.uses(whole, shade, last + 1) <= path.uses(outer, shade, first + 1)
-    } by {
-      uses_adds(path, whole, outer, chamber, shade, last + 1)
-      uses_grows(path, outer, shade, last + 1, first + 1)
-      uses_none(path, chamber, shade, last + 1)
     }
 
-    prove arena.is_cut(whole, limits, path, last) by {
-      unfold arena.is_cut(whole, limits, path, last)
-    }
+    prove arena.is_cut(whole, limits, path, last)
   }
 }
 
@@ -394,16 +352,7 @@ proof fn goes_through(
     every k in 0..at + 1 { not chamber.has(path.at(k)) }
   claim path.at(at) == entrance, arena.length(path) - at <= limits.through(entrance)
 
-  prove path.at(at + 1).is_beside(path.at(at))
-      and arena.has(path.at(at + 1))
-      and arena.has(path.at(at)) by {
-    unfold arena.allows(path)
-  }
-
-  prove path.at(at) == entrance by { unfold arena.is_sealed(chamber, entrance) }
-
   last = arena.cut_of(chamber, limits, path)
-  unfold arena.is_cut(chamber, limits, path, last)
   stays_inside(arena, path, chamber, entrance, at, last)
 }
 
@@ -415,18 +364,11 @@ internal proof fn cover_all(arena: Arena, part: [Point], limits: Limits) {
   spec bound = limits.of(arena.skater.shade()).onward
   claim arena.is_limited_to(bound)
 
-  unfold arena.is_limited_to(bound)
   prove every path: Path {
     if arena.allows(path) { arena.length(path) <= bound }
   } by {
     last = arena.cut_of(part, limits, path)
-    unfold arena.is_cut(part, limits, path, last)
-    unfold arena.allows(path)
-    unfold arena.is_sealed(part, arena.skater)
-    if last > 0 {
-      prove path.at(0).is_beside(path.at(1))
-      stays_inside(arena, path, part, arena.skater, 0, last)
-    }
+    if last > 0 { stays_inside(arena, path, part, arena.skater, 0, last) }
   }
 }
 

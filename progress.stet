@@ -74,14 +74,6 @@ internal proof fn fewer_are_unseen(before: Progress, after: Progress) {
       after.unseen_count() < before.unseen_count()
     }
   }
-
-  count_grows(
-    after.floor.arena.ice,
-    cell => not after.seen.has(cell),
-    cell => not before.seen.has(cell),
-  )
-  unfold after.unseen_count()
-  unfold before.unseen_count()
 }
 
 // Whether only cells that have been seen have marks, and no room has been seen in part.
@@ -206,8 +198,6 @@ internal spec fn only_way(way: Int) -> u32 {
 internal proof fn nothing_is_explored(progress: Progress, from: Point, low: Int) {
   require progress.is_sound()
   claim progress.has_explored(progress, from, 0, low)
-
-  unfold progress.has_explored(progress, from, 0, low)
 }
 
 // What's been explored doesn't get in the way of a cell's other exits.
@@ -224,10 +214,6 @@ internal proof fn can_follow_next(
   require first.can_follow(from, ways, depth), now.has_explored(first, from, done, low)
   require 0 <= next < 4, has_way(ways, next), not has_way(done, next)
   claim now.can_follow(from, only_way(next), depth)
-
-  unfold first.can_follow(from, ways, depth)
-  unfold now.has_explored(first, from, done, low)
-  unfold now.can_follow(from, only_way(next), depth)
 }
 
 internal proof fn explored_both(
@@ -251,10 +237,6 @@ internal proof fn explored_both(
     }
 
   claim last.has_explored(first, from, both, least)
-
-  unfold middle.has_explored(first, from, done, low)
-  unfold last.has_explored(middle, from, only_way(way), next_low)
-  unfold last.has_explored(first, from, both, least)
 }
 
 // Whether all the exits between a part and the rest of the ice are `entrance`'s.
@@ -273,7 +255,6 @@ proof fn one_door_seals(floor: Floor, part: [Point], entrance: Point) {
   require floor.is_right(), has_one_door(floor, part, entrance)
   claim floor.arena.is_sealed(part, entrance)
 
-  unfold floor.arena.is_sealed(part, entrance)
   prove every cell: Point, other: Point {
     if part.has(cell)
         and floor.arena.has(cell)
@@ -292,7 +273,6 @@ proof fn one_door_seals(floor: Floor, part: [Point], entrance: Point) {
       3
     }
 
-    prove other == cell.moved(way)
     move_stays_in_room(floor, cell, way)
   }
 }
@@ -313,10 +293,6 @@ internal proof fn branch_is_sealed(
   spec part = after.beyond(before.seen)
   claim before.floor.arena.is_sealed(part, from)
 
-  unfold before.can_follow(from, ways, depth)
-  unfold after.has_explored(before, from, ways, low)
-  unfold before.is_sound()
-  unfold after.is_sound()
   prove every way in 0..4, cell: Point {
     if part.has(cell) and before.floor.has_exit(cell, way) {
       part.has(cell.moved(way)) or cell.moved(way) == from
@@ -338,8 +314,6 @@ internal proof fn all_is_sealed(
   require after.has_explored(before, from, ways, low), before.seen.size == 0
   claim after.floor.arena.is_sealed(after.beyond(before.seen), after.floor.arena.skater)
 
-  unfold after.has_explored(before, from, ways, low)
-  unfold after.is_sound()
   one_door_seals(after.floor, after.beyond(before.seen), after.floor.arena.skater)
 }
 
@@ -402,7 +376,6 @@ internal proof fn corridor_starts(progress: Progress, corridor: Corridor) {
   require corridor.cell == corridor.from, corridor.way == corridor.first, corridor.length == 0
   claim progress.is_in(progress, corridor)
 
-  unfold progress.can_follow(corridor.from, only_way(corridor.first), corridor.depth)
   none_at_all = Limits { dark: no_limit(), light: no_limit() }
   cover_nothing(progress.floor.arena)
   cover_both(
@@ -414,7 +387,6 @@ internal proof fn corridor_starts(progress: Progress, corridor: Corridor) {
     [],
     none_at_all,
   )
-  unfold progress.is_in(progress, corridor)
 }
 
 // What the search needs to know to take a step.
@@ -426,10 +398,6 @@ internal proof fn corridor_leads_on(before: Progress, now: Progress, corridor: C
     now.mark(corridor.next()) >= 0
   claim now.floor.arena.ice.has(corridor.cell), now.floor.arena.ice.has(corridor.next())
   claim now.floor.has_exit(corridor.next(), reverse_of(corridor.way))
-
-  unfold now.is_in(before, corridor)
-  unfold now.is_sound()
-  exit_leads_back(now.floor, corridor.cell, corridor.way)
 }
 
 internal proof fn corridor_goes_on(before: Progress, now: Progress, corridor: Corridor, way: Int) {
@@ -443,17 +411,11 @@ internal proof fn corridor_goes_on(before: Progress, now: Progress, corridor: Co
   claim after.is_in(before, longer), after.unseen_count() < now.unseen_count()
 
   (floor, next) = (now.floor, corridor.next())
-  unfold now.is_in(before, corridor)
-  unfold before.can_follow(corridor.from, only_way(corridor.first), corridor.depth)
-  unfold now.is_sound()
   exit_leads_back(floor, corridor.cell, corridor.way)
   exit_leads_back(floor, next, way)
   prove after.is_sound() by {
-    unfold after.is_sound()
     prove every cell: Point, other: Point {
       if floor.share_room(cell, other) { cell != next and other != next }
-    } by {
-      room_is_mutual(floor, cell, other)
     }
   }
 
@@ -491,8 +453,6 @@ internal proof fn corridor_goes_on(before: Progress, now: Progress, corridor: Co
     prove has_way(only_way(way), reverse_of(turn)) == (reverse_of(turn) == way)
   }
 
-  unfold after.is_in(before, longer)
-
   fewer_are_unseen(now, after)
 }
 
@@ -513,28 +473,13 @@ internal proof fn corridor_meets_mark(
   claim corridor.length == 0 or low <= corridor.depth
 
   unfold now.is_in(before, corridor)
-  unfold before.can_follow(corridor.from, only_way(corridor.first), corridor.depth)
-  unfold now.is_sound()
-  unfold before.is_sound()
   exit_leads_back(now.floor, corridor.cell, corridor.way)
-  prove after.is_sound() by { unfold after.is_sound() }
-  prove after.beyond(before.seen) == now.beyond(before.seen) by {
-    unfold after.beyond(before.seen)
-    unfold now.beyond(before.seen)
-  }
-
-  unfold after.has_explored(before, corridor.from, only_way(corridor.first), low)
+  prove after.is_sound()
 }
 
 internal proof fn corridor_meets_junction(before: Progress, now: Progress, corridor: Corridor) {
   require now.is_in(before, corridor), now.mark(corridor.next()) == 0
   claim now.can_visit(corridor.next(), corridor.way, corridor.depth + 1)
-
-  unfold now.is_in(before, corridor)
-  unfold before.can_follow(corridor.from, only_way(corridor.first), corridor.depth)
-  unfold now.is_sound()
-  exit_leads_back(now.floor, corridor.cell, corridor.way)
-  unfold now.can_visit(corridor.next(), corridor.way, corridor.depth + 1)
 }
 
 // What a visit of a cell has done, if it came there by `entry`.
@@ -564,12 +509,8 @@ internal proof fn corridor_is_explored(
   claim after.floor.arena.covers(after.beyond(before.seen), corridor.limits().plus(limits))
   claim corridor.next().shade() == (corridor.from.shade() + corridor.length + 1).floor_mod(2)
 
-  unfold now.is_in(before, corridor)
-  unfold now.is_sound()
   exit_leads_back(now.floor, corridor.cell, corridor.way)
   prove after.has_explored(now, corridor.cell, only_way(corridor.way), low)
-  unfold after.has_explored(now, corridor.cell, only_way(corridor.way), low)
-  prove corridor.next().shade() == 1 - corridor.cell.shade()
   cover_both(
     now.floor.arena,
     after.beyond(before.seen),
@@ -579,7 +520,6 @@ internal proof fn corridor_is_explored(
     after.beyond(now.seen),
     limits,
   )
-  unfold after.has_explored(before, corridor.from, only_way(corridor.first), low)
 }
 
 // A visit of `cell` and of its room, if it has one. It came there by `entry`.
@@ -643,11 +583,7 @@ internal proof fn stop_begins(stop: Stop, now: Progress, waiting: [Point]) {
 
   claim now.is_at(stop, waiting, stop.depth)
 
-  before = stop.before
-  unfold before.can_visit(stop.cell, stop.entry, stop.depth)
-  unfold before.is_sound()
   prove now.is_sound() by {
-    unfold now.is_sound()
     prove every cell: Point, other: Point {
       if floor.share_room(cell, other) { now.seen.has(cell) == now.seen.has(other) }
     } by {
@@ -664,16 +600,6 @@ internal proof fn stop_begins(stop: Stop, now: Progress, waiting: [Point]) {
   } by {
     exit_leads_back(floor, cell, way)
   }
-
-  prove every way in 0..4, cell: Point {
-    if floor.has_exit(cell, way) and now.is_new(before, cell.moved(way)) {
-      waiting.has(cell.moved(way))
-    }
-  } by {
-    exit_leads_back(floor, cell, way)
-  }
-
-  unfold now.is_at(stop, waiting, stop.depth)
 }
 
 // The exits of one waiting cell, which is marked deeper than any other that's waiting.
@@ -708,15 +634,6 @@ internal proof fn turn_can_begin(
 ) {
   require now.is_at(stop, waiting, low), turn.is_next(stop, waiting, rest), turn.marks(now, marked)
   claim marked.can_follow(turn.cell, turn.ways, turn.depth)
-
-  unfold now.is_at(stop, waiting, low)
-  unfold stop.before.can_visit(stop.cell, stop.entry, stop.depth)
-  prove marked.is_sound() by {
-    unfold now.is_sound()
-    unfold marked.is_sound()
-  }
-
-  unfold marked.can_follow(turn.cell, turn.ways, turn.depth)
 }
 
 internal proof fn turn_ends(
@@ -735,26 +652,9 @@ internal proof fn turn_ends(
   claim after.is_at(stop, rest, min(low, turn_low))
 
   (before, floor, least) = (stop.before, now.floor, min(low, turn_low))
-  unfold now.is_at(stop, waiting, low)
-  unfold after.has_explored(marked, turn.cell, turn.ways, turn_low)
-  prove floor.is_right() by { unfold now.is_sound() }
-  prove stop.depth >= 1
-      and (stop.entry < 0 or before.seen.has(stop.cell.moved(reverse_of(stop.entry)))) by {
-    unfold before.can_visit(stop.cell, stop.entry, stop.depth)
-  }
-
-  prove after.extends(before)
-  prove every way in 0..4, cell: Point {
-    if rest.has(cell) and floor.has_exit(cell, way) {
-      stop.is_way_back(cell, way) or after.can_enter(cell.moved(way))
-    }
-  }
 
   prove every way in 0..4, cell: Point {
     if after.leads_on(cell, way) { before.seen.has(cell) or rest.has(cell) }
-  } by {
-    prove now.leads_on(cell, way)
-    prove cell == turn.cell and has_way(turn.ways, way)
   }
 
   prove every way in 0..4, cell: Point {
@@ -767,10 +667,7 @@ internal proof fn turn_ends(
     }
   } by {
     exit_leads_back(floor, cell, way)
-    if cell.moved(way) == turn.cell { prove has_way(turn.ways, reverse_of(way)) }
   }
-
-  unfold after.is_at(stop, rest, least)
 }
 
 // If a room's doors lead to nothing shallower, the only way into it is by the stop's own cell.
@@ -780,10 +677,6 @@ internal proof fn room_is_sealed(stop: Stop, now: Progress, low: Int) {
   spec part = now.beyond(stop.before.seen + [stop.cell])
   claim now.floor.arena.is_sealed(part, stop.cell), not part.has(now.floor.arena.skater)
 
-  unfold now.is_at(stop, [stop.cell], low)
-  unfold stop.before.can_visit(stop.cell, stop.entry, stop.depth)
-  unfold stop.before.is_sound()
-  unfold now.is_sound()
   prove every way in 0..4, cell: Point {
     if part.has(cell) and now.floor.has_exit(cell, way) {
       part.has(cell.moved(way)) or cell.moved(way) == stop.cell
@@ -798,13 +691,4 @@ internal proof fn room_is_sealed(stop: Stop, now: Progress, low: Int) {
 internal proof fn stop_ends(stop: Stop, now: Progress, low: Int) {
   require now.is_at(stop, [], low)
   claim now.has_visited(stop.before, stop.cell, stop.entry, low)
-
-  unfold now.is_at(stop, [], low)
-  unfold stop.before.can_visit(stop.cell, stop.entry, stop.depth)
-  unfold now.has_explored(
-    stop.before,
-    stop.cell.moved(reverse_of(stop.entry)),
-    only_way(stop.entry),
-    low,
-  )
 }

@@ -54,7 +54,7 @@ pub proof fn shortest_route_is_legal(ice: [Point], skater: Point, to: Point) {
 
 // A cell is in a territory or tied exactly if some skater can get there. `race` itself claims that
 // it's never in two of those.
-proof fn every_cell_is_awarded<width, height>(
+pub proof fn every_cell_is_awarded<width, height>(
   ice: Cells<width, height>,
   skaters: [Cell],
   cell: Point,
@@ -80,7 +80,7 @@ spec fn is_shuffle<T: Exact>(shuffled: [T], listed: [T], order: [Int]) -> Bool {
 }
 
 // The order of the skaters changes nobody's territory, and no tie.
-proof fn order_changes_nothing<width, height>(
+pub proof fn order_changes_nothing<width, height>(
   ice: Cells<width, height>,
   listed: [Cell],
   shuffled: [Cell],
@@ -130,7 +130,7 @@ proof fn rules_ignore_order(
 
 // A race's claims are about ice that has no bit set off the rink, and a caller can't get any other.
 // `of`, `add`, `remove`, `chokepoints` and `Rink.parse` claim that themselves. These are the rest.
-proof fn sets_stay_tidy<width, height>(ice: Cells<width, height>, other: Cells<width, height>) {
+pub proof fn sets_stay_tidy<width, height>(ice: Cells<width, height>, other: Cells<width, height>) {
   require ice.is_tidy(), other.is_tidy()
   claim Cells<width, height>.empty().is_tidy(), Cells<width, height>.full().is_tidy()
   claim ice.union(other).is_tidy(),
@@ -139,7 +139,11 @@ proof fn sets_stay_tidy<width, height>(ice: Cells<width, height>, other: Cells<w
     ice.neighbors_in(other).is_tidy()
 }
 
-proof fn floods_stay_tidy<width, height>(ice: Cells<width, height>, skaters: [Cell], skater: Cell) {
+pub proof fn floods_stay_tidy<width, height>(
+  ice: Cells<width, height>,
+  skaters: [Cell],
+  skater: Cell,
+) {
   require ice.is_tidy(), 0 <= skater.x < width, 0 <= skater.y < height
   claim if territory.race(ice, skaters) returns race {
     race.tied.is_tidy() and every index in 0..skaters.size { race.territories[index].is_tidy() }
@@ -176,6 +180,8 @@ fn prove_at<width, height>(ice: Cells<width, height>, skater: Cell, skaters: [Ce
   _ = territory.chokepoints(ice, skater)
   _ = territory.survival_bound(ice, skater)
   _ = territory.survival_route(ice, skater)
+
+  // Nothing here needs these. Citing them is what has them proved at this size.
   proof if ice.is_tidy() {
     every_cell_is_awarded(ice, skaters, point_of(skater))
     order_changes_nothing(ice, [], [], [], point_of(skater))

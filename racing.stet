@@ -119,9 +119,7 @@ inline fn Side.new(
     opening_at(contest, point)
   }
 
-  claim every point: Point { result.unclaimed.holds(point) == contest.is_unclaimed(point) } by {
-    opening_at(contest, point)
-  }
+  claim every point: Point { result.unclaimed.holds(point) == contest.is_unclaimed(point) }
 
   var side = Side { front: Half.of(start, :dark), unclaimed: intact }
   if color is :light {
@@ -362,7 +360,6 @@ inline fn run_all<width, height>(
     }
 
     invariant every k in 0..index, point: Point { floods[k].holds(point) == (point == starts[k]) }
-    invariant every k in 0..index { runners[k].start.shade() == starts[k].shade() }
     invariant every k in 0..runners.size { runners[k].is_growing == (k < index) }
 
     skater.check_is_on_rink(width, height)
@@ -391,7 +388,6 @@ inline fn run_all<width, height>(
     spec crowd = crowd.next().next()
   }
 
-  spec stepped = floods
   if runners.find_where(runner => runner.is_growing) is some(last) {
     prove every k in 0..runners.size { k == last or not runners[k].is_growing } by {
       two_count_twice(runners, k, last)
@@ -403,18 +399,11 @@ inline fn run_all<width, height>(
 
     floods[last] =
       floods[last].union(beyond(floods[last], unreached, proof_only(rink), proof_only(starts)))
-    prove every point: Point { floods[last].holds(point) == crowd.leads_at(last, point) } by {
-      last_takes_rest(crowd, stepped, runners, unreached, last, point)
-    }
-  }
-
-  prove every k in 0..skaters.size, point: Point {
-    floods[k].holds(point) == crowd.leads_at(k, point)
+    prove every point: Point { floods[last].holds(point) == crowd.leads_at(last, point) }
   }
 
   spec finished = floods
   for index, edit flood in floods {
-    invariant every k in index..floods.size { floods[k] == finished[k] }
     invariant every k in 0..index, point: Point {
       floods[k].holds(point) == (finished[k].holds(point) and intact.holds(point))
     }
@@ -449,15 +438,11 @@ inline fn step_all<width, height>(
     }
 
     invariant every k in 0..index { crowd.next().has_flood(k, floods[k], runners[k]) }
-    invariant every k in 0..index {
-      if tests and runners[k].is_growing { crowd.time < crowd.ice.size }
-    }
 
     invariant every point: Point {
       unreached.holds(point) == (open.holds(point) and not crowd.next().any_just_took(index, point))
     }
 
-    prove crowd.has_flood(index, floods[index], runners[index])
     spec before = floods[index]
     if runners[index].is_growing {
       spec to = if runners[index].start == going_light { Color.light } else { Color.dark }
@@ -468,19 +453,8 @@ inline fn step_all<width, height>(
         step_one(edit floods[index], open, edit unreached, :dark)
       }
 
-      prove every point: Point {
-        floods[index].holds(point) == crowd.next().has_taken(index, point)
-      }
-
       prove if not grew { crowd.is_over(index) } by { runner_stops(crowd, index) }
-      prove if grew { crowd.time < crowd.ice.size }
       if tests { runners[index].is_growing = grew }
-    }
-
-    prove crowd.next().has_flood(index, floods[index], runners[index])
-    prove every point: Point {
-      unreached.holds(point)
-        == (open.holds(point) and not crowd.next().any_just_took(index + 1, point))
     }
   }
 
@@ -508,7 +482,6 @@ inline fn step_one<width, height>(
   claim result == any point: Point { is_step(old flood, open, to, point) }
 
   front = Half.of(flood, to.other()).step(open, to)
-  prove every point: Point { front.holds(to, point) == is_step(flood, open, to, point) }
   front.add_to(edit flood, to)
   front.remove_from(edit unreached, to)
   not front.is_empty()

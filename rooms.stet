@@ -79,13 +79,9 @@ internal inline fn FloorPlan.new(
       and floor.has_exit(cell, 3) == right.holds(cell.left())
   }
 
-  prove every way in 0..4, cell: Point { floor.is_right_at(cell, way) } by { cases way }
-  prove every cell: Point {
-    if in_rooms.holds(cell) { is_inside(floor.squares, cell) }
-  }
+  prove every way in 0..4, cell: Point { floor.is_right_at(cell, way) }
 
-  prove floor.is_right() by { unfold floor.is_right() }
-  prove leaves_out_nooks(arena, ice.members()) by { unfold leaves_out_nooks(arena, ice.members()) }
+  prove floor.is_right()
   FloorPlan {
     squares,
     in_rooms: Flat.of(in_rooms),
@@ -106,7 +102,6 @@ internal inline fn FloorPlan.room_of(self, cell: Cell) -> Cells<width, height> {
     unfold are_linked(@floor.squares, point_of(cell), other)
   }
 
-  proof unfold @is_right()
   start = Cells<width, height>.only(cell)
   row = start.union(start.from_right())
   seeds = row.union(row.from_below()).intersection(@squares)

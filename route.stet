@@ -84,10 +84,6 @@ fn widened<width, height>(
 
       spec before = grid.marks
       proof path_fits(course, done + [next] + rest)
-      prove course.layout.joins(here, next) by {
-        prove (done + [next] + rest)[done.size - 1] == here
-          and (done + [next] + rest)[done.size] == next
-      }
 
       sideways = if (next == here + 1) | (here == next + 1) { u32(width + 1) } else { 1 }
       (first, second) = if grid.is_open(here + sideways) & grid.is_open(next + sideways) {
@@ -107,9 +103,7 @@ fn widened<width, height>(
       } else {
         done.push(next)
         here = next
-        prove course.is_laid(grid.marks, done + rest)
         next = later.pop() else break
-        prove done + rest == done + [next] + rest[1..]
         spec rest = rest[1..]
       }
     }
@@ -228,12 +222,7 @@ inline fn best_detour<width, height>(
   spec first = walk.search
   loop {
     invariant walk.is_on(grid, stack), walk.search.is_run_of(first)
-    invariant every place in 0..layout.size {
-      walk.search.has_finished(place) == visited.has(u32(place))
-    }
 
-    invariant every place in visited { place < layout.size }
-    invariant visited.size + walk.search.steps_left() <= first.steps_left()
     invariant best.fits(walk.search, route, index)
     invariant if index == route.size - 1 and best.gain == 0 and walk.depth == 1 {
       grid.marks == first.marks

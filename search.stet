@@ -51,9 +51,6 @@ internal proof fn place_is_point(layout: Layout, place: Int) {
   claim if layout.has(place) {
     layout.has_point(layout.point_at(place)) and layout.place_of(layout.point_at(place)) == place
   }
-
-  unfold layout.has(place)
-  unfold layout.point_at(place)
 }
 
 // Whether a grid's open places are just these cells.
@@ -67,27 +64,6 @@ internal proof fn places_are_cells(layout: Layout, one: Int, other: Int) {
   require layout.has(one), layout.has(other)
   claim layout.joins(one, other) == layout.point_at(one).is_beside(layout.point_at(other))
   claim (one == other) == (layout.point_at(one) == layout.point_at(other))
-
-  spec (a, b) = (layout.point_at(one), layout.point_at(other))
-  prove one == layout.place_of(a) and 0 <= a.x < layout.stride - 1 by {
-    unfold layout.has(one)
-    unfold layout.point_at(one)
-  }
-
-  prove other == layout.place_of(b) and 0 <= b.x < layout.stride - 1 by {
-    unfold layout.has(other)
-    unfold layout.point_at(other)
-  }
-
-  prove if a.y - b.y >= 2 {
-    (a.y + 1) * layout.stride >= (b.y + 1) * layout.stride + 2 * layout.stride
-  }
-
-  prove if b.y - a.y >= 2 {
-    (b.y + 1) * layout.stride >= (a.y + 1) * layout.stride + 2 * layout.stride
-  }
-
-  cases a.y == b.y, a.y == b.y + 1, b.y == a.y + 1
 }
 
 internal spec fn Layout.has_open_neighbor(self, marks: [u32], place: Int) -> Bool {
@@ -269,46 +245,22 @@ internal proof fn trail_fits(search: Search) {
   require search.has_shape()
   claim search.depth() < search.layout.size - 2
 
-  prove every k in 0..search.trail.size {
-    search.mark(search.trail[k]) == k + 1 and search.layout.has(search.trail[k])
-  } by {
-    prove search.has_frame(k + 1)
-  }
-
   pigeonhole_in_range(search.trail, place => place, 2, search.layout.size - 2)
 }
 
 internal proof fn going_on_is_valid(before: Search, after: Search) {
   require before.is_valid(), before.goes_on_to(after)
   claim after.has_shape()
-  claim after.has_trails() by {
-    unfold before.has_trails()
-    unfold after.has_trails()
-  }
+  claim after.has_trails()
 
-  claim after.has_no_shortcuts() by {
-    unfold before.has_no_shortcuts()
-    unfold after.has_no_shortcuts()
-  }
+  claim after.has_no_shortcuts() by { unfold after.has_no_shortcuts() }
 
-  claim after.has_true_lows() by {
-    unfold before.has_true_lows()
-    unfold after.has_true_lows()
-  }
+  claim after.has_true_lows()
 
   trail_fits(before)
-  prove before.has_frame(before.depth())
   prove before.owner(after.here()) == 0
   prove every depth in 1..before.depth() + 1 {
     after.place_at(depth) == before.place_at(depth) and after.low_at(depth) == before.low_at(depth)
-  }
-
-  prove every place in 0..after.layout.size { after.is_marked_right(place) } by {
-    prove before.is_marked_right(place)
-  }
-
-  prove every depth in 1..after.depth() + 1 { after.has_frame(depth) } by {
-    if depth <= before.depth() { prove before.has_frame(depth) }
   }
 }
 
@@ -352,8 +304,6 @@ internal spec fn Search.backs_out_to(self, after: Search) -> Bool {
 internal proof fn backing_out_is(search: Search) {
   require search.has_shape(), search.is_stuck(), search.depth() > 1
   claim search.backs_out_to(search.backed_out())
-
-  unfold search.backed_out()
 }
 
 // Once the walk is stuck, a neighbor of what the last frame owns is also its own, or is on the
@@ -365,15 +315,6 @@ internal proof fn last_frame_touches(search: Search, place: Int, other: Int) {
       or search.owner(other) == search.depth()
       or (search.owner(other) == search.mark(other)
         and 1 <= search.last_low() <= search.mark(other) < search.depth())
-  }
-
-  unfold search.has_no_shortcuts()
-  prove search.has_frame(search.depth())
-  if search.owner(place) == search.depth() and search.layout.joins(place, other) {
-    prove search.is_marked_right(place) and search.is_marked_right(other)
-    prove search.layout.joins(other, place)
-    if search.has_finished(place) { prove search.may_touch(search.depth(), other) }
-    if search.has_finished(other) { prove search.may_touch(search.owner(other), place) }
   }
 }
 
@@ -388,58 +329,24 @@ internal proof fn last_low_is_touched(search: Search) {
       search.owner(place) == search.depth() and search.layout.joins(place, search.place_at(low))
     }
   }
-
-  unfold search.has_true_lows()
-  here = search.here()
-  stride = search.layout.stride
-  prove search.has_frame(search.depth())
-  if low < search.low_at(search.depth()) {
-    least = if search.mark(here + 1) == low {
-      here + 1
-    } else if search.mark(here - 1) == low {
-      here - 1
-    } else if search.mark(here + stride) == low {
-      here + stride
-    } else {
-      here - stride
-    }
-
-    prove search.layout.joins(here, least) and search.mark(least) == low
-    prove search.is_marked_right(least)
-    last_frame_touches(search, here, least)
-    prove search.place_at(low) == least
-  }
 }
 
 internal proof fn backing_out_is_valid(before: Search, after: Search) {
   require before.is_valid(), before.backs_out_to(after)
   claim after.has_shape()
-  claim after.has_trails() by {
-    unfold before.has_trails()
-    unfold after.has_trails()
-  }
+  claim after.has_trails() by { unfold before.has_trails() }
 
-  claim after.has_no_shortcuts() by { unfold after.has_no_shortcuts() }
-  claim after.has_true_lows() by { unfold after.has_true_lows() }
+  claim after.has_no_shortcuts()
+  claim after.has_true_lows()
 
   last_low_is_touched(before)
-  prove every place in 0..after.layout.size { after.is_marked_right(place) } by {
-    prove before.is_marked_right(place)
-  }
 
-  prove every depth in 1..after.depth() + 1 { after.has_frame(depth) } by {
-    prove before.has_frame(depth)
-  }
+  prove every depth in 1..after.depth() + 1 { after.has_frame(depth) }
 
   prove every place in 0..after.layout.size, other in 0..after.layout.size {
     if after.layout.joins(place, other) and after.has_finished(place) {
       after.may_touch(after.owner(place), other)
     }
-  } by {
-    unfold before.has_no_shortcuts()
-    last_frame_touches(before, place, other)
-    prove before.has_frame(after.owner(place))
-    if before.owner(place) < before.depth() { prove before.may_touch(before.owner(place), other) }
   }
 
   prove every depth in 1..after.depth() + 1 {
@@ -449,26 +356,12 @@ internal proof fn backing_out_is_valid(before: Search, after: Search) {
           and after.layout.joins(place, after.place_at(after.low_at(depth)))
       }
     }
-  } by {
-    unfold before.has_true_lows()
-    prove before.has_frame(depth)
-    cases after.low_at(depth) == before.low_at(depth)
   }
 }
 
 internal proof fn going_on_uses_a_step(before: Search, after: Search) {
   require before.has_shape(), before.goes_on_to(after)
   claim 0 <= after.steps_left() < before.steps_left()
-
-  prove every place in 0..before.marks.size {
-    after.marks[place]
-      == if place == after.here() { after.marks[after.here()] } else { before.marks[place] }
-  } by {
-    prove after.mark(place) == after.marks[place] and before.mark(place) == before.marks[place]
-  }
-
-  prove after.marks == before.marks.with_item_at(after.here(), after.marks[after.here()])
-  prove after.mark(after.here()) != open
 }
 
 // A walk that's back at its start, and stuck, has visited all that it can.
@@ -494,22 +387,12 @@ internal proof fn has_parent(search: Search, place: Int) {
     or search.mark(place + stride) == depth
     or search.mark(place - stride) == depth
   claim if depth == 1 { search.layout.joins(search.start(), place) }
-
-  unfold search.has_trails()
-  prove search.is_marked_right(place)
-  prove every other in 0..search.layout.size {
-    if search.mark(other) == 1 { other == search.start() }
-  } by {
-    prove search.is_marked_right(other)
-  }
 }
 
 internal proof fn going_on_finishes_nothing(before: Search, after: Search) {
   require before.has_shape(), before.goes_on_to(after)
   claim every place in 0..before.layout.size {
     after.has_finished(place) == before.has_finished(place)
-  } by {
-    prove before.is_marked_right(place)
   }
 }
 
@@ -518,11 +401,7 @@ internal proof fn backing_out_finishes_one(before: Search, after: Search) {
   claim before.has_frame(before.depth()), after.has_finished(before.here())
   claim every place in 0..before.layout.size {
     after.has_finished(place) == (before.has_finished(place) or place == before.here())
-  } by {
-    prove before.is_marked_right(place)
   }
-
-  prove before.has_frame(before.depth())
 }
 
 internal spec fn Search.owner_of(self, point: Point) -> Int {
@@ -560,28 +439,15 @@ internal proof fn going_on_by_cell(before: Search, after: Search) {
     point_is_place(after.layout, point)
   }
 
-  prove before.has_frame(before.depth()) and after.has_frame(after.depth())
-  prove before.is_marked_right(before.here())
-    and before.is_marked_right(after.here())
-    and after.is_marked_right(after.here())
   place_is_point(after.layout, after.here())
   places_are_cells(after.layout, before.here(), after.here())
 }
 
 internal proof fn owners_by_cell(search: Search) {
   require search.has_shape()
-  claim every point: Point { 0 <= search.owner_of(point) <= search.depth() } by {
-    if search.layout.has_point(point) {
-      prove search.is_marked_right(search.layout.place_of(point))
-    }
-  }
+  claim every point: Point { 0 <= search.owner_of(point) <= search.depth() }
 
-  claim every depth in 1..search.depth() + 1 {
-    search.owner_of(search.cell_at(depth)) == depth
-  } by {
-    prove search.has_frame(depth) and search.is_marked_right(search.place_at(depth))
-    place_is_point(search.layout, search.place_at(depth))
-  }
+  claim every depth in 1..search.depth() + 1 { search.owner_of(search.cell_at(depth)) == depth }
 }
 
 // Once the walk is stuck, all that the last frame touches is its own, or on the trail from
@@ -596,13 +462,8 @@ internal proof fn last_frame_touches_cell(search: Search, arena: Arena, cell: Po
 
   if search.owner_of(cell) == search.depth() and arena.has(other) and cell.is_beside(other) {
     layout = search.layout
-    prove search.has_frame(1) and search.is_marked_right(search.start())
-    place_is_point(layout, search.start())
-    point_is_place(layout, cell)
     point_is_place(layout, other)
-    places_are_cells(layout, layout.place_of(cell), layout.place_of(other))
     last_frame_touches(search, layout.place_of(cell), layout.place_of(other))
-    prove search.is_marked_right(layout.place_of(other))
   }
 }
 
@@ -616,7 +477,6 @@ internal proof fn last_frame_is_sealed(search: Search, arena: Arena) {
   spec entrance = search.cell_at(max(search.depth() - 1, 1))
   claim arena.is_sealed(part, entrance)
 
-  unfold arena.is_sealed(part, entrance)
   prove every cell: Point, other: Point {
     if part.has(cell) and arena.has(other) and cell.is_beside(other) {
       part.has(other) or other == entrance
@@ -637,26 +497,19 @@ internal proof fn last_frame_leads_back(search: Search) {
 
   last_low_is_touched(search)
   earlier = search.place_at(search.last_low())
-  prove search.has_frame(search.last_low()) and search.is_marked_right(earlier)
   prove every place in 0..search.layout.size {
     if search.owner(place) == search.depth() and search.layout.joins(place, earlier) {
       search.owner_of(search.layout.point_at(place)) == search.depth()
         and search.layout.point_at(place).is_beside(search.cell_at(search.last_low()))
     }
   } by {
-    prove search.is_marked_right(place)
-    place_is_point(search.layout, place)
     places_are_cells(search.layout, place, earlier)
   }
 }
 
 internal proof fn starting_by_cell(search: Search) {
   require search.has_shape(), search == search_from(search.layout, search.ice, search.start())
-  claim every point: Point { search.owner_of(point) == Int(point == search.cell_at(1)) } by {
-    point_is_place(search.layout, point)
-  }
-
-  owners_by_cell(search)
+  claim every point: Point { search.owner_of(point) == Int(point == search.cell_at(1)) }
 }
 
 internal proof fn trail_is_on_rink(search: Search) {
@@ -667,7 +520,5 @@ internal proof fn trail_is_on_rink(search: Search) {
   claim layout.has(search.here()), search.depth() < layout.size
   claim layout.has_point(cell), layout.place_of(cell) == search.here()
 
-  prove search.has_frame(search.depth()) and search.is_marked_right(search.here())
-  place_is_point(layout, search.here())
   trail_fits(search)
 }

@@ -107,10 +107,7 @@ inline fn Survey.set_mark(edit self, spot: Spot, mark: u8) {
 
   @marks[spot] = mark
   @progress = proof_only(@progress.with_mark(@cell(spot), mark))
-  prove every other in 0..@marks.size { (@cell(other) == @cell(spot)) == (other == spot) } by {
-    spot_has_cell<width, height>(spot)
-    spot_has_cell<width, height>(other)
-  }
+  prove every other in 0..@marks.size { (@cell(other) == @cell(spot)) == (other == spot) }
 }
 
 // `entry` is the position of the Direction that led here.
@@ -146,12 +143,7 @@ inline fn Survey.visit(
   }
 
   proof visit_begins(stop, @progress, findings)
-  prove @has_paid_for(old self, 2) by {
-    unfold before.can_visit(cell, entry, depth)
-    fewer_are_unseen(before, @progress)
-  }
-
-  proof work_is_limited(old self)
+  prove @has_paid_for(old self, 2) by { fewer_are_unseen(before, @progress) }
 
   // allow(may-not-terminate): each visit is deeper than the last, and none is below `max_depth`.
   if @plan.in_rooms.bit(spot) == 1 { @visit_room(spot, depth, edit findings, proof_only(stop)) }
@@ -206,8 +198,7 @@ inline fn Survey.follow_inline(
       and @has_paid_for(old self, findings.weight() - (old findings).weight())
   }
 
-  prove first.is_sound() and exits < 16 by { unfold first.can_follow(cell, exits, depth) }
-  proof nothing_is_explored(first, cell, findings.low)
+  prove first.is_sound() and exits < 16
   var remaining = exits
   while remaining != 0 {
     invariant remaining & exits == remaining
@@ -218,11 +209,9 @@ inline fn Survey.follow_inline(
 
     spec (before, earlier, done) = (@progress, findings, exits ^ remaining)
     way = remaining.trailing_zeros()
-    proof next_way(exits, remaining)
     proof can_follow_next(first, before, cell, exits, done, depth, findings.low, way)
     remaining &= remaining - 1
     (length, beyond) = @follow_corridor(from, way, depth)
-    proof work_is_limited(self)
     findings.add_branch(beyond, length, depth)
     proof branch_is_added(
       before, @progress, cell, way, depth, account, earlier, findings, beyond, length,
@@ -278,9 +267,8 @@ inline fn Survey.follow_corridor(
 
     spec now = @progress
     proof work_is_limited(self)
-    proof work_is_limited(old self)
     proof corridor_leads_on(before, now, corridor)
-    prove has_bit_for(width, height, corridor.next()) by { unfold @plan.is_right() }
+    prove has_bit_for(width, height, corridor.next())
     proof cell_has_spot<width, height>(corridor.next())
     previous = spot
     spot = @moves.step(spot, way)
@@ -297,7 +285,6 @@ inline fn Survey.follow_corridor(
     exits = @exits_at(spot)
     ahead = exits ^ (u32(1) << (way ^ 2))
     proof way_back_goes(now.floor, corridor.next(), way, exits)
-    proof plan_at(self, spot)
     if (@plan.in_rooms.bit(spot) | @plan.beside_nooks.bit(spot)) == 0 {
       // Going straight on is a case of its own, so that the next step needn't wait for `ahead`.
       is_straight = ahead == u32(1) << way
@@ -382,7 +369,6 @@ simd fn Survey.visit_room(
   )
 
   proof fewer_are_unseen(arrived, @progress)
-  proof work_is_limited(old self)
   spec entered = self
   for index in first_door..end {
     invariant @is_on(),
@@ -402,13 +388,11 @@ simd fn Survey.visit_room(
     var beyond = Findings { low: depth }
     proof door_can_begin(stop, now, marked, rest, inside, turn, beyond)
     @follow_inline(door, exits, depth + 1, edit beyond, proof_only(account))
-    proof work_is_limited(self)
     inside.merge(if is_dark<width, height>(door) { beyond } else { beyond.flipped() })
     proof door_ends(stop, now, marked, @progress, rest, earlier, turn, beyond, inside)
   }
 
   @door_count = first_door
-  proof work_is_limited(self)
   whole = if is_dark<width, height>(entrance) { inside } else { inside.flipped() }
   findings.add(whole, depth)
   proof room_ends(stop, arrived, @progress, old findings, inside, whole, findings)
@@ -475,16 +459,11 @@ inline fn Survey.mark_doors(edit self, first: Int, mark: u8) {
   }
 
   for index in first..@door_count {
-    invariant @is_on(),
-      @keeps(old self),
-      @progress.seen == (old @progress).seen,
-      @work() == (old self).work()
     invariant every cell: Point {
       @progress.mark(cell)
         == if doors[..index - first].has(cell) { mark } else { (old @progress).mark(cell) }
     }
 
-    prove doors[index - first] == @cell(@doors[index])
     @set_mark(@doors[index], mark)
   }
 }
@@ -499,7 +478,6 @@ inline fn Survey.tally(self, room: Cells<width, height>, color: Color) -> ColorT
     Half.of(room, color).listed(color),
   )
 
-  proof unfold @plan.is_right()
   half = Half.of(room, color)
   ColorTally {
     count: half.count(),

@@ -26,25 +26,16 @@ proof fn nearest_decides(ice: [Point], skaters: [Point], point: Point) {
     (alone < 0 or 0 <= moves <= alone) and (alone <= 0 or ice.has(point))
   } by {
     none_is_nearer(ice, skaters, skaters[index], point)
-    distance_at(ice, [skaters[index]], point)
   }
 
-  distance_at(ice, skaters, point)
   one_is_nearest(ice, skaters, point)
-  if moves > 0 and skaters.find(origin(ice, skaters, point)) is some(nearest) {
-    prove is_nearest(ice, skaters, skaters[nearest], point)
-    prove gets_first(ice, skaters, nearest, point) == not has_two_nearest(ice, skaters, point)
-  }
 }
 
 proof fn first_move(ice: [Point], starts: [Point], point: Point) {
   require every start in starts { not ice.has(start) }
   claim (distance(ice, starts, point) == 1) == (ice.has(point) and touches(starts, point))
 
-  distance_at(ice, starts, point)
-  prove every other: Point { (distance(ice, starts, other) == 0) == starts.has(other) } by {
-    distance_at(ice, starts, other)
-  }
+  prove every other: Point { (distance(ice, starts, other) == 0) == starts.has(other) }
 }
 
 // A skater shares ice with its rivals exactly if it can get to a cell that's beside one of them.
@@ -64,9 +55,6 @@ proof fn floods_meet(ice: [Point], skater: Point, rivals: [Point]) {
     if can_reach(ice, [skater], point) and distance(ice, rivals, point) == 1 {
       distance(ice, [skater], point) > 0
     }
-  } by {
-    distance_at(ice, [skater], point)
-    distance_at(ice, rivals, point)
   }
 }
 
@@ -81,7 +69,6 @@ proof fn meet_beside_rival(ice: [Point], skater: Point, rivals: [Point], point: 
   if distance(ice, rivals, point) > 1 {
     before = step_back(ice, rivals, point)
     meet_beside_rival(ice, skater, rivals, before)
-    distance_at(ice, rivals, before)
     distance_at(ice, [skater], before)
   }
 }

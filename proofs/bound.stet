@@ -94,7 +94,6 @@ proof fn old_frame_is_covered(
   claim is_covered(after, arena, depth, tally)
 
   limits = tally.limits(before.cell_at(depth))
-  unfold is_covered(before, arena, depth, tally)
   cover_again(arena, after.owned_by(depth), limits, before.owned_by(depth), limits)
 }
 
@@ -105,9 +104,7 @@ proof fn tallies_start(search: Search, arena: Arena, frames: [Frame<Tally>], las
   require arena.bonus.size == 0, frames.size == 0, last == Tally {}
   claim is_tallied(search, arena, frames, last)
 
-  starting_by_cell(search)
   new_frame_is_covered(search, arena, 1)
-  unfold is_tallied(search, arena, frames, last)
 }
 
 proof fn tallies_go_on(
@@ -122,18 +119,13 @@ proof fn tallies_go_on(
   require is_tallied(before, arena, frames, parent.summary), last == Tally {}
   claim is_tallied(after, arena, frames + [parent], last)
 
-  unfold is_tallied(before, arena, frames, parent.summary)
   going_on_by_cell(before, after)
-  owners_by_cell(before)
   new_frame_is_covered(after, arena, after.depth())
   prove every depth in 1..before.depth() + 1 {
     is_covered(after, arena, depth, tally_at(frames + [parent], last, depth))
   } by {
     old_frame_is_covered(before, after, arena, depth, tally_at(frames, parent.summary, depth))
   }
-
-  prove after.has_whole_trail()
-  unfold is_tallied(after, arena, frames + [parent], last)
 }
 
 proof fn tallies_back_out(
@@ -149,16 +141,13 @@ proof fn tallies_back_out(
     last.has_added(frames[frames.size - 1].summary, beyond, before.opens_chamber())
   claim is_tallied(after, arena, frames[..frames.size - 1], last)
 
-  unfold is_tallied(before, arena, frames, beyond)
   owners_by_cell(before)
   depth = after.depth()
   (entrance, cell) = (before.cell_at(depth), before.cell_at(depth + 1))
   prove cell.shade() == 1 - entrance.shade() by { prove cell.is_beside(entrance) }
   parent = frames[depth - 1].summary
   (outer, inner) = (before.owned_by(depth), before.owned_by(depth + 1))
-  prove arena.covers(outer, parent.limits(entrance)) by {
-    prove is_covered(before, arena, depth, parent)
-  }
+  prove arena.covers(outer, parent.limits(entrance))
 
   prove arena.covers(inner, beyond.limits(cell)) by {
     prove is_covered(before, arena, depth + 1, beyond)
@@ -177,7 +166,6 @@ proof fn tallies_back_out(
       entrance,
     )
   } else {
-    last_frame_leads_back(before)
     cover_both(
       arena,
       after.owned_by(depth),
@@ -189,7 +177,6 @@ proof fn tallies_back_out(
     )
   }
 
-  prove is_covered(after, arena, depth, last)
   prove every earlier in 1..depth {
     is_covered(after, arena, earlier, tally_at(frames[..frames.size - 1], last, earlier))
   } by {
@@ -197,17 +184,12 @@ proof fn tallies_back_out(
   }
 
   prove after.has_whole_trail()
-  unfold is_tallied(after, arena, frames[..frames.size - 1], last)
 }
 
 proof fn tallies_end(search: Search, arena: Arena, frames: [Frame<Tally>], last: Tally) {
   require search.is_over(), is_tallied(search, arena, frames, last)
   claim arena.is_limited_to(last.same.onward / one_move)
 
-  unfold is_tallied(search, arena, frames, last)
-  prove is_covered(search, arena, 1, last)
-  unfold is_covered(search, arena, 1, last)
-  owners_by_cell(search)
   last_frame_is_sealed(search, arena)
   cover_all(arena, search.owned_by(1), last.limits(arena.skater))
 }

@@ -42,8 +42,6 @@ proof fn neighbors_get_around(arena: Arena, gate: Point, one: Point, other: Poin
     gets_around(arena, gate, one) == gets_around(arena, gate, other)
   }
 
-  prove other == one.left() or other == one.right() or other == one.above() or other == one.below()
-
   distance_at(intact_ice(arena.ice, [gate]), [arena.skater], one)
   distance_at(intact_ice(arena.ice, [gate]), [arena.skater], other)
 }
@@ -58,13 +56,11 @@ proof fn sealed_off(arena: Arena, part: [Point], gate: Point, cell: Point) {
 
   claim if gets_around(arena, gate, cell) { not part.has(cell) }
 
-  distance_at(ice, [arena.skater], cell)
   if distance(ice, [arena.skater], cell) > 0 {
     before = step_back(ice, [arena.skater], cell)
     sealed_off(arena, part, gate, before)
     distance_at(ice, [arena.skater], before)
     prove cell.is_beside(before)
-    unfold arena.is_sealed(part, gate)
   }
 }
 
@@ -74,13 +70,9 @@ proof fn sealed_in(arena: Arena, part: [Point], cell: Point) {
   decreases distance(arena.ice, [arena.skater], cell) + 1
   claim if can_reach(arena.ice, [arena.skater], cell) { part.has(cell) }
 
-  distance_at(arena.ice, [arena.skater], cell)
   if distance(arena.ice, [arena.skater], cell) > 0 {
     before = step_back(arena.ice, [arena.skater], cell)
     sealed_in(arena, part, before)
-    distance_at(arena.ice, [arena.skater], before)
-    prove before.is_beside(cell)
-    unfold arena.is_sealed(part, arena.skater)
   }
 }
 
@@ -90,12 +82,8 @@ proof fn gates_start(search: Search, arena: Arena) {
     search.explores(arena)
   claim has_reached(search, arena)
   claim every gate: Point { is_judged(search, arena, gate, false) } by {
-    unfold is_judged(search, arena, gate, false)
     distance_at(intact_ice(arena.ice, [gate]), [arena.skater], arena.skater)
   }
-
-  starting_by_cell(search)
-  distance_at(arena.ice, [arena.skater], arena.skater)
 }
 
 proof fn reach_goes_on(before: Search, after: Search, arena: Arena) {
@@ -108,7 +96,6 @@ proof fn reach_goes_on(before: Search, after: Search, arena: Arena) {
   going_on_by_cell(before, after)
   owners_by_cell(before)
   (here, next) = (before.cell_at(before.depth()), after.cell_at(after.depth()))
-  prove here == next.left() or here == next.right() or here == next.above() or here == next.below()
   distance_at(arena.ice, [arena.skater], next)
 }
 
@@ -120,19 +107,11 @@ proof fn gates_go_on(before: Search, after: Search, arena: Arena, gate: Point, i
   require is_judged(before, arena, gate, is_found)
   claim is_judged(after, arena, gate, is_found)
 
-  unfold is_judged(before, arena, gate, is_found)
-  unfold is_judged(after, arena, gate, is_found)
   if gate != arena.skater and not is_found {
     going_on_by_cell(before, after)
     owners_by_cell(before)
     (here, next) = (before.cell_at(before.depth()), after.cell_at(after.depth()))
     neighbors_get_around(arena, gate, next, here)
-    prove here == gate or is_joined(before, arena, gate, here)
-    prove every cell: Point {
-      if after.owner_of(cell) > 0 and cell != gate { is_joined(after, arena, gate, cell) }
-    } by {
-      prove cell == next or is_joined(before, arena, gate, cell)
-    }
   }
 }
 
@@ -152,8 +131,6 @@ proof fn gates_back_out(
     == (was_found or (before.opens_chamber() and gate == after.cell_at(after.depth())))
   claim is_judged(after, arena, gate, is_found)
 
-  unfold is_judged(before, arena, gate, was_found)
-  unfold is_judged(after, arena, gate, is_found)
   owners_by_cell(before)
   here = before.cell_at(before.depth())
   if gate == arena.skater or was_found { return }
@@ -166,21 +143,13 @@ proof fn gates_back_out(
   if gate == before.cell_at(after.depth()) {
     last_frame_leads_back(before)
     earlier = before.cell_at(before.last_low())
-    prove is_joined(before, arena, gate, earlier)
     prove every cell: Point {
       if before.owner_of(cell) == before.depth() and cell.is_beside(earlier) {
         gets_around(arena, gate, here)
       }
     } by {
       neighbors_get_around(arena, gate, cell, earlier)
-      prove is_joined(before, arena, gate, cell)
     }
-  }
-
-  prove every cell: Point {
-    if after.owner_of(cell) > 0 and cell != gate { is_joined(after, arena, gate, cell) }
-  } by {
-    prove is_joined(before, arena, gate, cell)
   }
 }
 
@@ -188,8 +157,6 @@ proof fn gates_end(search: Search, arena: Arena, gate: Point, is_found: Bool) {
   require search.is_over(), has_reached(search, arena), is_judged(search, arena, gate, is_found)
   claim gate == arena.skater or is_found == is_chokepoint(arena.ice, arena.skater, gate)
 
-  unfold is_judged(search, arena, gate, is_found)
-  owners_by_cell(search)
   last_frame_is_sealed(search, arena)
   prove every cell: Point {
     if can_reach(arena.ice, [arena.skater], cell) { search.owner_of(cell) == 1 }

@@ -78,14 +78,11 @@ proof fn crowd_starts(crowd: Crowd) {
   claim every index in 0..crowd.skaters.size, point: Point {
     crowd.has_taken(index, point) == (point == crowd.skaters[index])
   } by {
-    distance_at(crowd.ice, crowd.skaters, point)
     distance_at(crowd.ice, [crowd.skaters[index]], point)
   }
 
   claim every point: Point {
     crowd.is_unreached(point) == (crowd.ice.has(point) and not crowd.skaters.has(point))
-  } by {
-    distance_at(crowd.ice, crowd.skaters, point)
   }
 }
 
@@ -119,7 +116,6 @@ proof fn crowd_step<width, height>(
   claim every point: Point {
     is_step(flood, open, to, point) == crowd.next().just_took(index, point)
   } by {
-    unfold is_step(flood, open, to, point)
     leads_all_the_way(crowd, index, point)
     moves_change_shade(crowd.ice, crowd.skaters[index], point)
     none_is_nearer(crowd.ice, crowd.skaters, crowd.skaters[index], point)
@@ -158,23 +154,6 @@ proof fn someone_takes(crowd: Crowd, count: Int, point: Point) {
     == (distance(crowd.ice, crowd.skaters, point) == crowd.time)
 
   one_is_nearest(crowd.ice, crowd.skaters, point)
-  took_is_counted(crowd, count, point)
-}
-
-proof fn took_is_counted(crowd: Crowd, count: Int, point: Point) {
-  decreases count
-  claim if crowd.any_just_took(count, point) {
-    distance(crowd.ice, crowd.skaters, point) == crowd.time
-  }
-
-  claim every index in 0..min(count, crowd.skaters.size) {
-    if is_nearest(crowd.ice, crowd.skaters, crowd.skaters[index], point)
-        and distance(crowd.ice, crowd.skaters, point) == crowd.time {
-      crowd.any_just_took(count, point)
-    }
-  }
-
-  if count > 0 { took_is_counted(crowd, count - 1, point) }
 }
 
 proof fn two_count_twice(runners: [Runner], one: Int, other: Int) {
@@ -182,11 +161,6 @@ proof fn two_count_twice(runners: [Runner], one: Int, other: Int) {
   claim if one != other and runners[one].is_growing and runners[other].is_growing {
     runners.count(runner => runner.is_growing) > 1
   }
-
-  split = max(one, other)
-  count_join(runners[..split], runners[split..], runner => runner.is_growing)
-  count_range(runners[..split], runner => runner.is_growing)
-  count_range(runners[split..], runner => runner.is_growing)
 }
 
 // Once the others have stopped, the last runner is nearest to all that's left.
@@ -206,12 +180,7 @@ proof fn last_takes_rest<width, height>(
   claim can_finish_at(floods[last], unreached, crowd.ice, crowd.skaters, point)
 
   one_is_nearest(crowd.ice, crowd.skaters, point)
-  if crowd.skaters.find(origin(crowd.ice, crowd.skaters, point)) is some(nearest) {
-    prove crowd.has_flood(nearest, floods[nearest], runners[nearest])
-  }
 
-  prove crowd.has_flood(last, floods[last], runners[last])
-  prove if distance(crowd.ice, crowd.skaters, point) > crowd.time { crowd.leads_at(last, point) }
   leads_all_the_way(crowd, last, point)
   distance_at(crowd.ice, crowd.skaters, step_back(crowd.ice, crowd.skaters, point))
 }

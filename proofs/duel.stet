@@ -138,9 +138,6 @@ proof fn stays_in_half(contest: Contest, point: Point) {
       or can_reach(contest.ice, [contest.rival], point) {
     0 <= point.x < 30
   }
-
-  distance_at(contest.ice, [contest.skater], point)
-  distance_at(contest.ice, [contest.rival], point)
 }
 
 proof fn packing_is_right<width, height>(
@@ -217,8 +214,6 @@ proof fn opening_at(contest: Contest, point: Point) {
   distance_at(contest.ice, [contest.rival], point)
   prove every other: Point {
     (distance(contest.ice, [contest.skater], other) == 0) == (other == contest.skater)
-  } by {
-    distance_at(contest.ice, [contest.skater], other)
   }
 }
 
@@ -280,7 +275,6 @@ proof fn nothing_later(contest: Contest, point: Point) {
     nothing_later(contest, step_back(contest.ice, [contest.skater], point))
   }
 
-  distance_at(contest.ice, [contest.skater], point)
   distance_at(contest.ice, [contest.rival], point)
 }
 
@@ -308,7 +302,6 @@ proof fn head_starts_cancel(contest: Contest, point: Point) {
   claim contest.is_fair_at(point), contest.swapped().is_fair_at(point)
 
   moves_change_shade(contest.ice, contest.skater, point)
-  moves_change_shade(contest.ice, contest.rival, point)
 }
 
 // What a fill from `flood` needs at each cell, if it's to take the rest of the skaters' ice.
@@ -339,7 +332,6 @@ proof fn fill_can_finish(contest: Contest, point: Point) {
   }
 
   nearer_of_two(contest.ice, contest.skater, contest.rival, point)
-  distance_at(contest.ice, skaters, before)
 }
 
 proof fn fill_finds_all<width, height>(

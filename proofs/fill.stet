@@ -74,11 +74,6 @@ proof fn move_follows_link<width, height>(
   claim if open.holds(point) and open.holds(point.below()) {
     tiles.has(point.tile()) == tiles.has(point.below().tile())
   }
-
-  corners_of_tile(open, point.tile())
-  corners_of_tile(open, point.tile().right())
-  corners_of_tile(open, point.tile().below())
-  cases point.x.floor_mod(2), point.y.floor_mod(2)
 }
 
 // Whether a slide by this much from any of `starts` stays on its side of the region's edge.
@@ -194,7 +189,6 @@ proof fn tile_is_reached_whole<width, height>(
   corners_of_tile(tiled, tile)
   moves_go_both_ways(ice, seeds, tile.corner(0, 0), tile.corner(1, 0))
   moves_go_both_ways(ice, seeds, tile.corner(0, 1), tile.corner(1, 1))
-  moves_go_both_ways(ice, seeds, tile.corner(0, 0), tile.corner(0, 1))
   moves_go_both_ways(ice, seeds, tile.corner(1, 0), tile.corner(1, 1))
 }
 
@@ -220,8 +214,6 @@ proof fn reached_tiles_are_closed<width, height>(
     if tiled.holds(point) { region.has(point.tile()) == can_reach(ice, seeds, point) }
   } by {
     tile_is_reached_whole(tiled, ice, seeds, point.tile())
-    unfold tiled.holds(point)
-    cases point.x.floor_mod(2), point.y.floor_mod(2)
   }
 
   claim every tile: Point { region.is_closed_at(tiled, tile) } by {

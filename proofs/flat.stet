@@ -28,7 +28,6 @@ internal proof fn cell_has_spot<width, height>(point: Point) {
     is_spot(spot, width, height) and point_at(spot, width, height) == point
   }
 
-  unfold spot_at(point, width, height)
   unfold point_at(spot, width, height)
 }
 
@@ -37,18 +36,6 @@ internal proof fn spot_has_cell<width, height>(spot: Int) {
   claim if is_spot(spot, width, height) {
     has_bit_for(width, height, point) and spot_at(point, width, height) == spot
   }
-
-  unfold spot_at(point, width, height)
-  unfold point_at(spot, width, height)
-}
-
-proof fn shade_by_corner<width, height>(spot: Int) {
-  spec corner = spot / max(lanes * strip_width * ((width + 63) / 64) * ((height + 31) / 32), 1)
-  claim if is_spot(spot, width, height) {
-    (point_at(spot, width, height).shade() == 0) == (corner == 0 or corner == 3)
-  }
-
-  unfold point_at(spot, width, height)
 }
 
 internal spec fn Flat.has_spot(self, spot: Int) -> Bool {
@@ -146,21 +133,9 @@ proof fn offset_is_right<width, height>(spot: Int, way: Int) {
   }
 
   if is_spot(spot, width, height) and has_bit_for(width, height, point.moved(way)) {
-    blocks = (height + 31) / 32
-    sample = Point {
-      x: 2 + index / blocks % 2,
-      y: 2 * (blocks + index % blocks) + index / blocks / 2,
-    }
-
     spot_has_cell<width, height>(spot)
-    prove point.x % 2 == sample.x % 2
-        and point.y % 2 == sample.y % 2
-        and point.y / 2 % blocks == sample.y / 2 % blocks by {
-      unfold point_at(spot, width, height)
-    }
 
     move_adds<width, height>(point, way)
-    move_adds<width, height>(sample, way)
   }
 }
 
@@ -199,10 +174,6 @@ proof fn move_adds<width, height>(point: Point, way: Int) {
           per_row - (blocks - 1) * per_block
         }
     }
-
-  unfold spot_at(point, width, height)
-  unfold spot_at(point.moved(way), width, height)
-  cases way, point.x % 2, point.y % 2
 }
 
 // Whether a list has each of the set's spots once.

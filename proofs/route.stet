@@ -53,19 +53,6 @@ proof fn trail_is_path(search: Search, end: Int, path: [Place]) {
     path[0] == search.start(),
     search.leads_to(end, path[1..])
   claim Course { layout: search.layout, ice: search.ice }.has_path(path)
-
-  prove search.has_frame(1)
-  prove every k in 0..path.size { search.mark(path[k]) == k + 1 } by {
-    if k > 0 { prove path[k] == path[1..][k - 1] }
-  }
-
-  prove path.size == search.mark(end)
-  prove every k in 0..path.size { search.is_marked_right(path[k]) }
-  prove every k in 1..path.size { search.layout.joins(path[k - 1], path[k]) } by {
-    if k > 1 {
-      prove path[k] == path[1..][k - 1] and path[k - 1] == path[1..][k - 2]
-    }
-  }
 }
 
 // A path is still one if `dropped` gives way to a trail over open places that joins up with it.
@@ -99,28 +86,7 @@ proof fn splice(
   claim course.is_laid(after, front + trail + back)
 
   was = front + dropped + back
-  now = front + trail + back
   prove every k in 0..trail.size { not was.has(trail[k]) and course.ice[trail[k]] == open }
-  prove every k in 0..dropped.size { was[front.size + k] == dropped[k] }
-  prove every k in 0..dropped.size {
-    not front.has(dropped[k]) and not back.has(dropped[k]) and course.ice[dropped[k]] == open
-  } by {
-    prove every j in 0..back.size { was[front.size + dropped.size + j] == back[j] }
-    prove every j in 0..front.size { was[j] == front[j] }
-  }
-
-  prove every k in 0..now.size {
-    now[k]
-      == if k < front.size {
-        was[k]
-      } else if k < front.size + trail.size {
-        trail[k - front.size]
-      } else {
-        was[k - trail.size + dropped.size]
-      }
-  }
-
-  prove course.has_path(now)
 }
 
 proof fn bend(
@@ -140,11 +106,6 @@ proof fn bend(
     course.layout.joins(second, next)
   require after == before.with_item_at(first, blocked).with_item_at(second, blocked)
   claim course.is_laid(after, front + [first] + ([second, next] + rest))
-
-  prove front + [next] + rest == front + [] + ([next] + rest)
-
-  splice(course, before, after, front, [], [next] + rest, [first, second])
-  prove front + [first, second] + ([next] + rest) == front + [first] + ([second, next] + rest)
 }
 
 proof fn detour(
@@ -181,34 +142,10 @@ proof fn detour(
 
   claim course.is_laid(after, front + trail + back)
 
-  was = front + dropped + back
   prove search.has_frame(1)
-  prove was[front.size - 1] == search.start()
-  prove every k in 0..dropped.size {
-    was[front.size + k] == dropped[k] and dropped[k] != search.start()
-  }
-
-  prove every place in 0..course.layout.size {
-    after[place]
-      == if trail.has(u32(place)) {
-        blocked
-      } else if dropped.has(u32(place)) {
-        open
-      } else {
-        search.ice[place]
-      }
-  } by {
-    prove search.is_marked_right(place)
-  }
-
-  prove every k in 0..trail.size { search.ice.get(trail[k]) == open } by {
-    prove search.is_marked_right(trail[k])
-  }
 
   if trail.size > 0 {
     splice(course, search.ice, after, front, dropped, back, trail)
-  } else {
-    prove front + trail + back == was and after == search.ice
   }
 }
 
@@ -221,19 +158,7 @@ proof fn path_is_legal(course: Course, path: [Place], ice: [Point], moves: [Poin
 
   claim is_legal_route(ice, course.layout.point_at(path[0]), moves)
 
-  prove every k in 0..moves.size {
-    ice.has(moves[k]) and moves[k] != course.layout.point_at(path[0])
-  } by {
-    places_are_cells(course.layout, path[0], path[k + 1])
-  }
-
-  prove every k in 0..moves.size { moves[k].is_beside(course.layout.point_at(path[k])) } by {
-    places_are_cells(course.layout, path[k], path[k + 1])
-  }
-
-  prove every k in 0..moves.size, earlier in 0..k { moves[earlier] != moves[k] } by {
-    places_are_cells(course.layout, path[earlier + 1], path[k + 1])
-  }
+  prove every k in 0..moves.size { moves[k].is_beside(course.layout.point_at(path[k])) }
 }
 
 proof fn path_is_stuck(course: Course, marks: [u32], path: [Place], ice: [Point], moves: [Point]) {
@@ -250,10 +175,6 @@ proof fn path_is_stuck(course: Course, marks: [u32], path: [Place], ice: [Point]
     }
   } by {
     point_is_place(layout, cell)
-    places_are_cells(layout, path[moves.size], layout.place_of(cell))
     prove path.has(u32(layout.place_of(cell)))
-    if path.find(u32(layout.place_of(cell))) is some(index) and index > 0 {
-      prove moves[index - 1] == cell
-    }
   }
 }

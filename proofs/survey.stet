@@ -31,8 +31,6 @@ spec fn Survey.has_paid_for(self, before: Survey<width, height>, weight: Int) ->
 proof fn work_is_limited<width, height>(survey: Survey<width, height>) {
   require survey.is_on()
   claim 0 <= survey.work() < 1 << 60
-
-  unfold survey.plan.is_right()
 }
 
 spec fn Survey.keeps(self, before: Survey<width, height>) -> Bool {
@@ -67,7 +65,6 @@ proof fn plan_at<width, height>(survey: Survey<width, height>, spot: Int) {
     plan.exits[way].has_spot(spot) == plan.floor.has_exit(cell, way)
   }
 
-  unfold plan.is_right()
   spot_has_cell<width, height>(spot)
 }
 
@@ -213,29 +210,9 @@ spec fn Survey.has_followed(
     and account.is_kept(@progress, @cell(from), findings)
 }
 
-proof fn next_way(exits: u32, remaining: u32) {
-  require exits < 16, remaining != 0, remaining & exits == remaining
-
-  spec (way, later) = (remaining.trailing_zeros(), remaining & (remaining - 1))
-  claim 0 <= way < 4,
-    has_way(exits, way),
-    not has_way(exits ^ remaining, way),
-    later & exits == later
-  claim every other in 0..4 {
-    has_way(exits ^ later, other) == (has_way(exits ^ remaining, other) or other == way)
-  }
-}
-
 proof fn way_back_goes(floor: Floor, cell: Point, way: Int, exits: u32) {
   require 0 <= way < 4, are_ways_on(floor, cell, -1, exits), floor.has_exit(cell, reverse_of(way))
   claim are_ways_on(floor, cell, way, exits ^ (u32(1) << (way ^ 2)))
-
-  prove every other in 0..4 {
-    has_way(exits ^ (u32(1) << (way ^ 2)), other)
-      == (has_way(exits, other) != (other == reverse_of(way)))
-  } by {
-    cases way
-  }
 }
 
 proof fn one_way_on(ahead: u32, way: Int) {
@@ -243,8 +220,6 @@ proof fn one_way_on(ahead: u32, way: Int) {
     (0 <= way < 4 and ahead == u32(1) << way)
       or (ahead.count_ones() == 1 and way == ahead.trailing_zeros())
   claim 0 <= way < 4, ahead == only_way(way)
-
-  unfold only_way(way)
 }
 
 proof fn branch_is_added(
@@ -267,14 +242,7 @@ proof fn branch_is_added(
     findings.follows(earlier, depth),
     findings.low <= beyond.low
 
-  unfold account.is_kept(before, from, earlier)
-  prove after.extends(before) by {
-    unfold after.has_explored(before, from, only_way(way), beyond.low)
-  }
-
-  prove before.seen.has(from) and before.seen.has(before.floor.arena.skater) by {
-    unfold before.can_follow(from, only_way(way), depth)
-  }
+  prove after.extends(before)
 
   (whole, outer, branch) =
     (after.beyond(account.outside), before.beyond(account.outside), after.beyond(before.seen))
@@ -282,32 +250,21 @@ proof fn branch_is_added(
   outer_limits = earlier.limits(from.shade()).plus(account.base)
   inner_limits = branch_limits(from.shade(), beyond, length)
   prove inner_limits
-      == if from.shade() == 0 {
-        branch_limits(0, beyond, length)
-      } else {
-        limits_from(
-          1,
-          branch_limits(0, beyond, length).dark,
-          branch_limits(0, beyond, length).light,
-        )
-      } by {
-    cases from.shade(), length % 2
-  }
+    == if from.shade() == 0 {
+      branch_limits(0, beyond, length)
+    } else {
+      limits_from(1, branch_limits(0, beyond, length).dark, branch_limits(0, beyond, length).light)
+    }
 
   if beyond.low < depth {
     cover_both(before.floor.arena, whole, limits, outer, outer_limits, branch, inner_limits)
   } else {
     branch_is_sealed(before, after, from, only_way(way), depth, beyond.low)
-    prove inner_limits.through(from) <= findings.same.onward by {
-      cases from.shade(), length % 2, beyond.low > depth
-    }
 
     cover_chamber(
       before.floor.arena, whole, limits, outer, outer_limits, branch, inner_limits, from,
     )
   }
-
-  unfold account.is_kept(after, from, findings)
 }
 
 // The search has marked and counted a stop's own cell, and nothing else.
@@ -331,12 +288,7 @@ proof fn visit_begins(stop: Stop, now: Progress, findings: Findings) {
   require has_arrived(stop, now, findings)
   claim now.floor.in_rooms.has(stop.cell) or has_only_own_exits(stop, now, findings)
 
-  unfold stop.before.can_visit(stop.cell, stop.entry, stop.depth)
   if not now.floor.in_rooms.has(stop.cell) {
-    prove every cell: Point { not now.floor.share_room(stop.cell, cell) } by {
-      room_is_mutual(now.floor, stop.cell, cell)
-    }
-
     stop_begins(stop, now, [stop.cell])
     limits = findings.limits(stop.cell.shade())
     cover_one(now.floor.arena, stop.cell, findings.same.onward)
@@ -353,11 +305,6 @@ proof fn own_exits_can_begin(stop: Stop, now: Progress, findings: Findings, turn
     now.can_follow(stop.cell, turn.ways, stop.depth),
     account.is_kept(now, stop.cell, findings)
   claim now.has_explored(now, stop.cell, 0, findings.low)
-
-  unfold now.is_at(stop, [stop.cell], findings.low)
-  turn_can_begin(stop, now, now, [stop.cell], [], findings.low, turn)
-  nothing_is_explored(now, stop.cell, findings.low)
-  unfold account.is_kept(now, stop.cell, findings)
 }
 
 spec fn is_rest_of_room(stop: Stop, room: [Point]) -> Bool {
@@ -384,9 +331,6 @@ proof fn doors_are_listed<width, height>(flat: Flat<width, height>, spots: [Int]
   claim cells.all_distinct(cell => cell)
   claim every cell: Point { cells.has(cell) == flat.holds(cell) } by {
     cell_has_spot<width, height>(cell)
-    if spots.find(spot_at(cell, width, height)) is some(k) {
-      prove cells[k] == point_at(spots[k], width, height)
-    }
   }
 
   prove every k in 0..cells.size {
@@ -448,7 +392,6 @@ proof fn room_begins(
 
   claim is_in_room(stop, now, doors, inside)
 
-  unfold stop.before.can_visit(stop.cell, stop.entry, stop.depth)
   stop_begins(stop, now, doors + [stop.cell])
   cover_by_counting(
     floor.arena,
@@ -457,7 +400,6 @@ proof fn room_begins(
     light,
     inside.limits(0),
   )
-  unfold is_in_room(stop, now, doors, inside)
 }
 
 spec fn is_door_turn(
@@ -492,25 +434,7 @@ proof fn door_can_begin(
     account.is_kept(marked, turn.cell, first)
 
   unfold is_in_room(stop, now, doors, inside)
-  prove now.extends(stop.before)
-      and now.seen.has(stop.cell)
-      and now.is_new(stop.before, turn.cell) by {
-    unfold now.is_at(stop, doors + [stop.cell], inside.low)
-  }
-
-  prove every cell: Point {
-    doors[1..].has(cell) == (doors.has(cell) and cell != doors[0])
-  }
-
-  turn_can_begin(stop, now, marked, doors + [stop.cell], doors[1..] + [stop.cell], inside.low, turn)
-  cover_again(
-    now.floor.arena,
-    marked.beyond(account.outside),
-    inside.limits(0),
-    now.beyond(account.outside),
-    inside.limits(0),
-  )
-  unfold account.is_kept(marked, turn.cell, first)
+  prove now.extends(stop.before) and now.seen.has(stop.cell) and now.is_new(stop.before, turn.cell)
 }
 
 proof fn door_ends(
@@ -536,8 +460,6 @@ proof fn door_ends(
 
   claim is_in_room(stop, after, doors[1..], inside)
 
-  door_can_begin(stop, now, marked, doors, earlier, turn, Findings { low: 1 })
-  unfold is_in_room(stop, now, doors, earlier)
   turn_ends(
     stop,
     now,
@@ -549,8 +471,6 @@ proof fn door_ends(
     turn,
     beyond.low,
   )
-  unfold account.is_kept(after, turn.cell, beyond)
-  unfold is_in_room(stop, after, doors[1..], inside)
 }
 
 proof fn room_ends(
@@ -566,12 +486,6 @@ proof fn room_ends(
   require beyond.limits(stop.cell.shade()) == inside.limits(0),
     findings.has_added(earlier, inside.low, beyond.limits(0), stop.depth)
   claim has_only_own_exits(stop, now, findings)
-
-  unfold is_in_room(stop, now, [], inside)
-  prove [] + [stop.cell] == [stop.cell]
-  prove now.extends(stop.before) and now.is_new(stop.before, stop.cell) by {
-    unfold now.is_at(stop, [stop.cell], inside.low)
-  }
 
   (arena, shade) = (now.floor.arena, stop.cell.shade())
   (whole, room) = (now.beyond(stop.before.seen), now.beyond(stop.before.seen + [stop.cell]))
@@ -605,12 +519,6 @@ proof fn survey_starts(blank: Progress) {
   require blank.floor.is_right(), blank.seen.size == 0, blank.marks.size == 0
   claim every cell: Point { blank.mark(cell) == 0 }
   claim blank.can_visit(blank.floor.arena.skater, -1, 1)
-
-  prove every cell: Point { blank.mark(cell) == 0 } by { unfold blank.mark(cell) }
-  prove blank.is_sound() by { unfold blank.is_sound() }
-
-  unfold blank.floor.is_right()
-  unfold blank.can_visit(blank.floor.arena.skater, -1, 1)
 }
 
 proof fn survey_ends(blank: Progress, last: Progress, findings: Findings) {
