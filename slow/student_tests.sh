@@ -14,15 +14,33 @@ cd "$project"
 stet add "$package" course/territory
 
 cat > src/main.tests <<'TESTS'
-import course/territory { Cell, Cells }
+import course/territory { Cell, Cells, Race, Rink }
 
 test "generated ice" (ice: Cells<5, 4>) {
   expect territory.survival_bound(ice, Cell { x: 4, y: 3 }) < 5 * 4
 }
+
+test "generated rink" (rink: Rink<70, 40>) {
+  expect rink.ice.list().all(cell => rink.ice.has(cell))
+}
+
+test "generated race" (race: Race<30, 20>) { expect race.tied.count() == race.tied.list().size }
+
+type Crack = Int where 0 <= it < 5 * 4
+
+test "ice built from generated cracks" (cracks: List<Crack>) {
+  var ice = Cells<5, 4>.full()
+  for crack in cracks { ice.remove(Cell { x: crack % 5, y: crack / 5 }) }
+  expect territory.survival_bound(ice, Cell { x: 4, y: 3 }) < 5 * 4
+}
 TESTS
 
-stet test > report 2>&1 || true
-if ! grep -q 'not-tested: `test "generated ice"' report; then
-  cat report
-  exit 1
-fi
+stet test --only "built from"
+
+for kind in ice rink race; do
+  stet test --only "generated $kind" > report 2>&1 || true
+  if ! grep -q "not-tested: .test \"generated $kind\"" report; then
+    cat report
+    exit 1
+  fi
+done
