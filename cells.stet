@@ -17,7 +17,8 @@ internal const bottom_right = 3
 const mask_if_zero = [u32.max_value(), 0, 0, 0]
 
 // A plain value, so a search can copy it to try a move. Bits that are off the rink are always 0.
-pub type Cells<width, height> { internal corners: [Plane<width, height>; 4] }
+// Without `readonly`, a user's generated tests would be given sets with any bits at all.
+pub type Cells<width, height> { internal readonly corners: [Plane<width, height>; 4] }
 
 pub Cells is Equal
 
@@ -162,10 +163,18 @@ internal inline fn Cells.only(cell: Cell) -> Cells<width, height> {
   Cells.by_corner(corner => tile.masked(mask_if_zero[corner ^ corner_of(cell)]))
 }
 
+internal inline fn Cells.of_corners(corners: [Plane<width, height>; 4]) -> Cells<width, height> {
+  Cells { corners }
+}
+
 internal inline fn Cells.by_corner(
   plane: fn(Corner) -> Plane<width, height>,
 ) -> Cells<width, height> {
   Cells { corners: [plane(top_left), plane(top_right), plane(bottom_left), plane(bottom_right)] }
+}
+
+internal inline fn Cells.corner(self, corner: Corner) -> edit Plane<width, height> {
+  @corners[corner]
 }
 
 // A cell that's off the rink isn't in any set, so `ice.has(cell)` is all that a move has to test.

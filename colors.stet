@@ -81,8 +81,14 @@ internal inline fn Half.store(self, edit cells: Cells<width, height>, color: Col
   }
 
   match color {
-    :dark => (cells.corners[top_left], cells.corners[bottom_right]) = (@top, @bottom)
-    :light => (cells.corners[top_right], cells.corners[bottom_left]) = (@top, @bottom)
+    :dark => {
+      cells.corner(top_left) = @top
+      cells.corner(bottom_right) = @bottom
+    }
+    :light => {
+      cells.corner(top_right) = @top
+      cells.corner(bottom_left) = @bottom
+    }
   }
 }
 
@@ -91,8 +97,8 @@ internal inline fn Half.add_to(self, edit cells: Cells<width, height>, color: Co
     cells.holds(point) == ((old cells).holds(point) or @holds(color, point))
   }
 
-  cells.corners[if color is :dark { top_left } else { top_right }].add_all(@top)
-  cells.corners[if color is :dark { bottom_right } else { bottom_left }].add_all(@bottom)
+  cells.corner(if color is :dark { top_left } else { top_right }).add_all(@top)
+  cells.corner(if color is :dark { bottom_right } else { bottom_left }).add_all(@bottom)
 }
 
 internal inline fn Half.remove_from(self, edit cells: Cells<width, height>, color: Color) {

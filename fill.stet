@@ -30,14 +30,12 @@ internal inline fn without_strays<width, height>(
   claim has_no_strays(result)
 
   [top_left, top_right, bottom_left, bottom_right] = open.corners
-  Cells {
-    corners: [
-      top_left,
-      top_right,
-      bottom_left.and_not(top_right.and_not(top_left.or(bottom_right))),
-      bottom_right.and_not(top_left.and_not(top_right.or(bottom_left))),
-    ],
-  }
+  Cells.of_corners([
+    top_left,
+    top_right,
+    bottom_left.and_not(top_right.and_not(top_left.or(bottom_right))),
+    bottom_right.and_not(top_left.and_not(top_right.or(bottom_left))),
+  ])
 }
 
 // `open` can't have strays.
