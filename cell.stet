@@ -38,3 +38,4 @@ expect Cell { x: 2, y: 2 }.direction_to(Cell { x: 2, y: 1 }) == :up
 expect Cell { x: 2, y: 2 }.direction_to(Cell { x: 3, y: 2 }) == :right
 expect Cell { x: 2, y: 2 }.direction_to(Cell { x: 2, y: 3 }) == :down
 expect Cell { x: 2, y: 2 }.direction_to(Cell { x: 3, y: 3 }) is none
+expect Cell { x: 0, y: Int.max_value() }.direction_to(Cell { x: 0, y: 0 }) is none
