@@ -17,6 +17,7 @@ pub fn Cell.step(self, direction: Direction) -> Cell {
 
 // Returns the move that leads to `next`, or none if no single move does.
 pub fn Cell.direction_to(self, next: Cell) -> Direction? {
+  claim never panics
   claim (result is not none) == ((@x - next.x).abs() + (@y - next.y).abs() == 1)
   claim if result is some(direction) { @step(direction) == next }
 
