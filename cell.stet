@@ -21,8 +21,9 @@ pub fn Cell.direction_to(self, next: Cell) -> Direction? {
   claim (result is not none) == ((@x - next.x).abs() + (@y - next.y).abs() == 1)
   claim if result is some(direction) { @step(direction) == next }
 
+  (dx, dy) = (try next.x.checked_sub(@x), try next.y.checked_sub(@y))
   for direction in Direction.all {
-    if @step(direction) == next { return direction }
+    if direction.dx == dx and direction.dy == dy { return direction }
   }
 
   none
