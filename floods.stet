@@ -15,6 +15,9 @@ pub simd fn race<width, height>(ice: Cells<width, height>, skaters: [Cell]) -> R
   require width > 0, height > 0
   claim never panics except [Cell.check_is_on_rink, "deep recursion"]
   claim terminates
+  claim before Cell.check_is_on_rink(cell, columns, rows) {
+    skaters.has(cell) and columns == width and rows == height
+  }
 
   spec starts = points_of(skaters)
   spec rink = intact_ice(ice.points(), starts)
@@ -152,6 +155,10 @@ pub simd fn is_walled_in<width, height>(
   claim never panics except [Cell.check_is_on_rink, "deep recursion"]
   claim terminates
   claim never allocates
+  claim before Cell.check_is_on_rink(cell, columns, rows) {
+    rivals.has(cell) and columns == width and rows == height
+  }
+
   spec rink = intact_ice(ice.points(), [point_of(skater)] + points_of(rivals))
   claim result == every point: Point {
     not (distance(rink, [point_of(skater)], point) > 0

@@ -165,6 +165,15 @@ pub proof fn floods_stay_tidy<width, height>(
   }
 }
 
+// `race` and `is_walled_in` can only panic in this check, and claim that they only apply it to
+// their skaters. So they never refuse skaters that are on the rink.
+pub fn check_passes_on_rink(cell: Cell, width: Size, height: Size) {
+  require 0 <= cell.x < width, 0 <= cell.y < height
+  claim never panics
+
+  cell.check_is_on_rink(width, height)
+}
+
 // Makes each call, so that its claims are proved at this size, along with the rules above.
 fn prove_at<width, height>(ice: Cells<width, height>, skater: Cell, skaters: [Cell]) {
   if not (0 <= skater.x < width and 0 <= skater.y < height) { return }
