@@ -41,7 +41,7 @@ demo/main.stet is a whole bot with an alpha-beta search, for you to copy. To wat
 
 The times are the best from bench/main.stet, in the middle of a duel between two skaters on a rink of 30 by 20. "Speed", below, has more.
 
-- **The ice** is a `Cells<width, height>`, a bitboard that's cheap to copy. Start from `full()`, `empty()`, `of(cells)` or `Rink.parse`, and `remove` each cell that a skater moves to. It also has `has`, `add`, `count`, `is_empty`, `union`, `intersection`, `difference`, `neighbors_in`, `each` and `list`.
+- **The ice** is a `Cells<width, height>`, a bitboard that's cheap to copy. Start from `full()`, `empty()`, `of(cells)` or `Rink.parse`, and `remove` each cell that a skater starts on or moves to. It also has `has`, `add`, `count`, `is_empty`, `union`, `intersection`, `difference`, `neighbors_in`, `each` and `list`.
 - **The size** is fixed when you build your bot. If it varies between games, choose the largest, and leave the rest cracked.
 - **Skaters have to be on the rink,** or the call panics. `ice.has(cell)` is false off the rink, so it's the only test that a move needs.
 - **A territory can be passed as the ice.** `survival_bound(race.territories[0], me)` is a slower but sharper score than a count of cells, since it leaves out dead ends that you'd have to choose between.
