@@ -43,31 +43,32 @@ The times are the best from bench/main.stet, in the middle of a duel between two
 
 - **The ice** is a `Cells<width, height>`, a bitboard that's cheap to copy. Start from `full()`, `empty()`, `of(cells)` or `Rink.parse`, and `remove` each cell that a skater starts on or moves to. It also has `has`, `add`, `count`, `is_empty`, `union`, `intersection`, `difference`, `neighbors_in`, `each` and `list`.
 - **The size** is fixed when you build your bot. If it varies between games, choose the largest, and leave the rest cracked.
-- **Skaters have to be on the rink,** or the call panics. `ice.has(cell)` is false off the rink, so it's the only test that a move needs.
+- **Skaters have to be on the rink,** or the call panics. So do the cells given to `add` and `of`. `ice.has(cell)` is false off the rink, so it's the only test that a move needs.
+- **In a generated test, build the ice** from plain values, such as a list of cracks or a seed. Stet won't generate a `Cells` for you. In a test that's inside this package's own folder it will, but with bits set off the rink, which give wrong answers.
 - **A territory can be passed as the ice.** `survival_bound(race.territories[0], me)` is a slower but sharper score than a count of cells, since it leaves out dead ends that you'd have to choose between.
-- **The route isn't always the longest.** In the tests, routes average 99% of the bound on ice that a duel has left, and 90% among randomly scattered cracks. A single route can be further off. Planning again partway may give a shorter one, so keep whichever is longer.
+- **The route isn't always the longest.** In the tests, routes average 99% of the bound on ice that a duel has left, and 90% among randomly scattered cracks. A single route can be much further off: through upright lanes that are one cell wide and joined at both ends, it makes 110 moves at 30 by 20, where over 300 are possible. Planning again partway may give a shorter one, so keep whichever is longer.
 
 ## Speed
 All the times are for one core of a recent Xeon with AVX-512. With only AVX2, a search takes about twice as long.
 - **Whole duels.** bench/duels.stet plays 20 duels between searching bots, on rinks of up to 50 by 50. It scores 10.6 million positions in about 15 s, and uses under 1 MB.
 - **Larger rinks and more skaters.** At 64 by 64, `lead` takes 0.6 µs and the bound 0.7 µs. A race of four takes about twice as long as a race of two.
 - **Broken ice.** The bound takes each stretch of open ice in one step, so scattered cracks slow it. With a quarter of the ice cracked, it takes 5 µs at 30 by 20.
-- **Very large rinks.** Beyond about 128 by 128, the bound goes a cell at a time, and a race's steps are slower too. A race's time is the rink's area times the distance that its floods go, so one long corridor is its worst case: from its two ends, that takes about half a minute at 1000 by 1000. Its stack takes about 4 bytes a cell.
+- **Very large rinks.** Beyond about 128 by 128, the bound goes a cell at a time, and a race's steps are slower too. A race's time is the rink's area times the distance that its floods go, so one long corridor is its worst case: from its two ends, that takes about half a minute at 1000 by 1000. Its stack takes about 4 bytes a cell. A route usually takes under a second there, but a regular pattern of cracks has taken 11 s at 500 by 500. Building a bot for 1000 by 1000 takes minutes.
 
 ## What's proved and what's tested
-These are proved of the code that you run, for any ice and any skaters:
+These are proved of the code that you run, for any skaters, and any ice that the package's calls can make:
 - **A cell is yours exactly if you can get there in fewer moves than everyone else.** It's tied exactly if someone can get there and nobody is first. So each cell that can be reached is awarded once or tied, and no other cell is.
 - **The order that you list the skaters in changes no territory and no tie.**
 - **The bound is never below the length of a legal route,** whichever way it's found.
 - **A suggested route never revisits a cell,** takes one step at a time over intact ice, and doesn't stop while it has a move left.
 - **A cell is a chokepoint exactly if losing it would cut you off from other ice.**
 - `reachable` is exactly the ice that you can get to, and `is_walled_in` is true exactly if no rival can get to any of yours.
-- A `Cells` behaves as a set, apart from `count`, `each` and `list`, which are only tested. `direction_to` finds a move exactly when two cells are side by side, and the move leads there.
-- **Each of the eight calls ends, and doesn't panic** unless a skater is off the rink or the stack runs out. The compiler also checks that `lead`, `reachable` and `is_walled_in` never allocate.
+- A `Cells` behaves as a set, apart from `count`, `each` and `list`, which are only tested. `direction_to` finds a move exactly when two cells are side by side, and the move leads there. It never panics.
+- **Each of the eight calls ends, and doesn't panic** unless a skater is off the rink or the stack runs out, with one exception below. The compiler also checks that `lead`, `reachable` and `is_walled_in` never allocate.
 
 Where the proofs stop:
 - **A proof covers one size of rink.** All eight calls are proved at 15 by 15, 30 by 20, 64 by 64, 128 by 128 and 257 by 257. The rule about order follows from the race's claims at any size, and that last step is proved at 30 by 20 and 128 by 128. To prove yours, add a function like the last one in proved.stet, and run `stet prove --thorough`.
-- **One check in `survival_bound` is left to run time:** that each room it enters is on the rink.
+- **One check in `survival_bound` is left to run time:** that each room it enters is on the rink. It's only tested that this check never fails.
 - **`stet add` still counts about 60 guards,** since it doesn't use the claims that rule most of them out. They stay in your bot as checks at run time. It does prove that the loops end, which takes about two minutes.
 
 rules.stet has the rules in the claims' own words, and proved.stet has what follows from them.
@@ -79,4 +80,4 @@ These are only tested, against the plain versions in plain.tests and walked.test
 - **Chambers** are compared with cracking each cell in turn.
 - **Drawings** are tried on examples.
 
-test/large_rinks.stet runs each analysis at 257 by 257, where the answers are known. slow/small_rinks.stet compares the bound and the route with trying every route, on every rink of 5 by 4. It needs an optimized build, so run it by hand, with `stet build slow/small_rinks.stet -o tmp/small && tmp/small`.
+test/large_rinks.stet runs each analysis at 257 by 257, where the answers are known. slow/small_rinks.stet compares the bound and the route with trying every route, on every rink of 5 by 4. It needs an optimized build, so run it by hand, with `stet build slow/small_rinks.stet -o tmp/small && tmp/small`. slow/student_tests.sh adds the package to a new project and runs generated tests there. Run that by hand too, since `stet add` is slow. In the gate, test/forged_sets.sh checks the rule that it depends on.
