@@ -88,6 +88,59 @@ test "it goes the long way around an island" {
   for skater in rink.ice.list() { expect survival_route(rink.ice, skater).size == 11 }
 }
 
+fn route_of<width, height>(rink: Rink<width, height>) -> List<Cell> {
+  survival_route(rink.ice, rink.skaters[0])
+}
+
+fn expect_moves_both_ways<width, height>(rink: Rink<width, height>, moves: Int) {
+  expect route_of(rink).size == moves
+  expect route_of(samples.swapped(rink)).size == moves
+}
+
+test "it takes lanes as well whether they're upright or level" {
+  upright = samples.upright_lanes<30, 20>()
+  expect survival_bound(upright.ice, upright.skaters[0]) == 328
+  expect_moves_both_ways(upright, 314)
+
+  level = samples.swapped(samples.upright_lanes<20, 30>())
+  expect survival_bound(level.ice, level.skaters[0]) == 318
+  expect_moves_both_ways(level, 309)
+}
+
+test "it finds the longest route through a few lanes, though the bound is higher" {
+  rink = Rink<9, 6>.parse("A........\n.#.#.#.#.\n.#.#.#.#.\n.#.#.#.#.\n.#.#.#.#.\n.........")
+  expect survival_bound(rink.ice, rink.skaters[0]) == 37
+  expect plain.longest_route(Set.of(rink.ice.list()), rink.skaters[0]) == 34
+  expect_moves_both_ways(rink, 34)
+}
+
+test "it meets the bound among a few cracks, whichever way they lie" {
+  rink = Rink<6, 5>.parse("......\n..A#..\n......\n.#...#\n......")
+  expect survival_bound(rink.ice, rink.skaters[0]) == 24
+  expect_moves_both_ways(rink, 24)
+}
+
+test "a rink's swap gets as long a route as the rink does" {
+  rink = Rink<6, 5>.parse(".#....\n.A....\n..#...\n..#..#\n......")
+  expect samples.swapped(rink) == Rink<5, 6>.parse(".....\n#A...\n..##.\n.....\n.....\n...#.")
+  expect route_of(rink)[..2] == [Cell { x: 2, y: 1 }, Cell { x: 2, y: 0 }]
+  expect_moves_both_ways(rink, 24)
+}
+
+test "where neither way gains, the route is the one for the rink as it lies" {
+  ring = route_of(Rink<5, 3>.parse("A....\n.###.\n....."))
+  expect ring.size == 11 and ring[0] == Cell { x: 1, y: 0 }
+
+  // This is the README's example.
+  rink = Rink<7, 3>.parse("A..#...\n......B\n...#...")
+  route = route_of(rink)
+  expect route.size == 14 and rink.skaters[0].direction_to(route[0]) == :down
+}
+
+test "a stuck skater has an empty route either way" {
+  expect_moves_both_ways(Rink<3, 1>.parse("A#."), 0)
+}
+
 fn compare_route<width, height>(rink: Rink<width, height>) {
   skater = rink.skaters[0]
   expect survival_route(rink.ice, skater) == walked.survival_route(Set.of(rink.ice.list()), skater)

@@ -34,6 +34,20 @@ pub fn patterned<width, height>(pattern: Size) -> Cells<width, height> {
   ice
 }
 
+// Upright lanes that are one cell wide, joined by the top and bottom rows. The skater is at the top
+// left.
+pub fn upright_lanes<width, height>() -> Rink<width, height> {
+  rink = Cells<width, height>.full().list()
+  intact = rink.filter(cell => cell.y == 0 or cell.y == height - 1 or cell.x % 2 == 0)
+  Rink { ice: Cells<width, height>.of(intact), skaters: [Cell { x: 0, y: 0 }] }
+}
+
+// The same ice and skaters, with the rows and columns swapped.
+pub fn swapped<width, height>(rink: Rink<width, height>) -> Rink<height, width> {
+  ice = Cells<height, width>.of(rink.ice.list().map(cell => Cell { x: cell.y, y: cell.x }))
+  Rink { ice, skaters: rink.skaters.map(cell => Cell { x: cell.y, y: cell.x }) }
+}
+
 // The ice that's left after some skaters have wandered over it, mostly in straight lines. The one
 // skater that's listed is on a random cell.
 pub fn after_duel<width, height>(seed: u64) -> Rink<width, height> {

@@ -45,7 +45,17 @@ fn try_corridor() {
   compare("walled in by a crack", Int(territory.is_walled_in(ice, top_left, [bottom_right])), 1)
 }
 
+// Lanes that are one cell wide and joined at both ends, first upright and then level.
+fn try_lanes() {
+  intact = Ice.full().list().filter(cell => cell.y == 0 or cell.y == side - 1 or cell.x % 2 == 0)
+  for ice in [Ice.of(intact), Ice.of(intact.map(cell => Cell { x: cell.y, y: cell.x }))] {
+    compare("lanes' bound", territory.survival_bound(ice, top_left), 33_281)
+    compare("lanes' route", territory.survival_route(ice, top_left).size, 33_281)
+  }
+}
+
 fn main() {
   try_open_rink()
   try_corridor()
+  try_lanes()
 }
