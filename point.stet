@@ -13,6 +13,9 @@ internal spec fn Point.right(self) -> Point { Point { x: @x + 1, y: @y } }
 internal spec fn Point.above(self) -> Point { Point { x: @x, y: @y - 1 } }
 internal spec fn Point.below(self) -> Point { Point { x: @x, y: @y + 1 } }
 
+// Where a cell is once the rink's rows and columns have been swapped.
+internal spec fn Point.swapped(self) -> Point { Point { x: @y, y: @x } }
+
 // `way` is the position of a Direction.
 internal spec fn Point.moved(self, way: Int) -> Point {
   if way == 0 {

@@ -128,6 +128,21 @@ proof fn rules_ignore_order(
   }
 }
 
+// Swapping a rink's rows and columns never changes how many moves a route has.
+pub proof fn swap_keeps_route_length<width, height>(
+  ice: Cells<width, height>,
+  swapped: Cells<height, width>,
+  skater: Cell,
+) {
+  require 0 <= skater.x < width, 0 <= skater.y < height
+  claim if every cell: Point {
+    swapped.members().has(cell.swapped()) == ice.members().has(cell)
+  } {
+    territory.survival_route(swapped, Cell { x: skater.y, y: skater.x }).size
+      == territory.survival_route(ice, skater).size
+  }
+}
+
 // A race's claims are about ice that has no bit set off the rink, and a caller can't get any other.
 // `of`, `add`, `remove`, `chokepoints` and `Rink.parse` claim that themselves. These are the rest.
 pub proof fn sets_stay_tidy<width, height>(ice: Cells<width, height>, other: Cells<width, height>) {
@@ -194,6 +209,7 @@ fn prove_at<width, height>(ice: Cells<width, height>, skater: Cell, skaters: [Ce
   proof if ice.is_tidy() {
     every_cell_is_awarded(ice, skaters, point_of(skater))
     order_changes_nothing(ice, [], [], [], point_of(skater))
+    swap_keeps_route_length(ice, Cells<height, width>.empty(), skater)
     sets_stay_tidy(ice, ice)
     floods_stay_tidy(ice, skaters, skater)
   }

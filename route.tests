@@ -141,6 +141,19 @@ test "a stuck skater has an empty route either way" {
   expect_moves_both_ways(Rink<3, 1>.parse("A#."), 0)
 }
 
+fn expect_swap_keeps_length<width, height>(rink: Rink<width, height>) {
+  expect route_of(samples.swapped(rink)).size == route_of(rink).size
+}
+
+test "swapping rows and columns never changes a route's length" (seed: u64) {
+  expect_swap_keeps_length(samples.scattered<1, 6>(seed, 1))
+  expect_swap_keeps_length(samples.scattered<6, 5>(seed, 1))
+  expect_swap_keeps_length(samples.scattered<7, 7>(seed, 1))
+  expect_swap_keeps_length(samples.scattered<70, 3>(seed, 1))
+  expect_swap_keeps_length(samples.after_duel<30, 20>(seed))
+  expect_swap_keeps_length(samples.floor_plan<70, 40>(seed, 8, 6))
+}
+
 fn compare_route<width, height>(rink: Rink<width, height>) {
   skater = rink.skaters[0]
   expect survival_route(rink.ice, skater) == walked.survival_route(Set.of(rink.ice.list()), skater)
