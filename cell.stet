@@ -29,6 +29,9 @@ pub fn Cell.direction_to(self, next: Cell) -> Direction? {
   none
 }
 
+// Where the cell is once the rink's rows and columns have been swapped.
+internal inline fn Cell.swapped(self) -> Cell { Cell { x: @y, y: @x } }
+
 // This is for the cells that a `require` can't cover without a loop of its own.
 internal inline fn Cell.check_is_on_rink(self, width: Size, height: Size) {
   claim 0 <= @x < width, 0 <= @y < height

@@ -1,10 +1,10 @@
 // The ice as a number for each cell, for the searches that go one cell at a time.
 import ./cell { Cell }
 import ./cells { Cells }
-import ./point { Point, point_of }
+import ./point { Point, point_of, rectangle }
 import ./search {
   Search, backing_out_is, backing_out_is_valid, going_on_is_valid, going_on_uses_a_step, has_parent,
-  layout_of, point_is_place, search_from, search_starts,
+  layout_of, place_is_point, point_is_place, search_from, search_starts,
 }
 
 // A cell that a walk has visited is marked with its depth, which is between these two. So once a
@@ -86,6 +86,49 @@ internal inline fn Grid.new<width, height>(ice: Cells<width, height>) -> Grid<wi
   Grid { marks }
 }
 
+// The cells that are open.
+internal spec fn Grid.members<width, height>(self) -> [Point] {
+  opaque
+
+  claim layout_of(width, height).shows(@marks, result)
+
+  layout = layout_of(width, height)
+  rectangle(layout.stride, layout.size)
+    .filter(point => layout.has_point(point) and @marks.get(layout.place_of(point)) == open)
+}
+
+// Returns the same ice, with its rows and columns swapped.
+internal fn Grid.swapped<width, height>(self) -> Grid<height, width> {
+  spec layout = layout_of(height, width)
+  proved require layout_of(width, height).is_clean(@marks)
+  claim layout.is_clean(result.marks)
+  claim every point: Point {
+    result.members().has(point) == @members().has(point.swapped())
+  } by {
+    // Without these, the proof takes a long search.
+    point_is_place(layout, point)
+    prove layout.has_point(point) == layout_of(width, height).has_point(point.swapped())
+  }
+
+  var marks = List.filled((height + 1) * (width + 2), blocked)
+  for x in 0..width {
+    for y in 0..height {
+      invariant every place in 0..layout.size {
+        marks[place]
+          == if place < (x + 1) * (height + 1) + y and layout.has(place) {
+            @marks[layout_of(width, height).place_of(layout.point_at(place).swapped())]
+          } else {
+            blocked
+          }
+      }
+
+      marks[(x + 1) * (height + 1) + y] = @marks[(y + 1) * (width + 1) + x]
+    }
+  }
+
+  Grid { marks }
+}
+
 internal inline fn Grid.place_count<width, height>(self) -> Size { @marks.size }
 
 internal inline fn Grid.place_of<width, height>(self, cell: Cell) -> Place {
@@ -131,6 +174,21 @@ internal inline fn Grid.set_all<width, height>(edit self, places: [Place], mark:
     }
 
     @marks[place] = mark
+  }
+}
+
+// Before any walk, a grid is no more than its open cells.
+internal proof fn same_grid<width, height>(one: Grid<width, height>, other: Grid<width, height>) {
+  spec layout = layout_of(width, height)
+
+  require layout.is_clean(one.marks), layout.is_clean(other.marks)
+  require every point: Point { one.members().has(point) == other.members().has(point) }
+
+  claim one == other
+
+  prove every place in 0..layout.size { one.marks[place] == other.marks[place] } by {
+    place_is_point(layout, place)
+    prove one.members().has(layout.point_at(place)) == other.members().has(layout.point_at(place))
   }
 }
 

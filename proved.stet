@@ -4,6 +4,7 @@
 // A proof covers one size of rink. Every claim in the package is proved for the sizes at the end of
 // this file, and for those of the programs in bench/, demo/ and test/.
 import ./distance { distance, distance_at, intact_ice, same_distance, step_back }
+import ./grid { Grid, same_grid }
 import ./point { Point, point_of, points_of }
 import ./rules { gets_first, is_legal_route, is_tie }
 import ./territory { Cell, Cells, Rink }
@@ -140,6 +141,9 @@ pub proof fn swap_keeps_route_length<width, height>(
   } {
     territory.survival_route(swapped, Cell { x: skater.y, y: skater.x }).size
       == territory.survival_route(ice, skater).size
+  } by {
+    same_grid(Grid.new(swapped), Grid.new(ice).swapped())
+    same_grid(Grid.new(swapped).swapped(), Grid.new(ice))
   }
 }
 

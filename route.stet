@@ -1,14 +1,19 @@
 // Plans a long route for a skater that has its ice to itself.
 //
 // Finding the longest is NP-hard. So this takes a trail through the chain of chambers that has the
-// best bound, and then stretches it over the ice that it missed.
+// best bound, and then stretches it over the ice that it missed. The trail tries sideways moves
+// first, so it can do far better once the rink's rows and columns are swapped. Both ways are tried.
 part of territory
 
 // A trail over open ice that leaves the route, and comes back to it at the index `rejoin`. If
 // that's the route's size, it never comes back. `gain` is the number of moves that it adds.
 type Detour { end: Place, rejoin: Int, gain: Int }
 
+// A route, and a number of moves that no other can exceed.
+internal data Plan { route: List<Cell>, bound: Int }
+
 // Returns the cells to move to, in order. It never repeats one, or includes the skater's own.
+// Swapping the rink's rows and columns doesn't change how many there are.
 pub simd fn survival_route<width, height>(ice: Cells<width, height>, skater: Cell) -> List<Cell> {
   require 0 <= skater.x < width, 0 <= skater.y < height
   claim never panics
@@ -16,19 +21,52 @@ pub simd fn survival_route<width, height>(ice: Cells<width, height>, skater: Cel
   claim is_legal_route(ice.members(), point_of(skater), points_of(result))
   claim is_dead_end(ice.members(), point_of(skater), points_of(result))
 
-  var scouted = Grid.new(ice)
+  // It's as long as the better of the two plans, even where the second isn't made.
+  claim plan_route(Grid.new(ice), skater) returns _
+  claim if plan_route(Grid.new(ice).swapped(), skater.swapped()) returns second {
+    result.size == max(plan_route(Grid.new(ice), skater).route.size, second.route.size)
+  }
+
+  plan = plan_route(Grid.new(ice), skater)
+  proof swap_is_bounded(Grid.new(ice), skater, plan.bound)
+  if plan.route.size == plan.bound { return plan.route }
+
+  // A tie goes to the first plan, so that recorded duels only change where a skater gains.
+  swap = Grid.new(ice).swapped()
+  spec swap_cells = swap.members()
+  other = plan_route(swap, skater.swapped()).route
+  if other.size <= plan.route.size { return plan.route }
+
+  route = other.map(cell => cell.swapped())
+  proof swap_back(ice.members(), point_of(skater), points_of(route), swap_cells, points_of(other))
+  route
+}
+
+// Plans a route for the ice as it lies.
+internal simd fn plan_route<width, height>(take ice: Grid<width, height>, skater: Cell) -> Plan {
+  require 0 <= skater.x < width, 0 <= skater.y < height
+  proved require layout_of(width, height).is_clean(ice.marks)
+  claim never panics
+  claim terminates
+  claim is_legal_route(ice.members(), point_of(skater), points_of(result.route))
+  claim is_dead_end(ice.members(), point_of(skater), points_of(result.route))
+  claim is_upper_bound(ice.members(), point_of(skater), result.bound)
+
+  var scouted = ice
   var grid = copy scouted
   spec course = Course { layout: layout_of(width, height), ice: grid.marks }
-  spec arena = Arena { ice: ice.members(), skater: point_of(skater), bonus: [] }
+  spec arena = Arena { ice: grid.members(), skater: point_of(skater), bonus: [] }
   (ending, search) = best_ending(edit scouted, skater, proof_only(arena))
-  if ending < one_move {
+  bound = Int(ending / one_move)
+  proof limit_is_upper_bound(arena, bound)
+  if bound == 0 {
     prove every cell: Point {
       if cell.is_beside(arena.skater) { not arena.ice.has(cell) }
     } by {
       limit_holds(arena, 0, Route { moves: [cell] })
     }
 
-    return []
+    return Plan { route: [], bound }
   }
 
   // The route's cells are always blocked in the grid, and it only gains open ones.
@@ -48,9 +86,9 @@ pub simd fn survival_route<width, height>(ice: Cells<width, height>, skater: Cel
     if route.size == wide.size {
       cells = route[1..].map(place => cell_at(place, width))
       prove every k in 0..cells.size { points_of(cells)[k] == course.layout.point_at(route[k + 1]) }
-      proof path_is_legal(course, route, ice.members(), points_of(cells))
-      proof path_is_stuck(course, grid.marks, route, ice.members(), points_of(cells))
-      return cells
+      proof path_is_legal(course, route, arena.ice, points_of(cells))
+      proof path_is_stuck(course, grid.marks, route, arena.ice, points_of(cells))
+      return Plan { route: cells, bound }
     }
   }
 }

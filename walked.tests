@@ -87,7 +87,16 @@ pub fn survival_bound(ice: Set<Cell>, skater: Cell) -> Int {
   walk(ice, skater).best_ending(skater).0
 }
 
+// Plans for the rink and for its swap, and only takes the second route if it's longer.
 pub fn survival_route(ice: Set<Cell>, skater: Cell) -> List<Cell> {
+  route = route_as_it_lies(ice, skater)
+  other = route_as_it_lies(Set.of(ice.map(swap_of)), swap_of(skater))
+  if other.size > route.size { other.map(swap_of) } else { route }
+}
+
+fn swap_of(cell: Cell) -> Cell { Cell { x: cell.y, y: cell.x } }
+
+fn route_as_it_lies(ice: Set<Cell>, skater: Cell) -> List<Cell> {
   scouted = walk(ice, skater)
   (_, y, x) = scouted.best_ending(skater)
   var route = [skater] + scouted.trail_to(Cell { x, y })

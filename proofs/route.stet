@@ -178,3 +178,34 @@ proof fn path_is_stuck(course: Course, marks: [u32], path: [Place], ice: [Point]
     prove path.has(u32(layout.place_of(cell)))
   }
 }
+
+// A route on a rink's swap is one on the rink, once its own cells are swapped back.
+proof fn swap_back(ice: [Point], skater: Point, moves: [Point], swap: [Point], planned: [Point]) {
+  require every cell: Point { swap.has(cell) == ice.has(cell.swapped()) }
+  require moves.size == planned.size, every k in 0..moves.size { moves[k] == planned[k].swapped() }
+  require is_legal_route(swap, skater.swapped(), planned),
+    is_dead_end(swap, skater.swapped(), planned)
+  claim is_legal_route(ice, skater, moves)
+  claim every cell: Point {
+    if ice.has(cell) and cell.is_beside(moves.last() else skater) {
+      cell == skater or moves.has(cell)
+    }
+  } by {
+    prove swap.has(cell.swapped())
+    prove cell == skater or planned.has(cell.swapped())
+  }
+}
+
+// So the swap's route can't beat the rink's bound either.
+proof fn swap_is_bounded<width, height>(ice: Grid<width, height>, skater: Cell, bound: Int) {
+  require 0 <= skater.x < width,
+    0 <= skater.y < height,
+    layout_of(width, height).is_clean(ice.marks)
+  require is_upper_bound(ice.members(), point_of(skater), bound)
+  claim if plan_route(ice.swapped(), skater.swapped()) returns plan { plan.route.size <= bound }
+
+  if plan_route(ice.swapped(), skater.swapped()) returns plan {
+    route = Route { moves: points_of(plan.route).map(cell => cell.swapped()) }
+    prove is_legal_route(ice.members(), point_of(skater), route.moves)
+  }
+}
