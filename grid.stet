@@ -362,19 +362,24 @@ internal inline fn Grid.add_trail_to<width, height>(
 // A visited neighbor is always an ancestor or a descendant, so only a cell's parent has the depth
 // before its own.
 inline fn Grid.neighbor_marked(self, place: Place, depth: u32) -> Place {
-  spec stride = width + 1
-  proved require layout_of(width, height).has(place), @marks.size < blocked
+  require width > 0, height > 0
+  spec layout = layout_of(width, height)
+  proved require layout.has(place), @marks.size < blocked
   claim if @marks.get(place + 1) == depth
       or @marks.get(place - 1) == depth
-      or @marks.get(place + stride) == depth
-      or @marks.get(place - stride) == depth {
-    @marks.get(result) == depth and layout_of(width, height).joins(result, place)
+      or @marks.get(place + layout.stride) == depth
+      or @marks.get(place - layout.stride) == depth {
+    @marks.get(result) == depth and layout.joins(result, place)
   }
 
-  var found = place
-  for neighbor in neighbors(place, width) {
-    if @marks[neighbor] == depth { found = neighbor }
+  // With `neighbors`, the compiler may work the four out in a vector, which is much slower.
+  stride = width + 1
+  first = Int(place) - stride
+  around = @marks[first..first + 2 * stride + 1]
+  var found = stride
+  for offset in [stride + 1, stride - 1, 2 * stride, 0] {
+    if around[offset] == depth { found = offset }
   }
 
-  found
+  u32(first + found)
 }
