@@ -6,7 +6,7 @@
 import ./distance { distance, distance_at, intact_ice, same_distance, step_back }
 import ./grid { Grid, same_grid }
 import ./point { Point, point_of, points_of }
-import ./rules { gets_first, is_legal_route, is_tie }
+import ./rules { Route, gets_first, is_legal_route, is_tie }
 import ./territory { Cell, Cells, Rink }
 
 // A legal route to a cell is never shorter than its distance.
@@ -129,6 +129,19 @@ proof fn rules_ignore_order(
   }
 }
 
+// A suggested route is never longer than the bound.
+pub proof fn route_is_within_bound<width, height>(ice: Cells<width, height>, skater: Cell) {
+  require 0 <= skater.x < width, 0 <= skater.y < height
+  claim if territory.survival_route(ice, skater) returns route
+      and territory.survival_bound(ice, skater) returns bound {
+    route.size <= bound
+  }
+
+  if territory.survival_route(ice, skater) returns route {
+    prove is_legal_route(ice.members(), point_of(skater), Route { moves: points_of(route) }.moves)
+  }
+}
+
 // Swapping a rink's rows and columns never changes how many moves a route has.
 pub proof fn swap_keeps_route_length<width, height>(
   ice: Cells<width, height>,
@@ -213,6 +226,7 @@ fn prove_at<width, height>(ice: Cells<width, height>, skater: Cell, skaters: [Ce
   proof if ice.is_tidy() {
     every_cell_is_awarded(ice, skaters, point_of(skater))
     order_changes_nothing(ice, [], [], [], point_of(skater))
+    route_is_within_bound(ice, skater)
     swap_keeps_route_length(ice, Cells<height, width>.empty(), skater)
     sets_stay_tidy(ice, ice)
     floods_stay_tidy(ice, skaters, skater)
