@@ -1,6 +1,7 @@
 # Notes
 
 ## Open questions about the spec
+- **May a route take much more than twice as long as one plan?** The owner allows about twice, and that's what duels and scattered cracks take. But on a regular pattern of cracks, the swap's plan can be far slower than the rink's own: one at 257 by 257 takes 53 ms for both, and 1.4 ms for the first. Giving up on the slow plan would break rule 8 or shorten a route, so it's always finished.
 - **How do skaters move?** The spec doesn't say. They all move at once, one cell up, down, left or right, and the rink's edges don't wrap around. Checkerboard parity needs just that.
 - **Does a flood stop at a tied cell?** Here it goes on, so a cell belongs to whoever has the shortest way to it, and the ice behind a tied doorway is tied too. Otherwise some reachable cells would get no award.
 - **Must the suggested route be the longest?** No, since finding that is NP-hard. It's a good route that's quick to find, and the bound says how much better any other could be.

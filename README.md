@@ -30,44 +30,57 @@ demo/main.stet is a whole bot with an alpha-beta search, for you to copy. To wat
 ## The calls
 | Call | What it returns | Time |
 |-|-|-:|
-| `race(ice, skaters)` | Each skater's `territories` and `scores()`, and the `tied` cells, for any number of skaters | 0.2 µs |
-| `lead(ice, me, rival)` | Your score minus one rival's. Use it at the leaves of a search | 0.17 µs |
-| `reachable(ice, me)` | The ice that you could get to if nobody else moved | 0.07 µs |
-| `is_walled_in(ice, me, rivals)` | Whether you have your ice to yourself | 0.04 µs |
-| `chokepoints(ice, me)` | The cells whose loss would cut you off from other ice | 4 µs |
-| `chambers(ice, me)` | Your ice split at those cells, each part with its `entrance` and `cells` | 6 µs |
-| `survival_bound(ice, me)` | A number of moves that no route can exceed | 0.3 µs |
-| `survival_route(ice, me)` | A long route, as the cells to move to | 14 µs |
+| `race(ice, skaters)` | Each skater's `territories` and `scores()`, and the `tied` cells, for any number of skaters | 0.13 µs |
+| `lead(ice, me, rival)` | Your score minus one rival's. Use it at the leaves of a search | 0.11 µs |
+| `reachable(ice, me)` | The ice that you could get to if nobody else moved | 0.05 µs |
+| `is_walled_in(ice, me, rivals)` | Whether you have your ice to yourself | 0.02 µs |
+| `chokepoints(ice, me)` | The cells whose loss would cut you off from other ice | 1.7 µs |
+| `chambers(ice, me)` | Your ice split at those cells, each part with its `entrance` and `cells` | 2.6 µs |
+| `survival_bound(ice, me)` | A number of moves that no route can exceed | 0.18 µs |
+| `survival_route(ice, me)` | A long route, as the cells to move to | 13 µs |
 
-The times are the best from bench/main.stet, in the middle of a duel between two skaters on a rink of 30 by 20. "Speed", below, has more.
+The times are the best from bench/main.stet on an AMD EPYC, in the middle of a duel between two skaters on a rink of 30 by 20. "Speed", below, has more.
 
 - **The ice** is a `Cells<width, height>`, a bitboard that's cheap to copy. Start from `full()`, `empty()`, `of(cells)` or `Rink.parse`, and `remove` each cell that a skater starts on or moves to. It also has `has`, `add`, `count`, `is_empty`, `union`, `intersection`, `difference`, `neighbors_in`, `each` and `list`.
 - **The size** is fixed when you build your bot. If it varies between games, choose the largest, and leave the rest cracked.
 - **Skaters have to be on the rink,** or the call panics. So do the cells given to `add` and `of`. `ice.has(cell)` is false off the rink, so it's the only test that a move needs.
 - **In a generated test, build the ice** from plain values, such as a list of cracks or a seed. Stet won't generate a `Cells` for you. In a test that's inside this package's own folder it will, but with bits set off the rink, which give wrong answers.
 - **A territory can be passed as the ice.** `survival_bound(race.territories[0], me)` is a slower but sharper score than a count of cells, since it leaves out dead ends that you'd have to choose between.
-- **The route isn't always the longest.** In the tests, routes average 99% of the bound on ice that a duel has left, and 90% among randomly scattered cracks. A single route can be much further off: through upright lanes that are one cell wide and joined at both ends, it makes 110 moves at 30 by 20, where over 300 are possible. Planning again partway may give a shorter one, so keep whichever is longer.
+- **A route is as long whichever way the ice lies.** To swap a rink is to move each cell, and the skater, from (x, y) to (y, x). A rink and its swap get routes of the same length, though not always through the same cells.
+- **The route isn't always the longest, and there's no floor on how short it may be.** In the tests, routes at 30 by 20 average 99% of the bound on ice that a duel has left, and 92% among randomly scattered cracks. Through lanes that are one cell wide and joined at both ends, a route from the corner makes 314 moves against a bound of 328. Planning again partway may give a shorter route, so keep whichever is longer.
+- **A mirror image may get a route of another length,** and a single route can fall well short. This rink gets 15 moves. Mirrored left to right it gets 25, which is the bound:
+  ```
+  ...A..
+  ......
+  ##..#.
+  ......
+  ...#..
+  ```
 
 ## Speed
-All the times are for one core of a recent Xeon with AVX-512. With only AVX2, a search takes about twice as long.
+The times are for one core with AVX-512. Those in the table and under "Routes" are from an AMD EPYC, and the rest are from a recent Xeon, which takes up to about twice as long. With only AVX2, a search takes about twice as long.
+- **Routes.** A route is planned for the rink, and then for its swap unless the first one meets the bound. At 30 by 20, that takes 7 µs for one plan and 13 µs for both. At 257 by 257, it takes under 1 ms on open ice, and 4 to 14 ms among scattered cracks. On a regular pattern of cracks, one of the two plans can be far slower than the other. The slowest of 150 such patterns took 53 ms, nearly all of it in one plan.
 - **Whole duels.** bench/duels.stet plays 20 duels between searching bots, on rinks of up to 50 by 50. It scores 10.6 million positions in about 15 s, and uses under 1 MB.
 - **Larger rinks and more skaters.** At 64 by 64, `lead` takes 0.6 µs and the bound 0.7 µs. A race of four takes about twice as long as a race of two.
 - **Broken ice.** The bound takes each stretch of open ice in one step, so scattered cracks slow it. With a quarter of the ice cracked, it takes 5 µs at 30 by 20.
-- **Very large rinks.** Beyond about 128 by 128, the bound goes a cell at a time, and a race's steps are slower too. A race's time is the rink's area times the distance that its floods go, so one long corridor is its worst case: from its two ends, that takes about half a minute at 1000 by 1000. Its stack takes about 4 bytes a cell. A route usually takes under a second there, but a regular pattern of cracks has taken 11 s at 500 by 500. Building a bot for 1000 by 1000 takes minutes.
+- **Large rinks.** Beyond about 128 by 128, the bound goes a cell at a time, and a race's steps are slower too. A race's time is the rink's area times the distance that its floods go, so one long corridor is its worst case. Its stack takes about 4 bytes a cell.
+- **The package is for rinks of up to 257 by 257.** Larger ones still work, and none is refused, but there's no promise of speed. At 1000 by 1000, a race from the two ends of one corridor takes about half a minute. A route usually takes under a second there, but on a regular pattern of cracks, one plan has taken 11 s at 500 by 500.
+- **Building for a larger rink takes time and memory.** Building a program that calls `race` took 6 GB at 600 by 600, and a build for 1000 by 1000 takes minutes.
 
 ## What's proved and what's tested
 These are proved of the code that you run, for any skaters, and any ice that the package's calls can make:
 - **A cell is yours exactly if you can get there in fewer moves than everyone else.** It's tied exactly if someone can get there and nobody is first. So each cell that can be reached is awarded once or tied, and no other cell is.
 - **The order that you list the skaters in changes no territory and no tie.**
 - **The bound is never below the length of a legal route,** whichever way it's found.
-- **A suggested route never revisits a cell,** takes one step at a time over intact ice, and doesn't stop while it has a move left.
+- **A suggested route never revisits a cell,** takes one step at a time over intact ice, and doesn't stop while it has a move left. It's never longer than the bound.
+- **Swapping the rink's rows and columns never changes how many moves a route has.**
 - **A cell is a chokepoint exactly if losing it would cut you off from other ice.**
 - `reachable` is exactly the ice that you can get to, and `is_walled_in` is true exactly if no rival can get to any of yours.
 - A `Cells` behaves as a set, apart from `count`, `each` and `list`, which are only tested. `direction_to` finds a move exactly when two cells are side by side, and the move leads there. It never panics.
 - **Each of the eight calls ends, and doesn't panic** unless a skater is off the rink or the stack runs out, with one exception below. The compiler also checks that `lead`, `reachable` and `is_walled_in` never allocate.
 
 Where the proofs stop:
-- **A proof covers one size of rink.** All eight calls are proved at 15 by 15, 30 by 20, 64 by 64, 128 by 128 and 257 by 257. The rule about order follows from the race's claims at any size, and that last step is proved at 30 by 20 and 128 by 128. To prove yours, add a function like the last one in proved.stet, and run `stet prove --thorough`.
+- **A proof covers one size of rink.** All eight calls are proved at 15 by 15, 30 by 20, 64 by 64, 128 by 128 and 257 by 257. Three rules follow from the calls' claims at any size: the one about order, the one about swapping, and that a route is within the bound. That last step is proved at 30 by 20 and 128 by 128. To prove yours, add a function like the last one in proved.stet, and run `stet prove --thorough`.
 - **One check in `survival_bound` is left to run time:** that each room it enters is on the rink. It's only tested that this check never fails.
 - **`stet add` still counts about 60 guards,** since it doesn't use the claims that rule most of them out. They stay in your bot as checks at run time. It does prove that the loops end, which takes about two minutes.
 
@@ -76,7 +89,7 @@ rules.stet has the rules in the claims' own words, and proved.stet has what foll
 These are only tested, against the plain versions in plain.tests and walked.tests:
 - **The scores.** `lead` and `scores()` count the cells of proved floods. The counts are compared with a search from each skater, on random rinks of up to 130 by 70 and 128 by 128, as are whole races of up to five skaters.
 - **That the bound is tight.** A huge number would satisfy its proof. It's compared with a plain version of the same bound, on cracks, trails and floor plans of rooms and corridors, at sizes up to 128 by 128, 512 by 32 and 64 by 256. Those tests also check that the quick method answers, and doesn't leave it to the slow one.
-- **That a route is long.** It's compared with the bound, with the longest route on small rinks, and with a plain version of the same planner.
+- **That a route is long.** It's compared with the bound, with the longest route on small rinks, and with a plain version of the same planner. That comparison also checks that the swap's plan is only suggested where it's longer.
 - **Chambers** are compared with cracking each cell in turn.
 - **Drawings** are tried on examples.
 

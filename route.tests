@@ -69,7 +69,7 @@ test "among scattered cracks, routes stay near the bound" {
     bounds += survival_bound(rink.ice, rink.skaters[0])
   }
 
-  expect 100 * moves >= 90 * bounds
+  expect 100 * moves >= 92 * bounds
 }
 
 test "on small rinks, routes come close to the longest" {
@@ -80,7 +80,7 @@ test "on small rinks, routes come close to the longest" {
     longest += plain.longest_route(Set.of(rink.ice.list()), rink.skaters[0])
   }
 
-  expect 100 * moves >= 97 * longest
+  expect 100 * moves >= 99 * longest
 }
 
 test "it goes the long way around an island" {
