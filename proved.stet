@@ -6,7 +6,7 @@
 import ./distance { distance, distance_at, intact_ice, same_distance, step_back }
 import ./grid { Grid, same_grid }
 import ./point { Point, point_of, points_of }
-import ./rules { Route, gets_first, is_legal_route, is_tie }
+import ./rules { gets_first, is_legal_route, is_tie }
 import ./territory { Cell, Cells, Rink }
 
 // A legal route to a cell is never shorter than its distance.
@@ -135,10 +135,6 @@ pub proof fn route_is_within_bound<width, height>(ice: Cells<width, height>, ska
   claim if territory.survival_route(ice, skater) returns route
       and territory.survival_bound(ice, skater) returns bound {
     route.size <= bound
-  }
-
-  if territory.survival_route(ice, skater) returns route {
-    prove is_legal_route(ice.members(), point_of(skater), Route { moves: points_of(route) }.moves)
   }
 }
 

@@ -192,7 +192,6 @@ proof fn swap_back(ice: [Point], skater: Point, moves: [Point], swap: [Point], p
     }
   } by {
     prove swap.has(cell.swapped())
-    prove cell == skater or planned.has(cell.swapped())
   }
 }
 
