@@ -161,6 +161,18 @@ internal inline fn Grid.has_open_neighbor<width, height>(self, place: Place) -> 
   min(min(around[stride + 1], around[stride - 1]), min(around[2 * stride], around[0])) == open
 }
 
+internal inline fn Grid.open_neighbor_count<width, height>(self, place: Place) -> Int {
+  require width > 0, height > 0
+
+  stride = width + 1
+  first = Int(place) - stride
+  around = @marks[first..first + 2 * stride + 1]
+  Int(around[stride + 1] == open)
+    + Int(around[stride - 1] == open)
+    + Int(around[2 * stride] == open)
+    + Int(around[0] == open)
+}
+
 internal inline fn Grid.block<width, height>(edit self, place: Place) { @marks[place] = blocked }
 
 internal inline fn Grid.set_all<width, height>(edit self, places: [Place], mark: u32) {

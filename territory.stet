@@ -10,6 +10,7 @@ must terminate
 part bound
 part chambers
 part drawing
+part endgame
 part floods
 part proofs/awards
 part proofs/bound

@@ -1,0 +1,103 @@
+import ./plain
+import ./samples
+
+const most_effort = Int.max_value()
+const rising_efforts = [0, 1, 2, 3, 5, 10, 30]
+
+const short_plan = "...A..\n......\n##..#.\n......\n...#.."
+const few_lanes = "A........\n.#.#.#.#.\n.#.#.#.#.\n.#.#.#.#.\n.#.#.#.#.\n........."
+
+fn searched<width, height>(rink: Rink<width, height>, effort: Effort) -> SearchedRoute {
+  search_route(rink.ice, rink.skaters[0], effort)
+}
+
+// The route's length, the limit, and whether the route is known to be the longest.
+fn numbers<width, height>(rink: Rink<width, height>, effort: Effort) -> (Int, Int, Bool) {
+  found = searched(rink, effort)
+  (found.route.size, found.limit, found.is_known_longest())
+}
+
+test "it finds the moves that the quick route gives away" {
+  rink = Rink<6, 5>.parse(short_plan)
+  expect numbers(rink, 0) == (15, 25, false)
+  expect numbers(rink, standard_effort) == (25, 25, true)
+  expect numbers(samples.swapped(rink), 0) == (15, 25, false)
+  expect numbers(samples.swapped(rink), standard_effort) == (25, 25, true)
+}
+
+test "it lowers the limit to a quick route that was already the longest" {
+  rink = Rink<9, 6>.parse(few_lanes)
+  expect numbers(rink, 0) == (34, 37, false)
+  expect numbers(rink, standard_effort) == (34, 34, true)
+  expect searched(rink, standard_effort).route == searched(rink, 0).route
+}
+
+test "a stuck skater's empty route is known to be the longest" {
+  rink = Rink<3, 1>.parse("A#B")
+  expect numbers(rink, each(0, 1, standard_effort, most_effort)) == (0, 0, true)
+}
+
+test "the skater's own cell counts as cracked" {
+  var rink = Rink<6, 5>.parse(short_plan)
+  found = searched(rink, standard_effort)
+  rink.ice.add(rink.skaters[0])
+  expect searched(rink, standard_effort) == found
+}
+
+fn expect_whole_route<width, height>(rink: Rink<width, height>, route: [Cell]) {
+  var here = rink.skaters[0], used = Set.of([here])
+  for next in route {
+    expect plain.neighbors(here).has(next) and rink.ice.has(next) and not used.has(next)
+    used.add(next)
+    here = next
+  }
+
+  expect plain.neighbors(here).all(cell => used.has(cell) or not rink.ice.has(cell))
+}
+
+fn expect_steady_gains<width, height>(rink: Rink<width, height>, efforts: [Int]) {
+  quick = survival_route(rink.ice, rink.skaters[0])
+  var before = SearchedRoute { route: quick, limit: survival_bound(rink.ice, rink.skaters[0]) }
+  expect searched(rink, 0) == before
+
+  for effort in efforts {
+    found = searched(rink, effort)
+    expect_whole_route(rink, found.route)
+    expect before.route.size <= found.route.size <= found.limit <= before.limit
+    expect found.route.size > quick.size or found.route == quick
+    before = found
+  }
+}
+
+test "at each effort, the route is legal and the answer is no worse" (seed: u64) {
+  set_time_limit(120s)
+  expect_steady_gains(samples.scattered<1, 6>(seed, 1), rising_efforts)
+  expect_steady_gains(samples.scattered<7, 7>(seed, 1), rising_efforts)
+  expect_steady_gains(samples.scattered<10, 10>(seed, 1), rising_efforts)
+  expect_steady_gains(samples.floor_plan<15, 15>(seed, 6, 4), rising_efforts)
+  expect_steady_gains(samples.after_duel<30, 20>(seed), rising_efforts)
+}
+
+test "through many lanes, more effort is never worse" {
+  rink = samples.upright_lanes<30, 20>()
+  expect numbers(rink, 0) == (314, 328, false)
+  expect_steady_gains(rink, [1, 10, 100, standard_effort])
+}
+
+fn compare_with_longest<width, height>(rink: Rink<width, height>) {
+  longest = plain.longest_route(Set.of(rink.ice.list()), rink.skaters[0])
+  for effort in rising_efforts { expect searched(rink, effort).limit >= longest }
+  expect numbers(rink, most_effort) == (longest, longest, true)
+}
+
+test "the limit is never below the longest route, and enough effort finds that" (seed: u64) {
+  set_time_limit(120s)
+  compare_with_longest(samples.scattered<5, 5>(seed, 1))
+  compare_with_longest(samples.scattered<8, 3>(seed, 1))
+  compare_with_longest(samples.floor_plan<15, 15>(seed, 4, 3))
+  compare_with_longest(samples.floor_plan<15, 15>(seed, 8, 2))
+}
+
+test "the standard effort settles a rink of 6 by 5" (seed: u64) {
+  expect searched(samples.scattered<6, 5>(seed, 1), standard_effort).is_known_longest()
+}
