@@ -33,6 +33,7 @@ type Explorer<width, height> {
   choices: List<Choice>,
   best: List<Cell>,
   credit: Int,
+  is_sideways_first: Bool,
   stack: Stack<Tally>,
   visited: List<Place>,
 }
@@ -75,12 +76,29 @@ fn Explorer.new<width, height>(
     choices: [],
     best: take quick.route,
     credit: 0,
+    is_sideways_first: leans_sideways(ice, skater),
     stack: Stack<Tally>.new(width * height),
     visited: [],
   }
 
   explorer.add_choices(quick.limit)
   explorer
+}
+
+// Says which moves win a tie. Nothing else in a search depends on which way the ice lies, and a
+// pocket leans the opposite way from its swap, so the two are searched in step. If it's the same as
+// its swap, either answer will do.
+fn leans_sideways<width, height>(ice: Cells<width, height>, skater: Cell) -> Bool {
+  require 0 <= skater.x < width, 0 <= skater.y < height
+
+  // Of the cells with no twin across the skater's diagonal, pick one by a rule that treats x and y
+  // alike, and see which side it's on.
+  pocket = reachable(ice, skater)
+  offsets = pocket.list().map(cell => (cell.x - skater.x, cell.y - skater.y))
+  unmatched =
+    offsets.filter(((dx, dy)) => not pocket.has(Cell { x: skater.x + dy, y: skater.y + dx }))
+  (dx, dy) = unmatched.min_by(((dx, dy)) => (min(dx, dy), max(dx, dy))) else return true
+  dx > dy
 }
 
 // A route that beats the best has to start with one of the choices.
@@ -121,7 +139,14 @@ fn Explorer.add_choices<width, height>(edit self, limit: Int) {
     @credit -= index
   }
 
-  for place in neighbors(here, width) {
+  [right, left, below, above] = neighbors(here, width)
+  places = if @is_sideways_first {
+    [above, below, left, right]
+  } else {
+    [left, right, above, below]
+  }
+
+  for place in places {
     if not @grid.is_open(place) { continue }
 
     // A forced move can't lower the bound, so a corridor takes no walks.

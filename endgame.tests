@@ -101,3 +101,42 @@ test "the limit is never below the longest route, and enough effort finds that" 
 test "the standard effort settles a rink of 6 by 5" (seed: u64) {
   expect searched(samples.scattered<6, 5>(seed, 1), standard_effort).is_known_longest()
 }
+
+fn expect_same_for_swap<width, height>(rink: Rink<width, height>, efforts: [Int]) {
+  swap = samples.swapped(rink)
+  for effort in efforts { expect numbers(swap, effort) == numbers(rink, effort) }
+}
+
+test "a rink and its swap get the same length and limit" (seed: u64) {
+  set_time_limit(120s)
+  expect_same_for_swap(samples.scattered<6, 5>(seed, 1), rising_efforts)
+  expect_same_for_swap(samples.scattered<10, 10>(seed, 1), rising_efforts)
+  expect_same_for_swap(samples.scattered<40, 4>(seed, 1), rising_efforts)
+  expect_same_for_swap(samples.after_cracked_duel<15, 15>(seed), rising_efforts)
+}
+
+test "they do through many lanes too" {
+  expect_same_for_swap(samples.upright_lanes<30, 20>(), [0, 1, 10, 100, standard_effort])
+}
+
+test "they do where just one crack tells them apart" {
+  set_time_limit(120s)
+  half = samples.scattered<9, 9>(u64(each(0..40)), 1)
+  var ice = half.ice.union(samples.swapped(half).ice)
+  ice.remove(Cell { x: 2, y: each(5, 8) })
+  expect_same_for_swap(Rink { ice, skaters: [Cell { x: 4, y: 4 }] }, rising_efforts)
+}
+
+test "only the pocket matters, and not where it is or what's beyond it" (seed: u64) {
+  set_time_limit(120s)
+  rink = samples.scattered<9, 8>(seed, 1)
+  pocket = reachable(rink.ice, rink.skaters[0]).list()
+  ice = Cells<70, 12>.of(pocket.map(shifted) + [Cell { x: 0, y: 0 }])
+  for effort in rising_efforts {
+    found = searched(rink, effort)
+    expect search_route(ice, shifted(rink.skaters[0]), effort)
+      == SearchedRoute { route: found.route.map(shifted), limit: found.limit }
+  }
+}
+
+fn shifted(cell: Cell) -> Cell { Cell { x: cell.x + 60, y: cell.y + 3 } }
