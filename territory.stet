@@ -17,6 +17,7 @@ part proofs/bound
 part proofs/chokepoints
 part proofs/route
 part route
+part verdict
 
 import ./cell as geometry
 import ./cells as bitboard
