@@ -12,7 +12,7 @@ pub type Effort = Int where it >= 0
 pub const standard_effort = 1000
 
 // Work is counted in the cells that a search visits. A move and a walk each count as a few more.
-const work_per_effort = 1000
+const work_per_effort = 2000
 const overhead = 4
 
 // The cells to move to, in order, and a number of moves that no legal route can exceed.

@@ -1,5 +1,5 @@
 // Runs the built package on rinks with more than 2^16 cells, whose answers are known.
-import territory { Cell, Cells }
+import territory { Cell, Cells, Rink, standard_effort }
 
 const side = 257
 
@@ -14,6 +14,12 @@ fn compare(what: Str, found: Int, expected: Int) {
   if found != expected { fail WrongAnswer { what, found, expected } }
 }
 
+fn compare_search(what: Str, ice: Ice, effort: Int, moves: Int, limit: Int) {
+  found = territory.search_route(ice, top_left, effort)
+  compare("{what}: moves", found.route.size, moves)
+  compare("{what}: limit", found.limit, limit)
+}
+
 fn try_open_rink() {
   ice = Ice.full()
   race = territory.race(ice, [top_left, bottom_right])
@@ -23,16 +29,22 @@ fn try_open_rink() {
   compare("chambers", territory.chambers(ice, top_left).size, 1)
   compare("bound", territory.survival_bound(ice, top_left), side * side - 1)
   compare("route", territory.survival_route(ice, top_left).size, side * side - 1)
+  compare_search("search", ice, Int.max_value(), 66_048, 66_048)
 }
 
 // One corridor winds from corner to corner. It's the slowest shape for a flood.
-fn try_corridor() {
+fn corridor() -> Ice {
   var ice = Ice.full()
   for y in 1..side by 2 {
     for x in 0..side { ice.remove(Cell { x, y }) }
     ice.add(Cell { x: if y % 4 == 1 { side - 1 } else { 0 }, y })
   }
 
+  ice
+}
+
+fn try_corridor() {
+  var ice = corridor()
   moves = ice.count() - 1
   compare("corridor's ties", territory.race(ice, [top_left, bottom_right]).tied.count(), 1)
   compare("corridor's cells", territory.reachable(ice, top_left).count(), moves)
@@ -43,6 +55,29 @@ fn try_corridor() {
   compare("walled in", Int(territory.is_walled_in(ice, top_left, [bottom_right])), 0)
   ice.remove(Cell { x: side / 2, y: side / 2 })
   compare("walled in by a crack", Int(territory.is_walled_in(ice, top_left, [bottom_right])), 1)
+  compare(
+    "verdict",
+    Int(territory.verdict(ice, top_left, bottom_right, Int.max_value()) == :draw),
+    1,
+  )
+}
+
+// The corridor ends at a room, whose drawing has the door as its skater. The other numbers are the
+// room's own: the quick route's moves, the bound, and the longest route's moves.
+fn try_room_after_corridor(drawing: Str, quick: Int, bound: Int, longest: Int) {
+  room = Rink<side, side>.parse(drawing)
+  (door, last_row) = (room.skaters[0], 248)
+  way_in = corridor()
+      .list()
+      .filter(cell => cell.y < last_row or (cell.y == last_row and cell.x <= door.x))
+    + [Cell { x: door.x, y: last_row + 1 }]
+  inside = (room.ice.list() + [door]).map(cell => Cell { x: cell.x, y: last_row + 2 + cell.y })
+
+  ice = Ice.of(way_in + inside)
+  compare_search("far room at once", ice, 0, way_in.size + quick, way_in.size + bound)
+  for effort in [standard_effort, Int.max_value()] {
+    compare_search("far room", ice, effort, way_in.size + longest, way_in.size + longest)
+  }
 }
 
 // Lanes that are one cell wide and joined at both ends, first upright and then level.
@@ -58,4 +93,11 @@ fn main() {
   try_open_rink()
   try_corridor()
   try_lanes()
+  try_room_after_corridor("...A..\n......\n##..#.\n......\n...#..", 15, 25, 25)
+  try_room_after_corridor(
+    "A........\n.#.#.#.#.\n.#.#.#.#.\n.#.#.#.#.\n.#.#.#.#.\n.........",
+    34,
+    37,
+    34,
+  )
 }
