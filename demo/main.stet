@@ -1,5 +1,5 @@
 // A bot to start from, and a duel between two copies of it. A looks further ahead than B.
-import territory { Cell, Cells, Direction, Rink }
+import territory { Cell, Cells, Direction, Rink, standard_effort }
 
 const width = 24
 const height = 10
@@ -22,13 +22,16 @@ const opening = """
   ........................
   """
 
-// `plan` is the rest of its survival route, with the next cell last.
+// `plan` is the rest of its searched route, with the next cell last.
 type Bot { depth: Size, plan: List<Cell> = [] }
 
 // Returns the cell to move to, or none if there's nowhere to go.
 fn Bot.choose(edit self, ice: Ice, skater: Cell, rival: Cell) -> Cell? {
   if territory.is_walled_in(ice, skater, [rival]) {
-    if @plan.is_empty() { @plan = territory.survival_route(ice, skater).reversed() }
+    if @plan.is_empty() {
+      @plan = territory.search_route(ice, skater, standard_effort).route.reversed()
+    }
+
     return @plan.pop()
   }
 
@@ -94,6 +97,7 @@ fn play(edit rink: Rink<width, height>) -> Text {
     (a, b) = (rink.skaters[0], rink.skaters[1])
     if not were_apart and territory.is_walled_in(rink.ice, a, [b]) {
       show("Walled in", rink)
+      Console.print("The verdict for A: {territory.verdict(rink.ice, a, b, standard_effort)}\n")
       were_apart = true
     }
 

@@ -17,3 +17,19 @@ test "a bot takes the doorway before its rival can" {
   var bot = Bot { depth: 2 }
   expect bot.choose(rink.ice, rink.skaters[0], rink.skaters[1]) == Cell { x: 3, y: 0 }
 }
+
+test "walled-in bots follow the searched route, and the verdict is printed once" {
+  // The quick route would give A 15 moves to B's 19.
+  var rink = Rink<width, height>.parse("""
+    ...A..#B...
+    ......#....
+    ##..#.#....
+    ......#....
+    ...#..#....
+    """)
+  with Console = FakeStdout.new() {
+    expect play(edit rink) == "A wins"
+    lines = Console.out.utf8_lossy().lines().map(line => "{line}")
+    expect lines.filter(line => line.contains("verdict")) == ["The verdict for A: win"]
+  }
+}
