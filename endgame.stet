@@ -25,17 +25,17 @@ pub fn SearchedRoute.is_known_longest(self) -> Bool { @route.size == @limit }
 type Choice { place: Place, index: Int, limit: Int }
 
 // The trail starts with the skater's own place, and is blocked in the grid. The next choice to try
-// is the last. `credit` is the work that has been paid for and not done, so it's negative while a
-// long step is being paid off.
+// is the last. `overrun` is work that the last step did beyond what had been paid for.
 type Explorer<width, height> {
   grid: Grid<width, height>,
   trail: List<Place>,
   choices: List<Choice>,
   best: List<Cell>,
-  credit: Int,
+  overrun: Size,
   is_sideways_first: Bool,
   stack: Stack<Tally>,
   visited: List<Place>,
+  pocket: ProofOnly<Pocket>,
 }
 
 // Starts from `survival_route` and `survival_bound`, and brings them as close together as the
@@ -46,42 +46,73 @@ pub fn search_route<width, height>(
   effort: Effort,
 ) -> SearchedRoute {
   require 0 <= skater.x < width, 0 <= skater.y < height
+  claim never panics except [Cell.check_is_on_rink, "deep recursion"]
+  claim terminates
+  claim is_legal_route(ice.members(), point_of(skater), points_of(result.route))
+  claim is_dead_end(ice.members(), point_of(skater), points_of(result.route))
+  claim is_upper_bound(ice.members(), point_of(skater), result.limit)
+  claim result.route.size <= result.limit <= survival_bound(ice, skater)
+  claim result.route == survival_route(ice, skater)
+    or result.route.size > survival_route(ice, skater).size
+  claim if effort == 0 {
+    result.route == survival_route(ice, skater) and result.limit == survival_bound(ice, skater)
+  }
 
-  quick = SearchedRoute { route: survival_route(ice, skater), limit: survival_bound(ice, skater) }
-  if effort == 0 or quick.is_known_longest() { return quick }
+  (quick, bound) = (survival_route(ice, skater), survival_bound(ice, skater))
+  proof route_is_limited(ice.members(), point_of(skater), points_of(quick), bound)
+  if effort == 0 or quick.size == bound { return SearchedRoute { route: quick, limit: bound } }
 
-  var explorer = Explorer.new(ice, skater, quick)
+  var explorer = Explorer.new(ice, skater, quick, bound)
+  spec first = explorer
   for _ in 0..effort {
+    invariant explorer.is_sound(), explorer.pocket == first.pocket
+    invariant explorer.is_no_worse_than(first)
+
     if explorer.choices.is_empty() { break }
     explorer.spend_one_effort()
   }
 
   limit = explorer.limit()
+  proof choices_limit_routes(
+    explorer.pocket, explorer.trail, explorer.choices, explorer.best.size, limit,
+  )
+  proof route_is_limited(ice.members(), point_of(skater), points_of(explorer.best), bound)
   SearchedRoute { route: take explorer.best, limit }
 }
 
 fn Explorer.new<width, height>(
   ice: Cells<width, height>,
   skater: Cell,
-  take quick: SearchedRoute,
+  take quick: List<Cell>,
+  bound: Int,
 ) -> Explorer<width, height> {
   require 0 <= skater.x < width, 0 <= skater.y < height
+  proved require is_legal_route(ice.members(), point_of(skater), points_of(quick)),
+    is_dead_end(ice.members(), point_of(skater), points_of(quick)),
+    is_upper_bound(ice.members(), point_of(skater), bound)
+  claim result.is_sound(),
+    result.pocket.ice == ice.members(),
+    result.pocket.skater == point_of(skater)
+  claim result.best == quick, every choice in result.choices { choice.limit <= bound }
 
   var grid = Grid.new(ice)
+  spec course = Course { layout: layout_of(width, height), ice: grid.marks }
   start = grid.place_of(skater)
   grid.block(start)
   var explorer = Explorer {
     grid,
     trail: [start],
     choices: [],
-    best: take quick.route,
-    credit: 0,
+    best: quick,
+    overrun: 0,
     is_sideways_first: leans_sideways(ice, skater),
     stack: Stack<Tally>.new(width * height),
     visited: [],
+    pocket: proof_only(Pocket { course, ice: ice.members(), skater: point_of(skater) }),
   }
 
-  explorer.add_choices(quick.limit)
+  proof bound_limits_paths(explorer.pocket, explorer.trail, bound)
+  explorer.overrun = explorer.add_choices(bound)
   explorer
 }
 
@@ -94,49 +125,98 @@ fn leans_sideways<width, height>(ice: Cells<width, height>, skater: Cell) -> Boo
   // Of the cells with no twin across the skater's diagonal, pick one by a rule that treats x and y
   // alike, and see which side it's on.
   pocket = reachable(ice, skater)
-  offsets = pocket.list().map(cell => (cell.x - skater.x, cell.y - skater.y))
-  unmatched =
-    offsets.filter(((dx, dy)) => not pocket.has(Cell { x: skater.x + dy, y: skater.y + dx }))
-  (dx, dy) = unmatched.min_by(((dx, dy)) => (min(dx, dy), max(dx, dy))) else return true
-  dx > dy
+  var least = (width + height, 0), leans = true
+  for y in 0..height {
+    for x in 0..width {
+      (dx, dy) = (x - skater.x, y - skater.y)
+      twin = Cell { x: skater.x + dy, y: skater.y + dx }
+      rank = (min(dx, dy), max(dx, dy))
+      if pocket.has(Cell { x, y }) and not pocket.has(twin) and rank < least {
+        (least, leans) = (rank, dx > dy)
+      }
+    }
+  }
+
+  leans
 }
 
 // A route that beats the best has to start with one of the choices.
 fn Explorer.limit<width, height>(self) -> Int {
+  claim result >= @best.size, every choice in @choices { choice.limit <= result }
+  claim result == @best.size or any choice in @choices { choice.limit == result }
+
   var limit = @best.size
   for choice in @choices { limit = max(limit, choice.limit) }
   limit
 }
 
 fn Explorer.spend_one_effort<width, height>(edit self) {
-  @credit += work_per_effort
-  while @credit > 0 {
-    decreases max(@credit, 0)
+  proved require @is_sound()
+  claim @is_sound(), @pocket == old @pocket, @is_no_worse_than(old self)
 
-    choice = @choices.pop() else return
-    @credit -= overhead
-    if choice.limit > @best.size {
-      @move_to(choice)
-      @add_choices(choice.limit)
-    }
+  var work = @overrun
+  while work < work_per_effort {
+    invariant @is_sound(), @pocket == old @pocket, @is_no_worse_than(old self)
+    decreases work_per_effort - work
+
+    if @choices.is_empty() { return }
+    work += @try_next_choice()
   }
+
+  @overrun = work - work_per_effort
 }
 
-// Takes the trail back to where a choice branches off, and makes that move.
-fn Explorer.move_to<width, height>(edit self, choice: Choice) {
+// Returns the work that it took.
+fn Explorer.try_next_choice<width, height>(edit self) -> Int {
+  require not @choices.is_empty()
+  proved require @is_sound()
+  claim @is_sound(), @pocket == old @pocket, @is_no_worse_than(old self)
+  claim 0 < result <= 1 << 52
+
+  choice = @choices.remove(@choices.size - 1)
+  prove old @choices == @choices + [choice]
+  if choice.limit <= @best.size {
+    proof dropping_loses_nothing(@pocket, @trail, @choices, choice, @best.size)
+    return overhead
+  }
+
+  // The trail goes back to where the choice branches off.
   @grid.set_all(@trail[choice.index..], open)
   @trail.truncate(choice.index)
   @grid.block(choice.place)
   @trail.push(choice.place)
+  proof moving_lays_trail(@pocket.course, old @grid.marks, @grid.marks, old @trail, choice, @trail)
+  proof moving_loses_nothing(@pocket, old @trail, @choices, choice, @best.size, @trail)
+  overhead + @add_choices(choice.limit)
 }
 
-// Lists the moves from the end of the trail. If there's none, the trail is a whole route.
-fn Explorer.add_choices<width, height>(edit self, limit: Int) {
+// Lists the moves from the end of the trail, and returns the work that it took. If there's no move,
+// the trail is a whole route.
+fn Explorer.add_choices<width, height>(edit self, limit: Int) -> Int {
+  require width > 0, height > 0
+  proved require @is_in_order(),
+    every choice in @choices { choice.index <= @trail.size },
+    @pocket.is_covered(@trail, @choices, @best.size, limit)
+  claim @is_sound(), @pocket == old @pocket
+  claim @best == old @best or @best.size > old @best.size
+  claim if @trail.size == 1 { @best == old @best }
+  claim @trail == old @trail
+  claim every choice in @choices { (old @choices).has(choice) or choice.limit <= limit }
+  claim 0 <= result <= 1 << 51
+
   (here, index, first) = (@trail[@trail.size - 1], @trail.size, @choices.size)
   exits = @grid.open_neighbor_count(here)
-  if exits == 0 and index - 1 > @best.size {
+  if exits == 0 {
+    proof dead_end_loses_nothing(@pocket, @grid.marks, @trail, @choices, @best.size, limit)
+    if index - 1 <= @best.size { return 0 }
     @best = @trail[1..].map(place => cell_at(place, width))
-    @credit -= index
+    prove every k in 0..@best.size {
+      points_of(@best)[k] == @pocket.course.layout.point_at(@trail[k + 1])
+    }
+
+    proof path_is_legal(@pocket.course, @trail, @pocket.ice, points_of(@best))
+    proof path_is_stuck(@pocket.course, @grid.marks, @trail, @pocket.ice, points_of(@best))
+    return index
   }
 
   [right, left, below, above] = neighbors(here, width)
@@ -146,21 +226,58 @@ fn Explorer.add_choices<width, height>(edit self, limit: Int) {
     [left, right, above, below]
   }
 
-  for place in places {
+  var work = 0
+  for done, place in places {
+    invariant @grid == old @grid, 0 <= work <= done << 49
+    invariant @choices.size >= first, @choices[..first] == old @choices
+    invariant every choice in @choices[first..] { @pocket.offers(@trail, choice, limit) }
+    invariant every k in 0..done {
+      if @grid.marks[places[k]] == open {
+        any choice in @choices[first..] { choice.place == places[k] }
+      }
+    }
+
     if not @grid.is_open(place) { continue }
 
     // A forced move can't lower the bound, so a corridor takes no walks.
     var most = limit
     if exits > 1 {
-      most = min(limit, index + bound_from(edit @grid, edit @stack, edit @visited, place))
-      @credit -= @visited.size + overhead
+      onward = bound_from(edit @grid, edit @stack, edit @visited, place)
+      proof bound_limits_choice(@pocket, @grid.marks, @grid.members(), @trail, place, onward)
+      most = min(limit, index + onward)
+      work += @visited.size + overhead
     }
 
     @choices.push(Choice { place, index, limit: most })
   }
 
   // Of two moves with the same limit, the one that hugs a wall is likelier to meet it.
+  spec listed = @choices[first..]
   @choices[first..].sort_by(choice => (choice.limit, -@grid.open_neighbor_count(choice.place)))
+  prove @choices == old @choices + @choices[first..]
+  prove every choice in listed { @choices[first..].has(choice) }
+  prove every k in 0..4 {
+    if @grid.marks[places[k]] == open {
+      any choice in @choices[first..] { choice.place == places[k] }
+    }
+  }
+
+  prove every place: Place {
+    if @pocket.course.layout.joins(here, place) {
+      place == places[0] or place == places[1] or place == places[2] or place == places[3]
+    }
+  }
+
+  proof branching_loses_nothing(
+    @pocket,
+    @grid.marks,
+    @trail,
+    old @choices,
+    @choices[first..],
+    @best.size,
+    limit,
+  )
+  work
 }
 
 // The survival bound from an open place. Unlike `best_ending`, this lists the places that it visits
@@ -172,19 +289,60 @@ fn bound_from<width, height>(
   start: Place,
 ) -> Int {
   require width > 0, height > 0
+  spec layout = layout_of(width, height)
+  proved require layout.is_clean(grid.marks), grid.marks.get(start) == open
+  claim never panics
+  claim grid == old grid, 0 <= result < one_move
+  claim is_upper_bound((old grid).members(), layout.point_at(start), result)
 
+  spec arena = Arena { ice: grid.members(), skater: layout.point_at(start), bonus: [] }
   visited.clear()
   var walk = Walk.new(edit grid, edit stack, start, Tally {})
+  spec first = walk.search
+  proof tallies_start(first, arena, stack.frames, walk.here.summary)
+  prove first.steps_left() <= 2 * layout.size + 1
   loop {
+    invariant walk.is_on(grid, stack), walk.search.is_run_of(first)
+    invariant is_tallied(walk.search, arena, stack.frames, walk.here.summary)
+    invariant walk.here.summary.ends_in(walk.search),
+      every frame in stack.frames { frame.summary.ends_in(walk.search) }
+    invariant stack.frames.sum(frame => frame.summary.weight())
+        + walk.here.summary.weight()
+        + walk.search.steps_left()
+      <= first.steps_left()
+    invariant every place in 0..layout.size {
+      walk.search.has_finished(place) == visited.has(u32(place))
+    }
+
+    invariant every place in visited { place < layout.size }
     decreases walk.search.steps_left()
 
-    if walk.go_on(edit grid, edit stack, Tally {}) { continue }
+    spec (before, frames, last) = (walk.search, stack.frames, walk.here)
+    if walk.go_on(edit grid, edit stack, Tally {}) {
+      proof tallies_go_on(before, walk.search, arena, frames, last, walk.here.summary)
+      proof going_on_finishes_nothing(before, walk.search)
+      continue
+    }
+
     (visit, beyond) = walk.back_out(grid, edit stack) else break
+    proof backing_out_finishes_one(before, walk.search)
+    prove before.has_frame(before.depth()) and before.is_marked_right(before.here())
+    prove frames == stack.frames + [frames[frames.size - 1]]
+    prove stack.frames.sum(frame => frame.summary.weight()) >= 0
+    prove walk.here.summary.weight() + beyond.weight() <= 2 * layout.size
     visited.push(visit.place)
     walk.here.summary.add(visit, beyond, walk.search)
+    proof tallies_back_out(before, walk.search, arena, frames, last.summary, walk.here.summary)
   }
 
+  proof tallies_end(walk.search, arena, stack.frames, walk.here.summary)
+  bound = Int(walk.here.summary.same.onward / one_move)
+  proof limit_is_upper_bound(arena, bound)
   visited.push(start)
   grid.set_all(visited, open)
-  Int(walk.here.summary.same.onward / one_move)
+  prove every place in 0..layout.size { grid.marks[place] == first.ice[place] } by {
+    prove walk.search.is_marked_right(place)
+  }
+
+  bound
 }

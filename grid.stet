@@ -163,6 +163,7 @@ internal inline fn Grid.has_open_neighbor<width, height>(self, place: Place) -> 
 
 internal inline fn Grid.open_neighbor_count<width, height>(self, place: Place) -> Int {
   require width > 0, height > 0
+  claim 0 <= result <= 4, (result > 0) == layout_of(width, height).has_open_neighbor(@marks, place)
 
   stride = width + 1
   first = Int(place) - stride

@@ -217,6 +217,7 @@ fn prove_at<width, height>(ice: Cells<width, height>, skater: Cell, skaters: [Ce
   _ = territory.chokepoints(ice, skater)
   _ = territory.survival_bound(ice, skater)
   _ = territory.survival_route(ice, skater)
+  _ = territory.search_route(ice, skater, territory.standard_effort)
 
   // Nothing here needs these. Citing them is what has them proved at this size.
   proof if ice.is_tidy() {

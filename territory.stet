@@ -15,6 +15,7 @@ part floods
 part proofs/awards
 part proofs/bound
 part proofs/chokepoints
+part proofs/endgame
 part proofs/route
 part route
 part verdict
