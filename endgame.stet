@@ -58,18 +58,27 @@ pub fn search_route<width, height>(
     result.route == survival_route(ice, skater) and result.limit == survival_bound(ice, skater)
   }
 
+  // Whatever the effort, it's the same search, stopped at that point.
+  claim effort == 0
+    or survival_route(ice, skater).size == survival_bound(ice, skater)
+    or (explorer_for(ice, skater) is some(first) and first.after(effort).gives(result))
+
   (quick, bound) = (survival_route(ice, skater), survival_bound(ice, skater))
   proof route_is_limited(ice.members(), point_of(skater), points_of(quick), bound)
   if effort == 0 or quick.size == bound { return SearchedRoute { route: quick, limit: bound } }
 
   var explorer = Explorer.new(ice, skater, quick, bound)
   spec first = explorer
-  for _ in 0..effort {
+  for spent in 0..effort {
+    invariant identical(explorer, first.after(spent))
     invariant explorer.is_sound(), explorer.pocket == first.pocket
     invariant explorer.is_no_worse_than(first)
 
+    proof later_is_no_worse(first, spent, effort)
     if explorer.choices.is_empty() { break }
+    spec before = explorer
     explorer.spend_one_effort()
+    prove before.advanced() is some(next) and identical(next, explorer)
   }
 
   limit = explorer.limit()

@@ -7,7 +7,7 @@ import ./distance { distance, distance_at, intact_ice, same_distance, step_back 
 import ./grid { Grid, same_grid }
 import ./point { Point, point_of, points_of }
 import ./rules { gets_first, is_legal_route, is_tie }
-import ./territory { Cell, Cells, Rink }
+import ./territory { Cell, Cells, Effort, Rink }
 
 // A legal route to a cell is never shorter than its distance.
 pub proof fn no_route_is_shorter(ice: [Point], skater: Point, route: [Point], index: Int) {
@@ -156,6 +156,22 @@ pub proof fn swap_keeps_route_length<width, height>(
   }
 }
 
+// More effort never gives a shorter route or a higher limit.
+pub proof fn more_effort_is_no_worse<width, height>(
+  ice: Cells<width, height>,
+  skater: Cell,
+  less: Effort,
+  more: Effort,
+) {
+  require 0 <= skater.x < width, 0 <= skater.y < height, less <= more
+  claim if territory.search_route(ice, skater, less) returns first
+      and territory.search_route(ice, skater, more) returns second {
+    second.route.size >= first.route.size and second.limit <= first.limit
+  }
+
+  territory.searches_improve(ice, skater, less, more)
+}
+
 // A race's claims are about ice that has no bit set off the rink, and a caller can't get any other.
 // `of`, `add`, `remove`, `chokepoints` and `Rink.parse` claim that themselves. These are the rest.
 pub proof fn sets_stay_tidy<width, height>(ice: Cells<width, height>, other: Cells<width, height>) {
@@ -225,6 +241,7 @@ fn prove_at<width, height>(ice: Cells<width, height>, skater: Cell, skaters: [Ce
     order_changes_nothing(ice, [], [], [], point_of(skater))
     route_is_within_bound(ice, skater)
     swap_keeps_route_length(ice, Cells<height, width>.empty(), skater)
+    more_effort_is_no_worse(ice, skater, 0, 1)
     sets_stay_tidy(ice, ice)
     floods_stay_tidy(ice, skaters, skater)
   }

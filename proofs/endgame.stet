@@ -378,3 +378,68 @@ proof fn choices_limit_routes(
     unfold pocket.is_covered(trail, choices, best, -1)
   }
 }
+
+// The next two are only for claims, which can't call code that edits. To a proof, each is none if
+// the code doesn't return.
+fn explorer_for<width, height>(
+  ice: Cells<width, height>,
+  skater: Cell,
+) -> Explorer<width, height>? {
+  require 0 <= skater.x < width, 0 <= skater.y < height
+
+  Explorer.new(ice, skater, survival_route(ice, skater), survival_bound(ice, skater))
+}
+
+fn Explorer.advanced<width, height>(self) -> Explorer<width, height>? {
+  proved require @is_sound()
+  claim if result is some(next) { next.is_no_worse_than(self) }
+
+  var next = copy self
+  next.spend_one_effort()
+  next
+}
+
+// Where a search has got to, once it has been given this much more effort.
+spec fn Explorer.after<width, height>(self, effort: Int) -> Explorer<width, height> {
+  decreases effort
+
+  if effort <= 0 { return self }
+  before = @after(effort - 1)
+  if before.choices.is_empty() or not before.is_sound() { return before }
+  before.advanced() else before
+}
+
+spec fn Explorer.gives<width, height>(self, found: SearchedRoute) -> Bool {
+  found.route == @best
+    and (every choice in @choices { choice.limit <= found.limit })
+    and (found.limit == @best.size or any choice in @choices { choice.limit == found.limit })
+}
+
+proof fn later_is_no_worse<width, height>(first: Explorer<width, height>, less: Int, more: Int) {
+  require 0 <= less <= more
+  decreases more
+  claim first.after(more).is_no_worse_than(first.after(less))
+  claim if first.after(less).choices.is_empty() { identical(first.after(more), first.after(less)) }
+
+  if less < more { later_is_no_worse(first, less, more - 1) }
+}
+
+internal proof fn searches_improve<width, height>(
+  ice: Cells<width, height>,
+  skater: Cell,
+  less: Effort,
+  more: Effort,
+) {
+  require 0 <= skater.x < width, 0 <= skater.y < height, less <= more
+  claim if search_route(ice, skater, less) returns first
+      and search_route(ice, skater, more) returns second {
+    second.route.size >= first.route.size and second.limit <= first.limit
+  }
+
+  if search_route(ice, skater, less) returns first
+      and search_route(ice, skater, more) returns second {
+    route_is_limited(ice.members(), point_of(skater), points_of(second.route), first.limit)
+  }
+
+  if explorer_for(ice, skater) is some(explorer) { later_is_no_worse(explorer, less, more) }
+}
