@@ -172,6 +172,24 @@ pub proof fn more_effort_is_no_worse<width, height>(
   territory.searches_improve(ice, skater, less, more)
 }
 
+// More effort can only change a verdict that's undecided.
+pub proof fn decided_stays_decided<width, height>(
+  ice: Cells<width, height>,
+  skater: Cell,
+  rival: Cell,
+  less: Effort,
+  more: Effort,
+) {
+  require 0 <= skater.x < width, 0 <= skater.y < height
+  require 0 <= rival.x < width, 0 <= rival.y < height, less <= more
+  claim if territory.verdict(ice, skater, rival, less) returns first
+      and territory.verdict(ice, skater, rival, more) returns second {
+    first is :undecided or second == first
+  }
+
+  territory.verdicts_last(ice, skater, rival, less, more)
+}
+
 // A race's claims are about ice that has no bit set off the rink, and a caller can't get any other.
 // `of`, `add`, `remove`, `chokepoints` and `Rink.parse` claim that themselves. These are the rest.
 pub proof fn sets_stay_tidy<width, height>(ice: Cells<width, height>, other: Cells<width, height>) {
@@ -234,6 +252,7 @@ fn prove_at<width, height>(ice: Cells<width, height>, skater: Cell, skaters: [Ce
   _ = territory.survival_bound(ice, skater)
   _ = territory.survival_route(ice, skater)
   _ = territory.search_route(ice, skater, territory.standard_effort)
+  _ = territory.verdict(ice, skater, skater, territory.standard_effort)
 
   // Nothing here needs these. Citing them is what has them proved at this size.
   proof if ice.is_tidy() {
@@ -242,6 +261,7 @@ fn prove_at<width, height>(ice: Cells<width, height>, skater: Cell, skaters: [Ce
     route_is_within_bound(ice, skater)
     swap_keeps_route_length(ice, Cells<height, width>.empty(), skater)
     more_effort_is_no_worse(ice, skater, 0, 1)
+    decided_stays_decided(ice, skater, skater, 0, 1)
     sets_stay_tidy(ice, ice)
     floods_stay_tidy(ice, skaters, skater)
   }

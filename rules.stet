@@ -46,6 +46,13 @@ internal spec fn is_upper_bound(ice: [Point], skater: Point, bound: Int) -> Bool
   }
 }
 
+// Whether a skater has a legal route that's longer than any of its rival's.
+internal spec fn outlasts(ice: [Point], skater: Point, rival: Point) -> Bool {
+  any route: Route {
+    is_legal_route(ice, skater, route.moves) and is_upper_bound(ice, rival, route.moves.size - 1)
+  }
+}
+
 // Whether losing a cell would cut a skater off from some other ice.
 internal spec fn is_chokepoint(ice: [Point], skater: Point, cell: Point) -> Bool {
   cell != skater and any other: Point {

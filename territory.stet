@@ -17,6 +17,7 @@ part proofs/bound
 part proofs/chokepoints
 part proofs/endgame
 part proofs/route
+part proofs/verdict
 part route
 part verdict
 
@@ -36,7 +37,7 @@ import ./plane { fits_registers }
 import ./point { Point, point_of, points_of }
 import ./racing
 import ./rules {
-  Route, gets_first, is_chokepoint, is_dead_end, is_legal_route, is_tie, is_upper_bound,
+  Route, gets_first, is_chokepoint, is_dead_end, is_legal_route, is_tie, is_upper_bound, outlasts,
 }
 import ./search {
   Layout, Search, backing_out_finishes_one, going_on_by_cell, going_on_finishes_nothing,

@@ -1,0 +1,50 @@
+// Why a verdict is never wrong: a skater can make at least as many moves as its route has, and at
+// most as many as its limit.
+part of territory
+
+// `searched` is the same ice as `ice`, listed another way.
+proof fn searches_compare(
+  ice: [Point],
+  searched: [Point],
+  skater: Point,
+  rival: Point,
+  ours: SearchedRoute,
+  theirs: SearchedRoute,
+) {
+  require every cell: Point { ice.has(cell) == searched.has(cell) }
+  require is_legal_route(searched, skater, points_of(ours.route)),
+    is_upper_bound(searched, skater, ours.limit)
+  require is_legal_route(searched, rival, points_of(theirs.route)),
+    is_upper_bound(searched, rival, theirs.limit)
+  claim if ours.route.size > theirs.limit { outlasts(ice, skater, rival) }
+  claim if ours.limit <= theirs.route.size { not outlasts(ice, skater, rival) }
+
+  prove every route: Route {
+    is_legal_route(ice, skater, route.moves) == is_legal_route(searched, skater, route.moves)
+      and is_legal_route(ice, rival, route.moves) == is_legal_route(searched, rival, route.moves)
+  }
+
+  (our_route, their_route) =
+    (Route { moves: points_of(ours.route) }, Route { moves: points_of(theirs.route) })
+  prove is_legal_route(ice, skater, our_route.moves), is_legal_route(ice, rival, their_route.moves)
+  prove is_upper_bound(ice, skater, ours.limit), is_upper_bound(ice, rival, theirs.limit)
+}
+
+internal proof fn verdicts_last<width, height>(
+  ice: Cells<width, height>,
+  skater: Cell,
+  rival: Cell,
+  less: Effort,
+  more: Effort,
+) {
+  require 0 <= skater.x < width, 0 <= skater.y < height
+  require 0 <= rival.x < width, 0 <= rival.y < height, less <= more
+  claim if verdict(ice, skater, rival, less) returns first
+      and verdict(ice, skater, rival, more) returns second {
+    first is :undecided or second == first
+  }
+
+  intact = without_skaters(ice, skater, rival)
+  searches_improve(intact, skater, less, more)
+  searches_improve(intact, rival, less, more)
+}
