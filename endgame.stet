@@ -59,9 +59,12 @@ pub fn search_route<width, height>(
   }
 
   // Whatever the effort, it's the same search, stopped at that point.
-  claim effort == 0
-    or survival_route(ice, skater).size == survival_bound(ice, skater)
-    or (explorer_for(ice, skater) is some(first) and first.after(effort).gives(result))
+  claim survival_route(ice, skater) returns _, survival_bound(ice, skater) returns _
+  claim if effort > 0 and survival_route(ice, skater).size < survival_bound(ice, skater) {
+    Explorer.new(ice, skater, survival_route(ice, skater), survival_bound(ice, skater)) returns _
+      and Explorer.new(ice, skater, survival_route(ice, skater), survival_bound(ice, skater))
+        .leads_to(result, effort)
+  }
 
   (quick, bound) = (survival_route(ice, skater), survival_bound(ice, skater))
   proof route_is_limited(ice.members(), point_of(skater), points_of(quick), bound)
@@ -76,9 +79,11 @@ pub fn search_route<width, height>(
 
     proof later_is_no_worse(first, spent, effort)
     if explorer.choices.is_empty() { break }
-    spec before = explorer
-    explorer.spend_one_effort()
-    prove before.advanced() is some(next) and identical(next, explorer)
+    explorer = explorer.advanced()
+  }
+
+  prove every less in 0..effort + 1 { first.after(effort).is_no_worse_than(first.after(less)) } by {
+    later_is_no_worse(first, less, effort)
   }
 
   limit = explorer.limit()
@@ -159,20 +164,22 @@ fn Explorer.limit<width, height>(self) -> Int {
   limit
 }
 
-fn Explorer.spend_one_effort<width, height>(edit self) {
+// Spends one unit of effort. It returns the explorer, since a claim can't call a method that edits.
+fn Explorer.advanced<width, height>(take self) -> Explorer<width, height> {
   proved require @is_sound()
-  claim @is_sound(), @pocket == old @pocket, @is_no_worse_than(old self)
+  claim result.is_sound(), result.pocket == old @pocket, result.is_no_worse_than(old self)
 
   var work = @overrun
   while work < work_per_effort {
     invariant @is_sound(), @pocket == old @pocket, @is_no_worse_than(old self)
     decreases work_per_effort - work
 
-    if @choices.is_empty() { return }
+    if @choices.is_empty() { return self }
     work += @try_next_choice()
   }
 
   @overrun = work - work_per_effort
+  self
 }
 
 // Returns the work that it took.

@@ -169,7 +169,15 @@ pub proof fn more_effort_is_no_worse<width, height>(
     second.route.size >= first.route.size and second.limit <= first.limit
   }
 
-  territory.searches_improve(ice, skater, less, more)
+  if territory.search_route(ice, skater, less) returns first
+      and territory.search_route(ice, skater, more) returns second {
+    territory.route_is_limited(
+      ice.members(),
+      point_of(skater),
+      points_of(second.route),
+      first.limit,
+    )
+  }
 }
 
 // More effort can only change a verdict that's undecided.
@@ -187,7 +195,9 @@ pub proof fn decided_stays_decided<width, height>(
     first is :undecided or second == first
   }
 
-  territory.verdicts_last(ice, skater, rival, less, more)
+  intact = territory.without_skaters(ice, skater, rival)
+  more_effort_is_no_worse(intact, skater, less, more)
+  more_effort_is_no_worse(intact, rival, less, more)
 }
 
 // A race's claims are about ice that has no bit set off the rink, and a caller can't get any other.

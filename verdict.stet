@@ -61,7 +61,7 @@ fn verdict_at<width, height>(
   if ours.is_known_longest() and theirs.is_known_longest() { :draw } else { :undecided }
 }
 
-fn without_skaters<width, height>(
+internal fn without_skaters<width, height>(
   ice: Cells<width, height>,
   skater: Cell,
   rival: Cell,

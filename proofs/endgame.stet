@@ -103,7 +103,7 @@ spec fn Explorer.is_no_worse_than<width, height>(self, earlier: Explorer<width, 
   }
 }
 
-proof fn route_is_limited(ice: [Point], skater: Point, moves: [Point], limit: Int) {
+internal proof fn route_is_limited(ice: [Point], skater: Point, moves: [Point], limit: Int) {
   require is_legal_route(ice, skater, moves), is_upper_bound(ice, skater, limit)
   claim moves.size <= limit
 
@@ -379,26 +379,6 @@ proof fn choices_limit_routes(
   }
 }
 
-// The next two are only for claims, which can't call code that edits. To a proof, each is none if
-// the code doesn't return.
-fn explorer_for<width, height>(
-  ice: Cells<width, height>,
-  skater: Cell,
-) -> Explorer<width, height>? {
-  require 0 <= skater.x < width, 0 <= skater.y < height
-
-  Explorer.new(ice, skater, survival_route(ice, skater), survival_bound(ice, skater))
-}
-
-fn Explorer.advanced<width, height>(self) -> Explorer<width, height>? {
-  proved require @is_sound()
-  claim if result is some(next) { next.is_no_worse_than(self) }
-
-  var next = copy self
-  next.spend_one_effort()
-  next
-}
-
 // Where a search has got to, once it has been given this much more effort.
 spec fn Explorer.after<width, height>(self, effort: Int) -> Explorer<width, height> {
   decreases effort
@@ -406,13 +386,19 @@ spec fn Explorer.after<width, height>(self, effort: Int) -> Explorer<width, heig
   if effort <= 0 { return self }
   before = @after(effort - 1)
   if before.choices.is_empty() or not before.is_sound() { return before }
-  before.advanced() else before
+  if before.advanced() returns _ { before.advanced() } else { before }
 }
 
 spec fn Explorer.gives<width, height>(self, found: SearchedRoute) -> Bool {
   found.route == @best
     and (every choice in @choices { choice.limit <= found.limit })
     and (found.limit == @best.size or any choice in @choices { choice.limit == found.limit })
+}
+
+// Whether `found` is where the search gets to with this effort, and no earlier point was better.
+spec fn Explorer.leads_to<width, height>(self, found: SearchedRoute, effort: Int) -> Bool {
+  @after(effort).gives(found)
+    and every less in 0..effort + 1 { @after(effort).is_no_worse_than(@after(less)) }
 }
 
 proof fn later_is_no_worse<width, height>(first: Explorer<width, height>, less: Int, more: Int) {
@@ -422,24 +408,4 @@ proof fn later_is_no_worse<width, height>(first: Explorer<width, height>, less: 
   claim if first.after(less).choices.is_empty() { identical(first.after(more), first.after(less)) }
 
   if less < more { later_is_no_worse(first, less, more - 1) }
-}
-
-internal proof fn searches_improve<width, height>(
-  ice: Cells<width, height>,
-  skater: Cell,
-  less: Effort,
-  more: Effort,
-) {
-  require 0 <= skater.x < width, 0 <= skater.y < height, less <= more
-  claim if search_route(ice, skater, less) returns first
-      and search_route(ice, skater, more) returns second {
-    second.route.size >= first.route.size and second.limit <= first.limit
-  }
-
-  if search_route(ice, skater, less) returns first
-      and search_route(ice, skater, more) returns second {
-    route_is_limited(ice.members(), point_of(skater), points_of(second.route), first.limit)
-  }
-
-  if explorer_for(ice, skater) is some(explorer) { later_is_no_worse(explorer, less, more) }
 }

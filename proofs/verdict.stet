@@ -29,22 +29,3 @@ proof fn searches_compare(
   prove is_legal_route(ice, skater, our_route.moves), is_legal_route(ice, rival, their_route.moves)
   prove is_upper_bound(ice, skater, ours.limit), is_upper_bound(ice, rival, theirs.limit)
 }
-
-internal proof fn verdicts_last<width, height>(
-  ice: Cells<width, height>,
-  skater: Cell,
-  rival: Cell,
-  less: Effort,
-  more: Effort,
-) {
-  require 0 <= skater.x < width, 0 <= skater.y < height
-  require 0 <= rival.x < width, 0 <= rival.y < height, less <= more
-  claim if verdict(ice, skater, rival, less) returns first
-      and verdict(ice, skater, rival, more) returns second {
-    first is :undecided or second == first
-  }
-
-  intact = without_skaters(ice, skater, rival)
-  searches_improve(intact, skater, less, more)
-  searches_improve(intact, rival, less, more)
-}
