@@ -67,7 +67,6 @@ pub fn search_route<width, height>(
   }
 
   (quick, bound) = (survival_route(ice, skater), survival_bound(ice, skater))
-  proof route_is_limited(ice.members(), point_of(skater), points_of(quick), bound)
   if effort == 0 or quick.size == bound { return SearchedRoute { route: quick, limit: bound } }
 
   var explorer = Explorer.new(ice, skater, quick, bound)
@@ -90,7 +89,6 @@ pub fn search_route<width, height>(
   proof choices_limit_routes(
     explorer.pocket, explorer.trail, explorer.choices, explorer.best.size, limit,
   )
-  proof route_is_limited(ice.members(), point_of(skater), points_of(explorer.best), bound)
   SearchedRoute { route: take explorer.best, limit }
 }
 
@@ -215,8 +213,7 @@ fn Explorer.add_choices<width, height>(edit self, limit: Int) -> Int {
     @pocket.is_covered(@trail, @choices, @best.size, limit)
   claim @is_sound(), @pocket == old @pocket
   claim @best == old @best or @best.size > old @best.size
-  claim if @trail.size == 1 { @best == old @best }
-  claim @trail == old @trail
+  claim @trail == old @trail, @trail.size > 1 or @best == old @best
   claim every choice in @choices { (old @choices).has(choice) or choice.limit <= limit }
   claim 0 <= result <= 1 << 51
 

@@ -168,16 +168,6 @@ pub proof fn more_effort_is_no_worse<width, height>(
       and territory.search_route(ice, skater, more) returns second {
     second.route.size >= first.route.size and second.limit <= first.limit
   }
-
-  if territory.search_route(ice, skater, less) returns first
-      and territory.search_route(ice, skater, more) returns second {
-    territory.route_is_limited(
-      ice.members(),
-      point_of(skater),
-      points_of(second.route),
-      first.limit,
-    )
-  }
 }
 
 // More effort can only change a verdict that's undecided.

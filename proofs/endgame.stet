@@ -103,14 +103,6 @@ spec fn Explorer.is_no_worse_than<width, height>(self, earlier: Explorer<width, 
   }
 }
 
-internal proof fn route_is_limited(ice: [Point], skater: Point, moves: [Point], limit: Int) {
-  require is_legal_route(ice, skater, moves), is_upper_bound(ice, skater, limit)
-  claim moves.size <= limit
-
-  route = Route { moves }
-  prove is_legal_route(ice, skater, route.moves)
-}
-
 // A bound on the routes over some cells is one on the paths over their grid.
 proof fn path_is_limited(course: Course, ice: [Point], path: [Place], bound: Int) {
   require course.has_path(path), course.layout.shows(course.ice, ice)
@@ -118,14 +110,7 @@ proof fn path_is_limited(course: Course, ice: [Point], path: [Place], bound: Int
   claim path.size - 1 <= bound
 
   moves = path[1..].map(place => course.layout.point_at(place))
-  prove every place in 0..course.layout.size {
-    if course.ice[place] == open { ice.has(course.layout.point_at(place)) }
-  } by {
-    place_is_point(course.layout, place)
-  }
-
   path_is_legal(course, path, ice, moves)
-  route_is_limited(ice, course.layout.point_at(path[0]), moves, bound)
 }
 
 proof fn bound_limits_paths(pocket: Pocket, trail: [Place], bound: Int) {
@@ -138,7 +123,6 @@ proof fn bound_limits_paths(pocket: Pocket, trail: [Place], bound: Int) {
   prove every way: Way {
     if pocket.allows(way.places) { way.places[0] == trail[0] and way.places.size - 1 <= bound }
   } by {
-    places_are_cells(pocket.course.layout, way.places[0], trail[0])
     path_is_limited(pocket.course, pocket.ice, way.places, bound)
   }
 }
@@ -167,8 +151,6 @@ proof fn bound_limits_choice(
       way.places.size - 1 <= trail.size + bound
     }
   } by {
-    prove every k in trail.size..way.places.size { not trail.has(way.places[k]) }
-    prove rest.has_path(way.places[trail.size..])
     path_is_limited(rest, ice, way.places[trail.size..], bound)
   }
 }
@@ -182,8 +164,6 @@ proof fn dropping_loses_nothing(
 ) {
   require pocket.is_covered(trail, choices + [last], best, -1), last.limit <= best
   claim pocket.is_covered(trail, choices, best, -1)
-
-  unfold pocket.is_covered(trail, choices + [last], best, -1)
 }
 
 proof fn moving_lays_trail(
@@ -208,9 +188,6 @@ proof fn moving_lays_trail(
   }
 
   claim course.is_laid(after, moved)
-
-  prove trail == trail[..choice.index] + trail[choice.index..]
-  prove course.has_path(moved)
 }
 
 proof fn moving_loses_nothing(
@@ -226,23 +203,6 @@ proof fn moving_loses_nothing(
   require 1 <= last.index <= trail.size, moved == trail[..last.index] + [last.place]
   claim are_stacked(pocket.course, moved, choices)
   claim pocket.is_covered(moved, choices, best, last.limit)
-
-  prove (choices + [last])[choices.size] == last
-  prove every k in 0..choices.size {
-    (choices + [last])[k] == choices[k] and choices[k].index <= last.index
-  }
-
-  prove every way: Way {
-    every choice in choices {
-      if choice.covers(trail, way.places) { choice.covers(moved, way.places) }
-    }
-  }
-
-  prove every way: Way {
-    if last.covers(trail, way.places) { agree(moved, way.places, moved.size) }
-  }
-
-  unfold pocket.is_covered(trail, choices + [last], best, -1)
 }
 
 // A path that follows the whole trail and goes on does so to an open place.
@@ -252,8 +212,6 @@ proof fn next_is_open(course: Course, marks: [u32], trail: [Place], path: [Place
     marks.get(path[trail.size]) == open
       and course.layout.joins(trail[trail.size - 1], path[trail.size])
   }
-
-  if path.size > trail.size { prove not trail.has(path[trail.size]) }
 }
 
 proof fn dead_end_loses_nothing(
@@ -275,8 +233,6 @@ proof fn dead_end_loses_nothing(
   } by {
     next_is_open(pocket.course, marks, trail, way.places)
   }
-
-  unfold pocket.is_covered(trail, choices, best, limit)
 }
 
 proof fn branching_loses_nothing(
@@ -308,17 +264,7 @@ proof fn branching_loses_nothing(
     }
   } by {
     next_is_open(pocket.course, marks, trail, way.places)
-    if way.places.size <= trail.size {
-      prove added[0].covers(trail, way.places)
-    } else if added.first_where(choice => choice.place == way.places[trail.size]) is some(choice) {
-      prove pocket.offers(trail, choice, limit)
-      prove choice.covers(trail, way.places) by {
-        unfold pocket.is_limited_after(trail, choice.place, choice.limit)
-      }
-    }
   }
-
-  unfold pocket.is_covered(trail, choices, best, limit)
 }
 
 spec fn place_at(layout: Layout, point: Point) -> Place {
@@ -344,13 +290,6 @@ proof fn route_is_path(pocket: Pocket, start: Place, moves: [Point], path: [Plac
     layout.has(path[k])
       and pocket.course.ice[path[k]] == open
       and layout.point_at(path[k]) == moves[k - 1]
-  } by {
-    prove pocket.ice.has(moves[k - 1])
-    point_is_place(layout, moves[k - 1])
-  }
-
-  prove every k in 1..path.size { layout.joins(path[k - 1], path[k]) } by {
-    places_are_cells(layout, path[k - 1], path[k])
   }
 }
 
@@ -374,8 +313,6 @@ proof fn choices_limit_routes(
   } by {
     way = Way { places: [trail[0]] + route.moves.map(point => place_at(layout, point)) }
     route_is_path(pocket, trail[0], route.moves, way.places)
-    prove pocket.allows(way.places)
-    unfold pocket.is_covered(trail, choices, best, -1)
   }
 }
 

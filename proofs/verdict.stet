@@ -18,14 +18,4 @@ proof fn searches_compare(
     is_upper_bound(searched, rival, theirs.limit)
   claim if ours.route.size > theirs.limit { outlasts(ice, skater, rival) }
   claim if ours.limit <= theirs.route.size { not outlasts(ice, skater, rival) }
-
-  prove every route: Route {
-    is_legal_route(ice, skater, route.moves) == is_legal_route(searched, skater, route.moves)
-      and is_legal_route(ice, rival, route.moves) == is_legal_route(searched, rival, route.moves)
-  }
-
-  (our_route, their_route) =
-    (Route { moves: points_of(ours.route) }, Route { moves: points_of(theirs.route) })
-  prove is_legal_route(ice, skater, our_route.moves), is_legal_route(ice, rival, their_route.moves)
-  prove is_upper_bound(ice, skater, ours.limit), is_upper_bound(ice, rival, theirs.limit)
 }
