@@ -1,5 +1,5 @@
 # territory
-Fast analysis for bots in a skating duel, where used ice cracks and can't be crossed again. It tells your bot who gets to each cell first, where the chokepoints are, how long a walled-in skater could last, and which way that skater should go. Skaters move at the same time, one cell up, down, left or right.
+Fast analysis for bots in a skating duel, where used ice cracks and can't be crossed again. It tells your bot who gets to each cell first, where the chokepoints are, how long a walled-in skater could last, which way that skater should go, and who has won once two are walled off. Skaters move at the same time, one cell up, down, left or right.
 
 Add it to your program with `stet add PATH/TO/THIS/FOLDER course/territory`.
 
@@ -37,7 +37,9 @@ demo/main.stet is a whole bot with an alpha-beta search, for you to copy. To wat
 | `chokepoints(ice, me)` | The cells whose loss would cut you off from other ice | 1.7 µs |
 | `chambers(ice, me)` | Your ice split at those cells, each part with its `entrance` and `cells` | 2.6 µs |
 | `survival_bound(ice, me)` | A number of moves that no route can exceed | 0.18 µs |
-| `survival_route(ice, me)` | A long route, as the cells to move to | 13 µs |
+| `survival_route(ice, me)` | A long route that's quick to find, as the cells to move to | 13 µs |
+| `search_route(ice, me, effort)` | A `route` that's at least as long, a `limit` that none can exceed, and whether it `is_known_longest()` | See "Endgames" |
+| `verdict(ice, me, rival, effort)` | `:contested`, `:win`, `:loss`, `:draw` or `:undecided` | See "Endgames" |
 
 The times are the best from bench/main.stet on an AMD EPYC, in the middle of a duel between two skaters on a rink of 30 by 20. "Speed", below, has more.
 
@@ -47,7 +49,7 @@ The times are the best from bench/main.stet on an AMD EPYC, in the middle of a d
 - **In a generated test, build the ice** from plain values, such as a list of cracks or a seed. Stet won't generate a `Cells` for you. In a test that's inside this package's own folder it will, but with bits set off the rink, which give wrong answers.
 - **A territory can be passed as the ice.** `survival_bound(race.territories[0], me)` is a slower but sharper score than a count of cells, since it leaves out dead ends that you'd have to choose between.
 - **A route is as long whichever way the ice lies.** To swap a rink is to move each cell, and the skater, from (x, y) to (y, x). A rink and its swap get routes of the same length, though not always through the same cells.
-- **The route isn't always the longest, and there's no floor on how short it may be.** In the tests, routes at 30 by 20 average 99% of the bound on ice that a duel has left, and 92% among randomly scattered cracks. Through lanes that are one cell wide and joined at both ends, a route from the corner makes 314 moves against a bound of 328. Planning again partway may give a shorter route, so keep whichever is longer.
+- **The quick route isn't always the longest, and there's no floor on how short it may be.** In the tests, routes at 30 by 20 average 99% of the bound on ice that a duel has left, and 92% among randomly scattered cracks. Through lanes that are one cell wide and joined at both ends, a route from the corner makes 314 moves against a bound of 328. Planning again partway may give a shorter route, so keep whichever is longer.
 - **A mirror image may get a route of another length,** and a single route can fall well short. This rink gets 15 moves. Mirrored left to right it gets 25, which is the bound:
   ```
   ...A..
@@ -56,6 +58,56 @@ The times are the best from bench/main.stet on an AMD EPYC, in the middle of a d
   ......
   ...#..
   ```
+
+## Endgames
+A close duel is decided by a move or two, and the quick route can give those away. Once you're walled in, spend your spare time on `search_route`, and ask `verdict` who has won.
+
+```stet
+import course/territory { Rink, standard_effort }
+
+fn main() {
+  rink = Rink<11, 5>.parse("""
+    ...A..#B...
+    ......#....
+    ##..#.#....
+    ......#....
+    ...#..#....
+    """)
+  (ice, me, rival) = (rink.ice, rink.skaters[0], rink.skaters[1])
+
+  quick = territory.search_route(ice, me, 0)
+  Console.print("{quick.route.size} moves, limit {quick.limit}")  // 15 moves, limit 25
+  Console.print("{territory.verdict(ice, me, rival, 0)}")  // undecided
+
+  found = territory.search_route(ice, me, standard_effort)
+  Console.print("{found.route.size} moves, {found.is_known_longest()}")  // 25 moves, true
+  Console.print("{territory.verdict(ice, me, rival, standard_effort)}")  // win
+}
+```
+
+- **Effort is a whole number from 0 up.** It counts work and never time, so a call always gives the same answer. At 0, you get `survival_route` and `survival_bound`. More never gives a shorter route or a higher limit, and the route only changes for a longer one.
+- **A pocket is settled** when its route meets its limit, and the search stops there. Enough effort settles any pocket. `standard_effort` is 1000, and settles any rink of 6 by 5.
+- **A large, broken pocket may stay unsettled,** at the standard effort and at any that you could wait for. You still get a legal route and a true limit, and the limit often stays at the bound until the pocket is settled. Only pass `Int.max_value()` if you can wait forever.
+- **Only your pocket matters:** the ice that you can reach, wherever it is on the rink. A rink and its swap get the same length and the same limit at each effort.
+- **The verdict** is `:contested` while you and the rival can reach some of the same ice, and then nothing is searched. Otherwise it's a `:win` if your route is longer than the rival's limit, a `:loss` if the rival's is longer than your limit, and a `:draw` if both are settled and equally long. Else it's `:undecided`. If effort 0 decides it, more costs nothing. If not, each skater gets the whole effort, so allow for two searches.
+
+These figures are from bench/endgames.stet, on an AMD EPYC. This is the time that an effort takes among scattered cracks, where nothing gets settled:
+
+| Effort | 0 | 1 | 100 | 1000 (standard) | 10,000 | 100,000 |
+|-|-:|-:|-:|-:|-:|-:|
+| 30 by 20 | 0.03 ms | 0.04 ms | 1 ms | 9 ms | 90 ms | 0.9 s |
+| 257 by 257 | 9 ms | 12 ms | 12 ms | 30 ms | 0.2 s | 1.9 s |
+
+At 30 by 20, the slowest of 5,500 pockets took 12 ms at the standard effort. Whatever the effort, **memory stays under 300 bytes for each cell of the rink.** That's 180 KB at 30 by 20, and 20 MB at 257 by 257, where a program that searched a nearly intact rink used 4 MB.
+
+**The standard effort usually settles a pocket of up to about 100 cells.** It settled all 1,000 pockets from duels at 10 by 10. These are from duels at 15 by 15 and 30 by 20, and from rinks with 10 to 30% of their ice cracked:
+
+| Cells in the pocket | Under 40 | 40 to 59 | 60 to 79 | 80 to 99 | 100 to 119 | 120 to 139 | 200 or more |
+|-|-:|-:|-:|-:|-:|-:|-:|
+| Settled after a duel | 100% | 100% | 94% | 80% | 72% | 54% | 15% |
+| Settled among scattered cracks | 100% | 99% | 95% | 71% | 47% | 28% | 0% |
+
+Where it doesn't settle a pocket, it often still gains moves: after a duel, 7 on average in pockets of 200 cells or more. But each move that it tries takes a look at the whole pocket, so on an open rink of 257 by 257, a gain can take an effort in the millions, and half a minute.
 
 ## Speed
 The times are for one core with AVX-512. Those in the table and under "Routes" are from an AMD EPYC, and the rest are from a recent Xeon, which takes up to about twice as long. With only AVX2, a search takes about twice as long.
@@ -73,16 +125,20 @@ These are proved of the code that you run, for any skaters, and any ice that the
 - **The order that you list the skaters in changes no territory and no tie.**
 - **The bound is never below the length of a legal route,** whichever way it's found.
 - **A suggested route never revisits a cell,** takes one step at a time over intact ice, and doesn't stop while it has a move left. It's never longer than the bound.
-- **Swapping the rink's rows and columns never changes how many moves a route has.**
+- **Swapping the rink's rows and columns never changes how many moves the quick route has.**
+- **A search's limit is never below the length of a legal route,** and never above the bound. So a route that's known to be the longest is.
+- **A searched route never revisits a cell,** takes one step at a time over intact ice, and doesn't stop while it has a move left. It's the quick route unless it's longer, and effort 0 gives the quick route and the bound.
+- **A win, a loss or a draw is never wrong.** A verdict is contested exactly if `is_walled_in` is false.
+- **More effort never gives a shorter route or a higher limit,** and only changes a verdict that was undecided.
 - **A cell is a chokepoint exactly if losing it would cut you off from other ice.**
 - `reachable` is exactly the ice that you can get to, and `is_walled_in` is true exactly if no rival can get to any of yours.
 - A `Cells` behaves as a set, apart from `count`, `each` and `list`, which are only tested. `direction_to` finds a move exactly when two cells are side by side, and the move leads there. It never panics.
-- **Each of the eight calls ends, and doesn't panic** unless a skater is off the rink or the stack runs out, with one exception below. The compiler also checks that `lead`, `reachable` and `is_walled_in` never allocate.
+- **Each of the ten calls ends, and doesn't panic** unless a skater is off the rink, an effort is negative or the stack runs out, with one exception below. The compiler also checks that `lead`, `reachable` and `is_walled_in` never allocate.
 
 Where the proofs stop:
-- **A proof covers one size of rink.** All eight calls are proved at 15 by 15, 30 by 20, 64 by 64, 128 by 128 and 257 by 257. Three rules follow from the calls' claims at any size: the one about order, the one about swapping, and that a route is within the bound. That last step is proved at 30 by 20 and 128 by 128. To prove yours, add a function like the last one in proved.stet, and run `stet prove --thorough`.
-- **One check in `survival_bound` is left to run time:** that each room it enters is on the rink. It's only tested that this check never fails.
-- **`stet add` still counts about 60 guards,** since it doesn't use the claims that rule most of them out. They stay in your bot as checks at run time. It does prove that the loops end, which takes about two minutes.
+- **A proof covers one size of rink.** All ten calls are proved at 30 by 20, 128 by 128 and 257 by 257, and all but `search_route` and `verdict` at 15 by 15 and 64 by 64 too. Four rules follow from the calls' claims at any size: the one about order, the one about swapping, the one about more effort, and that a route is within the bound. That last step is proved at 30 by 20 and 128 by 128. To prove yours, add a function like the last one in proved.stet, and run `stet prove --thorough`.
+- **One check in `survival_bound` is left to run time:** that each room it enters is on the rink. It's only tested that this check never fails. `search_route` and `verdict` make that call too.
+- **`stet add` still counts about 70 guards,** since it doesn't use the claims that rule most of them out. They stay in your bot as checks at run time. It does prove that the loops end, which takes about two minutes.
 
 rules.stet has the rules in the claims' own words, and proved.stet has what follows from them.
 
@@ -90,7 +146,10 @@ These are only tested, against the plain versions in plain.tests and walked.test
 - **The scores.** `lead` and `scores()` count the cells of proved floods. The counts are compared with a search from each skater, on random rinks of up to 130 by 70 and 128 by 128, as are whole races of up to five skaters.
 - **That the bound is tight.** A huge number would satisfy its proof. It's compared with a plain version of the same bound, on cracks, trails and floor plans of rooms and corridors, at sizes up to 128 by 128, 512 by 32 and 64 by 256. Those tests also check that the quick method answers, and doesn't leave it to the slow one.
 - **That a route is long.** It's compared with the bound, with the longest route on small rinks, and with a plain version of the same planner. That comparison also checks that the swap's plan is only suggested where it's longer.
+- **That a search gets anywhere.** One that kept the quick route and the bound would satisfy its proofs. At the largest effort, it's compared with trying every route, on small rinks and floor plans. Its time and its memory are only measured.
+- **That a search gives a rink and its swap the same numbers,** and depends only on the pocket.
+- **That a verdict is decided whenever the searches show it,** and that exchanging the skaters exchanges a win and a loss.
 - **Chambers** are compared with cracking each cell in turn.
 - **Drawings** are tried on examples.
 
-test/large_rinks.stet runs each analysis at 257 by 257, where the answers are known. slow/small_rinks.stet compares the bound and the route with trying every route, on every rink of 5 by 4. It needs an optimized build, so run it by hand, with `stet build slow/small_rinks.stet -o tmp/small && tmp/small`. slow/student_tests.sh adds the package to a new project and runs generated tests there. Run that by hand too, since `stet add` is slow. In the gate, test/forged_sets.sh checks the rule that it depends on.
+test/large_rinks.stet runs each analysis at 257 by 257, where the answers are known. slow/small_rinks.stet compares the bound and the route with trying every route, on every rink of 5 by 4. It needs an optimized build, so run it by hand, with `stet build slow/small_rinks.stet -o tmp/small && tmp/small`. slow/standard_effort.stet is run the same way, and takes about five minutes on four cores. It searches every pocket that fits in 6 by 5, from each of its cells, and finds that an effort of 6 settles them all. slow/student_tests.sh adds the package to a new project and runs generated tests there. Run that by hand too, since `stet add` is slow. In the gate, test/forged_sets.sh checks the rule that it depends on.
