@@ -40,10 +40,14 @@ type Explorer<width, height> {
 
 // Starts from `survival_route` and `survival_bound`, and brings them as close together as the
 // effort allows. The route only changes if a longer one is found.
+//
+// A plan is the cells to move to, in order, such as the rest of last turn's route. It counts up to
+// its first move that isn't legal. The search starts from that, unless the quick route is longer.
 pub fn search_route<width, height>(
   ice: Cells<width, height>,
   skater: Cell,
   effort: Effort,
+  plan: [Cell] = [],
 ) -> SearchedRoute {
   require 0 <= skater.x < width, 0 <= skater.y < height
   claim never panics except [Cell.check_is_on_rink, "deep recursion"]
@@ -52,24 +56,24 @@ pub fn search_route<width, height>(
   claim is_dead_end(ice.members(), point_of(skater), points_of(result.route))
   claim is_upper_bound(ice.members(), point_of(skater), result.limit)
   claim result.route.size <= result.limit <= survival_bound(ice, skater)
-  claim result.route == survival_route(ice, skater)
-    or result.route.size > survival_route(ice, skater).size
+  claim result.route == head_start(ice, skater, plan)
+    or result.route.size > head_start(ice, skater, plan).size
   claim if effort == 0 {
-    result.route == survival_route(ice, skater) and result.limit == survival_bound(ice, skater)
+    result.route == head_start(ice, skater, plan) and result.limit == survival_bound(ice, skater)
   }
 
   // Whatever the effort, it's the same search, stopped at that point.
-  claim survival_route(ice, skater) returns _, survival_bound(ice, skater) returns _
-  claim if effort > 0 and survival_route(ice, skater).size < survival_bound(ice, skater) {
-    Explorer.new(ice, skater, survival_route(ice, skater), survival_bound(ice, skater)) returns _
-      and Explorer.new(ice, skater, survival_route(ice, skater), survival_bound(ice, skater))
+  claim head_start(ice, skater, plan) returns _, survival_bound(ice, skater) returns _
+  claim if effort > 0 and head_start(ice, skater, plan).size < survival_bound(ice, skater) {
+    Explorer.new(ice, skater, head_start(ice, skater, plan), survival_bound(ice, skater)) returns _
+      and Explorer.new(ice, skater, head_start(ice, skater, plan), survival_bound(ice, skater))
         .leads_to(result, effort)
   }
 
-  (quick, bound) = (survival_route(ice, skater), survival_bound(ice, skater))
-  if effort == 0 or quick.size == bound { return SearchedRoute { route: quick, limit: bound } }
+  (route, bound) = (head_start(ice, skater, plan), survival_bound(ice, skater))
+  if effort == 0 or route.size == bound { return SearchedRoute { route, limit: bound } }
 
-  var explorer = Explorer.new(ice, skater, quick, bound)
+  var explorer = Explorer.new(ice, skater, route, bound)
   spec first = explorer
   for spent in 0..effort {
     invariant identical(explorer, first.after(spent))
@@ -95,17 +99,17 @@ pub fn search_route<width, height>(
 fn Explorer.new<width, height>(
   ice: Cells<width, height>,
   skater: Cell,
-  take quick: List<Cell>,
+  take route: List<Cell>,
   bound: Int,
 ) -> Explorer<width, height> {
   require 0 <= skater.x < width, 0 <= skater.y < height
-  proved require is_legal_route(ice.members(), point_of(skater), points_of(quick)),
-    is_dead_end(ice.members(), point_of(skater), points_of(quick)),
+  proved require is_legal_route(ice.members(), point_of(skater), points_of(route)),
+    is_dead_end(ice.members(), point_of(skater), points_of(route)),
     is_upper_bound(ice.members(), point_of(skater), bound)
   claim result.is_sound(),
     result.pocket.ice == ice.members(),
     result.pocket.skater == point_of(skater)
-  claim result.best == quick, every choice in result.choices { choice.limit <= bound }
+  claim result.best == route, every choice in result.choices { choice.limit <= bound }
 
   var grid = Grid.new(ice)
   spec course = Course { layout: layout_of(width, height), ice: grid.marks }
@@ -115,7 +119,7 @@ fn Explorer.new<width, height>(
     grid,
     trail: [start],
     choices: [],
-    best: quick,
+    best: route,
     overrun: 0,
     is_sideways_first: leans_sideways(ice, skater),
     stack: Stack<Tally>.new(width * height),

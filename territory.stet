@@ -12,6 +12,7 @@ part chambers
 part drawing
 part endgame
 part floods
+part head_start
 part proofs/awards
 part proofs/bound
 part proofs/chokepoints

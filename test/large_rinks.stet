@@ -32,6 +32,21 @@ fn try_open_rink() {
   compare_search("search", ice, Int.max_value(), 66_048, 66_048)
 }
 
+// The plan goes right along the top row, left along the next, and so on.
+fn try_longest_plan() {
+  plan = List.filled_by(side * side - 1, index => {
+    (y, along) = ((index + 1) / side, (index + 1) % side)
+    Cell { x: if y % 2 == 0 { along } else { side - 1 - along }, y }
+  })
+
+  // The second one goes on for ten times as long as the rink allows.
+  for given in [plan, List.filled(10, plan).flat_map(cells => cells)] {
+    found = territory.search_route(Ice.full(), top_left, Int.max_value(), given)
+    compare("plan kept", Int(found.route == plan), 1)
+    compare("plan's limit", found.limit, 66_048)
+  }
+}
+
 // One corridor winds from corner to corner. It's the slowest shape for a flood.
 fn corridor() -> Ice {
   var ice = Ice.full()
@@ -91,6 +106,7 @@ fn try_lanes() {
 
 fn main() {
   try_open_rink()
+  try_longest_plan()
   try_corridor()
   try_lanes()
   try_room_after_corridor("...A..\n......\n##..#.\n......\n...#..", 15, 25, 25)
