@@ -1,3 +1,7 @@
+import random
+import ./plain
+import ./samples
+
 const any_effort = [0, 1, 10, standard_effort, Int.max_value()]
 
 const one_good_route = "..#.A#\n......\n......\n.#....\n##...."
@@ -107,4 +111,151 @@ test "a plan that stops with a move left is finished, unless the quick route is 
 test "a stuck skater's plan is ignored" {
   rink = Rink<3, 1>.parse("A#.")
   expect with_plan(rink, each(any_effort), "RR") == answer(rink, "", 0)
+}
+
+// The first skater's searched route, and that route cut short, with a stray cell in it, and with
+// more after its end. The stray cell may be off the rink.
+fn plans_for<width, height>(rink: Rink<width, height>, seed: u64) -> List<List<Cell>> {
+  var rng = random.new(seed)
+  route = search_route(rink.ice, rink.skaters[0], rng.below(60)).route
+  at = route.size - min(route.size, rng.below(8))
+  stray = Cell { x: rng.below(width + 2) - 1, y: rng.below(height + 2) - 1 }
+  [route, copy route[..at], route[..at] + [stray] + route[at..], route + route.reversed()]
+}
+
+// Whether each of a route's moves is legal, and no further one would be.
+fn is_whole_route<width, height>(ice: Cells<width, height>, skater: Cell, route: [Cell]) -> Bool {
+  intact = Set.of(ice.list())
+  plain.neighbors(route.last() else skater)
+    .all(next => plain.legal_part(intact, skater, route + [next]) == route)
+}
+
+fn expect_head_start<width, height>(rink: Rink<width, height>, seed: u64) {
+  (ice, skater) = (rink.ice, rink.skaters[0])
+  quick = survival_route(ice, skater)
+  for plan in plans_for(rink, seed) {
+    legal = plain.legal_part(Set.of(ice.list()), skater, plan)
+    first = search_route(ice, skater, 0, plan)
+    expect first.limit == survival_bound(ice, skater)
+    if quick.size > legal.size {
+      expect first.route == quick
+    } else {
+      expect first.route.first_items(legal.size) == legal
+    }
+
+    var before = first
+    for effort in [0, 1, 3, 10] {
+      found = search_route(ice, skater, effort, plan)
+      expect is_whole_route(ice, skater, found.route)
+      expect before.route.size <= found.route.size <= found.limit <= before.limit
+      expect found.route.size > first.route.size or found.route == first.route
+      before = found
+    }
+  }
+}
+
+test "whatever the plan, the route is legal, and only changes for a longer one" (seed: u64) {
+  set_time_limit(120s)
+  expect_head_start(samples.scattered<1, 6>(seed, 1), seed)
+  expect_head_start(samples.scattered<7, 7>(seed, 1), seed)
+  expect_head_start(samples.scattered<10, 10>(seed, 1), seed)
+  expect_head_start(samples.floor_plan<15, 15>(seed, 6, 4), seed)
+}
+
+test "whatever the plan, enough effort finds the longest route" (seed: u64) {
+  set_time_limit(120s)
+  rink = samples.scattered<5, 5>(seed, 1)
+  longest = plain.longest_route(Set.of(rink.ice.list()), rink.skaters[0])
+  for plan in plans_for(rink, seed) {
+    found = search_route(rink.ice, rink.skaters[0], Int.max_value(), plan)
+    expect (found.route.size, found.limit) == (longest, longest)
+  }
+}
+
+fn expect_no_harm<width, height>(rink: Rink<width, height>, seed: u64) {
+  plans = plans_for(rink, seed)
+  for effort in [0, 1, 2, 3, 4, 6, 9, 15, 40] {
+    unplanned = search_route(rink.ice, rink.skaters[0], effort)
+    for plan in plans[..2] {
+      found = search_route(rink.ice, rink.skaters[0], effort, plan)
+      expect found.route.size >= unplanned.route.size and found.limit <= unplanned.limit
+    }
+  }
+}
+
+test "a plan never gives a shorter route or a higher limit" (seed: u64) {
+  set_time_limit(120s)
+  expect_no_harm(samples.scattered<7, 7>(seed, 1), seed)
+  expect_no_harm(samples.scattered<10, 10>(seed, 1), seed)
+  expect_no_harm(samples.after_cracked_duel<15, 15>(seed), seed)
+}
+
+fn expect_same_with_swapped_plan<width, height>(rink: Rink<width, height>, seed: u64) {
+  swap = samples.swapped(rink)
+  for plan in plans_for(rink, seed) {
+    for effort in [0, 1, 5] {
+      found = search_route(rink.ice, rink.skaters[0], effort, plan)
+      other = search_route(swap.ice, swap.skaters[0], effort, plan.map(cell => cell.swapped()))
+      expect (other.route.size, other.limit) == (found.route.size, found.limit)
+    }
+  }
+}
+
+test "a rink and its swap get the same length and limit, if the plan is swapped too" (seed: u64) {
+  set_time_limit(120s)
+  expect_same_with_swapped_plan(samples.scattered<6, 5>(seed, 1), seed)
+  expect_same_with_swapped_plan(samples.scattered<10, 10>(seed, 1), seed)
+}
+
+// Searches before each move, with the efforts in rotation, and returns each turn's answer. The last
+// has an empty route.
+fn skate_out<width, height>(rink: Rink<width, height>, efforts: [Int]) -> List<SearchedRoute> {
+  var ice = copy rink.ice, here = rink.skaters[0], plan = List<Cell>()
+  var answers = List<SearchedRoute>()
+  loop {
+    found = search_route(ice, here, efforts[answers.size % efforts.size], plan)
+    answers.push(found)
+    ice.remove(here)
+    here = found.route.first() else return answers
+    plan = copy found.route[1..]
+  }
+}
+
+test "a bot that hands back the rest of its route gains moves, even at effort 0" {
+  rink = Rink<6, 5>.parse("..#..A\n......\n......\n.#....\n##....")
+  answers = skate_out(rink, [0])
+  expect answers.filter_map(found => found.route.first())
+    == cells_of(rink, "LLDLLULDDRRDDRRULURURDDD")
+  expect answers.last() == answer(rink, "", 0)
+}
+
+fn expect_promises_kept<width, height>(rink: Rink<width, height>, efforts: [Int]) {
+  answers = skate_out(rink, efforts)
+  for turn, found in answers {
+    expect found.route.size <= answers.size - 1 - turn <= found.limit
+  }
+}
+
+test "a bot that hands back the rest makes as many moves as any route promised" (seed: u64) {
+  set_time_limit(120s)
+  var rng = random.new(seed)
+  efforts = List.filled_by(7, _ => [0, 0, 1, 2, 20][rng.below(5)])
+  expect_promises_kept(samples.scattered<10, 10>(seed, 1), efforts)
+  expect_promises_kept(samples.floor_plan<15, 15>(seed, 6, 4), efforts)
+}
+
+test "two bots can pass their plans on every turn of a duel" (seed: u64) {
+  set_time_limit(120s)
+  var rink = samples.scattered<10, 10>(seed, 2), plans: List<List<Cell>> = [[], []]
+  loop {
+    rink.ice = rink.ice.difference(Cells<10, 10>.of(rink.skaters))
+    for index in 0..2 {
+      skater = rink.skaters[index]
+      route = search_route(rink.ice, skater, index, plans[index]).route
+      expect is_whole_route(rink.ice, skater, route)
+      expect route.size >= plain.legal_part(Set.of(rink.ice.list()), skater, plans[index]).size
+      rink.skaters[index] = route.first() else return
+      plans[index] = copy route[1..]
+    }
+  }
 }

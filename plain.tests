@@ -66,6 +66,20 @@ pub fn chambers(ice: Set<Cell>, skater: Cell) -> List<(Cell, Set<Cell>)> {
   found
 }
 
+// Returns a plan's moves, up to the first that a skater couldn't make.
+pub fn legal_part(ice: Set<Cell>, skater: Cell, plan: [Cell]) -> List<Cell> {
+  var trail: List<Cell> = [skater]
+  for next in plan {
+    if not neighbors(trail[trail.size - 1]).has(next) or not ice.has(next) or trail.has(next) {
+      break
+    }
+
+    trail.push(next)
+  }
+
+  copy trail[1..]
+}
+
 // Tries every legal route, and returns the length of the longest.
 pub fn longest_route(ice: Set<Cell>, skater: Cell) -> Int {
   var intact = ice.difference(Set.of([skater]))
