@@ -22,17 +22,14 @@ const opening = """
   ........................
   """
 
-// `plan` is the rest of its searched route, with the next cell last.
+// `plan` is the rest of the route that it found last turn.
 type Bot { depth: Size, plan: List<Cell> = [] }
 
 // Returns the cell to move to, or none if there's nowhere to go.
 fn Bot.choose(edit self, ice: Ice, skater: Cell, rival: Cell) -> Cell? {
   if territory.is_walled_in(ice, skater, [rival]) {
-    if @plan.is_empty() {
-      @plan = territory.search_route(ice, skater, standard_effort).route.reversed()
-    }
-
-    return @plan.pop()
+    @plan = territory.search_route(ice, skater, standard_effort, @plan).route
+    return if @plan.is_empty() { none } else { @plan.remove(0) }
   }
 
   moves = Direction.all.map(way => skater.step(way)).filter(next => ice.has(next))

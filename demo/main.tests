@@ -33,3 +33,16 @@ test "walled-in bots follow the searched route, and the verdict is printed once"
     expect lines.filter(line => line.contains("verdict")) == ["The verdict for A: win"]
   }
 }
+
+test "a walled-in bot searches again, and only leaves its plan for a longer route" {
+  (right, below, corner) = (Cell { x: 1, y: 0 }, Cell { x: 0, y: 1 }, Cell { x: 1, y: 1 })
+  rink = Rink<width, height>.parse("A.#B\n..")
+
+  var bot = Bot { depth: 0, plan: [below, corner, right] }
+  expect bot.choose(rink.ice, rink.skaters[0], rink.skaters[1]) == below
+  expect bot.plan == [corner, right]
+
+  bot.plan = [below]
+  expect bot.choose(rink.ice, rink.skaters[0], rink.skaters[1]) == right
+  expect bot.plan == [corner, below]
+}
