@@ -62,6 +62,10 @@ pub fn search_route<width, height>(
     result.route == head_start(ice, skater, plan) and result.limit == survival_bound(ice, skater)
   }
 
+  claim if is_legal_route(ice.members(), point_of(skater), points_of(plan)) {
+    result.route.size >= plan.size
+  }
+
   // Whatever the effort, it's the same search, stopped at that point.
   claim head_start(ice, skater, plan) returns _, survival_bound(ice, skater) returns _
   claim if effort > 0 and head_start(ice, skater, plan).size < survival_bound(ice, skater) {

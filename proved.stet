@@ -162,11 +162,74 @@ pub proof fn more_effort_is_no_worse<width, height>(
   skater: Cell,
   less: Effort,
   more: Effort,
+  plan: [Cell],
 ) {
   require 0 <= skater.x < width, 0 <= skater.y < height, less <= more
-  claim if territory.search_route(ice, skater, less) returns first
-      and territory.search_route(ice, skater, more) returns second {
+  claim if territory.search_route(ice, skater, less, plan) returns first
+      and territory.search_route(ice, skater, more, plan) returns second {
     second.route.size >= first.route.size and second.limit <= first.limit
+  }
+}
+
+// What a bot passed to a search, and the route that it got.
+pub data Turn<width, height> {
+  ice: Cells<width, height>,
+  skater: Cell,
+  effort: Effort,
+  plan: List<Cell>,
+  route: List<Cell>,
+}
+
+// Whether the skater has made its route's first move and handed back the rest. It's walled in, so
+// nobody else has cracked any ice that it could reach.
+spec fn Turn.follows<width, height>(self, last: Turn<width, height>) -> Bool {
+  last.route.first() == @skater
+    and last.route.size > 0
+    and @plan == last.route[1..]
+    and every cell: Point {
+      if distance(last.ice.members(), [point_of(last.skater)], cell) > 0
+          and cell != point_of(@skater) {
+        @ice.members().has(cell)
+      }
+    }
+}
+
+// A skater that plays such turns until its route is empty makes as many moves as any route
+// promised.
+pub proof fn promise_is_kept<width, height>(turns: [Turn<width, height>], index: Int) {
+  require every turn in turns {
+    0 <= turn.skater.x < width
+      and 0 <= turn.skater.y < height
+      and territory.search_route(turn.ice, turn.skater, turn.effort, turn.plan) returns _
+      and territory.search_route(turn.ice, turn.skater, turn.effort, turn.plan).route == turn.route
+  }
+
+  require every k in 1..turns.size { turns[k].follows(turns[k - 1]) }
+  decreases turns.size - index
+  claim if 0 <= index < turns.size and turns[turns.size - 1].route.is_empty() {
+    turns[index].route.size <= turns.size - 1 - index
+  }
+
+  if 0 <= index < turns.size - 1 {
+    promise_is_kept(turns, index + 1)
+    (now, next) = (turns[index], turns[index + 1])
+    prove next.follows(now)
+    rest_is_legal(now.ice.members(), point_of(now.skater), points_of(now.route), next.ice.members())
+    prove points_of(next.plan) == points_of(now.route)[1..]
+    prove is_legal_route(next.ice.members(), point_of(next.skater), points_of(next.plan))
+  }
+}
+
+proof fn rest_is_legal(ice: [Point], skater: Point, route: [Point], later: [Point]) {
+  require is_legal_route(ice, skater, route), route.size > 0
+  require every cell: Point {
+    if distance(ice, [skater], cell) > 0 and cell != route[0] { later.has(cell) }
+  }
+
+  claim is_legal_route(later, route[0], route[1..])
+
+  prove every k in 1..route.size { later.has(route[k]) } by {
+    no_route_is_shorter(ice, skater, route, k)
   }
 }
 
@@ -186,8 +249,8 @@ pub proof fn decided_stays_decided<width, height>(
   }
 
   intact = territory.without_skaters(ice, skater, rival)
-  more_effort_is_no_worse(intact, skater, less, more)
-  more_effort_is_no_worse(intact, rival, less, more)
+  more_effort_is_no_worse(intact, skater, less, more, [])
+  more_effort_is_no_worse(intact, rival, less, more, [])
 }
 
 // A race's claims are about ice that has no bit set off the rink, and a caller can't get any other.
@@ -251,7 +314,7 @@ fn prove_at<width, height>(ice: Cells<width, height>, skater: Cell, skaters: [Ce
   _ = territory.chokepoints(ice, skater)
   _ = territory.survival_bound(ice, skater)
   _ = territory.survival_route(ice, skater)
-  _ = territory.search_route(ice, skater, territory.standard_effort)
+  _ = territory.search_route(ice, skater, territory.standard_effort, skaters)
   _ = territory.verdict(ice, skater, skater, territory.standard_effort)
 
   // Nothing here needs these. Citing them is what has them proved at this size.
@@ -260,7 +323,8 @@ fn prove_at<width, height>(ice: Cells<width, height>, skater: Cell, skaters: [Ce
     order_changes_nothing(ice, [], [], [], point_of(skater))
     route_is_within_bound(ice, skater)
     swap_keeps_route_length(ice, Cells<height, width>.empty(), skater)
-    more_effort_is_no_worse(ice, skater, 0, 1)
+    more_effort_is_no_worse(ice, skater, 0, 1, skaters)
+    promise_is_kept(List<Turn<width, height>>(), 0)
     decided_stays_decided(ice, skater, skater, 0, 1)
     sets_stay_tidy(ice, ice)
     floods_stay_tidy(ice, skaters, skater)

@@ -36,6 +36,13 @@ internal spec fn is_dead_end(ice: [Point], skater: Point, route: [Point]) -> Boo
   }
 }
 
+// Whether a skater could make a plan's first `count` moves, and no more of them.
+internal spec fn is_legal_up_to(ice: [Point], skater: Point, plan: [Point], count: Int) -> Bool {
+  0 <= count <= plan.size
+    and is_legal_route(ice, skater, plan[..count])
+    and (count == plan.size or not is_legal_route(ice, skater, plan[..count + 1]))
+}
+
 // The cells that a skater moves to, in order. There may be any number of them.
 internal spec data Route { moves: [Point] }
 

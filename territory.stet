@@ -17,6 +17,7 @@ part proofs/awards
 part proofs/bound
 part proofs/chokepoints
 part proofs/endgame
+part proofs/head_start
 part proofs/route
 part proofs/verdict
 part route
@@ -38,7 +39,8 @@ import ./plane { fits_registers }
 import ./point { Point, point_of, points_of }
 import ./racing
 import ./rules {
-  Route, gets_first, is_chokepoint, is_dead_end, is_legal_route, is_tie, is_upper_bound, outlasts,
+  Route, gets_first, is_chokepoint, is_dead_end, is_legal_route, is_legal_up_to, is_tie,
+  is_upper_bound, outlasts,
 }
 import ./search {
   Layout, Search, backing_out_finishes_one, going_on_by_cell, going_on_finishes_nothing,
