@@ -25,18 +25,20 @@ pub fn SearchedRoute.is_known_longest(self) -> Bool { @route.size == @limit }
 type Choice { place: Place, index: Int, limit: Int }
 
 // The trail starts with the skater's own place, and is blocked in the grid. The next choice to try
-// is the last. `overrun` is work that the last step did beyond what had been paid for.
+// is the last. `stack` and `visited` are room for a walk, and are empty between steps.
 type Explorer<width, height> {
   grid: Grid<width, height>,
   trail: List<Place>,
   choices: List<Choice>,
-  best: List<Cell>,
-  overrun: Size,
   is_sideways_first: Bool,
   stack: Stack<Tally>,
   visited: List<Place>,
   pocket: ProofOnly<Pocket>,
 }
+
+// The explorer never sees the best route, so a longer one can only drop choices, and can't change
+// their order or their cost. That's why a plan never sets a search back.
+type Endgame<width, height> { explorer: Explorer<width, height>, best: List<Cell>, work: i128 }
 
 // Starts from `survival_route` and `survival_bound`, and brings them as close together as the
 // effort allows. The route only changes if a longer one is found.
@@ -69,71 +71,73 @@ pub fn search_route<width, height>(
   // Whatever the effort, it's the same search, stopped at that point.
   claim head_start(ice, skater, plan) returns _, survival_bound(ice, skater) returns _
   claim if effort > 0 and head_start(ice, skater, plan).size < survival_bound(ice, skater) {
-    Explorer.new(ice, skater, head_start(ice, skater, plan), survival_bound(ice, skater)) returns _
-      and Explorer.new(ice, skater, head_start(ice, skater, plan), survival_bound(ice, skater))
-        .leads_to(result, effort)
+    Endgame.new(ice, skater, head_start(ice, skater, plan), survival_bound(ice, skater)) returns _
+      and Endgame.new(ice, skater, head_start(ice, skater, plan), survival_bound(ice, skater))
+        .after(effort * work_per_effort)
+        .gives(result, effort * work_per_effort)
   }
 
   (route, bound) = (head_start(ice, skater, plan), survival_bound(ice, skater))
   if effort == 0 or route.size == bound { return SearchedRoute { route, limit: bound } }
 
-  var explorer = Explorer.new(ice, skater, route, bound)
-  spec first = explorer
-  for spent in 0..effort {
-    invariant identical(explorer, first.after(spent))
-    invariant explorer.is_sound(), explorer.pocket == first.pocket
-    invariant explorer.is_no_worse_than(first)
+  budget = i128(effort) * work_per_effort
+  var endgame = Endgame.new(ice, skater, route, bound)
+  spec first = endgame
+  while endgame.work < budget and not endgame.explorer.choices.is_empty() {
+    invariant identical(endgame.after(budget), first.after(budget))
+    invariant endgame.is_sound(), endgame.explorer.pocket == first.explorer.pocket
+    invariant endgame.is_no_worse_than(first)
+    decreases budget - endgame.work
 
-    proof later_is_no_worse(first, spent, effort)
-    if explorer.choices.is_empty() { break }
-    explorer = explorer.advanced()
+    endgame = endgame.advanced()
   }
 
-  prove every less in 0..effort + 1 { first.after(effort).is_no_worse_than(first.after(less)) } by {
-    later_is_no_worse(first, less, effort)
-  }
-
-  limit = explorer.limit()
-  proof choices_limit_routes(
-    explorer.pocket, explorer.trail, explorer.choices, explorer.best.size, limit,
-  )
-  SearchedRoute { route: take explorer.best, limit }
+  limit = endgame.limit()
+  spec last = endgame.explorer
+  proof choices_limit_routes(last.pocket, last.trail, last.choices, endgame.best.size, limit)
+  SearchedRoute { route: take endgame.best, limit }
 }
 
-fn Explorer.new<width, height>(
+fn Endgame.new<width, height>(
   ice: Cells<width, height>,
   skater: Cell,
   take route: List<Cell>,
   bound: Int,
-) -> Explorer<width, height> {
+) -> Endgame<width, height> {
   require 0 <= skater.x < width, 0 <= skater.y < height
   proved require is_legal_route(ice.members(), point_of(skater), points_of(route)),
     is_dead_end(ice.members(), point_of(skater), points_of(route)),
     is_upper_bound(ice.members(), point_of(skater), bound)
   claim result.is_sound(),
-    result.pocket.ice == ice.members(),
-    result.pocket.skater == point_of(skater)
-  claim result.best == route, every choice in result.choices { choice.limit <= bound }
+    result.explorer.pocket.ice == ice.members(),
+    result.explorer.pocket.skater == point_of(skater)
+  claim result.best == route, every choice in result.explorer.choices { choice.limit <= bound }
+
+  spec first = Explorer.new(ice, skater)
+  proof bound_limits_paths(first.pocket, first.trail, bound)
+  (explorer, work) = Explorer.new(ice, skater).branched(bound)
+  proof branching_is_sound(first, explorer, route.size, bound)
+  Endgame { explorer, best: route, work }
+}
+
+fn Explorer.new<width, height>(ice: Cells<width, height>, skater: Cell) -> Explorer<width, height> {
+  require 0 <= skater.x < width, 0 <= skater.y < height
+  claim result.is_in_order(), result.trail.size == 1, result.choices.is_empty()
+  claim result.pocket.ice == ice.members(), result.pocket.skater == point_of(skater)
 
   var grid = Grid.new(ice)
   spec course = Course { layout: layout_of(width, height), ice: grid.marks }
   start = grid.place_of(skater)
   grid.block(start)
-  var explorer = Explorer {
+  Explorer {
     grid,
     trail: [start],
     choices: [],
-    best: route,
-    overrun: 0,
     is_sideways_first: leans_sideways(ice, skater),
     stack: Stack<Tally>.new(width * height),
     visited: [],
     pocket: proof_only(Pocket { course, ice: ice.members(), skater: point_of(skater) }),
   }
-
-  proof bound_limits_paths(explorer.pocket, explorer.trail, bound)
-  explorer.overrun = explorer.add_choices(bound)
-  explorer
 }
 
 // Says which moves win a tie. Nothing else in a search depends on which way the ice lies, and a
@@ -161,84 +165,89 @@ fn leans_sideways<width, height>(ice: Cells<width, height>, skater: Cell) -> Boo
 }
 
 // A route that beats the best has to start with one of the choices.
-fn Explorer.limit<width, height>(self) -> Int {
-  claim result >= @best.size, every choice in @choices { choice.limit <= result }
-  claim result == @best.size or any choice in @choices { choice.limit == result }
+fn Endgame.limit<width, height>(self) -> Int {
+  claim result >= @best.size, every choice in @explorer.choices { choice.limit <= result }
+  claim result == @best.size or any choice in @explorer.choices { choice.limit == result }
 
   var limit = @best.size
-  for choice in @choices { limit = max(limit, choice.limit) }
+  for choice in @explorer.choices { limit = max(limit, choice.limit) }
   limit
 }
 
-// Spends one unit of effort. It returns the explorer, since a claim can't call a method that edits.
-fn Explorer.advanced<width, height>(take self) -> Explorer<width, height> {
-  proved require @is_sound()
-  claim result.is_sound(), result.pocket == old @pocket, result.is_no_worse_than(old self)
+// Tries the next choice. This and the next two return the new state, since a claim can't call a
+// method that edits.
+inline fn Endgame.advanced<width, height>(take self) -> Endgame<width, height> {
+  require not @explorer.choices.is_empty()
+  proved require @is_sound(), @work < 1 << 100
+  claim result.is_sound(), result.explorer.pocket == old @explorer.pocket
+  claim result.is_no_worse_than(old self), result.work > old @work
 
-  var work = @overrun
-  while work < work_per_effort {
-    invariant @is_sound(), @pocket == old @pocket, @is_no_worse_than(old self)
-    decreases work_per_effort - work
-
-    if @choices.is_empty() { return self }
-    work += @try_next_choice()
+  spec before = @explorer
+  spec (earlier, choice) =
+    (before.choices[..before.choices.size - 1], before.choices[before.choices.size - 1])
+  prove before.choices == earlier + [choice]
+  limit = @explorer.choices[@explorer.choices.size - 1].limit
+  @work += overhead
+  if limit <= @best.size {
+    @explorer.choices.truncate(@explorer.choices.size - 1)
+    proof dropping_loses_nothing(before.pocket, before.trail, earlier, choice, @best.size)
+    return self
   }
 
-  @overrun = work - work_per_effort
+  @explorer = (take @explorer).moved()
+  spec moved = @explorer
+  proof moving_loses_nothing(before.pocket, before.trail, earlier, choice, @best.size, moved.trail)
+  (explorer, work) = (take @explorer).branched(limit)
+  @explorer = explorer
+  @work += work
+  proof branching_is_sound(moved, @explorer, @best.size, limit)
+
+  // If there's no move, the trail is a whole route.
+  trail = @explorer.trail
+  if trail.size - 1 > @best.size and not @explorer.grid.has_open_neighbor(trail[trail.size - 1]) {
+    @best = trail[1..].map(place => cell_at(place, width))
+    @work += trail.size
+    spec pocket = before.pocket
+    prove every k in 0..@best.size {
+      points_of(@best)[k] == pocket.course.layout.point_at(trail[k + 1])
+    }
+
+    proof path_is_legal(pocket.course, trail, pocket.ice, points_of(@best))
+    proof path_is_stuck(pocket.course, moved.grid.marks, trail, pocket.ice, points_of(@best))
+  }
+
   self
 }
 
-// Returns the work that it took.
-fn Explorer.try_next_choice<width, height>(edit self) -> Int {
+// Takes the trail back to where the next choice branches off, and makes that move.
+inline fn Explorer.moved<width, height>(take self) -> Explorer<width, height> {
   require not @choices.is_empty()
-  proved require @is_sound()
-  claim @is_sound(), @pocket == old @pocket, @is_no_worse_than(old self)
-  claim 0 < result <= 1 << 52
+  proved require @is_in_order()
+  claim result.is_in_order(), result.has_moved_from(old self)
 
   choice = @choices.remove(@choices.size - 1)
   prove old @choices == @choices + [choice]
-  if choice.limit <= @best.size {
-    proof dropping_loses_nothing(@pocket, @trail, @choices, choice, @best.size)
-    return overhead
-  }
-
-  // The trail goes back to where the choice branches off.
   @grid.set_all(@trail[choice.index..], open)
   @trail.truncate(choice.index)
   @grid.block(choice.place)
   @trail.push(choice.place)
   proof moving_lays_trail(@pocket.course, old @grid.marks, @grid.marks, old @trail, choice, @trail)
-  proof moving_loses_nothing(@pocket, old @trail, @choices, choice, @best.size, @trail)
-  overhead + @add_choices(choice.limit)
+  self
 }
 
-// Lists the moves from the end of the trail, and returns the work that it took. If there's no move,
-// the trail is a whole route.
-fn Explorer.add_choices<width, height>(edit self, limit: Int) -> Int {
+// Lists the moves from the end of the trail, and also returns the work that it took.
+inline fn Explorer.branched<width, height>(
+  take self,
+  limit: Int,
+) -> (Explorer<width, height>, Int) {
   require width > 0, height > 0
-  proved require @is_in_order(),
-    every choice in @choices { choice.index <= @trail.size },
-    @pocket.is_covered(@trail, @choices, @best.size, limit)
-  claim @is_sound(), @pocket == old @pocket
-  claim @best == old @best or @best.size > old @best.size
-  claim @trail == old @trail, @trail.size > 1 or @best == old @best
-  claim every choice in @choices { (old @choices).has(choice) or choice.limit <= limit }
-  claim 0 <= result <= 1 << 51
+  proved require @is_in_order()
+  claim result.0.is_in_order(), result.0.has_branched_from(old self, limit)
+  claim 0 <= result.1 <= 1 << 51
 
   (here, index, first) = (@trail[@trail.size - 1], @trail.size, @choices.size)
   exits = @grid.open_neighbor_count(here)
-  if exits == 0 {
-    proof dead_end_loses_nothing(@pocket, @grid.marks, @trail, @choices, @best.size, limit)
-    if index - 1 <= @best.size { return 0 }
-    @best = @trail[1..].map(place => cell_at(place, width))
-    prove every k in 0..@best.size {
-      points_of(@best)[k] == @pocket.course.layout.point_at(@trail[k + 1])
-    }
-
-    proof path_is_legal(@pocket.course, @trail, @pocket.ice, points_of(@best))
-    proof path_is_stuck(@pocket.course, @grid.marks, @trail, @pocket.ice, points_of(@best))
-    return index
-  }
+  if exits == 0 { return (self, 0) }
 
   [right, left, below, above] = neighbors(here, width)
   places = if @is_sideways_first {
@@ -249,7 +258,7 @@ fn Explorer.add_choices<width, height>(edit self, limit: Int) -> Int {
 
   var work = 0
   for done, place in places {
-    invariant @grid == old @grid, 0 <= work <= done << 49
+    invariant @grid == old @grid, @stack.frames.is_empty(), 0 <= work <= done << 49
     invariant @choices.size >= first, @choices[..first] == old @choices
     invariant every choice in @choices[first..] { @pocket.offers(@trail, choice, limit) }
     invariant every k in 0..done {
@@ -289,16 +298,8 @@ fn Explorer.add_choices<width, height>(edit self, limit: Int) -> Int {
     }
   }
 
-  proof branching_loses_nothing(
-    @pocket,
-    @grid.marks,
-    @trail,
-    old @choices,
-    @choices[first..],
-    @best.size,
-    limit,
-  )
-  work
+  @visited.clear()
+  (self, work)
 }
 
 // The survival bound from an open place. Unlike `best_ending`, this lists the places that it visits
@@ -313,7 +314,7 @@ fn bound_from<width, height>(
   spec layout = layout_of(width, height)
   proved require layout.is_clean(grid.marks), grid.marks.get(start) == open
   claim never panics
-  claim grid == old grid, 0 <= result < one_move
+  claim grid == old grid, stack.frames.is_empty(), 0 <= result < one_move
   claim is_upper_bound((old grid).members(), layout.point_at(start), result)
 
   spec arena = Arena { ice: grid.members(), skater: layout.point_at(start), bonus: [] }

@@ -89,17 +89,55 @@ spec fn Explorer.is_in_order<width, height>(self) -> Bool {
     and @pocket.course.is_laid(@grid.marks, @trail)
     and @pocket.course.layout.point_at(@trail[0]) == @pocket.skater
     and are_stacked(@pocket.course, @trail, @choices)
-    and is_legal_route(@pocket.ice, @pocket.skater, points_of(@best))
-    and is_dead_end(@pocket.ice, @pocket.skater, points_of(@best))
+    and @stack.frames.is_empty()
+    and @visited.is_empty()
 }
 
-spec fn Explorer.is_sound<width, height>(self) -> Bool {
-  @is_in_order() and @pocket.is_covered(@trail, @choices, @best.size, -1)
+spec fn Explorer.has_moved_from<width, height>(self, before: Explorer<width, height>) -> Bool {
+  choice = before.choices.last() else return false
+  @pocket == before.pocket
+    and @is_sideways_first == before.is_sideways_first
+    and before.choices == @choices + [choice]
+    and 0 <= choice.index <= before.trail.size
+    and @trail == before.trail[..choice.index] + [choice.place]
 }
 
-spec fn Explorer.is_no_worse_than<width, height>(self, earlier: Explorer<width, height>) -> Bool {
-  (@best == earlier.best or @best.size > earlier.best.size) and every choice in @choices {
-    any other in earlier.choices { choice.limit <= other.limit }
+// Whether there's now a choice for each move from the end of the trail.
+spec fn Explorer.has_branched_from<width, height>(
+  self,
+  before: Explorer<width, height>,
+  limit: Int,
+) -> Bool {
+  if not before.choices.is_prefix_of(@choices) { return false }
+  added = @choices[before.choices.size..]
+  @pocket == before.pocket
+    and @is_sideways_first == before.is_sideways_first
+    and @grid == before.grid
+    and @trail == before.trail
+    and (every choice in added { @pocket.offers(@trail, choice, limit) })
+    and every place: Place {
+      if @grid.marks.get(place) == open
+          and @pocket.course.layout.joins(@trail.last() else 0, place) {
+        any choice in added { choice.place == place }
+      }
+    }
+}
+
+spec fn Explorer.is_stuck<width, height>(self) -> Bool {
+  not @pocket.course.layout.has_open_neighbor(@grid.marks, @trail.last() else 0)
+}
+
+spec fn Endgame.is_sound<width, height>(self) -> Bool {
+  pocket = @explorer.pocket
+  @explorer.is_in_order()
+    and is_legal_route(pocket.ice, pocket.skater, points_of(@best))
+    and is_dead_end(pocket.ice, pocket.skater, points_of(@best))
+    and pocket.is_covered(@explorer.trail, @explorer.choices, @best.size, -1)
+}
+
+spec fn Endgame.is_no_worse_than<width, height>(self, earlier: Endgame<width, height>) -> Bool {
+  (@best == earlier.best or @best.size > earlier.best.size) and every choice in @explorer.choices {
+    any other in earlier.explorer.choices { choice.limit <= other.limit }
   }
 }
 
@@ -267,6 +305,31 @@ proof fn branching_loses_nothing(
   }
 }
 
+proof fn branching_is_sound<width, height>(
+  before: Explorer<width, height>,
+  after: Explorer<width, height>,
+  best: Int,
+  limit: Int,
+) {
+  require before.is_in_order(), after.has_branched_from(before, limit)
+  require before.pocket.is_covered(before.trail, before.choices, best, limit)
+
+  spec longest = if after.is_stuck() { max(best, after.trail.size - 1) } else { best }
+  claim after.pocket.is_covered(after.trail, after.choices, longest, -1)
+
+  added = after.choices[before.choices.size..]
+  prove after.choices == before.choices + added
+  if after.is_stuck() {
+    dead_end_loses_nothing(
+      before.pocket, before.grid.marks, before.trail, before.choices, best, limit,
+    )
+  } else {
+    branching_loses_nothing(
+      before.pocket, before.grid.marks, before.trail, before.choices, added, best, limit,
+    )
+  }
+}
+
 spec fn place_at(layout: Layout, point: Point) -> Place {
   opaque
 
@@ -316,33 +379,22 @@ proof fn choices_limit_routes(
   }
 }
 
-// Where a search has got to, once it has been given this much more effort.
-spec fn Explorer.after<width, height>(self, effort: Int) -> Explorer<width, height> {
-  decreases effort
-
-  if effort <= 0 { return self }
-  before = @after(effort - 1)
-  if before.choices.is_empty() or not before.is_sound() { return before }
-  if before.advanced() returns _ { before.advanced() } else { before }
+spec fn Endgame.has_stopped<width, height>(self, budget: Int) -> Bool {
+  @work >= budget or @explorer.choices.is_empty()
 }
 
-spec fn Explorer.gives<width, height>(self, found: SearchedRoute) -> Bool {
-  found.route == @best
-    and (every choice in @choices { choice.limit <= found.limit })
-    and (found.limit == @best.size or any choice in @choices { choice.limit == found.limit })
+// Where a search gets to, by the time that it has done this much work in all.
+spec fn Endgame.after<width, height>(self, budget: Int) -> Endgame<width, height> {
+  decreases budget - @work
+
+  if @has_stopped(budget) or not @is_sound() or @work >= 1 << 100 { return self }
+  if @advanced() returns _ { @advanced().after(budget) } else { self }
 }
 
-// Whether `found` is where the search gets to with this effort, and no earlier point was better.
-spec fn Explorer.leads_to<width, height>(self, found: SearchedRoute, effort: Int) -> Bool {
-  @after(effort).gives(found)
-    and every less in 0..effort + 1 { @after(effort).is_no_worse_than(@after(less)) }
-}
-
-proof fn later_is_no_worse<width, height>(first: Explorer<width, height>, less: Int, more: Int) {
-  require 0 <= less <= more
-  decreases more
-  claim first.after(more).is_no_worse_than(first.after(less))
-  claim if first.after(less).choices.is_empty() { identical(first.after(more), first.after(less)) }
-
-  if less < more { later_is_no_worse(first, less, more - 1) }
+spec fn Endgame.gives<width, height>(self, found: SearchedRoute, budget: Int) -> Bool {
+  choices = @explorer.choices
+  @has_stopped(budget)
+    and found.route == @best
+    and (every choice in choices { choice.limit <= found.limit })
+    and (found.limit == @best.size or any choice in choices { choice.limit == found.limit })
 }
