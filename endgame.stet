@@ -113,6 +113,11 @@ fn Endgame.new<width, height>(
     result.explorer.pocket.skater == point_of(skater)
   claim result.best == route, every choice in result.explorer.choices { choice.limit <= bound }
 
+  // Nothing else depends on the route.
+  claim Explorer.new(ice, skater) returns _, Explorer.new(ice, skater).branched(bound) returns _
+  claim identical(result.explorer, Explorer.new(ice, skater).branched(bound).0),
+    result.work == Explorer.new(ice, skater).branched(bound).1
+
   spec first = Explorer.new(ice, skater)
   proof bound_limits_paths(first.pocket, first.trail, bound)
   (explorer, work) = Explorer.new(ice, skater).branched(bound)
@@ -176,11 +181,11 @@ fn Endgame.limit<width, height>(self) -> Int {
 
 // Tries the next choice. This and the next two return the new state, since a claim can't call a
 // method that edits.
-inline fn Endgame.advanced<width, height>(take self) -> Endgame<width, height> {
+fn Endgame.advanced<width, height>(take self) -> Endgame<width, height> {
   require not @explorer.choices.is_empty()
   proved require @is_sound(), @work < 1 << 100
   claim result.is_sound(), result.explorer.pocket == old @explorer.pocket
-  claim result.is_no_worse_than(old self), result.work > old @work
+  claim result.is_no_worse_than(old self), result.work > old @work, result.comes_after(old self)
 
   spec before = @explorer
   spec (earlier, choice) =
@@ -197,6 +202,7 @@ inline fn Endgame.advanced<width, height>(take self) -> Endgame<width, height> {
   @explorer = (take @explorer).moved()
   spec moved = @explorer
   proof moving_loses_nothing(before.pocket, before.trail, earlier, choice, @best.size, moved.trail)
+  proof moving_keeps_limits(before.pocket, before.trail, earlier, choice, moved.trail)
   (explorer, work) = (take @explorer).branched(limit)
   @explorer = explorer
   @work += work
@@ -220,7 +226,7 @@ inline fn Endgame.advanced<width, height>(take self) -> Endgame<width, height> {
 }
 
 // Takes the trail back to where the next choice branches off, and makes that move.
-inline fn Explorer.moved<width, height>(take self) -> Explorer<width, height> {
+fn Explorer.moved<width, height>(take self) -> Explorer<width, height> {
   require not @choices.is_empty()
   proved require @is_in_order()
   claim result.is_in_order(), result.has_moved_from(old self)
@@ -236,10 +242,7 @@ inline fn Explorer.moved<width, height>(take self) -> Explorer<width, height> {
 }
 
 // Lists the moves from the end of the trail, and also returns the work that it took.
-inline fn Explorer.branched<width, height>(
-  take self,
-  limit: Int,
-) -> (Explorer<width, height>, Int) {
+fn Explorer.branched<width, height>(take self, limit: Int) -> (Explorer<width, height>, Int) {
   require width > 0, height > 0
   proved require @is_in_order()
   claim result.0.is_in_order(), result.0.has_branched_from(old self, limit)

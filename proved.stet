@@ -169,6 +169,24 @@ pub proof fn more_effort_is_no_worse<width, height>(
       and territory.search_route(ice, skater, more, plan) returns second {
     second.route.size >= first.route.size and second.limit <= first.limit
   }
+
+  territory.better_start_is_no_worse(ice, skater, less, more, plan, plan)
+}
+
+// A plan never gives a shorter route or a higher limit than the same effort gives without it.
+pub proof fn plan_is_no_worse<width, height>(
+  ice: Cells<width, height>,
+  skater: Cell,
+  effort: Effort,
+  plan: [Cell],
+) {
+  require 0 <= skater.x < width, 0 <= skater.y < height
+  claim if territory.search_route(ice, skater, effort) returns unplanned
+      and territory.search_route(ice, skater, effort, plan) returns planned {
+    planned.route.size >= unplanned.route.size and planned.limit <= unplanned.limit
+  }
+
+  territory.better_start_is_no_worse(ice, skater, effort, effort, [], plan)
 }
 
 // What a bot passed to a search, and the route that it got.
@@ -324,6 +342,7 @@ fn prove_at<width, height>(ice: Cells<width, height>, skater: Cell, skaters: [Ce
     route_is_within_bound(ice, skater)
     swap_keeps_route_length(ice, Cells<height, width>.empty(), skater)
     more_effort_is_no_worse(ice, skater, 0, 1, skaters)
+    plan_is_no_worse(ice, skater, 0, skaters)
     promise_is_kept(List<Turn<width, height>>(), 0)
     decided_stays_decided(ice, skater, skater, 0, 1)
     sets_stay_tidy(ice, ice)

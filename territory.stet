@@ -13,6 +13,7 @@ part drawing
 part endgame
 part floods
 part head_start
+part proofs/ahead
 part proofs/awards
 part proofs/bound
 part proofs/chokepoints

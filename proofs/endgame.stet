@@ -67,6 +67,33 @@ spec fn Pocket.is_limited_after(self, trail: [Place], place: Place, limit: Int) 
   }
 }
 
+// Whether no path that follows the whole trail has more moves than `limit`.
+spec fn Pocket.is_limited_along(self, trail: [Place], limit: Int) -> Bool {
+  opaque
+
+  every way: Way {
+    if @allows(way.places)
+        and way.places.size >= trail.size
+        and agree(trail, way.places, trail.size) {
+      way.places.size - 1 <= limit
+    }
+  }
+}
+
+// Whether each path that makes a choice's move is within its limit, even one that's within the
+// best.
+spec fn Pocket.has_true_limits(self, trail: [Place], choices: [Choice]) -> Bool {
+  opaque
+
+  every choice in choices, way: Way {
+    if @allows(way.places)
+        and way.places.size > choice.index
+        and choice.is_taken_by(trail, way.places) {
+      way.places.size - 1 <= choice.limit
+    }
+  }
+}
+
 // Whether a choice is a move from the end of the trail, and has good reason if its limit is lower.
 spec fn Pocket.offers(self, trail: [Place], choice: Choice, limit: Int) -> Bool {
   choice.index == trail.size
@@ -133,6 +160,7 @@ spec fn Endgame.is_sound<width, height>(self) -> Bool {
     and is_legal_route(pocket.ice, pocket.skater, points_of(@best))
     and is_dead_end(pocket.ice, pocket.skater, points_of(@best))
     and pocket.is_covered(@explorer.trail, @explorer.choices, @best.size, -1)
+    and pocket.has_true_limits(@explorer.trail, @explorer.choices)
 }
 
 spec fn Endgame.is_no_worse_than<width, height>(self, earlier: Endgame<width, height>) -> Bool {
@@ -157,6 +185,7 @@ proof fn bound_limits_paths(pocket: Pocket, trail: [Place], bound: Int) {
     pocket.course.layout.shows(pocket.course.ice, pocket.ice)
   require is_upper_bound(pocket.ice, pocket.skater, bound)
   claim every best: Int { pocket.is_covered(trail, [], best, bound) }
+  claim pocket.is_limited_along(trail, bound), pocket.has_true_limits(trail, [])
 
   prove every way: Way {
     if pocket.allows(way.places) { way.places[0] == trail[0] and way.places.size - 1 <= bound }
@@ -201,7 +230,8 @@ proof fn dropping_loses_nothing(
   best: Int,
 ) {
   require pocket.is_covered(trail, choices + [last], best, -1), last.limit <= best
-  claim pocket.is_covered(trail, choices, best, -1)
+  require pocket.has_true_limits(trail, choices + [last])
+  claim pocket.is_covered(trail, choices, best, -1), pocket.has_true_limits(trail, choices)
 }
 
 proof fn moving_lays_trail(
@@ -241,6 +271,25 @@ proof fn moving_loses_nothing(
   require 1 <= last.index <= trail.size, moved == trail[..last.index] + [last.place]
   claim are_stacked(pocket.course, moved, choices)
   claim pocket.is_covered(moved, choices, best, last.limit)
+}
+
+proof fn moving_keeps_limits(
+  pocket: Pocket,
+  trail: [Place],
+  choices: [Choice],
+  last: Choice,
+  moved: [Place],
+) {
+  require are_stacked(pocket.course, trail, choices + [last]),
+    pocket.has_true_limits(trail, choices + [last])
+  require 1 <= last.index <= trail.size,
+    moved == trail[..last.index] + [last.place],
+    pocket.allows(moved)
+  claim pocket.has_true_limits(moved, choices), pocket.is_limited_along(moved, last.limit)
+  claim moved.size - 1 <= last.limit
+
+  way = Way { places: moved }
+  prove pocket.allows(way.places) and last.is_taken_by(trail, way.places)
 }
 
 // A path that follows the whole trail and goes on does so to an open place.
@@ -313,9 +362,12 @@ proof fn branching_is_sound<width, height>(
 ) {
   require before.is_in_order(), after.has_branched_from(before, limit)
   require before.pocket.is_covered(before.trail, before.choices, best, limit)
+  require before.pocket.has_true_limits(before.trail, before.choices),
+    before.pocket.is_limited_along(before.trail, limit)
 
   spec longest = if after.is_stuck() { max(best, after.trail.size - 1) } else { best }
   claim after.pocket.is_covered(after.trail, after.choices, longest, -1)
+  claim after.pocket.has_true_limits(after.trail, after.choices)
 
   added = after.choices[before.choices.size..]
   prove after.choices == before.choices + added
@@ -383,12 +435,15 @@ spec fn Endgame.has_stopped<width, height>(self, budget: Int) -> Bool {
   @work >= budget or @explorer.choices.is_empty()
 }
 
+spec fn Endgame.goes_on<width, height>(self, budget: Int) -> Bool {
+  not @has_stopped(budget) and @is_sound() and @work < 1 << 100 and @advanced() returns _
+}
+
 // Where a search gets to, by the time that it has done this much work in all.
 spec fn Endgame.after<width, height>(self, budget: Int) -> Endgame<width, height> {
   decreases budget - @work
 
-  if @has_stopped(budget) or not @is_sound() or @work >= 1 << 100 { return self }
-  if @advanced() returns _ { @advanced().after(budget) } else { self }
+  if @goes_on(budget) { @advanced().after(budget) } else { self }
 }
 
 spec fn Endgame.gives<width, height>(self, found: SearchedRoute, budget: Int) -> Bool {
