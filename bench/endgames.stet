@@ -1,4 +1,5 @@
-// Measures what an effort costs, and how large a pocket the standard effort settles.
+// Measures what an effort costs, how large a pocket the standard effort settles, and what a plan
+// gains.
 import random
 import territory { Cell, Cells, Direction, Rink, standard_effort }
 
@@ -108,6 +109,43 @@ fn time_efforts<width, height>() {
   }
 }
 
+// Searches before every move, and returns how many more it makes than its first route had.
+fn moves_gained(rink: Rink<30, 20>, keeps_plan: Bool) -> Int {
+  var ice = copy rink.ice, skater = rink.skaters[0], plan = List<Cell>()
+  promised = territory.search_route(ice, skater, 100).route.size
+  for moves in 0..30 * 20 {
+    route = territory.search_route(ice, skater, 100, plan).route
+    ice.remove(skater)
+    skater = route.first() else return moves - promised
+    if keeps_plan { plan = copy route[1..] }
+  }
+
+  panic("a skater has made more moves than the rink has cells")
+}
+
+fn compare_plans() {
+  for (title, keeps_plan) in [("Without a plan", false), ("With a plan", true)] {
+    gains = List.filled_by(40, seed => moves_gained(scattered<30, 20>(seed, 30, 20), keeps_plan))
+    Console.print(
+      "{title}: {gains.count(gain => gain < 0)} of {gains.size} fell short, "
+        + "and {gains.sum()} moves were gained in all"
+    )
+  }
+}
+
+fn time_longest_plan() {
+  (ice, skater) = (Cells<257, 257>.full(), Cell { x: 0, y: 0 })
+  plan = territory.survival_route(ice, skater)
+  var best = 1h, moves = 0
+  for _ in 0..10 {
+    start = Clock.monotonic()
+    moves = territory.search_route(ice, skater, Int.max_value(), plan).route.size
+    best = min(best, Clock.monotonic() - start)
+  }
+
+  Console.print("257 by 257, with a plan that meets the bound: {moves} moves in {best}")
+}
+
 fn main() {
   var small = Bands {}, larger = Bands {}, broken = Bands {}
   for seed in 0..500 {
@@ -124,4 +162,6 @@ fn main() {
   broken.print("Among scattered cracks")
   time_efforts<30, 20>()
   time_efforts<257, 257>()
+  compare_plans()
+  time_longest_plan()
 }
