@@ -39,6 +39,7 @@ demo/main.stet is a whole bot with an alpha-beta search, for you to copy. To wat
 | `survival_bound(ice, me)` | A number of moves that no route can exceed | 0.18 µs |
 | `survival_route(ice, me)` | A long route that's quick to find, as the cells to move to | 13 µs |
 | `search_route(ice, me, effort)` | A `route` that's at least as long, a `limit` that none can exceed, and whether it `is_known_longest()` | See "Endgames" |
+| `search_route(ice, me, effort, plan)` | The same, with a head start from last turn's route | See "Carrying on from last turn" |
 | `verdict(ice, me, rival, effort)` | `:contested`, `:win`, `:loss`, `:draw` or `:undecided` | See "Endgames" |
 
 The times are the best from bench/main.stet on an AMD EPYC, in the middle of a duel between two skaters on a rink of 30 by 20. "Speed", below, has more.
@@ -49,7 +50,7 @@ The times are the best from bench/main.stet on an AMD EPYC, in the middle of a d
 - **In a generated test, build the ice** from plain values, such as a list of cracks or a seed. Stet won't generate a `Cells` for you. In a test that's inside this package's own folder it will, but with bits set off the rink, which give wrong answers.
 - **A territory can be passed as the ice.** `survival_bound(race.territories[0], me)` is a slower but sharper score than a count of cells, since it leaves out dead ends that you'd have to choose between.
 - **A route is as long whichever way the ice lies.** To swap a rink is to move each cell, and the skater, from (x, y) to (y, x). A rink and its swap get routes of the same length, though not always through the same cells.
-- **The quick route isn't always the longest, and there's no floor on how short it may be.** In the tests, routes at 30 by 20 average 99% of the bound on ice that a duel has left, and 92% among randomly scattered cracks. Through lanes that are one cell wide and joined at both ends, a route from the corner makes 314 moves against a bound of 328. Planning again partway may give a shorter route, so keep whichever is longer.
+- **The quick route isn't always the longest, and there's no floor on how short it may be.** In the tests, routes at 30 by 20 average 99% of the bound on ice that a duel has left, and 92% among randomly scattered cracks. Through lanes that are one cell wide and joined at both ends, a route from the corner makes 314 moves against a bound of 328. Asking again partway may give a shorter route, so pass what's left of the old one to `search_route` as a plan.
 - **A mirror image may get a route of another length,** and a single route can fall well short. This rink gets 15 moves. Mirrored left to right it gets 25, which is the bound:
   ```
   ...A..
@@ -85,10 +86,10 @@ fn main() {
 }
 ```
 
-- **Effort is a whole number from 0 up.** It counts work and never time, so a call always gives the same answer. At 0, you get `survival_route` and `survival_bound`. More never gives a shorter route or a higher limit, and the route only changes for a longer one.
+- **Effort is a whole number from 0 up.** It counts work and never time, so a call always gives the same answer. At 0 and with no plan, you get `survival_route` and `survival_bound`. More never gives a shorter route or a higher limit, and the route only changes for a longer one.
 - **A pocket is settled** when its route meets its limit, and the search stops there. Enough effort settles any pocket. `standard_effort` is 1000, and settles any rink of 6 by 5.
 - **A large, broken pocket may stay unsettled,** at the standard effort and at any that you could wait for. You still get a legal route and a true limit, and the limit often stays at the bound until the pocket is settled. Only pass `Int.max_value()` if you can wait forever.
-- **Only your pocket matters:** the ice that you can reach, wherever it is on the rink. A rink and its swap get the same length and the same limit at each effort.
+- **Only your pocket matters:** the ice that you can reach, wherever it is on the rink. A rink and its swap get the same length and the same limit at each effort, if any plan is swapped too.
 - **The verdict** is `:contested` while you and the rival can reach some of the same ice, and then nothing is searched. Otherwise it's a `:win` if your route is longer than the rival's limit, a `:loss` if the rival's is longer than your limit, and a `:draw` if both are settled and equally long. Else it's `:undecided`. If effort 0 decides it, more costs nothing. If not, each skater gets the whole effort, so allow for two searches.
 
 These figures are from bench/endgames.stet, on an AMD EPYC. This is the time that an effort takes among scattered cracks, where nothing gets settled:
@@ -109,14 +110,36 @@ At 30 by 20, the slowest of 5,500 pockets took 12 ms at the standard effort. Wha
 
 Where it doesn't settle a pocket, it often still gains moves: after a duel, 7 on average in pockets of 200 cells or more. But each move that it tries takes a look at the whole pocket, so on an open rink of 257 by 257, a gain can take an effort in the millions, and half a minute.
 
+## Carrying on from last turn
+A search that starts from nothing may find less than last turn's did. So hand it a *plan*: the cells to move to, in order, starting with your next move. Usually that's the rest of your route. The demo's bots do this on each turn, once they're walled in.
+
+```stet
+import course/territory { Cell, Cells, standard_effort }
+
+type Bot { plan: List<Cell> = [] }
+
+// Returns the cell to move to, or none if there's nowhere to go.
+fn Bot.choose(edit self, ice: Cells<30, 20>, me: Cell) -> Cell? {
+  @plan = territory.search_route(ice, me, standard_effort, @plan).route
+  if @plan.is_empty() { none } else { @plan.remove(0) }
+}
+```
+
+- **Once you're walled in, you make at least as many moves as any of those routes had,** whatever each turn's effort. On 40 cracked rinks of 30 by 20, a bot that searched at effort 100 before every move fell short of its first route on 8 without a plan, and on none with one.
+- **The search begins from your plan, unless the quick route is longer,** and only changes it for a longer route. At effort 0 you get that route and the bound. An empty plan is the same as none.
+- **A plan never gives a shorter route or a higher limit** than the same effort gives without it.
+- **Any plan is safe to pass, on any turn.** It counts up to its first move that isn't legal, such as one onto ice that a rival has cracked since, and the rest is ignored. So leave out the cell that you're on, or none of it counts. If that part is at least as long as the quick route but stops with a move left, it's finished for you, even at effort 0.
+- **A plan that meets the bound takes no search,** whatever the effort. One that covers a whole rink of 257 by 257 takes 3 ms, on a recent Xeon.
+- **`verdict` takes no plan,** so it may be undecided where your own route already shows a win.
+
 ## Speed
 The times are for one core with AVX-512. Those in the table and under "Routes" are from an AMD EPYC, and the rest are from a recent Xeon, which takes up to about twice as long. With only AVX2, a search takes about twice as long.
-- **Routes.** A route is planned for the rink, and then for its swap unless the first one meets the bound. At 30 by 20, that takes 7 µs for one plan and 13 µs for both. At 257 by 257, it takes under 1 ms on open ice, and 4 to 14 ms among scattered cracks. On a regular pattern of cracks, one of the two plans can be far slower than the other. The slowest of 150 such patterns took 53 ms, nearly all of it in one plan.
+- **Routes.** A route is planned for the rink, and then for its swap unless the first one meets the bound. At 30 by 20, that takes 7 µs for one pass and 13 µs for both. At 257 by 257, it takes under 1 ms on open ice, and 4 to 14 ms among scattered cracks. On a regular pattern of cracks, one of the two passes can be far slower than the other. The slowest of 150 such patterns took 53 ms, nearly all of it in one pass.
 - **Whole duels.** bench/duels.stet plays 20 duels between searching bots, on rinks of up to 50 by 50. It scores 10.6 million positions in about 15 s, and uses under 1 MB.
 - **Larger rinks and more skaters.** At 64 by 64, `lead` takes 0.6 µs and the bound 0.7 µs. A race of four takes about twice as long as a race of two.
 - **Broken ice.** The bound takes each stretch of open ice in one step, so scattered cracks slow it. With a quarter of the ice cracked, it takes 5 µs at 30 by 20.
 - **Large rinks.** Beyond about 128 by 128, the bound goes a cell at a time, and a race's steps are slower too. A race's time is the rink's area times the distance that its floods go, so one long corridor is its worst case. Its stack takes about 4 bytes a cell.
-- **The package is for rinks of up to 257 by 257.** Larger ones still work, and none is refused, but there's no promise of speed. At 1000 by 1000, a race from the two ends of one corridor takes about half a minute. A route usually takes under a second there, but on a regular pattern of cracks, one plan has taken 11 s at 500 by 500.
+- **The package is for rinks of up to 257 by 257.** Larger ones still work, and none is refused, but there's no promise of speed. At 1000 by 1000, a race from the two ends of one corridor takes about half a minute. A route usually takes under a second there, but on a regular pattern of cracks, one pass has taken 11 s at 500 by 500.
 - **Building for a larger rink takes time and memory.** Building a program that calls `race` took 6 GB at 600 by 600, and a build for 1000 by 1000 takes minutes.
 
 ## What's proved and what's tested
@@ -127,16 +150,19 @@ These are proved of the code that you run, for any skaters, and any ice that the
 - **A suggested route never revisits a cell,** takes one step at a time over intact ice, and doesn't stop while it has a move left. It's never longer than the bound.
 - **Swapping the rink's rows and columns never changes how many moves the quick route has.**
 - **A search's limit is never below the length of a legal route,** and never above the bound. So a route that's known to be the longest is.
-- **A searched route never revisits a cell,** takes one step at a time over intact ice, and doesn't stop while it has a move left. It's the quick route unless it's longer, and effort 0 gives the quick route and the bound.
+- **A searched route never revisits a cell,** takes one step at a time over intact ice, and doesn't stop while it has a move left. That holds whatever the plan.
+- **A search begins from the legal part of your plan, unless the quick route is longer or the plan is empty.** It only adds to that part if it stops with a move left. The answer is the route that it began from unless it's longer, and effort 0 gives that route and the bound.
+- **A plan never gives a shorter route or a higher limit** than the same effort gives without it.
+- **If you follow your route and hand back the rest each turn, you make at least as many moves as any of those routes had,** whatever each turn's effort, so long as nobody else cracks ice that you can reach.
 - **A win, a loss or a draw is never wrong.** A verdict is contested exactly if `is_walled_in` is false.
-- **More effort never gives a shorter route or a higher limit,** and only changes a verdict that was undecided.
+- **More effort never gives a shorter route or a higher limit** with the same plan, and only changes a verdict that was undecided.
 - **A cell is a chokepoint exactly if losing it would cut you off from other ice.**
 - `reachable` is exactly the ice that you can get to, and `is_walled_in` is true exactly if no rival can get to any of yours.
 - A `Cells` behaves as a set, apart from `count`, `each` and `list`, which are only tested. `direction_to` finds a move exactly when two cells are side by side, and the move leads there. It never panics.
 - **Each of the ten calls ends, and doesn't panic** unless a skater is off the rink, an effort is negative or the stack runs out, with one exception below. The compiler also checks that `lead`, `reachable` and `is_walled_in` never allocate.
 
 Where the proofs stop:
-- **A proof covers one size of rink.** All ten calls are proved at 30 by 20, 128 by 128 and 257 by 257, and all but `search_route` and `verdict` at 15 by 15 and 64 by 64 too. Four rules follow from the calls' claims at any size: the one about order, the one about swapping, the one about more effort, and that a route is within the bound. That last step is proved at 30 by 20 and 128 by 128. To prove yours, add a function like the last one in proved.stet, and run `stet prove --thorough`.
+- **A proof covers one size of rink.** All ten calls are proved at 30 by 20, 128 by 128 and 257 by 257, and all but `search_route` and `verdict` at 15 by 15 and 64 by 64 too. Six rules follow from the calls' claims at any size: those about order, swapping, more effort and handing back the rest, that a plan is never worse than none, and that a route is within the bound. That last step is proved at 30 by 20 and 128 by 128. To prove yours, add a function like the last one in proved.stet, and run `stet prove --thorough`.
 - **One check in `survival_bound` is left to run time:** that each room it enters is on the rink. It's only tested that this check never fails. `search_route` and `verdict` make that call too.
 - **`stet add` still counts about 70 guards,** since it doesn't use the claims that rule most of them out. They stay in your bot as checks at run time. It does prove that the loops end, which takes about two minutes.
 
@@ -145,9 +171,9 @@ rules.stet has the rules in the claims' own words, and proved.stet has what foll
 These are only tested, against the plain versions in plain.tests and walked.tests:
 - **The scores.** `lead` and `scores()` count the cells of proved floods. The counts are compared with a search from each skater, on random rinks of up to 130 by 70 and 128 by 128, as are whole races of up to five skaters.
 - **That the bound is tight.** A huge number would satisfy its proof. It's compared with a plain version of the same bound, on cracks, trails and floor plans of rooms and corridors, at sizes up to 128 by 128, 512 by 32 and 64 by 256. Those tests also check that the quick method answers, and doesn't leave it to the slow one.
-- **That a route is long.** It's compared with the bound, with the longest route on small rinks, and with a plain version of the same planner. That comparison also checks that the swap's plan is only suggested where it's longer.
+- **That a route is long.** It's compared with the bound, with the longest route on small rinks, and with a plain version of the same planner. That comparison also checks that the swap's route is only suggested where it's longer.
 - **That a search gets anywhere.** One that kept the quick route and the bound would satisfy its proofs. At the largest effort, it's compared with trying every route, on small rinks and floor plans. Its time and its memory are only measured.
-- **That a search gives a rink and its swap the same numbers,** and depends only on the pocket.
+- **That a search gives a rink and its swap the same numbers,** with or without a plan. So is that a search with no plan depends only on the pocket.
 - **That a verdict is decided whenever the searches show it,** and that exchanging the skaters exchanges a win and a loss.
 - **Chambers** are compared with cracking each cell in turn.
 - **Drawings** are tried on examples.
