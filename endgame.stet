@@ -73,8 +73,7 @@ pub fn search_route<width, height>(
   claim if effort > 0 and head_start(ice, skater, plan).size < survival_bound(ice, skater) {
     Endgame.new(ice, skater, head_start(ice, skater, plan), survival_bound(ice, skater)) returns _
       and Endgame.new(ice, skater, head_start(ice, skater, plan), survival_bound(ice, skater))
-        .after(effort * work_per_effort)
-        .gives(result, effort * work_per_effort)
+        .leads_to(result, effort * work_per_effort)
   }
 
   (route, bound) = (head_start(ice, skater, plan), survival_bound(ice, skater))
@@ -90,6 +89,14 @@ pub fn search_route<width, height>(
     decreases budget - endgame.work
 
     endgame = endgame.advanced()
+  }
+
+  prove every less in 0..budget + 1, behind: Endgame<width, height> {
+    if behind.is_sound() and first.is_ahead_of(behind) {
+      first.after(budget).is_as_good_as(behind.after(less))
+    }
+  } by {
+    ends_ahead(first, behind, budget, less)
   }
 
   limit = endgame.limit()

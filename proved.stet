@@ -169,8 +169,6 @@ pub proof fn more_effort_is_no_worse<width, height>(
       and territory.search_route(ice, skater, more, plan) returns second {
     second.route.size >= first.route.size and second.limit <= first.limit
   }
-
-  territory.better_start_is_no_worse(ice, skater, less, more, plan, plan)
 }
 
 // A plan never gives a shorter route or a higher limit than the same effort gives without it.
@@ -185,8 +183,6 @@ pub proof fn plan_is_no_worse<width, height>(
       and territory.search_route(ice, skater, effort, plan) returns planned {
     planned.route.size >= unplanned.route.size and planned.limit <= unplanned.limit
   }
-
-  territory.better_start_is_no_worse(ice, skater, effort, effort, [], plan)
 }
 
 // What a bot passed to a search, and the route that it got.

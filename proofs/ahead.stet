@@ -43,6 +43,23 @@ spec fn Endgame.is_ahead_of<width, height>(self, other: Endgame<width, height>) 
     and every choice in ours.choices { agree(ours.trail, theirs.trail, choice.index) }
 }
 
+spec fn Endgame.is_as_good_as<width, height>(self, other: Endgame<width, height>) -> Bool {
+  @best.size >= other.best.size and every choice in @explorer.choices {
+    any theirs in other.explorer.choices { choice.limit <= theirs.limit }
+  }
+}
+
+// Whether `found` is where the search gets to with this budget, and no search that's behind it does
+// better with as much or less.
+spec fn Endgame.leads_to<width, height>(self, found: SearchedRoute, budget: Int) -> Bool {
+  @after(budget).gives(found, budget)
+    and every less in 0..budget + 1, behind: Endgame<width, height> {
+      if behind.is_sound() and @is_ahead_of(behind) {
+        @after(budget).is_as_good_as(behind.after(less))
+      }
+    }
+}
+
 // What any step does, whether it drops its choice or takes it.
 proof fn step_stays_within<width, height>(
   before: Endgame<width, height>,
@@ -131,10 +148,7 @@ proof fn ends_ahead<width, height>(
   require ahead.is_sound(), behind.is_sound(), ahead.is_ahead_of(behind), less <= more
   require ahead.after(more).has_stopped(more)
   decreases less - behind.work
-  claim ahead.after(more).best.size >= behind.after(less).best.size
-  claim every choice in ahead.after(more).explorer.choices {
-    any other in behind.after(less).explorer.choices { choice.limit <= other.limit }
-  }
+  claim ahead.after(more).is_as_good_as(behind.after(less))
 
   if not behind.goes_on(less) {
     later_is_no_worse(ahead, more)
@@ -145,34 +159,5 @@ proof fn ends_ahead<width, height>(
     prove ahead.goes_on(more)
     moves_ahead(ahead, behind, ahead.advanced(), behind.advanced())
     ends_ahead(ahead.advanced(), behind.advanced(), more, less)
-  }
-}
-
-// The second search has at least as much effort, and the first has the same plan or none.
-internal proof fn better_start_is_no_worse<width, height>(
-  ice: Cells<width, height>,
-  skater: Cell,
-  less: Effort,
-  more: Effort,
-  first_plan: [Cell],
-  plan: [Cell],
-) {
-  require 0 <= skater.x < width, 0 <= skater.y < height, less <= more
-  require first_plan.is_empty() or first_plan == plan
-  claim if search_route(ice, skater, less, first_plan) returns first
-      and search_route(ice, skater, more, plan) returns second {
-    second.route.size >= first.route.size and second.limit <= first.limit
-  }
-
-  if search_route(ice, skater, less, first_plan) returns first
-      and search_route(ice, skater, more, plan) returns second {
-    (shorter, longer) = (head_start(ice, skater, first_plan), head_start(ice, skater, plan))
-    bound = survival_bound(ice, skater)
-    prove second.route.size <= first.limit and first.route.size <= bound
-    if less > 0 and longer.size < bound {
-      (behind, ahead) =
-        (Endgame.new(ice, skater, shorter, bound), Endgame.new(ice, skater, longer, bound))
-      ends_ahead(ahead, behind, more * work_per_effort, less * work_per_effort)
-    }
   }
 }
