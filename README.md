@@ -173,7 +173,7 @@ These are only tested, against the plain versions in plain.tests and walked.test
 - **That the bound is tight.** A huge number would satisfy its proof. It's compared with a plain version of the same bound, on cracks, trails and floor plans of rooms and corridors, at sizes up to 128 by 128, 512 by 32 and 64 by 256. Those tests also check that the quick method answers, and doesn't leave it to the slow one.
 - **That a route is long.** It's compared with the bound, with the longest route on small rinks, and with a plain version of the same planner. That comparison also checks that the swap's route is only suggested where it's longer.
 - **That a search gets anywhere.** One that kept the quick route and the bound would satisfy its proofs. At the largest effort, it's compared with trying every route, on small rinks and floor plans. Its time and its memory are only measured.
-- **That a search gives a rink and its swap the same numbers,** with or without a plan. So is that a search with no plan depends only on the pocket.
+- **That a search gives a rink and its swap the same numbers,** with or without a plan, and that one with no plan depends only on the pocket.
 - **That a verdict is decided whenever the searches show it,** and that exchanging the skaters exchanges a win and a loss.
 - **Chambers** are compared with cracking each cell in turn.
 - **Drawings** are tried on examples.

@@ -227,10 +227,8 @@ pub proof fn promise_is_kept<width, height>(turns: [Turn<width, height>], index:
   if 0 <= index < turns.size - 1 {
     promise_is_kept(turns, index + 1)
     (now, next) = (turns[index], turns[index + 1])
-    prove next.follows(now)
     rest_is_legal(now.ice.members(), point_of(now.skater), points_of(now.route), next.ice.members())
     prove points_of(next.plan) == points_of(now.route)[1..]
-    prove is_legal_route(next.ice.members(), point_of(next.skater), points_of(next.plan))
   }
 }
 

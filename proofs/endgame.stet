@@ -287,9 +287,6 @@ proof fn moving_keeps_limits(
     pocket.allows(moved)
   claim pocket.has_true_limits(moved, choices), pocket.is_limited_along(moved, last.limit)
   claim moved.size - 1 <= last.limit
-
-  way = Way { places: moved }
-  prove pocket.allows(way.places) and last.is_taken_by(trail, way.places)
 }
 
 // A path that follows the whole trail and goes on does so to an open place.
