@@ -143,18 +143,18 @@ The times are for one core with AVX-512. Those in the table and under "Routes" a
 - **Building for a larger rink takes time and memory.** Building a program that calls `race` took 6 GB at 600 by 600, and a build for 1000 by 1000 takes minutes.
 
 ## What's proved and what's tested
-These are proved of the code that you run, for any skaters, and any ice that the package's calls can make:
+These are proved of the code that you run, for any skaters and any ice that the package's calls can make, at the sizes of rink that are listed below:
 - **A cell is yours exactly if you can get there in fewer moves than everyone else.** It's tied exactly if someone can get there and nobody is first. So each cell that can be reached is awarded once or tied, and no other cell is.
 - **The order that you list the skaters in changes no territory and no tie.**
-- **The bound is never below the length of a legal route,** whichever way it's found.
+- **The bound is never below the length of a legal route.**
 - **A suggested route never revisits a cell,** takes one step at a time over intact ice, and doesn't stop while it has a move left. It's never longer than the bound.
 - **Swapping the rink's rows and columns never changes how many moves the quick route has.**
-- **A search's limit is never below the length of a legal route,** and never above the bound. So a route that's known to be the longest is.
+- **A search's limit is never below the length of a legal route,** and never above the bound. So if `is_known_longest()` is true, no route is longer.
 - **A searched route never revisits a cell,** takes one step at a time over intact ice, and doesn't stop while it has a move left. That holds whatever the plan.
-- **A search begins from the legal part of your plan, unless the quick route is longer or the plan is empty.** It only adds to that part if it stops with a move left. The answer is the route that it began from unless it's longer, and effort 0 gives that route and the bound.
+- **A search begins from the legal part of your plan, unless the quick route is longer or the plan is empty.** If that part stops with a move left, it's finished first. The search only changes its starting route for a longer one, and effort 0 gives that route and the bound.
 - **A plan never gives a shorter route or a higher limit** than the same effort gives without it.
 - **If you follow your route and hand back the rest each turn, you make at least as many moves as any of those routes had,** whatever each turn's effort, so long as nobody else cracks ice that you can reach.
-- **A win, a loss or a draw is never wrong.** A verdict is contested exactly if `is_walled_in` is false.
+- **A win, a loss or a draw is never wrong.** The winner has a route that's longer than any of the loser's, though it may not be the quick route. In a draw, neither has. A verdict is contested exactly if both can reach some of the same ice.
 - **More effort never gives a shorter route or a higher limit** with the same plan, and only changes a verdict that was undecided.
 - **A cell is a chokepoint exactly if losing it would cut you off from other ice.**
 - `reachable` is exactly the ice that you can get to, and `is_walled_in` is true exactly if no rival can get to any of yours.
@@ -162,7 +162,8 @@ These are proved of the code that you run, for any skaters, and any ice that the
 - **Each of the ten calls ends, and doesn't panic** unless a skater is off the rink, an effort is negative or the stack runs out, with one exception below. The compiler also checks that `lead`, `reachable` and `is_walled_in` never allocate.
 
 Where the proofs stop:
-- **A proof covers one size of rink.** All ten calls are proved at 30 by 20, 128 by 128 and 257 by 257, and all but `search_route` and `verdict` at 15 by 15 and 64 by 64 too. Six rules follow from the calls' claims at any size: those about order, swapping, more effort and handing back the rest, that a plan is never worse than none, and that a route is within the bound. That last step is proved at 30 by 20 and 128 by 128. To prove yours, add a function like the last one in proved.stet, and run `stet prove --thorough`.
+- **Each size of rink needs its own proof.** All of the above is proved at 30 by 20 and 128 by 128. The rules that don't compare two answers, or follow several turns, are also proved at 257 by 257 and, apart from `search_route` and `verdict`, at 15 by 15 and 64 by 64. To prove your own size, add a function like the last one in proved.stet, and run `stet prove proved.stet --thorough`.
+- **A call only knows of the skaters that you pass it.** Remove the others' cells from the ice, or a route may go through them. No route, and no verdict between two skaters, allows for ice that someone else cracks later.
 - **One check in `survival_bound` is left to run time:** that each room it enters is on the rink. It's only tested that this check never fails. `search_route` and `verdict` make that call too.
 - **`stet add` still counts about 70 guards,** since it doesn't use the claims that rule most of them out. They stay in your bot as checks at run time. It does prove that the loops end, which takes about two minutes.
 
