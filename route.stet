@@ -5,6 +5,9 @@
 // first, so it can do far better once the rink's rows and columns are swapped. Both ways are tried.
 part of territory
 
+// The package is for rinks of up to this many cells a side.
+const longest_side = 257
+
 // A trail over open ice that leaves the route, and comes back to it at the index `rejoin`. If
 // that's the route's size, it never comes back. `gain` is the number of moves that it adds.
 type Detour { end: Place, rejoin: Int, gain: Int }
@@ -20,6 +23,9 @@ pub simd fn survival_route<width, height>(ice: Cells<width, height>, skater: Cel
   claim terminates
   claim is_legal_route(ice.members(), point_of(skater), points_of(result))
   claim is_dead_end(ice.members(), point_of(skater), points_of(result))
+
+  // No way of cracking the ice keeps a bot waiting. A step is about one turn of a loop.
+  claim if max(width, height) <= longest_side { cost.steps() <= 1_500_000_000 }
 
   // It's as long as the better of the two plans, even where the second isn't made.
   claim plan_route(Grid.new(ice), skater) returns _
