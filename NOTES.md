@@ -6,6 +6,8 @@
 - **Must the suggested route be the longest?** No, since finding that is NP-hard. It's a good route that's quick to find, and the bound says how much better any other could be. A bot with time to spare can search for the longest.
 - **What if a plan can't be skated to its end?** The ticket doesn't say, but a bot passes one on every turn, so a rival may have cracked it, or the bot may have left it. It's never refused. It counts up to its first move that isn't legal, and the rest is ignored.
 - **What if a plan stops while it has a move left?** The ticket has the search begin from it, but rule 10 says that a searched route never stops there. So unless the quick route is longer than the plan, the plan is finished by the quick route from its last cell, even at effort 0.
+- **Which rinks are too slow to get their whole quick route?** The ticket draws no line, and a clock would make answers vary. It's those where a pass needs more than 32 million units of work, which is a quarter to half a second's worth. There are two passes, so more would break rule 15.
+- **Should a rink that's larger than 257 by 257 be cut short too?** No time is promised there, so it isn't. If either side is over 257, the quick route is always planned in full, and can take minutes.
 
 ## Rules that must always hold
 1. Every cell that some skater can reach is awarded to exactly one skater or marked as tied, and no other cell is.
@@ -22,13 +24,15 @@
 12. Exchanging the two skaters exchanges a win and a loss, and leaves the other verdicts alone.
 13. If I'm walled in, follow my route and hand back the rest each turn, I make at least as many moves as any of those routes promised, whatever each turn's effort.
 14. A plan never gives me a shorter route or a higher limit than I'd get without it, at the same effort.
+15. However a rink of up to 257 by 257 is cracked, I get a quick route that I can really skate, within about a second.
 
 ## Other rules
 - The cell under any skater that's passed to a call counts as cracked, even if the ice still has it. It's in no territory, score, chamber or route.
 - A call that takes just one skater knows nothing of the others, so their cells have to be removed from the ice.
 - Two skaters on one cell tie for all the ice that they'd get to first.
 - A route's length and the bound both count moves, so a stuck skater has an empty route and a bound of 0.
-- A route is planned for the rink as it lies, and then for its swap. The second is only suggested if it's longer, so a recorded duel changes only where a skater gains. It isn't planned if the first meets the bound. Once it's begun it's always finished, however slow it is.
+- A route is planned for the rink as it lies, and then for its swap. The second is only suggested if it's longer, so a recorded duel changes only where a skater gains. It isn't planned if the first meets the bound.
+- Each of those two passes may do the same amount of work, which is counted in cells and never in time. One that runs out takes no more detours, but its route is still widened, and goes on until it's stuck. Intact ice, scattered cracks and the ice that a duel leaves mustn't run out.
 - A search begins from the plan, or from the quick route if that's longer. An empty plan is the same as none. At effort 0, it gives that route and the survival bound. At any effort, it gives that very route unless it has found a longer one. If that route meets the bound, nothing is searched. With enough effort, the route meets the limit, and the search stops there.
 - Effort counts work and never time, so a call always gives the same answer. A negative effort is refused.
 - A verdict takes no plan. It's contested, with no search, if both skaters can reach some of the same ice. Otherwise each is searched at the whole effort, unless effort 0 already decides it. A skater wins if its route is longer than the other's limit, and it's a draw if both routes are known to be the longest and are equally long.

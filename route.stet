@@ -8,6 +8,11 @@ part of territory
 // The package is for rinks of up to this many cells a side.
 const longest_side = 257
 
+// A pass takes no more detours once it has done this much work. As in a search, that's counted in
+// the cells that it visits, and each walk counts as a few more. Scattered cracks need under a tenth
+// of it. The two passes can't share it, or a route's length would depend on which came first.
+const work_per_pass = 32_000_000
+
 // A trail over open ice that leaves the route, and comes back to it at the index `rejoin`. If
 // that's the route's size, it never comes back. `gain` is the number of moves that it adds.
 type Detour { end: Place, rejoin: Int, gain: Int }
@@ -49,7 +54,11 @@ pub simd fn survival_route<width, height>(ice: Cells<width, height>, skater: Cel
 }
 
 // Plans a route for the ice as it lies.
-internal simd fn plan_route<width, height>(take ice: Grid<width, height>, skater: Cell) -> Plan {
+internal simd fn plan_route<width, height>(
+  take ice: Grid<width, height>,
+  skater: Cell,
+  work: Size = work_per_pass,
+) -> Plan {
   require 0 <= skater.x < width, 0 <= skater.y < height
   proved require layout_of(width, height).is_clean(ice.marks)
   claim never panics
@@ -57,6 +66,8 @@ internal simd fn plan_route<width, height>(take ice: Grid<width, height>, skater
   claim is_legal_route(ice.members(), point_of(skater), points_of(result.route))
   claim is_dead_end(ice.members(), point_of(skater), points_of(result.route))
   claim is_upper_bound(ice.members(), point_of(skater), result.bound)
+  claim result.route.size <= layout_of(width, height).size
+  claim if max(width, height) <= longest_side { cost.steps() <= 20 * work + 108_000_000 }
 
   var scouted = ice
   var grid = copy scouted
@@ -82,20 +93,73 @@ internal simd fn plan_route<width, height>(take ice: Grid<width, height>, skater
   scouted.add_trail_to(u32(ending % one_move), edit route, search)
   prove course.has_path(route) by { trail_is_path(search, ending % one_move, route) }
   grid.set_all(route, blocked)
-  loop {
-    invariant course.is_laid(grid.marks, route), route[0] == start
-    decreases course.layout.size - route.size
+  stretch(edit grid, edit route, work, proof_only(course))
+  skate_on(edit grid, edit route, proof_only(course))
 
-    wide = widened(edit grid, route, proof_only(course))
-    route = with_detours(edit grid, wide, proof_only(course))
-    proof path_fits(course, route)
-    if route.size == wide.size {
-      cells = route[1..].map(place => cell_at(place, width))
-      prove every k in 0..cells.size { points_of(cells)[k] == course.layout.point_at(route[k + 1]) }
-      proof path_is_legal(course, route, arena.ice, points_of(cells))
-      proof path_is_stuck(course, grid.marks, route, arena.ice, points_of(cells))
-      return Plan { route: cells, bound }
+  cells = route[1..].map(place => cell_at(place, width))
+  prove every k in 0..cells.size { points_of(cells)[k] == course.layout.point_at(route[k + 1]) }
+  proof path_is_legal(course, route, arena.ice, points_of(cells))
+  proof path_is_stuck(course, grid.marks, route, arena.ice, points_of(cells))
+  Plan { route: cells, bound }
+}
+
+// Widens the route and adds detours, in rounds, until they gain nothing or the work runs out.
+fn stretch<width, height>(
+  edit grid: Grid<width, height>,
+  edit route: List<Place>,
+  work: Size,
+  course: ProofOnly<Course>,
+) {
+  require width > 0, height > 0
+  proved require course.layout == layout_of(width, height), course.is_laid(grid.marks, route)
+  claim course.is_laid(grid.marks, route), route[0] == old route[0]
+  claim if max(width, height) <= longest_side { cost.steps() <= 20 * work + 105_000_000 }
+
+  // A larger rink has no promise of speed, so its route is never cut short.
+  var work_left = if max(width, height) <= longest_side { work } else { Int.max_value() }
+  loop {
+    invariant course.is_laid(grid.marks, route), route[0] == old route[0]
+
+    // Each round clears an index of the whole rink, in under 17,000 steps, and gains a move. Once
+    // the route has 6,000, the work that's counted for its length covers that too.
+    invariant if max(width, height) <= longest_side {
+      work_left >= -100_000
+        and cost.steps() <= 20 * (work - work_left) + 17_000 * min(route.size, 6000)
     }
+
+    decreases grid.place_count() - route.size
+
+    route = widened(edit grid, route, course)
+    proof path_fits(course, route)
+    if work_left <= 0 { return }
+    widened_size = route.size
+    route = with_detours(edit grid, route, edit work_left, course)
+    proof path_fits(course, route)
+    if route.size == widened_size { return }
+  }
+}
+
+// Moves on from the route's end until it's stuck. It already is, unless the work ran out.
+fn skate_on<width, height>(
+  edit grid: Grid<width, height>,
+  edit route: List<Place>,
+  course: ProofOnly<Course>,
+) {
+  require width > 0, height > 0
+  proved require course.layout == layout_of(width, height), course.is_laid(grid.marks, route)
+  claim course.is_laid(grid.marks, route), route[0] == old route[0]
+  claim not course.layout.has_open_neighbor(grid.marks, route[route.size - 1])
+  claim cost.steps() <= 10 * course.layout.size
+
+  loop {
+    invariant course.is_laid(grid.marks, route), route[0] == old route[0]
+    decreases grid.place_count() - route.size
+
+    around = neighbors(route[route.size - 1], width)
+    next = around.first_where(place => grid.is_open(place)) else return
+    grid.block(next)
+    route.push(next)
+    proof path_fits(course, route)
   }
 }
 
@@ -108,6 +172,7 @@ fn widened<width, height>(
   require width > 0, height > 0
   proved require course.layout == layout_of(width, height), course.is_laid(grid.marks, route)
   claim course.is_laid(grid.marks, result), result[0] == route[0], result.size >= route.size
+  claim cost.steps() <= 2 * result.size
 
   // `later` has the cells that bends have put off, with the next one last.
   var here = route[0], later = List<Place>(), done = List<Place>()
@@ -157,20 +222,22 @@ fn widened<width, height>(
 }
 
 // Replaces stretches of the route with longer ones. This reaches ice that's behind an obstacle,
-// which widening can't.
+// which widening can't. If the work runs out, the rest of the route is left as it is.
 fn with_detours<width, height>(
   edit grid: Grid<width, height>,
   route: [Place],
+  edit work_left: Int,
   course: ProofOnly<Course>,
 ) -> List<Place> {
   require width > 0, height > 0
   proved require course.layout == layout_of(width, height), course.is_laid(grid.marks, route)
+  proved require work_left > 0
   claim course.is_laid(grid.marks, result), result[0] == route[0], result.size >= route.size
-  claim if result.size == route.size {
-    not course.layout.has_open_neighbor(grid.marks, result[result.size - 1])
-  }
+  claim -course.layout.size - overhead <= work_left <= old work_left - route.size
+  claim cost.steps() <= 15 * (old work_left - work_left) + course.layout.size / 4 + 100
 
   proof path_fits(course, route)
+  work_left -= route.size
 
   // Cells that are off the route get index 0, like its start, which no detour can rejoin.
   var index_at = List.filled(grid.place_count(), u32(0))
@@ -186,17 +253,15 @@ fn with_detours<width, height>(
   while index < route.size {
     invariant 0 <= index <= route.size, done.size >= index, (done + route[index..])[0] == route[0]
     invariant course.is_laid(grid.marks, done + route[index..])
-    invariant if index == route.size and done.size == index {
-      not course.layout.has_open_neighbor(grid.marks, done[index - 1])
-    }
-
+    invariant cost.steps() + 5 * (route.size - index)
+      <= 15 * (old work_left - work_left) + course.layout.size / 4 + 100
     decreases route.size - index
 
     here = route[index]
     prove done + route[index..] == done + [here] + route[index + 1..]
     prove course.layout.has(here)
     done.push(here)
-    if not grid.has_open_neighbor(here) {
+    if not grid.has_open_neighbor(here) or work_left <= 0 {
       index += 1
       continue
     }
@@ -205,6 +270,7 @@ fn with_detours<width, height>(
     prove (done + route[index + 1..])[done.size - 1] == here
     prove course.layout.is_clean(before), course.layout.has(here), before[here] == blocked
     (best, search) = best_detour(edit grid, edit stack, edit visited, route, index, index_at)
+    work_left -= visited.size + overhead
     prove search.has_frame(1)
     spec front = done
     trail_start = done.size
@@ -256,9 +322,8 @@ inline fn best_detour<width, height>(
   claim every place in 0..layout.size { result.1.has_finished(place) == visited.has(u32(place)) }
   claim every place in visited { place < layout.size }
   claim result.0.fits(result.1, route, index)
-  claim if index == route.size - 1 and layout.has_open_neighbor(old grid.marks, route[index]) {
-    result.0.gain > 0
-  }
+  claim result.1.mark(result.0.end) - 1 <= visited.size <= layout.size
+  claim cost.steps() <= 6 * visited.size + 1
 
   var best = Detour { end: route[index], rejoin: index + 1, gain: 0 }
   visited.clear()
@@ -268,10 +333,8 @@ inline fn best_detour<width, height>(
     invariant walk.is_on(grid, stack), walk.search.is_run_of(first)
 
     invariant best.fits(walk.search, route, index)
-    invariant if index == route.size - 1 and best.gain == 0 and walk.depth == 1 {
-      grid.marks == first.marks
-    }
-
+    invariant walk.search.mark(best.end) <= visited.size + walk.depth
+    invariant 2 * visited.size + walk.depth + walk.search.steps_left() <= 2 * layout.size + 2
     decreases walk.search.steps_left()
 
     spec before = walk.search

@@ -3,8 +3,11 @@ import ./samples
 import ./walked
 
 fn expect_legal_route<width, height>(rink: Rink<width, height>) {
+  expect_legal(rink, survival_route(rink.ice, rink.skaters[0]))
+}
+
+fn expect_legal<width, height>(rink: Rink<width, height>, route: [Cell]) {
   var here = rink.skaters[0], used = Set.of([here])
-  route = survival_route(rink.ice, here)
   expect route.size <= survival_bound(rink.ice, here)
   expect route.is_empty() == not plain.neighbors(here).any(cell => rink.ice.has(cell))
 
@@ -164,4 +167,41 @@ test "the route is the one that the plain version plans" (seed: u64) {
   compare_route(samples.scattered<7, 7>(seed, 1))
   compare_route(samples.scattered<30, 20>(seed, 1))
   compare_route(samples.after_duel<30, 20>(seed))
+}
+
+fn route_with_work<width, height>(rink: Rink<width, height>, work: Size) -> List<Cell> {
+  plan_route(Grid.new(rink.ice), rink.skaters[0], work).route
+}
+
+fn compare_hurried_routes<width, height>(rink: Rink<width, height>) {
+  for work in [0, 10, 40, 100, 400, 1000] {
+    route = route_with_work(rink, work)
+    expect_legal(rink, route)
+    expect route == walked.route_as_it_lies(Set.of(rink.ice.list()), rink.skaters[0], work)
+  }
+}
+
+test "wherever the work runs out, the route is legal and has no move left" (seed: u64) {
+  set_time_limit(120s)
+  compare_hurried_routes(samples.scattered<7, 7>(seed, 1))
+  compare_hurried_routes(samples.scattered<20, 15>(seed, 1))
+  compare_hurried_routes(samples.floor_plan<15, 15>(seed, 6, 4))
+}
+
+test "with no work at all, a route is legal on any rink of 4 by 3" {
+  for pattern in 0..1 << 12 {
+    ice = samples.patterned<4, 3>(pattern)
+    for skater in ice.list() {
+      rink = Rink { ice, skaters: [skater] }
+      expect_legal(rink, route_with_work(rink, 0))
+    }
+  }
+}
+
+test "work only runs out on a rink of up to 257 by 257" {
+  drawing = "A........\n.#.#.#.#.\n.#.#.#.#.\n.#.#.#.#.\n.#.#.#.#.\n........."
+  unhurried = route_with_work(Rink<257, 6>.parse(drawing), work_per_pass)
+  expect route_with_work(Rink<257, 6>.parse(drawing), 0).size < unhurried.size
+  expect route_with_work(Rink<258, 6>.parse(drawing), 0) == unhurried
+  expect route_with_work(Rink<9, 258>.parse(drawing), 0) == unhurried
 }

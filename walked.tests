@@ -87,25 +87,33 @@ pub fn survival_bound(ice: Set<Cell>, skater: Cell) -> Int {
   walk(ice, skater).best_ending(skater).0
 }
 
-// Plans for the rink and for its swap, and only takes the second route if it's longer.
+// Plans for the rink and for its swap, and only takes the second route if it's longer. It never
+// runs out of work, as the package mustn't on any ordinary rink.
 pub fn survival_route(ice: Set<Cell>, skater: Cell) -> List<Cell> {
-  route = route_as_it_lies(ice, skater)
-  other = route_as_it_lies(Set.of(ice.map(swap_of)), swap_of(skater))
+  route = route_as_it_lies(ice, skater, Int.max_value())
+  other = route_as_it_lies(Set.of(ice.map(swap_of)), swap_of(skater), Int.max_value())
   if other.size > route.size { other.map(swap_of) } else { route }
 }
 
 fn swap_of(cell: Cell) -> Cell { Cell { x: cell.y, y: cell.x } }
 
-fn route_as_it_lies(ice: Set<Cell>, skater: Cell) -> List<Cell> {
+pub fn route_as_it_lies(ice: Set<Cell>, skater: Cell, work: Int) -> List<Cell> {
   scouted = walk(ice, skater)
   (_, y, x) = scouted.best_ending(skater)
   var route = [skater] + scouted.trail_to(Cell { x, y })
-  var open = ice.difference(Set.of(route))
+  var open = ice.difference(Set.of(route)), work_left = work
   loop {
     widen(edit route, edit open)
     widened_size = route.size
-    add_detours(edit route, edit open)
-    if route.size == widened_size { return route.split_off(1) }
+    add_detours(edit route, edit open, edit work_left)
+    if route.size == widened_size { break }
+  }
+
+  loop {
+    around = right_left_down_up(route[route.size - 1])
+    next = around.first_where(cell => open.has(cell)) else return route.split_off(1)
+    route.push(next)
+    open.swap_remove(next)
   }
 }
 
@@ -127,7 +135,8 @@ fn widen(edit route: List<Cell>, edit open: Set<Cell>) {
   }
 }
 
-fn add_detours(edit route: List<Cell>, edit open: Set<Cell>) {
+fn add_detours(edit route: List<Cell>, edit open: Set<Cell>, edit work_left: Int) {
+  work_left -= route.size
   before = replace(edit route, [])
   var index_of = Map<Cell, Int>(), index = 0
   for position, cell in before { index_of[cell] = position }
@@ -135,8 +144,9 @@ fn add_detours(edit route: List<Cell>, edit open: Set<Cell>) {
     here = before[index]
     route.push(here)
     var best_end = here, best_rejoin = index + 1, best_gain = 0
-    if right_left_down_up(here).any(cell => open.has(cell)) {
+    if work_left > 0 and right_left_down_up(here).any(cell => open.has(cell)) {
       scouted = walk(open, here)
+      work_left -= scouted.finished.size + 4
       for end in scouted.finished {
         touched = right_left_down_up(end).filter_map(cell => index_of.get(cell))
         rejoin = touched.filter(other => other > index).min() else before.size
