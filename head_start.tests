@@ -98,7 +98,25 @@ test "a plan can't use the skater's own cell, even if the ice has it" {
   rink.ice.add(rink.skaters[0])
   expect with_plan(rink, 0, "DRUL") == answer(rink, "DRU", 3)
   expect search_route(rink.ice, rink.skaters[0], 0, rink.skaters + cells_of(rink, "DRU"))
-    == answer(rink, "RDL", 3)
+    == answer(rink, "DRU", 3)
+}
+
+test "a plan that starts with the skater's own cell counts from its second" {
+  (rink, plan) = (Rink<6, 5>.parse(poor_quick_route), "LLLDRRDRURURDDDDLULLDLULD")
+  found = search_route(rink.ice, rink.skaters[0], 0, rink.skaters + cells_of(rink, plan))
+  expect found == answer(rink, plan, 25) and found.is_known_longest()
+}
+
+test "the skater's own cell is only skipped once, and only at the start" {
+  rink = Rink<6, 5>.parse(one_good_route)
+  (ice, skater, plan) = (rink.ice, rink.skaters[0], cells_of(rink, "LDLLULDDRRDDRRULURURDDD"))
+  expect search_route(ice, skater, 0, [skater] + plan) == SearchedRoute { route: plan, limit: 23 }
+
+  quick = SearchedRoute { route: survival_route(ice, skater), limit: 23 }
+  expect quick.route.size == 16
+  expect search_route(ice, skater, 0, [skater, skater] + plan) == quick
+  expect search_route(ice, skater, 0, [skater]) == quick
+  expect search_route(ice, skater, 0, [plan[0], skater] + plan[1..]) == quick
 }
 
 test "a plan that stops with a move left is finished, unless the quick route is longer" {
@@ -208,8 +226,12 @@ test "a rink and its swap get the same length and limit, if the plan is swapped 
 }
 
 // Searches before each move, with the efforts in rotation, and returns each turn's answer. The last
-// has an empty route.
-fn skate_out<width, height>(rink: Rink<width, height>, efforts: [Int]) -> List<SearchedRoute> {
+// has an empty route. `taken_off` is how many moves it takes off a route before it hands it back.
+fn skate_out<width, height>(
+  rink: Rink<width, height>,
+  efforts: [Int],
+  taken_off: Size = 1,
+) -> List<SearchedRoute> {
   var ice = copy rink.ice, here = rink.skaters[0], plan = List<Cell>()
   var answers = List<SearchedRoute>()
   loop {
@@ -217,7 +239,7 @@ fn skate_out<width, height>(rink: Rink<width, height>, efforts: [Int]) -> List<S
     answers.push(found)
     ice.remove(here)
     here = found.route.first() else return answers
-    plan = copy found.route[1..]
+    plan = copy found.route[taken_off..]
   }
 }
 
@@ -227,6 +249,12 @@ test "a bot that hands back the rest of its route gains moves, even at effort 0"
   expect answers.filter_map(found => found.route.first())
     == cells_of(rink, "LLDLLULDDRRDDRRULURURDDD")
   expect answers.last() == answer(rink, "", 0)
+}
+
+test "a bot that forgets to take its move off the route makes the same moves" {
+  rink = Rink<6, 5>.parse("..#..A\n......\n......\n.#....\n##....")
+  expect skate_out(rink, [0], taken_off: 0).filter_map(found => found.route.first())
+    == cells_of(rink, "LLDLLULDDRRDDRRULURURDDD")
 }
 
 fn expect_promises_kept<width, height>(rink: Rink<width, height>, efforts: [Int]) {
