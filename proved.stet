@@ -185,6 +185,22 @@ pub proof fn plan_is_no_worse<width, height>(
   }
 }
 
+// Putting the skater's own cell in front of a plan changes nothing, unless it's there already.
+pub proof fn own_cell_changes_nothing<width, height>(
+  ice: Cells<width, height>,
+  skater: Cell,
+  effort: Effort,
+  plan: [Cell],
+  with_own_cell: [Cell],
+) {
+  require 0 <= skater.x < width, 0 <= skater.y < height
+  require plan.first() != skater, with_own_cell == [skater] + plan
+  claim if territory.search_route(ice, skater, effort, plan) returns first
+      and territory.search_route(ice, skater, effort, with_own_cell) returns second {
+    second == first
+  }
+}
+
 // What a bot passed to a search, and the route that it got.
 pub data Turn<width, height> {
   ice: Cells<width, height>,
@@ -337,6 +353,7 @@ fn prove_at<width, height>(ice: Cells<width, height>, skater: Cell, skaters: [Ce
     swap_keeps_route_length(ice, Cells<height, width>.empty(), skater)
     more_effort_is_no_worse(ice, skater, 0, 1, skaters)
     plan_is_no_worse(ice, skater, 0, skaters)
+    own_cell_changes_nothing(ice, skater, 0, [], [skater])
     promise_is_kept(List<Turn<width, height>>(), 0)
     decided_stays_decided(ice, skater, skater, 0, 1)
     sets_stay_tidy(ice, ice)
