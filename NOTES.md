@@ -25,6 +25,7 @@
 13. If I'm walled in, follow my route and hand back the rest each turn, I make at least as many moves as any of those routes promised, whatever each turn's effort.
 14. A plan never gives me a shorter route or a higher limit than I'd get without it, at the same effort.
 15. However a rink of up to 257 by 257 is cracked, I get a quick route that I can really skate, within about a second.
+16. Putting my own cell in front of a plan that starts with any other cell, or in front of an empty plan, never changes the answer.
 
 ## Other rules
 - The cell under any skater that's passed to a call counts as cracked, even if the ice still has it. It's in no territory, score, chamber or route.

@@ -128,7 +128,8 @@ fn Bot.choose(edit self, ice: Cells<30, 20>, me: Cell) -> Cell? {
 - **Once you're walled in, you make at least as many moves as any of those routes had,** whatever each turn's effort. On 40 cracked rinks of 30 by 20, a bot that searched at effort 100 before every move fell short of its first route on 8 without a plan, and on none with one.
 - **The search begins from your plan, unless the quick route is longer,** and only changes it for a longer route. At effort 0 you get that route and the bound. An empty plan is the same as none.
 - **A plan never gives a shorter route or a higher limit** than the same effort gives without it.
-- **Any plan is safe to pass, on any turn.** It counts up to its first move that isn't legal, such as one onto ice that a rival has cracked since, and the rest is ignored. So leave out the cell that you're on, or none of it counts. If that part is at least as long as the quick route but stops with a move left, it's finished for you, even at effort 0.
+- **Any plan is safe to pass, on any turn.** It counts up to its first move that isn't legal, such as one onto ice that a rival has cracked since, and the rest is ignored. If that part is at least as long as the quick route but stops with a move left, it's finished for you, even at effort 0.
+- **If a plan starts with the cell that you're on, that one cell is skipped.** So you can hand back last turn's whole route, with the move that you've just made still on it. Anywhere later, your own cell ends the plan.
 - **A plan that meets the bound takes no search,** whatever the effort. One that covers a whole rink of 257 by 257 takes 3 ms, on a recent Xeon.
 - **`verdict` takes no plan,** so it may be undecided where your own route already shows a win.
 

@@ -43,8 +43,9 @@ type Endgame<width, height> { explorer: Explorer<width, height>, best: List<Cell
 // Starts from `survival_route` and `survival_bound`, and brings them as close together as the
 // effort allows. The route only changes if a longer one is found.
 //
-// A plan is the cells to move to, in order, such as the rest of last turn's route. It counts up to
-// its first move that isn't legal. The search starts from that, unless the quick route is longer.
+// A plan is the cells to move to, in order, such as the rest of last turn's route. If it starts
+// with the skater's own cell, that's skipped. It counts up to its first move that isn't legal. The
+// search starts from that, unless the quick route is longer.
 pub fn search_route<width, height>(
   ice: Cells<width, height>,
   skater: Cell,
@@ -52,16 +53,17 @@ pub fn search_route<width, height>(
   plan: [Cell] = [],
 ) -> SearchedRoute {
   require 0 <= skater.x < width, 0 <= skater.y < height
+  spec moves = planned_moves(plan, skater)
   claim never panics except [Cell.check_is_on_rink, "deep recursion"]
   claim terminates
   claim is_legal_route(ice.members(), point_of(skater), points_of(result.route))
   claim is_dead_end(ice.members(), point_of(skater), points_of(result.route))
   claim is_upper_bound(ice.members(), point_of(skater), result.limit)
   claim result.route.size <= result.limit <= survival_bound(ice, skater)
-  claim result.route == head_start(ice, skater, plan)
-    or result.route.size > head_start(ice, skater, plan).size
+  claim result.route == head_start(ice, skater, moves)
+    or result.route.size > head_start(ice, skater, moves).size
   claim if effort == 0 {
-    result.route == head_start(ice, skater, plan) and result.limit == survival_bound(ice, skater)
+    result.route == head_start(ice, skater, moves) and result.limit == survival_bound(ice, skater)
   }
 
   claim if is_legal_route(ice.members(), point_of(skater), points_of(plan)) {
@@ -69,14 +71,15 @@ pub fn search_route<width, height>(
   }
 
   // Whatever the effort, it's the same search, stopped at that point.
-  claim head_start(ice, skater, plan) returns _, survival_bound(ice, skater) returns _
-  claim if effort > 0 and head_start(ice, skater, plan).size < survival_bound(ice, skater) {
-    Endgame.new(ice, skater, head_start(ice, skater, plan), survival_bound(ice, skater)) returns _
-      and Endgame.new(ice, skater, head_start(ice, skater, plan), survival_bound(ice, skater))
+  claim head_start(ice, skater, moves) returns _, survival_bound(ice, skater) returns _
+  claim if effort > 0 and head_start(ice, skater, moves).size < survival_bound(ice, skater) {
+    Endgame.new(ice, skater, head_start(ice, skater, moves), survival_bound(ice, skater)) returns _
+      and Endgame.new(ice, skater, head_start(ice, skater, moves), survival_bound(ice, skater))
         .leads_to(result, effort * work_per_effort)
   }
 
-  (route, bound) = (head_start(ice, skater, plan), survival_bound(ice, skater))
+  route = head_start(ice, skater, planned_moves(plan, skater))
+  bound = survival_bound(ice, skater)
   if effort == 0 or route.size == bound { return SearchedRoute { route, limit: bound } }
 
   budget = i128(effort) * work_per_effort

@@ -3,6 +3,13 @@
 // A bot passes its plan on every turn, so a rival may have cracked it, or the bot may have left it.
 part of territory
 
+// A bot may hand back last turn's route with the move that it has just made still on it.
+fn planned_moves(plan: [Cell], skater: Cell) -> [Cell] {
+  claim plan == if plan.first() == skater { [skater] + result } else { result }
+
+  if plan.first() == skater { plan[1..] } else { plan }
+}
+
 // Returns as much of the plan as can be skated, or the quick route if that's longer. If the plan
 // stops with a move left, the quick route from there finishes it.
 fn head_start<width, height>(ice: Cells<width, height>, skater: Cell, plan: [Cell]) -> List<Cell> {

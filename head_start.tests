@@ -131,14 +131,20 @@ test "a stuck skater's plan is ignored" {
   expect with_plan(rink, each(any_effort), "RR") == answer(rink, "", 0)
 }
 
-// The first skater's searched route, and that route cut short, with a stray cell in it, and with
-// more after its end. The stray cell may be off the rink.
+// The first skater's searched route, and that route cut short, with a stray cell in it, with more
+// after its end, and with the skater's own cell in front. The stray cell may be off the rink.
 fn plans_for<width, height>(rink: Rink<width, height>, seed: u64) -> List<List<Cell>> {
   var rng = random.new(seed)
   route = search_route(rink.ice, rink.skaters[0], rng.below(60)).route
   at = route.size - min(route.size, rng.below(8))
   stray = Cell { x: rng.below(width + 2) - 1, y: rng.below(height + 2) - 1 }
-  [route, copy route[..at], route[..at] + [stray] + route[at..], route + route.reversed()]
+  [
+    route,
+    copy route[..at],
+    route[..at] + [stray] + route[at..],
+    route + route.reversed(),
+    [rink.skaters[0]] + route,
+  ]
 }
 
 // Whether each of a route's moves is legal, and no further one would be.
@@ -152,7 +158,7 @@ fn expect_head_start<width, height>(rink: Rink<width, height>, seed: u64) {
   (ice, skater) = (rink.ice, rink.skaters[0])
   quick = survival_route(ice, skater)
   for plan in plans_for(rink, seed) {
-    legal = plain.legal_part(Set.of(ice.list()), skater, plan)
+    legal = plain.counted_part(Set.of(ice.list()), skater, plan)
     first = search_route(ice, skater, 0, plan)
     expect first.limit == survival_bound(ice, skater)
     if quick.size > legal.size {

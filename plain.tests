@@ -80,6 +80,12 @@ pub fn legal_part(ice: Set<Cell>, skater: Cell, plan: [Cell]) -> List<Cell> {
   copy trail[1..]
 }
 
+// Returns the part of a plan that counts. Its first cell is skipped if the skater is on it.
+pub fn counted_part(ice: Set<Cell>, skater: Cell, plan: [Cell]) -> List<Cell> {
+  skipped = Int(plan.size > 0 and plan[0] == skater)
+  legal_part(ice, skater, plan[skipped..])
+}
+
 // Tries every legal route, and returns the length of the longest.
 pub fn longest_route(ice: Set<Cell>, skater: Cell) -> Int {
   var intact = ice.difference(Set.of([skater]))
