@@ -1,5 +1,6 @@
 // Times the built package on rinks that were made to slow the quick route down.
-import territory { Cell, Cells, Rink }
+import random
+import territory { Cell, Cells, Direction, Rink }
 
 const side = 257
 
@@ -142,8 +143,42 @@ fn try_tiles() {
   }
 }
 
+// Grows a maze of dead ends from its door, whose turns a processor can't predict.
+fn grow_maze(edit ice: Ice, door: Cell, is_inside: fn(Cell) -> Bool) {
+  var rng = random.new(1), front: List<Cell> = [door]
+  while not front.is_empty() {
+    cell = front.swap_remove(front.size - 1 - rng.below(min(front.size, 12)))
+    around = Direction.all.map(way => cell.step(way))
+    if is_inside(cell) and not ice.has(cell) and around.count(next => ice.has(next)) == 1 {
+      ice.add(cell)
+      front.extend(around)
+    }
+  }
+}
+
+// This is the slowest kind of rink that's known. It has upright ladders and level ones, so both
+// passes are slow, and each round walks a maze. A long lane keeps the route out of that.
+fn try_ladders_both_ways() {
+  var ice = ice_where((x, y) => {
+    is_on_frame = (y is 0 | 36 | 256) or (x == 256 and y != 37) or (x == 0 and y >= 36)
+    is_on_lane =
+      x >= 218 and 38 <= y <= 254 and (x % 2 == 0 or y == if x % 4 == 3 { 38 } else { 254 })
+    is_on_frame
+      or is_on_lane
+      or is_on_ladders(x, y, 250, 34)
+      or (y >= 38 and is_on_ladders(y - 38, x, 210, 34))
+  })
+
+  ice.add(Cell { x: 128, y: 37 })
+  grow_maze(edit ice, Cell { x: 128, y: 38 }, cell => 36 <= cell.x <= 216 and 38 <= cell.y <= 254)
+  rink = Rink { ice, skaters: [Cell { x: 0, y: 0 }] }
+  moves = checked_route("ladders both ways", rink).size
+  compare("their swap's moves", checked_route("their swap", swapped(rink)).size, moves)
+}
+
 fn main() {
   try_cracked_ladder()
   try_tiles()
   try_ladder()
+  try_ladders_both_ways()
 }
