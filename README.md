@@ -134,13 +134,15 @@ fn Bot.choose(edit self, ice: Cells<30, 20>, me: Cell) -> Cell? {
 - **`verdict` takes no plan,** so it may be undecided where your own route already shows a win.
 
 ## Speed
-The times are for one core with AVX-512. Those in the table and under "Routes" are from an AMD EPYC, and the rest are from a recent Xeon, which takes up to about twice as long. With only AVX2, a search takes about twice as long.
-- **Routes.** A route is planned for the rink, and then for its swap unless the first one meets the bound. At 30 by 20, that takes 7 µs for one pass and 13 µs for both. At 257 by 257, it takes under 1 ms on open ice, and 4 to 14 ms among scattered cracks. On a regular pattern of cracks, one of the two passes can be far slower than the other. The slowest of 150 such patterns took 53 ms, nearly all of it in one pass.
+The times are for one core with AVX-512. Those in the table and those of routes are from an AMD EPYC, and the rest are from a recent Xeon, which takes up to about twice as long. With only AVX2, a search takes about twice as long.
+- **Routes.** A route is planned for the rink, and then for its swap unless the first one meets the bound. At 30 by 20, that takes 7 µs for one pass and 13 µs for both. At 257 by 257, it takes under 1 ms on open ice, and 4 to 14 ms among scattered cracks. On a regular pattern of cracks, one of the two passes can be far slower than the other.
+- **A quick route comes within about a second, however a rink of up to 257 by 257 is cracked.** The slowest that we could find took 0.6 s, on a rink that was built to slow both passes. test/slow_rinks.stet times one of that kind. A search or a verdict at effort 0 takes up to two quick routes.
+- **A route may be shorter for the sake of time** where a pass would visit more than about 30 million cells, which takes 0.2 to 0.3 s. The pass then stops looking for detours. That's a count and not a clock, so the route is the same on any machine. It's still legal, has no move left, and is as long as the swap's. The ladder rink in that test gets 15,958 moves in 0.2 s, where going on for three minutes would give 28,542. About one in a thousand regular patterns at 257 by 257 is cut short. Of 46,000 rinks of that size with scattered cracks or skaters' trails, none came near it.
 - **Whole duels.** bench/duels.stet plays 20 duels between searching bots, on rinks of up to 50 by 50. It scores 10.6 million positions in about 15 s, and uses under 1 MB.
 - **Larger rinks and more skaters.** At 64 by 64, `lead` takes 0.6 µs and the bound 0.7 µs. A race of four takes about twice as long as a race of two.
 - **Broken ice.** The bound takes each stretch of open ice in one step, so scattered cracks slow it. With a quarter of the ice cracked, it takes 5 µs at 30 by 20.
 - **Large rinks.** Beyond about 128 by 128, the bound goes a cell at a time, and a race's steps are slower too. A race's time is the rink's area times the distance that its floods go, so one long corridor is its worst case. Its stack takes about 4 bytes a cell.
-- **The package is for rinks of up to 257 by 257.** Larger ones still work, and none is refused, but there's no promise of speed. At 1000 by 1000, a race from the two ends of one corridor takes about half a minute. A route usually takes under a second there, but on a regular pattern of cracks, one pass has taken 11 s at 500 by 500.
+- **The package is for rinks of up to 257 by 257.** Larger ones still work, and none is refused, but there's no promise of speed, and no route is cut short. At 1000 by 1000, a race from the two ends of one corridor takes about half a minute. A route usually takes under a second there, but on a regular pattern of cracks, one pass has taken 11 s at 500 by 500, and ice like the ladder rink's takes minutes.
 - **Building for a larger rink takes time and memory.** Building a program that calls `race` took 6 GB at 600 by 600, and a build for 1000 by 1000 takes minutes.
 
 ## What's proved and what's tested
@@ -149,11 +151,13 @@ These are proved of the code that you run, for any skaters and any ice that the 
 - **The order that you list the skaters in changes no territory and no tie.**
 - **The bound is never below the length of a legal route.**
 - **A suggested route never revisits a cell,** takes one step at a time over intact ice, and doesn't stop while it has a move left. It's never longer than the bound.
+- **A quick route takes at most 1.5 billion steps,** whatever the ice. A step is about one turn of a loop. That rules out a wait of minutes, but the promise of about a second is only measured.
 - **Swapping the rink's rows and columns never changes how many moves the quick route has.**
 - **A search's limit is never below the length of a legal route,** and never above the bound. So if `is_known_longest()` is true, no route is longer.
 - **A searched route never revisits a cell,** takes one step at a time over intact ice, and doesn't stop while it has a move left. That holds whatever the plan.
-- **A search begins from the legal part of your plan, unless the quick route is longer or the plan is empty.** If that part stops with a move left, it's finished first. The search only changes its starting route for a longer one, and effort 0 gives that route and the bound.
+- **A search begins from the legal part of your plan, unless the quick route is longer or the plan is empty.** Your own cell is skipped if it comes first. If that part stops with a move left, it's finished first. The search only changes its starting route for a longer one, and effort 0 gives that route and the bound.
 - **A plan never gives a shorter route or a higher limit** than the same effort gives without it.
+- **Putting your own cell in front of a plan never changes the answer,** unless the plan already starts with it.
 - **If you follow your route and hand back the rest each turn, you make at least as many moves as any of those routes had,** whatever each turn's effort, so long as nobody else cracks ice that you can reach.
 - **A win, a loss or a draw is never wrong.** The winner has a route that's longer than any of the loser's, though it may not be the quick route. In a draw, neither has. A verdict is contested exactly if both can reach some of the same ice.
 - **More effort never gives a shorter route or a higher limit** with the same plan, and only changes a verdict that was undecided.
@@ -173,11 +177,11 @@ rules.stet has the rules in the claims' own words, and proved.stet has what foll
 These are only tested, against the plain versions in plain.tests and walked.tests:
 - **The scores.** `lead` and `scores()` count the cells of proved floods. The counts are compared with a search from each skater, on random rinks of up to 130 by 70 and 128 by 128, as are whole races of up to five skaters.
 - **That the bound is tight.** A huge number would satisfy its proof. It's compared with a plain version of the same bound, on cracks, trails and floor plans of rooms and corridors, at sizes up to 128 by 128, 512 by 32 and 64 by 256. Those tests also check that the quick method answers, and doesn't leave it to the slow one.
-- **That a route is long.** It's compared with the bound, with the longest route on small rinks, and with a plain version of the same planner. That comparison also checks that the swap's route is only suggested where it's longer.
+- **That a route is long.** It's compared with the bound, with the longest route on small rinks, and with a plain version of the same planner. That comparison also checks that the swap's route is only suggested where it's longer, and that ordinary rinks aren't cut short.
 - **That a search gets anywhere.** One that kept the quick route and the bound would satisfy its proofs. At the largest effort, it's compared with trying every route, on small rinks and floor plans. Its time and its memory are only measured.
 - **That a search gives a rink and its swap the same numbers,** with or without a plan, and that one with no plan depends only on the pocket.
 - **That a verdict is decided whenever the searches show it,** and that exchanging the skaters exchanges a win and a loss.
 - **Chambers** are compared with cracking each cell in turn.
 - **Drawings** are tried on examples.
 
-test/large_rinks.stet runs each analysis at 257 by 257, where the answers are known. slow/small_rinks.stet compares the bound and the route with trying every route, on every rink of 5 by 4. It needs an optimized build, so run it by hand, with `stet build slow/small_rinks.stet -o tmp/small && tmp/small`. slow/standard_effort.stet is run the same way, and takes about five minutes on four cores. It searches every pocket that fits in 6 by 5, from each of its cells, and finds that an effort of 6 settles them all. slow/student_tests.sh adds the package to a new project and runs generated tests there. Run that by hand too, since `stet add` is slow. In the gate, test/forged_sets.sh checks the rule that it depends on.
+test/large_rinks.stet runs each analysis at 257 by 257, where the answers are known, and test/slow_rinks.stet times the quick route there. slow/small_rinks.stet compares the bound and the route with trying every route, on every rink of 5 by 4. It needs an optimized build, so run it by hand, with `stet build slow/small_rinks.stet -o tmp/small && tmp/small`. slow/standard_effort.stet is run the same way, and takes about five minutes on four cores. It searches every pocket that fits in 6 by 5, from each of its cells, and finds that an effort of 6 settles them all. slow/student_tests.sh adds the package to a new project and runs generated tests there. Run that by hand too, since `stet add` is slow. In the gate, test/forged_sets.sh checks the rule that it depends on.
