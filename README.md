@@ -50,8 +50,21 @@ The times are the best from bench/main.stet on an AMD EPYC, in the middle of a d
 - **In a generated test, build the ice** from plain values, such as a list of cracks or a seed. Stet won't generate a `Cells` for you. In a test that's inside this package's own folder it will, but with bits set off the rink, which give wrong answers.
 - **A territory can be passed as the ice.** `survival_bound(race.territories[0], me)` is a slower but sharper score than a count of cells, since it leaves out dead ends that you'd have to choose between.
 - **A route is as long whichever way the ice lies.** To swap a rink is to move each cell, and the skater, from (x, y) to (y, x). A rink and its swap get routes of the same length, though not always through the same cells.
-- **The quick route isn't always the longest, and there's no floor on how short it may be.** In the tests, routes at 30 by 20 average 99% of the bound on ice that a duel has left, and 92% among randomly scattered cracks. Through lanes that are one cell wide and joined at both ends, a route from the corner makes 314 moves against a bound of 328. Asking again partway may give a shorter route, so pass what's left of the old one to `search_route` as a plan.
-- **A mirror image may get a route of another length,** and a single route can fall well short. This rink gets 15 moves. Mirrored left to right it gets 25, which is the bound:
+- **The quick route can be under half the longest, even at 10 by 10, so a walled-in bot should skate a searched route.** There's no floor on how short the quick one may be. Here it has 26 moves, and `search_route` finds 66 at the standard effort:
+  ```
+  ....#.....
+  .#..#.....
+  ...#....#.
+  #..A..#..#
+  ...#..##..
+  ..........
+  #...#.....
+  ...#..##.#
+  ....#....#
+  ##.##.##..
+  ```
+- **It usually does far better.** In the tests, routes at 30 by 20 average 99% of the bound on ice that a duel has left, and 92% among randomly scattered cracks. Through lanes that are one cell wide and joined at both ends, a route from the corner makes 314 moves against a bound of 328. Asking again partway may give a shorter route, so pass what's left of the old one to `search_route` as a plan.
+- **A mirror image may get a route of another length.** This rink gets 15 moves. Mirrored left to right it gets 25, which is the bound:
   ```
   ...A..
   ......

@@ -25,6 +25,23 @@ test "it finds the moves that the quick route gives away" {
   expect numbers(samples.swapped(rink), standard_effort) == (25, 25, true)
 }
 
+test "it finds the longest route where the quick one has under half its moves" {
+  rink = Rink<10, 10>.parse("""
+    ....#.....
+    .#..#.....
+    ...#....#.
+    #..A..#..#
+    ...#..##..
+    ..........
+    #...#.....
+    ...#..##.#
+    ....#....#
+    ##.##.##..
+    """)
+  expect numbers(rink, 0) == (26, 68, false)
+  expect numbers(rink, standard_effort) == (66, 66, true)
+}
+
 test "it lowers the limit to a quick route that was already the longest" {
   rink = Rink<9, 6>.parse(few_lanes)
   expect numbers(rink, 0) == (34, 37, false)
