@@ -92,9 +92,13 @@ internal simd fn plan_route<width, height>(
   proof places_are_cells(course.layout, start, search.start())
   scouted.add_trail_to(u32(ending % one_move), edit route, search)
   prove course.has_path(route) by { trail_is_path(search, ending % one_move, route) }
+
+  // Without the two uses of `path_fits`, proving the limit on steps takes a long search.
+  proof path_fits(course, route)
   grid.set_all(route, blocked)
   stretch(edit grid, edit route, work, proof_only(course))
   skate_on(edit grid, edit route, proof_only(course))
+  proof path_fits(course, route)
 
   cells = route[1..].map(place => cell_at(place, width))
   prove every k in 0..cells.size { points_of(cells)[k] == course.layout.point_at(route[k + 1]) }
