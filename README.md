@@ -164,7 +164,6 @@ These are proved of the code that you run, for any skaters and any ice that the 
 - **The order that you list the skaters in changes no territory and no tie.**
 - **The bound is never below the length of a legal route.**
 - **A suggested route never revisits a cell,** takes one step at a time over intact ice, and doesn't stop while it has a move left. It's never longer than the bound.
-- **A quick route takes at most 1.5 billion steps,** whatever the ice. A step is about one turn of a loop. That rules out a wait of minutes, but the promise of about a second is only measured.
 - **Swapping the rink's rows and columns never changes how many moves the quick route has.**
 - **A search's limit is never below the length of a legal route,** and never above the bound. So if `is_known_longest()` is true, no route is longer.
 - **A searched route never revisits a cell,** takes one step at a time over intact ice, and doesn't stop while it has a move left. That holds whatever the plan.
@@ -191,6 +190,7 @@ These are only tested, against the plain versions in plain.tests and walked.test
 - **The scores.** `lead` and `scores()` count the cells of proved floods. The counts are compared with a search from each skater, on random rinks of up to 130 by 70 and 128 by 128, as are whole races of up to five skaters.
 - **That the bound is tight.** A huge number would satisfy its proof. It's compared with a plain version of the same bound, on cracks, trails and floor plans of rooms and corridors, at sizes up to 128 by 128, 512 by 32 and 64 by 256. Those tests also check that the quick method answers, and doesn't leave it to the slow one.
 - **That a route is long.** It's compared with the bound, with the longest route on small rinks, and with a plain version of the same planner. That comparison also checks that the swap's route is only suggested where it's longer, and that ordinary rinks aren't cut short.
+- **That the quick route comes in time.** It's timed at 257 by 257, on rinks that were built to be slow and on random patterns of cracks.
 - **That a search gets anywhere.** One that kept the quick route and the bound would satisfy its proofs. At the largest effort, it's compared with trying every route, on small rinks and floor plans. Its time and its memory are only measured.
 - **That a search gives a rink and its swap the same numbers,** with or without a plan, and that one with no plan depends only on the pocket.
 - **That a verdict is decided whenever the searches show it,** and that exchanging the skaters exchanges a win and a loss.

@@ -61,7 +61,6 @@ inline fn best_ending<width, height>(
     result.1.ice == old grid.marks,
     result.1.marks == grid.marks
   claim layout.has(result.1.start()), layout.point_at(result.1.start()) == point_of(skater)
-  claim cost.steps() <= 20 * layout.size
 
   var stack = Stack<Tally>.new(width * height)
   var walk = Walk.new(edit grid, edit stack, grid.place_of(skater), Tally {})

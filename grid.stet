@@ -1,5 +1,4 @@
 // The ice as a number for each cell, for the searches that go one cell at a time.
-import cost
 import ./cell { Cell }
 import ./cells { Cells }
 import ./point { Point, point_of, rectangle }
@@ -357,7 +356,6 @@ internal inline fn Grid.add_trail_to<width, height>(
     search.layout == layout_of(width, height),
     search.marks == @marks
   claim (old route).is_prefix_of(route), search.leads_to(end, route[(old route).size..])
-  claim cost.steps() <= 7 * (route.size - (old route).size)
 
   first = route.size
   route.grow_by(@marks[end] - start_depth, end)

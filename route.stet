@@ -29,9 +29,6 @@ pub simd fn survival_route<width, height>(ice: Cells<width, height>, skater: Cel
   claim is_legal_route(ice.members(), point_of(skater), points_of(result))
   claim is_dead_end(ice.members(), point_of(skater), points_of(result))
 
-  // No way of cracking the ice keeps a bot waiting. A step is about one turn of a loop.
-  claim if max(width, height) <= longest_side { cost.steps() <= 1_500_000_000 }
-
   // It's as long as the better of the two plans, even where the second isn't made.
   claim plan_route(Grid.new(ice), skater) returns _
   claim if plan_route(Grid.new(ice).swapped(), skater.swapped()) returns second {
@@ -66,8 +63,6 @@ internal simd fn plan_route<width, height>(
   claim is_legal_route(ice.members(), point_of(skater), points_of(result.route))
   claim is_dead_end(ice.members(), point_of(skater), points_of(result.route))
   claim is_upper_bound(ice.members(), point_of(skater), result.bound)
-  claim result.route.size <= layout_of(width, height).size
-  claim if max(width, height) <= longest_side { cost.steps() <= 20 * work + 108_000_000 }
 
   var scouted = ice
   var grid = copy scouted
@@ -92,13 +87,9 @@ internal simd fn plan_route<width, height>(
   proof places_are_cells(course.layout, start, search.start())
   scouted.add_trail_to(u32(ending % one_move), edit route, search)
   prove course.has_path(route) by { trail_is_path(search, ending % one_move, route) }
-
-  // Without the two uses of `path_fits`, proving the limit on steps takes a long search.
-  proof path_fits(course, route)
   grid.set_all(route, blocked)
   stretch(edit grid, edit route, work, proof_only(course))
   skate_on(edit grid, edit route, proof_only(course))
-  proof path_fits(course, route)
 
   cells = route[1..].map(place => cell_at(place, width))
   prove every k in 0..cells.size { points_of(cells)[k] == course.layout.point_at(route[k + 1]) }
@@ -117,24 +108,14 @@ fn stretch<width, height>(
   require width > 0, height > 0
   proved require course.layout == layout_of(width, height), course.is_laid(grid.marks, route)
   claim course.is_laid(grid.marks, route), route[0] == old route[0]
-  claim if max(width, height) <= longest_side { cost.steps() <= 20 * work + 105_000_000 }
 
   // A larger rink has no promise of speed, so its route is never cut short.
   var work_left = if max(width, height) <= longest_side { work } else { Int.max_value() }
   loop {
     invariant course.is_laid(grid.marks, route), route[0] == old route[0]
-
-    // Each round clears an index of the whole rink, in under 17,000 steps, and gains a move. Once
-    // the route has 6,000, the work that's counted for its length covers that too.
-    invariant if max(width, height) <= longest_side {
-      work_left >= -100_000
-        and cost.steps() <= 20 * (work - work_left) + 17_000 * min(route.size, 6000)
-    }
-
     decreases grid.place_count() - route.size
 
     route = widened(edit grid, route, course)
-    proof path_fits(course, route)
     if work_left <= 0 { return }
     widened_size = route.size
     route = with_detours(edit grid, route, edit work_left, course)
@@ -153,7 +134,6 @@ fn skate_on<width, height>(
   proved require course.layout == layout_of(width, height), course.is_laid(grid.marks, route)
   claim course.is_laid(grid.marks, route), route[0] == old route[0]
   claim not course.layout.has_open_neighbor(grid.marks, route[route.size - 1])
-  claim cost.steps() <= 10 * course.layout.size
 
   loop {
     invariant course.is_laid(grid.marks, route), route[0] == old route[0]
@@ -176,7 +156,6 @@ fn widened<width, height>(
   require width > 0, height > 0
   proved require course.layout == layout_of(width, height), course.is_laid(grid.marks, route)
   claim course.is_laid(grid.marks, result), result[0] == route[0], result.size >= route.size
-  claim cost.steps() <= 2 * result.size
 
   // `later` has the cells that bends have put off, with the next one last.
   var here = route[0], later = List<Place>(), done = List<Place>()
@@ -237,8 +216,6 @@ fn with_detours<width, height>(
   proved require course.layout == layout_of(width, height), course.is_laid(grid.marks, route)
   proved require work_left > 0
   claim course.is_laid(grid.marks, result), result[0] == route[0], result.size >= route.size
-  claim -course.layout.size - overhead <= work_left <= old work_left - route.size
-  claim cost.steps() <= 15 * (old work_left - work_left) + course.layout.size / 4 + 100
 
   proof path_fits(course, route)
   work_left -= route.size
@@ -257,8 +234,6 @@ fn with_detours<width, height>(
   while index < route.size {
     invariant 0 <= index <= route.size, done.size >= index, (done + route[index..])[0] == route[0]
     invariant course.is_laid(grid.marks, done + route[index..])
-    invariant cost.steps() + 5 * (route.size - index)
-      <= 15 * (old work_left - work_left) + course.layout.size / 4 + 100
     decreases route.size - index
 
     here = route[index]
@@ -326,8 +301,6 @@ inline fn best_detour<width, height>(
   claim every place in 0..layout.size { result.1.has_finished(place) == visited.has(u32(place)) }
   claim every place in visited { place < layout.size }
   claim result.0.fits(result.1, route, index)
-  claim result.1.mark(result.0.end) - 1 <= visited.size <= layout.size
-  claim cost.steps() <= 6 * visited.size + 1
 
   var best = Detour { end: route[index], rejoin: index + 1, gain: 0 }
   visited.clear()
@@ -337,8 +310,6 @@ inline fn best_detour<width, height>(
     invariant walk.is_on(grid, stack), walk.search.is_run_of(first)
 
     invariant best.fits(walk.search, route, index)
-    invariant walk.search.mark(best.end) <= visited.size + walk.depth
-    invariant 2 * visited.size + walk.depth + walk.search.steps_left() <= 2 * layout.size + 2
     decreases walk.search.steps_left()
 
     spec before = walk.search

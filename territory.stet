@@ -24,7 +24,6 @@ part proofs/verdict
 part route
 part verdict
 
-import cost
 import ./cell as geometry
 import ./cells as bitboard
 import ./distance {

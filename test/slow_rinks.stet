@@ -129,11 +129,11 @@ fn try_ladder() {
   compare("ladder's verdict", Int(verdict == :win), 1)
 }
 
+fn is_outermost(x: Int, y: Int) -> Bool { min(x, y) == 0 or max(x, y) == side - 1 }
+
 fn try_tiles() {
   tile = Rink<side, side>.parse("..#\n.#.\n...\n#..\n.##\n...").ice
-  ice = ice_where(
-    (x, y) => min(x, y) == 0 or max(x, y) == side - 1 or tile.has(Cell { x: x % 3, y: y % 6 })
-  )
+  ice = ice_where((x, y) => is_outermost(x, y) or tile.has(Cell { x: x % 3, y: y % 6 }))
   rink = Rink { ice, skaters: [Cell { x: side - 1, y: side - 1 }] }
   for (lying, cells) in [(rink, 205_440_719), (swapped(rink), 317_073_894)] {
     route = checked_route("tiles", lying)
@@ -176,9 +176,37 @@ fn try_ladders_both_ways() {
   compare("their swap's moves", checked_route("their swap", swapped(rink)).size, moves)
 }
 
+// Any regular pattern of cracks may need many rounds, or long walks in each.
+fn try_random_tiles() {
+  for seed in 0..300 {
+    var rng = random.new(seed)
+    (across, down, cracked_share) = (2 + rng.below(7), 2 + rng.below(7), 0.45 * rng.float())
+    tile = List.filled_by(across * down, _ => not rng.chance(cracked_share))
+    ice = ice_where((x, y) => is_outermost(x, y) or tile[y % down * across + x % across])
+    skater = Cell { x: rng.below(side), y: rng.below(side) }
+    _ = checked_route("random tiles {seed}", Rink { ice, skaters: [skater] })
+  }
+}
+
+// One cell can decide whether ladders are slow, so these have a few cracked or mended at random.
+fn try_random_ladders() {
+  for seed in 0..20 {
+    var rng = random.new(seed), rink = ladder_rink()
+    for _ in 0..1 + rng.below(10) {
+      cell = Cell { x: rng.below(side), y: rng.below(side) }
+      if rink.ice.has(cell) { rink.ice.remove(cell) } else { rink.ice.add(cell) }
+    }
+
+    moves = checked_route("random ladder {seed}", rink).size
+    compare("its swap's moves", checked_route("its swap", swapped(rink)).size, moves)
+  }
+}
+
 fn main() {
   try_cracked_ladder()
   try_tiles()
   try_ladder()
   try_ladders_both_ways()
+  try_random_tiles()
+  try_random_ladders()
 }
