@@ -18,6 +18,14 @@ test "a skater with nowhere to go has no chambers" {
   expect chambers(rink.ice, rink.skaters[0]).is_empty()
 }
 
+test "each chamber comes after the one that leads to it" {
+  rink = Rink<7, 3>.parse("A..#...\n......B\n...#...")
+  found = chambers(rink.ice, rink.skaters[0])
+  expect found.map(chamber => (chamber.entrance.x, chamber.entrance.y))
+    == [(0, 0), (2, 1), (3, 1), (4, 1), (5, 0), (5, 2)]
+  expect found.map(chamber => chamber.cells.size) == [8, 1, 1, 5, 1, 1]
+}
+
 fn compare_chambers<width, height>(rink: Rink<width, height>) {
   (ice, skater) = (Set.of(rink.ice.list()), rink.skaters[0])
   gates = plain.gates(ice, skater).values().flat_map(before => before)

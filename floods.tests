@@ -40,6 +40,15 @@ test "a skater is walled in once it shares no ice, even if a rival is beside it"
   expect is_walled_in(rink.ice, rink.skaters[0], rink.skaters[1..]) == expected
 }
 
+test "a lead is the difference of two scores, and a territory can be passed as the ice" {
+  rink = Rink<7, 3>.parse("A..#...\n......B\n...#...")
+  (a, b) = (rink.skaters[0], rink.skaters[1])
+  expect (lead(rink.ice, a, b), lead(rink.ice, b, a), lead(rink.ice, a, a)) == (-1, 1, 0)
+
+  territories = race(rink.ice, [a, b]).territories
+  expect (survival_bound(territories[0], a), survival_bound(territories[1], b)) == (8, 7)
+}
+
 fn compare_race<width, height>(rink: Rink<width, height>) {
   outcome = race(rink.ice, rink.skaters)
   var territories = List.filled(rink.skaters.size, Set<Cell>()), tied = Set<Cell>()

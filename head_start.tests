@@ -1,30 +1,12 @@
 import random
 import ./plain
-import ./samples
+import ./samples { cells_of }
 
 const any_effort = [0, 1, 10, standard_effort, Int.max_value()]
 
 const one_good_route = "..#.A#\n......\n......\n.#....\n##...."
 const poor_quick_route = "...A..\n......\n##..#.\n......\n...#.."
 const joined_lanes = "A........\n.#.#.#.#.\n.#.#.#.#.\n.#.#.#.#.\n.#.#.#.#.\n........."
-
-table way_of(letter: Char) -> Direction {
-  'U'  => :up
-  'D'  => :down
-  'L'  => :left
-  else => :right
-}
-
-// The cells that these moves lead to, from the first skater's.
-fn cells_of<width, height>(rink: Rink<width, height>, moves: Str) -> List<Cell> {
-  var here = rink.skaters[0], cells = List<Cell>()
-  for letter in moves.chars {
-    here = here.step(way_of(letter))
-    cells.push(here)
-  }
-
-  cells
-}
 
 fn with_plan<width, height>(
   rink: Rink<width, height>,
@@ -126,9 +108,24 @@ test "a plan that stops with a move left is finished, unless the quick route is 
   expect with_plan(rink, 0, "LLLDRRRRRDDLLU") == with_plan(rink, 0, "")
 }
 
+test "the skater's own cell isn't a move, when a plan is compared with the quick route" {
+  rink = Rink<6, 5>.parse(poor_quick_route)
+  (ice, skater) = (rink.ice, rink.skaters[0])
+  expect search_route(ice, skater, 0, [skater] + cells_of(rink, "LLLDRRRRRDDLLUL"))
+    == answer(rink, "LLLDRRRRRDDLLULDLLDRR", 25)
+  expect search_route(ice, skater, 0, [skater] + cells_of(rink, "LLLDRRRRRDDLLU"))
+    == answer(rink, "RRDLLLDRDLLLDRR", 25)
+}
+
 test "a stuck skater's plan is ignored" {
   rink = Rink<3, 1>.parse("A#.")
   expect with_plan(rink, each(any_effort), "RR") == answer(rink, "", 0)
+}
+
+test "a stuck skater whose plan is just its own cell has an empty route" {
+  rink = Rink<3, 1>.parse("A#.")
+  found = search_route(rink.ice, rink.skaters[0], each(0, standard_effort), rink.skaters)
+  expect found == answer(rink, "", 0) and found.is_known_longest()
 }
 
 // The first skater's searched route, and that route cut short, with a stray cell in it, with more

@@ -1,5 +1,5 @@
 import ./plain
-import ./samples
+import ./samples { cells_of }
 import ./walked
 
 fn expect_legal_route<width, height>(rink: Rink<width, height>) {
@@ -128,6 +128,14 @@ test "a rink's swap gets as long a route as the rink does" {
   expect samples.swapped(rink) == Rink<5, 6>.parse(".....\n#A...\n..##.\n.....\n.....\n...#.")
   expect route_of(rink)[..2] == [Cell { x: 2, y: 1 }, Cell { x: 2, y: 0 }]
   expect_moves_both_ways(rink, 24)
+}
+
+test "a mirror image may get a route of another length" {
+  expect route_of(Rink<6, 5>.parse("...A..\n......\n##..#.\n......\n...#..")).size == 15
+
+  mirrored = Rink<6, 5>.parse("..A...\n......\n.#..##\n......\n..#...")
+  expect route_of(mirrored) == cells_of(mirrored, "RRRDLLDLULULDDDDRURRDRURD")
+  expect survival_bound(mirrored.ice, mirrored.skaters[0]) == 25
 }
 
 test "where neither way gains, the route is the one for the rink as it lies" {

@@ -1,4 +1,4 @@
-// Rinks for the tests to try.
+// Rinks and routes for the tests to try.
 import random
 import ./territory { Cell, Cells, Direction, Rink }
 
@@ -107,4 +107,22 @@ pub fn floor_plan<width, height>(
   }
 
   Rink { ice, skaters: List.filled_by(skater_count, _ => intact[rng.below(intact.size)]) }
+}
+
+table way_of(letter: Char) -> Direction {
+  'U'  => :up
+  'D'  => :down
+  'L'  => :left
+  else => :right
+}
+
+// The cells that these moves lead to, from the first skater's.
+pub fn cells_of<width, height>(rink: Rink<width, height>, moves: Str) -> List<Cell> {
+  var here = rink.skaters[0], cells = List<Cell>()
+  for letter in moves.chars {
+    here = here.step(way_of(letter))
+    cells.push(here)
+  }
+
+  cells
 }

@@ -71,6 +71,13 @@ test "ice that both can reach is contested" {
   expect verdict(Cells<3, 1>.full(), middle, middle, effort) == :contested
 }
 
+test "a verdict knows nothing of a third skater" {
+  rink = Rink<9, 1>.parse("A...C#B..")
+  (a, b, c) = (rink.skaters[0], rink.skaters[1], rink.skaters[2])
+  expect (verdict(rink.ice, a, b, 0), verdict(rink.ice, a, c, 0)) == (:win, :contested)
+  expect is_walled_in(rink.ice, a, [b]) and not is_walled_in(rink.ice, a, [b, c])
+}
+
 // Searching this ice at the largest effort would never end.
 test "there's no search if the ice is contested, or effort 0 decides" {
   var ice = Cells<30, 20>.full()
