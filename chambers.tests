@@ -1,5 +1,6 @@
 import ./plain
 import ./samples
+import ./test/drawings { two_rooms }
 import ./walked
 
 fn marked_chokepoints<width, height>(drawing: Str) -> Text {
@@ -19,7 +20,7 @@ test "a skater with nowhere to go has no chambers" {
 }
 
 test "each chamber comes after the one that leads to it" {
-  rink = Rink<7, 3>.parse("A..#...\n......B\n...#...")
+  rink = Rink<7, 3>.parse(two_rooms)
   found = chambers(rink.ice, rink.skaters[0])
   expect found.map(chamber => (chamber.entrance.x, chamber.entrance.y))
     == [(0, 0), (2, 1), (3, 1), (4, 1), (5, 0), (5, 2)]

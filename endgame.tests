@@ -1,11 +1,10 @@
+import ./checks { expect_whole_route }
 import ./plain
 import ./samples
+import ./test/drawings { few_lanes, poor_quick_route }
 
 const most_effort = Int.max_value()
 const rising_efforts = [0, 1, 2, 3, 5, 10, 30]
-
-const short_plan = "...A..\n......\n##..#.\n......\n...#.."
-const few_lanes = "A........\n.#.#.#.#.\n.#.#.#.#.\n.#.#.#.#.\n.#.#.#.#.\n........."
 
 fn searched<width, height>(rink: Rink<width, height>, effort: Effort) -> SearchedRoute {
   search_route(rink.ice, rink.skaters[0], effort)
@@ -18,7 +17,7 @@ fn numbers<width, height>(rink: Rink<width, height>, effort: Effort) -> (Int, In
 }
 
 test "it finds the moves that the quick route gives away" {
-  rink = Rink<6, 5>.parse(short_plan)
+  rink = Rink<6, 5>.parse(poor_quick_route)
   expect numbers(rink, 0) == (15, 25, false)
   expect numbers(rink, standard_effort) == (25, 25, true)
   expect numbers(samples.swapped(rink), 0) == (15, 25, false)
@@ -55,21 +54,10 @@ test "a stuck skater's empty route is known to be the longest" {
 }
 
 test "the skater's own cell counts as cracked" {
-  var rink = Rink<6, 5>.parse(short_plan)
+  var rink = Rink<6, 5>.parse(poor_quick_route)
   found = searched(rink, standard_effort)
   rink.ice.add(rink.skaters[0])
   expect searched(rink, standard_effort) == found
-}
-
-fn expect_whole_route<width, height>(rink: Rink<width, height>, route: [Cell]) {
-  var here = rink.skaters[0], used = Set.of([here])
-  for next in route {
-    expect plain.neighbors(here).has(next) and rink.ice.has(next) and not used.has(next)
-    used.add(next)
-    here = next
-  }
-
-  expect plain.neighbors(here).all(cell => used.has(cell) or not rink.ice.has(cell))
 }
 
 fn expect_steady_gains<width, height>(rink: Rink<width, height>, efforts: [Int]) {

@@ -1,6 +1,7 @@
 import random
 import ./plain
 import ./samples
+import ./test/drawings { two_rooms }
 
 type SkaterCount = Int where 0 <= it <= 5
 
@@ -41,7 +42,7 @@ test "a skater is walled in once it shares no ice, even if a rival is beside it"
 }
 
 test "a lead is the difference of two scores, and a territory can be passed as the ice" {
-  rink = Rink<7, 3>.parse("A..#...\n......B\n...#...")
+  rink = Rink<7, 3>.parse(two_rooms)
   (a, b) = (rink.skaters[0], rink.skaters[1])
   expect (lead(rink.ice, a, b), lead(rink.ice, b, a), lead(rink.ice, a, a)) == (-1, 1, 0)
 

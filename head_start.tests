@@ -1,12 +1,12 @@
 import random
+import ./checks { expect_whole_route }
 import ./plain
 import ./samples { cells_of }
+import ./test/drawings { few_lanes, poor_quick_route }
 
 const any_effort = [0, 1, 10, standard_effort, Int.max_value()]
 
 const one_good_route = "..#.A#\n......\n......\n.#....\n##...."
-const poor_quick_route = "...A..\n......\n##..#.\n......\n...#.."
-const joined_lanes = "A........\n.#.#.#.#.\n.#.#.#.#.\n.#.#.#.#.\n.#.#.#.#.\n........."
 
 fn with_plan<width, height>(
   rink: Rink<width, height>,
@@ -30,7 +30,7 @@ test "a plan that meets the bound is the answer at every effort" {
   expect found == answer(rink, plan, 23) and found.is_known_longest()
 }
 
-test "an empty plan gives the answer from before there were plans" {
+test "with an empty plan, the search begins from the quick route" {
   rink = Rink<6, 5>.parse(poor_quick_route)
   expect with_plan(rink, 0, "") == answer(rink, "RRDLLLDRDLLLDRR", 25)
   expect with_plan(rink, standard_effort, "") == answer(rink, "LLLDRRDRURURDDDDLULLDLULD", 25)
@@ -57,7 +57,7 @@ test "a plan wins a tie with the quick route" {
 }
 
 test "the search keeps a plan that it can only equal" {
-  (rink, plan) = (Rink<9, 6>.parse(joined_lanes), "DDDDDRRUUUUURRDDDDDRRRRUUUUULLDDDD")
+  (rink, plan) = (Rink<9, 6>.parse(few_lanes), "DDDDDRRUUUUURRDDDDDRRRRUUUUULLDDDD")
   expect with_plan(rink, 0, plan) == answer(rink, plan, 37)
   expect with_plan(rink, standard_effort, plan) == answer(rink, plan, 34)
   expect with_plan(rink, standard_effort, plan).is_known_longest()
@@ -144,13 +144,6 @@ fn plans_for<width, height>(rink: Rink<width, height>, seed: u64) -> List<List<C
   ]
 }
 
-// Whether each of a route's moves is legal, and no further one would be.
-fn is_whole_route<width, height>(ice: Cells<width, height>, skater: Cell, route: [Cell]) -> Bool {
-  intact = Set.of(ice.list())
-  plain.neighbors(route.last() else skater)
-    .all(next => plain.legal_part(intact, skater, route + [next]) == route)
-}
-
 fn expect_head_start<width, height>(rink: Rink<width, height>, seed: u64) {
   (ice, skater) = (rink.ice, rink.skaters[0])
   quick = survival_route(ice, skater)
@@ -167,7 +160,7 @@ fn expect_head_start<width, height>(rink: Rink<width, height>, seed: u64) {
     var before = first
     for effort in [0, 1, 3, 10] {
       found = search_route(ice, skater, effort, plan)
-      expect is_whole_route(ice, skater, found.route)
+      expect_whole_route(rink, found.route)
       expect before.route.size <= found.route.size <= found.limit <= before.limit
       expect found.route.size > first.route.size or found.route == first.route
       before = found
@@ -283,7 +276,7 @@ test "two bots can pass their plans on every turn of a duel" (seed: u64) {
     for index in 0..2 {
       skater = rink.skaters[index]
       route = search_route(rink.ice, skater, index, plans[index]).route
-      expect is_whole_route(rink.ice, skater, route)
+      expect_whole_route(Rink { ice: rink.ice, skaters: [skater] }, route)
       expect route.size >= plain.legal_part(Set.of(rink.ice.list()), skater, plans[index]).size
       rink.skaters[index] = route.first() else return
       plans[index] = copy route[1..]

@@ -1,45 +1,32 @@
+import ./checks { expect_whole_route }
 import ./plain
 import ./samples { cells_of }
+import ./test/drawings { few_lanes, poor_quick_route, two_rooms }
 import ./walked
 
-fn expect_legal_route<width, height>(rink: Rink<width, height>) {
-  expect_legal(rink, survival_route(rink.ice, rink.skaters[0]))
-}
-
-fn expect_legal<width, height>(rink: Rink<width, height>, route: [Cell]) {
-  var here = rink.skaters[0], used = Set.of([here])
-  expect route.size <= survival_bound(rink.ice, here)
-  expect route.is_empty() == not plain.neighbors(here).any(cell => rink.ice.has(cell))
-
-  for next in route {
-    expect plain.neighbors(here).has(next) and rink.ice.has(next) and not used.has(next)
-    used.add(next)
-    here = next
-  }
-
-  // It doesn't stop while there's a move left.
-  expect plain.neighbors(here).all(cell => used.has(cell) or not rink.ice.has(cell))
+fn check_quick_route<width, height>(rink: Rink<width, height>) {
+  expect_whole_route(rink, survival_route(rink.ice, rink.skaters[0]))
 }
 
 test "a route is legal and never revisits a cell" (seed: u64) {
-  expect_legal_route(samples.scattered<1, 6>(seed, 1))
-  expect_legal_route(samples.scattered<6, 1>(seed, 1))
-  expect_legal_route(samples.scattered<7, 7>(seed, 1))
-  expect_legal_route(samples.scattered<40, 17>(seed, 1))
-  expect_legal_route(samples.after_duel<30, 20>(seed))
+  check_quick_route(samples.scattered<1, 6>(seed, 1))
+  check_quick_route(samples.scattered<6, 1>(seed, 1))
+  check_quick_route(samples.scattered<7, 7>(seed, 1))
+  check_quick_route(samples.scattered<40, 17>(seed, 1))
+  check_quick_route(samples.after_duel<30, 20>(seed))
 }
 
 test "a route is legal on large rinks, and through many rooms" (seed: u64) {
   set_time_limit(120s)
-  expect_legal_route(samples.scattered<70, 40>(seed, 1))
-  expect_legal_route(samples.floor_plan<15, 15>(seed, 12, 4))
-  expect_legal_route(samples.floor_plan<130, 70>(seed, 16, 10))
+  check_quick_route(samples.scattered<70, 40>(seed, 1))
+  check_quick_route(samples.floor_plan<15, 15>(seed, 12, 4))
+  check_quick_route(samples.floor_plan<130, 70>(seed, 16, 10))
 }
 
 test "a route is legal on any rink of 4 by 3" {
   for pattern in 0..1 << 12 {
     ice = samples.patterned<4, 3>(pattern)
-    for skater in ice.list() { expect_legal_route(Rink { ice, skaters: [skater] }) }
+    for skater in ice.list() { check_quick_route(Rink { ice, skaters: [skater] }) }
   }
 }
 
@@ -111,7 +98,7 @@ test "it takes lanes as well whether they're upright or level" {
 }
 
 test "it finds the longest route through a few lanes, though the bound is higher" {
-  rink = Rink<9, 6>.parse("A........\n.#.#.#.#.\n.#.#.#.#.\n.#.#.#.#.\n.#.#.#.#.\n.........")
+  rink = Rink<9, 6>.parse(few_lanes)
   expect survival_bound(rink.ice, rink.skaters[0]) == 37
   expect plain.longest_route(Set.of(rink.ice.list()), rink.skaters[0]) == 34
   expect_moves_both_ways(rink, 34)
@@ -131,7 +118,7 @@ test "a rink's swap gets as long a route as the rink does" {
 }
 
 test "a mirror image may get a route of another length" {
-  expect route_of(Rink<6, 5>.parse("...A..\n......\n##..#.\n......\n...#..")).size == 15
+  expect route_of(Rink<6, 5>.parse(poor_quick_route)).size == 15
 
   mirrored = Rink<6, 5>.parse("..A...\n......\n.#..##\n......\n..#...")
   expect route_of(mirrored) == cells_of(mirrored, "RRRDLLDLULULDDDDRURRDRURD")
@@ -142,8 +129,7 @@ test "where neither way gains, the route is the one for the rink as it lies" {
   ring = route_of(Rink<5, 3>.parse("A....\n.###.\n....."))
   expect ring.size == 11 and ring[0] == Cell { x: 1, y: 0 }
 
-  // This is the README's example.
-  rink = Rink<7, 3>.parse("A..#...\n......B\n...#...")
+  rink = Rink<7, 3>.parse(two_rooms)
   route = route_of(rink)
   expect route.size == 14 and rink.skaters[0].direction_to(route[0]) == :down
 }
@@ -184,7 +170,7 @@ fn route_with_work<width, height>(rink: Rink<width, height>, work: Size) -> List
 fn compare_hurried_routes<width, height>(rink: Rink<width, height>) {
   for work in [0, 10, 40, 100, 400, 1000] {
     route = route_with_work(rink, work)
-    expect_legal(rink, route)
+    expect_whole_route(rink, route)
     expect route == walked.route_as_it_lies(Set.of(rink.ice.list()), rink.skaters[0], work)
   }
 }
@@ -201,15 +187,14 @@ test "with no work at all, a route is legal on any rink of 4 by 3" {
     ice = samples.patterned<4, 3>(pattern)
     for skater in ice.list() {
       rink = Rink { ice, skaters: [skater] }
-      expect_legal(rink, route_with_work(rink, 0))
+      expect_whole_route(rink, route_with_work(rink, 0))
     }
   }
 }
 
 test "work only runs out on a rink of up to 257 by 257" {
-  drawing = "A........\n.#.#.#.#.\n.#.#.#.#.\n.#.#.#.#.\n.#.#.#.#.\n........."
-  unhurried = route_with_work(Rink<257, 6>.parse(drawing), work_per_pass)
-  expect route_with_work(Rink<257, 6>.parse(drawing), 0).size < unhurried.size
-  expect route_with_work(Rink<258, 6>.parse(drawing), 0) == unhurried
-  expect route_with_work(Rink<9, 258>.parse(drawing), 0) == unhurried
+  unhurried = route_with_work(Rink<257, 6>.parse(few_lanes), work_per_pass)
+  expect route_with_work(Rink<257, 6>.parse(few_lanes), 0).size < unhurried.size
+  expect route_with_work(Rink<258, 6>.parse(few_lanes), 0) == unhurried
+  expect route_with_work(Rink<9, 258>.parse(few_lanes), 0) == unhurried
 }

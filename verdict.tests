@@ -2,6 +2,7 @@ import sim
 import tasks
 import ./plain
 import ./samples
+import ./test/drawings { two_rooms }
 
 const any_effort = [0, 1, standard_effort, Int.max_value()]
 
@@ -65,7 +66,7 @@ test "two stuck skaters draw" {
 
 test "ice that both can reach is contested" {
   effort = any_effort[each(0..4)]
-  expect verdicts(Rink<7, 3>.parse("A..#...\n......B\n...#..."), effort) == (:contested, :contested)
+  expect verdicts(Rink<7, 3>.parse(two_rooms), effort) == (:contested, :contested)
 
   middle = Cell { x: 1, y: 0 }
   expect verdict(Cells<3, 1>.full(), middle, middle, effort) == :contested
@@ -102,7 +103,7 @@ fn divided<width, height>(seed: u64) -> Rink<width, height> {
   rink
 }
 
-// What the ticket says that the searches show.
+// Works out both verdicts the plain way, from each skater's route and limit.
 fn shown<width, height>(rink: Rink<width, height>, effort: Effort) -> (Verdict, Verdict) {
   intact = Set.of(rink.ice.list()).difference(Set.of(rink.skaters))
   reached = rink.skaters.map(skater => Set.of(plain.distances(intact, skater).keys()))

@@ -1,5 +1,6 @@
 // Runs the built package on rinks with more than 2^16 cells, whose answers are known.
 import territory { Cell, Cells, Rink, standard_effort }
+import ./drawings { few_lanes, poor_quick_route }
 
 const side = 257
 
@@ -109,11 +110,6 @@ fn main() {
   try_longest_plan()
   try_corridor()
   try_lanes()
-  try_room_after_corridor("...A..\n......\n##..#.\n......\n...#..", 15, 25, 25)
-  try_room_after_corridor(
-    "A........\n.#.#.#.#.\n.#.#.#.#.\n.#.#.#.#.\n.#.#.#.#.\n.........",
-    34,
-    37,
-    34,
-  )
+  try_room_after_corridor(poor_quick_route, 15, 25, 25)
+  try_room_after_corridor(few_lanes, 34, 37, 34)
 }
