@@ -1,19 +1,14 @@
 // Runs the built package on rinks with more than 2^16 cells, whose answers are known.
 import territory { Cell, Cells, Rink, standard_effort }
+import ./answers { compare, confirm }
 import ./drawings { few_lanes, poor_quick_route }
 
 const side = 257
 
 type Ice = Cells<side, side>
 
-data WrongAnswer { what: Text, found: Int, expected: Int }
-
 const top_left = Cell { x: 0, y: 0 }
 const bottom_right = Cell { x: side - 1, y: side - 1 }
-
-fn compare(what: Str, found: Int, expected: Int) {
-  if found != expected { fail WrongAnswer { what, found, expected } }
-}
 
 fn compare_search(what: Str, ice: Ice, effort: Int, moves: Int, limit: Int) {
   found = territory.search_route(ice, top_left, effort)
@@ -43,7 +38,7 @@ fn try_longest_plan() {
   // The second one goes on for ten times as long as the rink allows.
   for given in [plan, List.filled(10, plan).flat_map(cells => cells)] {
     found = territory.search_route(Ice.full(), top_left, Int.max_value(), given)
-    compare("plan kept", Int(found.route == plan), 1)
+    confirm("the plan is kept", found.route == plan)
     compare("plan's limit", found.limit, 66_048)
   }
 }
@@ -68,14 +63,11 @@ fn try_corridor() {
   compare("corridor's bound", territory.survival_bound(ice, top_left), moves)
   compare("corridor's route", territory.survival_route(ice, top_left).size, moves)
 
-  compare("walled in", Int(territory.is_walled_in(ice, top_left, [bottom_right])), 0)
+  confirm("the corridor is shared", not territory.is_walled_in(ice, top_left, [bottom_right]))
   ice.remove(Cell { x: side / 2, y: side / 2 })
-  compare("walled in by a crack", Int(territory.is_walled_in(ice, top_left, [bottom_right])), 1)
-  compare(
-    "verdict",
-    Int(territory.verdict(ice, top_left, bottom_right, Int.max_value()) == :draw),
-    1,
-  )
+  confirm("a crack divides the corridor", territory.is_walled_in(ice, top_left, [bottom_right]))
+  verdict = territory.verdict(ice, top_left, bottom_right, Int.max_value())
+  confirm("its halves make a draw", verdict == :draw)
 }
 
 // The corridor ends at a room, whose drawing has the door as its skater. The other numbers are the

@@ -1,6 +1,7 @@
 // Times the built package on rinks that were made to slow the quick route down.
 import random
 import territory { Cell, Cells, Direction, Rink }
+import ./answers { compare, confirm }
 
 const side = 257
 
@@ -10,12 +11,7 @@ const time_for_a_route = 3s
 type Ice = Cells<side, side>
 type LargeRink = Rink<side, side>
 
-data WrongAnswer { what: Text, found: Int, expected: Int }
 data TooSlow { what: Text, time: Duration }
-
-fn compare(what: Str, found: Int, expected: Int) {
-  if found != expected { fail WrongAnswer { what, found, expected } }
-}
 
 fn timed<T: Owned>(what: Str, limit: Duration, call: fn() -> T) -> T {
   start = Clock.monotonic()
@@ -32,7 +28,7 @@ fn checked_route(what: Str, rink: LargeRink) -> List<Cell> {
   route = timed(what, time_for_a_route, () => territory.survival_route(ice, here))
   for next in route {
     ice.remove(here)
-    compare("{what}: legal move", Int(ice.has(next) and here.direction_to(next) is not none), 1)
+    confirm("{what}: each move is legal", ice.has(next) and here.direction_to(next) is not none)
     here = next
   }
 
@@ -116,17 +112,17 @@ fn try_ladder() {
   compare("ladder's ice", territory.reachable(ice, skater).count(), 37_031)
   compare("ladder's bound", bound_of(rink), 32_202)
   route = checked_route("ladder", rink)
-  compare("ladder's route is long enough", Int(route.size >= 15_942), 1)
+  confirm("the ladder's route is long enough", route.size >= 15_942)
   compare("swapped ladder's moves", checked_route("swapped ladder", swapped(rink)).size, route.size)
   _ = checked_route("mirrored ladder", moved(rink, cell => Cell { ..cell, x: side - 1 - cell.x }))
   _ = checked_route("upturned ladder", moved(rink, cell => Cell { ..cell, y: side - 1 - cell.y }))
 
   // A plan that stops early takes a second quick route, and a verdict takes one for each skater.
   found = timed("search", 2 * time_for_a_route, () => territory.search_route(ice, skater, 0, route))
-  compare("ladder's plan kept", Int(found.route == route), 1)
+  confirm("the ladder's plan is kept", found.route == route)
   rival = Cell { x: 0, y: side - 1 }
   verdict = timed("verdict", 2 * time_for_a_route, () => territory.verdict(ice, skater, rival, 0))
-  compare("ladder's verdict", Int(verdict == :win), 1)
+  confirm("the skater on the ladder wins", verdict == :win)
 }
 
 fn is_outermost(x: Int, y: Int) -> Bool { min(x, y) == 0 or max(x, y) == side - 1 }
