@@ -3,7 +3,7 @@
 // The rink is cut into tiles of 2 by 2 cells, and each corner of a tile has a plane of bits to
 // itself. So a fill can work on whole tiles, and a race on just one color of the checkerboard.
 import ./cell { Cell }
-import ./point { Point, count_grows, point_of, rectangle }
+import ./proofs/point { Point, count_grows, point_of, rectangle }
 import ./plane { Plane }
 
 // The order of a set's planes.

@@ -3,7 +3,7 @@
 import ./cell { Cell }
 import ./cells { Cells, bottom_left, bottom_right, has_bit_for, top_left, top_right }
 import ./plane { Plane, tile_is_listed }
-import ./point { Point, point_of }
+import ./proofs/point { Point, point_of }
 
 // The rink's top left cell is dark.
 internal type Color = dark | light

@@ -3,9 +3,9 @@
 part proofs/fill
 
 import ./cells { Cells, set_grows }
-import ./distance { can_reach, closed_set_has, distance_at }
+import ./proofs/distance { can_reach, closed_set_has, distance_at }
 import ./plane { Plane, all_tiles, has_room_for, plane_grows }
-import ./point { Point }
+import ./proofs/point { Point }
 
 // A round slides by 1, 2, 4 and 8 tiles sideways, and by 1, 2 and 4 up and down.
 const sideways_slides = 4

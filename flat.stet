@@ -8,7 +8,7 @@ import masks
 import ./cell { Cell }
 import ./cells { Cells, corner_of, has_bit_for }
 import ./plane { Plane, block_count, lanes, strip_count, strip_width }
-import ./point { Point, point_of }
+import ./proofs/point { Point, point_of }
 
 internal type Spot = Int
 

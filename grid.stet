@@ -1,8 +1,8 @@
 // The ice as a number for each cell, for the searches that go one cell at a time.
 import ./cell { Cell }
 import ./cells { Cells }
-import ./point { Point, point_of, rectangle }
-import ./search {
+import ./proofs/point { Point, point_of, rectangle }
+import ./proofs/search {
   Search, backing_out_is, backing_out_is_valid, going_on_is_valid, going_on_uses_a_step, has_parent,
   layout_of, place_is_point, point_is_place, search_from, search_starts,
 }

@@ -7,7 +7,7 @@
 part proofs/counts
 
 import masks
-import ./point { Point, count_grows, rectangle }
+import ./proofs/point { Point, count_grows, rectangle }
 
 internal const lanes = 16
 internal const strip_width = 32

@@ -3,9 +3,9 @@
 //
 // A proof covers one size of rink. Every claim in the package is proved for the sizes at the end of
 // this file, and for those of the programs in bench/, demo/ and test/.
-import ./distance { distance, distance_at, intact_ice, same_distance, step_back }
+import ./proofs/distance { distance, distance_at, intact_ice, same_distance, step_back }
 import ./grid { Grid, same_grid }
-import ./point { Point, point_of, points_of }
+import ./proofs/point { Point, point_of, points_of }
 import ./rules { gets_first, is_legal_route, is_tie }
 import ./territory { Cell, Cells, Effort, Rink }
 

@@ -6,13 +6,13 @@ part proofs/crowd, proofs/duel
 import ./cell { Cell }
 import ./cells { Cells, set_grows }
 import ./colors { Color, Half }
-import ./distance {
+import ./proofs/distance {
   can_reach, distance, distance_at, intact_ice, is_nearest, moves_change_shade, none_is_nearer,
   one_is_nearest, origin, step_back,
 }
 import ./fill { filled }
 import ./plane { Plane, across_word, fits_half_word }
-import ./point { Point, point_of, points_of }
+import ./proofs/point { Point, point_of, points_of }
 
 // The floods of this many skaters are kept on the stack, where their vectors are aligned.
 const few_skaters = 4

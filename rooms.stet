@@ -4,12 +4,12 @@
 // Those make a room. So a room lies within one chamber, and a search can take it in one step.
 import ./cell { Cell }
 import ./cells { Cells, has_bit_for }
-import ./distance { can_reach, same_distance }
+import ./proofs/distance { can_reach, same_distance }
 import ./fill { filled_by_tiles, has_no_strays, without_strays }
 import ./flat { Flat }
-import ./floor { Floor, are_linked, is_inside, leaves_out_nooks, squares_at }
-import ./limits { Arena }
-import ./point { Point, point_of }
+import ./proofs/floor { Floor, are_linked, is_inside, leaves_out_nooks, squares_at }
+import ./proofs/limits { Arena }
+import ./proofs/point { Point, point_of }
 
 // - `squares` has the top left cell of each square that's in a room.
 // - `exits` has, for each Direction, the cells from which that move isn't within a room.

@@ -1,6 +1,6 @@
 // The rules of the game, as the claims state them. Nothing here knows how an answer is found.
-import ./distance { can_reach, distance, intact_ice }
-import ./point { Point }
+import ./proofs/distance { can_reach, distance, intact_ice }
+import ./proofs/point { Point }
 
 // Whether a skater can get to a cell in fewer moves than each of the others.
 internal spec fn gets_first(ice: [Point], skaters: [Point], index: Int, cell: Point) -> Bool {

@@ -11,13 +11,13 @@ import ./flat {
   Flat, Moves, Spot, cell_has_spot, cell_of, is_dark, is_spot, point_at, spot_at, spot_has_cell,
   spot_of, spots_per_panel,
 }
-import ./floor { Floor, nooks_add_one, reverse_of, room_is_mutual }
-import ./limits {
+import ./proofs/floor { Floor, nooks_add_one, reverse_of, room_is_mutual }
+import ./proofs/limits {
   Limit, Limits, cover_again, cover_all, cover_both, cover_by_counting, cover_chamber, cover_one,
   limits_from, no_limit,
 }
-import ./point { Point, point_of }
-import ./progress {
+import ./proofs/point { Point, point_of }
+import ./proofs/progress {
   Corridor, Progress, Stop, Turn, all_is_sealed, are_ways_on, branch_is_sealed, can_follow_next,
   corridor_goes_on, corridor_is_explored, corridor_leads_on, corridor_meets_junction,
   corridor_meets_mark, corridor_starts, explored_both, fewer_are_unseen, has_way,

@@ -26,24 +26,24 @@ part verdict
 
 import ./cell as geometry
 import ./cells as bitboard
-import ./distance {
+import ./proofs/distance {
   can_reach, closed_set_has, distance, distance_at, intact_ice, is_nearest, none_is_nearer,
   one_is_nearest, origin, same_distance, step_back, touches,
 }
 import ./fill
 import ./grid { Frame, Grid, Place, Stack, Visit, Walk, blocked, cell_at, neighbors, open }
-import ./limits {
+import ./proofs/limits {
   Arena, Limit, Limits, cover_again, cover_all, cover_both, cover_chamber, cover_one, limit_holds,
   limit_is_upper_bound, limits_from,
 }
 import ./plane { fits_registers }
-import ./point { Point, point_of, points_of }
+import ./proofs/point { Point, point_of, points_of }
 import ./racing
 import ./rules {
   Route, gets_first, is_chokepoint, is_dead_end, is_legal_route, is_legal_up_to, is_tie,
   is_upper_bound, outlasts,
 }
-import ./search {
+import ./proofs/search {
   Layout, Search, backing_out_finishes_one, going_on_by_cell, going_on_finishes_nothing,
   last_frame_is_sealed, last_frame_leads_back, layout_of, owners_by_cell, place_is_point,
   places_are_cells, point_is_place, search_from, starting_by_cell, trail_is_on_rink,

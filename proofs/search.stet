@@ -1,16 +1,16 @@
 // What's true all through a depth-first walk of a Grid, for claims to use.
-import ./grid { blocked, open }
+import ../grid { blocked, open }
 import ./limits { Arena }
 import ./point { Point, rectangle }
 
 // The shape of a grid. A row has `stride` places, the last of which is off the rink.
-internal spec data Layout { stride: Int, size: Int }
+pub spec data Layout { stride: Int, size: Int }
 
-internal spec fn layout_of(width: Int, height: Int) -> Layout {
+pub spec fn layout_of(width: Int, height: Int) -> Layout {
   Layout { stride: width + 1, size: (width + 1) * (height + 2) }
 }
 
-internal spec fn Layout.has(self, place: Int) -> Bool {
+pub spec fn Layout.has(self, place: Int) -> Bool {
   opaque
 
   claim if result { 2 <= @stride <= place < @size - @stride }
@@ -18,7 +18,7 @@ internal spec fn Layout.has(self, place: Int) -> Bool {
   2 <= @stride <= place < @size - @stride and place % @stride != @stride - 1
 }
 
-internal spec fn Layout.joins(self, one: Int, other: Int) -> Bool {
+pub spec fn Layout.joins(self, one: Int, other: Int) -> Bool {
   opaque
 
   claim result
@@ -27,7 +27,7 @@ internal spec fn Layout.joins(self, one: Int, other: Int) -> Bool {
   (one - other).abs() == 1 or other == one + @stride or other == one - @stride
 }
 
-internal spec fn Layout.point_at(self, place: Int) -> Point {
+pub spec fn Layout.point_at(self, place: Int) -> Point {
   opaque
 
   if @stride < 1 {
@@ -37,36 +37,36 @@ internal spec fn Layout.point_at(self, place: Int) -> Point {
   }
 }
 
-internal spec fn Layout.place_of(self, point: Point) -> Int { (point.y + 1) * @stride + point.x }
+pub spec fn Layout.place_of(self, point: Point) -> Int { (point.y + 1) * @stride + point.x }
 
-internal spec fn Layout.has_point(self, point: Point) -> Bool {
+pub spec fn Layout.has_point(self, point: Point) -> Bool {
   point.is_on_rink(@stride - 1, @size) and @has(@place_of(point))
 }
 
-internal proof fn point_is_place(layout: Layout, point: Point) {
+pub proof fn point_is_place(layout: Layout, point: Point) {
   claim if layout.has_point(point) { layout.point_at(layout.place_of(point)) == point }
 }
 
-internal proof fn place_is_point(layout: Layout, place: Int) {
+pub proof fn place_is_point(layout: Layout, place: Int) {
   claim if layout.has(place) {
     layout.has_point(layout.point_at(place)) and layout.place_of(layout.point_at(place)) == place
   }
 }
 
 // Whether a grid's open places are just these cells.
-internal spec fn Layout.shows(self, marks: [u32], ice: [Point]) -> Bool {
+pub spec fn Layout.shows(self, marks: [u32], ice: [Point]) -> Bool {
   every point: Point {
     ice.has(point) == (@has_point(point) and marks.get(@place_of(point)) == open)
   }
 }
 
-internal proof fn places_are_cells(layout: Layout, one: Int, other: Int) {
+pub proof fn places_are_cells(layout: Layout, one: Int, other: Int) {
   require layout.has(one), layout.has(other)
   claim layout.joins(one, other) == layout.point_at(one).is_beside(layout.point_at(other))
   claim (one == other) == (layout.point_at(one) == layout.point_at(other))
 }
 
-internal spec fn Layout.has_open_neighbor(self, marks: [u32], place: Int) -> Bool {
+pub spec fn Layout.has_open_neighbor(self, marks: [u32], place: Int) -> Bool {
   marks.get(place + 1) == open
     or marks.get(place - 1) == open
     or marks.get(place + @stride) == open
@@ -74,7 +74,7 @@ internal spec fn Layout.has_open_neighbor(self, marks: [u32], place: Int) -> Boo
 }
 
 // Whether no walk has left its marks, and all the open places are on the rink.
-internal spec fn Layout.is_clean(self, marks: [u32]) -> Bool {
+pub spec fn Layout.is_clean(self, marks: [u32]) -> Bool {
   marks.size == @size and @size < blocked and every place in 0..@size {
     marks[place] == blocked or (marks[place] == open and @has(place))
   }
@@ -83,7 +83,7 @@ internal spec fn Layout.is_clean(self, marks: [u32]) -> Bool {
 // A walk that began with the marks `ice`. `trail` has the cells that it has yet to back out of, and
 // `lows` has their frames' `low`. Each other cell that it has visited is *finished*. A cell's owner
 // is the depth of the last cell of the trail that the walk went through to get to it, or else 0.
-internal spec data Search {
+pub spec data Search {
   layout: Layout,
   ice: [u32],
   marks: [u32],
@@ -92,24 +92,22 @@ internal spec data Search {
   lows: [Int],
 }
 
-internal spec fn Search.mark(self, place: Int) -> Int { @marks.get(place) else blocked }
-internal spec fn Search.owner(self, place: Int) -> Int { @owners.get(place) else 0 }
-internal spec fn Search.depth(self) -> Int { @trail.size }
-internal spec fn Search.start(self) -> Int { @trail.get(0) else 0 }
-internal spec fn Search.here(self) -> Int { @trail.get(@trail.size - 1) else 0 }
-internal spec fn Search.low_at(self, depth: Int) -> Int { @lows.get(depth - 1) else 0 }
-internal spec fn Search.place_at(self, depth: Int) -> Int { @trail.get(depth - 1) else 0 }
-internal spec fn Search.has_finished(self, place: Int) -> Bool { 0 < @owner(place) < @mark(place) }
+pub spec fn Search.mark(self, place: Int) -> Int { @marks.get(place) else blocked }
+pub spec fn Search.owner(self, place: Int) -> Int { @owners.get(place) else 0 }
+pub spec fn Search.depth(self) -> Int { @trail.size }
+pub spec fn Search.start(self) -> Int { @trail.get(0) else 0 }
+pub spec fn Search.here(self) -> Int { @trail.get(@trail.size - 1) else 0 }
+pub spec fn Search.low_at(self, depth: Int) -> Int { @lows.get(depth - 1) else 0 }
+pub spec fn Search.place_at(self, depth: Int) -> Int { @trail.get(depth - 1) else 0 }
+pub spec fn Search.has_finished(self, place: Int) -> Bool { 0 < @owner(place) < @mark(place) }
 
-internal spec fn Search.steps_left(self) -> Int {
-  2 * @marks.count(mark => mark == open) + @depth()
-}
+pub spec fn Search.steps_left(self) -> Int { 2 * @marks.count(mark => mark == open) + @depth() }
 
-internal spec fn Search.is_run_of(self, other: Search) -> Bool {
+pub spec fn Search.is_run_of(self, other: Search) -> Bool {
   @layout == other.layout and @ice == other.ice and @start() == other.start()
 }
 
-internal spec fn Search.least_around(self, place: Int) -> Int {
+pub spec fn Search.least_around(self, place: Int) -> Int {
   min(
     min(@mark(place + 1), @mark(place - 1)),
     min(@mark(place + @layout.stride), @mark(place - @layout.stride)),
@@ -117,7 +115,7 @@ internal spec fn Search.least_around(self, place: Int) -> Int {
 }
 
 // Whether each cell that's marked with a depth is beside one that's marked with the depth before.
-internal spec fn Search.has_trails(self) -> Bool {
+pub spec fn Search.has_trails(self) -> Bool {
   opaque
 
   every place in 0..@layout.size {
@@ -131,7 +129,7 @@ internal spec fn Search.has_trails(self) -> Bool {
 
 // Whether what a frame owns and has finished only touches the rest of the walk at cells of the
 // trail, no further back than its `low`.
-internal spec fn Search.has_no_shortcuts(self) -> Bool {
+pub spec fn Search.has_no_shortcuts(self) -> Bool {
   opaque
 
   every place in 0..@layout.size, other in 0..@layout.size {
@@ -139,14 +137,14 @@ internal spec fn Search.has_no_shortcuts(self) -> Bool {
   }
 }
 
-internal spec fn Search.may_touch(self, depth: Int, place: Int) -> Bool {
+pub spec fn Search.may_touch(self, depth: Int, place: Int) -> Bool {
   @mark(place) == blocked
     or @owner(place) == depth
     or (@owner(place) == @mark(place) and 1 <= @low_at(depth) <= @mark(place) < depth)
 }
 
 // Whether each frame owns a cell that really does touch the trail as far back as its `low`.
-internal spec fn Search.has_true_lows(self) -> Bool {
+pub spec fn Search.has_true_lows(self) -> Bool {
   opaque
 
   every depth in 1..@depth() + 1 {
@@ -158,7 +156,7 @@ internal spec fn Search.has_true_lows(self) -> Bool {
   }
 }
 
-internal spec fn Search.has_shape(self) -> Bool {
+pub spec fn Search.has_shape(self) -> Bool {
   @layout.is_clean(@ice)
     and @marks.size == @layout.size
     and @owners.size == @layout.size
@@ -168,7 +166,7 @@ internal spec fn Search.has_shape(self) -> Bool {
     and every depth in 1..@depth() + 1 { @has_frame(depth) }
 }
 
-internal spec fn Search.is_marked_right(self, place: Int) -> Bool {
+pub spec fn Search.is_marked_right(self, place: Int) -> Bool {
   if @owner(place) == 0 { return @ice.get(place) == @marks.get(place) }
   1 <= @owner(place) <= @depth()
     and @owner(place) <= @mark(place) < blocked
@@ -177,22 +175,22 @@ internal spec fn Search.is_marked_right(self, place: Int) -> Bool {
     and (@owner(place) < @mark(place) or @place_at(@owner(place)) == place)
 }
 
-internal spec fn Search.has_frame(self, depth: Int) -> Bool {
+pub spec fn Search.has_frame(self, depth: Int) -> Bool {
   @mark(@place_at(depth)) == depth
     and @owner(@place_at(depth)) == depth
     and 1 <= @low_at(depth) <= depth
 }
 
 // Whether each cell of the trail is beside the one before it.
-internal spec fn Search.has_whole_trail(self) -> Bool {
+pub spec fn Search.has_whole_trail(self) -> Bool {
   every depth in 2..@depth() + 1 { @cell_at(depth).is_beside(@cell_at(depth - 1)) }
 }
 
-internal spec fn Search.is_valid(self) -> Bool {
+pub spec fn Search.is_valid(self) -> Bool {
   @has_shape() and @has_trails() and @has_no_shortcuts() and @has_true_lows()
 }
 
-internal spec fn search_from(layout: Layout, ice: [u32], start: Int) -> Search {
+pub spec fn search_from(layout: Layout, ice: [u32], start: Int) -> Search {
   if not (0 <= start < ice.size) {
     return Search { layout, ice, marks: ice, owners: [], trail: [], lows: [] }
   }
@@ -207,13 +205,13 @@ internal spec fn search_from(layout: Layout, ice: [u32], start: Int) -> Search {
   }
 }
 
-internal proof fn search_starts(layout: Layout, ice: [u32], start: Int) {
+pub proof fn search_starts(layout: Layout, ice: [u32], start: Int) {
   require layout.is_clean(ice), layout.has(start)
   claim search_from(layout, ice, start).is_valid()
 }
 
 // Whether `after` is this walk, once it has gone on to an open neighbor.
-internal spec fn Search.goes_on_to(self, after: Search) -> Bool {
+pub spec fn Search.goes_on_to(self, after: Search) -> Bool {
   next = after.here()
   after.is_run_of(self)
     and @layout.joins(@here(), next)
@@ -230,7 +228,7 @@ internal spec fn Search.goes_on_to(self, after: Search) -> Bool {
     })
 }
 
-internal spec fn Search.entered(self, next: Int, marks: [u32]) -> Search {
+pub spec fn Search.entered(self, next: Int, marks: [u32]) -> Search {
   if not (0 <= next < @owners.size) { return self }
   Search {
     ..self,
@@ -241,14 +239,14 @@ internal spec fn Search.entered(self, next: Int, marks: [u32]) -> Search {
   }
 }
 
-internal proof fn trail_fits(search: Search) {
+pub proof fn trail_fits(search: Search) {
   require search.has_shape()
   claim search.depth() < search.layout.size - 2
 
   pigeonhole_in_range(search.trail, place => place, 2, search.layout.size - 2)
 }
 
-internal proof fn going_on_is_valid(before: Search, after: Search) {
+pub proof fn going_on_is_valid(before: Search, after: Search) {
   require before.is_valid(), before.goes_on_to(after)
   claim after.has_shape()
   claim after.has_trails()
@@ -265,15 +263,15 @@ internal proof fn going_on_is_valid(before: Search, after: Search) {
 }
 
 // The least depth that's touched from the last cell of the trail on.
-internal spec fn Search.last_low(self) -> Int { min(@low_at(@depth()), @least_around(@here())) }
+pub spec fn Search.last_low(self) -> Int { min(@low_at(@depth()), @least_around(@here())) }
 
 // Whether all that the last frame owns can only be reached through the cell before it.
-internal spec fn Search.opens_chamber(self) -> Bool { @last_low() >= @depth() - 1 }
+pub spec fn Search.opens_chamber(self) -> Bool { @last_low() >= @depth() - 1 }
 
-internal spec fn Search.is_stuck(self) -> Bool { @least_around(@here()) != open }
+pub spec fn Search.is_stuck(self) -> Bool { @least_around(@here()) != open }
 
 // This walk, once it has backed out of the last cell of its trail.
-internal spec fn Search.backed_out(self) -> Search {
+pub spec fn Search.backed_out(self) -> Search {
   opaque
 
   depth = @depth() - 1
@@ -286,7 +284,7 @@ internal spec fn Search.backed_out(self) -> Search {
   }
 }
 
-internal spec fn Search.backs_out_to(self, after: Search) -> Bool {
+pub spec fn Search.backs_out_to(self, after: Search) -> Bool {
   depth = @depth() - 1
   after.is_run_of(self)
     and after.marks == @marks
@@ -301,14 +299,14 @@ internal spec fn Search.backs_out_to(self, after: Search) -> Bool {
     and every place in 0..@layout.size { after.owner(place) == min(@owner(place), depth) }
 }
 
-internal proof fn backing_out_is(search: Search) {
+pub proof fn backing_out_is(search: Search) {
   require search.has_shape(), search.is_stuck(), search.depth() > 1
   claim search.backs_out_to(search.backed_out())
 }
 
 // Once the walk is stuck, a neighbor of what the last frame owns is also its own, or is on the
 // trail.
-internal proof fn last_frame_touches(search: Search, place: Int, other: Int) {
+pub proof fn last_frame_touches(search: Search, place: Int, other: Int) {
   require search.is_valid(), search.is_stuck()
   claim if search.owner(place) == search.depth() and search.layout.joins(place, other) {
     search.mark(other) == blocked
@@ -319,7 +317,7 @@ internal proof fn last_frame_touches(search: Search, place: Int, other: Int) {
 }
 
 // The last frame does own a cell that touches the trail as far back as `last_low`.
-internal proof fn last_low_is_touched(search: Search) {
+pub proof fn last_low_is_touched(search: Search) {
   require search.is_valid(), search.is_stuck()
 
   spec low = search.last_low()
@@ -331,7 +329,7 @@ internal proof fn last_low_is_touched(search: Search) {
   }
 }
 
-internal proof fn backing_out_is_valid(before: Search, after: Search) {
+pub proof fn backing_out_is_valid(before: Search, after: Search) {
   require before.is_valid(), before.backs_out_to(after)
   claim after.has_shape()
   claim after.has_trails() by { unfold before.has_trails() }
@@ -359,16 +357,16 @@ internal proof fn backing_out_is_valid(before: Search, after: Search) {
   }
 }
 
-internal proof fn going_on_uses_a_step(before: Search, after: Search) {
+pub proof fn going_on_uses_a_step(before: Search, after: Search) {
   require before.has_shape(), before.goes_on_to(after)
   claim 0 <= after.steps_left() < before.steps_left()
 }
 
 // A walk that's back at its start, and stuck, has visited all that it can.
-internal spec fn Search.is_over(self) -> Bool { @is_valid() and @depth() == 1 and @is_stuck() }
+pub spec fn Search.is_over(self) -> Bool { @is_valid() and @depth() == 1 and @is_stuck() }
 
 // Whether these are moves by which the walk could have got to a cell.
-internal spec fn Search.leads_to(self, end: Int, moves: [u32]) -> Bool {
+pub spec fn Search.leads_to(self, end: Int, moves: [u32]) -> Bool {
   moves.size == @mark(end) - 1
     and @mark(end) < blocked
     and (moves.size == 0 or (moves[moves.size - 1] == end and @layout.joins(@start(), moves[0])))
@@ -376,7 +374,7 @@ internal spec fn Search.leads_to(self, end: Int, moves: [u32]) -> Bool {
     and every k in 1..moves.size { @layout.joins(moves[k - 1], moves[k]) }
 }
 
-internal proof fn has_parent(search: Search, place: Int) {
+pub proof fn has_parent(search: Search, place: Int) {
   require search.is_valid(), 1 < search.mark(place) < blocked
 
   spec stride = search.layout.stride
@@ -389,14 +387,14 @@ internal proof fn has_parent(search: Search, place: Int) {
   claim if depth == 1 { search.layout.joins(search.start(), place) }
 }
 
-internal proof fn going_on_finishes_nothing(before: Search, after: Search) {
+pub proof fn going_on_finishes_nothing(before: Search, after: Search) {
   require before.has_shape(), before.goes_on_to(after)
   claim every place in 0..before.layout.size {
     after.has_finished(place) == before.has_finished(place)
   }
 }
 
-internal proof fn backing_out_finishes_one(before: Search, after: Search) {
+pub proof fn backing_out_finishes_one(before: Search, after: Search) {
   require before.has_shape(), before.backs_out_to(after)
   claim before.has_frame(before.depth()), after.has_finished(before.here())
   claim every place in 0..before.layout.size {
@@ -404,14 +402,14 @@ internal proof fn backing_out_finishes_one(before: Search, after: Search) {
   }
 }
 
-internal spec fn Search.owner_of(self, point: Point) -> Int {
+pub spec fn Search.owner_of(self, point: Point) -> Int {
   if @layout.has_point(point) { @owner(@layout.place_of(point)) } else { 0 }
 }
 
 // The cell of the trail that's at this depth.
-internal spec fn Search.cell_at(self, depth: Int) -> Point { @layout.point_at(@place_at(depth)) }
+pub spec fn Search.cell_at(self, depth: Int) -> Point { @layout.point_at(@place_at(depth)) }
 
-internal spec fn Search.owned_by(self, depth: Int) -> [Point] {
+pub spec fn Search.owned_by(self, depth: Int) -> [Point] {
   opaque
 
   claim every point: Point {
@@ -421,12 +419,12 @@ internal spec fn Search.owned_by(self, depth: Int) -> [Point] {
   rectangle(@layout.stride, @layout.size).filter(point => depth >= 1 and @owner_of(point) == depth)
 }
 
-internal spec fn Search.explores(self, arena: Arena) -> Bool {
+pub spec fn Search.explores(self, arena: Arena) -> Bool {
   @layout.shows(@ice, arena.ice) and arena.skater == @cell_at(1)
 }
 
 // What a step onward does, in terms of cells.
-internal proof fn going_on_by_cell(before: Search, after: Search) {
+pub proof fn going_on_by_cell(before: Search, after: Search) {
   require before.has_shape(), after.has_shape(), before.goes_on_to(after)
 
   spec next = after.cell_at(after.depth())
@@ -443,7 +441,7 @@ internal proof fn going_on_by_cell(before: Search, after: Search) {
   places_are_cells(after.layout, before.here(), after.here())
 }
 
-internal proof fn owners_by_cell(search: Search) {
+pub proof fn owners_by_cell(search: Search) {
   require search.has_shape()
   claim every point: Point { 0 <= search.owner_of(point) <= search.depth() }
 
@@ -452,7 +450,7 @@ internal proof fn owners_by_cell(search: Search) {
 
 // Once the walk is stuck, all that the last frame touches is its own, or on the trail from
 // `last_low` on.
-internal proof fn last_frame_touches_cell(search: Search, arena: Arena, cell: Point, other: Point) {
+pub proof fn last_frame_touches_cell(search: Search, arena: Arena, cell: Point, other: Point) {
   require search.is_valid(), search.is_stuck(), search.explores(arena)
   claim if search.owner_of(cell) == search.depth() and arena.has(other) and cell.is_beside(other) {
     search.owner_of(other) == search.depth()
@@ -467,7 +465,7 @@ internal proof fn last_frame_touches_cell(search: Search, arena: Arena, cell: Po
   }
 }
 
-internal proof fn last_frame_is_sealed(search: Search, arena: Arena) {
+pub proof fn last_frame_is_sealed(search: Search, arena: Arena) {
   require search.is_valid(),
     search.is_stuck(),
     search.explores(arena),
@@ -488,7 +486,7 @@ internal proof fn last_frame_is_sealed(search: Search, arena: Arena) {
 
 // If the last frame doesn't open a chamber, one of its cells is beside an earlier cell of the
 // trail.
-internal proof fn last_frame_leads_back(search: Search) {
+pub proof fn last_frame_leads_back(search: Search) {
   require search.is_valid(), search.is_stuck(), not search.opens_chamber()
   claim 1 <= search.last_low() < search.depth() - 1
   claim any cell: Point {
@@ -507,12 +505,12 @@ internal proof fn last_frame_leads_back(search: Search) {
   }
 }
 
-internal proof fn starting_by_cell(search: Search) {
+pub proof fn starting_by_cell(search: Search) {
   require search.has_shape(), search == search_from(search.layout, search.ice, search.start())
   claim every point: Point { search.owner_of(point) == Int(point == search.cell_at(1)) }
 }
 
-internal proof fn trail_is_on_rink(search: Search) {
+pub proof fn trail_is_on_rink(search: Search) {
   require search.has_shape()
 
   spec layout = search.layout

@@ -1,20 +1,20 @@
 // Why chambers and parity limit a route, for claims to use. Both ways of finding the bound rest on
 // this: each keeps `Limits` that cover what it has explored, and joins and closes them as it goes.
 import ./point { Point }
-import ./rules { Route, is_legal_route, is_upper_bound }
+import ../rules { Route, is_legal_route, is_upper_bound }
 
 // A route that ends on a cell of `bonus` is counted as one move longer.
-internal spec data Arena { ice: [Point], skater: Point, bonus: [Point] }
+pub spec data Arena { ice: [Point], skater: Point, bonus: [Point] }
 
 // A route's cells, starting with the skater's own.
-internal spec data Path { cells: [Point] }
+pub spec data Path { cells: [Point] }
 
-internal spec fn Arena.has(self, cell: Point) -> Bool { @ice.has(cell) or cell == @skater }
+pub spec fn Arena.has(self, cell: Point) -> Bool { @ice.has(cell) or cell == @skater }
 
-internal spec fn Path.at(self, index: Int) -> Point { @cells.get(index) else Point { x: 0, y: 0 } }
-internal spec fn Path.moves(self) -> Int { @cells.size - 1 }
+pub spec fn Path.at(self, index: Int) -> Point { @cells.get(index) else Point { x: 0, y: 0 } }
+pub spec fn Path.moves(self) -> Int { @cells.size - 1 }
 
-internal spec fn Arena.allows(self, path: Path) -> Bool {
+pub spec fn Arena.allows(self, path: Path) -> Bool {
   opaque
 
   path.moves() >= 0
@@ -25,12 +25,12 @@ internal spec fn Arena.allows(self, path: Path) -> Bool {
     and every k in 0..path.moves() + 1, earlier in 0..k { path.at(earlier) != path.at(k) }
 }
 
-internal spec fn Arena.length(self, path: Path) -> Int {
+pub spec fn Arena.length(self, path: Path) -> Int {
   path.moves() + Int(@bonus.has(path.at(path.moves())))
 }
 
 // Whether no route is longer than this.
-internal spec fn Arena.is_limited_to(self, moves: Int) -> Bool {
+pub spec fn Arena.is_limited_to(self, moves: Int) -> Bool {
   opaque
 
   every path: Path {
@@ -40,20 +40,20 @@ internal spec fn Arena.is_limited_to(self, moves: Int) -> Bool {
 
 // How many cells of one color a route can use in a chamber, and how many moves it can make after
 // leaving by one of them.
-internal spec data Limit { count: Int, onward: Int }
+pub spec data Limit { count: Int, onward: Int }
 
-internal spec data Limits { dark: Limit, light: Limit }
+pub spec data Limits { dark: Limit, light: Limit }
 
-internal spec fn Limit.plus(self, other: Limit) -> Limit {
+pub spec fn Limit.plus(self, other: Limit) -> Limit {
   Limit { count: @count + other.count, onward: max(@onward, other.onward) }
 }
 
-internal spec fn Limit.is_within(self, other: Limit) -> Bool {
+pub spec fn Limit.is_within(self, other: Limit) -> Bool {
   @count <= other.count and @onward <= other.onward
 }
 
 // `same` is for the color that's `shade`.
-internal spec fn limits_from(shade: Int, same: Limit, opposite: Limit) -> Limits {
+pub spec fn limits_from(shade: Int, same: Limit, opposite: Limit) -> Limits {
   if shade == 0 {
     Limits { dark: same, light: opposite }
   } else {
@@ -61,22 +61,22 @@ internal spec fn limits_from(shade: Int, same: Limit, opposite: Limit) -> Limits
   }
 }
 
-internal spec fn no_limit() -> Limit { Limit { count: 0, onward: 0 } }
+pub spec fn no_limit() -> Limit { Limit { count: 0, onward: 0 } }
 
-internal spec fn Limits.of(self, shade: Int) -> Limit {
+pub spec fn Limits.of(self, shade: Int) -> Limit {
   if shade == 0 { @dark } else { @light }
 }
 
-internal spec fn Limits.plus(self, other: Limits) -> Limits {
+pub spec fn Limits.plus(self, other: Limits) -> Limits {
   Limits { dark: @dark.plus(other.dark), light: @light.plus(other.light) }
 }
 
-internal spec fn Limits.is_within(self, other: Limits) -> Bool {
+pub spec fn Limits.is_within(self, other: Limits) -> Bool {
   @dark.is_within(other.dark) and @light.is_within(other.light)
 }
 
 // The most moves from a chamber's entrance on.
-internal spec fn Limits.through(self, entrance: Point) -> Int {
+pub spec fn Limits.through(self, entrance: Point) -> Int {
   (odd, even) = (@of(1 - entrance.shade()), @of(entrance.shade()))
   max(
     2 * min(odd.count, even.count + 1) - 1 + odd.onward,
@@ -108,7 +108,7 @@ spec fn Arena.is_cut(self, part: [Point], limits: Limits, path: Path, last: Int)
 }
 
 // Whether `limits` are true of what each route does in a part of the ice.
-internal spec fn Arena.covers(self, part: [Point], limits: Limits) -> Bool {
+pub spec fn Arena.covers(self, part: [Point], limits: Limits) -> Bool {
   opaque
 
   every path: Path {
@@ -119,7 +119,7 @@ internal spec fn Arena.covers(self, part: [Point], limits: Limits) -> Bool {
 }
 
 // Whether no move leads out of a part, other than to `entrance`.
-internal spec fn Arena.is_sealed(self, part: [Point], entrance: Point) -> Bool {
+pub spec fn Arena.is_sealed(self, part: [Point], entrance: Point) -> Bool {
   opaque
 
   every cell: Point, other: Point {
@@ -129,7 +129,7 @@ internal spec fn Arena.is_sealed(self, part: [Point], entrance: Point) -> Bool {
   }
 }
 
-internal spec fn is_union(whole: [Point], one: [Point], other: [Point]) -> Bool {
+pub spec fn is_union(whole: [Point], one: [Point], other: [Point]) -> Bool {
   every cell: Point { whole.has(cell) == (one.has(cell) or other.has(cell)) }
 }
 
@@ -161,7 +161,7 @@ proof fn uses_fits(arena: Arena, path: Path, part: [Point], shade: Int, listed: 
 }
 
 // To start with, any cells are covered by counting them.
-internal proof fn cover_by_counting(
+pub proof fn cover_by_counting(
   arena: Arena,
   part: [Point],
   dark: [Point],
@@ -188,7 +188,7 @@ internal proof fn cover_by_counting(
   }
 }
 
-internal proof fn cover_one(arena: Arena, cell: Point, onward: Int) {
+pub proof fn cover_one(arena: Arena, cell: Point, onward: Int) {
   require onward >= Int(arena.bonus.has(cell))
 
   spec limits = limits_from(cell.shade(), Limit { count: 1, onward }, no_limit())
@@ -201,7 +201,7 @@ internal proof fn cover_one(arena: Arena, cell: Point, onward: Int) {
   }
 }
 
-internal proof fn cover_nothing(arena: Arena) {
+pub proof fn cover_nothing(arena: Arena) {
   claim arena.covers([], Limits { dark: no_limit(), light: no_limit() })
 
   cover_by_counting(arena, [], [], [], Limits { dark: no_limit(), light: no_limit() })
@@ -219,7 +219,7 @@ spec fn Arena.cut_of(self, part: [Point], limits: Limits, path: Path) -> Int {
 }
 
 // Two parts of one chamber are covered by the sum of their limits.
-internal proof fn cover_both(
+pub proof fn cover_both(
   arena: Arena,
   whole: [Point],
   limits: Limits,
@@ -251,7 +251,7 @@ internal proof fn cover_both(
 }
 
 // Limits that cover a part still do if they're larger, or its cells are listed another way.
-internal proof fn cover_again(
+pub proof fn cover_again(
   arena: Arena,
   part: [Point],
   limits: Limits,
@@ -299,7 +299,7 @@ proof fn stays_inside(
 }
 
 // A route that goes into a chamber never comes back, so the chamber only adds to `onward`.
-internal proof fn cover_chamber(
+pub proof fn cover_chamber(
   arena: Arena,
   whole: [Point],
   limits: Limits,
@@ -357,7 +357,7 @@ proof fn goes_through(
 }
 
 // Once all the ice is covered, and only the skater's own cell is still counted, that's the bound.
-internal proof fn cover_all(arena: Arena, part: [Point], limits: Limits) {
+pub proof fn cover_all(arena: Arena, part: [Point], limits: Limits) {
   require arena.covers(part, limits), part.has(arena.skater), arena.is_sealed(part, arena.skater)
   require limits.of(1 - arena.skater.shade()).count == 0
 
@@ -373,7 +373,7 @@ internal proof fn cover_all(arena: Arena, part: [Point], limits: Limits) {
 }
 
 // A limit on an arena with no bonus is a limit on the legal routes.
-internal proof fn limit_holds(arena: Arena, bound: Int, route: Route) {
+pub proof fn limit_holds(arena: Arena, bound: Int, route: Route) {
   require arena.is_limited_to(bound), is_legal_route(arena.ice, arena.skater, route.moves)
   claim route.moves.size + Int(arena.bonus.has(route.moves.last() else arena.skater)) <= bound
 
@@ -383,7 +383,7 @@ internal proof fn limit_holds(arena: Arena, bound: Int, route: Route) {
   unfold arena.is_limited_to(bound)
 }
 
-internal proof fn limit_is_upper_bound(arena: Arena, bound: Int) {
+pub proof fn limit_is_upper_bound(arena: Arena, bound: Int) {
   require arena.is_limited_to(bound)
   claim is_upper_bound(arena.ice, arena.skater, bound)
 

@@ -6,12 +6,12 @@ import ./limits { Limit, Limits, cover_both, cover_nothing, cover_one, limits_fr
 import ./point { Point, count_grows }
 
 // `seen` has the cells that the search has counted. Only some of those have marks.
-internal spec data Progress { floor: Floor, seen: [Point], marks: [Mark] }
+pub spec data Progress { floor: Floor, seen: [Point], marks: [Mark] }
 
 // A mark replaces any earlier one for its cell.
-internal spec data Mark { cell: Point, value: Int }
+pub spec data Mark { cell: Point, value: Int }
 
-internal spec fn Progress.mark(self, cell: Point) -> Int {
+pub spec fn Progress.mark(self, cell: Point) -> Int {
   opaque
 
   latest_mark(@marks, cell)
@@ -22,7 +22,7 @@ spec fn latest_mark(marks: [Mark], cell: Point) -> Int {
   if last.cell == cell { last.value } else { latest_mark(marks[..marks.size - 1], cell) }
 }
 
-internal spec fn Progress.with_mark(self, marked: Point, mark: Int) -> Progress {
+pub spec fn Progress.with_mark(self, marked: Point, mark: Int) -> Progress {
   opaque
 
   claim result.floor == @floor, result.seen == @seen, result.unseen_count() == @unseen_count()
@@ -33,7 +33,7 @@ internal spec fn Progress.with_mark(self, marked: Point, mark: Int) -> Progress 
   Progress { ..self, marks: @marks + [Mark { cell: marked, value: mark }] }
 }
 
-internal spec fn Progress.with_seen(self, more: [Point]) -> Progress {
+pub spec fn Progress.with_seen(self, more: [Point]) -> Progress {
   opaque
 
   claim result.floor == @floor
@@ -44,7 +44,7 @@ internal spec fn Progress.with_seen(self, more: [Point]) -> Progress {
 }
 
 // The cells that have been seen, other than these.
-internal spec fn Progress.beyond(self, outside: [Point]) -> [Point] {
+pub spec fn Progress.beyond(self, outside: [Point]) -> [Point] {
   opaque
 
   claim every cell: Point {
@@ -54,7 +54,7 @@ internal spec fn Progress.beyond(self, outside: [Point]) -> [Point] {
   @seen.filter(cell => not outside.has(cell))
 }
 
-internal spec fn Progress.unseen_count(self) -> Int {
+pub spec fn Progress.unseen_count(self) -> Int {
   opaque
 
   claim 0 <= result <= @floor.arena.ice.size
@@ -62,7 +62,7 @@ internal spec fn Progress.unseen_count(self) -> Int {
   @floor.arena.ice.count(cell => not @seen.has(cell))
 }
 
-internal proof fn fewer_are_unseen(before: Progress, after: Progress) {
+pub proof fn fewer_are_unseen(before: Progress, after: Progress) {
   require after.floor == before.floor,
     every cell: Point {
       if before.seen.has(cell) { after.seen.has(cell) }
@@ -77,7 +77,7 @@ internal proof fn fewer_are_unseen(before: Progress, after: Progress) {
 }
 
 // Whether only cells that have been seen have marks, and no room has been seen in part.
-internal spec fn Progress.is_sound(self) -> Bool {
+pub spec fn Progress.is_sound(self) -> Bool {
   opaque
 
   @floor.is_right()
@@ -88,11 +88,11 @@ internal spec fn Progress.is_sound(self) -> Bool {
 }
 
 // Whether an exit leads from a cell that has been seen to one that hasn't.
-internal spec fn Progress.leads_on(self, cell: Point, way: Int) -> Bool {
+pub spec fn Progress.leads_on(self, cell: Point, way: Int) -> Bool {
   @floor.has_exit(cell, way) and @seen.has(cell) and not @seen.has(cell.moved(way))
 }
 
-internal spec fn has_way(ways: u32, way: Int) -> Bool {
+pub spec fn has_way(ways: u32, way: Int) -> Bool {
   opaque
 
   claim result == has_bit32(ways, way)
@@ -101,7 +101,7 @@ internal spec fn has_way(ways: u32, way: Int) -> Bool {
 }
 
 // Whether the search can follow these exits from a cell. Any other cell that leads on is shallower.
-internal spec fn Progress.can_follow(self, from: Point, ways: u32, depth: Int) -> Bool {
+pub spec fn Progress.can_follow(self, from: Point, ways: u32, depth: Int) -> Bool {
   opaque
 
   @is_sound()
@@ -119,12 +119,10 @@ internal spec fn Progress.can_follow(self, from: Point, ways: u32, depth: Int) -
 }
 
 // Whether a cell's mark tells if it has been seen.
-internal spec fn Progress.can_enter(self, cell: Point) -> Bool {
-  @mark(cell) > 0 or not @seen.has(cell)
-}
+pub spec fn Progress.can_enter(self, cell: Point) -> Bool { @mark(cell) > 0 or not @seen.has(cell) }
 
 // Whether the search can visit a cell that it has come to by `entry`, or started on if that's -1.
-internal spec fn Progress.can_visit(self, cell: Point, entry: Int, depth: Int) -> Bool {
+pub spec fn Progress.can_visit(self, cell: Point, entry: Int, depth: Int) -> Bool {
   opaque
 
   @is_sound()
@@ -142,25 +140,25 @@ internal spec fn Progress.can_visit(self, cell: Point, entry: Int, depth: Int) -
 }
 
 // Whether `ways` are all of a cell's exits, other than the way back from `entry`.
-internal spec fn are_ways_on(floor: Floor, cell: Point, entry: Int, ways: u32) -> Bool {
+pub spec fn are_ways_on(floor: Floor, cell: Point, entry: Int, ways: u32) -> Bool {
   ways < 16 and every way in 0..4 {
     has_way(ways, way) == (floor.has_exit(cell, way) and reverse_of(way) != entry)
   }
 }
 
-internal spec fn Progress.extends(self, before: Progress) -> Bool {
+pub spec fn Progress.extends(self, before: Progress) -> Bool {
   @is_sound() and @floor == before.floor and every cell: Point {
     if before.seen.has(cell) { @seen.has(cell) and @mark(cell) == before.mark(cell) }
   }
 }
 
-internal spec fn Progress.is_new(self, before: Progress, cell: Point) -> Bool {
+pub spec fn Progress.is_new(self, before: Progress, cell: Point) -> Bool {
   @seen.has(cell) and not before.seen.has(cell)
 }
 
 // Whether the search has seen all that's beyond some exits of `from`, and `low` is no more than the
 // mark of any older cell that it has touched in another way.
-internal spec fn Progress.has_explored(
+pub spec fn Progress.has_explored(
   self,
   before: Progress,
   from: Point,
@@ -187,7 +185,7 @@ internal spec fn Progress.has_explored(
     }
 }
 
-internal spec fn only_way(way: Int) -> u32 {
+pub spec fn only_way(way: Int) -> u32 {
   opaque
 
   claim result < 16, every other in 0..4 { has_way(result, other) == (other == way) }
@@ -195,13 +193,13 @@ internal spec fn only_way(way: Int) -> u32 {
   if way == 0 { 1 } else if way == 1 { 2 } else if way == 2 { 4 } else if way == 3 { 8 } else { 0 }
 }
 
-internal proof fn nothing_is_explored(progress: Progress, from: Point, low: Int) {
+pub proof fn nothing_is_explored(progress: Progress, from: Point, low: Int) {
   require progress.is_sound()
   claim progress.has_explored(progress, from, 0, low)
 }
 
 // What's been explored doesn't get in the way of a cell's other exits.
-internal proof fn can_follow_next(
+pub proof fn can_follow_next(
   first: Progress,
   now: Progress,
   from: Point,
@@ -216,7 +214,7 @@ internal proof fn can_follow_next(
   claim now.can_follow(from, only_way(next), depth)
 }
 
-internal proof fn explored_both(
+pub proof fn explored_both(
   first: Progress,
   middle: Progress,
   last: Progress,
@@ -278,7 +276,7 @@ proof fn one_door_seals(floor: Floor, part: [Point], entrance: Point) {
 }
 
 // If what's beyond an exit touches nothing shallower, there's no other way into it.
-internal proof fn branch_is_sealed(
+pub proof fn branch_is_sealed(
   before: Progress,
   after: Progress,
   from: Point,
@@ -304,13 +302,7 @@ internal proof fn branch_is_sealed(
   one_door_seals(before.floor, part, from)
 }
 
-internal proof fn all_is_sealed(
-  before: Progress,
-  after: Progress,
-  from: Point,
-  ways: u32,
-  low: Int,
-) {
+pub proof fn all_is_sealed(before: Progress, after: Progress, from: Point, ways: u32, low: Int) {
   require after.has_explored(before, from, ways, low), before.seen.size == 0
   claim after.floor.arena.is_sealed(after.beyond(before.seen), after.floor.arena.skater)
 
@@ -319,18 +311,11 @@ internal proof fn all_is_sealed(
 
 // The search has gone `length` cells down the corridor that leaves `from` by `first`. It's on
 // `cell`, and will go on by `way`.
-internal spec data Corridor {
-  from: Point,
-  first: Int,
-  depth: Int,
-  cell: Point,
-  way: Int,
-  length: Int,
-}
+pub spec data Corridor { from: Point, first: Int, depth: Int, cell: Point, way: Int, length: Int }
 
-internal spec fn Corridor.next(self) -> Point { @cell.moved(@way) }
+pub spec fn Corridor.next(self) -> Point { @cell.moved(@way) }
 
-internal spec fn Corridor.limits(self) -> Limits {
+pub spec fn Corridor.limits(self) -> Limits {
   limits_from(
     @from.shade(),
     Limit { count: @length / 2, onward: 0 },
@@ -338,7 +323,7 @@ internal spec fn Corridor.limits(self) -> Limits {
   )
 }
 
-internal spec fn Progress.is_in(self, before: Progress, corridor: Corridor) -> Bool {
+pub spec fn Progress.is_in(self, before: Progress, corridor: Corridor) -> Bool {
   opaque
 
   Corridor { from, first, depth, cell, way, length } = corridor
@@ -370,7 +355,7 @@ internal spec fn Progress.is_in(self, before: Progress, corridor: Corridor) -> B
     }
 }
 
-internal proof fn corridor_starts(progress: Progress, corridor: Corridor) {
+pub proof fn corridor_starts(progress: Progress, corridor: Corridor) {
   require progress.can_follow(corridor.from, only_way(corridor.first), corridor.depth),
     0 <= corridor.first < 4
   require corridor.cell == corridor.from, corridor.way == corridor.first, corridor.length == 0
@@ -390,7 +375,7 @@ internal proof fn corridor_starts(progress: Progress, corridor: Corridor) {
 }
 
 // What the search needs to know to take a step.
-internal proof fn corridor_leads_on(before: Progress, now: Progress, corridor: Corridor) {
+pub proof fn corridor_leads_on(before: Progress, now: Progress, corridor: Corridor) {
   require now.is_in(before, corridor)
   claim now.floor == before.floor,
     0 <= corridor.way < 4,
@@ -400,7 +385,7 @@ internal proof fn corridor_leads_on(before: Progress, now: Progress, corridor: C
   claim now.floor.has_exit(corridor.next(), reverse_of(corridor.way))
 }
 
-internal proof fn corridor_goes_on(before: Progress, now: Progress, corridor: Corridor, way: Int) {
+pub proof fn corridor_goes_on(before: Progress, now: Progress, corridor: Corridor, way: Int) {
   require now.is_in(before, corridor), now.mark(corridor.next()) == 0, 0 <= way < 4
   require not now.floor.in_rooms.has(corridor.next()),
     not now.floor.arena.bonus.has(corridor.next())
@@ -457,7 +442,7 @@ internal proof fn corridor_goes_on(before: Progress, now: Progress, corridor: Co
 }
 
 // A corridor ends at a cell that has a mark. Its own last cell then gets one too.
-internal proof fn corridor_meets_mark(
+pub proof fn corridor_meets_mark(
   before: Progress,
   now: Progress,
   after: Progress,
@@ -477,13 +462,13 @@ internal proof fn corridor_meets_mark(
   prove after.is_sound()
 }
 
-internal proof fn corridor_meets_junction(before: Progress, now: Progress, corridor: Corridor) {
+pub proof fn corridor_meets_junction(before: Progress, now: Progress, corridor: Corridor) {
   require now.is_in(before, corridor), now.mark(corridor.next()) == 0
   claim now.can_visit(corridor.next(), corridor.way, corridor.depth + 1)
 }
 
 // What a visit of a cell has done, if it came there by `entry`.
-internal spec fn Progress.has_visited(
+pub spec fn Progress.has_visited(
   self,
   before: Progress,
   cell: Point,
@@ -493,7 +478,7 @@ internal spec fn Progress.has_visited(
   @seen.has(cell) and @has_explored(before, cell.moved(reverse_of(entry)), only_way(entry), low)
 }
 
-internal proof fn corridor_is_explored(
+pub proof fn corridor_is_explored(
   before: Progress,
   now: Progress,
   after: Progress,
@@ -523,16 +508,16 @@ internal proof fn corridor_is_explored(
 }
 
 // A visit of `cell` and of its room, if it has one. It came there by `entry`.
-internal spec data Stop { before: Progress, cell: Point, entry: Int, depth: Int }
+pub spec data Stop { before: Progress, cell: Point, entry: Int, depth: Int }
 
-internal spec fn Stop.is_possible(self) -> Bool { @before.can_visit(@cell, @entry, @depth) }
+pub spec fn Stop.is_possible(self) -> Bool { @before.can_visit(@cell, @entry, @depth) }
 
-internal spec fn Stop.is_way_back(self, cell: Point, way: Int) -> Bool {
+pub spec fn Stop.is_way_back(self, cell: Point, way: Int) -> Bool {
   cell == @cell and reverse_of(way) == @entry
 }
 
 // Whether the search has followed all the exits of a stop's cells, other than the `waiting` ones'.
-internal spec fn Progress.is_at(self, stop: Stop, waiting: [Point], low: Int) -> Bool {
+pub spec fn Progress.is_at(self, stop: Stop, waiting: [Point], low: Int) -> Bool {
   opaque
 
   before = stop.before
@@ -560,7 +545,7 @@ internal spec fn Progress.is_at(self, stop: Stop, waiting: [Point], low: Int) ->
 }
 
 // A stop begins once all of its cells have been seen, and those that have exits are marked.
-internal proof fn stop_begins(stop: Stop, now: Progress, waiting: [Point]) {
+pub proof fn stop_begins(stop: Stop, now: Progress, waiting: [Point]) {
   spec floor = stop.before.floor
 
   require stop.is_possible(), now.floor == floor, waiting.has(stop.cell)
@@ -603,9 +588,9 @@ internal proof fn stop_begins(stop: Stop, now: Progress, waiting: [Point]) {
 }
 
 // The exits of one waiting cell, which is marked deeper than any other that's waiting.
-internal spec data Turn { cell: Point, ways: u32, depth: Int }
+pub spec data Turn { cell: Point, ways: u32, depth: Int }
 
-internal spec fn Turn.is_next(self, stop: Stop, waiting: [Point], rest: [Point]) -> Bool {
+pub spec fn Turn.is_next(self, stop: Stop, waiting: [Point], rest: [Point]) -> Bool {
   waiting.has(@cell)
     and (every cell: Point { rest.has(cell) == (waiting.has(cell) and cell != @cell) })
     and are_ways_on(
@@ -617,13 +602,13 @@ internal spec fn Turn.is_next(self, stop: Stop, waiting: [Point], rest: [Point])
     and (@depth == stop.depth + 1 or (@depth == stop.depth and rest.size == 0))
 }
 
-internal spec fn Turn.marks(self, now: Progress, marked: Progress) -> Bool {
+pub spec fn Turn.marks(self, now: Progress, marked: Progress) -> Bool {
   marked.floor == now.floor and marked.seen == now.seen and every cell: Point {
     marked.mark(cell) == if cell == @cell { @depth } else { now.mark(cell) }
   }
 }
 
-internal proof fn turn_can_begin(
+pub proof fn turn_can_begin(
   stop: Stop,
   now: Progress,
   marked: Progress,
@@ -636,7 +621,7 @@ internal proof fn turn_can_begin(
   claim marked.can_follow(turn.cell, turn.ways, turn.depth)
 }
 
-internal proof fn turn_ends(
+pub proof fn turn_ends(
   stop: Stop,
   now: Progress,
   marked: Progress,
@@ -671,7 +656,7 @@ internal proof fn turn_ends(
 }
 
 // If a room's doors lead to nothing shallower, the only way into it is by the stop's own cell.
-internal proof fn room_is_sealed(stop: Stop, now: Progress, low: Int) {
+pub proof fn room_is_sealed(stop: Stop, now: Progress, low: Int) {
   require now.is_at(stop, [stop.cell], low), low >= stop.depth
 
   spec part = now.beyond(stop.before.seen + [stop.cell])
@@ -688,7 +673,7 @@ internal proof fn room_is_sealed(stop: Stop, now: Progress, low: Int) {
   one_door_seals(now.floor, part, stop.cell)
 }
 
-internal proof fn stop_ends(stop: Stop, now: Progress, low: Int) {
+pub proof fn stop_ends(stop: Stop, now: Progress, low: Int) {
   require now.is_at(stop, [], low)
   claim now.has_visited(stop.before, stop.cell, stop.entry, low)
 }

@@ -1,23 +1,23 @@
 // Positions of cells and tiles, for claims to use.
-import ./cell { Cell }
+import ../cell { Cell }
 
 // A cell's position, in numbers that have no limit.
-internal spec data Point { x: Int, y: Int }
+pub spec data Point { x: Int, y: Int }
 
-internal spec fn point_of(cell: Cell) -> Point { Point { x: cell.x, y: cell.y } }
+pub spec fn point_of(cell: Cell) -> Point { Point { x: cell.x, y: cell.y } }
 
-internal spec fn points_of(cells: [Cell]) -> [Point] { cells.map(cell => point_of(cell)) }
+pub spec fn points_of(cells: [Cell]) -> [Point] { cells.map(cell => point_of(cell)) }
 
-internal spec fn Point.left(self) -> Point { Point { x: @x - 1, y: @y } }
-internal spec fn Point.right(self) -> Point { Point { x: @x + 1, y: @y } }
-internal spec fn Point.above(self) -> Point { Point { x: @x, y: @y - 1 } }
-internal spec fn Point.below(self) -> Point { Point { x: @x, y: @y + 1 } }
+pub spec fn Point.left(self) -> Point { Point { x: @x - 1, y: @y } }
+pub spec fn Point.right(self) -> Point { Point { x: @x + 1, y: @y } }
+pub spec fn Point.above(self) -> Point { Point { x: @x, y: @y - 1 } }
+pub spec fn Point.below(self) -> Point { Point { x: @x, y: @y + 1 } }
 
 // Where a cell is once the rink's rows and columns have been swapped.
-internal spec fn Point.swapped(self) -> Point { Point { x: @y, y: @x } }
+pub spec fn Point.swapped(self) -> Point { Point { x: @y, y: @x } }
 
 // `way` is the position of a Direction.
-internal spec fn Point.moved(self, way: Int) -> Point {
+pub spec fn Point.moved(self, way: Int) -> Point {
   if way == 0 {
     @above()
   } else if way == 1 {
@@ -29,30 +29,30 @@ internal spec fn Point.moved(self, way: Int) -> Point {
   }
 }
 
-internal spec fn Point.is_beside(self, other: Point) -> Bool {
+pub spec fn Point.is_beside(self, other: Point) -> Bool {
   (@x - other.x).abs() + (@y - other.y).abs() == 1
 }
 
-internal spec fn Point.is_on_rink(self, width: Int, height: Int) -> Bool {
+pub spec fn Point.is_on_rink(self, width: Int, height: Int) -> Bool {
   0 <= @x < width and 0 <= @y < height
 }
 
 // 0 for a dark cell of the checkerboard, and 1 for a light one.
-internal spec fn Point.shade(self) -> Int { (@x + @y).floor_mod(2) }
+pub spec fn Point.shade(self) -> Int { (@x + @y).floor_mod(2) }
 
 // The tile of 2 by 2 cells that a cell is in.
-internal spec fn Point.tile(self) -> Point { Point { x: @x.floor_div(2), y: @y.floor_div(2) } }
+pub spec fn Point.tile(self) -> Point { Point { x: @x.floor_div(2), y: @y.floor_div(2) } }
 
 // The cell that's at the same place in the second half of a word, where a word has 64 columns.
-internal spec fn Point.in_second_half(self) -> Point { Point { x: @x + 32, y: @y } }
+pub spec fn Point.in_second_half(self) -> Point { Point { x: @x + 32, y: @y } }
 
 // One of a tile's four cells.
-internal spec fn Point.corner(self, across: Int, down: Int) -> Point {
+pub spec fn Point.corner(self, across: Int, down: Int) -> Point {
   Point { x: 2 * @x + across, y: 2 * @y + down }
 }
 
 // Lists the points of a rectangle whose top left corner is at 0.
-internal spec fn rectangle(columns: Int, rows: Int) -> [Point] {
+pub spec fn rectangle(columns: Int, rows: Int) -> [Point] {
   opaque
 
   decreases rows
@@ -73,11 +73,7 @@ spec fn row_of(columns: Int, y: Int) -> [Point] {
 }
 
 // A test that passes all that another does, and one more, has a larger count.
-internal proof fn count_grows(
-  points: [Point],
-  before: fn(Point) -> Bool,
-  after: fn(Point) -> Bool,
-) {
+pub proof fn count_grows(points: [Point], before: fn(Point) -> Bool, after: fn(Point) -> Bool) {
   require every point in points {
     if before(point) { after(point) }
   }

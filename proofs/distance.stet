@@ -2,7 +2,7 @@
 import ./point { Point, count_grows }
 
 // Whether a skater on one of `starts` can get to `to` in at most this many moves over `ice`.
-internal spec fn is_within(ice: [Point], starts: [Point], to: Point, moves: Int) -> Bool {
+pub spec fn is_within(ice: [Point], starts: [Point], to: Point, moves: Int) -> Bool {
   decreases moves
 
   if moves < 0 { return false }
@@ -67,7 +67,7 @@ proof fn shortest_fits(ice: [Point], starts: [Point], to: Point, moves: Int) {
 }
 
 // The fewest moves to a cell from any of `starts`, or -1 if there's no way.
-internal spec fn distance(ice: [Point], starts: [Point], to: Point) -> Int {
+pub spec fn distance(ice: [Point], starts: [Point], to: Point) -> Int {
   opaque
 
   claim -1 <= result <= ice.size
@@ -75,7 +75,7 @@ internal spec fn distance(ice: [Point], starts: [Point], to: Point) -> Int {
   fewest_up_to(ice, starts, to, ice.size)
 }
 
-internal proof fn distance_is_fewest(ice: [Point], starts: [Point], to: Point, moves: Int) {
+pub proof fn distance_is_fewest(ice: [Point], starts: [Point], to: Point, moves: Int) {
   decreases moves + 1
   claim is_within(ice, starts, to, moves) == (0 <= distance(ice, starts, to) <= moves)
 
@@ -88,10 +88,10 @@ internal proof fn distance_is_fewest(ice: [Point], starts: [Point], to: Point, m
 }
 
 // Whether `to` is at most one move further than `from`, if there's a way to that.
-internal spec fn follows(to: Int, from: Int) -> Bool { from < 0 or 0 <= to <= from + 1 }
+pub spec fn follows(to: Int, from: Int) -> Bool { from < 0 or 0 <= to <= from + 1 }
 
 // How a cell's distance depends on its neighbors'. This is all that the proofs need to know of it.
-internal proof fn distance_at(ice: [Point], starts: [Point], to: Point) {
+pub proof fn distance_at(ice: [Point], starts: [Point], to: Point) {
   spec here = distance(ice, starts, to)
   spec left = distance(ice, starts, to.left())
   spec right = distance(ice, starts, to.right())
@@ -126,12 +126,12 @@ proof fn one_more_move(ice: [Point], starts: [Point], to: Point, from: Point) {
   distance_is_fewest(ice, starts, to, there + 1)
 }
 
-internal spec fn can_reach(ice: [Point], starts: [Point], to: Point) -> Bool {
+pub spec fn can_reach(ice: [Point], starts: [Point], to: Point) -> Bool {
   distance(ice, starts, to) >= 0
 }
 
 // A set that has the starts, and that no move leads out of, has every cell that can be reached.
-internal proof fn closed_set_has(ice: [Point], starts: [Point], set: [Point], to: Point) {
+pub proof fn closed_set_has(ice: [Point], starts: [Point], set: [Point], to: Point) {
   require every point: Point {
     if starts.has(point) { set.has(point) }
   }
@@ -146,7 +146,7 @@ internal proof fn closed_set_has(ice: [Point], starts: [Point], set: [Point], to
   if distance(ice, starts, to) > 0 { closed_set_has(ice, starts, set, step_back(ice, starts, to)) }
 }
 
-internal spec fn touches(set: [Point], point: Point) -> Bool {
+pub spec fn touches(set: [Point], point: Point) -> Bool {
   set.has(point.left())
     or set.has(point.right())
     or set.has(point.above())
@@ -154,7 +154,7 @@ internal spec fn touches(set: [Point], point: Point) -> Bool {
 }
 
 // The cell before this one on a shortest way to it.
-internal spec fn step_back(ice: [Point], starts: [Point], to: Point) -> Point {
+pub spec fn step_back(ice: [Point], starts: [Point], to: Point) -> Point {
   opaque
 
   claim result == to.left() or result == to.right() or result == to.above() or result == to.below()
@@ -171,7 +171,7 @@ internal spec fn step_back(ice: [Point], starts: [Point], to: Point) -> Point {
 }
 
 // Distances don't depend on the order of the lists, or on whether the starts are on the ice.
-internal proof fn same_distance(
+pub proof fn same_distance(
   ice: [Point],
   starts: [Point],
   other_ice: [Point],
@@ -211,7 +211,7 @@ proof fn same_ways(
 }
 
 // The ice that's left once the skaters' own cells have cracked.
-internal spec fn intact_ice(ice: [Point], skaters: [Point]) -> [Point] {
+pub spec fn intact_ice(ice: [Point], skaters: [Point]) -> [Point] {
   opaque
 
   claim every point: Point {
@@ -222,12 +222,12 @@ internal spec fn intact_ice(ice: [Point], skaters: [Point]) -> [Point] {
 }
 
 // Whether a skater can get to a cell, and none of the others can get there sooner.
-internal spec fn is_nearest(ice: [Point], skaters: [Point], skater: Point, to: Point) -> Bool {
+pub spec fn is_nearest(ice: [Point], skaters: [Point], skater: Point, to: Point) -> Bool {
   can_reach(ice, [skater], to) and distance(ice, [skater], to) == distance(ice, skaters, to)
 }
 
 // No skater is nearer to a cell than all of them together.
-internal proof fn none_is_nearer(ice: [Point], skaters: [Point], skater: Point, to: Point) {
+pub proof fn none_is_nearer(ice: [Point], skaters: [Point], skater: Point, to: Point) {
   require skaters.has(skater)
 
   spec alone = distance(ice, [skater], to)
@@ -244,7 +244,7 @@ internal proof fn none_is_nearer(ice: [Point], skaters: [Point], skater: Point, 
 }
 
 // The start of a shortest way to a cell.
-internal spec fn origin(ice: [Point], skaters: [Point], to: Point) -> Point {
+pub spec fn origin(ice: [Point], skaters: [Point], to: Point) -> Point {
   opaque
 
   decreases distance(ice, skaters, to) + 1
@@ -256,7 +256,7 @@ internal spec fn origin(ice: [Point], skaters: [Point], to: Point) -> Point {
   }
 }
 
-internal proof fn one_is_nearest(ice: [Point], skaters: [Point], to: Point) {
+pub proof fn one_is_nearest(ice: [Point], skaters: [Point], to: Point) {
   spec skater = origin(ice, skaters, to)
 
   decreases distance(ice, skaters, to) + 1
@@ -272,7 +272,7 @@ internal proof fn one_is_nearest(ice: [Point], skaters: [Point], to: Point) {
 }
 
 // Each move changes the color of a skater's cell.
-internal proof fn moves_change_shade(ice: [Point], skater: Point, to: Point) {
+pub proof fn moves_change_shade(ice: [Point], skater: Point, to: Point) {
   spec moves = distance(ice, [skater], to)
 
   decreases distance(ice, [skater], to) + 1

@@ -2,24 +2,24 @@
 import ./distance { can_reach, distance, distance_at, step_back }
 import ./limits { Arena, limit_holds }
 import ./point { Point }
-import ./rules { Route, is_legal_route, is_upper_bound }
+import ../rules { Route, is_legal_route, is_upper_bound }
 
 // The arena leaves out the nooks, and has a bonus for ending beside one. The rest is as in
 // FloorPlan.
-internal spec data Floor { arena: Arena, squares: [Point], in_rooms: [Point], exits: [[Point]] }
+pub spec data Floor { arena: Arena, squares: [Point], in_rooms: [Point], exits: [[Point]] }
 
 // `way` is the position of a Direction.
-internal spec fn Floor.has_exit(self, cell: Point, way: Int) -> Bool {
+pub spec fn Floor.has_exit(self, cell: Point, way: Int) -> Bool {
   opaque
 
   0 <= way < min(@exits.size, 4) and @exits[way].has(cell)
 }
 
-internal spec fn reverse_of(way: Int) -> Int {
+pub spec fn reverse_of(way: Int) -> Int {
   if way < 2 { way + 2 } else { way - 2 }
 }
 
-internal spec fn is_in_square(cell: Point, square: Point) -> Bool {
+pub spec fn is_in_square(cell: Point, square: Point) -> Bool {
   opaque
 
   claim result == (0 <= cell.x - square.x <= 1 and 0 <= cell.y - square.y <= 1)
@@ -28,7 +28,7 @@ internal spec fn is_in_square(cell: Point, square: Point) -> Bool {
 }
 
 // The squares that a cell is in.
-internal spec fn squares_at(squares: [Point], cell: Point) -> [Point] {
+pub spec fn squares_at(squares: [Point], cell: Point) -> [Point] {
   opaque
 
   claim every square: Point {
@@ -39,14 +39,14 @@ internal spec fn squares_at(squares: [Point], cell: Point) -> [Point] {
 }
 
 // Whether a cell is in a square, and its squares don't just touch by their corners.
-internal spec fn is_inside(squares: [Point], cell: Point) -> Bool {
+pub spec fn is_inside(squares: [Point], cell: Point) -> Bool {
   (here, left) = (squares.has(cell), squares.has(cell.left()))
   (above, diagonal) = (squares.has(cell.above()), squares.has(cell.left().above()))
   (here or left or above or diagonal) and not (here == diagonal and left == above and here != left)
 }
 
 // Whether there's a way from square to square between two cells.
-internal spec fn are_linked(squares: [Point], from: Point, to: Point) -> Bool {
+pub spec fn are_linked(squares: [Point], from: Point, to: Point) -> Bool {
   opaque
 
   first = squares_at(squares, from)
@@ -56,13 +56,13 @@ internal spec fn are_linked(squares: [Point], from: Point, to: Point) -> Bool {
     or can_reach(squares, first, to.left().above())
 }
 
-internal spec fn Floor.share_room(self, one: Point, other: Point) -> Bool {
+pub spec fn Floor.share_room(self, one: Point, other: Point) -> Bool {
   opaque
 
   @in_rooms.has(one) and @in_rooms.has(other) and are_linked(@squares, one, other)
 }
 
-internal spec fn Floor.is_right_at(self, cell: Point, way: Int) -> Bool {
+pub spec fn Floor.is_right_at(self, cell: Point, way: Int) -> Bool {
   next = cell.moved(way)
   is_move = @arena.ice.has(cell) and @arena.ice.has(next)
   if @has_exit(cell, way) { return is_move and @has_exit(next, reverse_of(way)) }
@@ -70,13 +70,13 @@ internal spec fn Floor.is_right_at(self, cell: Point, way: Int) -> Bool {
 }
 
 // Whether two cells that are side by side are in one square.
-internal spec fn have_square(squares: [Point], one: Point, other: Point) -> Bool {
+pub spec fn have_square(squares: [Point], one: Point, other: Point) -> Bool {
   first = Point { x: min(one.x, other.x), y: min(one.y, other.y) }
   squares.has(first) or squares.has(if one.y == other.y { first.above() } else { first.left() })
 }
 
 // Whether each move is either by an exit, which leads both ways, or within a square of a room.
-internal spec fn Floor.is_right(self) -> Bool {
+pub spec fn Floor.is_right(self) -> Bool {
   opaque
 
   @arena.ice.has(@arena.skater)
@@ -86,7 +86,7 @@ internal spec fn Floor.is_right(self) -> Bool {
     }
 }
 
-internal proof fn exit_leads_back(floor: Floor, cell: Point, way: Int) {
+pub proof fn exit_leads_back(floor: Floor, cell: Point, way: Int) {
   require floor.is_right(), 0 <= way < 4
 
   spec next = cell.moved(way)
@@ -160,12 +160,12 @@ spec fn linking_square(squares: [Point], from: Point, to: Point) -> Point {
   ) else to.left().above()
 }
 
-internal proof fn is_in_own_room(floor: Floor, cell: Point) {
+pub proof fn is_in_own_room(floor: Floor, cell: Point) {
   require floor.is_right()
   claim floor.share_room(cell, cell) == floor.in_rooms.has(cell)
 }
 
-internal proof fn room_is_mutual(floor: Floor, one: Point, other: Point) {
+pub proof fn room_is_mutual(floor: Floor, one: Point, other: Point) {
   claim if floor.share_room(one, other) {
     floor.share_room(other, one) and floor.in_rooms.has(one) and floor.in_rooms.has(other)
   }
@@ -175,7 +175,7 @@ internal proof fn room_is_mutual(floor: Floor, one: Point, other: Point) {
   links_go_back(floor.squares, one, other, square)
 }
 
-internal proof fn room_is_whole(floor: Floor, one: Point, middle: Point, other: Point) {
+pub proof fn room_is_whole(floor: Floor, one: Point, middle: Point, other: Point) {
   require floor.is_right()
   claim if floor.share_room(one, middle) and floor.share_room(middle, other) {
     floor.share_room(one, other)
@@ -188,7 +188,7 @@ internal proof fn room_is_whole(floor: Floor, one: Point, middle: Point, other: 
 }
 
 // A move that isn't by an exit stays in one room.
-internal proof fn move_stays_in_room(floor: Floor, cell: Point, way: Int) {
+pub proof fn move_stays_in_room(floor: Floor, cell: Point, way: Int) {
   require floor.is_right(), 0 <= way < 4
 
   spec next = cell.moved(way)
@@ -198,7 +198,7 @@ internal proof fn move_stays_in_room(floor: Floor, cell: Point, way: Int) {
 }
 
 // Whether an arena has all of the ice but its nooks, and a bonus beside each of those.
-internal spec fn leaves_out_nooks(arena: Arena, ice: [Point]) -> Bool {
+pub spec fn leaves_out_nooks(arena: Arena, ice: [Point]) -> Bool {
   opaque
 
   every cell: Point, one: Point {
@@ -214,7 +214,7 @@ internal spec fn leaves_out_nooks(arena: Arena, ice: [Point]) -> Bool {
 }
 
 // Only a route's last cell can be a nook.
-internal proof fn nooks_add_one(arena: Arena, ice: [Point], bound: Int) {
+pub proof fn nooks_add_one(arena: Arena, ice: [Point], bound: Int) {
   require leaves_out_nooks(arena, ice), arena.is_limited_to(bound)
   claim is_upper_bound(ice, arena.skater, bound)
 
