@@ -48,7 +48,7 @@ inline fn best_ending<width, height>(
   edit grid: Grid<width, height>,
   skater: Cell,
   arena: ProofOnly<Arena>,
-) -> (Ending, ProofOnly<Search>) {
+) -> (Ending, ProofOnly<WalkState>) {
   spec layout = layout_of(width, height)
   proved require layout.is_clean(grid.marks)
   proved require layout.shows(grid.marks, arena.ice),
@@ -64,23 +64,23 @@ inline fn best_ending<width, height>(
 
   var stack = Stack<Tally>.new(width * height)
   var walk = Walk.new(edit grid, edit stack, grid.place_of(skater), Tally {})
-  spec first = walk.search
+  spec first = walk.state
   proof tallies_start(first, arena, stack.frames, walk.here.summary)
   prove first.steps_left() <= 2 * layout.size + 1
   loop {
-    invariant walk.is_on(grid, stack), walk.search.is_run_of(first)
-    invariant is_tallied(walk.search, arena, stack.frames, walk.here.summary)
-    invariant walk.here.summary.ends_in(walk.search),
-      every frame in stack.frames { frame.summary.ends_in(walk.search) }
+    invariant walk.is_on(grid, stack), walk.state.is_run_of(first)
+    invariant is_tallied(walk.state, arena, stack.frames, walk.here.summary)
+    invariant walk.here.summary.ends_in(walk.state),
+      every frame in stack.frames { frame.summary.ends_in(walk.state) }
     invariant stack.frames.sum(frame => frame.summary.weight())
         + walk.here.summary.weight()
-        + walk.search.steps_left()
+        + walk.state.steps_left()
       <= first.steps_left()
-    decreases walk.search.steps_left()
+    decreases walk.state.steps_left()
 
-    spec (before, frames, last) = (walk.search, stack.frames, walk.here)
+    spec (before, frames, last) = (walk.state, stack.frames, walk.here)
     if walk.go_on(edit grid, edit stack, Tally {}) {
-      proof tallies_go_on(before, walk.search, arena, frames, last, walk.here.summary)
+      proof tallies_go_on(before, walk.state, arena, frames, last, walk.here.summary)
       continue
     }
 
@@ -89,20 +89,20 @@ inline fn best_ending<width, height>(
     prove frames == stack.frames + [frames[frames.size - 1]]
     prove stack.frames.sum(frame => frame.summary.weight()) >= 0
     prove walk.here.summary.weight() + beyond.weight() <= 2 * layout.size
-    walk.here.summary.add(visit, beyond, walk.search)
-    proof tallies_back_out(before, walk.search, arena, frames, last.summary, walk.here.summary)
+    walk.here.summary.add(visit, beyond, walk.state)
+    proof tallies_back_out(before, walk.state, arena, frames, last.summary, walk.here.summary)
   }
 
-  proof tallies_end(walk.search, arena, stack.frames, walk.here.summary)
-  (walk.here.summary.same.onward, walk.search)
+  proof tallies_end(walk.state, arena, stack.frames, walk.here.summary)
+  (walk.here.summary.same.onward, walk.state)
 }
 
 // Adds what's beyond one of this cell's neighbors.
-inline fn Tally.add(edit self, visit: Visit, beyond: Tally, search: ProofOnly<Search>) {
-  proved require @ends_in(search), beyond.ends_in(search), ends_on_visited(search, visit.place)
+inline fn Tally.add(edit self, visit: Visit, beyond: Tally, state: ProofOnly<WalkState>) {
+  proved require @ends_in(state), beyond.ends_in(state), ends_on_visited(state, visit.place)
   proved require @weight() + beyond.weight() < 1 << 30
   claim never panics
-  claim @ends_in(search), @weight() <= (old self).weight() + beyond.weight() + 1
+  claim @ends_in(state), @weight() <= (old self).weight() + beyond.weight() + 1
   claim @has_added(old self, beyond, visit.opens_chamber)
 
   same = beyond.same.merged(ColorTally { count: 1, onward: visit.place })

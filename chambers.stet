@@ -21,7 +21,7 @@ pub simd fn chambers<width, height>(ice: Cells<width, height>, skater: Cell) -> 
   loop {
     invariant walk.here.summary >= 0, every frame in stack.frames { frame.summary >= 0 }
     invariant stack.frames.sum(frame => frame.summary) + walk.here.summary == unassigned.size
-    decreases walk.search.steps_left()
+    decreases walk.state.steps_left()
 
     if walk.go_on(edit grid, edit stack, 0) { continue }
     (visit, beyond) = walk.back_out(grid, edit stack) else break
@@ -56,18 +56,18 @@ pub simd fn chokepoints<width, height>(
   var grid = Grid.new(ice), found = Cells<width, height>.empty()
   var stack = Stack<()>.new(width * height)
   var walk = Walk.new(edit grid, edit stack, grid.place_of(skater), ())
-  spec first = walk.search
+  spec first = walk.state
   spec arena = Arena { ice: ice.members(), skater: point_of(skater), bonus: [] }
   proof gates_start(first, arena)
   loop {
-    invariant walk.is_on(grid, stack), walk.search.is_run_of(first), has_reached(walk.search, arena)
-    decreases walk.search.steps_left()
+    invariant walk.is_on(grid, stack), walk.state.is_run_of(first), has_reached(walk.state, arena)
+    decreases walk.state.steps_left()
 
-    spec (before, earlier) = (walk.search, found)
+    spec (before, earlier) = (walk.state, found)
     if walk.go_on(edit grid, edit stack, ()) {
-      proof reach_goes_on(before, walk.search, arena)
-      prove every gate: Point { is_judged(walk.search, arena, gate, found.holds(gate)) } by {
-        gates_go_on(before, walk.search, arena, gate, found.holds(gate))
+      proof reach_goes_on(before, walk.state, arena)
+      prove every gate: Point { is_judged(walk.state, arena, gate, found.holds(gate)) } by {
+        gates_go_on(before, walk.state, arena, gate, found.holds(gate))
       }
 
       continue
@@ -75,18 +75,18 @@ pub simd fn chokepoints<width, height>(
 
     (visit, _) = walk.back_out(grid, edit stack) else break
     parent = cell_at(visit.parent, width)
-    prove point_of(parent) == walk.search.cell_at(walk.depth)
-    proof trail_is_on_rink(walk.search)
+    prove point_of(parent) == walk.state.cell_at(walk.depth)
+    proof trail_is_on_rink(walk.state)
     if visit.opens_chamber { found.add(parent) }
-    prove every gate: Point { is_judged(walk.search, arena, gate, found.holds(gate)) } by {
-      gates_back_out(before, walk.search, arena, gate, earlier.holds(gate), found.holds(gate))
+    prove every gate: Point { is_judged(walk.state, arena, gate, found.holds(gate)) } by {
+      gates_back_out(before, walk.state, arena, gate, earlier.holds(gate), found.holds(gate))
     }
   }
 
   prove every gate: Point {
     gate == arena.skater or found.holds(gate) == is_chokepoint(arena.ice, arena.skater, gate)
   } by {
-    gates_end(walk.search, arena, gate, found.holds(gate))
+    gates_end(walk.state, arena, gate, found.holds(gate))
   }
 
   found.remove(skater)

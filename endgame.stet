@@ -333,50 +333,50 @@ fn bound_from<width, height>(
   spec arena = Arena { ice: grid.members(), skater: layout.point_at(start), bonus: [] }
   visited.clear()
   var walk = Walk.new(edit grid, edit stack, start, Tally {})
-  spec first = walk.search
+  spec first = walk.state
   proof tallies_start(first, arena, stack.frames, walk.here.summary)
   prove first.steps_left() <= 2 * layout.size + 1
   loop {
-    invariant walk.is_on(grid, stack), walk.search.is_run_of(first)
-    invariant is_tallied(walk.search, arena, stack.frames, walk.here.summary)
-    invariant walk.here.summary.ends_in(walk.search),
-      every frame in stack.frames { frame.summary.ends_in(walk.search) }
+    invariant walk.is_on(grid, stack), walk.state.is_run_of(first)
+    invariant is_tallied(walk.state, arena, stack.frames, walk.here.summary)
+    invariant walk.here.summary.ends_in(walk.state),
+      every frame in stack.frames { frame.summary.ends_in(walk.state) }
     invariant stack.frames.sum(frame => frame.summary.weight())
         + walk.here.summary.weight()
-        + walk.search.steps_left()
+        + walk.state.steps_left()
       <= first.steps_left()
     invariant every place in 0..layout.size {
-      walk.search.has_finished(place) == visited.has(u32(place))
+      walk.state.has_finished(place) == visited.has(u32(place))
     }
 
     invariant every place in visited { place < layout.size }
-    decreases walk.search.steps_left()
+    decreases walk.state.steps_left()
 
-    spec (before, frames, last) = (walk.search, stack.frames, walk.here)
+    spec (before, frames, last) = (walk.state, stack.frames, walk.here)
     if walk.go_on(edit grid, edit stack, Tally {}) {
-      proof tallies_go_on(before, walk.search, arena, frames, last, walk.here.summary)
-      proof going_on_finishes_nothing(before, walk.search)
+      proof tallies_go_on(before, walk.state, arena, frames, last, walk.here.summary)
+      proof going_on_finishes_nothing(before, walk.state)
       continue
     }
 
     (visit, beyond) = walk.back_out(grid, edit stack) else break
-    proof backing_out_finishes_one(before, walk.search)
+    proof backing_out_finishes_one(before, walk.state)
     prove before.has_frame(before.depth()) and before.is_marked_right(before.here())
     prove frames == stack.frames + [frames[frames.size - 1]]
     prove stack.frames.sum(frame => frame.summary.weight()) >= 0
     prove walk.here.summary.weight() + beyond.weight() <= 2 * layout.size
     visited.push(visit.place)
-    walk.here.summary.add(visit, beyond, walk.search)
-    proof tallies_back_out(before, walk.search, arena, frames, last.summary, walk.here.summary)
+    walk.here.summary.add(visit, beyond, walk.state)
+    proof tallies_back_out(before, walk.state, arena, frames, last.summary, walk.here.summary)
   }
 
-  proof tallies_end(walk.search, arena, stack.frames, walk.here.summary)
+  proof tallies_end(walk.state, arena, stack.frames, walk.here.summary)
   bound = Int(walk.here.summary.same.onward / one_move)
   proof limit_is_upper_bound(arena, bound)
   visited.push(start)
   grid.set_all(visited, open)
   prove every place in 0..layout.size { grid.marks[place] == first.ice[place] } by {
-    prove walk.search.is_marked_right(place)
+    prove walk.state.is_marked_right(place)
   }
 
   bound

@@ -1,4 +1,4 @@
-// A bitboard as one array of words, for a search that tests a cell at a time. A cell is known by
+// A bitboard as one array of words, for a survey, which tests a cell at a time. A cell is known by
 // its spot, which is the index of its bit, so a test is just a load and a shift.
 //
 // The words are in a bitboard's own order, except that the strips of a row are together.

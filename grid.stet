@@ -1,10 +1,10 @@
-// The ice as a number for each cell, for the searches that go one cell at a time.
+// The ice as a number for each cell, for the analyses that go one cell at a time.
 import ./cell { Cell }
 import ./cells { Cells }
 import ./proofs/point { Point, point_of, rectangle }
-import ./proofs/search {
-  Search, backing_out_is, backing_out_is_valid, going_on_is_valid, going_on_uses_a_step, has_parent,
-  layout_of, place_is_point, point_is_place, search_from, search_starts,
+import ./proofs/walk_state {
+  WalkState, backing_out_is, backing_out_is_valid, going_on_is_valid, going_on_uses_a_step,
+  has_parent, layout_of, place_is_point, point_is_place, first_state, first_state_is_valid,
 }
 
 // A cell that a walk has visited is marked with its depth, which is between these two. So once a
@@ -44,7 +44,7 @@ internal type Stack<Summary> { internal readonly frames: List<Frame<Summary>> }
 internal type Walk<Summary> {
   internal here: Frame<Summary>,
   internal readonly depth: u32,
-  internal readonly search: ProofOnly<Search>,
+  internal readonly state: ProofOnly<WalkState>,
 }
 
 internal inline fn Stack.new(cell_count: Size) -> Stack<Summary> {
@@ -205,22 +205,22 @@ internal proof fn same_grid<width, height>(one: Grid<width, height>, other: Grid
   }
 }
 
-// Whether the walk and its grid are at the point that `search` describes.
+// Whether the walk and its grid are at the point that `state` describes.
 internal spec fn Walk.is_on<Summary, width, height>(
   self,
   grid: Grid<width, height>,
   stack: Stack<Summary>,
 ) -> Bool {
-  @search.is_valid()
-    and @search.layout == layout_of(width, height)
-    and @search.marks == grid.marks
-    and @depth == @search.depth()
+  @state.is_valid()
+    and @state.layout == layout_of(width, height)
+    and @state.marks == grid.marks
+    and @depth == @state.depth()
     and stack.frames.size == @depth - 1
-    and @here.place == @search.here()
-    and @here.low == @search.low_at(@depth)
+    and @here.place == @state.here()
+    and @here.low == @state.low_at(@depth)
     and every k in 0..stack.frames.size {
-      stack.frames[k].place == @search.place_at(k + 1)
-        and stack.frames[k].low == @search.low_at(k + 1)
+      stack.frames[k].place == @state.place_at(k + 1)
+        and stack.frames[k].low == @state.low_at(k + 1)
     }
 }
 
@@ -232,17 +232,13 @@ internal inline fn Walk.new<Summary: Plain, width, height>(
 ) -> Walk<Summary> {
   spec layout = layout_of(width, height)
   proved require layout.is_clean(grid.marks), layout.has(start)
-  claim result.is_on(grid, stack), result.search == search_from(layout, old grid.marks, start)
+  claim result.is_on(grid, stack), result.state == first_state(layout, old grid.marks, start)
   claim identical(result.here.summary, empty)
 
-  search: ProofOnly<Search> = proof_only(search_from(layout, grid.marks, start))
+  state: ProofOnly<WalkState> = proof_only(first_state(layout, grid.marks, start))
   stack.frames.clear()
   grid.marks[start] = start_depth
-  Walk {
-    here: Frame { place: start, low: start_depth, summary: empty },
-    depth: start_depth,
-    search,
-  }
+  Walk { here: Frame { place: start, low: start_depth, summary: empty }, depth: start_depth, state }
 }
 
 // Moves to an open neighbor, if there is one.
@@ -256,14 +252,14 @@ internal inline fn Walk.go_on<Summary: Plain, width, height>(
   proved require @is_on(grid, stack)
   claim @is_on(grid, stack)
   claim if not result {
-    @search.is_stuck()
+    @state.is_stuck()
       and identical(self, old self)
       and identical(stack, old stack)
       and grid == old grid
   }
 
   claim if result {
-    (old @search).goes_on_to(@search) and 0 <= @search.steps_left() < (old @search).steps_left()
+    (old @state).goes_on_to(@state) and 0 <= @state.steps_left() < (old @state).steps_left()
   }
 
   claim if result {
@@ -291,8 +287,8 @@ internal inline fn Walk.go_on<Summary: Plain, width, height>(
   around[next] = @depth
   @here = Frame { place: u32(first + next), low: @depth, summary: empty }
 
-  @search = proof_only(@search.entered(first + next, grid.marks))
-  proof going_on_is_valid(old @search, @search)
+  @state = proof_only(@state.entered(first + next, grid.marks))
+  proof going_on_is_valid(old @state, @state)
   true
 }
 
@@ -303,18 +299,18 @@ internal inline fn Walk.back_out<Summary: Plain, width, height>(
   edit stack: Stack<Summary>,
 ) -> (Visit, Summary)? {
   require width > 0, height > 0
-  spec before = old @search
-  proved require @is_on(grid, stack), @search.is_stuck()
+  spec before = old @state
+  proved require @is_on(grid, stack), @state.is_stuck()
   claim @is_on(grid, stack)
   claim if result is none {
-    identical(self, old self) and identical(stack, old stack) and @search.is_over()
+    identical(self, old self) and identical(stack, old stack) and @state.is_over()
   }
 
   claim if result is some((visit, summary)) {
-    before.backs_out_to(@search)
-      and 0 <= @search.steps_left() < before.steps_left()
+    before.backs_out_to(@state)
+      and 0 <= @state.steps_left() < before.steps_left()
       and visit.place == before.here()
-      and visit.parent == @search.here()
+      and visit.parent == @state.here()
       and visit.moves == @depth
       and visit.opens_chamber == before.opens_chamber()
       and identical(summary, (old @here).summary)
@@ -338,8 +334,8 @@ internal inline fn Walk.back_out<Summary: Plain, width, height>(
 
   parent.low = min(parent.low, low)
 
-  @search = proof_only(before.backed_out())
-  proof backing_out_is_valid(before, @search)
+  @state = proof_only(before.backed_out())
+  proof backing_out_is_valid(before, @state)
   (visit, replace(edit @here, parent).summary)
 }
 
@@ -348,28 +344,26 @@ internal inline fn Grid.add_trail_to<width, height>(
   self,
   end: Place,
   edit route: List<Place>,
-  search: ProofOnly<Search>,
+  state: ProofOnly<WalkState>,
 ) {
   require width > 0, height > 0
   require start_depth <= @marks[end] < blocked
-  proved require search.is_valid(),
-    search.layout == layout_of(width, height),
-    search.marks == @marks
-  claim (old route).is_prefix_of(route), search.leads_to(end, route[(old route).size..])
+  proved require state.is_valid(), state.layout == layout_of(width, height), state.marks == @marks
+  claim (old route).is_prefix_of(route), state.leads_to(end, route[(old route).size..])
 
   first = route.size
   route.grow_by(@marks[end] - start_depth, end)
   edit trail = route[first..]
   for index in reverse 1..trail.size {
     invariant trail.size == 0 or trail[trail.size - 1] == end
-    invariant every k in max(index - 1, 0)..trail.size { search.mark(trail[k]) == k + 2 }
-    invariant every k in max(index, 1)..trail.size { search.layout.joins(trail[k - 1], trail[k]) }
+    invariant every k in max(index - 1, 0)..trail.size { state.mark(trail[k]) == k + 2 }
+    invariant every k in max(index, 1)..trail.size { state.layout.joins(trail[k - 1], trail[k]) }
 
-    proof has_parent(search, trail[index])
+    proof has_parent(state, trail[index])
     trail[index - 1] = @neighbor_marked(trail[index], u32(index) + start_depth)
   }
 
-  proof if trail.size > 0 { has_parent(search, trail[0]) }
+  proof if trail.size > 0 { has_parent(state, trail[0]) }
 }
 
 // A visited neighbor is always an ancestor or a descendant, so only a cell's parent has the depth

@@ -1,7 +1,7 @@
 // Sums the ice up as a few rooms and the narrow passages between them, a whole bitboard at a time.
 //
 // No single cell can divide a square of 2 by 2, or any number of them that are joined side to side.
-// Those make a room. So a room lies within one chamber, and a search can take it in one step.
+// Those make a room. So a room lies within one chamber, and a survey can take it in one step.
 import ./cell { Cell }
 import ./cells { Cells, has_bit_for }
 import ./proofs/distance { can_reach, same_distance }

@@ -68,7 +68,7 @@ internal simd fn plan_route<width, height>(
   var grid = copy scouted
   spec course = Course { layout: layout_of(width, height), ice: grid.marks }
   spec arena = Arena { ice: grid.members(), skater: point_of(skater), bonus: [] }
-  (ending, search) = best_ending(edit scouted, skater, proof_only(arena))
+  (ending, state) = best_ending(edit scouted, skater, proof_only(arena))
   bound = Int(ending / one_move)
   proof limit_is_upper_bound(arena, bound)
   if bound == 0 {
@@ -84,9 +84,9 @@ internal simd fn plan_route<width, height>(
   // The route's cells are always blocked in the grid, and it only gains open ones.
   var route: List<Place> = [grid.place_of(skater)]
   spec start = route[0]
-  proof places_are_cells(course.layout, start, search.start())
-  scouted.add_trail_to(u32(ending % one_move), edit route, search)
-  prove course.has_path(route) by { trail_is_path(search, ending % one_move, route) }
+  proof places_are_cells(course.layout, start, state.start())
+  scouted.add_trail_to(u32(ending % one_move), edit route, state)
+  prove course.has_path(route) by { trail_is_path(state, ending % one_move, route) }
   grid.set_all(route, blocked)
   stretch(edit grid, edit route, work, proof_only(course))
   skate_on(edit grid, edit route, proof_only(course))
@@ -248,14 +248,14 @@ fn with_detours<width, height>(
     spec before = grid.marks
     prove (done + route[index + 1..])[done.size - 1] == here
     prove course.layout.is_clean(before), course.layout.has(here), before[here] == blocked
-    (best, search) = best_detour(edit grid, edit stack, edit visited, route, index, index_at)
+    (best, state) = best_detour(edit grid, edit stack, edit visited, route, index, index_at)
     work_left -= visited.size + overhead
-    prove search.has_frame(1)
+    prove state.has_frame(1)
     spec front = done
     trail_start = done.size
-    grid.add_trail_to(best.end, edit done, search)
+    grid.add_trail_to(best.end, edit done, state)
     spec trail = done[trail_start..]
-    prove every k in 0..trail.size { search.mark(trail[k]) < blocked }
+    prove every k in 0..trail.size { state.mark(trail[k]) < blocked }
     grid.set_all(visited, open)
     grid.set_all(route[index + 1..best.rejoin], open)
     grid.set_all(done[trail_start..], blocked)
@@ -264,7 +264,7 @@ fn with_detours<width, height>(
     prove front + route[index + 1..] == front + route[index + 1..best.rejoin] + route[best.rejoin..]
     proof detour(
       course,
-      search,
+      state,
       grid.marks,
       front,
       route[index + 1..best.rejoin],
@@ -286,7 +286,7 @@ inline fn best_detour<width, height>(
   route: [Place],
   index: Size,
   index_at: [u32],
-) -> (Detour, ProofOnly<Search>) {
+) -> (Detour, ProofOnly<WalkState>) {
   require width > 0, height > 0, index < route.size
   spec layout = layout_of(width, height)
   proved require layout.is_clean(grid.marks),
@@ -305,21 +305,21 @@ inline fn best_detour<width, height>(
   var best = Detour { end: route[index], rejoin: index + 1, gain: 0 }
   visited.clear()
   var walk = Walk.new(edit grid, edit stack, route[index], ())
-  spec first = walk.search
+  spec first = walk.state
   loop {
-    invariant walk.is_on(grid, stack), walk.search.is_run_of(first)
+    invariant walk.is_on(grid, stack), walk.state.is_run_of(first)
 
-    invariant best.fits(walk.search, route, index)
-    decreases walk.search.steps_left()
+    invariant best.fits(walk.state, route, index)
+    decreases walk.state.steps_left()
 
-    spec before = walk.search
+    spec before = walk.state
     if walk.go_on(edit grid, edit stack, ()) {
-      proof going_on_finishes_nothing(before, walk.search)
+      proof going_on_finishes_nothing(before, walk.state)
       continue
     }
 
-    (visit, _) = walk.back_out(grid, edit stack) else return (best, walk.search)
-    proof backing_out_finishes_one(before, walk.search)
+    (visit, _) = walk.back_out(grid, edit stack) else return (best, walk.state)
+    proof backing_out_finishes_one(before, walk.state)
     proof trail_is_on_rink(before)
     visited.push(visit.place)
     var rejoin = route.size

@@ -1,7 +1,7 @@
 // Finds the survival bound from a floor plan.
 //
-// It's the same search for chambers as a Walk's, but it takes a whole room or corridor in one
-// step, and only stops at junctions and at the doors of rooms.
+// It finds the same chambers as a Walk, but it takes a whole room or corridor in one step, and only
+// stops at junctions and at the doors of rooms.
 part proofs/survey
 
 import ./cell { Cell }
@@ -33,18 +33,18 @@ const max_depth = 250
 
 type TooIntricate {}
 
-// A cell's mark is one of these, or else the depth at which the search came to it.
+// A cell's mark is one of these, or else the depth at which the survey came to it.
 const unvisited: u8 = 0
 const passed: u8 = 255
 
-// What the search has found beyond a cell, in the chamber that it hasn't finished with. `low` is
+// What the survey has found beyond a cell, in the chamber that it hasn't finished with. `low` is
 // the least depth that any of that touches, and the colors are relative to the cell.
 type Findings { low: Int, same: ColorTally = ColorTally {}, opposite: ColorTally = ColorTally {} }
 
 // `onward` is the most moves that later chambers allow, after leaving by a cell of this color.
 type ColorTally { count: Int = 0, onward: Int = 0 }
 
-// `doors` is a stack of the cells that have exits, in the rooms that the search is in.
+// `doors` is a stack of the cells that have exits, in the rooms that the survey is in.
 type Survey<width, height> {
   plan: FloorPlan<width, height>,
   marks: [u8; spots_per_panel * ((height + 31) / 32) * ((width + 63) / 64)],
@@ -160,7 +160,7 @@ inline fn Survey.visit(
   findings
 }
 
-// The search recurses through this. A room's doors use the inline copy, to save a call each.
+// The survey recurses through this. A room's doors use the inline copy, to save a call each.
 simd fn Survey.follow(
   edit self,
   from: Spot,
@@ -275,7 +275,7 @@ inline fn Survey.follow_corridor(
     mark = @marks[spot]
     prove mark == now.mark(corridor.next())
     if mark != unvisited {
-      // This keeps the search from following the corridor again from its other end.
+      // This keeps the survey from following the corridor again from its other end.
       if length > 0 { @set_mark(previous, passed) }
       proof corridor_meets_mark(before, now, @progress, corridor, passed)
       return (length, Findings { low: mark })

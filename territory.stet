@@ -43,10 +43,10 @@ import ./rules {
   Route, gets_first, is_chokepoint, is_dead_end, is_legal_route, is_legal_up_to, is_tie,
   is_upper_bound, outlasts,
 }
-import ./proofs/search {
-  Layout, Search, backing_out_finishes_one, going_on_by_cell, going_on_finishes_nothing,
+import ./proofs/walk_state {
+  Layout, WalkState, backing_out_finishes_one, going_on_by_cell, going_on_finishes_nothing,
   last_frame_is_sealed, last_frame_leads_back, layout_of, owners_by_cell, place_is_point,
-  places_are_cells, point_is_place, search_from, starting_by_cell, trail_is_on_rink,
+  places_are_cells, point_is_place, first_state, starting_by_cell, trail_is_on_rink,
 }
 import ./survey
 

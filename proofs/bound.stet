@@ -22,17 +22,17 @@ spec fn Tally.has_added(self, before: Tally, beyond: Tally, opens_chamber: Bool)
   }
 }
 
-spec fn ends_on_visited(search: Search, ending: Int) -> Bool {
-  open < search.mark(ending % one_move) < blocked
+spec fn ends_on_visited(state: WalkState, ending: Int) -> Bool {
+  open < state.mark(ending % one_move) < blocked
 }
 
-spec fn ColorTally.ends_in(self, search: Search) -> Bool {
-  self == ColorTally {} or ends_on_visited(search, @onward)
+spec fn ColorTally.ends_in(self, state: WalkState) -> Bool {
+  self == ColorTally {} or ends_on_visited(state, @onward)
 }
 
 // Whether the endings that a tally has are at cells that the walk has visited.
-spec fn Tally.ends_in(self, search: Search) -> Bool {
-  @same.ends_in(search) and @opposite.ends_in(search)
+spec fn Tally.ends_in(self, state: WalkState) -> Bool {
+  @same.ends_in(state) and @opposite.ends_in(state)
 }
 
 // This grows by at most one for each cell, so no sum overflows.
@@ -46,42 +46,42 @@ spec fn tally_at(frames: [Frame<Tally>], last: Tally, depth: Int) -> Tally {
   if 1 <= depth <= frames.size { frames[depth - 1].summary } else { last }
 }
 
-spec fn is_covered(search: Search, arena: Arena, depth: Int, tally: Tally) -> Bool {
+spec fn is_covered(state: WalkState, arena: Arena, depth: Int, tally: Tally) -> Bool {
   opaque
 
-  arena.covers(search.owned_by(depth), tally.limits(search.cell_at(depth)))
+  arena.covers(state.owned_by(depth), tally.limits(state.cell_at(depth)))
 }
 
-spec fn is_tallied(search: Search, arena: Arena, frames: [Frame<Tally>], last: Tally) -> Bool {
+spec fn is_tallied(state: WalkState, arena: Arena, frames: [Frame<Tally>], last: Tally) -> Bool {
   opaque
 
-  search.explores(arena)
-    and search.has_whole_trail()
+  state.explores(arena)
+    and state.has_whole_trail()
     and arena.bonus.size == 0
-    and frames.size == search.depth() - 1
+    and frames.size == state.depth() - 1
     and tally_at(frames, last, 1).opposite.count == 0
-    and every depth in 1..search.depth() + 1 {
-      is_covered(search, arena, depth, tally_at(frames, last, depth))
+    and every depth in 1..state.depth() + 1 {
+      is_covered(state, arena, depth, tally_at(frames, last, depth))
     }
 }
 
-proof fn new_frame_is_covered(search: Search, arena: Arena, depth: Int) {
+proof fn new_frame_is_covered(state: WalkState, arena: Arena, depth: Int) {
   require depth >= 1,
     arena.bonus.size == 0,
     every point: Point {
-      (search.owner_of(point) == depth) == (point == search.cell_at(depth))
+      (state.owner_of(point) == depth) == (point == state.cell_at(depth))
     }
 
-  claim is_covered(search, arena, depth, Tally {})
+  claim is_covered(state, arena, depth, Tally {})
 
-  cell = search.cell_at(depth)
+  cell = state.cell_at(depth)
   cover_one(arena, cell, 0)
-  cover_again(arena, search.owned_by(depth), Tally {}.limits(cell), [cell], Tally {}.limits(cell))
+  cover_again(arena, state.owned_by(depth), Tally {}.limits(cell), [cell], Tally {}.limits(cell))
 }
 
 proof fn old_frame_is_covered(
-  before: Search,
-  after: Search,
+  before: WalkState,
+  after: WalkState,
   arena: Arena,
   depth: Int,
   tally: Tally,
@@ -97,19 +97,19 @@ proof fn old_frame_is_covered(
   cover_again(arena, after.owned_by(depth), limits, before.owned_by(depth), limits)
 }
 
-proof fn tallies_start(search: Search, arena: Arena, frames: [Frame<Tally>], last: Tally) {
-  require search.has_shape(),
-    search == search_from(search.layout, search.ice, search.start()),
-    search.explores(arena)
+proof fn tallies_start(state: WalkState, arena: Arena, frames: [Frame<Tally>], last: Tally) {
+  require state.has_shape(),
+    state == first_state(state.layout, state.ice, state.start()),
+    state.explores(arena)
   require arena.bonus.size == 0, frames.size == 0, last == Tally {}
-  claim is_tallied(search, arena, frames, last)
+  claim is_tallied(state, arena, frames, last)
 
-  new_frame_is_covered(search, arena, 1)
+  new_frame_is_covered(state, arena, 1)
 }
 
 proof fn tallies_go_on(
-  before: Search,
-  after: Search,
+  before: WalkState,
+  after: WalkState,
   arena: Arena,
   frames: [Frame<Tally>],
   parent: Frame<Tally>,
@@ -129,8 +129,8 @@ proof fn tallies_go_on(
 }
 
 proof fn tallies_back_out(
-  before: Search,
-  after: Search,
+  before: WalkState,
+  after: WalkState,
   arena: Arena,
   frames: [Frame<Tally>],
   beyond: Tally,
@@ -186,10 +186,10 @@ proof fn tallies_back_out(
   prove after.has_whole_trail()
 }
 
-proof fn tallies_end(search: Search, arena: Arena, frames: [Frame<Tally>], last: Tally) {
-  require search.is_over(), is_tallied(search, arena, frames, last)
+proof fn tallies_end(state: WalkState, arena: Arena, frames: [Frame<Tally>], last: Tally) {
+  require state.is_over(), is_tallied(state, arena, frames, last)
   claim arena.is_limited_to(last.same.onward / one_move)
 
-  last_frame_is_sealed(search, arena)
-  cover_all(arena, search.owned_by(1), last.limits(arena.skater))
+  last_frame_is_sealed(state, arena)
+  cover_all(arena, state.owned_by(1), last.limits(arena.skater))
 }

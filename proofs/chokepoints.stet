@@ -7,32 +7,32 @@ spec fn gets_around(arena: Arena, gate: Point, to: Point) -> Bool {
   can_reach(intact_ice(arena.ice, [gate]), [arena.skater], to)
 }
 
-spec fn has_reached(search: Search, arena: Arena) -> Bool {
-  search.explores(arena) and every cell: Point {
-    if search.owner_of(cell) > 0 {
+spec fn has_reached(state: WalkState, arena: Arena) -> Bool {
+  state.explores(arena) and every cell: Point {
+    if state.owner_of(cell) > 0 {
       arena.has(cell) and can_reach(arena.ice, [arena.skater], cell)
     }
   }
 }
 
 // A cell that's beyond a gate on the trail has a way around it if the trail's next cell does.
-spec fn is_joined(search: Search, arena: Arena, gate: Point, cell: Point) -> Bool {
-  depth = search.owner_of(gate)
-  if depth > 0 and search.cell_at(depth) == gate and search.owner_of(cell) > depth {
-    gets_around(arena, gate, cell) == gets_around(arena, gate, search.cell_at(depth + 1))
+spec fn is_joined(state: WalkState, arena: Arena, gate: Point, cell: Point) -> Bool {
+  depth = state.owner_of(gate)
+  if depth > 0 and state.cell_at(depth) == gate and state.owner_of(cell) > depth {
+    gets_around(arena, gate, cell) == gets_around(arena, gate, state.cell_at(depth + 1))
   } else {
     gets_around(arena, gate, cell)
   }
 }
 
 // Whether it's right, so far, to have found this cell or not to have.
-spec fn is_judged(search: Search, arena: Arena, gate: Point, is_found: Bool) -> Bool {
+spec fn is_judged(state: WalkState, arena: Arena, gate: Point, is_found: Bool) -> Bool {
   opaque
 
   if gate == arena.skater { return true }
   if is_found { return is_chokepoint(arena.ice, arena.skater, gate) }
   every cell: Point {
-    if search.owner_of(cell) > 0 and cell != gate { is_joined(search, arena, gate, cell) }
+    if state.owner_of(cell) > 0 and cell != gate { is_joined(state, arena, gate, cell) }
   }
 }
 
@@ -76,17 +76,17 @@ proof fn sealed_in(arena: Arena, part: [Point], cell: Point) {
   }
 }
 
-proof fn gates_start(search: Search, arena: Arena) {
-  require search.has_shape(),
-    search == search_from(search.layout, search.ice, search.start()),
-    search.explores(arena)
-  claim has_reached(search, arena)
-  claim every gate: Point { is_judged(search, arena, gate, false) } by {
+proof fn gates_start(state: WalkState, arena: Arena) {
+  require state.has_shape(),
+    state == first_state(state.layout, state.ice, state.start()),
+    state.explores(arena)
+  claim has_reached(state, arena)
+  claim every gate: Point { is_judged(state, arena, gate, false) } by {
     distance_at(intact_ice(arena.ice, [gate]), [arena.skater], arena.skater)
   }
 }
 
-proof fn reach_goes_on(before: Search, after: Search, arena: Arena) {
+proof fn reach_goes_on(before: WalkState, after: WalkState, arena: Arena) {
   require before.has_shape(),
     after.has_shape(),
     before.goes_on_to(after),
@@ -99,7 +99,13 @@ proof fn reach_goes_on(before: Search, after: Search, arena: Arena) {
   distance_at(arena.ice, [arena.skater], next)
 }
 
-proof fn gates_go_on(before: Search, after: Search, arena: Arena, gate: Point, is_found: Bool) {
+proof fn gates_go_on(
+  before: WalkState,
+  after: WalkState,
+  arena: Arena,
+  gate: Point,
+  is_found: Bool,
+) {
   require before.has_shape(),
     after.has_shape(),
     before.goes_on_to(after),
@@ -116,8 +122,8 @@ proof fn gates_go_on(before: Search, after: Search, arena: Arena, gate: Point, i
 }
 
 proof fn gates_back_out(
-  before: Search,
-  after: Search,
+  before: WalkState,
+  after: WalkState,
   arena: Arena,
   gate: Point,
   was_found: Bool,
@@ -153,14 +159,14 @@ proof fn gates_back_out(
   }
 }
 
-proof fn gates_end(search: Search, arena: Arena, gate: Point, is_found: Bool) {
-  require search.is_over(), has_reached(search, arena), is_judged(search, arena, gate, is_found)
+proof fn gates_end(state: WalkState, arena: Arena, gate: Point, is_found: Bool) {
+  require state.is_over(), has_reached(state, arena), is_judged(state, arena, gate, is_found)
   claim gate == arena.skater or is_found == is_chokepoint(arena.ice, arena.skater, gate)
 
-  last_frame_is_sealed(search, arena)
+  last_frame_is_sealed(state, arena)
   prove every cell: Point {
-    if can_reach(arena.ice, [arena.skater], cell) { search.owner_of(cell) == 1 }
+    if can_reach(arena.ice, [arena.skater], cell) { state.owner_of(cell) == 1 }
   } by {
-    sealed_in(arena, search.owned_by(1), cell)
+    sealed_in(arena, state.owned_by(1), cell)
   }
 }

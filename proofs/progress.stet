@@ -1,11 +1,11 @@
-// What's true all through a survey's search of a floor plan, for claims to use.
+// What's true all through a survey, for claims to use.
 import ./floor {
   Floor, exit_leads_back, move_stays_in_room, reverse_of, room_is_mutual, room_is_whole,
 }
 import ./limits { Limit, Limits, cover_both, cover_nothing, cover_one, limits_from, no_limit }
 import ./point { Point, count_grows }
 
-// `seen` has the cells that the search has counted. Only some of those have marks.
+// `seen` has the cells that the survey has counted. Only some of those have marks.
 pub spec data Progress { floor: Floor, seen: [Point], marks: [Mark] }
 
 // A mark replaces any earlier one for its cell.
@@ -100,7 +100,7 @@ pub spec fn has_way(ways: u32, way: Int) -> Bool {
   has_bit32(ways, way)
 }
 
-// Whether the search can follow these exits from a cell. Any other cell that leads on is shallower.
+// Whether the survey can follow these exits from a cell. Any other cell that leads on is shallower.
 pub spec fn Progress.can_follow(self, from: Point, ways: u32, depth: Int) -> Bool {
   opaque
 
@@ -121,7 +121,7 @@ pub spec fn Progress.can_follow(self, from: Point, ways: u32, depth: Int) -> Boo
 // Whether a cell's mark tells if it has been seen.
 pub spec fn Progress.can_enter(self, cell: Point) -> Bool { @mark(cell) > 0 or not @seen.has(cell) }
 
-// Whether the search can visit a cell that it has come to by `entry`, or started on if that's -1.
+// Whether the survey can visit a cell that it has come to by `entry`, or started on if that's -1.
 pub spec fn Progress.can_visit(self, cell: Point, entry: Int, depth: Int) -> Bool {
   opaque
 
@@ -156,7 +156,7 @@ pub spec fn Progress.is_new(self, before: Progress, cell: Point) -> Bool {
   @seen.has(cell) and not before.seen.has(cell)
 }
 
-// Whether the search has seen all that's beyond some exits of `from`, and `low` is no more than the
+// Whether the survey has seen all that's beyond some exits of `from`, and `low` is no more than the
 // mark of any older cell that it has touched in another way.
 pub spec fn Progress.has_explored(
   self,
@@ -309,7 +309,7 @@ pub proof fn all_is_sealed(before: Progress, after: Progress, from: Point, ways:
   one_door_seals(after.floor, after.beyond(before.seen), after.floor.arena.skater)
 }
 
-// The search has gone `length` cells down the corridor that leaves `from` by `first`. It's on
+// The survey has gone `length` cells down the corridor that leaves `from` by `first`. It's on
 // `cell`, and will go on by `way`.
 pub spec data Corridor { from: Point, first: Int, depth: Int, cell: Point, way: Int, length: Int }
 
@@ -374,7 +374,7 @@ pub proof fn corridor_starts(progress: Progress, corridor: Corridor) {
   )
 }
 
-// What the search needs to know to take a step.
+// What the survey needs to know to take a step.
 pub proof fn corridor_leads_on(before: Progress, now: Progress, corridor: Corridor) {
   require now.is_in(before, corridor)
   claim now.floor == before.floor,
@@ -516,7 +516,7 @@ pub spec fn Stop.is_way_back(self, cell: Point, way: Int) -> Bool {
   cell == @cell and reverse_of(way) == @entry
 }
 
-// Whether the search has followed all the exits of a stop's cells, other than the `waiting` ones'.
+// Whether the survey has followed all the exits of a stop's cells, other than the `waiting` ones'.
 pub spec fn Progress.is_at(self, stop: Stop, waiting: [Point], low: Int) -> Bool {
   opaque
 

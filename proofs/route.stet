@@ -29,15 +29,15 @@ spec fn is_index_of(index_at: [u32], route: [Place]) -> Bool {
   }
 }
 
-spec fn Detour.fits(self, search: Search, route: [Place], index: Int) -> Bool {
+spec fn Detour.fits(self, state: WalkState, route: [Place], index: Int) -> Bool {
   if not (0 <= index < @rejoin <= route.size) { return false }
   if @gain <= 0 {
     return @gain == 0 and @end == route[index] and @rejoin == index + 1
   }
 
-  search.has_finished(@end)
-    and @gain == search.mark(@end) - (@rejoin - index)
-    and (@rejoin == route.size or search.layout.joins(@end, route[@rejoin]))
+  state.has_finished(@end)
+    and @gain == state.mark(@end) - (@rejoin - index)
+    and (@rejoin == route.size or state.layout.joins(@end, route[@rejoin]))
 }
 
 proof fn path_fits(course: Course, path: [Place]) {
@@ -47,12 +47,9 @@ proof fn path_fits(course: Course, path: [Place]) {
   pigeonhole_in_range(path, place => Int(place), 0, course.layout.size)
 }
 
-proof fn trail_is_path(search: Search, end: Int, path: [Place]) {
-  require search.is_valid(),
-    path.size >= 1,
-    path[0] == search.start(),
-    search.leads_to(end, path[1..])
-  claim Course { layout: search.layout, ice: search.ice }.has_path(path)
+proof fn trail_is_path(state: WalkState, end: Int, path: [Place]) {
+  require state.is_valid(), path.size >= 1, path[0] == state.start(), state.leads_to(end, path[1..])
+  claim Course { layout: state.layout, ice: state.ice }.has_path(path)
 }
 
 // A path is still one if `dropped` gives way to a trail over open places that joins up with it.
@@ -110,7 +107,7 @@ proof fn bend(
 
 proof fn detour(
   course: Course,
-  search: Search,
+  state: WalkState,
   after: [u32],
   front: [Place],
   dropped: [Place],
@@ -118,10 +115,10 @@ proof fn detour(
   end: Int,
   trail: [Place],
 ) {
-  require search.is_over(), search.layout == course.layout, search.leads_to(end, trail)
-  require course.is_laid(search.ice, front + dropped + back),
+  require state.is_over(), state.layout == course.layout, state.leads_to(end, trail)
+  require course.is_laid(state.ice, front + dropped + back),
     front.size >= 1,
-    front[front.size - 1] == search.start()
+    front[front.size - 1] == state.start()
   require if trail.size == 0 {
     dropped.size == 0
   } else {
@@ -131,21 +128,21 @@ proof fn detour(
   require after.size == course.layout.size
   require every place in 0..course.layout.size {
     after[place]
-      == if place == search.start() or trail.has(u32(place)) {
+      == if place == state.start() or trail.has(u32(place)) {
         blocked
-      } else if dropped.has(u32(place)) or search.has_finished(place) {
+      } else if dropped.has(u32(place)) or state.has_finished(place) {
         open
       } else {
-        search.marks[place]
+        state.marks[place]
       }
   }
 
   claim course.is_laid(after, front + trail + back)
 
-  prove search.has_frame(1)
+  prove state.has_frame(1)
 
   if trail.size > 0 {
-    splice(course, search.ice, after, front, dropped, back, trail)
+    splice(course, state.ice, after, front, dropped, back, trail)
   }
 }
 

@@ -1,5 +1,5 @@
 // Why a survey's bound is never below a legal route: the findings at each stop cover all that the
-// search has seen since it got there, and it only closes a chamber that's sealed.
+// survey has seen since it got there, and it only closes a chamber that's sealed.
 part of survey
 
 spec fn Survey.cell(self, spot: Int) -> Point { point_at(spot, width, height) }
@@ -267,7 +267,7 @@ proof fn branch_is_added(
   }
 }
 
-// The search has marked and counted a stop's own cell, and nothing else.
+// The survey has marked and counted a stop's own cell, and nothing else.
 spec fn has_arrived(stop: Stop, now: Progress, findings: Findings) -> Bool {
   stop.is_possible()
     and now == stop.before.with_mark(stop.cell, stop.depth).with_seen([stop.cell])
@@ -349,7 +349,7 @@ spec fn ColorTally.is_of(self, floor: Floor, room: [Point], shade: Int, listed: 
   }
 }
 
-// The search is in a stop's room, and has yet to follow the exits of `doors`.
+// The survey is in a stop's room, and has yet to follow the exits of `doors`.
 spec fn is_in_room(stop: Stop, now: Progress, doors: [Point], inside: Findings) -> Bool {
   opaque
 

@@ -83,7 +83,7 @@ pub spec fn Layout.is_clean(self, marks: [u32]) -> Bool {
 // A walk that began with the marks `ice`. `trail` has the cells that it has yet to back out of, and
 // `lows` has their frames' `low`. Each other cell that it has visited is *finished*. A cell's owner
 // is the depth of the last cell of the trail that the walk went through to get to it, or else 0.
-pub spec data Search {
+pub spec data WalkState {
   layout: Layout,
   ice: [u32],
   marks: [u32],
@@ -92,22 +92,22 @@ pub spec data Search {
   lows: [Int],
 }
 
-pub spec fn Search.mark(self, place: Int) -> Int { @marks.get(place) else blocked }
-pub spec fn Search.owner(self, place: Int) -> Int { @owners.get(place) else 0 }
-pub spec fn Search.depth(self) -> Int { @trail.size }
-pub spec fn Search.start(self) -> Int { @trail.get(0) else 0 }
-pub spec fn Search.here(self) -> Int { @trail.get(@trail.size - 1) else 0 }
-pub spec fn Search.low_at(self, depth: Int) -> Int { @lows.get(depth - 1) else 0 }
-pub spec fn Search.place_at(self, depth: Int) -> Int { @trail.get(depth - 1) else 0 }
-pub spec fn Search.has_finished(self, place: Int) -> Bool { 0 < @owner(place) < @mark(place) }
+pub spec fn WalkState.mark(self, place: Int) -> Int { @marks.get(place) else blocked }
+pub spec fn WalkState.owner(self, place: Int) -> Int { @owners.get(place) else 0 }
+pub spec fn WalkState.depth(self) -> Int { @trail.size }
+pub spec fn WalkState.start(self) -> Int { @trail.get(0) else 0 }
+pub spec fn WalkState.here(self) -> Int { @trail.get(@trail.size - 1) else 0 }
+pub spec fn WalkState.low_at(self, depth: Int) -> Int { @lows.get(depth - 1) else 0 }
+pub spec fn WalkState.place_at(self, depth: Int) -> Int { @trail.get(depth - 1) else 0 }
+pub spec fn WalkState.has_finished(self, place: Int) -> Bool { 0 < @owner(place) < @mark(place) }
 
-pub spec fn Search.steps_left(self) -> Int { 2 * @marks.count(mark => mark == open) + @depth() }
+pub spec fn WalkState.steps_left(self) -> Int { 2 * @marks.count(mark => mark == open) + @depth() }
 
-pub spec fn Search.is_run_of(self, other: Search) -> Bool {
+pub spec fn WalkState.is_run_of(self, other: WalkState) -> Bool {
   @layout == other.layout and @ice == other.ice and @start() == other.start()
 }
 
-pub spec fn Search.least_around(self, place: Int) -> Int {
+pub spec fn WalkState.least_around(self, place: Int) -> Int {
   min(
     min(@mark(place + 1), @mark(place - 1)),
     min(@mark(place + @layout.stride), @mark(place - @layout.stride)),
@@ -115,7 +115,7 @@ pub spec fn Search.least_around(self, place: Int) -> Int {
 }
 
 // Whether each cell that's marked with a depth is beside one that's marked with the depth before.
-pub spec fn Search.has_trails(self) -> Bool {
+pub spec fn WalkState.has_trails(self) -> Bool {
   opaque
 
   every place in 0..@layout.size {
@@ -129,7 +129,7 @@ pub spec fn Search.has_trails(self) -> Bool {
 
 // Whether what a frame owns and has finished only touches the rest of the walk at cells of the
 // trail, no further back than its `low`.
-pub spec fn Search.has_no_shortcuts(self) -> Bool {
+pub spec fn WalkState.has_no_shortcuts(self) -> Bool {
   opaque
 
   every place in 0..@layout.size, other in 0..@layout.size {
@@ -137,14 +137,14 @@ pub spec fn Search.has_no_shortcuts(self) -> Bool {
   }
 }
 
-pub spec fn Search.may_touch(self, depth: Int, place: Int) -> Bool {
+pub spec fn WalkState.may_touch(self, depth: Int, place: Int) -> Bool {
   @mark(place) == blocked
     or @owner(place) == depth
     or (@owner(place) == @mark(place) and 1 <= @low_at(depth) <= @mark(place) < depth)
 }
 
 // Whether each frame owns a cell that really does touch the trail as far back as its `low`.
-pub spec fn Search.has_true_lows(self) -> Bool {
+pub spec fn WalkState.has_true_lows(self) -> Bool {
   opaque
 
   every depth in 1..@depth() + 1 {
@@ -156,7 +156,7 @@ pub spec fn Search.has_true_lows(self) -> Bool {
   }
 }
 
-pub spec fn Search.has_shape(self) -> Bool {
+pub spec fn WalkState.has_shape(self) -> Bool {
   @layout.is_clean(@ice)
     and @marks.size == @layout.size
     and @owners.size == @layout.size
@@ -166,7 +166,7 @@ pub spec fn Search.has_shape(self) -> Bool {
     and every depth in 1..@depth() + 1 { @has_frame(depth) }
 }
 
-pub spec fn Search.is_marked_right(self, place: Int) -> Bool {
+pub spec fn WalkState.is_marked_right(self, place: Int) -> Bool {
   if @owner(place) == 0 { return @ice.get(place) == @marks.get(place) }
   1 <= @owner(place) <= @depth()
     and @owner(place) <= @mark(place) < blocked
@@ -175,27 +175,27 @@ pub spec fn Search.is_marked_right(self, place: Int) -> Bool {
     and (@owner(place) < @mark(place) or @place_at(@owner(place)) == place)
 }
 
-pub spec fn Search.has_frame(self, depth: Int) -> Bool {
+pub spec fn WalkState.has_frame(self, depth: Int) -> Bool {
   @mark(@place_at(depth)) == depth
     and @owner(@place_at(depth)) == depth
     and 1 <= @low_at(depth) <= depth
 }
 
 // Whether each cell of the trail is beside the one before it.
-pub spec fn Search.has_whole_trail(self) -> Bool {
+pub spec fn WalkState.has_whole_trail(self) -> Bool {
   every depth in 2..@depth() + 1 { @cell_at(depth).is_beside(@cell_at(depth - 1)) }
 }
 
-pub spec fn Search.is_valid(self) -> Bool {
+pub spec fn WalkState.is_valid(self) -> Bool {
   @has_shape() and @has_trails() and @has_no_shortcuts() and @has_true_lows()
 }
 
-pub spec fn search_from(layout: Layout, ice: [u32], start: Int) -> Search {
+pub spec fn first_state(layout: Layout, ice: [u32], start: Int) -> WalkState {
   if not (0 <= start < ice.size) {
-    return Search { layout, ice, marks: ice, owners: [], trail: [], lows: [] }
+    return WalkState { layout, ice, marks: ice, owners: [], trail: [], lows: [] }
   }
 
-  Search {
+  WalkState {
     layout,
     ice,
     marks: ice.with_item_at(start, 1),
@@ -205,13 +205,13 @@ pub spec fn search_from(layout: Layout, ice: [u32], start: Int) -> Search {
   }
 }
 
-pub proof fn search_starts(layout: Layout, ice: [u32], start: Int) {
+pub proof fn first_state_is_valid(layout: Layout, ice: [u32], start: Int) {
   require layout.is_clean(ice), layout.has(start)
-  claim search_from(layout, ice, start).is_valid()
+  claim first_state(layout, ice, start).is_valid()
 }
 
 // Whether `after` is this walk, once it has gone on to an open neighbor.
-pub spec fn Search.goes_on_to(self, after: Search) -> Bool {
+pub spec fn WalkState.goes_on_to(self, after: WalkState) -> Bool {
   next = after.here()
   after.is_run_of(self)
     and @layout.joins(@here(), next)
@@ -228,9 +228,9 @@ pub spec fn Search.goes_on_to(self, after: Search) -> Bool {
     })
 }
 
-pub spec fn Search.entered(self, next: Int, marks: [u32]) -> Search {
+pub spec fn WalkState.entered(self, next: Int, marks: [u32]) -> WalkState {
   if not (0 <= next < @owners.size) { return self }
-  Search {
+  WalkState {
     ..self,
     marks,
     owners: @owners.with_item_at(next, @depth() + 1),
@@ -239,14 +239,14 @@ pub spec fn Search.entered(self, next: Int, marks: [u32]) -> Search {
   }
 }
 
-pub proof fn trail_fits(search: Search) {
-  require search.has_shape()
-  claim search.depth() < search.layout.size - 2
+pub proof fn trail_fits(state: WalkState) {
+  require state.has_shape()
+  claim state.depth() < state.layout.size - 2
 
-  pigeonhole_in_range(search.trail, place => place, 2, search.layout.size - 2)
+  pigeonhole_in_range(state.trail, place => place, 2, state.layout.size - 2)
 }
 
-pub proof fn going_on_is_valid(before: Search, after: Search) {
+pub proof fn going_on_is_valid(before: WalkState, after: WalkState) {
   require before.is_valid(), before.goes_on_to(after)
   claim after.has_shape()
   claim after.has_trails()
@@ -263,20 +263,20 @@ pub proof fn going_on_is_valid(before: Search, after: Search) {
 }
 
 // The least depth that's touched from the last cell of the trail on.
-pub spec fn Search.last_low(self) -> Int { min(@low_at(@depth()), @least_around(@here())) }
+pub spec fn WalkState.last_low(self) -> Int { min(@low_at(@depth()), @least_around(@here())) }
 
 // Whether all that the last frame owns can only be reached through the cell before it.
-pub spec fn Search.opens_chamber(self) -> Bool { @last_low() >= @depth() - 1 }
+pub spec fn WalkState.opens_chamber(self) -> Bool { @last_low() >= @depth() - 1 }
 
-pub spec fn Search.is_stuck(self) -> Bool { @least_around(@here()) != open }
+pub spec fn WalkState.is_stuck(self) -> Bool { @least_around(@here()) != open }
 
 // This walk, once it has backed out of the last cell of its trail.
-pub spec fn Search.backed_out(self) -> Search {
+pub spec fn WalkState.backed_out(self) -> WalkState {
   opaque
 
   depth = @depth() - 1
   if depth < 1 or @lows.size != @depth() { return self }
-  Search {
+  WalkState {
     ..self,
     owners: @owners.map(owner => min(owner, depth)),
     trail: @trail[..depth],
@@ -284,7 +284,7 @@ pub spec fn Search.backed_out(self) -> Search {
   }
 }
 
-pub spec fn Search.backs_out_to(self, after: Search) -> Bool {
+pub spec fn WalkState.backs_out_to(self, after: WalkState) -> Bool {
   depth = @depth() - 1
   after.is_run_of(self)
     and after.marks == @marks
@@ -299,37 +299,37 @@ pub spec fn Search.backs_out_to(self, after: Search) -> Bool {
     and every place in 0..@layout.size { after.owner(place) == min(@owner(place), depth) }
 }
 
-pub proof fn backing_out_is(search: Search) {
-  require search.has_shape(), search.is_stuck(), search.depth() > 1
-  claim search.backs_out_to(search.backed_out())
+pub proof fn backing_out_is(state: WalkState) {
+  require state.has_shape(), state.is_stuck(), state.depth() > 1
+  claim state.backs_out_to(state.backed_out())
 }
 
 // Once the walk is stuck, a neighbor of what the last frame owns is also its own, or is on the
 // trail.
-pub proof fn last_frame_touches(search: Search, place: Int, other: Int) {
-  require search.is_valid(), search.is_stuck()
-  claim if search.owner(place) == search.depth() and search.layout.joins(place, other) {
-    search.mark(other) == blocked
-      or search.owner(other) == search.depth()
-      or (search.owner(other) == search.mark(other)
-        and 1 <= search.last_low() <= search.mark(other) < search.depth())
+pub proof fn last_frame_touches(state: WalkState, place: Int, other: Int) {
+  require state.is_valid(), state.is_stuck()
+  claim if state.owner(place) == state.depth() and state.layout.joins(place, other) {
+    state.mark(other) == blocked
+      or state.owner(other) == state.depth()
+      or (state.owner(other) == state.mark(other)
+        and 1 <= state.last_low() <= state.mark(other) < state.depth())
   }
 }
 
 // The last frame does own a cell that touches the trail as far back as `last_low`.
-pub proof fn last_low_is_touched(search: Search) {
-  require search.is_valid(), search.is_stuck()
+pub proof fn last_low_is_touched(state: WalkState) {
+  require state.is_valid(), state.is_stuck()
 
-  spec low = search.last_low()
+  spec low = state.last_low()
   claim low >= 1
-  claim if low < search.depth() {
-    any place in 0..search.layout.size {
-      search.owner(place) == search.depth() and search.layout.joins(place, search.place_at(low))
+  claim if low < state.depth() {
+    any place in 0..state.layout.size {
+      state.owner(place) == state.depth() and state.layout.joins(place, state.place_at(low))
     }
   }
 }
 
-pub proof fn backing_out_is_valid(before: Search, after: Search) {
+pub proof fn backing_out_is_valid(before: WalkState, after: WalkState) {
   require before.is_valid(), before.backs_out_to(after)
   claim after.has_shape()
   claim after.has_trails() by { unfold before.has_trails() }
@@ -357,16 +357,16 @@ pub proof fn backing_out_is_valid(before: Search, after: Search) {
   }
 }
 
-pub proof fn going_on_uses_a_step(before: Search, after: Search) {
+pub proof fn going_on_uses_a_step(before: WalkState, after: WalkState) {
   require before.has_shape(), before.goes_on_to(after)
   claim 0 <= after.steps_left() < before.steps_left()
 }
 
 // A walk that's back at its start, and stuck, has visited all that it can.
-pub spec fn Search.is_over(self) -> Bool { @is_valid() and @depth() == 1 and @is_stuck() }
+pub spec fn WalkState.is_over(self) -> Bool { @is_valid() and @depth() == 1 and @is_stuck() }
 
 // Whether these are moves by which the walk could have got to a cell.
-pub spec fn Search.leads_to(self, end: Int, moves: [u32]) -> Bool {
+pub spec fn WalkState.leads_to(self, end: Int, moves: [u32]) -> Bool {
   moves.size == @mark(end) - 1
     and @mark(end) < blocked
     and (moves.size == 0 or (moves[moves.size - 1] == end and @layout.joins(@start(), moves[0])))
@@ -374,27 +374,27 @@ pub spec fn Search.leads_to(self, end: Int, moves: [u32]) -> Bool {
     and every k in 1..moves.size { @layout.joins(moves[k - 1], moves[k]) }
 }
 
-pub proof fn has_parent(search: Search, place: Int) {
-  require search.is_valid(), 1 < search.mark(place) < blocked
+pub proof fn has_parent(state: WalkState, place: Int) {
+  require state.is_valid(), 1 < state.mark(place) < blocked
 
-  spec stride = search.layout.stride
-  spec depth = search.mark(place) - 1
-  claim search.layout.has(place)
-  claim search.mark(place + 1) == depth
-    or search.mark(place - 1) == depth
-    or search.mark(place + stride) == depth
-    or search.mark(place - stride) == depth
-  claim if depth == 1 { search.layout.joins(search.start(), place) }
+  spec stride = state.layout.stride
+  spec depth = state.mark(place) - 1
+  claim state.layout.has(place)
+  claim state.mark(place + 1) == depth
+    or state.mark(place - 1) == depth
+    or state.mark(place + stride) == depth
+    or state.mark(place - stride) == depth
+  claim if depth == 1 { state.layout.joins(state.start(), place) }
 }
 
-pub proof fn going_on_finishes_nothing(before: Search, after: Search) {
+pub proof fn going_on_finishes_nothing(before: WalkState, after: WalkState) {
   require before.has_shape(), before.goes_on_to(after)
   claim every place in 0..before.layout.size {
     after.has_finished(place) == before.has_finished(place)
   }
 }
 
-pub proof fn backing_out_finishes_one(before: Search, after: Search) {
+pub proof fn backing_out_finishes_one(before: WalkState, after: WalkState) {
   require before.has_shape(), before.backs_out_to(after)
   claim before.has_frame(before.depth()), after.has_finished(before.here())
   claim every place in 0..before.layout.size {
@@ -402,14 +402,14 @@ pub proof fn backing_out_finishes_one(before: Search, after: Search) {
   }
 }
 
-pub spec fn Search.owner_of(self, point: Point) -> Int {
+pub spec fn WalkState.owner_of(self, point: Point) -> Int {
   if @layout.has_point(point) { @owner(@layout.place_of(point)) } else { 0 }
 }
 
 // The cell of the trail that's at this depth.
-pub spec fn Search.cell_at(self, depth: Int) -> Point { @layout.point_at(@place_at(depth)) }
+pub spec fn WalkState.cell_at(self, depth: Int) -> Point { @layout.point_at(@place_at(depth)) }
 
-pub spec fn Search.owned_by(self, depth: Int) -> [Point] {
+pub spec fn WalkState.owned_by(self, depth: Int) -> [Point] {
   opaque
 
   claim every point: Point {
@@ -419,12 +419,12 @@ pub spec fn Search.owned_by(self, depth: Int) -> [Point] {
   rectangle(@layout.stride, @layout.size).filter(point => depth >= 1 and @owner_of(point) == depth)
 }
 
-pub spec fn Search.explores(self, arena: Arena) -> Bool {
+pub spec fn WalkState.explores(self, arena: Arena) -> Bool {
   @layout.shows(@ice, arena.ice) and arena.skater == @cell_at(1)
 }
 
 // What a step onward does, in terms of cells.
-pub proof fn going_on_by_cell(before: Search, after: Search) {
+pub proof fn going_on_by_cell(before: WalkState, after: WalkState) {
   require before.has_shape(), after.has_shape(), before.goes_on_to(after)
 
   spec next = after.cell_at(after.depth())
@@ -441,38 +441,38 @@ pub proof fn going_on_by_cell(before: Search, after: Search) {
   places_are_cells(after.layout, before.here(), after.here())
 }
 
-pub proof fn owners_by_cell(search: Search) {
-  require search.has_shape()
-  claim every point: Point { 0 <= search.owner_of(point) <= search.depth() }
+pub proof fn owners_by_cell(state: WalkState) {
+  require state.has_shape()
+  claim every point: Point { 0 <= state.owner_of(point) <= state.depth() }
 
-  claim every depth in 1..search.depth() + 1 { search.owner_of(search.cell_at(depth)) == depth }
+  claim every depth in 1..state.depth() + 1 { state.owner_of(state.cell_at(depth)) == depth }
 }
 
 // Once the walk is stuck, all that the last frame touches is its own, or on the trail from
 // `last_low` on.
-pub proof fn last_frame_touches_cell(search: Search, arena: Arena, cell: Point, other: Point) {
-  require search.is_valid(), search.is_stuck(), search.explores(arena)
-  claim if search.owner_of(cell) == search.depth() and arena.has(other) and cell.is_beside(other) {
-    search.owner_of(other) == search.depth()
-      or (1 <= search.last_low() <= search.owner_of(other) < search.depth()
-        and other == search.cell_at(search.owner_of(other)))
+pub proof fn last_frame_touches_cell(state: WalkState, arena: Arena, cell: Point, other: Point) {
+  require state.is_valid(), state.is_stuck(), state.explores(arena)
+  claim if state.owner_of(cell) == state.depth() and arena.has(other) and cell.is_beside(other) {
+    state.owner_of(other) == state.depth()
+      or (1 <= state.last_low() <= state.owner_of(other) < state.depth()
+        and other == state.cell_at(state.owner_of(other)))
   }
 
-  if search.owner_of(cell) == search.depth() and arena.has(other) and cell.is_beside(other) {
-    layout = search.layout
+  if state.owner_of(cell) == state.depth() and arena.has(other) and cell.is_beside(other) {
+    layout = state.layout
     point_is_place(layout, other)
-    last_frame_touches(search, layout.place_of(cell), layout.place_of(other))
+    last_frame_touches(state, layout.place_of(cell), layout.place_of(other))
   }
 }
 
-pub proof fn last_frame_is_sealed(search: Search, arena: Arena) {
-  require search.is_valid(),
-    search.is_stuck(),
-    search.explores(arena),
-    search.depth() == 1 or search.opens_chamber()
+pub proof fn last_frame_is_sealed(state: WalkState, arena: Arena) {
+  require state.is_valid(),
+    state.is_stuck(),
+    state.explores(arena),
+    state.depth() == 1 or state.opens_chamber()
 
-  spec part = search.owned_by(search.depth())
-  spec entrance = search.cell_at(max(search.depth() - 1, 1))
+  spec part = state.owned_by(state.depth())
+  spec entrance = state.cell_at(max(state.depth() - 1, 1))
   claim arena.is_sealed(part, entrance)
 
   prove every cell: Point, other: Point {
@@ -480,43 +480,43 @@ pub proof fn last_frame_is_sealed(search: Search, arena: Arena) {
       part.has(other) or other == entrance
     }
   } by {
-    last_frame_touches_cell(search, arena, cell, other)
+    last_frame_touches_cell(state, arena, cell, other)
   }
 }
 
 // If the last frame doesn't open a chamber, one of its cells is beside an earlier cell of the
 // trail.
-pub proof fn last_frame_leads_back(search: Search) {
-  require search.is_valid(), search.is_stuck(), not search.opens_chamber()
-  claim 1 <= search.last_low() < search.depth() - 1
+pub proof fn last_frame_leads_back(state: WalkState) {
+  require state.is_valid(), state.is_stuck(), not state.opens_chamber()
+  claim 1 <= state.last_low() < state.depth() - 1
   claim any cell: Point {
-    search.owner_of(cell) == search.depth() and cell.is_beside(search.cell_at(search.last_low()))
+    state.owner_of(cell) == state.depth() and cell.is_beside(state.cell_at(state.last_low()))
   }
 
-  last_low_is_touched(search)
-  earlier = search.place_at(search.last_low())
-  prove every place in 0..search.layout.size {
-    if search.owner(place) == search.depth() and search.layout.joins(place, earlier) {
-      search.owner_of(search.layout.point_at(place)) == search.depth()
-        and search.layout.point_at(place).is_beside(search.cell_at(search.last_low()))
+  last_low_is_touched(state)
+  earlier = state.place_at(state.last_low())
+  prove every place in 0..state.layout.size {
+    if state.owner(place) == state.depth() and state.layout.joins(place, earlier) {
+      state.owner_of(state.layout.point_at(place)) == state.depth()
+        and state.layout.point_at(place).is_beside(state.cell_at(state.last_low()))
     }
   } by {
-    places_are_cells(search.layout, place, earlier)
+    places_are_cells(state.layout, place, earlier)
   }
 }
 
-pub proof fn starting_by_cell(search: Search) {
-  require search.has_shape(), search == search_from(search.layout, search.ice, search.start())
-  claim every point: Point { search.owner_of(point) == Int(point == search.cell_at(1)) }
+pub proof fn starting_by_cell(state: WalkState) {
+  require state.has_shape(), state == first_state(state.layout, state.ice, state.start())
+  claim every point: Point { state.owner_of(point) == Int(point == state.cell_at(1)) }
 }
 
-pub proof fn trail_is_on_rink(search: Search) {
-  require search.has_shape()
+pub proof fn trail_is_on_rink(state: WalkState) {
+  require state.has_shape()
 
-  spec layout = search.layout
-  spec cell = search.cell_at(search.depth())
-  claim layout.has(search.here()), search.depth() < layout.size
-  claim layout.has_point(cell), layout.place_of(cell) == search.here()
+  spec layout = state.layout
+  spec cell = state.cell_at(state.depth())
+  claim layout.has(state.here()), state.depth() < layout.size
+  claim layout.has_point(cell), layout.place_of(cell) == state.here()
 
-  trail_fits(search)
+  trail_fits(state)
 }
