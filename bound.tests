@@ -46,8 +46,8 @@ test "the bound is never below a legal route, on larger rinks" (seed: u64) {
 
 test "the bound is never below a legal route through several rooms" (seed: u64) {
   set_time_limit(120s)
-  compare_with_longest(samples.floor_plan<15, 15>(seed, 4, 3))
-  compare_with_longest(samples.floor_plan<15, 15>(seed, 8, 2))
+  compare_with_longest(samples.joined_rooms<15, 15>(seed, 4, 3))
+  compare_with_longest(samples.joined_rooms<15, 15>(seed, 8, 2))
 }
 
 fn compare_bound<width, height>(rink: Rink<width, height>) {
@@ -59,7 +59,7 @@ fn compare_bound<width, height>(rink: Rink<width, height>) {
 test "the bound is as tight as chambers and parity can make it" (seed: u64) {
   compare_bound(samples.scattered<9, 7>(seed, 1))
   compare_bound(samples.scattered<34, 2>(seed, 1))
-  compare_bound(samples.floor_plan<15, 15>(seed, 6, 4))
+  compare_bound(samples.joined_rooms<15, 15>(seed, 6, 4))
 }
 
 fn compare_with_walk<width, height>(rink: Rink<width, height>) {
@@ -86,11 +86,11 @@ fn compare_survey<width, height>(rink: Rink<width, height>) {
 
 test "a survey answers for rooms and corridors, up to its largest rinks" (seed: u64) {
   set_time_limit(120s)
-  compare_survey(samples.floor_plan<15, 15>(seed, 12, 4))
-  compare_survey(samples.floor_plan<70, 40>(seed, 16, 7))
-  compare_survey(samples.floor_plan<128, 128>(seed, 16, 14))
-  compare_survey(samples.floor_plan<512, 32>(seed, 12, 20))
-  compare_survey(samples.floor_plan<64, 256>(seed, 12, 20))
+  compare_survey(samples.joined_rooms<15, 15>(seed, 12, 4))
+  compare_survey(samples.joined_rooms<70, 40>(seed, 16, 7))
+  compare_survey(samples.joined_rooms<128, 128>(seed, 16, 14))
+  compare_survey(samples.joined_rooms<512, 32>(seed, 12, 20))
+  compare_survey(samples.joined_rooms<64, 256>(seed, 12, 20))
 }
 
 test "a survey answers for the ice that a duel leaves" {
@@ -109,7 +109,7 @@ test "a survey answers for the whole of its largest rinks" {
 
 test "the bound is the plain walk's on a rink that's too large for a survey" (seed: u64) {
   set_time_limit(120s)
-  compare_with_walk(samples.floor_plan<130, 70>(seed, 16, 10))
+  compare_with_walk(samples.joined_rooms<130, 70>(seed, 16, 10))
 }
 
 fn expect_fallback(is_intact: fn(Int, Int) -> Bool) {

@@ -51,7 +51,7 @@ test "chokepoints and chambers are the ones found by cracking each cell in turn"
   compare_chambers(samples.scattered<7, 6>(seed, 1))
   compare_chambers(samples.scattered<1, 5>(seed, 1))
   compare_chambers(samples.scattered<34, 2>(seed, 1))
-  compare_chambers(samples.floor_plan<15, 15>(seed, 6, 4))
+  compare_chambers(samples.joined_rooms<15, 15>(seed, 6, 4))
 }
 
 fn compare_order<width, height>(rink: Rink<width, height>) {
@@ -66,5 +66,5 @@ fn compare_order<width, height>(rink: Rink<width, height>) {
 test "chambers and their cells come in the order of a plain walk" (seed: u64) {
   compare_order(samples.scattered<66, 9>(seed, 1))
   compare_order(samples.after_duel<30, 20>(seed))
-  compare_order(samples.floor_plan<130, 70>(seed, 16, 10))
+  compare_order(samples.joined_rooms<130, 70>(seed, 16, 10))
 }

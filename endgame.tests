@@ -79,7 +79,7 @@ test "at each effort, the route is legal and the answer is no worse" (seed: u64)
   expect_steady_gains(samples.scattered<1, 6>(seed, 1), rising_efforts)
   expect_steady_gains(samples.scattered<7, 7>(seed, 1), rising_efforts)
   expect_steady_gains(samples.scattered<10, 10>(seed, 1), rising_efforts)
-  expect_steady_gains(samples.floor_plan<15, 15>(seed, 6, 4), rising_efforts)
+  expect_steady_gains(samples.joined_rooms<15, 15>(seed, 6, 4), rising_efforts)
   expect_steady_gains(samples.after_duel<30, 20>(seed), rising_efforts)
 }
 
@@ -99,8 +99,8 @@ test "the limit is never below the longest route, and enough effort finds that" 
   set_time_limit(120s)
   compare_with_longest(samples.scattered<5, 5>(seed, 1))
   compare_with_longest(samples.scattered<8, 3>(seed, 1))
-  compare_with_longest(samples.floor_plan<15, 15>(seed, 4, 3))
-  compare_with_longest(samples.floor_plan<15, 15>(seed, 8, 2))
+  compare_with_longest(samples.joined_rooms<15, 15>(seed, 4, 3))
+  compare_with_longest(samples.joined_rooms<15, 15>(seed, 8, 2))
 }
 
 test "the standard effort settles a rink of 6 by 5" (seed: u64) {

@@ -79,13 +79,13 @@ test "a race is right on a rink with several strips and several blocks" (
 ) {
   set_time_limit(120s)
   compare_race(samples.scattered<70, 40>(seed, count))
-  compare_race(samples.floor_plan<128, 128>(seed, 16, 14, count))
+  compare_race(samples.joined_rooms<128, 128>(seed, 16, 14, count))
 }
 
 test "a race is right on a rink that's too large for registers" (seed: u64, count: SkaterCount) {
   set_time_limit(120s)
   compare_race(samples.scattered<130, 70>(seed, count))
-  compare_race(samples.floor_plan<130, 70>(seed, 16, 10, count))
+  compare_race(samples.joined_rooms<130, 70>(seed, 16, 10, count))
 }
 
 fn compare_shuffled<width, height>(rink: Rink<width, height>, seed: u64) {
@@ -126,7 +126,7 @@ test "lead, reachable and is_walled_in agree with the slower ways" (seed: u64) {
 test "they agree on large rinks too" (seed: u64) {
   set_time_limit(120s)
   compare_duel(samples.scattered<70, 40>(seed, 2))
-  compare_duel(samples.floor_plan<128, 128>(seed, 16, 14, 2))
+  compare_duel(samples.joined_rooms<128, 128>(seed, 16, 14, 2))
   compare_duel(samples.scattered<130, 70>(seed, 2))
 }
 
@@ -146,5 +146,5 @@ test "a race of two is right on both sides of the widest rink whose floods share
 ) {
   compare_race(samples.scattered<30, 5>(seed, 2))
   compare_race(samples.scattered<31, 5>(seed, 2))
-  compare_race(samples.floor_plan<30, 70>(seed, 16, 7, 2))
+  compare_race(samples.joined_rooms<30, 70>(seed, 16, 7, 2))
 }

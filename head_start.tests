@@ -173,7 +173,7 @@ test "whatever the plan, the route is legal, and only changes for a longer one" 
   expect_head_start(samples.scattered<1, 6>(seed, 1), seed)
   expect_head_start(samples.scattered<7, 7>(seed, 1), seed)
   expect_head_start(samples.scattered<10, 10>(seed, 1), seed)
-  expect_head_start(samples.floor_plan<15, 15>(seed, 6, 4), seed)
+  expect_head_start(samples.joined_rooms<15, 15>(seed, 6, 4), seed)
 }
 
 test "whatever the plan, enough effort finds the longest route" (seed: u64) {
@@ -265,7 +265,7 @@ test "a bot that hands back the rest makes as many moves as any route promised" 
   var rng = random.new(seed)
   efforts = List.filled_by(7, _ => [0, 0, 1, 2, 20][rng.below(5)])
   expect_promises_kept(samples.scattered<10, 10>(seed, 1), efforts)
-  expect_promises_kept(samples.floor_plan<15, 15>(seed, 6, 4), efforts)
+  expect_promises_kept(samples.joined_rooms<15, 15>(seed, 6, 4), efforts)
 }
 
 test "two bots can pass their plans on every turn of a duel" (seed: u64) {

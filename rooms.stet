@@ -15,7 +15,7 @@ import ./proofs/point { Point, point_of }
 // - `exits` has, for each Direction, the cells from which that move isn't within a room.
 // - A nook is a cell with just one neighbor. No exit leads to one, since there are many of them and
 //   each only adds a last move.
-internal data FloorPlan<width, height> {
+internal data FloorMap<width, height> {
   squares: Cells<width, height>,
   in_rooms: Flat<width, height>,
   exits: [Flat<width, height>; 4],
@@ -23,8 +23,8 @@ internal data FloorPlan<width, height> {
   floor: ProofOnly<Floor>,
 }
 
-// Whether the plan is its `floor`, in bits.
-internal spec fn FloorPlan.is_right(self) -> Bool {
+// Whether the map is its `floor`, in bits.
+internal spec fn FloorMap.is_right(self) -> Bool {
   opaque
 
   @floor.arena.ice.size <= 2048 * ((width + 63) / 64) * ((height + 31) / 32)
@@ -39,11 +39,11 @@ internal spec fn FloorPlan.is_right(self) -> Bool {
     and every way in 0..4, cell: Point { @exits[way].holds(cell) == @floor.has_exit(cell, way) }
 }
 
-// The plan includes the skater's cell.
-internal inline fn FloorPlan.new(
+// The map includes the skater's cell.
+internal inline fn FloorMap.new(
   ice: Cells<width, height>,
   skater: Cell,
-) -> FloorPlan<width, height> {
+) -> FloorMap<width, height> {
   require 0 <= skater.x < width, 0 <= skater.y < height
   claim result.is_right()
   claim result.floor.arena.skater == point_of(skater),
@@ -82,7 +82,7 @@ internal inline fn FloorPlan.new(
   prove every way in 0..4, cell: Point { floor.is_right_at(cell, way) }
 
   prove floor.is_right()
-  FloorPlan {
+  FloorMap {
     squares,
     in_rooms: Flat.of(in_rooms),
     exits: [Flat.of(up), Flat.of(right), Flat.of(down), Flat.of(left)],
@@ -92,7 +92,7 @@ internal inline fn FloorPlan.new(
 }
 
 // Returns the room that a cell of `in_rooms` belongs to.
-internal inline fn FloorPlan.room_of(self, cell: Cell) -> Cells<width, height> {
+internal inline fn FloorMap.room_of(self, cell: Cell) -> Cells<width, height> {
   require 0 <= cell.x < width, 0 <= cell.y < height
   proved require @is_right(), @floor.in_rooms.has(point_of(cell))
   claim every other: Point {

@@ -1,8 +1,9 @@
-// Plans a long route for a skater that has its ice to itself.
+// Finds the quick route: a long one, for a skater that has its ice to itself.
 //
 // Finding the longest is NP-hard. So this takes a trail through the chain of chambers that has the
 // best bound, and then stretches it over the ice that it missed. The trail tries sideways moves
-// first, so it can do far better once the rink's rows and columns are swapped. Both ways are tried.
+// first, so it can do far better once the rink's rows and columns are swapped. Each way gets a
+// pass.
 part of territory
 
 // The package is for rinks of up to this many cells a side.
@@ -17,8 +18,8 @@ const work_per_pass = 32_000_000
 // that's the route's size, it never comes back. `gain` is the number of moves that it adds.
 type Detour { end: Place, rejoin: Int, gain: Int }
 
-// A route, and a number of moves that no other can exceed.
-internal data Plan { route: List<Cell>, bound: Int }
+// What one pass finds: a route, and a number of moves that no other can exceed.
+internal data Pass { route: List<Cell>, bound: Int }
 
 // Returns the cells to move to, in order. It never repeats one, or includes the skater's own.
 // Swapping the rink's rows and columns doesn't change how many there are.
@@ -29,33 +30,33 @@ pub simd fn survival_route<width, height>(ice: Cells<width, height>, skater: Cel
   claim is_legal_route(ice.members(), point_of(skater), points_of(result))
   claim is_dead_end(ice.members(), point_of(skater), points_of(result))
 
-  // It's as long as the better of the two plans, even where the second isn't made.
-  claim plan_route(Grid.new(ice), skater) returns _
-  claim if plan_route(Grid.new(ice).swapped(), skater.swapped()) returns second {
-    result.size == max(plan_route(Grid.new(ice), skater).route.size, second.route.size)
+  // It's as long as the better of the two passes, even where the second isn't made.
+  claim make_pass(Grid.new(ice), skater) returns _
+  claim if make_pass(Grid.new(ice).swapped(), skater.swapped()) returns second {
+    result.size == max(make_pass(Grid.new(ice), skater).route.size, second.route.size)
   }
 
-  plan = plan_route(Grid.new(ice), skater)
-  proof swap_is_bounded(Grid.new(ice), skater, plan.bound)
-  if plan.route.size == plan.bound { return plan.route }
+  first = make_pass(Grid.new(ice), skater)
+  proof swap_is_bounded(Grid.new(ice), skater, first.bound)
+  if first.route.size == first.bound { return first.route }
 
-  // A tie goes to the first plan, so that recorded duels only change where a skater gains.
+  // A tie goes to the first pass, so that recorded duels only change where a skater gains.
   swap = Grid.new(ice).swapped()
   spec swap_cells = swap.members()
-  other = plan_route(swap, skater.swapped()).route
-  if other.size <= plan.route.size { return plan.route }
+  other = make_pass(swap, skater.swapped()).route
+  if other.size <= first.route.size { return first.route }
 
   route = other.map(cell => cell.swapped())
   proof swap_back(ice.members(), point_of(skater), points_of(route), swap_cells, points_of(other))
   route
 }
 
-// Plans a route for the ice as it lies.
-internal simd fn plan_route<width, height>(
+// Finds a route for the ice as it lies.
+internal simd fn make_pass<width, height>(
   take ice: Grid<width, height>,
   skater: Cell,
   work: Size = work_per_pass,
-) -> Plan {
+) -> Pass {
   require 0 <= skater.x < width, 0 <= skater.y < height
   proved require layout_of(width, height).is_clean(ice.marks)
   claim never panics
@@ -78,7 +79,7 @@ internal simd fn plan_route<width, height>(
       limit_holds(arena, 0, Route { moves: [cell] })
     }
 
-    return Plan { route: [], bound }
+    return Pass { route: [], bound }
   }
 
   // The route's cells are always blocked in the grid, and it only gains open ones.
@@ -95,7 +96,7 @@ internal simd fn plan_route<width, height>(
   prove every k in 0..cells.size { points_of(cells)[k] == course.layout.point_at(route[k + 1]) }
   proof path_is_legal(course, route, arena.ice, points_of(cells))
   proof path_is_stuck(course, grid.marks, route, arena.ice, points_of(cells))
-  Plan { route: cells, bound }
+  Pass { route: cells, bound }
 }
 
 // Widens the route and adds detours, in rounds, until they gain nothing or the work runs out.
@@ -161,11 +162,11 @@ fn widened<width, height>(
   var here = route[0], later = List<Place>(), done = List<Place>()
   done.reserve(2 * route.size)
   done.push(here)
-  for index, planned in route[1..] {
+  for index, target in route[1..] {
     invariant later.is_empty(), done.size > index, done[0] == route[0], done[done.size - 1] == here
     invariant course.is_laid(grid.marks, done + route[index + 1..])
 
-    var next = planned
+    var next = target
     spec var rest = route[index + 2..]
     prove done + route[index + 1..] == done + [next] + rest
     loop {

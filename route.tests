@@ -19,8 +19,8 @@ test "a route is legal and never revisits a cell" (seed: u64) {
 test "a route is legal on large rinks, and through many rooms" (seed: u64) {
   set_time_limit(120s)
   check_quick_route(samples.scattered<70, 40>(seed, 1))
-  check_quick_route(samples.floor_plan<15, 15>(seed, 12, 4))
-  check_quick_route(samples.floor_plan<130, 70>(seed, 16, 10))
+  check_quick_route(samples.joined_rooms<15, 15>(seed, 12, 4))
+  check_quick_route(samples.joined_rooms<130, 70>(seed, 16, 10))
 }
 
 test "a route is legal on any rink of 4 by 3" {
@@ -148,7 +148,7 @@ test "swapping rows and columns never changes a route's length" (seed: u64) {
   expect_swap_keeps_length(samples.scattered<7, 7>(seed, 1))
   expect_swap_keeps_length(samples.scattered<70, 3>(seed, 1))
   expect_swap_keeps_length(samples.after_duel<30, 20>(seed))
-  expect_swap_keeps_length(samples.floor_plan<70, 40>(seed, 8, 6))
+  expect_swap_keeps_length(samples.joined_rooms<70, 40>(seed, 8, 6))
 }
 
 fn compare_route<width, height>(rink: Rink<width, height>) {
@@ -156,7 +156,7 @@ fn compare_route<width, height>(rink: Rink<width, height>) {
   expect survival_route(rink.ice, skater) == walked.survival_route(Set.of(rink.ice.list()), skater)
 }
 
-test "the route is the one that the plain version plans" (seed: u64) {
+test "the route is the one that the plain version finds" (seed: u64) {
   compare_route(samples.scattered<1, 6>(seed, 1))
   compare_route(samples.scattered<7, 7>(seed, 1))
   compare_route(samples.scattered<30, 20>(seed, 1))
@@ -164,7 +164,7 @@ test "the route is the one that the plain version plans" (seed: u64) {
 }
 
 fn route_with_work<width, height>(rink: Rink<width, height>, work: Size) -> List<Cell> {
-  plan_route(Grid.new(rink.ice), rink.skaters[0], work).route
+  make_pass(Grid.new(rink.ice), rink.skaters[0], work).route
 }
 
 fn compare_hurried_routes<width, height>(rink: Rink<width, height>) {
@@ -179,7 +179,7 @@ test "wherever the work runs out, the route is legal and has no move left" (seed
   set_time_limit(120s)
   compare_hurried_routes(samples.scattered<7, 7>(seed, 1))
   compare_hurried_routes(samples.scattered<20, 15>(seed, 1))
-  compare_hurried_routes(samples.floor_plan<15, 15>(seed, 6, 4))
+  compare_hurried_routes(samples.joined_rooms<15, 15>(seed, 6, 4))
 }
 
 test "with no work at all, a route is legal on any rink of 4 by 3" {

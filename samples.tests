@@ -69,7 +69,7 @@ pub fn after_duel<width, height>(seed: u64) -> Rink<width, height> {
 
 // Rooms with up to `longest_side` cells a side, joined by corridors. They may overlap, or touch at
 // a side or a corner, and some have a crack or two. The skaters are on the ice.
-pub fn floor_plan<width, height>(
+pub fn joined_rooms<width, height>(
   seed: u64,
   room_count: Size,
   longest_side: Size,
@@ -78,7 +78,7 @@ pub fn floor_plan<width, height>(
   var rng = random.new(seed)
   var intact: List<Cell> = [Cell { x: rng.below(width), y: rng.below(height) }]
   for _ in 0..room_count {
-    // Branching from a recent cell takes the plan across the rink.
+    // Branching from a recent cell spreads the rooms across the rink.
     recent = intact.last_items(4 * longest_side * longest_side)
     var door = recent[rng.below(recent.size)]
     for _ in 0..2 {

@@ -1,4 +1,4 @@
-// Finds the survival bound from a floor plan.
+// Finds the survival bound from a floor map.
 //
 // It finds the same chambers as a Walk, but it takes a whole room or corridor in one step, and only
 // stops at junctions and at the doors of rooms.
@@ -23,7 +23,7 @@ import ./proofs/progress {
   corridor_meets_mark, corridor_starts, explored_both, fewer_are_unseen, has_way,
   nothing_is_explored, only_way, room_is_sealed, stop_begins, stop_ends, turn_can_begin, turn_ends,
 }
-import ./rooms { FloorPlan }
+import ./rooms { FloorMap }
 import ./rules { is_upper_bound }
 
 // On ice that's more broken up than this, a survey gives up, and leaves it to a walk.
@@ -46,7 +46,7 @@ type ColorTally { count: Int = 0, onward: Int = 0 }
 
 // `doors` is a stack of the cells that have exits, in the rooms that the survey is in.
 type Survey<width, height> {
-  plan: FloorPlan<width, height>,
+  floor_map: FloorMap<width, height>,
   marks: [u8; spots_per_panel * ((height + 31) / 32) * ((width + 63) / 64)],
   moves: Moves<width, height>,
   doors: [u32; max_doors],
@@ -60,19 +60,19 @@ internal inline fn survival_bound<width, height>(ice: Cells<width, height>, skat
   require 0 <= skater.x < width, 0 <= skater.y < height
   claim if result is some(bound) { is_upper_bound(ice.members(), point_of(skater), bound) }
 
-  plan = FloorPlan.new(ice, skater)
-  spec blank = Progress { floor: plan.floor, seen: [], marks: [] }
+  floor_map = FloorMap.new(ice, skater)
+  spec blank = Progress { floor: floor_map.floor, seen: [], marks: [] }
   var survey = Survey<width, height> {
     marks: [unvisited; spots_per_panel * ((height + 31) / 32) * ((width + 63) / 64)],
     moves: Moves.new(),
     doors: [u32(0); max_doors],
-    plan,
+    floor_map,
     progress: proof_only(blank),
   }
 
   start = spot_of<width, height>(skater)
   proof cell_has_spot<width, height>(point_of(skater))
-  prove blank.floor.is_right() by { unfold plan.is_right() }
+  prove blank.floor.is_right() by { unfold floor_map.is_right() }
   proof survey_starts(blank)
   findings = survey.visit(start, survey.exits_at(start), 1, proof_only(-1)) catch _ { return none }
   proof survey_ends(blank, survey.progress, findings)
@@ -86,15 +86,15 @@ inline fn Survey.exits_at(self, spot: Spot) -> u32 {
   proved require @is_on(), is_spot(spot, width, height)
   claim are_ways_on(@progress.floor, @cell(spot), -1, result)
 
-  proof plan_at(self, spot)
+  proof map_at(self, spot)
   var exits: u32 = 0
   for way in 0..4 {
     invariant exits < 16,
       every k in 0..4 {
-        has_bit32(exits, k) == (k < way and @plan.exits[k].has_spot(spot))
+        has_bit32(exits, k) == (k < way and @floor_map.exits[k].has_spot(spot))
       }
 
-    exits |= @plan.exits[way].bit(spot) << way
+    exits |= @floor_map.exits[way].bit(spot) << way
   }
 
   exits
@@ -134,19 +134,21 @@ inline fn Survey.visit(
 
   if depth > max_depth { fail TooIntricate {} }
   spec stop = Stop { before, cell, entry, depth }
-  proof plan_at(self, spot)
+  proof map_at(self, spot)
   @set_mark(spot, u8(depth))
   @progress = proof_only(@progress.with_seen([cell]))
   var findings = Findings {
     low: depth,
-    same: ColorTally { count: 1, onward: @plan.beside_nooks.bit(spot) },
+    same: ColorTally { count: 1, onward: @floor_map.beside_nooks.bit(spot) },
   }
 
   proof visit_begins(stop, @progress, findings)
   prove @has_paid_for(old self, 2) by { fewer_are_unseen(before, @progress) }
 
   // allow(may-not-terminate): each visit is deeper than the last, and none is below `max_depth`.
-  if @plan.in_rooms.bit(spot) == 1 { @visit_room(spot, depth, edit findings, proof_only(stop)) }
+  if @floor_map.in_rooms.bit(spot) == 1 {
+    @visit_room(spot, depth, edit findings, proof_only(stop))
+  }
 
   spec (arrived, low, turn) = (@progress, findings.low, Turn { cell, ways: exits, depth })
   spec account = Account { outside: before.seen, base: limits_from(0, no_limit(), no_limit()) }
@@ -285,13 +287,13 @@ inline fn Survey.follow_corridor(
     exits = @exits_at(spot)
     ahead = exits ^ (u32(1) << (way ^ 2))
     proof way_back_goes(now.floor, corridor.next(), way, exits)
-    if (@plan.in_rooms.bit(spot) | @plan.beside_nooks.bit(spot)) == 0 {
+    if (@floor_map.in_rooms.bit(spot) | @floor_map.beside_nooks.bit(spot)) == 0 {
       // Going straight on is a case of its own, so that the next step needn't wait for `ahead`.
       is_straight = ahead == u32(1) << way
       if is_straight or ahead.count_ones() == 1 {
         if not is_straight { way = ahead.trailing_zeros() }
         length += 1
-        prove not @plan.in_rooms.has_spot(spot), not @plan.beside_nooks.has_spot(spot)
+        prove not @floor_map.in_rooms.has_spot(spot), not @floor_map.beside_nooks.has_spot(spot)
         prove @cell(spot) == corridor.next()
         proof one_way_on(ahead, way)
         proof corridor_goes_on(before, now, corridor, way)
@@ -344,7 +346,7 @@ simd fn Survey.visit_room(
 
   cell = cell_of(entrance, width, height)
   cell.check_is_on_rink(width, height)
-  room = @plan.room_of(cell).difference(Cells<width, height>.only(cell))
+  room = @floor_map.room_of(cell).difference(Cells<width, height>.only(cell))
   prove is_rest_of_room(stop, room.points())
 
   // Until the end, these colors are relative to a dark cell.
@@ -406,7 +408,7 @@ inline fn Survey.push_doors(edit self, room: Cells<width, height>) -> Int {
     @is_on()
       and @work() == (old self).work()
       and @progress == old @progress
-      and @plan == old @plan
+      and @floor_map == old @floor_map
       and @moves == old @moves
   }
 
@@ -424,13 +426,13 @@ inline fn Survey.push_doors(edit self, room: Cells<width, height>) -> Int {
     are_doors_of(@progress.floor, room.points(), @door_cells(first, result))
   }
 
-  [up, right, down, left] = @plan.exits
+  [up, right, down, left] = @floor_map.exits
   has_exits = up.cells().union(right.cells()).union(down.cells()).union(left.cells())
   doors = Flat.of(room.intersection(has_exits))
   prove every way in 0..4, cell: Point {
     if @progress.floor.has_exit(cell, way) { has_exits.holds(cell) }
   } by {
-    unfold @plan.is_right()
+    unfold @floor_map.is_right()
     cases way
   }
 
@@ -481,7 +483,7 @@ inline fn Survey.tally(self, room: Cells<width, height>, color: Color) -> ColorT
   half = Half.of(room, color)
   ColorTally {
     count: half.count(),
-    onward: Int(half.overlaps(Half.of(@plan.beside_nooks.cells(), color))),
+    onward: Int(half.overlaps(Half.of(@floor_map.beside_nooks.cells(), color))),
   }
 }
 

@@ -87,8 +87,8 @@ pub fn survival_bound(ice: Set<Cell>, skater: Cell) -> Int {
   walk(ice, skater).best_ending(skater).0
 }
 
-// Plans for the rink and for its swap, and only takes the second route if it's longer. It never
-// runs out of work, as the package mustn't on any ordinary rink.
+// Makes a pass for the rink and one for its swap, and only takes the second route if it's longer.
+// It never runs out of work, as the package mustn't on any ordinary rink.
 pub fn survival_route(ice: Set<Cell>, skater: Cell) -> List<Cell> {
   route = route_as_it_lies(ice, skater, Int.max_value())
   other = route_as_it_lies(Set.of(ice.map(swap_of)), swap_of(skater), Int.max_value())

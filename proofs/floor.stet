@@ -1,11 +1,11 @@
-// What a survey relies on in a floor plan, for claims to use.
+// What a survey relies on in a floor map, for claims to use.
 import ./distance { can_reach, distance, distance_at, step_back }
 import ./limits { Arena, limit_holds }
 import ./point { Point }
 import ../rules { Route, is_legal_route, is_upper_bound }
 
 // The arena leaves out the nooks, and has a bonus for ending beside one. The rest is as in
-// FloorPlan.
+// FloorMap.
 pub spec data Floor { arena: Arena, squares: [Point], in_rooms: [Point], exits: [[Point]] }
 
 // `way` is the position of a Direction.

@@ -2,7 +2,7 @@
 // replaces a part of it with a trail over open cells.
 part of territory
 
-// The grid's marks before any route was planned.
+// The grid's marks before any route was laid.
 spec data Course { layout: Layout, ice: [u32] }
 
 // Whether a skater that's on the first of these places could move to each of the others in turn.
@@ -177,11 +177,11 @@ proof fn path_is_stuck(course: Course, marks: [u32], path: [Place], ice: [Point]
 }
 
 // A route on a rink's swap is one on the rink, once its own cells are swapped back.
-proof fn swap_back(ice: [Point], skater: Point, moves: [Point], swap: [Point], planned: [Point]) {
+proof fn swap_back(ice: [Point], skater: Point, moves: [Point], swap: [Point], on_swap: [Point]) {
   require every cell: Point { swap.has(cell) == ice.has(cell.swapped()) }
-  require moves.size == planned.size, every k in 0..moves.size { moves[k] == planned[k].swapped() }
-  require is_legal_route(swap, skater.swapped(), planned),
-    is_dead_end(swap, skater.swapped(), planned)
+  require moves.size == on_swap.size, every k in 0..moves.size { moves[k] == on_swap[k].swapped() }
+  require is_legal_route(swap, skater.swapped(), on_swap),
+    is_dead_end(swap, skater.swapped(), on_swap)
   claim is_legal_route(ice, skater, moves)
   claim every cell: Point {
     if ice.has(cell) and cell.is_beside(moves.last() else skater) {
@@ -198,10 +198,10 @@ proof fn swap_is_bounded<width, height>(ice: Grid<width, height>, skater: Cell, 
     0 <= skater.y < height,
     layout_of(width, height).is_clean(ice.marks)
   require is_upper_bound(ice.members(), point_of(skater), bound)
-  claim if plan_route(ice.swapped(), skater.swapped()) returns plan { plan.route.size <= bound }
+  claim if make_pass(ice.swapped(), skater.swapped()) returns pass { pass.route.size <= bound }
 
-  if plan_route(ice.swapped(), skater.swapped()) returns plan {
-    route = Route { moves: points_of(plan.route).map(cell => cell.swapped()) }
+  if make_pass(ice.swapped(), skater.swapped()) returns pass {
+    route = Route { moves: points_of(pass.route).map(cell => cell.swapped()) }
     prove is_legal_route(ice.members(), point_of(skater), route.moves)
   }
 }

@@ -6,9 +6,9 @@ spec fn Survey.cell(self, spot: Int) -> Point { point_at(spot, width, height) }
 
 // Whether the survey is at the point that `progress` describes.
 spec fn Survey.is_on(self) -> Bool {
-  @plan.is_right()
+  @floor_map.is_right()
     and @moves.are_right()
-    and @progress.floor == @plan.floor
+    and @progress.floor == @floor_map.floor
     and 0 <= @door_count <= max_doors
     and 0 <= @room_count <= max_rooms
     and every spot in 0..@marks.size { @marks[spot] == @progress.mark(@cell(spot)) }
@@ -34,7 +34,7 @@ proof fn work_is_limited<width, height>(survey: Survey<width, height>) {
 }
 
 spec fn Survey.keeps(self, before: Survey<width, height>) -> Bool {
-  @plan == before.plan
+  @floor_map == before.floor_map
     and @moves == before.moves
     and @door_count == before.door_count
     and every k in 0..min(@door_count, max_doors) { @doors[k] == before.doors[k] }
@@ -55,14 +55,14 @@ spec fn Survey.door_cells(self, first: Int, end: Int) -> [Point] {
   }
 }
 
-proof fn plan_at<width, height>(survey: Survey<width, height>, spot: Int) {
-  require survey.plan.is_right(), is_spot(spot, width, height)
+proof fn map_at<width, height>(survey: Survey<width, height>, spot: Int) {
+  require survey.floor_map.is_right(), is_spot(spot, width, height)
 
-  spec (plan, cell) = (survey.plan, point_at(spot, width, height))
-  claim plan.in_rooms.has_spot(spot) == plan.floor.in_rooms.has(cell)
-  claim plan.beside_nooks.has_spot(spot) == plan.floor.arena.bonus.has(cell)
+  spec (floor_map, cell) = (survey.floor_map, point_at(spot, width, height))
+  claim floor_map.in_rooms.has_spot(spot) == floor_map.floor.in_rooms.has(cell)
+  claim floor_map.beside_nooks.has_spot(spot) == floor_map.floor.arena.bonus.has(cell)
   claim every way in 0..4 {
-    plan.exits[way].has_spot(spot) == plan.floor.has_exit(cell, way)
+    floor_map.exits[way].has_spot(spot) == floor_map.floor.has_exit(cell, way)
   }
 
   spot_has_cell<width, height>(spot)
