@@ -11,9 +11,9 @@ type Ending = u64
 
 const one_move: Ending = 1 << 32
 
-// The cells of one color, in the part of a chamber that a walk has finished with. `onward` is the
-// best that can be done in later chambers, by leaving this one at any of those cells.
-type ColorTally { count: u32 = 0, onward: Ending = 0 }
+// The cells of one color, in the part of a chamber that a walk has finished with. `ending` is the
+// best that later chambers allow, after leaving this one at any of those cells.
+type ColorTally { count: u32 = 0, ending: Ending = 0 }
 
 // The colors are relative to the cell whose summary this is.
 type Tally { same: ColorTally = ColorTally {}, opposite: ColorTally = ColorTally {} }
@@ -94,7 +94,7 @@ inline fn best_ending<width, height>(
   }
 
   proof tallies_end(walk.state, arena, stack.frames, walk.here.summary)
-  (walk.here.summary.same.onward, walk.state)
+  (walk.here.summary.same.ending, walk.state)
 }
 
 // Adds what's beyond one of this cell's neighbors.
@@ -105,9 +105,9 @@ inline fn Tally.add(edit self, visit: Visit, beyond: Tally, state: ProofOnly<Wal
   claim @ends_in(state), @weight() <= (old self).weight() + beyond.weight() + 1
   claim @has_added(old self, beyond, visit.opens_chamber)
 
-  same = beyond.same.merged(ColorTally { count: 1, onward: visit.place })
+  same = beyond.same.merged(ColorTally { count: 1, ending: visit.place })
   if visit.opens_chamber {
-    @same.onward = max(@same.onward, through_chamber(same, beyond.opposite))
+    @same.ending = max(@same.ending, through_chamber(same, beyond.opposite))
   } else {
     @same = @same.merged(beyond.opposite)
     @opposite = @opposite.merged(same)
@@ -115,15 +115,14 @@ inline fn Tally.add(edit self, visit: Visit, beyond: Tally, state: ProofOnly<Wal
 }
 
 inline fn ColorTally.merged(self, other: ColorTally) -> ColorTally {
-  ColorTally { count: @count + other.count, onward: max(@onward, other.onward) }
+  ColorTally { count: @count + other.count, ending: max(@ending, other.ending) }
 }
 
-// Bounds the moves from a chamber's entrance on. The first move lands on an `odd` cell, as does
-// every other one after it.
+// Returns the best ending from a chamber's entrance on. The `even` cells have the entrance's color.
 inline fn through_chamber(odd: ColorTally, even: ColorTally) -> Ending {
   require odd.count > 0
 
-  to_odd_cell: u64 = 2 * min(odd.count, even.count + 1) - 1
-  to_even_cell: u64 = 2 * min(odd.count, even.count)
-  max(to_odd_cell * one_move + odd.onward, to_even_cell * one_move + even.onward)
+  to_odd_cell = u64(moves_to_odd_cell(odd.count, even.count))
+  to_even_cell = u64(moves_to_even_cell(odd.count, even.count))
+  max(to_odd_cell * one_move + odd.ending, to_even_cell * one_move + even.ending)
 }

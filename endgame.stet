@@ -371,7 +371,7 @@ fn bound_from<width, height>(
   }
 
   proof tallies_end(walk.state, arena, stack.frames, walk.here.summary)
-  bound = Int(walk.here.summary.same.onward / one_move)
+  bound = Int(walk.here.summary.same.ending / one_move)
   proof limit_is_upper_bound(arena, bound)
   visited.push(start)
   grid.set_all(visited, open)

@@ -11,6 +11,7 @@ import ./flat {
   Flat, Moves, Spot, cell_has_spot, cell_of, is_dark, is_spot, point_at, spot_at, spot_has_cell,
   spot_of, spots_per_panel,
 }
+import ./parity { moves_to_even_cell, moves_to_odd_cell }
 import ./proofs/floor { Floor, nooks_add_one, reverse_of, room_is_mutual }
 import ./proofs/limits {
   Limit, Limits, cover_again, cover_all, cover_both, cover_by_counting, cover_chamber, cover_one,
@@ -39,10 +40,14 @@ const passed: u8 = 255
 
 // What the survey has found beyond a cell, in the chamber that it hasn't finished with. `low` is
 // the least depth that any of that touches, and the colors are relative to the cell.
-type Findings { low: Int, same: ColorTally = ColorTally {}, opposite: ColorTally = ColorTally {} }
+type Findings {
+  low: Int,
+  same: ColorFindings = ColorFindings {},
+  opposite: ColorFindings = ColorFindings {},
+}
 
 // `onward` is the most moves that later chambers allow, after leaving by a cell of this color.
-type ColorTally { count: Int = 0, onward: Int = 0 }
+type ColorFindings { count: Int = 0, onward: Int = 0 }
 
 // `doors` is a stack of the cells that have exits, in the rooms that the survey is in.
 type Survey<width, height> {
@@ -139,7 +144,7 @@ inline fn Survey.visit(
   @progress = proof_only(@progress.with_seen([cell]))
   var findings = Findings {
     low: depth,
-    same: ColorTally { count: 1, onward: @floor_map.beside_nooks.bit(spot) },
+    same: ColorFindings { count: 1, onward: @floor_map.beside_nooks.bit(spot) },
   }
 
   proof visit_begins(stop, @progress, findings)
@@ -350,7 +355,11 @@ simd fn Survey.visit_room(
   prove is_rest_of_room(stop, room.points())
 
   // Until the end, these colors are relative to a dark cell.
-  var inside = Findings { low: depth, same: @tally(room, :dark), opposite: @tally(room, :light) }
+  var inside = Findings {
+    low: depth,
+    same: @findings_in(room, :dark),
+    opposite: @findings_in(room, :light),
+  }
 
   first_door = @door_count
   end = @push_doors(room)
@@ -470,7 +479,7 @@ inline fn Survey.mark_doors(edit self, first: Int, mark: u8) {
   }
 }
 
-inline fn Survey.tally(self, room: Cells<width, height>, color: Color) -> ColorTally {
+inline fn Survey.findings_in(self, room: Cells<width, height>, color: Color) -> ColorFindings {
   proved require @is_on()
   claim result.count <= @marks.size, result.onward <= 1
   claim result.is_of(
@@ -481,7 +490,7 @@ inline fn Survey.tally(self, room: Cells<width, height>, color: Color) -> ColorT
   )
 
   half = Half.of(room, color)
-  ColorTally {
+  ColorFindings {
     count: half.count(),
     onward: Int(half.overlaps(Half.of(@floor_map.beside_nooks.cells(), color))),
   }
@@ -524,8 +533,8 @@ inline fn Findings.add(edit self, beyond: Findings, depth: Int) {
     @merge(beyond)
   } else {
     (odd, even) = (beyond.opposite, beyond.same)
-    to_odd = 2 * min(odd.count, even.count + 1) - 1 + odd.onward
-    to_even = 2 * min(odd.count, even.count) + even.onward
+    to_odd = moves_to_odd_cell(odd.count, even.count) + odd.onward
+    to_even = moves_to_even_cell(odd.count, even.count) + even.onward
     @same.onward = max(@same.onward, max(to_odd, to_even))
   }
 }
@@ -536,7 +545,7 @@ inline fn Findings.merge(edit self, other: Findings) {
   @opposite.merge(other.opposite)
 }
 
-inline fn ColorTally.merge(edit self, other: ColorTally) {
+inline fn ColorFindings.merge(edit self, other: ColorFindings) {
   @count += other.count
   @onward = max(@onward, other.onward)
 }

@@ -36,6 +36,7 @@ import ./proofs/limits {
   Arena, Limit, Limits, cover_again, cover_all, cover_both, cover_chamber, cover_one, limit_holds,
   limit_is_upper_bound, limits_from,
 }
+import ./parity { moves_to_even_cell, moves_to_odd_cell }
 import ./plane { fits_registers }
 import ./proofs/point { Point, point_of, points_of }
 import ./racing

@@ -3,7 +3,7 @@
 part of territory
 
 spec fn ColorTally.limit(self, more_cells: Int) -> Limit {
-  Limit { count: @count + more_cells, onward: @onward / one_move }
+  Limit { count: @count + more_cells, onward: @ending / one_move }
 }
 
 spec fn Tally.limits(self, cell: Point) -> Limits {
@@ -27,7 +27,7 @@ spec fn ends_on_visited(state: WalkState, ending: Int) -> Bool {
 }
 
 spec fn ColorTally.ends_in(self, state: WalkState) -> Bool {
-  self == ColorTally {} or ends_on_visited(state, @onward)
+  self == ColorTally {} or ends_on_visited(state, @ending)
 }
 
 // Whether the endings that a tally has are at cells that the walk has visited.
@@ -39,7 +39,7 @@ spec fn Tally.ends_in(self, state: WalkState) -> Bool {
 spec fn Tally.weight(self) -> Int {
   claim result >= 0
 
-  @same.count + @opposite.count + max(@same.onward, @opposite.onward) / one_move
+  @same.count + @opposite.count + max(@same.ending, @opposite.ending) / one_move
 }
 
 spec fn tally_at(frames: [Frame<Tally>], last: Tally, depth: Int) -> Tally {
@@ -188,7 +188,7 @@ proof fn tallies_back_out(
 
 proof fn tallies_end(state: WalkState, arena: Arena, frames: [Frame<Tally>], last: Tally) {
   require state.is_over(), is_tallied(state, arena, frames, last)
-  claim arena.is_limited_to(last.same.onward / one_move)
+  claim arena.is_limited_to(last.same.ending / one_move)
 
   last_frame_is_sealed(state, arena)
   cover_all(arena, state.owned_by(1), last.limits(arena.skater))

@@ -68,7 +68,7 @@ proof fn map_at<width, height>(survey: Survey<width, height>, spot: Int) {
   spot_has_cell<width, height>(spot)
 }
 
-spec fn ColorTally.limit(self) -> Limit { Limit { count: @count, onward: @onward } }
+spec fn ColorFindings.limit(self) -> Limit { Limit { count: @count, onward: @onward } }
 
 // `shade` is that of the cell whose findings these are.
 spec fn Findings.limits(self, shade: Int) -> Limits {
@@ -95,7 +95,7 @@ spec fn Findings.is_of_visit(self, depth: Int) -> Bool {
   @is_sane()
     and @low <= depth
     and @same.count >= 1
-    and (@low < depth or (@same.count == 1 and @opposite == ColorTally {}))
+    and (@low < depth or (@same.count == 1 and @opposite == ColorFindings {}))
 }
 
 // The limits are those of a dark cell.
@@ -273,7 +273,7 @@ spec fn has_arrived(stop: Stop, now: Progress, findings: Findings) -> Bool {
     and now == stop.before.with_mark(stop.cell, stop.depth).with_seen([stop.cell])
     and findings == Findings {
       low: stop.depth,
-      same: ColorTally { count: 1, onward: Int(now.floor.arena.bonus.has(stop.cell)) },
+      same: ColorFindings { count: 1, onward: Int(now.floor.arena.bonus.has(stop.cell)) },
     }
 }
 
@@ -341,7 +341,13 @@ proof fn doors_are_listed<width, height>(flat: Flat<width, height>, spots: [Int]
 }
 
 // Whether this tallies a room's cells of one color, all of which are `listed`.
-spec fn ColorTally.is_of(self, floor: Floor, room: [Point], shade: Int, listed: [Point]) -> Bool {
+spec fn ColorFindings.is_of(
+  self,
+  floor: Floor,
+  room: [Point],
+  shade: Int,
+  listed: [Point],
+) -> Bool {
   @count == listed.size and @onward >= 0 and every cell: Point {
     if room.has(cell) and cell.shade() == shade {
       listed.has(cell) and Int(floor.arena.bonus.has(cell)) <= @onward
