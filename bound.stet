@@ -44,6 +44,37 @@ simd fn bound_by_walk<width, height>(ice: Cells<width, height>, skater: Cell) ->
   bound
 }
 
+// The survival bound from an open place. This lists the places that it visits and opens them again,
+// so that its time depends on the pocket and not on the rink.
+fn bound_from<width, height>(
+  edit grid: Grid<width, height>,
+  edit stack: Stack<Tally>,
+  edit visited: List<Place>,
+  start: Place,
+) -> Int {
+  require width > 0, height > 0
+  spec layout = layout_of(width, height)
+  proved require layout.is_clean(grid.marks), grid.marks.get(start) == open
+  claim never panics
+  claim grid == old grid, stack.frames.is_empty(), 0 <= result < one_move
+  claim is_upper_bound((old grid).members(), layout.point_at(start), result)
+
+  spec arena = Arena { ice: grid.members(), skater: layout.point_at(start), bonus: [] }
+  visited.clear()
+  (ending, state) =
+    tally_chambers(edit grid, edit stack, edit visited, start, :list_visits, proof_only(arena))
+  bound = Int(ending / one_move)
+  proof limit_is_upper_bound(arena, bound)
+  visited.push(start)
+  grid.set_all(visited, open)
+  prove every place in 0..layout.size { grid.marks[place] == state.ice[place] } by {
+    prove state.is_marked_right(place)
+  }
+
+  bound
+}
+
+// Leaves the walk's marks on the grid, so that the trail to the ending can be read from them.
 inline fn best_ending<width, height>(
   edit grid: Grid<width, height>,
   skater: Cell,
@@ -54,16 +85,40 @@ inline fn best_ending<width, height>(
   proved require layout.shows(grid.marks, arena.ice),
     arena.skater == point_of(skater),
     arena.bonus.size == 0
+
+  var stack = Stack<Tally>.new(width * height), unused = List<Place>()
+  tally_chambers(edit grid, edit stack, edit unused, grid.place_of(skater), :list_nothing, arena)
+}
+
+// Only `bound_from` needs a list of the places that were visited, and it would slow the others.
+// It's an argument and not a closure so that the walk's claims can say what's in the list.
+type Listing = list_visits | list_nothing
+
+// Walks all the ice that can be reached from `start`, and returns the best ending. `start` itself
+// is never added to `visited`.
+inline fn tally_chambers<width, height>(
+  edit grid: Grid<width, height>,
+  edit stack: Stack<Tally>,
+  edit visited: List<Place>,
+  start: Place,
+  listing: Listing,
+  arena: ProofOnly<Arena>,
+) -> (Ending, ProofOnly<WalkState>) {
+  spec layout = layout_of(width, height)
+  proved require layout.is_clean(grid.marks), layout.has(start), visited.is_empty()
+  proved require layout.shows(grid.marks, arena.ice),
+    arena.skater == layout.point_at(start),
+    arena.bonus.size == 0
   claim arena.is_limited_to(result.0 / one_move)
   claim result.0 == 0 or ends_on_visited(result.1, result.0)
   claim result.1.is_over(),
     result.1.layout == layout,
     result.1.ice == old grid.marks,
     result.1.marks == grid.marks
-  claim layout.has(result.1.start()), layout.point_at(result.1.start()) == point_of(skater)
+  claim result.1.start() == start, stack.frames.is_empty()
+  claim if listing is :list_visits { result.1.has_finished_just(visited) }
 
-  var stack = Stack<Tally>.new(width * height)
-  var walk = Walk.new(edit grid, edit stack, grid.place_of(skater), Tally {})
+  var walk = Walk.new(edit grid, edit stack, start, Tally {})
   spec first = walk.state
   proof tallies_start(first, arena, stack.frames, walk.here.summary)
   prove first.steps_left() <= 2 * layout.size + 1
@@ -76,19 +131,23 @@ inline fn best_ending<width, height>(
         + walk.here.summary.weight()
         + walk.state.steps_left()
       <= first.steps_left()
+    invariant if listing is :list_visits { walk.state.has_finished_just(visited) }
     decreases walk.state.steps_left()
 
     spec (before, frames, last) = (walk.state, stack.frames, walk.here)
     if walk.go_on(edit grid, edit stack, Tally {}) {
       proof tallies_go_on(before, walk.state, arena, frames, last, walk.here.summary)
+      proof going_on_finishes_nothing(before, walk.state)
       continue
     }
 
     (visit, beyond) = walk.back_out(grid, edit stack) else break
+    proof backing_out_finishes_one(before, walk.state)
     prove before.has_frame(before.depth()) and before.is_marked_right(before.here())
     prove frames == stack.frames + [frames[frames.size - 1]]
     prove stack.frames.sum(frame => frame.summary.weight()) >= 0
     prove walk.here.summary.weight() + beyond.weight() <= 2 * layout.size
+    if listing is :list_visits { visited.push(visit.place) }
     walk.here.summary.add(visit, beyond, walk.state)
     proof tallies_back_out(before, walk.state, arena, frames, last.summary, walk.here.summary)
   }

@@ -314,70 +314,3 @@ fn Explorer.branched<width, height>(take self, limit: Int) -> (Explorer<width, h
   @visited.clear()
   (self, work)
 }
-
-// The survival bound from an open place. Unlike `best_ending`, this lists the places that it visits
-// and opens them again, so that its time depends on the pocket and not on the rink.
-fn bound_from<width, height>(
-  edit grid: Grid<width, height>,
-  edit stack: Stack<Tally>,
-  edit visited: List<Place>,
-  start: Place,
-) -> Int {
-  require width > 0, height > 0
-  spec layout = layout_of(width, height)
-  proved require layout.is_clean(grid.marks), grid.marks.get(start) == open
-  claim never panics
-  claim grid == old grid, stack.frames.is_empty(), 0 <= result < one_move
-  claim is_upper_bound((old grid).members(), layout.point_at(start), result)
-
-  spec arena = Arena { ice: grid.members(), skater: layout.point_at(start), bonus: [] }
-  visited.clear()
-  var walk = Walk.new(edit grid, edit stack, start, Tally {})
-  spec first = walk.state
-  proof tallies_start(first, arena, stack.frames, walk.here.summary)
-  prove first.steps_left() <= 2 * layout.size + 1
-  loop {
-    invariant walk.is_on(grid, stack), walk.state.is_run_of(first)
-    invariant is_tallied(walk.state, arena, stack.frames, walk.here.summary)
-    invariant walk.here.summary.ends_in(walk.state),
-      every frame in stack.frames { frame.summary.ends_in(walk.state) }
-    invariant stack.frames.sum(frame => frame.summary.weight())
-        + walk.here.summary.weight()
-        + walk.state.steps_left()
-      <= first.steps_left()
-    invariant every place in 0..layout.size {
-      walk.state.has_finished(place) == visited.has(u32(place))
-    }
-
-    invariant every place in visited { place < layout.size }
-    decreases walk.state.steps_left()
-
-    spec (before, frames, last) = (walk.state, stack.frames, walk.here)
-    if walk.go_on(edit grid, edit stack, Tally {}) {
-      proof tallies_go_on(before, walk.state, arena, frames, last, walk.here.summary)
-      proof going_on_finishes_nothing(before, walk.state)
-      continue
-    }
-
-    (visit, beyond) = walk.back_out(grid, edit stack) else break
-    proof backing_out_finishes_one(before, walk.state)
-    prove before.has_frame(before.depth()) and before.is_marked_right(before.here())
-    prove frames == stack.frames + [frames[frames.size - 1]]
-    prove stack.frames.sum(frame => frame.summary.weight()) >= 0
-    prove walk.here.summary.weight() + beyond.weight() <= 2 * layout.size
-    visited.push(visit.place)
-    walk.here.summary.add(visit, beyond, walk.state)
-    proof tallies_back_out(before, walk.state, arena, frames, last.summary, walk.here.summary)
-  }
-
-  proof tallies_end(walk.state, arena, stack.frames, walk.here.summary)
-  bound = Int(walk.here.summary.same.ending / one_move)
-  proof limit_is_upper_bound(arena, bound)
-  visited.push(start)
-  grid.set_all(visited, open)
-  prove every place in 0..layout.size { grid.marks[place] == first.ice[place] } by {
-    prove walk.state.is_marked_right(place)
-  }
-
-  bound
-}

@@ -299,8 +299,7 @@ inline fn best_detour<width, height>(
     result.1.is_over(),
     result.1.ice == old grid.marks,
     result.1.start() == route[index]
-  claim every place in 0..layout.size { result.1.has_finished(place) == visited.has(u32(place)) }
-  claim every place in visited { place < layout.size }
+  claim result.1.has_finished_just(visited)
   claim result.0.fits(result.1, route, index)
 
   var best = Detour { end: route[index], rejoin: index + 1, gain: 0 }

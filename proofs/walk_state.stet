@@ -101,6 +101,13 @@ pub spec fn WalkState.low_at(self, depth: Int) -> Int { @lows.get(depth - 1) els
 pub spec fn WalkState.place_at(self, depth: Int) -> Int { @trail.get(depth - 1) else 0 }
 pub spec fn WalkState.has_finished(self, place: Int) -> Bool { 0 < @owner(place) < @mark(place) }
 
+// Whether these are all the finished places, and no others.
+pub spec fn WalkState.has_finished_just(self, places: [u32]) -> Bool {
+  @layout.size < blocked
+    and (every place in 0..@layout.size { @has_finished(place) == places.has(u32(place)) })
+    and every place in places { place < @layout.size }
+}
+
 pub spec fn WalkState.steps_left(self) -> Int { 2 * @marks.count(mark => mark == open) + @depth() }
 
 pub spec fn WalkState.is_run_of(self, other: WalkState) -> Bool {
