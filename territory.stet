@@ -11,6 +11,7 @@ part bound
 part chambers
 part drawing
 part endgame
+part explorer
 part floods
 part head_start
 part proofs/ahead
@@ -22,6 +23,8 @@ part proofs/head_start
 part proofs/route
 part proofs/verdict
 part route
+part search_route
+part tie_break
 part verdict
 
 import ./cell as geometry
