@@ -5,6 +5,9 @@
 // point.
 part of territory
 
+// Trying a choice counts as visiting this many cells, even if it's dropped.
+const work_per_choice = 4
+
 // The explorer never sees the best route, so a longer one can only drop choices, and can't change
 // their order or their cost. That's why a plan never sets a search back.
 type Endgame<width, height> { explorer: Explorer<width, height>, best: List<Cell>, work: i128 }
@@ -59,7 +62,7 @@ fn Endgame.advanced<width, height>(take self) -> Endgame<width, height> {
     (before.choices[..before.choices.size - 1], before.choices[before.choices.size - 1])
   prove before.choices == earlier + [choice]
   limit = @explorer.choices[@explorer.choices.size - 1].limit
-  @work += overhead
+  @work += work_per_choice
   if limit <= @best.size {
     @explorer.choices.truncate(@explorer.choices.size - 1)
     proof dropping_loses_nothing(before.pocket, before.trail, earlier, choice, @best.size)

@@ -1,6 +1,9 @@
 // The trail that a search is on, and the moves that it has yet to try, each with its limit.
 part of territory
 
+// Finding a move's bound counts as the cells that it visits, and this many more.
+const bound_overhead = 4
+
 // A move that's still to be tried, after the first `index` places of the trail. No route that
 // starts that way has more moves than `limit`.
 type Choice { place: Place, index: Int, limit: Int }
@@ -90,7 +93,7 @@ fn Explorer.branched<width, height>(take self, limit: Int) -> (Explorer<width, h
       onward = bound_from(edit @grid, edit @stack, edit @visited, place)
       proof bound_limits_choice(@pocket, @grid.marks, @grid.members(), @trail, place, onward)
       most = min(limit, index + onward)
-      work += @visited.size + overhead
+      work += @visited.size + bound_overhead
     }
 
     @choices.push(Choice { place, index, limit: most })

@@ -9,10 +9,13 @@ part of territory
 // The package is for rinks of up to this many cells a side.
 const longest_side = 257
 
-// A pass takes no more detours once it has done this much work. As in a search, that's counted in
-// the cells that it visits, and each walk counts as a few more. Scattered cracks need under a tenth
-// of it. The two passes can't share it, or a route's length would depend on which came first.
+// A pass takes no more detours once it has done this much work, which is counted in the cells that
+// it visits. Scattered cracks need under a tenth of it. The two passes can't share it, or a route's
+// length would depend on which came first.
 const work_per_pass = 32_000_000
+
+// Looking for a detour counts as the cells that it visits, and this many more.
+const detour_overhead = 4
 
 // A trail over open ice that leaves the route, and comes back to it at the index `rejoin`. If
 // that's the route's size, it never comes back. `gain` is the number of moves that it adds.
@@ -250,7 +253,7 @@ fn with_detours<width, height>(
     prove (done + route[index + 1..])[done.size - 1] == here
     prove course.layout.is_clean(before), course.layout.has(here), before[here] == blocked
     (best, state) = best_detour(edit grid, edit stack, edit visited, route, index, index_at)
-    work_left -= visited.size + overhead
+    work_left -= visited.size + detour_overhead
     prove state.has_frame(1)
     spec front = done
     trail_start = done.size

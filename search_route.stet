@@ -10,9 +10,8 @@ pub type Effort = Int where it >= 0
 // It settles any rink of 6 by 5, and takes at most about 20 ms at 30 by 20.
 pub const standard_effort = 1000
 
-// Work is counted in the cells that a search visits. A move and a walk each count as a few more.
+// Work is counted in the cells that a search visits.
 const work_per_effort = 2000
-const overhead = 4
 
 // The cells to move to, in order, and a number of moves that no legal route can exceed.
 pub data SearchedRoute { route: List<Cell>, limit: Int }

@@ -11,7 +11,7 @@ spec fn Endgame.comes_after<width, height>(self, before: Endgame<width, height>)
       and @explorer.trail == was.trail
       and @explorer.is_sideways_first == was.is_sideways_first
       and @best == before.best
-      and @work == before.work + overhead
+      and @work == before.work + work_per_choice
   }
 
   gains = @explorer.is_stuck() and choice.index > before.best.size
@@ -23,7 +23,7 @@ spec fn Endgame.comes_after<width, height>(self, before: Endgame<width, height>)
     and @best.size == (if gains { choice.index } else { before.best.size })
     and @work
       == before.work
-        + overhead
+        + work_per_choice
         + was.moved().branched(choice.limit).1
         + (if gains { choice.index + 1 } else { 0 })
 }
@@ -77,7 +77,8 @@ proof fn step_stays_within<width, height>(
   claim after.explorer.trail.size >= choice.index,
     agree(before.explorer.trail, after.explorer.trail, choice.index)
   claim after.explorer.is_sideways_first == before.explorer.is_sideways_first
-  claim after.best.size <= max(before.best.size, choice.limit), after.work >= before.work + overhead
+  claim after.best.size <= max(before.best.size, choice.limit),
+    after.work >= before.work + work_per_choice
 }
 
 // The other search tries a choice that this one has already ruled out.
