@@ -1,4 +1,5 @@
 // The rules of the game, as the claims state them. Nothing here knows how an answer is found.
+import ./cell { Cell }
 import ./proofs/distance { can_reach, distance, intact_ice }
 import ./proofs/point { Point }
 
@@ -34,6 +35,11 @@ internal spec fn is_dead_end(ice: [Point], skater: Point, route: [Point]) -> Boo
       cell == skater or route.has(cell)
     }
   }
+}
+
+// The moves that a plan asks for. The skater's own cell isn't one, if it comes first.
+internal spec fn planned_moves(plan: [Cell], skater: Cell) -> [Cell] {
+  if plan.size > 0 and plan[0] == skater { plan[1..] } else { plan }
 }
 
 // Whether a skater could make a plan's first `count` moves, and no more of them.

@@ -31,32 +31,29 @@ pub fn search_route<width, height>(
   plan: [Cell] = [],
 ) -> SearchedRoute {
   require 0 <= skater.x < width, 0 <= skater.y < height
-  spec moves = planned_moves(plan, skater)
+  spec first_route = head_start(ice, skater, plan)
+  spec first_limit = survival_bound(ice, skater)
   claim never panics except [Cell.check_is_on_rink, "deep recursion"]
   claim terminates
   claim is_legal_route(ice.members(), point_of(skater), points_of(result.route))
   claim is_dead_end(ice.members(), point_of(skater), points_of(result.route))
   claim is_upper_bound(ice.members(), point_of(skater), result.limit)
-  claim result.route.size <= result.limit <= survival_bound(ice, skater)
-  claim result.route == head_start(ice, skater, moves)
-    or result.route.size > head_start(ice, skater, moves).size
-  claim if effort == 0 {
-    result.route == head_start(ice, skater, moves) and result.limit == survival_bound(ice, skater)
-  }
-
+  claim result.route.size <= result.limit <= first_limit
+  claim result.route == first_route or result.route.size > first_route.size
+  claim if effort == 0 { result.route == first_route and result.limit == first_limit }
   claim if is_legal_route(ice.members(), point_of(skater), points_of(plan)) {
     result.route.size >= plan.size
   }
 
   // Whatever the effort, it's the same search, stopped at that point.
-  claim head_start(ice, skater, moves) returns _, survival_bound(ice, skater) returns _
-  claim if effort > 0 and head_start(ice, skater, moves).size < survival_bound(ice, skater) {
-    Endgame.new(ice, skater, head_start(ice, skater, moves), survival_bound(ice, skater)) returns _
-      and Endgame.new(ice, skater, head_start(ice, skater, moves), survival_bound(ice, skater))
+  claim head_start(ice, skater, plan) returns _, survival_bound(ice, skater) returns _
+  claim if effort > 0 and first_route.size < first_limit {
+    Endgame.new(ice, skater, first_route, first_limit) returns _
+      and Endgame.new(ice, skater, first_route, first_limit)
         .leads_to(result, effort * work_per_effort)
   }
 
-  route = head_start(ice, skater, planned_moves(plan, skater))
+  route = head_start(ice, skater, plan)
   bound = survival_bound(ice, skater)
   if effort == 0 or route.size == bound { return SearchedRoute { route, limit: bound } }
 

@@ -45,7 +45,7 @@ import ./proofs/point { Point, point_of, points_of }
 import ./racing
 import ./rules {
   Route, gets_first, is_chokepoint, is_dead_end, is_legal_route, is_legal_up_to, is_tie,
-  is_upper_bound, outlasts,
+  is_upper_bound, outlasts, planned_moves,
 }
 import ./proofs/walk_state {
   Layout, WalkState, backing_out_finishes_one, going_on_by_cell, going_on_finishes_nothing,
