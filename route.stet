@@ -9,11 +9,6 @@ part of territory
 // The package is for rinks of up to this many cells a side.
 const longest_side = 257
 
-// A pass takes no more detours once it has done this much work, which is counted in the cells that
-// it visits. Scattered cracks need under a tenth of it. The two passes can't share it, or a route's
-// length would depend on which came first.
-const work_per_pass = 32_000_000
-
 // Looking for a detour counts as the cells that it visits, and this many more.
 const detour_overhead = 4
 
@@ -28,25 +23,27 @@ internal data Pass { route: List<Cell>, bound: Int }
 // Swapping the rink's rows and columns doesn't change how many there are.
 pub simd fn survival_route<width, height>(ice: Cells<width, height>, skater: Cell) -> List<Cell> {
   require 0 <= skater.x < width, 0 <= skater.y < height
+  spec allowed = work_per_pass(width, height)
   claim never panics
   claim terminates
   claim is_legal_route(ice.members(), point_of(skater), points_of(result))
   claim is_dead_end(ice.members(), point_of(skater), points_of(result))
 
   // It's as long as the better of the two passes, even where the second isn't made.
-  claim make_pass(Grid.new(ice), skater) returns _
-  claim if make_pass(Grid.new(ice).swapped(), skater.swapped()) returns second {
-    result.size == max(make_pass(Grid.new(ice), skater).route.size, second.route.size)
+  claim make_pass(Grid.new(ice), skater, allowed) returns _
+  claim if make_pass(Grid.new(ice).swapped(), skater.swapped(), allowed) returns second {
+    result.size == max(make_pass(Grid.new(ice), skater, allowed).route.size, second.route.size)
   }
 
-  first = make_pass(Grid.new(ice), skater)
-  proof swap_is_bounded(Grid.new(ice), skater, first.bound)
+  work = work_per_pass(width, height)
+  first = make_pass(Grid.new(ice), skater, work)
+  proof swap_is_bounded(Grid.new(ice), skater, work, first.bound)
   if first.route.size == first.bound { return first.route }
 
   // A tie goes to the first pass, so that recorded duels only change where a skater gains.
   swap = Grid.new(ice).swapped()
   spec swap_cells = swap.members()
-  other = make_pass(swap, skater.swapped()).route
+  other = make_pass(swap, skater.swapped(), work).route
   if other.size <= first.route.size { return first.route }
 
   route = other.map(cell => cell.swapped())
@@ -54,11 +51,18 @@ pub simd fn survival_route<width, height>(ice: Cells<width, height>, skater: Cel
   route
 }
 
-// Finds a route for the ice as it lies.
+// How much work a pass may do, counted in the cells that it visits. Scattered cracks need under a
+// tenth of it. The two passes can't share it, or a route's length would depend on which came first.
+// A larger rink than the package is for has no promise of speed, so its route is never cut short.
+internal inline fn work_per_pass(width: Size, height: Size) -> Int {
+  if max(width, height) <= longest_side { 32_000_000 } else { Int.max_value() }
+}
+
+// Finds a route for the ice as it lies. It takes no more detours once it has done this much work.
 internal simd fn make_pass<width, height>(
   take ice: Grid<width, height>,
   skater: Cell,
-  work: Size = work_per_pass,
+  work: Int,
 ) -> Pass {
   require 0 <= skater.x < width, 0 <= skater.y < height
   proved require layout_of(width, height).is_clean(ice.marks)
@@ -106,15 +110,14 @@ internal simd fn make_pass<width, height>(
 fn stretch<width, height>(
   edit grid: Grid<width, height>,
   edit route: List<Place>,
-  work: Size,
+  work: Int,
   course: ProofOnly<Course>,
 ) {
   require width > 0, height > 0
   proved require course.layout == layout_of(width, height), course.is_laid(grid.marks, route)
   claim course.is_laid(grid.marks, route), route[0] == old route[0]
 
-  // A larger rink has no promise of speed, so its route is never cut short.
-  var work_left = if max(width, height) <= longest_side { work } else { Int.max_value() }
+  var work_left = work
   loop {
     invariant course.is_laid(grid.marks, route), route[0] == old route[0]
     decreases grid.place_count() - route.size

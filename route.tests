@@ -163,7 +163,7 @@ test "the route is the one that the plain version finds" (seed: u64) {
   compare_route(samples.after_duel<30, 20>(seed))
 }
 
-fn route_with_work<width, height>(rink: Rink<width, height>, work: Size) -> List<Cell> {
+fn route_with_work<width, height>(rink: Rink<width, height>, work: Int) -> List<Cell> {
   make_pass(Grid.new(rink.ice), rink.skaters[0], work).route
 }
 
@@ -193,8 +193,19 @@ test "with no work at all, a route is legal on any rink of 4 by 3" {
 }
 
 test "work only runs out on a rink of up to 257 by 257" {
-  unhurried = route_with_work(Rink<257, 6>.parse(few_lanes), work_per_pass)
-  expect route_with_work(Rink<257, 6>.parse(few_lanes), 0).size < unhurried.size
-  expect route_with_work(Rink<258, 6>.parse(few_lanes), 0) == unhurried
-  expect route_with_work(Rink<9, 258>.parse(few_lanes), 0) == unhurried
+  expect work_per_pass(each(1, 257), each(1, 257)) == 32_000_000
+  expect work_per_pass(258, 6) == Int.max_value() and work_per_pass(9, 258) == Int.max_value()
+}
+
+fn expect_work_decides<width, height>() {
+  rink = Rink<width, height>.parse(few_lanes)
+  unhurried = route_with_work(Rink<257, 6>.parse(few_lanes), Int.max_value())
+  expect route_with_work(rink, work_per_pass(width, height)) == unhurried
+  expect route_with_work(rink, 0).size < unhurried.size
+}
+
+test "a pass keeps to the work that it's given, whatever the rink's size" {
+  expect_work_decides<257, 6>()
+  expect_work_decides<258, 6>()
+  expect_work_decides<9, 258>()
 }

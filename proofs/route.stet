@@ -193,14 +193,21 @@ proof fn swap_back(ice: [Point], skater: Point, moves: [Point], swap: [Point], o
 }
 
 // So the swap's route can't beat the rink's bound either.
-proof fn swap_is_bounded<width, height>(ice: Grid<width, height>, skater: Cell, bound: Int) {
+proof fn swap_is_bounded<width, height>(
+  ice: Grid<width, height>,
+  skater: Cell,
+  work: Int,
+  bound: Int,
+) {
   require 0 <= skater.x < width,
     0 <= skater.y < height,
     layout_of(width, height).is_clean(ice.marks)
   require is_upper_bound(ice.members(), point_of(skater), bound)
-  claim if make_pass(ice.swapped(), skater.swapped()) returns pass { pass.route.size <= bound }
+  claim if make_pass(ice.swapped(), skater.swapped(), work) returns pass {
+    pass.route.size <= bound
+  }
 
-  if make_pass(ice.swapped(), skater.swapped()) returns pass {
+  if make_pass(ice.swapped(), skater.swapped(), work) returns pass {
     route = Route { moves: points_of(pass.route).map(cell => cell.swapped()) }
     prove is_legal_route(ice.members(), point_of(skater), route.moves)
   }
