@@ -2,6 +2,20 @@
 //
 // Each analysis takes the intact ice as a `Cells<width, height>`, and skaters as the cells that
 // they stand on. A skater has to be on the rink, and its own cell always counts as cracked.
+//
+// Where to start reading:
+// - A bot's types are in cell.stet, cells.stet and drawing.stet.
+// - floods.stet scores a position, using racing.stet and fill.stet.
+// - chambers.stet finds chambers and chokepoints, by the depth-first Walk in grid.stet.
+// - bound.stet finds the survival bound. It tries survey.stet, which reads the map of rooms.stet,
+//   and falls back on a Walk. Both use parity.stet.
+// - route.stet finds the quick route.
+// - search_route.stet searches for the longest route, using head_start.stet, endgame.stet,
+//   explorer.stet and tie_break.stet. verdict.stet compares two searches.
+// - plane.stet, colors.stet and flat.stet are ways to lay out a bitboard's bits.
+//
+// A bot runs nothing else. rules.stet and proved.stet state what's proved, along with the claims on
+// each call, and proofs/ has the reasoning.
 
 pub module
 
