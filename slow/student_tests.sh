@@ -1,8 +1,6 @@
 #!/bin/sh
-# Adds the package to a new project, as a student would, and runs generated tests there.
-#
-# Stet makes a test's values field by field, which for a set would put cells off the rink. So it has
-# to refuse, and tell the student to build the set from plain values.
+# Adds the package to a new project, as a student would, and runs README.md's example and generated
+# tests there.
 set -eu
 
 package=$(cd "$(dirname "$0")/.." && pwd)
@@ -13,6 +11,17 @@ stet new "$project" tool empty > /dev/null
 cd "$project"
 stet add "$package" course/territory
 
+# Prints README.md's block of code in this language.
+readme_block() {
+  sed -n '/^```'"$1"'$/,/^```$/p' "$package/README.md" | sed '/^```/d'
+}
+
+readme_block stet > src/main.stet
+stet run src/main.stet > printed
+readme_block text | diff - printed
+
+# Stet makes a test's values field by field, which for a set would put cells off the rink. So it has
+# to refuse, and tell the student to build the set from plain values.
 cat > src/main.tests <<'TESTS'
 import course/territory { Cell, Cells, Race, Rink }
 
