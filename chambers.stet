@@ -60,6 +60,7 @@ pub simd fn chokepoints<width, height>(
   spec arena = Arena { ice: ice.members(), skater: point_of(skater), bonus: [] }
   proof gates_start(first, arena)
   loop {
+    // The walk has only visited cells that the skater can reach.
     invariant walk.is_on(grid, stack), walk.state.is_run_of(first), has_reached(walk.state, arena)
     decreases walk.state.steps_left()
 

@@ -164,6 +164,7 @@ inline fn Links.fill(
   }
 
   loop {
+    // A round never loses a tile.
     invariant every tile: Point {
       if (old tiles).has(tile) { tiles.has(tile) }
     }

@@ -132,8 +132,6 @@ internal inline fn Plane.add_all(edit self, other: Plane<width, height>) {
     invariant @has_merged(old self, other, strip, 0, 0)
 
     for block in 0..block_count(height) {
-      invariant @has_merged(old self, other, strip, block, 0)
-
       for lane in 0..lanes {
         invariant @has_merged(old self, other, strip, block, lane)
 
@@ -172,7 +170,6 @@ internal inline fn Plane.carried_along(self, links: Plane<width, height>) -> Pla
     }
   } by {
     same_word(self, tile)
-    same_word(links, tile)
     same_word(result, tile)
   }
 
@@ -180,10 +177,6 @@ internal inline fn Plane.carried_along(self, links: Plane<width, height>) -> Pla
     if result.has(tile) and not @has(tile) {
       links.has(tile.left()) and (@has(tile.left()) or result.has(tile.left()))
     }
-  } by {
-    same_word(self, tile)
-    same_word(links, tile)
-    same_word(result, tile)
   }
 
   @zip(links, (bits, runs) => carried(bits, runs))
@@ -299,8 +292,6 @@ proof fn other_half_of_word<width, height>(plane: Plane<width, height>, tile: Po
         plane.strips[tile.x / strip_width][tile.y % blocks][tile.y / blocks].rotate_left(half_word),
         tile.x % strip_width,
       ))
-
-  cases tile.x.floor_mod(strip_width) < half_word
 }
 
 internal inline fn Plane.beside(self, second: Plane<width, height>) -> Plane<width, height> {
@@ -408,21 +399,12 @@ internal inline fn Plane.is_empty(self) -> Bool {
   // Merging whole blocks first leaves just one vector to be tested.
   var merged = [u32(0); lanes]
   for strip in 0..strip_count(width) {
-    invariant every lane in 0..lanes { (merged[lane] == 0) == @is_clear_before(strip, 0, lane) }
-
     for block in 0..block_count(height) {
       invariant every lane in 0..lanes {
         (merged[lane] == 0) == @is_clear_before(strip, block, lane)
       }
 
-      spec before = merged
-      for lane in 0..lanes {
-        invariant every k in 0..lanes {
-          merged[k] == if k < lane { before[k] | @strips[strip][block][k] } else { before[k] }
-        }
-
-        merged[lane] |= @strips[strip][block][lane]
-      }
+      for lane in 0..lanes { merged[lane] |= @strips[strip][block][lane] }
     }
   }
 
@@ -461,8 +443,6 @@ proof fn word_has_tile<width, height>(
       y: lane * block_count(height) + block,
     })
   }
-
-  prove if word != 0 { has_bit32(word, word.trailing_zeros()) } by bits
 }
 
 // Counts two planes at once, since adding up a vector's lanes is the slow part.
@@ -480,6 +460,7 @@ internal inline fn Plane.count_with(self, other: Plane<width, height>) -> Int {
 
       var counts = [u32(0); lanes]
       for lane in 0..lanes {
+        // Without this, the proof takes a long search.
         invariant every k in 0..lane {
           counts[k] == @in_lane(strip, first, k).size + other.in_lane(strip, first, k).size
         }
@@ -505,7 +486,7 @@ internal inline fn Plane.count_with(self, other: Plane<width, height>) -> Int {
 // Counts a lane of one block, and of the next if there is one.
 inline fn Plane.count_rows(self, strip: Size, block: Size, lane: Size) -> u32 {
   require strip < strip_count(width), block < block_count(height), lane < lanes
-  claim result == @in_lane(strip, block, lane).size by { unfold @in_lane(strip, block, lane) }
+  claim result == @in_lane(strip, block, lane).size
 
   next = if block + 1 < block_count(height) { @strips[strip][block + 1][lane] } else { 0 }
   u32(@strips[strip][block][lane].count_ones()) + u32(next.count_ones())

@@ -17,11 +17,6 @@ pub proof fn no_route_is_shorter(ice: [Point], skater: Point, route: [Point], in
 
   if index > 0 { no_route_is_shorter(ice, skater, route, index - 1) }
   (cell, before) = (route[index], if index == 0 { skater } else { route[index - 1] })
-  prove cell.is_beside(before)
-  prove before == cell.left()
-    or before == cell.right()
-    or before == cell.above()
-    or before == cell.below()
   distance_at(ice, [skater], skater)
   distance_at(ice, [skater], cell)
 }
@@ -47,10 +42,7 @@ pub proof fn shortest_route_is_legal(ice: [Point], skater: Point, to: Point) {
 
   if distance(ice, [skater], to) > 0 {
     shortest_route_is_legal(ice, skater, step_back(ice, [skater], to))
-    prove to.is_beside(step_back(ice, [skater], to))
   }
-
-  distance_at(ice, [skater], to)
 }
 
 // A cell is in a territory or tied exactly if some skater can get there. `race` itself claims that
@@ -117,11 +109,7 @@ proof fn rules_ignore_order(
   claim is_tie(second, shuffled, cell) == is_tie(first, listed, cell)
 
   pigeonhole_in_range(order, index => index, 0, order.size)
-  prove every index in 0..listed.size {
-    any k in 0..order.size { order[k] == index and shuffled[k] == listed[index] }
-  }
 
-  prove every point: Point { listed.has(point) == shuffled.has(point) }
   prove every k in 0..order.size {
     distance(second, [shuffled[k]], cell) == distance(first, [listed[order[k]]], cell)
   } by {

@@ -375,6 +375,8 @@ inline fn run_all<width, height>(
   prove crowd.matches(floods, runners, unreached)
   while runners.count(runner => runner.is_growing) > 1 {
     invariant crowd.ice == rink, crowd.skaters == starts, crowd.time.floor_mod(2) == 0
+
+    // The bitboards are always the race that `crowd` describes.
     invariant crowd.matches(floods, runners, unreached)
     invariant crowd.time <= rink.size + 2
     invariant every k in 0..runners.size {

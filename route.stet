@@ -170,11 +170,12 @@ fn widened<width, height>(
   done.push(here)
   for index, target in route[1..] {
     invariant later.is_empty(), done.size > index, done[0] == route[0], done[done.size - 1] == here
+
+    // What's done and what's left always make one legal route.
     invariant course.is_laid(grid.marks, done + route[index + 1..])
 
     var next = target
     spec var rest = route[index + 2..]
-    prove done + route[index + 1..] == done + [next] + rest
     loop {
       invariant done.size > index, done[0] == route[0], done[done.size - 1] == here
       invariant rest == later.reversed() + route[index + 2..]
@@ -319,10 +320,7 @@ inline fn best_detour<width, height>(
     decreases walk.state.steps_left()
 
     spec before = walk.state
-    if walk.go_on(edit grid, edit stack, ()) {
-      proof going_on_finishes_nothing(before, walk.state)
-      continue
-    }
+    if walk.go_on(edit grid, edit stack, ()) { continue }
 
     (visit, _) = walk.back_out(grid, edit stack) else return (best, walk.state)
     proof backing_out_finishes_one(before, walk.state)

@@ -299,7 +299,6 @@ inline fn Survey.follow_corridor(
         if not is_straight { way = ahead.trailing_zeros() }
         length += 1
         prove not @floor_map.in_rooms.has_spot(spot), not @floor_map.beside_nooks.has_spot(spot)
-        prove @cell(spot) == corridor.next()
         proof one_way_on(ahead, way)
         proof corridor_goes_on(before, now, corridor, way)
         @progress = proof_only(now.with_seen([corridor.next()]))

@@ -147,7 +147,6 @@ proof fn tallies_back_out(
   prove cell.shade() == 1 - entrance.shade() by { prove cell.is_beside(entrance) }
   parent = frames[depth - 1].summary
   (outer, inner) = (before.owned_by(depth), before.owned_by(depth + 1))
-  prove arena.covers(outer, parent.limits(entrance))
 
   prove arena.covers(inner, beyond.limits(cell)) by {
     prove is_covered(before, arena, depth + 1, beyond)

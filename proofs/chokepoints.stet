@@ -59,7 +59,6 @@ proof fn sealed_off(arena: Arena, part: [Point], gate: Point, cell: Point) {
   if distance(ice, [arena.skater], cell) > 0 {
     before = step_back(ice, [arena.skater], cell)
     sealed_off(arena, part, gate, before)
-    distance_at(ice, [arena.skater], before)
     prove cell.is_beside(before)
   }
 }
@@ -81,9 +80,7 @@ proof fn gates_start(state: WalkState, arena: Arena) {
     state == first_state(state.layout, state.ice, state.start()),
     state.explores(arena)
   claim has_reached(state, arena)
-  claim every gate: Point { is_judged(state, arena, gate, false) } by {
-    distance_at(intact_ice(arena.ice, [gate]), [arena.skater], arena.skater)
-  }
+  claim every gate: Point { is_judged(state, arena, gate, false) }
 }
 
 proof fn reach_goes_on(before: WalkState, after: WalkState, arena: Arena) {

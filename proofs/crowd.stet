@@ -77,8 +77,6 @@ proof fn crowd_starts(crowd: Crowd) {
   require crowd.time == 0
   claim every index in 0..crowd.skaters.size, point: Point {
     crowd.has_taken(index, point) == (point == crowd.skaters[index])
-  } by {
-    distance_at(crowd.ice, [crowd.skaters[index]], point)
   }
 
   claim every point: Point {

@@ -239,8 +239,6 @@ pub proof fn none_is_nearer(ice: [Point], skaters: [Point], skater: Point, to: P
   if alone > 0 {
     none_is_nearer(ice, skaters, skater, step_back(ice, [skater], to))
   }
-
-  distance_at(ice, skaters, to)
 }
 
 // The start of a shortest way to a cell.

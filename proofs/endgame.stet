@@ -346,8 +346,6 @@ proof fn branching_loses_nothing(
         and way.places.size - 1 <= limit {
       any choice in added { choice.covers(trail, way.places) }
     }
-  } by {
-    next_is_open(pocket.course, marks, trail, way.places)
   }
 }
 

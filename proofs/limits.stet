@@ -133,14 +133,6 @@ pub spec fn is_union(whole: [Point], one: [Point], other: [Point]) -> Bool {
   every cell: Point { whole.has(cell) == (one.has(cell) or other.has(cell)) }
 }
 
-proof fn uses_grows(path: Path, part: [Point], shade: Int, fewer: Int, more: Int) {
-  require fewer <= more
-  decreases more - fewer
-  claim path.uses(part, shade, fewer) <= path.uses(part, shade, more)
-
-  if fewer < more { uses_grows(path, part, shade, fewer, more - 1) }
-}
-
 // A path never repeats a cell, so it can't use more of them than a list of them has.
 proof fn uses_fits(arena: Arena, path: Path, part: [Point], shade: Int, listed: [Point], end: Int) {
   require arena.allows(path), end <= path.cells.size
@@ -242,8 +234,6 @@ pub proof fn cover_both(
     prove every shade in 0..2 {
       path.uses(whole, shade, last + 1)
         <= path.uses(one, shade, first + 1) + path.uses(other, shade, second + 1)
-    } by {
-      uses_grows(path, one, shade, last + 1, first + 1)
     }
 
     prove arena.is_cut(whole, limits, path, last)
@@ -294,8 +284,6 @@ proof fn stays_inside(
     and path.at(last) != entrance
     and arena.has(path.at(last))
     and arena.has(path.at(last - 1))
-
-  prove path.at(last).shade() == 1 - path.at(last - 1).shade()
 }
 
 // A route that goes into a chamber never comes back, so the chamber only adds to `onward`.

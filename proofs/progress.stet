@@ -398,11 +398,7 @@ pub proof fn corridor_goes_on(before: Progress, now: Progress, corridor: Corrido
   (floor, next) = (now.floor, corridor.next())
   exit_leads_back(floor, corridor.cell, corridor.way)
   exit_leads_back(floor, next, way)
-  prove after.is_sound() by {
-    prove every cell: Point, other: Point {
-      if floor.share_room(cell, other) { cell != next and other != next }
-    }
-  }
+  prove after.is_sound()
 
   prove next.shade() == 1 - corridor.cell.shade()
   cover_one(floor.arena, next, 0)
@@ -435,7 +431,6 @@ pub proof fn corridor_goes_on(before: Progress, now: Progress, corridor: Corrido
     }
   } by {
     exit_leads_back(floor, other, turn)
-    prove has_way(only_way(way), reverse_of(turn)) == (reverse_of(turn) == way)
   }
 
   fewer_are_unseen(now, after)
@@ -495,7 +490,6 @@ pub proof fn corridor_is_explored(
   claim corridor.next().shade() == (corridor.from.shade() + corridor.length + 1).floor_mod(2)
 
   exit_leads_back(now.floor, corridor.cell, corridor.way)
-  prove after.has_explored(now, corridor.cell, only_way(corridor.way), low)
   cover_both(
     now.floor.arena,
     after.beyond(before.seen),
@@ -637,10 +631,6 @@ pub proof fn turn_ends(
   claim after.is_at(stop, rest, min(low, turn_low))
 
   (before, floor, least) = (stop.before, now.floor, min(low, turn_low))
-
-  prove every way in 0..4, cell: Point {
-    if after.leads_on(cell, way) { before.seen.has(cell) or rest.has(cell) }
-  }
 
   prove every way in 0..4, cell: Point {
     if floor.has_exit(cell, way)

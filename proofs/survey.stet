@@ -249,12 +249,6 @@ proof fn branch_is_added(
   limits = findings.limits(from.shade()).plus(account.base)
   outer_limits = earlier.limits(from.shade()).plus(account.base)
   inner_limits = branch_limits(from.shade(), beyond, length)
-  prove inner_limits
-    == if from.shade() == 0 {
-      branch_limits(0, beyond, length)
-    } else {
-      limits_from(1, branch_limits(0, beyond, length).dark, branch_limits(0, beyond, length).light)
-    }
 
   if beyond.low < depth {
     cover_both(before.floor.arena, whole, limits, outer, outer_limits, branch, inner_limits)
@@ -440,7 +434,6 @@ proof fn door_can_begin(
     account.is_kept(marked, turn.cell, first)
 
   unfold is_in_room(stop, now, doors, inside)
-  prove now.extends(stop.before) and now.seen.has(stop.cell) and now.is_new(stop.before, turn.cell)
 }
 
 proof fn door_ends(

@@ -258,12 +258,11 @@ pub proof fn going_on_is_valid(before: WalkState, after: WalkState) {
   claim after.has_shape()
   claim after.has_trails()
 
-  claim after.has_no_shortcuts() by { unfold after.has_no_shortcuts() }
+  claim after.has_no_shortcuts()
 
   claim after.has_true_lows()
 
   trail_fits(before)
-  prove before.owner(after.here()) == 0
   prove every depth in 1..before.depth() + 1 {
     after.place_at(depth) == before.place_at(depth) and after.low_at(depth) == before.low_at(depth)
   }
@@ -444,7 +443,6 @@ pub proof fn going_on_by_cell(before: WalkState, after: WalkState) {
     point_is_place(after.layout, point)
   }
 
-  place_is_point(after.layout, after.here())
   places_are_cells(after.layout, before.here(), after.here())
 }
 
@@ -467,7 +465,6 @@ pub proof fn last_frame_touches_cell(state: WalkState, arena: Arena, cell: Point
 
   if state.owner_of(cell) == state.depth() and arena.has(other) and cell.is_beside(other) {
     layout = state.layout
-    point_is_place(layout, other)
     last_frame_touches(state, layout.place_of(cell), layout.place_of(other))
   }
 }
