@@ -3,8 +3,8 @@ import ./cell { Cell }
 import ./cells { Cells }
 import ./proofs/point { Point, point_of, rectangle }
 import ./proofs/walk_state {
-  WalkState, backing_out_is, backing_out_is_valid, going_on_is_valid, going_on_uses_a_step,
-  has_parent, layout_of, place_is_point, point_is_place, first_state, first_state_is_valid,
+  WalkState, backing_out_is_valid, going_on_is_valid, has_parent, layout_of, place_is_point,
+  point_is_place, first_state,
 }
 
 // A cell that a walk has visited is marked with its depth, which is between these two. So once a

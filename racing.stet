@@ -8,7 +8,7 @@ import ./cells { Cells, set_grows }
 import ./colors { Color, Half }
 import ./proofs/distance {
   can_reach, distance, distance_at, intact_ice, is_nearest, moves_change_shade, none_is_nearer,
-  one_is_nearest, origin, step_back,
+  one_is_nearest, step_back,
 }
 import ./fill { filled }
 import ./plane { Plane, across_word, fits_half_word }

@@ -7,7 +7,7 @@ import ./cells { Cells, has_bit_for }
 import ./proofs/distance { can_reach, same_distance }
 import ./fill { filled_by_tiles, has_no_strays, without_strays }
 import ./flat { Flat }
-import ./proofs/floor { Floor, are_linked, is_inside, leaves_out_nooks, squares_at }
+import ./proofs/floor { Floor, are_linked, leaves_out_nooks, squares_at }
 import ./proofs/limits { Arena }
 import ./proofs/point { Point, point_of }
 

@@ -12,7 +12,7 @@ import ./flat {
   spot_of, spots_per_panel,
 }
 import ./parity { moves_to_even_cell, moves_to_odd_cell }
-import ./proofs/floor { Floor, nooks_add_one, reverse_of, room_is_mutual }
+import ./proofs/floor { Floor, nooks_add_one, reverse_of }
 import ./proofs/limits {
   Limit, Limits, cover_again, cover_all, cover_both, cover_by_counting, cover_chamber, cover_one,
   limits_from, no_limit,
@@ -21,8 +21,8 @@ import ./proofs/point { Point, point_of }
 import ./proofs/progress {
   Corridor, Progress, Stop, Turn, all_is_sealed, are_ways_on, branch_is_sealed, can_follow_next,
   corridor_goes_on, corridor_is_explored, corridor_leads_on, corridor_meets_junction,
-  corridor_meets_mark, corridor_starts, explored_both, fewer_are_unseen, has_way,
-  nothing_is_explored, only_way, room_is_sealed, stop_begins, stop_ends, turn_can_begin, turn_ends,
+  corridor_meets_mark, corridor_starts, explored_both, fewer_are_unseen, only_way, room_is_sealed,
+  stop_begins, stop_ends, turn_ends,
 }
 import ./rooms { FloorMap }
 import ./rules { is_upper_bound }

@@ -44,8 +44,8 @@ part verdict
 import ./cell as geometry
 import ./cells as bitboard
 import ./proofs/distance {
-  can_reach, closed_set_has, distance, distance_at, intact_ice, is_nearest, none_is_nearer,
-  one_is_nearest, origin, same_distance, step_back, touches,
+  can_reach, distance, distance_at, intact_ice, is_nearest, none_is_nearer, one_is_nearest,
+  same_distance, step_back, touches,
 }
 import ./fill
 import ./grid { Frame, Grid, Place, Stack, Visit, Walk, blocked, cell_at, neighbors, open }
@@ -63,8 +63,8 @@ import ./rules {
 }
 import ./proofs/walk_state {
   Layout, WalkState, backing_out_finishes_one, going_on_by_cell, going_on_finishes_nothing,
-  last_frame_is_sealed, last_frame_leads_back, layout_of, owners_by_cell, place_is_point,
-  places_are_cells, point_is_place, first_state, starting_by_cell, trail_is_on_rink,
+  last_frame_is_sealed, last_frame_leads_back, layout_of, owners_by_cell, places_are_cells,
+  point_is_place, first_state, trail_is_on_rink,
 }
 import ./survey
 

@@ -1,5 +1,5 @@
 // How far a cell is from the skaters, for claims to use. Nothing here knows about bitboards.
-import ./point { Point, count_grows }
+import ./point { Point }
 
 // Whether a skater on one of `starts` can get to `to` in at most this many moves over `ice`.
 pub spec fn is_within(ice: [Point], starts: [Point], to: Point, moves: Int) -> Bool {

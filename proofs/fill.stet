@@ -223,6 +223,7 @@ proof fn reached_tiles_are_closed<width, height>(
     corners_of_tile(tiled, tile)
     corners_of_tile(tiled, tile.right())
     corners_of_tile(tiled, tile.below())
+
     // There are two ways into the tile on the right, and two into the one below.
     moves_go_both_ways(ice, seeds, tile.corner(1, 0), tile.right().corner(0, 0))
     moves_go_both_ways(ice, seeds, tile.corner(1, 1), tile.right().corner(0, 1))

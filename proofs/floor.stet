@@ -160,11 +160,6 @@ spec fn linking_square(squares: [Point], from: Point, to: Point) -> Point {
   ) else to.left().above()
 }
 
-pub proof fn is_in_own_room(floor: Floor, cell: Point) {
-  require floor.is_right()
-  claim floor.share_room(cell, cell) == floor.in_rooms.has(cell)
-}
-
 pub proof fn room_is_mutual(floor: Floor, one: Point, other: Point) {
   claim if floor.share_room(one, other) {
     floor.share_room(other, one) and floor.in_rooms.has(one) and floor.in_rooms.has(other)

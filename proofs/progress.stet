@@ -3,7 +3,7 @@ import ./floor {
   Floor, exit_leads_back, move_stays_in_room, reverse_of, room_is_mutual, room_is_whole,
 }
 import ./limits { Limit, Limits, cover_both, cover_nothing, cover_one, limits_from, no_limit }
-import ./point { Point, count_grows }
+import ./point { Point }
 
 // `seen` has the cells that the survey has counted. Only some of those have marks.
 pub spec data Progress { floor: Floor, seen: [Point], marks: [Mark] }
@@ -191,11 +191,6 @@ pub spec fn only_way(way: Int) -> u32 {
   claim result < 16, every other in 0..4 { has_way(result, other) == (other == way) }
 
   if way == 0 { 1 } else if way == 1 { 2 } else if way == 2 { 4 } else if way == 3 { 8 } else { 0 }
-}
-
-pub proof fn nothing_is_explored(progress: Progress, from: Point, low: Int) {
-  require progress.is_sound()
-  claim progress.has_explored(progress, from, 0, low)
 }
 
 // What's been explored doesn't get in the way of a cell's other exits.
@@ -600,19 +595,6 @@ pub spec fn Turn.marks(self, now: Progress, marked: Progress) -> Bool {
   marked.floor == now.floor and marked.seen == now.seen and every cell: Point {
     marked.mark(cell) == if cell == @cell { @depth } else { now.mark(cell) }
   }
-}
-
-pub proof fn turn_can_begin(
-  stop: Stop,
-  now: Progress,
-  marked: Progress,
-  waiting: [Point],
-  rest: [Point],
-  low: Int,
-  turn: Turn,
-) {
-  require now.is_at(stop, waiting, low), turn.is_next(stop, waiting, rest), turn.marks(now, marked)
-  claim marked.can_follow(turn.cell, turn.ways, turn.depth)
 }
 
 pub proof fn turn_ends(

@@ -212,11 +212,6 @@ pub spec fn first_state(layout: Layout, ice: [u32], start: Int) -> WalkState {
   }
 }
 
-pub proof fn first_state_is_valid(layout: Layout, ice: [u32], start: Int) {
-  require layout.is_clean(ice), layout.has(start)
-  claim first_state(layout, ice, start).is_valid()
-}
-
 // Whether `after` is this walk, once it has gone on to an open neighbor.
 pub spec fn WalkState.goes_on_to(self, after: WalkState) -> Bool {
   next = after.here()
@@ -305,11 +300,6 @@ pub spec fn WalkState.backs_out_to(self, after: WalkState) -> Bool {
     and every place in 0..@layout.size { after.owner(place) == min(@owner(place), depth) }
 }
 
-pub proof fn backing_out_is(state: WalkState) {
-  require state.has_shape(), state.is_stuck(), state.depth() > 1
-  claim state.backs_out_to(state.backed_out())
-}
-
 // Once the walk is stuck, a neighbor of what the last frame owns is also its own, or is on the
 // trail.
 pub proof fn last_frame_touches(state: WalkState, place: Int, other: Int) {
@@ -361,11 +351,6 @@ pub proof fn backing_out_is_valid(before: WalkState, after: WalkState) {
       }
     }
   }
-}
-
-pub proof fn going_on_uses_a_step(before: WalkState, after: WalkState) {
-  require before.has_shape(), before.goes_on_to(after)
-  claim 0 <= after.steps_left() < before.steps_left()
 }
 
 // A walk that's back at its start, and stuck, has visited all that it can.
@@ -507,11 +492,6 @@ pub proof fn last_frame_leads_back(state: WalkState) {
   } by {
     places_are_cells(state.layout, place, earlier)
   }
-}
-
-pub proof fn starting_by_cell(state: WalkState) {
-  require state.has_shape(), state == first_state(state.layout, state.ice, state.start())
-  claim every point: Point { state.owner_of(point) == Int(point == state.cell_at(1)) }
 }
 
 pub proof fn trail_is_on_rink(state: WalkState) {
